@@ -1,0 +1,22 @@
+# Notes
+
+## Open questions
+1. **What happens when the last place falls inside a full tie?** SPEC.md only says that the tie isn't
+   separated. All of the tied candidates are admitted, so more may be admitted than there are places.
+   The other reading would turn all of them away, and leave places empty.
+2. **What if a candidate missed a subject that only breaks ties?** A tie-breaking subject needn't be
+   one of the weighted ones. Missing it excludes the candidate too, since any other choice would have
+   to make up a score for them.
+3. **What are the file formats and the scale of the scores?** SPEC.md gives none, so README.md does.
+
+## Rules that must always hold
+1. My rank is one more than the number of candidates strictly ahead of me, in the nation and in my
+   province.
+2. Someone with my total is ahead of me only by the stated tie-breaking subjects, in their stated
+   order. It's never by rounding, by id or by position in the file.
+3. The results are the same at any thread count.
+4. If I missed a subject, I'm left out of the combinations that use it. It never counts as zero, and
+   a real zero never counts as an absence.
+5. A cutoff never admits one of two fully tied candidates without the other.
+6. After appeals, the results are those that the corrected scores would have given from the start.
+7. A mistake in the input, or a run that fails, never replaces good results with wrong or partial ones.
