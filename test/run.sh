@@ -1,0 +1,8 @@
+#!/bin/sh
+# Tests the built program, $PROGRAM, on real files and pipes. It runs in an empty folder.
+set -eu
+
+# This is more than one batch of rows, and the last block isn't full.
+"$PROGRAM" generate --candidates 40000 --out scores.csv
+"$PROGRAM" generate --candidates 40000 | cmp - scores.csv
+test "$(cut -d, -f1 scores.csv | sort -u | wc -l)" -eq 40001
