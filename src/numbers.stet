@@ -5,6 +5,9 @@
 pub const one = 1000
 pub type Thousandths = u32 where it < 1_000_000_000
 
+// For messages about text that `parse` refuses.
+pub const description = "a number from 0 to 999999.999 with at most three decimal places"
+
 // A total is a sum of weights times scores, so it's counted in millionths.
 pub type Millionths = Int where it >= 0
 

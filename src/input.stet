@@ -1,0 +1,59 @@
+// What the readers of the input files share.
+
+// Something that's wrong in an input file. The line is none if the mistake isn't on any one line.
+pub data Mistake { line: Int?, message: Text }
+
+// A run of whole lines, which one thread can read by itself.
+pub data Piece { text: [u8], first_line: Int }
+
+const byte_order_mark: [u8] = [0xef, 0xbb, 0xbf]
+
+pub fn Piece.of_file(text: [u8]) -> Piece {
+  Piece { text: text.strip_prefix(byte_order_mark) else text, first_line: 1 }
+}
+
+// Returns the first line of a CSV file, and the lines after it.
+pub fn Piece.cut_header(self) -> ([u8], Piece) {
+  (header, rest) = @text.cut('\n')
+  (header.trim(), Piece { text: rest else [], first_line: @first_line + 1 })
+}
+
+// Cuts the piece at the first line break after every `size` bytes.
+pub fn Piece.split(self, size: Size) -> List<Piece> {
+  var pieces = List<Piece>(), rest = @text, first_line = @first_line
+  while not rest.is_empty() {
+    from = min(size, rest.size)
+    end = min(from + rest[from..].find_or_end('\n') + 1, rest.size)
+    pieces.push(Piece { text: rest[..end], first_line })
+    first_line += rest[..end].count(byte => byte == '\n')
+    rest = rest[end..]
+  }
+
+  pieces
+}
+
+// Returns the number and text of each line that isn't blank, without the spaces around it.
+pub fn Piece.lines(self) -> List<(Int, [u8])> {
+  var lines = List<(Int, [u8])>(), number = @first_line
+  for line in @text.split('\n') {
+    trimmed = line.trim()
+    if not trimmed.is_empty() { lines.push((number, trimmed)) }
+    number += 1
+  }
+
+  lines
+}
+
+const not_in_names = ascii_set_where(c => c < ' ' or c == 0x7f or c == '"' or c == ',')
+
+// Reads an id or another name. These are copied into the results, so they can't hold anything that
+// CSV would have to quote.
+pub fn name(field: [u8], what: Str, line: Int) -> Str {
+  text = field.trim().utf8() else fail Mistake { line, message: "the {what} isn't UTF-8" }
+  if text.is_empty() { fail Mistake { line, message: "the {what} is missing" } }
+  if text.find_in(not_in_names) is not none {
+    fail Mistake { line, message: "the {what} has a quote, a comma or a control character in it" }
+  }
+
+  text
+}
