@@ -55,6 +55,12 @@ pub fn Sheet.parse(text: [u8], piece_bytes: Size = 1 << 20) -> Sheet {
 
 pub fn Sheet.size(self) -> Size { @ids.size }
 
+// Finds a subject that another file names on the given line.
+pub fn Sheet.subject_named(self, field: [u8], line: Int) -> Size {
+  name = input.name(field, "subject", line)
+  @subjects.find(name) else fail Mistake { line, message: "the scores have no subject {name}" }
+}
+
 fn parse_header(header: [u8]) -> List<Str> {
   names = header.split(',').list()
   if names.size < 3 or names[0].trim() != "id".bytes or names[1].trim() != "province".bytes {

@@ -1,0 +1,92 @@
+// The subject combinations, which are read from lines such as:
+//
+//     D01 = math + literature + 2*english; english, math
+import ./formula { Formula }
+import ./input { Mistake, Piece }
+import ./numbers { Thousandths }
+import ./sheet { Sheet }
+
+pub type Combination {
+  pub readonly name: Str,
+  // It gives millionths. A subject that only breaks ties has a factor of 0, so that missing it
+  // excludes a candidate too.
+  pub readonly total: Formula,
+  // Subjects, in the order that they're compared.
+  pub readonly tie_breakers: List<Size>,
+}
+
+pub fn parse_all(text: [u8], sheet: Sheet) -> List<Combination> {
+  var combinations = List<Combination>(), names = Set<Str>()
+  for (line, definition) in Piece.of_file(text).lines() {
+    if definition.starts_with("#") { continue }
+    combination = Combination.parse(definition, sheet, line)
+    if names.has(combination.name) {
+      fail Mistake { line, message: "combination {combination.name} is listed twice" }
+    }
+
+    names.add(combination.name)
+    combinations.push(combination)
+  }
+
+  if combinations.is_empty() {
+    fail Mistake { line: none, message: "there are no combinations" }
+  }
+
+  combinations
+}
+
+fn Combination.parse(definition: [u8], sheet: Sheet, line: Int) -> Combination {
+  (label, some(rule)) = definition.cut('=') else fail Mistake {
+    line,
+    message: "expected a combination such as D01 = math + 2*english; english, math",
+  }
+
+  name = input.name(label, "combination's name", line)
+  (sum, ties) = rule.cut(';')
+  var total = parse_sum(sum, sheet, line)
+  tie_breakers = if ties is some(names) { parse_tie_breakers(names, sheet, line) } else { [] }
+  for subject in tie_breakers { total.add(subject, 0) }
+  Combination { name, total, tie_breakers }
+}
+
+fn parse_sum(text: [u8], sheet: Sheet, line: Int) -> Formula {
+  var sum = Formula { terms: [] }, all_weights: Thousandths = 0
+  for term_text in text.split('+') {
+    (weight, subject) = match term_text.cut('*') {
+      (digits, some(name)) => (parse_weight(digits, line), sheet.subject_named(name, line))
+      (name, none) => (Thousandths(numbers.one), sheet.subject_named(name, line))
+    }
+
+    if sum.terms.any(term => term.subject == subject) {
+      fail Mistake { line, message: "{sheet.subjects[subject]} is added twice" }
+    }
+
+    // This keeps every total within an Int.
+    all_weights = Thousandths.of(all_weights + weight)
+      else fail Mistake { line, message: "the weights have to add up to less than a million" }
+    sum.add(subject, weight)
+  }
+
+  sum
+}
+
+fn parse_weight(text: [u8], line: Int) -> Thousandths {
+  weight = numbers.parse(text.trim())
+    else fail Mistake { line, message: "a weight has to be {numbers.description}" }
+  if weight == 0 { fail Mistake { line, message: "a weight can't be 0" } }
+  weight
+}
+
+fn parse_tie_breakers(text: [u8], sheet: Sheet, line: Int) -> List<Size> {
+  var subjects = List<Size>()
+  for name in text.split(',') {
+    subject = sheet.subject_named(name, line)
+    if subjects.has(subject) {
+      fail Mistake { line, message: "{sheet.subjects[subject]} breaks ties twice" }
+    }
+
+    subjects.push(subject)
+  }
+
+  subjects
+}
