@@ -15,6 +15,8 @@ pub type Sheet {
   pub readonly province_of: List<u32>,
   // scores[subject][candidate], since a combination reads only a few subjects.
   pub readonly scores: List<List<Score>>,
+  // For each subject, a score that nobody's is above.
+  pub readonly highest: List<Thousandths>,
 }
 
 // The candidates in one piece of the file. It numbers the provinces in its own way.
@@ -50,7 +52,8 @@ pub fn Sheet.parse(text: [u8], piece_bytes: Size = 1 << 20) -> Sheet {
     column
   })
 
-  Sheet { subjects, provinces: provinces.keys(), ids, province_of, scores }
+  highest = parallel.map(scores, column => highest_in(column))
+  Sheet { subjects, provinces: provinces.keys(), ids, province_of, scores, highest }
 }
 
 pub fn Sheet.size(self) -> Size { @ids.size }
@@ -106,6 +109,15 @@ fn parse_score(field: [u8], subject: Str, line: Int) -> Score {
   }
 
   score
+}
+
+fn highest_in(column: [Score]) -> Thousandths {
+  var highest: Thousandths = 0
+  for score in column {
+    if score is some(sat) { highest = max(highest, sat) }
+  }
+
+  highest
 }
 
 fn number_of(edit numbered: Map<Str, u32>, name: Str) -> u32 {

@@ -10,6 +10,7 @@ test "a file is read the same way however it's divided among threads" {
   expect sheet.subjects == ["math", "art"] and sheet.ids == ["07", "7", "8", "9"]
   expect sheet.provinces == ["Huế", "Hà Nội", "Cà Mau"] and sheet.province_of == [0, 1, 0, 2]
   expect sheet.scores[0] == [7500, 0, none, 1125] and sheet.scores[1] == [none, 10_000, none, 2000]
+  expect sheet.highest == [7500, 10_000]
 }
 
 test "a byte-order mark, CR LF, spaces, blank lines and no last line break are accepted" {

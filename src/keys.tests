@@ -1,0 +1,37 @@
+import ./model { Candidate, Rule }
+
+fn key(all: [Word], sheet: Sheet, candidate: Size) -> List<Int>? {
+  var values = List<Int>()
+  for word in all { values.push(try word.formula.value(sheet.scores, candidate)) }
+  values
+}
+
+test "keys are in the order of the total and then each tie-breaker" (
+  a: Candidate,
+  b: Candidate,
+  rule: Rule,
+) {
+  text = model.scores_text([a, b])
+  definition = rule.definition("A")
+  sheet = Sheet.parse(text)
+  all = words(combination.parse_all(definition, sheet)[0], sheet)
+  expect (all[0].formula.value(sheet.scores, 0) is none) == (rule.merit(a) is none)
+  if (rule.merit(a), rule.merit(b)) is (some(merit_a), some(merit_b)) {
+    key_a = key(all, sheet, 0) else panic("a has every subject")
+    key_b = key(all, sheet, 1) else panic("b has every subject")
+    expect (key_a < key_b) == (merit_a < merit_b) and (key_a == key_b) == (merit_a == merit_b)
+    for at, word in all { expect 0 <= key_a[at] <= word.highest }
+  }
+}
+
+fn word_count(scores: Str, definition: Str) -> Int {
+  text = "id,province,a,b,c\nx,north,{scores}"
+  sheet = Sheet.parse(text)
+  words(combination.parse_all(definition, sheet)[0], sheet).size
+}
+
+test word_count {
+  "10,10,10", "A = 2*a + b + c; a, b, c"             => 1
+  "999999,999999,999999", "A = a + 999*b; a, b, c"   => 3
+  "0,999999,1000", "A = 999999*a + 0.001*b; b, c, a" => 2
+}
