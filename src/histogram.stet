@@ -1,0 +1,59 @@
+// Counting candidates into bins by their keys. No key is compared with another.
+
+pub data Entry { key: Int, candidate: u32, province: u32 }
+
+// Divides a range of keys into bins of equal width. Bin 0 has the highest keys, so everyone in an
+// earlier bin is strictly ahead.
+pub type Scale { highest: Int, shift: Int, pub readonly bins: Size }
+
+// Makes the bins as narrow as it can. If there are two bins or more, `lowest` and `highest` are in
+// different ones.
+pub fn Scale.new(lowest: Int, highest: Int, max_bins: Size) -> Scale {
+  require 0 <= lowest <= highest, max_bins >= 1
+
+  span = highest - lowest
+  shift = (span / max_bins).bit_width()
+  Scale { highest, shift, bins: (span >> shift) + 1 }
+}
+
+pub inline fn Scale.bin(self, key: Int) -> Int { (@highest - key) >> @shift }
+
+// Adds one histogram to another.
+pub simd fn merge(edit total: [u32], part: [u32]) {
+  require total.size == part.size
+
+  for at in 0..total.size { total[at] += part[at] }
+}
+
+// A histogram has a row of `width` counts for each bin. This replaces each count with the sum of
+// those above it in its column, which is the number of candidates in earlier bins.
+pub inline fn accumulate(edit counts: [u32], width: Size) {
+  require width >= 1
+
+  for column in 0..width {
+    var ahead: u32 = 0
+    for at in column..counts.size by width { ahead += replace(edit counts[at], ahead) }
+  }
+}
+
+// Entries that are grouped by their bins.
+pub type Bins { entries: List<Entry>, ends: List<u32> }
+
+pub fn Bins.deal(entries: [Entry], scale: Scale) -> Bins {
+  var next = List.filled(scale.bins, u32(0))
+  for entry in entries { next[scale.bin(entry.key)] += 1 }
+  accumulate(edit next, 1)
+
+  var dealt = List.filled(entries.size, Entry { key: 0, candidate: 0, province: 0 })
+  for entry in entries {
+    edit slot = next[scale.bin(entry.key)]
+    dealt[slot] = entry
+    slot += 1
+  }
+
+  Bins { entries: dealt, ends: next }
+}
+
+pub inline fn Bins.at(self, bin: Size) -> [Entry] {
+  @entries[if bin == 0 { 0 } else { @ends[bin - 1] }..@ends[bin]]
+}

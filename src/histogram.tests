@@ -1,0 +1,27 @@
+type Key = Int where it >= 0
+
+test "a scale keeps the order of its keys, and separates its ends" (keys: [Key; 4], room: u8) {
+  [lowest, low, high, highest] = keys.sorted() else panic("there are four")
+  max_bins = Int(room) + 1
+  scale = Scale.new(lowest, highest, max_bins)
+  expect 0 == scale.bin(highest) <= scale.bin(high) <= scale.bin(low) <= scale.bin(lowest)
+  expect scale.bin(lowest) < scale.bins <= max_bins
+  if lowest < highest and max_bins >= 2 { expect scale.bin(lowest) > 0 }
+}
+
+test "merged counts accumulate down each column" {
+  var counts: List<u32> = [1, 0, 0, 2, 3, 3]
+  merge(edit counts, [1, 1, 0, 0, 1, 1])
+  accumulate(edit counts, 2)
+  expect counts == [0, 0, 2, 1, 2, 3]
+}
+
+test "dealing puts every entry in its own bin, once" (keys: List<u8>, room: u8) {
+  entries =
+    List.filled_by(keys.size, at => Entry { key: keys[at], candidate: u32(at), province: 0 })
+  scale = Scale.new(0, 255, Int(room) + 1)
+  bins = Bins.deal(entries, scale)
+  for bin in 0..scale.bins {
+    expect bins.at(bin) == entries.filter(entry => scale.bin(entry.key) == bin)
+  }
+}
