@@ -56,3 +56,20 @@ pub fn Rule.merit(self, candidate: Candidate) -> List<Int>? {
   for subject in @tie_breakers() { merit.push(try candidate.marks[Int(subject)].thousandths) }
   merit
 }
+
+// Returns each candidate's national and provincial rank, by counting who is strictly ahead.
+pub fn Rule.ranks(self, candidates: [Candidate]) -> List<(Int, Int)?> {
+  merits = candidates.map(candidate => @merit(candidate))
+  List.filled_by(candidates.size, me => {
+    mine = try merits[me]
+    var national = 1, provincial = 1
+    for other, merit in merits {
+      if merit is some(theirs) and theirs > mine {
+        national += 1
+        if candidates[other].province == candidates[me].province { provincial += 1 }
+      }
+    }
+
+    (national, provincial)
+  })
+}

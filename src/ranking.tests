@@ -1,0 +1,74 @@
+import random
+import ./model { Candidate, Mark, Province, Rule }
+
+type Small = Size where 1 <= it <= 40
+
+fn ranks(scores: Str, definition: Str, tuning: Tuning = Tuning {}) -> List<(Int, Int)?> {
+  sheet = Sheet.parse(scores)
+  standings = rank(sheet, combination.parse_all(definition, sheet)[0], tuning)
+  standings.map(each => each.map(standing => (Int(standing.national), Int(standing.provincial))))
+}
+
+test "ties share a rank, the next rank skips past them, and the absent have none" {
+  scores = """
+    id,province,math,art
+    low,north,0,0
+    tied,north,6,4
+    absent,south,10,
+    also_tied,south,6,4
+    better_at_art,south,4,6
+    top,north,1,9.001
+    """
+  tuning = Tuning { shard_size: each(1..8), few: each(0, 12) }
+  expect ranks(scores, "A = math + art; math", tuning)
+    == [(5, 3), (2, 2), none, (2, 1), (4, 2), (1, 1)]
+  expect ranks(scores, "A = math + art; art", tuning)
+    == [(5, 3), (3, 2), none, (3, 2), (2, 1), (1, 1)]
+  expect ranks(scores, "A = math + art", tuning) == [(5, 3), (2, 2), none, (2, 1), (2, 1), (1, 1)]
+}
+
+test "there may be nobody to rank" {
+  expect ranks("id,province,math", "A = math").is_empty()
+  expect ranks("id,province,math\na,north,", "A = math") == [none]
+}
+
+test "a rank is one more than the number strictly ahead, however the work is divided" (
+  candidates: List<Candidate>,
+  rule: Rule,
+  shard_size: Small,
+  few: Small,
+) {
+  tuning = Tuning { shard_size, few: few - 1 }
+  expect ranks(model.scores_text(candidates), rule.definition("A"), tuning)
+    == rule.ranks(candidates)
+}
+
+// Generated lists are short, and seldom tie on a whole word of a long key.
+test "crowded scores are subdivided as the model says" (
+  seed: Int,
+  marks: [Mark; 3],
+  rule: Rule,
+  shard_size: Small,
+) {
+  var rng = random.new(seed), candidates = List<Candidate>()
+  for _ in 0..80 {
+    var candidate = Candidate { province: Province.all[rng.below(3)], marks: [Mark.zero; 4] }
+    for edit mark in candidate.marks { mark = marks[rng.below(3)] }
+    candidates.push(candidate)
+  }
+
+  tuning = Tuning { shard_size }
+  expect ranks(model.scores_text(candidates), rule.definition("A"), tuning)
+    == rule.ranks(candidates)
+}
+
+test "the last tie-breaker decides, when the key takes several words" {
+  scores = """
+    id,province,a,b,c,d
+    w,north,999999,999999,999999,999998
+    x,north,999999,999999,999999,999999
+    y,south,999999,999999,999999,999998
+    z,south,999999,999999,999998,999999
+    """
+  expect ranks(scores, "A = a + 999*b; a, b, c, d") == [(2, 2), (1, 1), (2, 1), (4, 2)]
+}
