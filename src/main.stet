@@ -1,17 +1,32 @@
 // The command line. Only this module and output.stet touch files.
 import cli
+import cores
 import io
+import system
+import ./combination { Combination }
+import ./input { Mistake }
 import ./made_up
 import ./output
+import ./sheet { Sheet }
+import ./standings
 
 // Ranks exam candidates in every subject combination and province.
 data Options {
-  out: cli.File?,  // write to this file, and not to standard output
+  out: cli.File?,     // write to this file, and not to standard output
+  threads: Threads?,  // use at most N threads, and not one for each core
   command: Command,
 }
 
+type Threads = Int where it >= 1
+
 type Command =
+  | standings(Inputs)   // write each candidate's totals, and national and provincial ranks
   | generate(Generate)  // make up a file of scores
+
+data Inputs {
+  scores: cli.File,        // CSV with the header id,province and then the subjects
+  combinations: cli.File,  // lines such as: D01 = math + 2*english; english, math
+}
 
 data Generate {
   candidates: u32 = 1_000_000,  // how many candidates to make up
@@ -19,7 +34,45 @@ data Generate {
 }
 
 Options is cli.Cli { out as "-o --out FILE", command as "COMMAND" }
+Inputs is cli.Cli { scores as "SCORES", combinations as "COMBINATIONS" }
 Generate is cli.Cli
+
+// Any other failure is an io.Error, from writing the results.
+type Refusal = mistake(Text) | cannot_start(Text)
+
+fn read_input(file: cli.File, out: Path?) -> List<u8> {
+  if out is some(path) and io.is_same_file(path, file.path()) {
+    fail Refusal.cannot_start("--out would replace the input {file.text()}")
+  }
+
+  io.read(file.path()) catch e { fail Refusal.cannot_start(e.unquoted()) }
+}
+
+fn mistake_in(file: cli.File, mistake: Mistake) -> Refusal {
+  place = if mistake.line is some(line) { "{file.text()}:{line}" } else { "{file.text()}" }
+  :mistake("{place}: {mistake.message}")
+}
+
+// Reads and checks all of the input, before `write` is called.
+fn with_exam<E>(inputs: Inputs, out: Path?, write: fn(Sheet, [Combination]) fails E) {
+  scores = read_input(inputs.scores, out)
+  definitions = read_input(inputs.combinations, out)
+  sheet = Sheet.parse(scores) catch e { fail mistake_in(inputs.scores, e) }
+  combinations = combination.parse_all(definitions, sheet) catch e {
+    fail mistake_in(inputs.combinations, e)
+  }
+
+  write(sheet, combinations)
+}
+
+fn write_standings(inputs: Inputs, out: Path?) {
+  with_exam(inputs, out, (sheet, combinations) => {
+    ranked = standings.rank_all(sheet, combinations)
+    output.write_table(out, standings.header(combinations), sheet.size(), (first, end) => {
+      standings.rows(sheet, combinations, ranked, first, end)
+    })
+  })
+}
 
 fn generate(options: Generate, out: Path?) {
   output.write_table(out, made_up.header(), options.candidates, (first, end) => {
@@ -28,16 +81,26 @@ fn generate(options: Generate, out: Path?) {
 }
 
 fn run(options: Options) {
+  if options.threads is some(threads) { cores.at_most(threads) }
   out = options.out?.path()
   match options.command {
+    :standings(inputs) => write_standings(inputs, out)
     :generate(generating) => generate(generating, out)
   }
+}
+
+fn report(exit_code: u8, message: Str) -> u8 {
+  io.report(exit_code, "ranks: {system.unquoted_line(message)}")
 }
 
 fn main() -> u8 {
   options = cli.read<Options>("ranks") catch e { return cli.report(e) }
   run(options) catch e {
-    return io.report(3, "ranks: couldn't write the results: {e}")
+    return match e {
+      Refusal(:mistake(message)) => report(1, message)
+      Refusal(:cannot_start(message)) => report(2, message)
+      io.Error(reason) => report(3, "couldn't write the results: {reason.unquoted()}")
+    }
   }
 
   0

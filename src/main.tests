@@ -1,7 +1,65 @@
 // These tests run the real main on a simulated machine.
-import server/scenarios { CommandResult, read_file, run_command }
+import server/scenarios { CommandResult, check_all_or_nothing, read_file, run_command, write_file }
 
-fn with_tool(scene: fn()) { scenarios.run(main, autostart: false, scene) }
+const example_scores: [u8] = embed "../examples/scores.csv"
+const example_combinations: [u8] = embed "../examples/combinations.txt"
+
+const example_standings = """
+  id,province,A_total,A_national,A_provincial,D_total,D_national,D_provincial
+  001,Hanoi,17.00,2,2,19.50,1,1
+  002,Hue,17.00,3,1,,,
+  003,Hue,17.00,3,1,17.75,2,1
+  004,Hanoi,19.25,1,1,10.00,4,2
+  005,Hue,,,,17.00,3,2
+
+  """
+
+fn with_tool(scene: fn()) {
+  scenarios.run(main, autostart: false, () => {
+    write_file("scores", example_scores)
+    write_file("rules", example_combinations)
+    scene()
+  })
+}
+
+fn refused(exit_code: Int, message: Str) -> CommandResult {
+  CommandResult { exit_code, stderr: "ranks: {message}\n" }
+}
+
+test "standings are printed or saved" with scenarios {
+  with_tool(() => {
+    expect run_command("standings scores rules") == CommandResult { stdout: example_standings }
+    expect run_command("standings scores rules --threads 3 --out results") == CommandResult {}
+    expect read_file("results") == example_standings
+  })
+}
+
+test "a run that's refused says why, and leaves the files as they were" with scenarios {
+  with_tool(() => {
+    write_file("results", "earlier")
+    write_file("twice", "id,province,math\n1,Hue,1\n1,Hue,2\n")
+    write_file("typo", "A = math\nB = maths\n")
+    expect run_command("standings twice rules -o results")
+      == refused(1, "twice: candidate 1 is listed twice")
+    expect run_command("standings scores typo -o results")
+      == refused(1, "typo:2: the scores have no subject maths")
+    expect run_command("standings lost rules -o results")
+      == refused(2, "lost: no such file or folder")
+    expect run_command("standings scores rules -o ./scores")
+      == refused(2, "--out would replace the input scores")
+    expect run_command("standings scores rules -o results --threads 0").exit_code == 2
+    expect run_command("standings scores rules -o nowhere/results").exit_code == 3
+    expect read_file("results") == "earlier" and read_file("scores") == example_scores.utf8()
+  })
+}
+
+test "after a kill, a power cut or a failing disk, the results are all old or all new"
+    with scenarios {
+  with_tool(() => {
+    write_file("results", "earlier")
+    check_all_or_nothing("standings scores rules --out results")
+  })
+}
 
 test "generate makes up the same scores for the same seed" with scenarios {
   with_tool(() => {
