@@ -2,8 +2,10 @@
 import cli
 import cores
 import io
+import parallel
 import system
 import ./combination { Combination }
+import ./cutoffs { Places }
 import ./input { Mistake }
 import ./made_up
 import ./output
@@ -20,13 +22,21 @@ data Options {
 type Threads = Int where it >= 1
 
 type Command =
-  | standings(Inputs)   // write each candidate's totals, and national and provincial ranks
-  | generate(Generate)  // make up a file of scores
+  | standings(Inputs)           // write each candidate's totals, and national and provincial ranks
+  | cutoffs(Inputs, Admission)  // write each combination's cutoff for a number of places
+  | generate(Generate)          // make up a file of scores
 
 data Inputs {
   scores: cli.File,        // CSV with the header id,province and then the subjects
   combinations: cli.File,  // lines such as: D01 = math + 2*english; english, math
 }
+
+data Admission {
+  places: SomePlaces,  // how many places there are, which may be given several times
+  province: Text?,     // admit from this province, and not from the whole nation
+}
+
+type SomePlaces = List<Places> where it.size > 0, "is required"
 
 data Generate {
   candidates: u32 = 1_000_000,  // how many candidates to make up
@@ -35,6 +45,7 @@ data Generate {
 
 Options is cli.Cli { out as "-o --out FILE", command as "COMMAND" }
 Inputs is cli.Cli { scores as "SCORES", combinations as "COMBINATIONS" }
+Admission is cli.Cli { province as "--province NAME" }
 Generate is cli.Cli
 
 // Any other failure is an io.Error, from writing the results.
@@ -74,6 +85,27 @@ fn write_standings(inputs: Inputs, out: Path?) {
   })
 }
 
+fn write_cutoffs(inputs: Inputs, admission: Admission, out: Path?) {
+  with_exam(inputs, out, (sheet, combinations) => {
+    province = find_province(sheet, admission.province)
+    rows = parallel.map(combinations, combination => {
+      cutoffs.rows(sheet, combination, province, admission.places)
+    })
+
+    io.save_or_print(out, add => {
+      add(cutoffs.header)
+      for lines in rows { add(lines) }
+    })
+  })
+}
+
+fn find_province(sheet: Sheet, wanted: Str?) -> Size? {
+  name = try wanted
+  province = sheet.provinces.find(name)
+    else fail Refusal.cannot_start("no candidate is from the province {name}")
+  province
+}
+
 fn generate(options: Generate, out: Path?) {
   output.write_table(out, made_up.header(), options.candidates, (first, end) => {
     made_up.rows(options.seed, first, end)
@@ -85,6 +117,7 @@ fn run(options: Options) {
   out = options.out?.path()
   match options.command {
     :standings(inputs) => write_standings(inputs, out)
+    :cutoffs(inputs, admission) => write_cutoffs(inputs, admission, out)
     :generate(generating) => generate(generating, out)
   }
 }

@@ -34,6 +34,24 @@ test "standings are printed or saved" with scenarios {
   })
 }
 
+test "cutoffs are written for each number of places" with scenarios {
+  with_tool(() => {
+    expect run_command("cutoffs scores rules --places 2 --places 3").stdout.lines() == [
+      "combination,places,candidates,admitted,total,tie_breakers",
+      "A,2,4,2,17.00,math=9.00",
+      "A,3,4,4,17.00,math=8.00",
+      "D,2,4,2,17.75,english=6.50",
+      "D,3,4,3,17.00,english=8.00",
+    ]
+    expect run_command("cutoffs scores rules --places 1 --province Hue").stdout.lines()[1..]
+      == ["A,1,2,2,17.00,math=8.00", "D,1,2,1,17.75,english=6.50"]
+    expect run_command("cutoffs scores rules --places 1 --province Hu")
+      == refused(2, "no candidate is from the province Hu")
+    expect run_command("cutoffs scores rules").exit_code == 2
+    expect run_command("cutoffs scores rules --places -1").exit_code == 2
+  })
+}
+
 test "a run that's refused says why, and leaves the files as they were" with scenarios {
   with_tool(() => {
     write_file("results", "earlier")
@@ -55,9 +73,10 @@ test "a run that's refused says why, and leaves the files as they were" with sce
 
 test "after a kill, a power cut or a failing disk, the results are all old or all new"
     with scenarios {
+  command = each("standings", "cutoffs --places 2")
   with_tool(() => {
     write_file("results", "earlier")
-    check_all_or_nothing("standings scores rules --out results")
+    check_all_or_nothing("{command} scores rules --out results")
   })
 }
 

@@ -73,3 +73,21 @@ pub fn Rule.ranks(self, candidates: [Candidate]) -> List<(Int, Int)?> {
     (national, provincial)
   })
 }
+
+// Fills the places from the top, and then lets in whoever is fully tied with the last one in.
+// Returns the merits of those who are admitted, best first.
+pub fn Rule.admitted(self, candidates: [Candidate], places: Size) -> List<List<Int>> {
+  var admitted = List<List<Int>>()
+  for merit in reverse candidates.filter_map(candidate => @merit(candidate)).sorted() {
+    if admitted.size < places or admitted.last() == merit { admitted.push(merit) }
+  }
+
+  admitted
+}
+
+// Writes millionths with two decimal places or more.
+pub fn decimal(millionths: Int) -> Text {
+  var digits = (millionths % 1_000_000).zero_pad(6)
+  while digits.size > 2 and digits.ends_with("0") { digits.truncate(digits.size - 1) }
+  "{millionths / 1_000_000}.{digits}"
+}
