@@ -4,6 +4,7 @@ import cores
 import io
 import parallel
 import system
+import ./appeals
 import ./combination { Combination }
 import ./cutoffs { Places }
 import ./input { Mistake }
@@ -29,6 +30,7 @@ type Command =
 data Inputs {
   scores: cli.File,        // CSV with the header id,province and then the subjects
   combinations: cli.File,  // lines such as: D01 = math + 2*english; english, math
+  appeals: cli.File?,      // correct the scores from this CSV, with the header id,subject,score
 }
 
 data Admission {
@@ -68,7 +70,12 @@ fn mistake_in(file: cli.File, mistake: Mistake) -> Refusal {
 fn with_exam<E>(inputs: Inputs, out: Path?, write: fn(Sheet, [Combination]) fails E) {
   scores = read_input(inputs.scores, out)
   definitions = read_input(inputs.combinations, out)
-  sheet = Sheet.parse(scores) catch e { fail mistake_in(inputs.scores, e) }
+  var sheet = Sheet.parse(scores) catch e { fail mistake_in(inputs.scores, e) }
+  if inputs.appeals is some(file) {
+    corrections = read_input(file, out)
+    appeals.apply(edit sheet, corrections) catch e { fail mistake_in(file, e) }
+  }
+
   combinations = combination.parse_all(definitions, sheet) catch e {
     fail mistake_in(inputs.combinations, e)
   }

@@ -3,6 +3,7 @@ import server/scenarios { CommandResult, check_all_or_nothing, read_file, run_co
 
 const example_scores: [u8] = embed "../examples/scores.csv"
 const example_combinations: [u8] = embed "../examples/combinations.txt"
+const example_appeals: [u8] = embed "../examples/appeals.csv"
 
 const example_standings = """
   id,province,A_total,A_national,A_provincial,D_total,D_national,D_provincial
@@ -18,6 +19,7 @@ fn with_tool(scene: fn()) {
   scenarios.run(main, autostart: false, () => {
     write_file("scores", example_scores)
     write_file("rules", example_combinations)
+    write_file("appeals", example_appeals)
     scene()
   })
 }
@@ -52,6 +54,20 @@ test "cutoffs are written for each number of places" with scenarios {
   })
 }
 
+test "appeals move the standings and the cutoffs" with scenarios {
+  with_tool(() => {
+    expect run_command("standings scores rules --appeals appeals").stdout.lines()[1..] == [
+      "001,Hanoi,17.00,3,2,19.50,1,1",
+      "002,Hue,17.25,2,1,,,",
+      "003,Hue,17.00,4,2,17.75,2,1",
+      "004,Hanoi,19.25,1,1,,,",
+      "005,Hue,,,,17.00,3,2",
+    ]
+    expect run_command("cutoffs scores rules --appeals appeals --places 3").stdout.lines()[1..]
+      == ["A,3,4,3,17.00,math=9.00", "D,3,3,3,17.00,english=8.00"]
+  })
+}
+
 test "a run that's refused says why, and leaves the files as they were" with scenarios {
   with_tool(() => {
     write_file("results", "earlier")
@@ -61,6 +77,10 @@ test "a run that's refused says why, and leaves the files as they were" with sce
       == refused(1, "twice: candidate 1 is listed twice")
     expect run_command("standings scores typo -o results")
       == refused(1, "typo:2: the scores have no subject maths")
+    expect run_command("standings scores rules --appeals typo -o results")
+      == refused(1, "typo:1: expected the header id,subject,score")
+    expect run_command("standings scores rules --appeals appeals -o appeals")
+      == refused(2, "--out would replace the input appeals")
     expect run_command("standings lost rules -o results")
       == refused(2, "lost: no such file or folder")
     expect run_command("standings scores rules -o ./scores")

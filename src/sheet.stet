@@ -12,6 +12,7 @@ pub type Sheet {
   pub readonly subjects: List<Str>,
   pub readonly provinces: List<Str>,
   pub readonly ids: List<Str>,
+  candidate_of: Map<Str, Size>,
   pub readonly province_of: List<u32>,
   // scores[subject][candidate], since a combination reads only a few subjects.
   pub readonly scores: List<List<Score>>,
@@ -44,7 +45,7 @@ pub fn Sheet.parse(text: [u8], piece_bytes: Size = 1 << 20) -> Sheet {
     ids.extend(part.ids)
   }
 
-  refuse_repeats(ids, "candidate", none)
+  candidate_of = positions(ids, "candidate", none)
   scores = parallel.filled_by(subjects.size, subject => {
     var column = List<Score>()
     column.reserve(ids.size)
@@ -53,7 +54,7 @@ pub fn Sheet.parse(text: [u8], piece_bytes: Size = 1 << 20) -> Sheet {
   })
 
   highest = parallel.map(scores, column => highest_in(column))
-  Sheet { subjects, provinces: provinces.keys(), ids, province_of, scores, highest }
+  Sheet { subjects, provinces: provinces.keys(), ids, candidate_of, province_of, scores, highest }
 }
 
 pub fn Sheet.size(self) -> Size { @ids.size }
@@ -64,6 +65,17 @@ pub fn Sheet.subject_named(self, field: [u8], line: Int) -> Size {
   @subjects.find(name) else fail Mistake { line, message: "the scores have no subject {name}" }
 }
 
+// Finds a candidate whom another file names on the given line.
+pub fn Sheet.candidate_named(self, field: [u8], line: Int) -> Size {
+  id = input.name(field, "id", line)
+  @candidate_of.get(id) else fail Mistake { line, message: "the scores have no candidate {id}" }
+}
+
+pub fn Sheet.correct(edit self, subject: Size, candidate: Size, score: Score) {
+  @scores[subject][candidate] = score
+  if score is some(sat) { @highest[subject] = max(@highest[subject], sat) }
+}
+
 fn parse_header(header: [u8]) -> List<Str> {
   names = header.split(',').list()
   if names.size < 3 or names[0].trim() != "id".bytes or names[1].trim() != "province".bytes {
@@ -71,7 +83,7 @@ fn parse_header(header: [u8]) -> List<Str> {
   }
 
   subjects = names[2..].map(name => input.name(name, "subject", 1))
-  refuse_repeats(subjects, "subject", 1)
+  _ = positions(subjects, "subject", 1)
   subjects
 }
 
@@ -100,7 +112,8 @@ fn Part.parse(piece: Piece, subjects: [Str]) -> Part {
   Part { provinces, ids, province_of, scores }
 }
 
-fn parse_score(field: [u8], subject: Str, line: Int) -> Score {
+// An empty field is an absence.
+pub fn parse_score(field: [u8], subject: Str, line: Int) -> Score {
   text = field.trim()
   if text.is_empty() { return none }
   score = numbers.parse(text) else fail Mistake {
@@ -126,13 +139,13 @@ fn number_of(edit numbered: Map<Str, u32>, name: Str) -> u32 {
   numbered.get_or_insert(name, u32(numbered.size))
 }
 
-fn refuse_repeats(names: [Str], what: Str, line: Int?) {
-  var seen = Set<Str>()
-  for name in names {
-    if seen.has(name) {
+fn positions(names: [Str], what: Str, line: Int?) -> Map<Str, Size> {
+  var found = Map<Str, Size>()
+  for at, name in names {
+    if found.get_or_insert(name, at) != at {
       fail Mistake { line, message: "{what} {name} is listed twice" }
     }
-
-    seen.add(name)
   }
+
+  found
 }

@@ -1,0 +1,3 @@
+id,subject,score
+002,physics,9.25
+004,english,

@@ -1,0 +1,49 @@
+import ./combination
+import ./model { Candidate, Mark, Rule, Subject }
+import ./numbers
+import ./ranking
+
+fn mistake_in(text: Str) -> Text {
+  var scores = Sheet.parse("id,province,math\n01,north,5")
+  apply(edit scores, text) catch e { return "{e.line else 0}: {e.message}" }
+  "none"
+}
+
+test mistake_in {
+  "id,subject,score"              => "none"
+  "01,math,6"                     => "1: expected the header id,subject,score"
+  "id,subject,score\n01,math"     => "2: expected 3 fields, but found 2"
+  "id,subject,score\n01,math,6,5" => "2: expected 3 fields, but found 4"
+  "id,subject,score\n\n1,math,6"  => "3: the scores have no candidate 1"
+  "id,subject,score\n01,art,6"    => "2: the scores have no subject art"
+  "id,subject,score\n01,math,six" => "2: the score for math has to be empty, or {numbers.description}"
+}
+
+test "an appeal can change, grant or annul a score, and the last one stands" {
+  var scores = Sheet.parse("id,province,math\na,north,5\nb,north,\nc,north,5\nd,north,5")
+  apply(edit scores, "id,subject,score\r\na,math,9\r\nb,math,0\r\nc,math,\r\na,math,4.5\r\n")
+  expect scores.scores[0] == [4500, 0, none, 5000]
+}
+
+type SomeCandidates = List<Candidate> where it.size > 0
+
+test "the ranks after appeals are those of the corrected scores" (
+  candidates: SomeCandidates,
+  changes: List<(u8, Subject, Mark)>,
+  rule: Rule,
+) {
+  var corrected = copy candidates, text = "id,subject,score\n"
+  for (pick, subject, mark) in changes {
+    candidate = Int(pick) % candidates.size
+    corrected[candidate].marks[Int(subject)] = mark
+    text.add("c{candidate},{subject.name},{mark.text}\n")
+  }
+
+  scores_text = model.scores_text(candidates)
+  definition = rule.definition("A")
+  var scores = Sheet.parse(scores_text)
+  apply(edit scores, text)
+  standings = ranking.rank(scores, combination.parse_all(definition, scores)[0])
+  expect standings.map(each => each.map(held => (Int(held.national), Int(held.provincial))))
+    == rule.ranks(corrected)
+}
