@@ -44,6 +44,7 @@ test "the ranks after appeals are those of the corrected scores" (
   var scores = Sheet.parse(scores_text)
   apply(edit scores, text)
   standings = ranking.rank(scores, combination.parse_all(definition, scores)[0])
-  expect standings.map(each => each.map(held => (Int(held.national), Int(held.provincial))))
-    == rule.ranks(corrected)
+  for candidate, ranks in rule.ranks(corrected) {
+    expect standings.of(candidate).map(held => (Int(held.national), Int(held.provincial))) == ranks
+  }
 }

@@ -2,7 +2,7 @@
 // tied candidates share a rank, so a tie for the last place admits all of them.
 import ./combination { Combination }
 import ./numbers
-import ./ranking { Rank, Standing }
+import ./ranking { Rank, Standings }
 import ./sheet { Sheet }
 
 pub type Places = Int where it >= 0
@@ -37,10 +37,10 @@ pub fn rows(
   out
 }
 
-fn ranks_in(province: Size?, standings: [Standing?], province_of: [u32]) -> List<Rank?> {
-  only = province else return standings.map(standing => standing?.national)
-  List.filled_by(standings.size, candidate => {
-    if province_of[candidate] == only { standings[candidate]?.provincial } else { none }
+fn ranks_in(province: Size?, standings: Standings, province_of: [u32]) -> List<Rank?> {
+  List.filled_by(province_of.size, candidate => {
+    only = province else return standings.of(candidate)?.national
+    if province_of[candidate] == only { standings.of(candidate)?.provincial } else { none }
   })
 }
 

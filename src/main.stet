@@ -120,6 +120,7 @@ fn generate(options: Generate, out: Path?) {
 }
 
 fn run(options: Options) {
+  cores.use_huge_pages()
   if options.threads is some(threads) { cores.at_most(threads) }
   out = options.out?.path()
   match options.command {

@@ -14,8 +14,25 @@ import ./histogram { Bins, Entry, Scale }
 import ./keys { Word }
 import ./sheet { Sheet }
 
+// How many items ahead to start fetching from memory.
+const prefetch_distance = 32
+
 pub type Rank = u32 where it >= 1
 pub data Standing { national: Rank, provincial: Rank }
+
+// Every candidate's standing. A `Standing?` would take half as much room again, so the two ranks
+// are kept as plain numbers, which are 0 for a candidate who is excluded.
+pub type Standings { ranks: List<(u32, u32)> }
+
+pub inline fn Standings.prefetch_after(self, candidate: Size) {
+  @ranks.prefetch(candidate + prefetch_distance)
+}
+
+// Returns none for a candidate who is excluded.
+pub inline fn Standings.of(self, candidate: Size) -> Standing? {
+  (national, provincial) = @ranks[candidate]
+  if national == 0 { none } else { Standing { national, provincial } }
+}
 
 // These change only the speed. Tests make them small, to reach every stage with a few candidates.
 pub data Tuning {
@@ -26,9 +43,8 @@ pub data Tuning {
 
 type Shard { counts: List<u32>, bins: Bins }
 
-// Returns each candidate's standing, or none for one who is excluded.
-pub fn rank(sheet: Sheet, combination: Combination, tuning: Tuning = Tuning {}) -> List<Standing?> {
-  if sheet.size() == 0 { return [] }
+pub fn rank(sheet: Sheet, combination: Combination, tuning: Tuning = Tuning {}) -> Standings {
+  if sheet.size() == 0 { return Standings { ranks: [] } }
 
   words = keys.words(combination, sheet)
   width = sheet.provinces.size
@@ -53,17 +69,21 @@ pub fn rank(sheet: Sheet, combination: Combination, tuning: Tuning = Tuning {}) 
     tally.placed
   })
 
-  var standings = List<Standing?>.filled(sheet.size(), none)
+  var ranks = List.filled(sheet.size(), (u32(0), u32(0)))
   for placed in crowds {
-    for (candidate, standing) in placed { standings[candidate] = standing }
+    for at, (candidate, standing) in placed {
+      if placed.get(at + prefetch_distance) is some((later, _)) { ranks.prefetch(later) }
+      ranks[candidate] = (standing.national, standing.provincial)
+    }
   }
 
-  standings
+  Standings { ranks }
 }
 
 fn Shard.count(sheet: Sheet, word: Word, scale: Scale, first: Size, end: Size) -> Shard {
   width = sheet.provinces.size
   var counts = List.filled(scale.bins * width, u32(0)), entries = List<Entry>()
+  entries.reserve(end - first)
   for candidate in first..end {
     key = word.formula.value(sheet.scores, candidate) else continue
     province = sheet.province_of[candidate]

@@ -6,7 +6,10 @@ type Small = Size where 1 <= it <= 40
 fn ranks(scores: Str, definition: Str, tuning: Tuning = Tuning {}) -> List<(Int, Int)?> {
   sheet = Sheet.parse(scores)
   standings = rank(sheet, combination.parse_all(definition, sheet)[0], tuning)
-  standings.map(each => each.map(standing => (Int(standing.national), Int(standing.provincial))))
+  List.filled_by(
+    sheet.size(),
+    candidate => standings.of(candidate).map(held => (Int(held.national), Int(held.provincial))),
+  )
 }
 
 test "ties share a rank, the next rank skips past them, and the absent have none" {

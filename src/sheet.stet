@@ -141,6 +141,7 @@ fn number_of(edit numbered: Map<Str, u32>, name: Str) -> u32 {
 
 fn positions(names: [Str], what: Str, line: Int?) -> Map<Str, Size> {
   var found = Map<Str, Size>()
+  found.reserve(names.size)
   for at, name in names {
     if found.get_or_insert(name, at) != at {
       fail Mistake { line, message: "{what} {name} is listed twice" }

@@ -3,11 +3,11 @@
 import parallel
 import ./combination { Combination }
 import ./numbers
-import ./ranking { Standing }
+import ./ranking { Standing, Standings }
 import ./sheet { Sheet }
 
-// Returns a list of standings for each combination.
-pub fn rank_all(sheet: Sheet, combinations: [Combination]) -> List<List<Standing?>> {
+// Returns the standings in each combination.
+pub fn rank_all(sheet: Sheet, combinations: [Combination]) -> List<Standings> {
   parallel.map(combinations, combination => ranking.rank(sheet, combination))
 }
 
@@ -25,7 +25,7 @@ pub fn header(combinations: [Combination]) -> Text {
 pub fn rows(
   sheet: Sheet,
   combinations: [Combination],
-  ranked: [List<Standing?>],
+  ranked: [Standings],
   first: Size,
   end: Size,
 ) -> List<u8> {
@@ -35,7 +35,9 @@ pub fn rows(
     out.push(',')
     out.extend(sheet.provinces[sheet.province_of[candidate]])
     for at, combination in combinations {
-      if ranked[at][candidate] is some(standing) {
+      // These are too many lists for the processor to read ahead in by itself.
+      ranked[at].prefetch_after(candidate)
+      if ranked[at].of(candidate) is some(standing) {
         total = combination.total.value(sheet.scores, candidate)
           else panic("a candidate who is ranked has a total")
         write_cells(edit out, total, standing)
