@@ -44,10 +44,33 @@ fn ranks_in(province: Size?, standings: Standings, province_of: [u32]) -> List<R
   })
 }
 
+spec fn is_within(rank: Rank?, limit: Int) -> Bool { rank is some(held) and held <= limit }
+
 // A candidate who has no rank isn't competing.
 fn find(ranks: [Rank?], places: Places) -> Cutoff {
+  claim result.admitted == ranks.count(rank => is_within(rank, places))
+  claim (result.last is none) == (result.admitted == 0)
+
+  // Students compare themselves with the published cutoff. Whoever is level with it or ahead of it
+  // is admitted, and nobody else is, so it can't separate two who share a rank.
+  claim if result.last is some(last) {
+    last < ranks.size
+      and ranks[last] is some(cutoff)
+      and every rank in ranks { is_within(rank, places) == is_within(rank, cutoff) }
+  }
+
   var admitted = 0, last: Size? = none, last_rank = 0
   for candidate, rank in ranks {
+    invariant if last is some(at) {
+      at < candidate and ranks[at] is some(held) and held == last_rank and held <= places
+    } else {
+      last_rank == 0
+    }
+
+    invariant every seen in ranks[..candidate] {
+      if is_within(seen, places) { is_within(seen, last_rank) }
+    }
+
     if rank is some(held) and held <= places {
       admitted += 1
       if held > last_rank { (last, last_rank) = (candidate, held) }

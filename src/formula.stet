@@ -4,12 +4,30 @@ import ./sheet { Score }
 pub data Term { subject: Size, factor: Int where it >= 0 }
 pub data Formula { terms: List<Term> }
 
+spec fn score_for(term: Term, scores: [List<Score>], candidate: Size) -> Score {
+  if term.subject < scores.size and candidate < scores[term.subject].size {
+    scores[term.subject][candidate]
+  } else {
+    none
+  }
+}
+
 // Returns none if the candidate missed any of the subjects, even one whose factor is 0.
 pub fn Formula.value(self, scores: [List<Score>], candidate: Size) -> Int? {
-  claim (result is none) == @terms.any(term => scores[term.subject][candidate] is none)
+  claim (result is none) == @terms.any(term => score_for(term, scores, candidate) is none)
+  claim if result is some(value) {
+    value == @terms.sum(term => term.factor * (score_for(term, scores, candidate) else 0))
+  }
 
   var sum = 0
-  for term in @terms { sum += term.factor * try scores[term.subject][candidate] }
+  for at, term in @terms {
+    invariant every done in @terms[..at] { score_for(done, scores, candidate) is not none }
+    invariant sum
+      == @terms[..at].sum(done => done.factor * (score_for(done, scores, candidate) else 0))
+
+    sum += term.factor * try scores[term.subject][candidate]
+  }
+
   sum
 }
 

@@ -2,9 +2,11 @@
 
 pub data Entry { key: Int, candidate: u32, province: u32 }
 
+type Shift = Int where 0 <= it < 64
+
 // Divides a range of keys into bins of equal width. Bin 0 has the highest keys, so everyone in an
 // earlier bin is strictly ahead.
-pub type Scale { highest: Int, shift: Int, pub readonly bins: Size }
+pub type Scale { highest: Int, shift: Shift, pub readonly bins: Size }
 
 // Makes the bins as narrow as it can. If there are two bins or more, `lowest` and `highest` are in
 // different ones.
@@ -18,9 +20,16 @@ pub fn Scale.new(lowest: Int, highest: Int, max_bins: Size) -> Scale {
 
 pub inline fn Scale.bin(self, key: Int) -> Int { (@highest - key) >> @shift }
 
+// Bins never separate equal keys, or put a lower key before a higher one.
+pub proof fn earlier_bins_are_ahead(scale: Scale, a: Int, b: Int) {
+  require 0 <= a <= scale.highest, 0 <= b <= scale.highest
+  claim if scale.bin(a) < scale.bin(b) { a > b }
+}
+
 // Adds one histogram to another.
 pub simd fn merge(edit total: [u32], part: [u32]) {
   require total.size == part.size
+  claim every at in 0..total.size { total[at] == (old total)[at] + part[at] }
 
   for at in 0..total.size { total[at] += part[at] }
 }

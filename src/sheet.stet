@@ -72,6 +72,14 @@ pub fn Sheet.candidate_named(self, field: [u8], line: Int) -> Size {
 }
 
 pub fn Sheet.correct(edit self, subject: Size, candidate: Size, score: Score) {
+  // An appeal changes its own score and no other.
+  claim @scores.size == old @scores.size
+  claim every s in 0..@scores.size {
+    @scores[s].size == (old @scores)[s].size and every c in 0..@scores[s].size {
+      @scores[s][c] == if s == subject and c == candidate { score } else { (old @scores)[s][c] }
+    }
+  }
+
   @scores[subject][candidate] = score
   if score is some(sat) { @highest[subject] = max(@highest[subject], sat) }
 }
