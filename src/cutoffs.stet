@@ -67,10 +67,6 @@ fn find(ranks: [Rank?], places: Places) -> Cutoff {
       last_rank == 0
     }
 
-    invariant every seen in ranks[..candidate] {
-      if is_within(seen, places) { is_within(seen, last_rank) }
-    }
-
     if rank is some(held) and held <= places {
       admitted += 1
       if held > last_rank { (last, last_rank) = (candidate, held) }

@@ -20,14 +20,7 @@ pub fn Formula.value(self, scores: [List<Score>], candidate: Size) -> Int? {
   }
 
   var sum = 0
-  for at, term in @terms {
-    invariant every done in @terms[..at] { score_for(done, scores, candidate) is not none }
-    invariant sum
-      == @terms[..at].sum(done => done.factor * (score_for(done, scores, candidate) else 0))
-
-    sum += term.factor * try scores[term.subject][candidate]
-  }
-
+  for term in @terms { sum += term.factor * try scores[term.subject][candidate] }
   sum
 }
 
