@@ -1,5 +1,7 @@
 // These tests run the real main on a simulated machine.
 import server/scenarios { CommandResult, check_all_or_nothing, read_file, run_command, write_file }
+import ./plain { Exam }
+import ./samples
 
 const example_scores: [u8] = embed "../examples/scores.csv"
 const example_combinations: [u8] = embed "../examples/combinations.txt"
@@ -65,6 +67,21 @@ test "appeals move the standings and the cutoffs" with scenarios {
     ]
     expect run_command("cutoffs scores rules --appeals appeals --places 3").stdout.lines()[1..]
       == ["A,3,4,3,17.00,math=9.00", "D,3,3,3,17.00,english=8.00"]
+  })
+}
+
+test "the results are the plain version's" (seed: Int, size: u8) with scenarios {
+  files = samples.files(seed, size)
+  var exam = Exam.parse(files.scores)
+  exam.correct(files.appeals)
+  with_tool(() => {
+    write_file("scores", files.scores)
+    write_file("rules", files.combinations)
+    write_file("appeals", files.appeals)
+    expect run_command("standings scores rules --appeals appeals")
+      == CommandResult { stdout: exam.standings(files.combinations) }
+    expect run_command("cutoffs scores rules --appeals appeals --places 40 --places 3")
+      == CommandResult { stdout: cutoffs.header + exam.cutoffs(files.combinations, none, [40, 3]) }
   })
 }
 

@@ -1,0 +1,153 @@
+// A plain version of the whole program, from the text of its files to the text of its results, for
+// the tests to compare the fast one with. It reads a line at a time, and ranks by sorting. It only
+// shares the readers of single names and numbers.
+import ./input { Mistake, Piece }
+import ./model
+import ./numbers
+import ./sheet { Score }
+
+pub data Candidate { id: Text, province: Text, scores: List<Score> }
+pub data Exam { subjects: List<Text>, candidates: List<Candidate> }
+
+data Rule { name: Text, weights: List<(Size, Int)>, tie_breakers: List<Size> }
+
+// The total and then the tie-breaking scores. Of two merits, the greater is ahead.
+type Merit = List<Int>
+
+// The header has to be valid.
+pub fn Exam.parse(text: [u8]) -> Exam {
+  (header, body) = Piece.of_file(text).cut_header()
+  subjects = header.split(',').list()[2..].map(name => name.trim().utf8_lossy())
+  candidates = body.lines().map(((line, row)) => parse_candidate(row, subjects, line))
+  var ids = Set<Text>()
+  for candidate in candidates {
+    if ids.has(candidate.id) {
+      fail Mistake { line: none, message: "candidate {candidate.id} is listed twice" }
+    }
+
+    ids.add(candidate.id)
+  }
+
+  Exam { subjects, candidates }
+}
+
+fn parse_candidate(row: [u8], subjects: [Text], line: Int) -> Candidate {
+  var candidate = Candidate { id: "", province: "", scores: [] }
+  fields = row.split(',').list()
+  for column, field in fields {
+    if column == 0 {
+      candidate.id = input.name(field, "id", line)
+    } else if column == 1 {
+      candidate.province = input.name(field, "province", line)
+    } else if column - 2 < subjects.size {
+      candidate.scores.push(sheet.parse_score(field, subjects[column - 2], line))
+    }
+  }
+
+  if fields.size != subjects.size + 2 {
+    fail Mistake { line, message: "expected {subjects.size + 2} fields, but found {fields.size}" }
+  }
+
+  candidate
+}
+
+// The appeals have to be valid.
+pub fn Exam.correct(edit self, appeals: Str) {
+  for appeal in appeals.lines()[1..] {
+    [id, name, score] = appeal.split(',').list() else panic("an appeal has three fields")
+    subject = @subject_named(name)
+    edit candidate = @candidates.first_where(candidate => candidate.id == id)
+      else panic("an appeal names a candidate")
+    candidate.scores[subject] = sheet.parse_score(score, name, 0)
+  }
+}
+
+fn Exam.subject_named(self, name: Str) -> Size {
+  @subjects.find_where(subject => subject == name.trim()) else panic("there's no such subject")
+}
+
+// The definitions have to be valid.
+fn Exam.rules(self, definitions: Str) -> List<Rule> {
+  var rules = List<Rule>()
+  for definition in definitions.lines() {
+    (name, some(rest)) = definition.cut('=') else continue
+    (sum, ties) = rest.cut(';')
+    weights = sum.split('+').map(term => match term.cut('*') {
+      (digits, some(subject)) =>
+        (@subject_named(subject), Int(numbers.parse(digits.trim()) else panic("a bad weight")))
+      (subject, none) => (@subject_named(subject), 1000)
+    })
+
+    tie_breakers: List<Size> = if ties is some(names) {
+      names.split(',').map(tie => @subject_named(tie))
+    } else {
+      []
+    }
+
+    rules.push(Rule { name: name.trim(), weights, tie_breakers })
+  }
+
+  rules
+}
+
+fn Rule.merit(self, candidate: Candidate) -> Merit? {
+  var merit: Merit = [0]
+  for (subject, weight) in @weights { merit[0] += weight * try candidate.scores[subject] }
+  for subject in @tie_breakers { merit.push(try candidate.scores[subject]) }
+  merit
+}
+
+// Returns the merits of those who compete in the province or the nation, from the worst up.
+fn Exam.field(self, rule: Rule, province: Str?) -> List<Merit> {
+  competing = @candidates.filter(candidate => province is none or province == candidate.province)
+  competing.filter_map(candidate => rule.merit(candidate)).sorted()
+}
+
+fn rank_in(field: [Merit], merit: Merit) -> Int {
+  1 + field.size - field.partition_point(other => other <= merit)
+}
+
+pub fn Exam.standings(self, definitions: Str) -> Text {
+  var header = "id,province"
+  var rows = @candidates.map(candidate => "{candidate.id},{candidate.province}")
+  for rule in @rules(definitions) {
+    header.add(",{rule.name}_total,{rule.name}_national,{rule.name}_provincial")
+    nation = @field(rule, none)
+    var provinces = Map<Text, List<Merit>>()
+    for at, candidate in @candidates {
+      if rule.merit(candidate) is some(merit) {
+        name = candidate.province
+        provincial = rank_in(provinces.get_or_insert_by(name, () => @field(rule, name)), merit)
+        rows[at].add(",{model.decimal(merit[0])},{rank_in(nation, merit)},{provincial}")
+      } else {
+        rows[at].add(",,,")
+      }
+    }
+  }
+
+  "{header}\n" + rows.map(row => "{row}\n").join("")
+}
+
+// Returns the lines that come after the header.
+pub fn Exam.cutoffs(self, definitions: Str, province: Str?, all_places: [Int]) -> Text {
+  var text = ""
+  for rule in @rules(definitions) {
+    field = @field(rule, province)
+    for places in all_places {
+      admitted = field.filter(merit => rank_in(field, merit) <= places)
+      cutoff = if admitted.first() is some(merit) { @cutoff_text(rule, merit) } else { "," }
+      text.add("{rule.name},{places},{field.size},{admitted.size},{cutoff}\n")
+    }
+  }
+
+  text
+}
+
+fn Exam.cutoff_text(self, rule: Rule, merit: Merit) -> Text {
+  var scores = List<Text>()
+  for at, subject in rule.tie_breakers {
+    scores.push("{@subjects[subject]}={model.decimal(merit[at + 1] * 1000)}")
+  }
+
+  "{model.decimal(merit[0])},{scores.join(";")}"
+}

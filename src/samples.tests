@@ -1,0 +1,86 @@
+// Makes up the files of small exams, in all the shapes that the fast code treats differently.
+import random { Rng }
+import ./model
+
+pub data Files { scores: Text, combinations: Text, appeals: Text }
+
+const subjects: List<Text> = ["math", "art", "music", "sport", "latin"]
+
+// Most of a paper's scores are whole steps, in thousandths.
+data Paper { step: Int, steps: Int, chance_absent: F64, chance_odd: F64, trims_zeros: Bool }
+
+fn pick<T: Copy>(edit rng: Rng, choices: [T]) -> T { choices[rng.below(choices.size)] }
+
+fn Paper.new(edit rng: Rng) -> Paper {
+  Paper {
+    step: pick(edit rng, [1, 200, 250, 250, 1000, 1000, 25_000, 3_000_000]),
+    steps: pick(edit rng, [0, 1, 2, 2, 3, 3, 5, 40, 300]),
+    chance_absent: pick(edit rng, [0.0, 0.0, 0.05, 0.05, 0.05, 0.4, 0.97]),
+    chance_odd: pick(edit rng, [0.0, 0.0, 0.0, 0.02, 0.02, 0.3]),
+    trims_zeros: rng.chance(0.3),
+  }
+}
+
+fn Paper.score(self, edit rng: Rng, chance_odd: F64) -> Text {
+  if rng.chance(@chance_absent) { return "" }
+  thousandths = if rng.chance(chance_odd) {
+    pick(edit rng, [1, 125, 125, 7330, 999_999_999, @step * (@steps + 1)])
+  } else {
+    @step * rng.below(@steps + 1)
+  }
+
+  text = model.decimal(thousandths * 1000)
+  if @trims_zeros { text.trim_end_chars("0").trim_suffix(".") } else { text }
+}
+
+fn ids(edit rng: Rng, count: Size) -> List<Text> {
+  width = pick(edit rng, [0, 5, 8, 9, 20])
+  prefix = pick(edit rng, ["", "", "số "])
+  var all = List.filled_by(count, at => "{prefix}{(3 * at).zero_pad(width)}")
+  if rng.chance(0.3) { rng.shuffle(edit all) }
+  all
+}
+
+fn combination(edit rng: Rng, name: Str) -> Text {
+  var order = copy subjects
+  rng.shuffle(edit order)
+  weights = ["", "", "", "", "2*", "1.5*", "0.35*", "0.001*", "199999.999*"]
+  terms = order[..1 + rng.below(3)].map(subject => "{pick(edit rng, weights)}{subject}")
+  rng.shuffle(edit order[..pick(edit rng, [2, 3, 5])])
+  ties = order[..pick(edit rng, [0, 1, 2, 2, 5])].join(", ")
+  "{name} = {terms.join(" + ")}{if ties.is_empty() { "" } else { "; " }}{ties}\n"
+}
+
+pub fn files(seed: Int, count: Size) -> Files {
+  var rng = random.new(seed)
+  papers = List.filled_by(subjects.size, _ => Paper.new(edit rng))
+  province_count = pick(edit rng, [1, 2, 3, 7, 40, 5000])
+  province_prefix = pick(edit rng, ["P", "P", "Tỉnh số "])
+  ending = pick(edit rng, ["\n", "\n", "\r\n"])
+  chance_untidy = pick(edit rng, [0.0, 0.0, 0.01])
+
+  all_ids = ids(edit rng, count)
+  var scores = "id,province,{subjects.join(",")}"
+  for id in all_ids {
+    var fields: List<Text> = [id, "{province_prefix}{rng.below(province_count)}"]
+    for paper in papers { fields.push(paper.score(edit rng, paper.chance_odd)) }
+    for edit field in fields {
+      if rng.chance(chance_untidy) { field = pick(edit rng, [" {field}", "{field}\t"]) }
+    }
+
+    if rng.chance(chance_untidy) { scores.add(ending) }
+    scores.add("{ending}{fields.join(",")}")
+  }
+
+  if rng.chance(0.8) { scores.add(ending) }
+
+  var appeals = "id,subject,score\n"
+  for _ in 0..rng.below(count / 8 + 1) {
+    subject = rng.below(subjects.size)
+    score = papers[subject].score(edit rng, 0.3)
+    appeals.add("{pick(edit rng, all_ids[..rng.below(count) + 1])},{subjects[subject]},{score}\n")
+  }
+
+  combinations = List.filled_by(1 + rng.below(3), at => combination(edit rng, "C{at}")).join("")
+  Files { scores, combinations, appeals }
+}
