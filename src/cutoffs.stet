@@ -1,14 +1,15 @@
 // The cutoff for a number of places. Everyone whose rank is within the places is admitted. Fully
 // tied candidates share a rank, so a tie for the last place admits all of them.
+import parallel
 import ./combination { Combination }
+import ./keys { Word }
 import ./numbers
-import ./ranking { Rank, Standings }
+import ./selection { Group }
 import ./sheet { Sheet }
 
 pub type Places = Int where it >= 0
 
-// `last` is one of the lowest-ranked candidates who are admitted. Their scores are the cutoff.
-type Cutoff { admitted: Size, last: Size? }
+const shard_size = 1 << 16
 
 pub const header = "combination,places,candidates,admitted,total,tie_breakers\n"
 
@@ -19,16 +20,30 @@ pub fn rows(
   province: Size?,
   all_places: [Places],
 ) -> List<u8> {
-  ranks = ranks_in(province, ranking.rank(sheet, combination), sheet.province_of)
-  candidates = ranks.count(rank => rank is not none)
+  words = keys.words(combination, sheet)
+  shards = parallel.filled_by(sheet.size().ceil_div(shard_size), shard => {
+    first = shard * shard_size
+    competitors(sheet, words[0], province, first, min(first + shard_size, sheet.size()))
+  })
+
+  candidates = selection.size(shards)
+  var last_places: List<Size> = all_places.map(places => Size(min(places, candidates))).sorted()
+  last_places.retain(place => place > 0)
+  ties = selection.ties_at(shards, last_places, words.size, (candidate, word) => {
+    words[word].formula.value(sheet.scores, candidate)
+      else panic("the first word excludes anyone who missed a subject")
+  })
+
   var out = List<u8>()
   for places in all_places {
-    cutoff = find(ranks, places)
-    out.extend("{combination.name},{places},{candidates},{cutoff.admitted},")
-    if cutoff.last is some(last) {
-      write_scores(edit out, sheet, combination, last)
+    out.extend("{combination.name},{places},{candidates},")
+    last_place = min(places, candidates)
+    if last_place == 0 {
+      out.extend("0,,")
     } else {
-      out.push(',')
+      tie = ties[last_places.partition_point(place => place < last_place)]
+      out.extend("{tie.end},")
+      write_scores(edit out, sheet, combination, tie.member)
     }
 
     out.push('\n')
@@ -37,43 +52,15 @@ pub fn rows(
   out
 }
 
-fn ranks_in(province: Size?, standings: Standings, province_of: [u32]) -> List<Rank?> {
-  List.filled_by(province_of.size, candidate => {
-    only = province else return standings.of(candidate)?.national
-    if province_of[candidate] == only { standings.of(candidate)?.provincial } else { none }
-  })
-}
-
-spec fn is_within(rank: Rank?, limit: Int) -> Bool { rank is some(held) and held <= limit }
-
-// A candidate who has no rank isn't competing.
-fn find(ranks: [Rank?], places: Places) -> Cutoff {
-  claim result.admitted == ranks.count(rank => is_within(rank, places))
-  claim (result.last is none) == (result.admitted == 0)
-
-  // Students compare themselves with the published cutoff. Whoever is level with it or ahead of it
-  // is admitted, and nobody else is, so it can't separate two who share a rank.
-  claim if result.last is some(last) {
-    last < ranks.size
-      and ranks[last] is some(cutoff)
-      and every rank in ranks { is_within(rank, places) == is_within(rank, cutoff) }
+fn competitors(sheet: Sheet, word: Word, province: Size?, first: Size, end: Size) -> List<Group> {
+  var groups = List<Group>()
+  for candidate in first..end {
+    if province is some(only) and sheet.province_of[candidate] != only { continue }
+    key = word.formula.value(sheet.scores, candidate) else continue
+    groups.push(Group { key, member: u32(candidate), size: 1 })
   }
 
-  var admitted = 0, last: Size? = none, last_rank = 0
-  for candidate, rank in ranks {
-    invariant if last is some(at) {
-      at < candidate and ranks[at] is some(held) and held == last_rank and held <= places
-    } else {
-      last_rank == 0
-    }
-
-    if rank is some(held) and held <= places {
-      admitted += 1
-      if held > last_rank { (last, last_rank) = (candidate, held) }
-    }
-  }
-
-  Cutoff { admitted, last }
+  groups
 }
 
 fn write_scores(edit out: List<u8>, sheet: Sheet, combination: Combination, candidate: Size) {

@@ -1,9 +1,11 @@
 // A plain version of the whole program, from the text of its files to the text of its results, for
 // the tests to compare the fast one with. It reads a line at a time, and ranks by sorting. It only
 // shares the readers of single names and numbers.
+import ./cutoffs { Places }
 import ./input { Mistake, Piece }
 import ./model
 import ./numbers
+import ./ranking { Rank }
 import ./sheet { Score }
 
 pub data Candidate { id: Text, province: Text, scores: List<Score> }
@@ -129,18 +131,54 @@ pub fn Exam.standings(self, definitions: Str) -> Text {
 }
 
 // Returns the lines that come after the header.
-pub fn Exam.cutoffs(self, definitions: Str, province: Str?, all_places: [Int]) -> Text {
+pub fn Exam.cutoffs(self, definitions: Str, province: Str?, all_places: [Places]) -> Text {
   var text = ""
   for rule in @rules(definitions) {
     field = @field(rule, province)
+    ranks = List<Rank?>.filled_by(field.size, at => Rank(rank_in(field, field[at])))
     for places in all_places {
-      admitted = field.filter(merit => rank_in(field, merit) <= places)
-      cutoff = if admitted.first() is some(merit) { @cutoff_text(rule, merit) } else { "," }
-      text.add("{rule.name},{places},{field.size},{admitted.size},{cutoff}\n")
+      cutoff = find(ranks, places)
+      scores = if cutoff.last is some(last) { @cutoff_text(rule, field[last]) } else { "," }
+      text.add("{rule.name},{places},{field.size},{cutoff.admitted},{scores}\n")
     }
   }
 
   text
+}
+
+// `last` is one of the lowest-ranked candidates who are admitted. Their scores are the cutoff.
+type Cutoff { admitted: Size, last: Size? }
+
+spec fn is_within(rank: Rank?, limit: Int) -> Bool { rank is some(held) and held <= limit }
+
+// A candidate who has no rank isn't competing.
+fn find(ranks: [Rank?], places: Places) -> Cutoff {
+  claim result.admitted == ranks.count(rank => is_within(rank, places))
+  claim (result.last is none) == (result.admitted == 0)
+
+  // Students compare themselves with the published cutoff. Whoever is level with it or ahead of it
+  // is admitted, and nobody else is, so it can't separate two who share a rank.
+  claim if result.last is some(last) {
+    last < ranks.size
+      and ranks[last] is some(cutoff)
+      and every rank in ranks { is_within(rank, places) == is_within(rank, cutoff) }
+  }
+
+  var admitted = 0, last: Size? = none, last_rank = 0
+  for candidate, rank in ranks {
+    invariant if last is some(at) {
+      at < candidate and ranks[at] is some(held) and held == last_rank and held <= places
+    } else {
+      last_rank == 0
+    }
+
+    if rank is some(held) and held <= places {
+      admitted += 1
+      if held > last_rank { (last, last_rank) = (candidate, held) }
+    }
+  }
+
+  Cutoff { admitted, last }
 }
 
 fn Exam.cutoff_text(self, rule: Rule, merit: Merit) -> Text {
