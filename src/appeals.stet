@@ -1,26 +1,40 @@
 // Corrections to the scores, from a CSV file with the header id,subject,score.
+import parallel
+import ./block { Seat }
 import ./input { Mistake, Piece }
+import ./reader { Score }
 import ./sheet { Sheet }
 
+data Correction { seat: Seat, subject: Size, score: Score }
+
 // Applies the lines in order, so the last appeal of a score stands. An empty score makes the
-// candidate absent. After a mistake, the sheet has only some of the corrections.
+// candidate absent.
 pub fn apply(edit corrected: Sheet, text: [u8]) {
   (header, body) = Piece.of_file(text).cut_header()
   if header.split(',').list().map(name => name.trim().utf8_lossy()) != ["id", "subject", "score"] {
     fail Mistake { line: 1, message: "expected the header id,subject,score" }
   }
 
-  for (line, appeal) in body.lines() {
-    fields = appeal.split(',').list()
-    [id, subject_name, score] = fields
-      else fail Mistake { line, message: "expected 3 fields, but found {fields.size}" }
+  lines = body.lines()
+  seats = corrected.seats_of(lines.map(((_, appeal)) => appeal.cut(',').0.trim()))
+  corrections = parallel.filled_by(lines.size, at => {
+    (line, appeal) = lines[at]
+    Correction.parse(appeal, line, seats[at], corrected)
+  })
 
-    candidate = corrected.candidate_named(id, line)
-    subject = corrected.subject_named(subject_name, line)
-    corrected.correct(
-      subject,
-      candidate,
-      sheet.parse_score(score, corrected.subjects[subject], line),
-    )
+  for correction in corrections {
+    corrected.correct(correction.subject, correction.seat, correction.score)
   }
+}
+
+// `found` is the candidate whom the appeal's first field names.
+fn Correction.parse(appeal: [u8], line: Int, found: Seat?, sheet: Sheet) -> Correction {
+  fields = appeal.split(',').list()
+  [id_field, subject_name, score] = fields
+    else fail Mistake { line, message: "expected 3 fields, but found {fields.size}" }
+
+  id = input.name(id_field, "id", line)
+  seat = found else fail Mistake { line, message: "the scores have no candidate {id}" }
+  subject = sheet.subject_named(subject_name, line)
+  Correction { seat, subject, score: reader.parse_score(score, sheet.subjects[subject], line) }
 }

@@ -22,7 +22,7 @@ test mistake_in {
 test "an appeal can change, grant or annul a score, and the last one stands" {
   var scores = Sheet.parse("id,province,math\na,north,5\nb,north,\nc,north,5\nd,north,5")
   apply(edit scores, "id,subject,score\r\na,math,9\r\nb,math,0\r\nc,math,\r\na,math,4.5\r\n")
-  expect scores.scores[0] == [4500, 0, none, 5000]
+  expect List.filled_by(4, row => scores.blocks[0].value(0, row)) == [4500, 0, none, 5000]
 }
 
 type SomeCandidates = List<Candidate> where it.size > 0

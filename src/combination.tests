@@ -9,7 +9,7 @@ const scores_text = """
 fn totals(definition: Str) -> List<Int?> {
   sheet = Sheet.parse(scores_text)
   total = parse_all(definition, sheet)[0].total
-  List.filled_by(sheet.size(), candidate => total.value(sheet.scores, candidate))
+  List.filled_by(sheet.size, row => total.value(sheet.blocks[0], row))
 }
 
 fn mistake_in(text: Str) -> Text {

@@ -1,6 +1,7 @@
 // The cutoff for a number of places. Everyone whose rank is within the places is admitted. Fully
 // tied candidates share a rank, so a tie for the last place admits all of them.
 import parallel
+import ./block { Block }
 import ./combination { Combination }
 import ./keys { Word }
 import ./numbers
@@ -21,16 +22,16 @@ pub fn rows(
   all_places: [Places],
 ) -> List<u8> {
   words = keys.words(combination, sheet)
-  shards = parallel.filled_by(sheet.size().ceil_div(shard_size), shard => {
-    first = shard * shard_size
-    competitors(sheet, words[0], province, first, min(first + shard_size, sheet.size()))
+  shards = parallel.map(sheet.shards(shard_size), ((first, end)) => {
+    competitors(sheet, words[0], province, first, end)
   })
 
   candidates = selection.size(shards)
   var last_places: List<Size> = all_places.map(places => Size(min(places, candidates))).sorted()
   last_places.retain(place => place > 0)
   ties = selection.ties_at(shards, last_places, words.size, (candidate, word) => {
-    words[word].formula.value(sheet.scores, candidate)
+    seat = sheet.seat(candidate)
+    words[word].formula.value(sheet.blocks[seat.block], seat.row)
       else panic("the first word excludes anyone who missed a subject")
   })
 
@@ -43,7 +44,8 @@ pub fn rows(
     } else {
       tie = ties[last_places.partition_point(place => place < last_place)]
       out.extend("{tie.end},")
-      write_scores(edit out, sheet, combination, tie.member)
+      seat = sheet.seat(tie.member)
+      write_scores(edit out, sheet, combination, sheet.blocks[seat.block], seat.row)
     }
 
     out.push('\n')
@@ -54,25 +56,32 @@ pub fn rows(
 
 fn competitors(sheet: Sheet, word: Word, province: Size?, first: Size, end: Size) -> List<Group> {
   var groups = List<Group>()
-  for candidate in first..end {
-    if province is some(only) and sheet.province_of[candidate] != only { continue }
-    key = word.formula.value(sheet.scores, candidate) else continue
-    groups.push(Group { key, member: u32(candidate), size: 1 })
+  for at in first..end {
+    block = sheet.blocks[at]
+    var rows = block.who_sat(word.formula.subjects())
+    if province is some(only) { rows.retain(row => block.province(row) == only) }
+    for position, key in word.formula.values(block, rows) {
+      groups.push(Group { key, member: u32(sheet.firsts[at] + rows[position]), size: 1 })
+    }
   }
 
   groups
 }
 
-fn write_scores(edit out: List<u8>, sheet: Sheet, combination: Combination, candidate: Size) {
-  total = combination.total.value(sheet.scores, candidate)
-    else panic("a candidate who is ranked has a total")
+fn write_scores(
+  edit out: List<u8>,
+  sheet: Sheet,
+  combination: Combination,
+  block: Block,
+  row: Size,
+) {
+  total = combination.total.value(block, row) else panic("a candidate who is ranked has a total")
   numbers.write_total(edit out, total)
   out.push(',')
   for at, subject in combination.tie_breakers {
-    score =
-      sheet.scores[subject][candidate] else panic("a candidate who is ranked sat every subject")
+    score = block.value(subject, row) else panic("a candidate who is ranked sat every subject")
     if at > 0 { out.push(';') }
     out.extend("{sheet.subjects[subject]}=")
-    numbers.write_score(edit out, score)
+    numbers.write_score(edit out, numbers.Thousandths(score))
   }
 }

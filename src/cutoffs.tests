@@ -2,7 +2,12 @@ import ./model { Candidate, Province, Rule }
 
 fn rows_text(scores: Str, definition: Str, province: Str?, all_places: [Places]) -> Text {
   sheet = Sheet.parse(scores)
-  only: Size? = if province is some(name) { sheet.provinces.find(name) } else { none }
+  only: Size? = if province is some(name) {
+    sheet.provinces.find_where(known => known == name)
+  } else {
+    none
+  }
+
   rows(sheet, combination.parse_all(definition, sheet)[0], only, all_places).utf8_lossy()
 }
 

@@ -1,27 +1,31 @@
-// A weighted sum of a candidate's scores. It's the one place that decides who is excluded.
-import ./sheet { Score }
+// A weighted sum of a candidate's scores.
+import ./block { Block }
 
 pub data Term { subject: Size, factor: Int where it >= 0 }
 pub data Formula { terms: List<Term> }
 
-spec fn score_for(term: Term, scores: [List<Score>], candidate: Size) -> Score {
-  if term.subject < scores.size and candidate < scores[term.subject].size {
-    scores[term.subject][candidate]
-  } else {
-    none
-  }
-}
-
 // Returns none if the candidate missed any of the subjects, even one whose factor is 0.
-pub fn Formula.value(self, scores: [List<Score>], candidate: Size) -> Int? {
-  claim (result is none) == @terms.any(term => score_for(term, scores, candidate) is none)
-  claim if result is some(value) {
-    value == @terms.sum(term => term.factor * (score_for(term, scores, candidate) else 0))
+pub fn Formula.value(self, block: Block, row: Size) -> Int? {
+  tested claim (result is none) == @terms.any(term => block.value(term.subject, row) is none)
+  tested claim if result is some(value) {
+    value == @terms.sum(term => term.factor * (block.value(term.subject, row) else 0))
   }
 
   var sum = 0
-  for term in @terms { sum += term.factor * try scores[term.subject][candidate] }
+  for term in @terms { sum += term.factor * try block.value(term.subject, row) }
   sum
+}
+
+pub fn Formula.subjects(self) -> List<Size> { @terms.map(term => term.subject) }
+
+// Returns the value for each of the rows, which ascend, and sat all of the subjects.
+pub fn Formula.values(self, block: Block, rows: [u32]) -> List<Int> {
+  var sums = List.filled(rows.size, 0)
+  for term in @terms {
+    if term.factor != 0 { block.add_values(term.subject, term.factor, rows, edit sums) }
+  }
+
+  sums
 }
 
 // Gives the subject one term, however often it's added.

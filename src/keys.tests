@@ -2,7 +2,10 @@ import ./model { Candidate, Rule }
 
 fn key(all: [Word], sheet: Sheet, candidate: Size) -> List<Int>? {
   var values = List<Int>()
-  for word in all { values.push(try word.formula.value(sheet.scores, candidate)) }
+  for word in all {
+    values.push(try word.formula.value(sheet.blocks[0], candidate))
+  }
+
   values
 }
 
@@ -15,7 +18,7 @@ test "keys are in the order of the total and then each tie-breaker" (
   definition = rule.definition("A")
   sheet = Sheet.parse(text)
   all = words(combination.parse_all(definition, sheet)[0], sheet)
-  expect (all[0].formula.value(sheet.scores, 0) is none) == (rule.merit(a) is none)
+  expect (all[0].formula.value(sheet.blocks[0], 0) is none) == (rule.merit(a) is none)
   if (rule.merit(a), rule.merit(b)) is (some(merit_a), some(merit_b)) {
     key_a = key(all, sheet, 0) else panic("a has every subject")
     key_b = key(all, sheet, 1) else panic("b has every subject")

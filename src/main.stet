@@ -86,8 +86,8 @@ fn with_exam<E>(inputs: Inputs, out: Path?, write: fn(Sheet, [Combination]) fail
 fn write_standings(inputs: Inputs, out: Path?) {
   with_exam(inputs, out, (sheet, combinations) => {
     ranked = standings.rank_all(sheet, combinations)
-    output.write_table(out, standings.header(combinations), sheet.size(), (first, end) => {
-      standings.rows(sheet, combinations, ranked, first, end)
+    output.write_table(out, standings.header(combinations), sheet.blocks.size, block => {
+      standings.rows(sheet, combinations, ranked, block)
     })
   })
 }
@@ -108,14 +108,16 @@ fn write_cutoffs(inputs: Inputs, admission: Admission, out: Path?) {
 
 fn find_province(sheet: Sheet, wanted: Str?) -> Size? {
   name = try wanted
-  province = sheet.provinces.find(name)
+  province = sheet.provinces.find_where(known => known == name)
     else fail Refusal.cannot_start("no candidate is from the province {name}")
   province
 }
 
 fn generate(options: Generate, out: Path?) {
-  output.write_table(out, made_up.header(), options.candidates, (first, end) => {
-    made_up.rows(options.seed, first, end)
+  block_rows = 1024
+  count = Int(options.candidates)
+  output.write_table(out, made_up.header(), count.ceil_div(block_rows), block => {
+    made_up.rows(options.seed, block * block_rows, min((block + 1) * block_rows, count))
   })
 }
 

@@ -2,26 +2,15 @@
 import io
 import parallel
 
-const block_rows = 1024
-const batch_rows = 32 * block_rows
+const batch_size = 32
 
-// `format(first, end)` returns the lines for that range of rows. A file is replaced whole or not at
+// `format(block)` returns the lines of one block of rows. A file is replaced whole or not at
 // all. With no file, the table is printed.
-pub fn write_table(
-  out: Path?,
-  header: [u8],
-  row_count: Size,
-  format: pure fn(Size, Size) -> List<u8>,
-) {
+pub fn write_table(out: Path?, header: [u8], block_count: Size, format: pure fn(Size) -> List<u8>) {
   io.save_or_print(out, add => {
     add(header)
-    for start in 0..row_count by batch_rows {
-      end = min(start + batch_rows, row_count)
-      blocks = parallel.filled_by((end - start).ceil_div(block_rows), block => {
-        first = start + block * block_rows
-        format(first, min(first + block_rows, end))
-      })
-
+    for start in 0..block_count by batch_size {
+      blocks = parallel.filled_by(min(batch_size, block_count - start), at => format(start + at))
       for block in blocks { add(block) }
     }
   })

@@ -6,7 +6,7 @@ import ./input { Mistake, Piece }
 import ./model
 import ./numbers
 import ./ranking { Rank }
-import ./sheet { Score }
+import ./reader { Score }
 
 pub data Candidate { id: Text, province: Text, scores: List<Score> }
 pub data Exam { subjects: List<Text>, candidates: List<Candidate> }
@@ -42,7 +42,7 @@ fn parse_candidate(row: [u8], subjects: [Text], line: Int) -> Candidate {
     } else if column == 1 {
       candidate.province = input.name(field, "province", line)
     } else if column - 2 < subjects.size {
-      candidate.scores.push(sheet.parse_score(field, subjects[column - 2], line))
+      candidate.scores.push(reader.parse_score(field, subjects[column - 2], line))
     }
   }
 
@@ -60,7 +60,7 @@ pub fn Exam.correct(edit self, appeals: Str) {
     subject = @subject_named(name)
     edit candidate = @candidates.first_where(candidate => candidate.id == id)
       else panic("an appeal names a candidate")
-    candidate.scores[subject] = sheet.parse_score(score, name, 0)
+    candidate.scores[subject] = reader.parse_score(score, name, 0)
   }
 }
 

@@ -44,17 +44,16 @@ pub data Tuning {
 type Shard { counts: List<u32>, bins: Bins }
 
 pub fn rank(sheet: Sheet, combination: Combination, tuning: Tuning = Tuning {}) -> Standings {
-  if sheet.size() == 0 { return Standings { ranks: [] } }
+  if sheet.size == 0 { return Standings { ranks: [] } }
 
   words = keys.words(combination, sheet)
   width = sheet.provinces.size
-  shard_size = min(tuning.shard_size, sheet.size())
+  shard_size = min(tuning.shard_size, sheet.size)
 
   // A shard's histogram has about as many counts as the shard has candidates.
   scale = Scale.new(0, words[0].highest, shard_size.ceil_div(width))
-  shards = parallel.filled_by(sheet.size().ceil_div(shard_size), shard => {
-    first = shard * shard_size
-    Shard.count(sheet, words[0], scale, first, min(first + shard_size, sheet.size()))
+  shards = parallel.map(sheet.shards(shard_size), ((first, end)) => {
+    Shard.count(sheet, words[0], scale, first, end)
   })
 
   var ahead = List.filled(scale.bins * width, u32(0))
@@ -69,7 +68,7 @@ pub fn rank(sheet: Sheet, combination: Combination, tuning: Tuning = Tuning {}) 
     tally.placed
   })
 
-  var ranks = List.filled(sheet.size(), (u32(0), u32(0)))
+  var ranks = List.filled(sheet.size, (u32(0), u32(0)))
   for placed in crowds {
     for at, (candidate, standing) in placed {
       if placed.get(at + prefetch_distance) is some((later, _)) { ranks.prefetch(later) }
@@ -83,12 +82,14 @@ pub fn rank(sheet: Sheet, combination: Combination, tuning: Tuning = Tuning {}) 
 fn Shard.count(sheet: Sheet, word: Word, scale: Scale, first: Size, end: Size) -> Shard {
   width = sheet.provinces.size
   var counts = List.filled(scale.bins * width, u32(0)), entries = List<Entry>()
-  entries.reserve(end - first)
-  for candidate in first..end {
-    key = word.formula.value(sheet.scores, candidate) else continue
-    province = sheet.province_of[candidate]
-    counts[scale.bin(key) * width + province] += 1
-    entries.push(Entry { key, candidate: u32(candidate), province })
+  for at in first..end {
+    block = sheet.blocks[at]
+    rows = block.who_sat(word.formula.subjects())
+    for position, key in word.formula.values(block, rows) {
+      province = block.province(rows[position])
+      counts[scale.bin(key) * width + province] += 1
+      entries.push(Entry { key, candidate: u32(sheet.firsts[at] + rows[position]), province })
+    }
   }
 
   Shard { counts, bins: Bins.deal(entries, scale) }
@@ -130,7 +131,8 @@ fn Tally.place(edit self, crowd: [Entry], later: [Word], sheet: Sheet) {
 }
 
 fn with_key(entry: Entry, word: Word, sheet: Sheet) -> Entry {
-  key = word.formula.value(sheet.scores, entry.candidate)
+  seat = sheet.seat(entry.candidate)
+  key = word.formula.value(sheet.blocks[seat.block], seat.row)
     else panic("the first word excludes anyone who missed a subject")
   Entry { ..entry, key }
 }

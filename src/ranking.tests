@@ -4,10 +4,10 @@ import ./model { Candidate, Mark, Province, Rule }
 type Small = Size where 1 <= it <= 40
 
 fn ranks(scores: Str, definition: Str, tuning: Tuning = Tuning {}) -> List<(Int, Int)?> {
-  sheet = Sheet.parse(scores)
+  sheet = Sheet.parse(scores, min(tuning.shard_size, 100) - 1)  // A shard is made of whole pieces.
   standings = rank(sheet, combination.parse_all(definition, sheet)[0], tuning)
   List.filled_by(
-    sheet.size(),
+    sheet.size,
     candidate => standings.of(candidate).map(held => (Int(held.national), Int(held.provincial))),
   )
 }

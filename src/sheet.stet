@@ -1,160 +1,126 @@
-// Every candidate's scores, as read from a CSV file. Candidates, provinces and subjects are known
-// by their positions, which follow the order of the file.
+// Every candidate's scores, as read from a CSV file. The candidates are in the order of the file.
+// Provinces and subjects are known by their positions.
 import parallel
+import ./block { Block, Seat }
+import ./directory
 import ./input { Mistake, Piece }
+import ./marking { Marking }
 import ./numbers { Thousandths }
+import ./reader { Part, Reader, Score }
 
-// An absence is none, so it can't be taken for a zero.
-pub type Score = Thousandths?
+// A piece's text, and the lists that are made from it, fit in a core's cache.
+pub const usual_piece_bytes = 1 << 16
 
-// The names are borrowed from the file's text.
+// The sample is the starts of this many pieces, from all through the file.
+const sampled_pieces = 8
+
 pub type Sheet {
-  pub readonly subjects: List<Str>,
-  pub readonly provinces: List<Str>,
-  pub readonly ids: List<Str>,
-  candidate_of: Map<Str, Size>,
-  pub readonly province_of: List<u32>,
-  // scores[subject][candidate], since a combination reads only a few subjects.
-  pub readonly scores: List<List<Score>>,
+  pub readonly subjects: List<Text>,
+  pub readonly markings: List<Marking>,
   // For each subject, a score that nobody's is above.
   pub readonly highest: List<Thousandths>,
-}
-
-// The candidates in one piece of the file. It numbers the provinces in its own way.
-type Part {
-  provinces: Map<Str, u32>,
-  ids: List<Str>,
-  province_of: List<u32>,
-  scores: List<List<Score>>,
+  pub readonly provinces: List<Text>,
+  // None of them is empty.
+  pub readonly blocks: List<Block>,
+  // How many candidates come before each block.
+  pub readonly firsts: List<Size>,
+  pub readonly size: Size,
+  ids_ascend: Bool,
 }
 
 // Threads read pieces of about `piece_bytes` each. Of several bad lines, the first is reported.
-pub fn Sheet.parse(text: [u8], piece_bytes: Size = 1 << 20) -> Sheet {
+pub fn Sheet.parse(text: [u8], piece_bytes: Size = usual_piece_bytes) -> Sheet {
   (header, body) = Piece.of_file(text).cut_header()
-  subjects = parse_header(header)
-  parts = parallel.map(body.split(piece_bytes), piece => Part.parse(piece, subjects))
-  if parts.sum(part => part.ids.size) > u32.max_value() {
+  pieces = body.split(piece_bytes)
+  sample = sampled(pieces.size).map(at => sample_of(pieces[at].text))
+  reader = Reader.new(header, sample)
+  Sheet.join(reader, parallel.map(pieces, piece => reader.read(piece)))
+}
+
+fn sampled(pieces: Size) -> List<Size> {
+  count = min(pieces, sampled_pieces)
+  List.filled_by(count, at => Size(at * pieces / count))
+}
+
+fn sample_of(piece: [u8]) -> [u8] {
+  size = piece.size / sampled_pieces
+  piece[..size + piece[size..].find_or_end('\n')]
+}
+
+fn Sheet.join(reader: Reader, take parts: List<Part>) -> Sheet {
+  var provinces = copy reader.provinces, blocks = List<Block>()
+  var firsts = List<Size>(), size: Size = 0
+  for part in take parts {
+    numbers = part.strangers.map(name => provinces.get_or_insert(name, u32(provinces.size)))
+    var block = take part.block
+    block.renumber_odd_provinces(stranger => numbers[stranger])
+    if block.size() == 0 { continue }
+    firsts.push(size)
+    size += block.size()
+    blocks.push(block)
+  }
+
+  if size > u32.max_value() {
     fail Mistake { line: none, message: "there are too many candidates to rank" }
   }
 
-  var provinces = Map<Str, u32>(), ids = List<Str>(), province_of = List<u32>()
-  for part in parts {
-    var renumbered = List<u32>()
-    for name, _ in part.provinces { renumbered.push(number_of(edit provinces, name)) }
-    for province in part.province_of { province_of.push(renumbered[province]) }
-    ids.extend(part.ids)
+  ids_ascend = directory.ids_ascend(blocks)
+  if not ids_ascend and directory.first_repeat(blocks) is some(seat) {
+    id = blocks[seat.block].ids.at(seat.row).utf8_lossy()
+    fail Mistake { line: none, message: "candidate {id} is listed twice" }
   }
 
-  candidate_of = positions(ids, "candidate", none)
-  scores = parallel.filled_by(subjects.size, subject => {
-    var column = List<Score>()
-    column.reserve(ids.size)
-    for part in parts { column.extend(part.scores[subject]) }
-    column
-  })
-
-  highest = parallel.map(scores, column => highest_in(column))
-  Sheet { subjects, provinces: provinces.keys(), ids, candidate_of, province_of, scores, highest }
+  Sheet {
+    subjects: reader.subjects,
+    markings: reader.markings,
+    highest: highest_scores(reader.markings[..reader.subjects.size], blocks),
+    provinces: provinces.keys(),
+    blocks,
+    firsts,
+    size,
+    ids_ascend,
+  }
 }
 
-pub fn Sheet.size(self) -> Size { @ids.size }
+fn highest_scores(markings: [Marking], blocks: [Block]) -> List<Thousandths> {
+  List.filled_by(markings.size, subject => {
+    var highest = markings[subject].highest()
+    for block in blocks {
+      for held in block.odds_in(subject) { highest = max(highest, Thousandths(held.value)) }
+    }
+
+    highest
+  })
+}
+
+// Finds a candidate by their position in the file.
+pub fn Sheet.seat(self, candidate: Size) -> Seat {
+  block = @firsts.partition_point(first => first <= candidate) - 1
+  Seat { block, row: candidate - @firsts[block] }
+}
+
+// Divides the blocks into runs of about `size` candidates, and returns the range of each run.
+pub fn Sheet.shards(self, size: Size) -> List<(Size, Size)> {
+  require size >= 1
+
+  count = min(@size.ceil_div(size), @blocks.size)
+  List.filled_by(count, at => (at * @blocks.size / count, (at + 1) * @blocks.size / count))
+}
 
 // Finds a subject that another file names on the given line.
 pub fn Sheet.subject_named(self, field: [u8], line: Int) -> Size {
   name = input.name(field, "subject", line)
-  @subjects.find(name) else fail Mistake { line, message: "the scores have no subject {name}" }
+  @subjects.find_where(subject => subject == name)
+    else fail Mistake { line, message: "the scores have no subject {name}" }
 }
 
-// Finds a candidate whom another file names on the given line.
-pub fn Sheet.candidate_named(self, field: [u8], line: Int) -> Size {
-  id = input.name(field, "id", line)
-  @candidate_of.get(id) else fail Mistake { line, message: "the scores have no candidate {id}" }
+// Returns the seat of the candidate with each id, if there is one.
+pub fn Sheet.seats_of(self, ids: [[u8]]) -> List<Seat?> {
+  if not @ids_ascend { return directory.scan(@blocks, ids) }
+  parallel.map(ids, id => directory.search(@blocks, id))
 }
 
-pub fn Sheet.correct(edit self, subject: Size, candidate: Size, score: Score) {
-  // An appeal changes its own score and no other.
-  claim @scores.size == old @scores.size
-  claim every s in 0..@scores.size {
-    @scores[s].size == (old @scores)[s].size and every c in 0..@scores[s].size {
-      @scores[s][c] == if s == subject and c == candidate { score } else { (old @scores)[s][c] }
-    }
-  }
-
-  @scores[subject][candidate] = score
+pub fn Sheet.correct(edit self, subject: Size, seat: Seat, score: Score) {
+  @blocks[seat.block].set(subject, seat.row, score)
   if score is some(sat) { @highest[subject] = max(@highest[subject], sat) }
-}
-
-fn parse_header(header: [u8]) -> List<Str> {
-  names = header.split(',').list()
-  if names.size < 3 or names[0].trim() != "id".bytes or names[1].trim() != "province".bytes {
-    fail Mistake { line: 1, message: "expected the header id,province and then the subjects" }
-  }
-
-  subjects = names[2..].map(name => input.name(name, "subject", 1))
-  _ = positions(subjects, "subject", 1)
-  subjects
-}
-
-fn Part.parse(piece: Piece, subjects: [Str]) -> Part {
-  var provinces = Map<Str, u32>(), ids = List<Str>(), province_of = List<u32>()
-  var scores = List.filled(subjects.size, List<Score>())
-  for (line, text) in piece.lines() {
-    var column = 0
-    for field in text.split(',') {
-      if column == 0 {
-        ids.push(input.name(field, "id", line))
-      } else if column == 1 {
-        province_of.push(number_of(edit provinces, input.name(field, "province", line)))
-      } else if column - 2 < subjects.size {
-        scores[column - 2].push(parse_score(field, subjects[column - 2], line))
-      }
-
-      column += 1
-    }
-
-    if column != subjects.size + 2 {
-      fail Mistake { line, message: "expected {subjects.size + 2} fields, but found {column}" }
-    }
-  }
-
-  Part { provinces, ids, province_of, scores }
-}
-
-// An empty field is an absence.
-pub fn parse_score(field: [u8], subject: Str, line: Int) -> Score {
-  text = field.trim()
-  if text.is_empty() { return none }
-  score = numbers.parse(text) else fail Mistake {
-    line,
-    message: "the score for {subject} has to be empty, or {numbers.description}",
-  }
-
-  score
-}
-
-fn highest_in(column: [Score]) -> Thousandths {
-  var highest: Thousandths = 0
-  for score in column {
-    if score is some(sat) { highest = max(highest, sat) }
-  }
-
-  highest
-}
-
-fn number_of(edit numbered: Map<Str, u32>, name: Str) -> u32 {
-  from name
-
-  numbered.get_or_insert(name, u32(numbered.size))
-}
-
-fn positions(names: [Str], what: Str, line: Int?) -> Map<Str, Size> {
-  var found = Map<Str, Size>()
-  found.reserve(names.size)
-  for at, name in names {
-    if found.get_or_insert(name, at) != at {
-      fail Mistake { line, message: "{what} {name} is listed twice" }
-    }
-  }
-
-  found
 }

@@ -1,3 +1,23 @@
+import ./appeals
+import ./plain { Candidate, Exam }
+import ./samples
+
+fn Sheet.candidates(self) -> List<Candidate> {
+  @blocks.flat_map(block => List.filled_by(block.size(), row => Candidate {
+    id: block.ids.at(row).utf8_lossy(),
+    province: @provinces[block.province(row)],
+    scores: List.filled_by(@subjects.size, subject => {
+      block.value(subject, row).map(score => Thousandths(score))
+    }),
+  }))
+}
+
+fn Sheet.ids(self) -> List<Text> { @candidates().map(candidate => candidate.id) }
+
+fn Sheet.scores(self, subject: Size) -> List<Score> {
+  @candidates().map(candidate => candidate.scores[subject])
+}
+
 // Returns the mistake in a file, after its line number.
 fn mistake_in(text: [u8], piece_bytes: Size = 100) -> Text {
   _ = Sheet.parse(text, piece_bytes) catch e { return "{e.line else 0}: {e.message}" }
@@ -7,19 +27,21 @@ fn mistake_in(text: [u8], piece_bytes: Size = 100) -> Text {
 test "a file is read the same way however it's divided among threads" {
   text = "id,province,math,art\n07,Huế,7.5,\n7,Hà Nội,0,10\n8,Huế,,\n9,Cà Mau,1.125,2\n"
   sheet = Sheet.parse(text, each(0..80))
-  expect sheet.subjects == ["math", "art"] and sheet.ids == ["07", "7", "8", "9"]
-  expect sheet.provinces == ["Huế", "Hà Nội", "Cà Mau"] and sheet.province_of == [0, 1, 0, 2]
-  expect sheet.scores[0] == [7500, 0, none, 1125] and sheet.scores[1] == [none, 10_000, none, 2000]
+  expect sheet.subjects == ["math", "art"] and sheet.ids() == ["07", "7", "8", "9"]
+  expect sheet.provinces.sorted() == ["Cà Mau", "Huế", "Hà Nội"]
+  expect sheet.candidates().map(candidate => candidate.province)
+    == ["Huế", "Hà Nội", "Huế", "Cà Mau"]
+  expect sheet.scores(0) == [7500, 0, none, 1125] and sheet.scores(1) == [none, 10_000, none, 2000]
   expect sheet.highest == [7500, 10_000]
 }
 
 test "a byte-order mark, CR LF, spaces, blank lines and no last line break are accepted" {
   sheet = Sheet.parse("\u{feff}id, province, math\r\n a , north , 1 \r\n\r\nb,north, \r\nc,north,2")
-  expect sheet.ids == ["a", "b", "c"] and sheet.provinces == ["north"]
-  expect sheet.scores[0] == [1000, none, 2000]
+  expect sheet.ids() == ["a", "b", "c"] and sheet.provinces == ["north"]
+  expect sheet.scores(0) == [1000, none, 2000]
 }
 
-expect Sheet.parse("id,province,math").size() == 0
+expect Sheet.parse("id,province,math").size == 0
 
 test mistake_in {
   ""                               => "1: expected the header id,province and then the subjects"
@@ -41,4 +63,52 @@ expect mistake_in(concat(["id,province,math\n", [0xff], ",n,1"])) == "2: the id 
 test "the first bad line is reported, whichever thread finds it" {
   text = "id,province,math\na,n,1\n\nb,n,2\nc,n\nd,n,3\ne\n"
   expect mistake_in(text, each(0..30)) == "5: expected 3 fields, but found 2"
+}
+
+test "a sheet holds what the plain version reads, before and after appeals" (
+  seed: Int,
+  size: u8,
+  piece_bytes: u16,
+) {
+  files = samples.files(seed, Int(size) * 2)
+  var sheet = Sheet.parse(files.scores, piece_bytes % 4000), exam = Exam.parse(files.scores)
+  expect sheet.candidates() == exam.candidates
+  appeals.apply(edit sheet, files.appeals)
+  exam.correct(files.appeals)
+  expect sheet.candidates() == exam.candidates
+  for subject, highest in sheet.highest {
+    expect sheet.scores(subject).all(score => (score else 0) <= highest)
+  }
+}
+
+const damage: [u8] = [',', '\n', '\r', ' ', '"', '.', '0', '3', 'x', 0, 0x7f, 0xff]
+
+test "a damaged file is read or refused as the plain version does it" (
+  seed: Int,
+  size: u8,
+  piece_bytes: u16,
+  changes: [(u16, u8); 2],
+) {
+  var text = samples.files(seed, size % 64 + 1).scores.into_bytes()
+  body = text.find_or_end('\n') + 1
+  for (at, pick) in changes {
+    text[body + at % (text.size - body)] = damage[pick % damage.size]
+  }
+
+  exam = Exam.parse(text) catch e {
+    expect mistake_in(text, piece_bytes % 1000) == "{e.line else 0}: {e.message}"
+    return
+  }
+
+  expect Sheet.parse(text, piece_bytes % 1000).candidates() == exam.candidates
+}
+
+test "of several repeated ids, the one that's repeated first is reported" (ids: List<u8>) {
+  text = "id,province,math\n" + ids.map(id => "{id % 32},n,1\n").join("")
+  _ = Exam.parse(text) catch e {
+    expect mistake_in(text, 10) == "0: {e.message}"
+    return
+  }
+
+  expect mistake_in(text, 10) == "none"
 }

@@ -21,25 +21,26 @@ pub fn header(combinations: [Combination]) -> Text {
   text + "\n"
 }
 
-// Returns the lines of the candidates from `first` up to `end`.
+// Returns the lines of the candidates in one block.
 pub fn rows(
   sheet: Sheet,
   combinations: [Combination],
   ranked: [Standings],
-  first: Size,
-  end: Size,
+  block_number: Size,
 ) -> List<u8> {
   var out = List<u8>()
-  for candidate in first..end {
-    out.extend(sheet.ids[candidate])
+  block = sheet.blocks[block_number]
+  for row in 0..block.size() {
+    candidate = sheet.firsts[block_number] + row
+    out.extend(block.ids.at(row))
     out.push(',')
-    out.extend(sheet.provinces[sheet.province_of[candidate]])
+    out.extend(sheet.provinces[block.province(row)])
     for at, combination in combinations {
       // These are too many lists for the processor to read ahead in by itself.
       ranked[at].prefetch_after(candidate)
       if ranked[at].of(candidate) is some(standing) {
-        total = combination.total.value(sheet.scores, candidate)
-          else panic("a candidate who is ranked has a total")
+        total =
+          combination.total.value(block, row) else panic("a candidate who is ranked has a total")
         write_cells(edit out, total, standing)
       } else {
         out.extend(",,,")

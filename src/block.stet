@@ -1,0 +1,137 @@
+// A run of candidates, with a byte for each score. There's a column for each subject, and then one
+// for the number of the candidate's province.
+import masks
+import ./ids { Ids }
+import ./marking { Marking, absent, odd }
+
+// Where a candidate is in a list of blocks.
+pub data Seat { block: Size, row: Size }
+Seat is Ordered
+
+// A value whose code is `odd`, and the position of that code.
+pub data Odd { at: u32, value: u32 }
+
+pub type Block {
+  pub readonly ids: Ids,
+  pub readonly markings: List<Marking>,
+  codes: List<u8>,  // One column after another.
+  odds: List<Odd>,  // In the order of their codes.
+}
+  tested claim @codes.size == @markings.size * @ids.size
+  tested claim every i in 1..@odds.size { @odds[i - 1].at < @odds[i].at }
+
+pub fn Block.new(
+  take ids: Ids,
+  markings: [Marking],
+  take codes: List<u8>,
+  take odds: List<Odd>,
+) -> Block {
+  require codes.size == markings.size * ids.size
+  require every i in 1..odds.size { odds[i - 1].at < odds[i].at }
+
+  Block { ids, markings: markings.list(), codes, odds }
+}
+
+pub inline fn Block.size(self) -> Size { @ids.size }
+pub inline fn Block.province_column(self) -> Size { @markings.size - 1 }
+pub inline fn Block.codes_in(self, column: Size) -> [u8] { @codes.chunk(column, @size()) }
+
+pub fn Block.odds_in(self, column: Size) -> [Odd] {
+  @odds[@odds_before(column * @size())..@odds_before((column + 1) * @size())]
+}
+
+inline fn Block.odds_before(self, at: Size) -> Size { @odds.partition_point(held => held.at < at) }
+
+// Returns none for an absence.
+pub inline fn Block.value(self, column: Size, row: Size) -> u32? {
+  code = @codes_in(column)[row]
+  if code < odd { return code * @markings[column].step }
+  if code == absent { none } else { @odd_value(column * @size() + row) }
+}
+
+fn Block.odd_value(self, at: Size) -> u32 {
+  held = @odds[@odds_before(at)]
+  if held.at != at { panic("every odd code has a value") }
+  held.value
+}
+
+pub inline fn Block.province(self, row: Size) -> u32 {
+  @value(@province_column(), row) else panic("everyone has a province")
+}
+
+pub fn Block.set(edit self, column: Size, row: Size, value: u32?) {
+  require column < @markings.size, row < @size()
+
+  // An appeal changes its own score and no other.
+  tested claim every c in 0..@markings.size {
+    every r in 0..@size() {
+      @value(c, r) == if c == column and r == row { value } else { (old self).value(c, r) }
+    }
+  }
+
+  at = column * @size() + row
+  position = @odds_before(at)
+  if @odds.get(position)?.at == u32(at) { @odds.remove(position) }
+  @codes[at] = absent
+  if value is some(held) {
+    @codes[at] = @markings[column].code(held)
+    if @codes[at] == odd { @odds.insert(position, Odd { at: u32(at), value: held }) }
+  }
+}
+
+// Gives each odd value in the province column a new number.
+pub fn Block.renumber_odd_provinces(edit self, number_of: fn(u32) -> u32) {
+  column = @province_column()
+  for held in @odds.split_off(@odds_before(column * @size())) {
+    value = number_of(held.value)
+    @codes[held.at] = @markings[column].code(value)
+    if @codes[held.at] == odd { @odds.push(Odd { ..held, value }) }
+  }
+}
+
+// Returns the rows of those who sat all of the subjects.
+pub simd fn Block.who_sat(self, subjects: [Size]) -> List<u32> {
+  // The extra rows make up a whole mask.
+  var highest = List.filled(@size().round_up(64), absent)
+  highest[..@size()].fill(0)
+  for subject in subjects { raise(edit highest[..@size()], @codes_in(subject)) }
+
+  var rows = List.filled(@size(), u32(0)), count: Size = 0
+  for first in 0..highest.size by 64 {
+    group = highest[first..first + 64]
+    var sat = masks.bitmask_x64(k => group[k] != absent)
+    while sat != 0 {
+      rows[count] = u32(first + masks.first_set_bit(sat))
+      count += 1
+      sat = masks.clear_first_set_bit(sat)
+    }
+  }
+
+  rows.truncate(count)
+  rows
+}
+
+inline fn raise(edit highest: [u8], codes: [u8]) {
+  require highest.size == codes.size
+
+  for row in 0..codes.size { highest[row] = max(highest[row], codes[row]) }
+}
+
+// Adds a multiple of each row's value to its sum. The rows ascend, and none of them is absent.
+pub fn Block.add_values(self, column: Size, factor: Int, rows: [u32], edit sums: [Int]) {
+  require rows.size == sums.size
+
+  codes = @codes_in(column)
+  step = Int(@markings[column].step)
+  odds = @odds_in(column)
+  var next_odd: Size = 0
+  for at, row in rows {
+    code = codes[row]
+    if code < odd {
+      sums[at] += factor * (code * step)
+    } else {
+      while odds[next_odd].at < column * @size() + row { next_odd += 1 }
+      sums[at] += factor * odds[next_odd].value
+    }
+  }
+}

@@ -1,0 +1,145 @@
+// Reads pieces of a file of scores into blocks. A sample of the file tells it beforehand how each
+// paper is marked, and what most of the provinces are.
+import ./block { Block, Odd }
+import ./ids { Ids }
+import ./input { Mistake, Piece }
+import ./marking { Marking, absent, odd }
+import ./numbers { Thousandths }
+
+// An absence is none, so it can't be taken for a zero.
+pub type Score = Thousandths?
+
+pub type Reader {
+  pub readonly subjects: List<Text>,
+  // One for each subject, and then one for the numbers of the provinces that are in the sample.
+  pub readonly markings: List<Marking>,
+  pub readonly provinces: Map<Text, u32>,
+}
+
+// One piece of the file. The reader doesn't know the provinces in `strangers`, so the block has
+// them as odd values, which are positions in that list.
+pub data Part { block: Block, strangers: List<Text> }
+
+// The sample is some runs of whole lines. Any mistakes in it are left for `read` to report.
+pub fn Reader.new(header: [u8], sample: [[u8]]) -> Reader {
+  subjects = parse_header(header)
+  var spellings = List.filled(subjects.size + 2, Map<[u8], Int>())
+  for text in sample {
+    for line in text.split('\n') {
+      var column = 0
+      for field in line.split(',') {
+        if 0 < column < spellings.size { spellings[column].increment(field) }
+        column += 1
+      }
+    }
+  }
+
+  var provinces = Map<Text, u32>()
+  for field, _ in spellings[1] {
+    name = input.name(field, "province", 0) catch _ { continue }
+    if provinces.size < odd { _ = provinces.get_or_insert(name, u32(provinces.size)) }
+  }
+
+  var markings = spellings[2..].map(counts => guess_marking(counts))
+  markings.push(Marking { step: 1, levels: odd })
+  Reader { subjects, markings, provinces }
+}
+
+fn parse_header(header: [u8]) -> List<Text> {
+  names = header.split(',').list()
+  if names.size < 3 or names[0].trim() != "id".bytes or names[1].trim() != "province".bytes {
+    fail Mistake { line: 1, message: "expected the header id,province and then the subjects" }
+  }
+
+  var subjects = Set<Text>()
+  for subject in names[2..].map(name => input.name(name, "subject", 1)) {
+    if subjects.has(subject) {
+      fail Mistake { line: 1, message: "subject {subject} is listed twice" }
+    }
+
+    subjects.add(subject)
+  }
+
+  subjects.keys()
+}
+
+fn guess_marking(spellings: Map<[u8], Int>) -> Marking {
+  var counts = Map<Thousandths, Int>()
+  for field, count in spellings {
+    if numbers.parse(field.trim()) is some(score) { counts.get_or_insert(score, 0) += count }
+  }
+
+  Marking.guess(counts)
+}
+
+pub fn Reader.read(self, piece: Piece) -> Part {
+  lines = piece.lines()
+  subjects = @subjects.size
+  var draft = Draft.new(self, lines.size), ids = Ids.new()
+  for row, (line, text) in lines {
+    var column = 0
+    for field in text.split(',') {
+      if column == 0 {
+        ids.push(input.name(field, "id", line))
+      } else if column == 1 {
+        draft.put_province(self, row, input.name(field, "province", line))
+      } else if column - 2 < subjects {
+        draft.put_score(self, column - 2, row, parse_score(field, @subjects[column - 2], line))
+      }
+
+      column += 1
+    }
+
+    if column != subjects + 2 {
+      fail Mistake { line, message: "expected {subjects + 2} fields, but found {column}" }
+    }
+  }
+
+  draft.finish(self, ids)
+}
+
+// An empty field is an absence.
+pub fn parse_score(field: [u8], subject: Str, line: Int) -> Score {
+  text = field.trim()
+  if text.is_empty() { return none }
+  score = numbers.parse(text) else fail Mistake {
+    line,
+    message: "the score for {subject} has to be empty, or {numbers.description}",
+  }
+
+  score
+}
+
+// A part that's being filled in, in any order.
+type Draft { rows: Size, codes: List<u8>, odds: List<Odd> = [], strangers: Map<Text, u32> = Map() }
+
+fn Draft.new(reader: Reader, rows: Size) -> Draft {
+  Draft { rows, codes: List.filled(reader.markings.size * rows, u8(0)) }
+}
+
+fn Draft.put_score(edit self, reader: Reader, subject: Size, row: Size, score: Score) {
+  at = subject * @rows + row
+  value = score else {
+    @codes[at] = absent
+    return
+  }
+
+  @codes[at] = reader.markings[subject].code(value)
+  if @codes[at] == odd { @odds.push(Odd { at: u32(at), value }) }
+}
+
+fn Draft.put_province(edit self, reader: Reader, row: Size, name: Str) {
+  at = reader.subjects.size * @rows + row
+  if reader.provinces.get(name) is some(number) {
+    @codes[at] = u8(number)
+  } else {
+    @codes[at] = odd
+    @odds.push(Odd { at: u32(at), value: @strangers.get_or_insert(name, u32(@strangers.size)) })
+  }
+}
+
+fn Draft.finish(take self, reader: Reader, take ids: Ids) -> Part {
+  var odds = take @odds
+  if not odds.is_sorted_by(held => held.at) { odds.sort_by_int(held => held.at) }
+  Part { block: Block.new(ids, reader.markings, take @codes, odds), strangers: @strangers.keys() }
+}
