@@ -10,6 +10,13 @@ pub type Ids {
 
 pub fn Ids.new() -> Ids { Ids {} }
 
+// The text is `size` ids of the same width.
+pub fn Ids.of_width(width: Size, size: Size, take text: List<u8>) -> Ids {
+  require text.size == width * size
+
+  Ids { size, text, width }
+}
+
 pub fn Ids.push(edit self, id: [u8]) {
   if @size == 0 { @width = id.size }
   if @starts.is_empty() and id.size != @width {

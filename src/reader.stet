@@ -1,10 +1,15 @@
 // Reads pieces of a file of scores into blocks. A sample of the file tells it beforehand how each
 // paper is marked, and what most of the provinces are.
 import ./block { Block, Odd }
+import ./fields { Fields }
 import ./ids { Ids }
 import ./input { Mistake, Piece }
 import ./marking { Marking, absent, odd }
 import ./numbers { Thousandths }
+import ./spellings { Spellings }
+
+// The text of this many rows stays in the fastest cache while each column is looked up.
+const tile_rows = 192
 
 // An absence is none, so it can't be taken for a zero.
 pub type Score = Thousandths?
@@ -14,6 +19,8 @@ pub type Reader {
   // One for each subject, and then one for the numbers of the provinces that are in the sample.
   pub readonly markings: List<Marking>,
   pub readonly provinces: Map<Text, u32>,
+  // In the order of the file's columns, after the id.
+  spellings: List<Spellings>,
 }
 
 // One piece of the file. The reader doesn't know the provinces in `strangers`, so the block has
@@ -23,26 +30,53 @@ pub data Part { block: Block, strangers: List<Text> }
 // The sample is some runs of whole lines. Any mistakes in it are left for `read` to report.
 pub fn Reader.new(header: [u8], sample: [[u8]]) -> Reader {
   subjects = parse_header(header)
-  var spellings = List.filled(subjects.size + 2, Map<[u8], Int>())
+  seen = count_fields(sample, subjects.size + 2)
+  var provinces = Map<Text, u32>()
+  var spellings: List<Spellings> = [
+    learn(seen[1], ',', field => {
+      name = input.name(field, "province", 0) catch _ { return odd }
+      if provinces.size == odd and not provinces.has(name) { return odd }
+      u8(provinces.get_or_insert(name, u32(provinces.size)))
+    }),
+  ]
+
+  var markings = seen[2..].map(counts => guess_marking(counts))
+  for subject, marking in markings {
+    separator: u8 = if subject == subjects.size - 1 { '\n' } else { ',' }
+    spellings.push(learn(seen[subject + 2], separator, field => {
+      score = parse_score(field, "", 0) catch _ { return odd }
+      if score is some(sat) { marking.code(sat) } else { absent }
+    }))
+  }
+
+  markings.push(Marking { step: 1, levels: odd })
+  Reader { subjects, markings, provinces, spellings }
+}
+
+// Counts how often each field comes up in each column, apart from the ids.
+fn count_fields(sample: [[u8]], width: Size) -> List<Map<[u8], Int>> {
+  var seen = List.filled(width, Map<[u8], Int>())
   for text in sample {
     for line in text.split('\n') {
       var column = 0
       for field in line.split(',') {
-        if 0 < column < spellings.size { spellings[column].increment(field) }
+        if 0 < column < width { seen[column].increment(field) }
         column += 1
       }
     }
   }
 
-  var provinces = Map<Text, u32>()
-  for field, _ in spellings[1] {
-    name = input.name(field, "province", 0) catch _ { continue }
-    if provinces.size < odd { _ = provinces.get_or_insert(name, u32(provinces.size)) }
+  seen
+}
+
+fn learn(seen: Map<[u8], Int>, separator: u8, code_of: fn([u8]) -> u8) -> Spellings {
+  var known = List<(List<u8>, u8)>()
+  for entry in seen.entry_list().sorted_by(entry => -entry.value) {
+    code = code_of(entry.key)
+    if code != odd { known.push((concat([entry.key, [separator]]), code)) }
   }
 
-  var markings = spellings[2..].map(counts => guess_marking(counts))
-  markings.push(Marking { step: 1, levels: odd })
-  Reader { subjects, markings, provinces }
+  Spellings.new(known)
 }
 
 fn parse_header(header: [u8]) -> List<Text> {
@@ -73,6 +107,73 @@ fn guess_marking(spellings: Map<[u8], Int>) -> Marking {
 }
 
 pub fn Reader.read(self, piece: Piece) -> Part {
+  fields = Fields.find(piece.text, @subjects.size + 2) else return @read_by_lines(piece)
+
+  // Only reading by lines finds the first mistake, and its line.
+  @read_by_columns(fields) catch _ { @read_by_lines(piece) }
+}
+
+fn Reader.read_by_columns(self, fields: Fields) -> Part {
+  rows = fields.rows
+  subjects = @subjects.size
+  var draft = Draft.new(self, rows)
+  for first in 0..rows by tile_rows {
+    for at, known in @spellings {
+      column = if at == 0 { subjects } else { at - 1 }
+      edit codes = draft.codes.chunk(column, rows)[first..min(first + tile_rows, rows)]
+      known.look_up(
+        fields.text,
+        fields.starts[first * fields.width + at + 1..],
+        fields.width,
+        edit codes,
+      )
+    }
+  }
+
+  // Any field that wasn't known is parsed.
+  var at = draft.codes.find_or_end(odd)
+  while at < draft.codes.size {
+    (column, row) = (at / rows, at % rows)
+    if column == subjects {
+      draft.put_province(self, row, input.name(fields.at(row, 1), "province", 0))
+    } else {
+      draft.put_score(self, column, row, parse_score(fields.at(row, column + 2), "", 0))
+    }
+
+    at += 1 + draft.codes[at + 1..].find_or_end(odd)
+  }
+
+  draft.finish(self, plain_ids(fields) else read_ids(fields))
+}
+
+fn read_ids(fields: Fields) -> Ids {
+  var ids = Ids.new()
+  for row in 0..fields.rows { ids.push(input.name(fields.at(row, 0), "id", 0)) }
+  ids
+}
+
+// Returns none unless the ids have one width, and are ASCII that needs no trimming or refusing.
+simd fn plain_ids(fields: Fields) -> Ids? {
+  width = fields.at(0, 0).size
+  if width == 0 { return none }
+
+  var text = List<u8>()
+  text.reserve_exact(min(fields.rows * width, fields.text.size))
+  for row in 0..fields.rows {
+    id = fields.at(row, 0)
+    if id.size != width { return none }
+    text.extend(id)
+  }
+
+  var has_other: u8 = 0
+  for byte in text {
+    has_other |= u8((byte <= ' ') | (byte >= 0x7f) | (byte == '"'))
+  }
+
+  if has_other != 0 { none } else { Ids.of_width(width, fields.rows, text) }
+}
+
+fn Reader.read_by_lines(self, piece: Piece) -> Part {
   lines = piece.lines()
   subjects = @subjects.size
   var draft = Draft.new(self, lines.size), ids = Ids.new()
