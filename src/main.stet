@@ -1,4 +1,4 @@
-// The command line. Only this module and output.stet touch files.
+// The command line. Only this module, scores_file.stet and output.stet touch files.
 import cli
 import cores
 import io
@@ -10,6 +10,7 @@ import ./cutoffs { Places }
 import ./input { Mistake }
 import ./made_up
 import ./output
+import ./scores_file
 import ./sheet { Sheet }
 import ./standings
 
@@ -53,11 +54,14 @@ Generate is cli.Cli
 // Any other failure is an io.Error, from writing the results.
 type Refusal = mistake(Text) | cannot_start(Text)
 
-fn read_input(file: cli.File, out: Path?) -> List<u8> {
+fn refuse_to_replace(file: cli.File, out: Path?) {
   if out is some(path) and io.is_same_file(path, file.path()) {
     fail Refusal.cannot_start("--out would replace the input {file.text()}")
   }
+}
 
+fn read_input(file: cli.File, out: Path?) -> List<u8> {
+  refuse_to_replace(file, out)
   io.read(file.path()) catch e { fail Refusal.cannot_start(e.unquoted()) }
 }
 
@@ -66,11 +70,21 @@ fn mistake_in(file: cli.File, mistake: Mistake) -> Refusal {
   :mistake("{place}: {mistake.message}")
 }
 
-// Reads and checks all of the input, before `write` is called.
-fn with_exam<E>(inputs: Inputs, out: Path?, write: fn(Sheet, [Combination]) fails E) {
+// A file that can't be read is reported before a mistake in the scores.
+fn read_scores_and_definitions(inputs: Inputs, out: Path?) -> (Sheet, List<u8>) {
+  refuse_to_replace(inputs.scores, out)
+  if scores_file.read_in_pieces(inputs.scores.path()) is some(sheet) {
+    return (sheet, read_input(inputs.combinations, out))
+  }
+
   scores = read_input(inputs.scores, out)
   definitions = read_input(inputs.combinations, out)
-  var sheet = Sheet.parse(scores) catch e { fail mistake_in(inputs.scores, e) }
+  (Sheet.parse(scores) catch e { fail mistake_in(inputs.scores, e) }, definitions)
+}
+
+// Reads and checks all of the input, before `write` is called.
+fn with_exam<E>(inputs: Inputs, out: Path?, write: fn(Sheet, [Combination]) fails E) {
+  var (sheet, definitions) = read_scores_and_definitions(inputs, out)
   if inputs.appeals is some(file) {
     corrections = read_input(file, out)
     appeals.apply(edit sheet, corrections) catch e { fail mistake_in(file, e) }

@@ -37,17 +37,20 @@ pub fn Sheet.parse(text: [u8], piece_bytes: Size = usual_piece_bytes) -> Sheet {
   Sheet.join(reader, parallel.map(pieces, piece => reader.read(piece)))
 }
 
-fn sampled(pieces: Size) -> List<Size> {
+pub fn sampled(pieces: Size) -> List<Size> {
   count = min(pieces, sampled_pieces)
   List.filled_by(count, at => Size(at * pieces / count))
 }
 
+pub fn sample_bytes(piece_bytes: Size) -> Size { piece_bytes.ceil_div(sampled_pieces) }
+
 fn sample_of(piece: [u8]) -> [u8] {
-  size = piece.size / sampled_pieces
+  size = sample_bytes(piece.size)
   piece[..size + piece[size..].find_or_end('\n')]
 }
 
-fn Sheet.join(reader: Reader, take parts: List<Part>) -> Sheet {
+// Takes the parts in the order of the file.
+pub fn Sheet.join(reader: Reader, take parts: List<Part>) -> Sheet {
   var provinces = copy reader.provinces, blocks = List<Block>()
   var firsts = List<Size>(), size: Size = 0
   for part in take parts {

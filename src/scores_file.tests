@@ -1,0 +1,40 @@
+import system { FakeDisk }
+import ./samples
+
+with Fs, Disk, FileInfo, FileControl = FakeDisk.new()
+
+fn rows(sheet: Sheet) -> List<(Text, Text, List<u32?>)> {
+  sheet.blocks.flat_map(
+    block => List.filled_by(
+      block.size(),
+      row => (
+        block.ids.at(row).utf8_lossy(),
+        copy sheet.provinces[block.province(row)],
+        List.filled_by(sheet.subjects.size, subject => block.value(subject, row)),
+      ),
+    )
+  )
+}
+
+fn rows_in_pieces(text: Str, piece_bytes: Size) -> List<(Text, Text, List<u32?>)>? {
+  io.save("scores", text)
+  rows(try read_in_pieces("scores", piece_bytes))
+}
+
+test "every line is read once, wherever the pieces are cut" {
+  text =
+    "\u{feff}id,province,math\r\na,n,1\n\nb,s,\n{"c".repeat(1500)},n,2.5\nd,n,3{each("", "\n")}"
+  expect rows_in_pieces(text, each(1, 2, 3, 5, 6, 7, 8, 12, 13, 700, 1512))
+    == rows(Sheet.parse(text))
+}
+
+test "a file in pieces is the same as when it's read whole" (seed: Int, size: u8, cut: u16) {
+  text = samples.files(seed, size).scores
+  expect rows_in_pieces(text, max(cut % text.size, 8)) == rows(Sheet.parse(text))
+}
+
+test "a file with a mistake is left to be read whole" {
+  text = each("id,province\na,n\n", "id,province,math\na,n,x\n", "id,province,math\na,n,1\na,n,2")
+  expect rows_in_pieces(text, 4) is none
+  expect read_in_pieces("lost", 4) is none
+}
