@@ -32,6 +32,28 @@ pub fn Block.new(
   Block { ids, markings: markings.list(), codes, odds }
 }
 
+// Returns a block of just the candidates in those seats.
+pub fn Block.gather(blocks: [Block], seats: [Seat], markings: [Marking]) -> Block {
+  var ids = Ids.new(), codes = List<u8>(), odds = List<Odd>()
+  for seat in seats { ids.push(blocks[seat.block].ids.at(seat.row)) }
+  for column in 0..markings.size {
+    for seat in seats {
+      block = blocks[seat.block]
+      code = block.codes_in(column)[seat.row]
+      if code == odd {
+        odds.push(Odd {
+          at: u32(codes.size),
+          value: block.odd_value(column * block.size() + seat.row),
+        })
+      }
+
+      codes.push(code)
+    }
+  }
+
+  Block.new(ids, markings, codes, odds)
+}
+
 pub inline fn Block.size(self) -> Size { @ids.size }
 pub inline fn Block.province_column(self) -> Size { @markings.size - 1 }
 pub inline fn Block.codes_in(self, column: Size) -> [u8] { @codes.chunk(column, @size()) }
@@ -89,6 +111,19 @@ pub fn Block.renumber_odd_provinces(edit self, number_of: fn(u32) -> u32) {
   }
 }
 
+// Returns the rows of a province's candidates.
+pub fn Block.who_is_from(self, province: u32) -> List<Size> {
+  codes = @codes_in(@province_column())
+  code = @markings[@province_column()].code(province)
+  var rows = List<Size>(), row = codes.find_or_end(code)
+  while row < codes.size {
+    if @province(row) == province { rows.push(row) }
+    row += 1 + codes[row + 1..].find_or_end(code)
+  }
+
+  rows
+}
+
 // Returns the rows of those who sat all of the subjects.
 pub simd fn Block.who_sat(self, subjects: [Size]) -> List<u32> {
   // The extra rows make up a whole mask.
@@ -108,6 +143,21 @@ pub simd fn Block.who_sat(self, subjects: [Size]) -> List<u32> {
   }
 
   rows.truncate(count)
+  rows
+}
+
+// Returns the rows of those who sat all of the subjects, and have an odd score in any of them.
+pub fn Block.who_sat_oddly(self, subjects: [Size]) -> List<Size> {
+  var rows = List<Size>()
+  for subject in subjects {
+    for held in @odds_in(subject) {
+      row = held.at - subject * @size()
+      if subjects.all(other => @codes_in(other)[row] != absent) { rows.push(row) }
+    }
+  }
+
+  rows.sort()
+  rows.dedup()
   rows
 }
 

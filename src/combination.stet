@@ -1,6 +1,7 @@
 // The subject combinations, which are read from lines such as:
 //
 //     D01 = math + literature + 2*english; english, math
+import parallel
 import ./formula { Formula }
 import ./input { Mistake, Piece }
 import ./numbers { Thousandths }
@@ -16,6 +17,8 @@ pub type Combination {
 }
 
 pub fn parse_all(text: [u8], sheet: Sheet) -> List<Combination> {
+  from text
+
   var combinations = List<Combination>(), names = Set<Str>()
   for (line, definition) in Piece.of_file(text).lines() {
     if definition.starts_with("#") { continue }
@@ -35,7 +38,40 @@ pub fn parse_all(text: [u8], sheet: Sheet) -> List<Combination> {
   combinations
 }
 
+// Calls `work` for each family of combinations that use the same subjects, on all cores, and
+// returns its result for each combination in order.
+pub fn map_by_subjects<T: Owned>(
+  combinations: [Combination],
+  work: pure fn([Size], [Combination]) -> List<T>,
+) -> List<T> {
+  positions = List.filled_by(combinations.size, at => at)
+  var families = positions.group_by(at => combinations[at].total.subjects().sorted()).values()
+
+  // The longest jobs go first, so that the cores finish together.
+  families.sort_by(family => (-combinations[family[0]].total.terms.size, -family.size))
+  results = parallel.map(families, family => {
+    work(combinations[family[0]].subjects(), family.map(at => combinations[at]))
+  })
+
+  var numbered = List<(Int, T)>()
+  for family, found in take results {
+    for member, result in take found { numbered.push((families[family][member], result)) }
+  }
+
+  numbered.sort_by(pair => pair.0)
+  var ordered = List<T>()
+  for (_, result) in take numbered { ordered.push(result) }
+  ordered
+}
+
+// Lists the tie-breakers first, so that a grid's cells are in their order.
+fn Combination.subjects(self) -> List<Size> {
+  @tie_breakers + @total.subjects().filter(subject => not @tie_breakers.has(subject))
+}
+
 fn Combination.parse(definition: [u8], sheet: Sheet, line: Int) -> Combination {
+  from definition
+
   (label, some(rule)) = definition.cut('=') else fail Mistake {
     line,
     message: "expected a combination such as D01 = math + 2*english; english, math",

@@ -1,38 +1,96 @@
 // The cutoff for a number of places. Everyone whose rank is within the places is admitted. Fully
 // tied candidates share a rank, so a tie for the last place admits all of them.
 import parallel
-import ./block { Block }
 import ./combination { Combination }
+import ./formula { Formula, Term }
+import ./grid { Grid }
 import ./keys { Word }
 import ./numbers
 import ./selection { Group }
 import ./sheet { Sheet }
+import ./tuning { Tuning }
 
 pub type Places = Int where it >= 0
 
-const shard_size = 1 << 16
-
 pub const header = "combination,places,candidates,admitted,total,tie_breakers\n"
 
-// Returns a line for each number of places. With a province, only its candidates compete for them.
+// Returns the lines of each combination, one for each number of places.
 pub fn rows(
   sheet: Sheet,
-  combination: Combination,
-  province: Size?,
+  combinations: [Combination],
   all_places: [Places],
+  tuning: Tuning = Tuning {},
+) -> List<List<u8>> {
+  combination.map_by_subjects(combinations, (subjects, family) => {
+    grid = Grid.new(sheet, subjects, tuning)
+      else return parallel.map(family, each => rows_by_list(sheet, each, all_places, tuning))
+    counts = grid.count(sheet, tuning)
+    parallel.map(family, each => rows_by_grid(sheet, each, all_places, grid, counts))
+  })
+}
+
+fn rows_by_grid(
+  sheet: Sheet,
+  combination: Combination,
+  all_places: [Places],
+  grid: Grid,
+  counts: [u32],
 ) -> List<u8> {
   words = keys.words(combination, sheet)
-  shards = parallel.map(sheet.shards(shard_size), ((first, end)) => {
-    competitors(sheet, words[0], province, first, end)
+  shards: List<List<Group>> = [grid.groups(sheet, words[0].formula, counts)]
+  lines(sheet, combination, all_places, words, shards, (formula, cell) => {
+    grid.value(sheet, formula, cell)
+  })
+}
+
+fn rows_by_list(
+  sheet: Sheet,
+  combination: Combination,
+  all_places: [Places],
+  tuning: Tuning,
+) -> List<u8> {
+  words = keys.words(combination, sheet)
+  shards = parallel.map(sheet.shards(tuning.shard_size), ((first, end)) => {
+    list_candidates(sheet, words[0].formula, first, end)
   })
 
+  lines(sheet, combination, all_places, words, shards, (formula, candidate) => {
+    seat = sheet.seat(candidate)
+    formula.value(sheet.blocks[seat.block], seat.row)
+      else panic("a candidate who is ranked sat every subject")
+  })
+}
+
+// Returns a group for each candidate in a range of blocks who sat all of the key's subjects.
+fn list_candidates(sheet: Sheet, key: Formula, first: Size, end: Size) -> List<Group> {
+  subjects = key.subjects()
+  seated = sheet.blocks[first..end].map(block => block.who_sat(subjects))
+  var groups = List<Group>()
+  groups.reserve_exact(seated.sum(rows => rows.size))
+  for at in first..end {
+    rows = seated[at - first]
+    for position, value in key.values(sheet.blocks[at], rows) {
+      groups.push(Group { key: value, member: u32(sheet.firsts[at] + rows[position]), size: 1 })
+    }
+  }
+
+  groups
+}
+
+// `value_of` works out a formula for a member of one of the groups.
+fn lines(
+  sheet: Sheet,
+  combination: Combination,
+  all_places: [Places],
+  words: [Word],
+  shards: [List<Group>],
+  value_of: fn(Formula, u32) -> Int,
+) -> List<u8> {
   candidates = selection.size(shards)
   var last_places: List<Size> = all_places.map(places => Size(min(places, candidates))).sorted()
   last_places.retain(place => place > 0)
-  ties = selection.ties_at(shards, last_places, words.size, (candidate, word) => {
-    seat = sheet.seat(candidate)
-    words[word].formula.value(sheet.blocks[seat.block], seat.row)
-      else panic("the first word excludes anyone who missed a subject")
+  ties = selection.ties_at(shards, last_places, words.size, (member, word) => {
+    value_of(words[word].formula, member)
   })
 
   var out = List<u8>()
@@ -44,8 +102,7 @@ pub fn rows(
     } else {
       tie = ties[last_places.partition_point(place => place < last_place)]
       out.extend("{tie.end},")
-      seat = sheet.seat(tie.member)
-      write_scores(edit out, sheet, combination, sheet.blocks[seat.block], seat.row)
+      write_scores(edit out, sheet, combination, formula => value_of(formula, tie.member))
     }
 
     out.push('\n')
@@ -54,34 +111,18 @@ pub fn rows(
   out
 }
 
-fn competitors(sheet: Sheet, word: Word, province: Size?, first: Size, end: Size) -> List<Group> {
-  var groups = List<Group>()
-  for at in first..end {
-    block = sheet.blocks[at]
-    var rows = block.who_sat(word.formula.subjects())
-    if province is some(only) { rows.retain(row => block.province(row) == only) }
-    for position, key in word.formula.values(block, rows) {
-      groups.push(Group { key, member: u32(sheet.firsts[at] + rows[position]), size: 1 })
-    }
-  }
-
-  groups
-}
-
 fn write_scores(
   edit out: List<u8>,
   sheet: Sheet,
   combination: Combination,
-  block: Block,
-  row: Size,
+  value_of: fn(Formula) -> Int,
 ) {
-  total = combination.total.value(block, row) else panic("a candidate who is ranked has a total")
-  numbers.write_total(edit out, total)
+  numbers.write_total(edit out, value_of(combination.total))
   out.push(',')
   for at, subject in combination.tie_breakers {
-    score = block.value(subject, row) else panic("a candidate who is ranked sat every subject")
     if at > 0 { out.push(';') }
     out.extend("{sheet.subjects[subject]}=")
+    score = value_of(Formula { terms: [Term { subject, factor: 1 }] })
     numbers.write_score(edit out, numbers.Thousandths(score))
   }
 }

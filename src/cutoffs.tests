@@ -1,14 +1,32 @@
+import ./appeals
 import ./model { Candidate, Province, Rule }
+import ./plain { Exam }
+import ./samples
+import ./tuning { GridUse }
 
 fn rows_text(scores: Str, definition: Str, province: Str?, all_places: [Places]) -> Text {
   sheet = Sheet.parse(scores)
-  only: Size? = if province is some(name) {
-    sheet.provinces.find_where(known => known == name)
-  } else {
-    none
+  tuning = Tuning { grids: each(GridUse.if_possible, GridUse.not_at_all) }
+  text_of(sheet, definition, province, all_places, tuning)
+}
+
+fn text_of(
+  take sheet: Sheet,
+  definitions: Str,
+  province: Str?,
+  all_places: [Places],
+  tuning: Tuning,
+) -> Text {
+  var competing = sheet
+  if province is some(name) {
+    competing.keep_province(
+      competing.provinces.find_where(known => known == name) else panic("none")
+    )
   }
 
-  rows(sheet, combination.parse_all(definition, sheet)[0], only, all_places).utf8_lossy()
+  rows(competing, combination.parse_all(definitions, competing), all_places, tuning)
+    .flatten()
+    .utf8_lossy()
 }
 
 const tied_scores = """
@@ -66,4 +84,24 @@ fn cutoff_text(rule: Rule, merit: [Int]) -> Text {
   }
 
   "{model.decimal(merit[0])},{scores.join(";")}"
+}
+
+test "cutoffs are the plain version's, however the work is divided" (
+  seed: Int,
+  size: u8,
+  pieces: u8,
+  grids: GridUse,
+  is_provincial: Bool,
+) {
+  files = samples.files(seed, size)
+  var sheet = Sheet.parse(files.scores, files.scores.size / (pieces % 50 + 1))
+  appeals.apply(edit sheet, files.appeals)
+  var exam = Exam.parse(files.scores)
+  exam.correct(files.appeals)
+
+  province: Str? = if is_provincial { exam.candidates.last()?.province } else { none }
+  all_places: List<Places> = [size, 0, 1, 2, size / 3, size / 3, size / 2, 7]
+  tuning = Tuning { grid_shard_size: 60, shard_size: 40, grids }
+  expect text_of(sheet, files.combinations, province, all_places, tuning)
+    == exam.cutoffs(files.combinations, province, all_places)
 }

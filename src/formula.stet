@@ -16,6 +16,10 @@ pub fn Formula.value(self, block: Block, row: Size) -> Int? {
   sum
 }
 
+pub inline fn Formula.factor(self, subject: Size) -> Int {
+  @terms.first_where(term => term.subject == subject)?.factor else 0
+}
+
 pub fn Formula.subjects(self) -> List<Size> { @terms.map(term => term.subject) }
 
 // Returns the value for each of the rows, which ascend, and sat all of the subjects.

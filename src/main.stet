@@ -2,7 +2,6 @@
 import cli
 import cores
 import io
-import parallel
 import system
 import ./appeals
 import ./combination { Combination }
@@ -83,7 +82,7 @@ fn read_scores_and_definitions(inputs: Inputs, out: Path?) -> (Sheet, List<u8>) 
 }
 
 // Reads and checks all of the input, before `write` is called.
-fn with_exam<E>(inputs: Inputs, out: Path?, write: fn(Sheet, [Combination]) fails E) {
+fn with_exam<E>(inputs: Inputs, out: Path?, write: fn(edit Sheet, [Combination]) fails E) {
   var (sheet, definitions) = read_scores_and_definitions(inputs, out)
   if inputs.appeals is some(file) {
     corrections = read_input(file, out)
@@ -94,11 +93,11 @@ fn with_exam<E>(inputs: Inputs, out: Path?, write: fn(Sheet, [Combination]) fail
     fail mistake_in(inputs.combinations, e)
   }
 
-  write(sheet, combinations)
+  write(edit sheet, combinations)
 }
 
 fn write_standings(inputs: Inputs, out: Path?) {
-  with_exam(inputs, out, (sheet, combinations) => {
+  with_exam(inputs, out, (edit sheet, combinations) => {
     ranked = standings.rank_all(sheet, combinations)
     output.write_table(out, standings.header(combinations), sheet.blocks.size, block => {
       standings.rows(sheet, combinations, ranked, block)
@@ -107,12 +106,9 @@ fn write_standings(inputs: Inputs, out: Path?) {
 }
 
 fn write_cutoffs(inputs: Inputs, admission: Admission, out: Path?) {
-  with_exam(inputs, out, (sheet, combinations) => {
-    province = find_province(sheet, admission.province)
-    rows = parallel.map(combinations, combination => {
-      cutoffs.rows(sheet, combination, province, admission.places)
-    })
-
+  with_exam(inputs, out, (edit sheet, combinations) => {
+    if admission.province is some(name) { sheet.keep_province(find_province(sheet, name)) }
+    rows = cutoffs.rows(sheet, combinations, admission.places)
     io.save_or_print(out, add => {
       add(cutoffs.header)
       for lines in rows { add(lines) }
@@ -120,11 +116,9 @@ fn write_cutoffs(inputs: Inputs, admission: Admission, out: Path?) {
   })
 }
 
-fn find_province(sheet: Sheet, wanted: Str?) -> Size? {
-  name = try wanted
-  province = sheet.provinces.find_where(known => known == name)
+fn find_province(sheet: Sheet, name: Str) -> Size {
+  sheet.provinces.find_where(known => known == name)
     else fail Refusal.cannot_start("no candidate is from the province {name}")
-  province
 }
 
 fn generate(options: Generate, out: Path?) {

@@ -13,6 +13,7 @@ import ./combination { Combination }
 import ./histogram { Bins, Entry, Scale }
 import ./keys { Word }
 import ./sheet { Sheet }
+import ./tuning { Tuning }
 
 // How many items ahead to start fetching from memory.
 const prefetch_distance = 32
@@ -32,13 +33,6 @@ pub inline fn Standings.prefetch_after(self, candidate: Size) {
 pub inline fn Standings.of(self, candidate: Size) -> Standing? {
   (national, provincial) = @ranks[candidate]
   if national == 0 { none } else { Standing { national, provincial } }
-}
-
-// These change only the speed. Tests make them small, to reach every stage with a few candidates.
-pub data Tuning {
-  shard_size: Size where it >= 1 = 1 << 16,
-  // A crowd of up to this many is quicker to count directly than with a histogram.
-  few: Size = 12,
 }
 
 type Shard { counts: List<u32>, bins: Bins }

@@ -14,6 +14,9 @@ pub const usual_piece_bytes = 1 << 16
 // The sample is the starts of this many pieces, from all through the file.
 const sampled_pieces = 8
 
+// A province's candidates in this many blocks make one new block.
+const blocks_to_gather = 32
+
 pub type Sheet {
   pub readonly subjects: List<Text>,
   pub readonly markings: List<Marking>,
@@ -52,17 +55,14 @@ fn sample_of(piece: [u8]) -> [u8] {
 // Takes the parts in the order of the file.
 pub fn Sheet.join(reader: Reader, take parts: List<Part>) -> Sheet {
   var provinces = copy reader.provinces, blocks = List<Block>()
-  var firsts = List<Size>(), size: Size = 0
   for part in take parts {
     numbers = part.strangers.map(name => provinces.get_or_insert(name, u32(provinces.size)))
     var block = take part.block
     block.renumber_odd_provinces(stranger => numbers[stranger])
-    if block.size() == 0 { continue }
-    firsts.push(size)
-    size += block.size()
-    blocks.push(block)
+    if block.size() > 0 { blocks.push(block) }
   }
 
+  (firsts, size) = number_candidates(blocks)
   if size > u32.max_value() {
     fail Mistake { line: none, message: "there are too many candidates to rank" }
   }
@@ -85,6 +85,17 @@ pub fn Sheet.join(reader: Reader, take parts: List<Part>) -> Sheet {
   }
 }
 
+// Returns how many candidates come before each block, and how many there are.
+fn number_candidates(blocks: [Block]) -> (List<Size>, Size) {
+  var firsts = List<Size>(), size: Size = 0
+  for block in blocks {
+    firsts.push(size)
+    size += block.size()
+  }
+
+  (firsts, size)
+}
+
 fn highest_scores(markings: [Marking], blocks: [Block]) -> List<Thousandths> {
   List.filled_by(markings.size, subject => {
     var highest = markings[subject].highest()
@@ -94,6 +105,22 @@ fn highest_scores(markings: [Marking], blocks: [Block]) -> List<Thousandths> {
 
     highest
   })
+}
+
+// Leaves only the candidates from one province.
+pub fn Sheet.keep_province(edit self, province: Size) {
+  var kept = parallel.map(@blocks.chunks(blocks_to_gather).list(), blocks => {
+    var seats = List<Seat>()
+    for at, block in blocks {
+      for row in block.who_is_from(u32(province)) { seats.push(Seat { block: at, row }) }
+    }
+
+    Block.gather(blocks, seats, @markings)
+  })
+
+  kept.retain(block => block.size() > 0)
+  (@firsts, @size) = number_candidates(kept)
+  @blocks = kept
 }
 
 // Finds a candidate by their position in the file.
