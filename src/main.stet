@@ -99,9 +99,14 @@ fn with_exam<E>(inputs: Inputs, out: Path?, write: fn(edit Sheet, [Combination])
 fn write_standings(inputs: Inputs, out: Path?) {
   with_exam(inputs, out, (edit sheet, combinations) => {
     ranked = standings.rank_all(sheet, combinations)
-    output.write_table(out, standings.header(combinations), sheet.blocks.size, block => {
-      standings.rows(sheet, combinations, ranked, block)
-    })
+    output.write_table(
+      out,
+      standings.header(combinations),
+      sheet.blocks.size,
+      (block, edit buffer) => {
+        standings.rows(sheet, combinations, ranked, block, edit buffer)
+      },
+    )
   })
 }
 
@@ -124,8 +129,9 @@ fn find_province(sheet: Sheet, name: Str) -> Size {
 fn generate(options: Generate, out: Path?) {
   block_rows = 1024
   count = Int(options.candidates)
-  output.write_table(out, made_up.header(), count.ceil_div(block_rows), block => {
-    made_up.rows(options.seed, block * block_rows, min((block + 1) * block_rows, count))
+  output.write_table(out, made_up.header(), count.ceil_div(block_rows), (block, edit buffer) => {
+    buffer = made_up.rows(options.seed, block * block_rows, min((block + 1) * block_rows, count))
+    buffer.size
   })
 }
 

@@ -1,17 +1,77 @@
-// Writes a long table, whose rows are formatted on all cores.
+// Writes a long table. One thread writes a batch of rows while the others format the next.
+import file_changes
 import io
-import parallel
 
-const batch_size = 32
+const batch_size = 6
 
-// `format(block)` returns the lines of one block of rows. A file is replaced whole or not at
-// all. With no file, the table is printed.
-pub fn write_table(out: Path?, header: [u8], block_count: Size, format: pure fn(Size) -> List<u8>) {
-  io.save_or_print(out, add => {
-    add(header)
-    for start in 0..block_count by batch_size {
-      blocks = parallel.filled_by(min(batch_size, block_count - start), at => format(start + at))
-      for block in blocks { add(block) }
-    }
+// `format(block, edit buffer)` puts the lines of one block of rows at the start of a buffer that's
+// used again and again, and returns their size. A file is replaced whole or not at all. With no
+// file, the table is printed.
+pub fn write_table(
+  out: Path?,
+  header: [u8],
+  block_count: Size,
+  format: pure fn(Size, edit List<u8>) -> Size,
+) {
+  if out is some(path) and is_plain_file(path) {
+    file_changes.save_by_writer(path, (edit writer) => {
+      writer.add(header)
+      overlap(block_count, format, text => writer.add(text))
+    })
+  } else if out is none {
+    io.with_stdout(add => {
+      add(header)
+      overlap(block_count, format, text => Stdout.write(text))
+    })
+  } else {
+    // This `add` can't be called while other threads work.
+    io.save_or_print(out, add => {
+      add(header)
+      var batch = List.filled(batch_size, Lines {})
+      for number in 0..block_count.ceil_div(batch_size) {
+        fill(edit batch, number, block_count, format)
+        for lines in batch { add(lines.text()) }
+      }
+    })
+  }
+}
+
+// Is it a regular file or a free name, and not a link, a pipe or a device?
+fn is_plain_file(path: Path) -> Bool {
+  stat = io.stat_no_follow(path) catch _ { return false }
+  stat is none or stat?.kind == :file
+}
+
+data Lines { buffer: List<u8> = [], size: Size = 0 }
+
+fn Lines.text(self) -> [u8] { @buffer[..@size] }
+
+fn overlap(
+  block_count: Size,
+  format: pure fn(Size, edit List<u8>) -> Size,
+  write: nonblocking fn([u8]) fails io.Error,
+) {
+  var batches = List.filled(2, List.filled(batch_size, Lines {}))
+  _ = batches.pipeline(
+    block_count.ceil_div(batch_size),
+    (number, edit batch) => {
+      fill(edit batch, number, block_count, format)
+      true
+    },
+    (_, edit batch) => {
+      for lines in batch { write(lines.text()) }
+    },
+  )
+}
+
+fn fill(
+  edit batch: [Lines],
+  number: Size,
+  block_count: Size,
+  format: pure fn(Size, edit List<u8>) -> Size,
+) {
+  batch.parallel_each((at, edit lines) => {
+    block = number * batch_size + at
+    lines.size = if block < block_count { format(block, edit lines.buffer) } else { 0 }
   })
 }

@@ -25,10 +25,6 @@ pub data Standing { national: Rank, provincial: Rank }
 // are kept as plain numbers, which are 0 for a candidate who is excluded.
 pub type Standings { ranks: List<(u32, u32)> }
 
-pub inline fn Standings.prefetch_after(self, candidate: Size) {
-  @ranks.prefetch(candidate + prefetch_distance)
-}
-
 // Returns none for a candidate who is excluded.
 pub inline fn Standings.of(self, candidate: Size) -> Standing? {
   (national, provincial) = @ranks[candidate]
