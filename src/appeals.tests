@@ -1,7 +1,4 @@
-import ./combination
-import ./model { Candidate, Mark, Rule, Subject }
 import ./numbers
-import ./ranking
 
 fn mistake_in(text: Str) -> Text {
   var scores = Sheet.parse("id,province,math\n01,north,5")
@@ -23,28 +20,4 @@ test "an appeal can change, grant or annul a score, and the last one stands" {
   var scores = Sheet.parse("id,province,math\na,north,5\nb,north,\nc,north,5\nd,north,5")
   apply(edit scores, "id,subject,score\r\na,math,9\r\nb,math,0\r\nc,math,\r\na,math,4.5\r\n")
   expect List.filled_by(4, row => scores.blocks[0].value(0, row)) == [4500, 0, none, 5000]
-}
-
-type SomeCandidates = List<Candidate> where it.size > 0
-
-test "the ranks after appeals are those of the corrected scores" (
-  candidates: SomeCandidates,
-  changes: List<(u8, Subject, Mark)>,
-  rule: Rule,
-) {
-  var corrected = copy candidates, text = "id,subject,score\n"
-  for (pick, subject, mark) in changes {
-    candidate = Int(pick) % candidates.size
-    corrected[candidate].marks[Int(subject)] = mark
-    text.add("c{candidate},{subject.name},{mark.text}\n")
-  }
-
-  scores_text = model.scores_text(candidates)
-  definition = rule.definition("A")
-  var scores = Sheet.parse(scores_text)
-  apply(edit scores, text)
-  standings = ranking.rank(scores, combination.parse_all(definition, scores)[0])
-  for candidate, ranks in rule.ranks(corrected) {
-    expect standings.of(candidate).map(held => (Int(held.national), Int(held.provincial))) == ranks
-  }
 }

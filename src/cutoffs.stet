@@ -70,7 +70,7 @@ fn list_candidates(sheet: Sheet, key: Formula, first: Size, end: Size) -> List<G
   for at in first..end {
     rows = seated[at - first]
     for position, value in key.values(sheet.blocks[at], rows) {
-      groups.push(Group { key: value, member: u32(sheet.firsts[at] + rows[position]), size: 1 })
+      groups.push(Group { key: value, member: u32(sheet.firsts[at] + rows[position]), tag: 1 })
     }
   }
 

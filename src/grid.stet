@@ -149,13 +149,13 @@ pub fn Grid.groups(self, sheet: Sheet, formula: Formula, counts: [u32]) -> List<
     start = @value(sheet, formula, first)
     for level, size in sizes {
       if size > 0 {
-        groups.push(Group { key: start + level * rise, member: u32(first + level), size })
+        groups.push(Group { key: start + level * rise, member: u32(first + level), tag: size })
       }
     }
   }
 
   for cell in @regular_cells..@size() {
-    groups.push(Group { key: @value(sheet, formula, cell), member: u32(cell), size: counts[cell] })
+    groups.push(Group { key: @value(sheet, formula, cell), member: u32(cell), tag: counts[cell] })
   }
 
   groups

@@ -1,6 +1,10 @@
 // Counting candidates into bins by their keys. No key is compared with another.
 
-pub data Entry { key: Int, candidate: u32, province: u32 }
+// This is as fine as a histogram can be while it stays in the fastest cache.
+pub const max_bins = 4096
+
+// `key` is one word of a key. `member` says whose it is, and `tag` is one more fact about them.
+pub data Entry { key: Int, member: u32, tag: u32 }
 
 type Shift = Int where 0 <= it < 64
 
@@ -10,11 +14,11 @@ pub type Scale { highest: Int, shift: Shift, pub readonly bins: Size }
 
 // Makes the bins as narrow as it can. If there are two bins or more, `lowest` and `highest` are in
 // different ones.
-pub fn Scale.new(lowest: Int, highest: Int, max_bins: Size) -> Scale {
-  require 0 <= lowest <= highest, max_bins >= 1
+pub fn Scale.new(lowest: Int, highest: Int, most_bins: Size) -> Scale {
+  require 0 <= lowest <= highest, most_bins >= 1
 
   span = highest - lowest
-  shift = (span / max_bins).bit_width()
+  shift = (span / most_bins).bit_width()
   Scale { highest, shift, bins: (span >> shift) + 1 }
 }
 
@@ -45,22 +49,26 @@ pub inline fn accumulate(edit counts: [u32], width: Size) {
   }
 }
 
+// Groups the entries by their bins, and otherwise keeps their order. `ends` starts as zeros, and
+// is left with where each bin ends.
+pub inline fn deal(entries: [Entry], scale: Scale, edit ends: [u32], edit dealt: [Entry]) {
+  for entry in entries { ends[scale.bin(entry.key)] += 1 }
+  accumulate(edit ends, 1)
+  for entry in entries {
+    edit slot = ends[scale.bin(entry.key)]
+    dealt[slot] = entry
+    slot += 1
+  }
+}
+
 // Entries that are grouped by their bins.
 pub type Bins { entries: List<Entry>, ends: List<u32> }
 
 pub fn Bins.deal(entries: [Entry], scale: Scale) -> Bins {
-  var next = List.filled(scale.bins, u32(0))
-  for entry in entries { next[scale.bin(entry.key)] += 1 }
-  accumulate(edit next, 1)
-
-  var dealt = List.filled(entries.size, Entry { key: 0, candidate: 0, province: 0 })
-  for entry in entries {
-    edit slot = next[scale.bin(entry.key)]
-    dealt[slot] = entry
-    slot += 1
-  }
-
-  Bins { entries: dealt, ends: next }
+  var ends = List.filled(scale.bins, u32(0))
+  var dealt = List.filled(entries.size, Entry { key: 0, member: 0, tag: 0 })
+  deal(entries, scale, edit ends, edit dealt)
+  Bins { entries: dealt, ends }
 }
 
 pub inline fn Bins.at(self, bin: Size) -> [Entry] {

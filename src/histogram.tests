@@ -2,11 +2,11 @@ type Key = Int where it >= 0
 
 test "a scale keeps the order of its keys, and separates its ends" (keys: [Key; 4], room: u8) {
   [lowest, low, high, highest] = keys.sorted() else panic("there are four")
-  max_bins = Int(room) + 1
-  scale = Scale.new(lowest, highest, max_bins)
+  most_bins = Int(room) + 1
+  scale = Scale.new(lowest, highest, most_bins)
   expect 0 == scale.bin(highest) <= scale.bin(high) <= scale.bin(low) <= scale.bin(lowest)
-  expect scale.bin(lowest) < scale.bins <= max_bins
-  if lowest < highest and max_bins >= 2 { expect scale.bin(lowest) > 0 }
+  expect scale.bin(lowest) < scale.bins <= most_bins
+  if lowest < highest and most_bins >= 2 { expect scale.bin(lowest) > 0 }
 }
 
 test "merged counts accumulate down each column" {
@@ -17,8 +17,7 @@ test "merged counts accumulate down each column" {
 }
 
 test "dealing puts every entry in its own bin, once" (keys: List<u8>, room: u8) {
-  entries =
-    List.filled_by(keys.size, at => Entry { key: keys[at], candidate: u32(at), province: 0 })
+  entries = List.filled_by(keys.size, at => Entry { key: keys[at], member: u32(at), tag: 0 })
   scale = Scale.new(0, 255, Int(room) + 1)
   bins = Bins.deal(entries, scale)
   for bin in 0..scale.bins {

@@ -9,6 +9,7 @@ import ./cutoffs { Places }
 import ./input { Mistake }
 import ./made_up
 import ./output
+import ./ranking
 import ./scores_file
 import ./sheet { Sheet }
 import ./standings
@@ -98,7 +99,7 @@ fn with_exam<E>(inputs: Inputs, out: Path?, write: fn(edit Sheet, [Combination])
 
 fn write_standings(inputs: Inputs, out: Path?) {
   with_exam(inputs, out, (edit sheet, combinations) => {
-    ranked = standings.rank_all(sheet, combinations)
+    ranked = ranking.rank_all(sheet, combinations)
     output.write_table(
       out,
       standings.header(combinations),

@@ -5,7 +5,6 @@ import ./cutoffs { Places }
 import ./input { Mistake, Piece }
 import ./model
 import ./numbers
-import ./ranking { Rank }
 import ./reader { Score }
 
 pub data Candidate { id: Text, province: Text, scores: List<Score> }
@@ -15,6 +14,8 @@ data Rule { name: Text, weights: List<(Size, Int)>, tie_breakers: List<Size> }
 
 // The total and then the tie-breaking scores. Of two merits, the greater is ahead.
 type Merit = List<Int>
+
+type Rank = u32 where it >= 1
 
 // The header has to be valid.
 pub fn Exam.parse(text: [u8]) -> Exam {

@@ -1,15 +1,27 @@
 import random
-import ./model { Candidate, Mark, Province, Rule }
+import ./appeals
+import ./model { Candidate, Mark, Province, Rule, Subject }
 
 type Small = Size where 1 <= it <= 40
 
+// Returns each candidate's national and provincial rank.
+fn ranks_in(sheet: Sheet, definition: Str, tuning: Tuning = Tuning {}) -> List<(Int, Int)?> {
+  combinations = combination.parse_all(definition, sheet)
+  ranked = rank_all(sheet, combinations, tuning)
+  var all = List.filled(sheet.size, Result {})
+  for at, first in sheet.firsts {
+    fill(ranked[0], sheet, combinations[0], at, edit all[first..first + sheet.blocks[at].size()])
+  }
+
+  all.map(result => {
+    if result.national == 0 { return none }
+    some((Int(result.national), Int(result.provincial)))
+  })
+}
+
 fn ranks(scores: Str, definition: Str, tuning: Tuning = Tuning {}) -> List<(Int, Int)?> {
-  sheet = Sheet.parse(scores, min(tuning.shard_size, 100) - 1)  // A shard is made of whole pieces.
-  standings = rank(sheet, combination.parse_all(definition, sheet)[0], tuning)
-  List.filled_by(
-    sheet.size,
-    candidate => standings.of(candidate).map(held => (Int(held.national), Int(held.provincial))),
-  )
+  // A shard is made of whole pieces.
+  ranks_in(Sheet.parse(scores, min(tuning.shard_size, 100) - 1), definition, tuning)
 }
 
 test "ties share a rank, the next rank skips past them, and the absent have none" {
@@ -74,4 +86,25 @@ test "the last tie-breaker decides, when the key takes several words" {
     z,south,999999,999999,999998,999999
     """
   expect ranks(scores, "A = a + 999*b; a, b, c, d") == [(2, 2), (1, 1), (2, 1), (4, 2)]
+}
+
+type SomeCandidates = List<Candidate> where it.size > 0
+
+test "the ranks after appeals are those of the corrected scores" (
+  candidates: SomeCandidates,
+  changes: List<(u8, Subject, Mark)>,
+  rule: Rule,
+) {
+  var corrected = copy candidates, text = "id,subject,score\n"
+  for (pick, subject, mark) in changes {
+    candidate = Int(pick) % candidates.size
+    corrected[candidate].marks[Int(subject)] = mark
+    text.add("c{candidate},{subject.name},{mark.text}\n")
+  }
+
+  scores_text = model.scores_text(candidates)
+  definition = rule.definition("A")
+  var scores = Sheet.parse(scores_text)
+  appeals.apply(edit scores, text)
+  expect ranks_in(scores, definition) == rule.ranks(corrected)
 }

@@ -2,14 +2,10 @@
 // their shards into private histograms, which are merged and accumulated. Only the bins that hold
 // one of the places are subdivided.
 import parallel
-import ./histogram { Scale }
+import ./histogram { Entry, Scale }
 
-// This is as fine as a histogram can be while it stays in the fastest cache.
-const max_bins = 4096
-
-// Some fully tied candidates. Other groups may be tied with them too. `key` is one word of their
-// key, and `member` is whatever the caller needs to find their scores.
-pub data Group { key: Int, member: u32, size: u32 where it >= 1 }
+// Some fully tied candidates, whose number is the tag. Other groups may be tied with them too.
+pub type Group = Entry
 
 // A whole tie, and how many candidates are in it or ahead of it.
 pub data Tie { member: u32, end: Size }
@@ -39,7 +35,7 @@ fn Search.descend(
 ) {
   (lowest, highest) = key_range(crowd)
   if lowest < highest {
-    scale = Scale.new(lowest, highest, min(crowd.sum(shard => shard.size), max_bins))
+    scale = Scale.new(lowest, highest, min(crowd.sum(shard => shard.size), histogram.max_bins))
     for (start, groups) in deal_wanted(crowd, scale, ahead, @places[@found.size..]) {
       @descend([groups], word, start, key_of)
     }
@@ -57,9 +53,7 @@ fn Search.descend(
 }
 
 // Returns the number of candidates.
-pub fn size(crowd: [List<Group>]) -> Size {
-  crowd.sum(shard => shard.sum(group => Int(group.size)))
-}
+pub fn size(crowd: [List<Group>]) -> Size { crowd.sum(shard => shard.sum(group => Int(group.tag))) }
 
 fn key_range(crowd: [List<Group>]) -> (Int, Int) {
   var lowest = Int.max_value(), highest = 0
@@ -108,6 +102,6 @@ fn deal_wanted(
 
 fn count(shard: [Group], scale: Scale) -> List<u32> {
   var counts = List.filled(scale.bins, u32(0))
-  for group in shard { counts[scale.bin(group.key)] += group.size }
+  for group in shard { counts[scale.bin(group.key)] += group.tag }
   counts
 }

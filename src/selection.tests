@@ -21,7 +21,7 @@ test "a place is held by the tie that it falls in, when everyone is lined up" (
   line.reverse()
 
   groups = List.filled_by(samples.size, at => {
-    Group { key: merits[at].0, member: u32(at), size: samples[at].size }
+    Group { key: merits[at].0, member: u32(at), tag: samples[at].size }
   })
 
   shards = groups.chunks(Int(shard_size) % 8 + 1).map(shard => shard.list())

@@ -1,17 +1,10 @@
 // The table of standings, which has a row for each candidate and three columns for each
 // combination.
-import parallel
 import ./block { Block }
 import ./combination { Combination }
 import ./digits
-import ./numbers { Millionths }
-import ./ranking { Standings }
+import ./ranking { Ranks, Result }
 import ./sheet { Sheet }
-
-// Returns the standings in each combination.
-pub fn rank_all(sheet: Sheet, combinations: [Combination]) -> List<Standings> {
-  parallel.map(combinations, combination => ranking.rank(sheet, combination))
-}
 
 pub fn header(combinations: [Combination]) -> Text {
   var text = "id,province"
@@ -23,9 +16,6 @@ pub fn header(combinations: [Combination]) -> Text {
   text + "\n"
 }
 
-// A candidate's result in one combination. The ranks are 0 if they're excluded.
-data Result { total: Millionths = 0, national: u32 = 0, provincial: u32 = 0 }
-
 // The most that a result takes, with its commas.
 const max_result_bytes = 3 + digits.max_total_bytes + 2 * digits.max_rank_bytes
 
@@ -33,21 +23,14 @@ const max_result_bytes = 3 + digits.max_total_bytes + 2 * digits.max_rank_bytes
 pub fn rows(
   sheet: Sheet,
   combinations: [Combination],
-  ranked: [Standings],
+  ranked: [Ranks],
   block_number: Size,
   edit out: List<u8>,
 ) -> Size {
   block = sheet.blocks[block_number]
   var results = List.filled(combinations.size * block.size(), Result {})
   for at, combination in combinations {
-    edit column = results.chunk(at, block.size())
-    seated = block.who_sat(combination.total.subjects())
-    for position, total in combination.total.values(block, seated) {
-      row = seated[position]
-      standing = ranked[at].of(sheet.firsts[block_number] + row)
-        else panic("a candidate who has a total is ranked")
-      column[row] = Result { total, national: standing.national, provincial: standing.provincial }
-    }
+    ranking.fill(ranked[at], sheet, combination, block_number, edit results.chunk(at, block.size()))
   }
 
   write_rows(sheet, block, results, edit out)
