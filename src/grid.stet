@@ -50,12 +50,12 @@ pub fn Grid.new(sheet: Sheet, subjects: [Size], tuning: Tuning) -> Grid? {
 pub fn Grid.size(self) -> Size { @regular_cells + @odd_seats.size }
 
 // Room to work out the cells of one block after another.
-pub type Finder { cells: List<u32> = [], highest: List<u8> = [] }
+pub type Finder { pub readonly cells: List<u32> = [], highest: List<u8> = [] }
 
 pub fn Finder.new() -> Finder { Finder {} }
 
 // Calls `visit` with the row and the cell of each candidate in the block who sat every subject.
-pub inline fn Finder.each(edit self, grid: Grid, sheet: Sheet, at: Size, visit: fn(Size, u32)) {
+inline fn Finder.each(edit self, grid: Grid, sheet: Sheet, at: Size, visit: fn(Size, u32)) {
   @find(grid, sheet, at)
   for first in 0..@highest.size by 64 {
     (highest, cells) = (@highest[first..first + 64], @cells[first..first + 64])
@@ -68,7 +68,8 @@ pub inline fn Finder.each(edit self, grid: Grid, sheet: Sheet, at: Size, visit: 
   }
 }
 
-simd fn Finder.find(edit self, grid: Grid, sheet: Sheet, at: Size) {
+// Sets the cell of each row of a block. It means nothing for a candidate who missed a subject.
+pub simd fn Finder.find(edit self, grid: Grid, sheet: Sheet, at: Size) {
   block = sheet.blocks[at]
   rows = block.size()
 
@@ -115,6 +116,52 @@ simd fn Grid.count_shard(self, sheet: Sheet, first: Size, end: Size) -> List<u32
   }
 
   counts
+}
+
+// A candidate's cell and the code of their province.
+pub type Placed { bits: u32 }
+
+pub inline fn Placed.cell(self) -> u32 { @bits >> 8 }
+pub inline fn Placed.province(self) -> u8 { u8(@bits & 0xff) }
+
+// The counts, and the candidates of each shard who were counted. `starts` has how many of them come
+// before each block, and then how many there are.
+pub data Census { counts: List<u32>, candidates: List<List<Placed>>, starts: List<Size> }
+
+// Like `count`, and also lists the candidates.
+pub fn Grid.census(self, sheet: Sheet, tuning: Tuning) -> Census {
+  shards = parallel.map(sheet.shards(tuning.grid_shard_size), ((first, end)) => {
+    @list_shard(sheet, first, end)
+  })
+
+  var all = Census { counts: List.filled(@size(), u32(0)), candidates: [], starts: [0] }
+  for shard in take shards {
+    histogram.merge(edit all.counts, shard.counts)
+    for size in shard.block_sizes { all.starts.push(all.starts[all.starts.size - 1] + size) }
+    all.candidates.push(take shard.candidates)
+  }
+
+  all
+}
+
+data Shard { counts: List<u32>, candidates: List<Placed>, block_sizes: List<Size> }
+
+simd fn Grid.list_shard(self, sheet: Sheet, first: Size, end: Size) -> Shard {
+  var counts = List.filled(@size(), u32(0)), finder = Finder.new()
+  var candidates = List<Placed>(), block_sizes = List<Size>()
+  candidates.reserve_exact(sheet.blocks[first..end].sum(block => block.size()))
+  for at in first..end {
+    provinces = sheet.blocks[at].codes_in(sheet.subjects.size)
+    before = candidates.size
+    finder.each(self, sheet, at, (row, cell) => {
+      counts[cell] += 1
+      candidates.push(Placed { bits: (cell << 8) | provinces[row] })
+    })
+
+    block_sizes.push(candidates.size - before)
+  }
+
+  Shard { counts, candidates, block_sizes }
 }
 
 // Returns the value that everyone in the cell has. The formula's subjects are among the grid's.

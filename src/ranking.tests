@@ -1,6 +1,7 @@
 import random
 import ./appeals
 import ./model { Candidate, Mark, Province, Rule, Subject }
+import ./tuning { GridUse }
 
 type Small = Size where 1 <= it <= 40
 
@@ -8,9 +9,10 @@ type Small = Size where 1 <= it <= 40
 fn ranks_in(sheet: Sheet, definition: Str, tuning: Tuning = Tuning {}) -> List<(Int, Int)?> {
   combinations = combination.parse_all(definition, sheet)
   ranked = rank_all(sheet, combinations, tuning)
-  var all = List.filled(sheet.size, Result {})
+  var all = List.filled(sheet.size, Result {}), finder = Finder.new()
   for at, first in sheet.firsts {
-    fill(ranked[0], sheet, combinations[0], at, edit all[first..first + sheet.blocks[at].size()])
+    edit results = all[first..first + sheet.blocks[at].size()]
+    ranked[0].fill(sheet, combinations[0], at, edit finder, edit results)
   }
 
   all.map(result => {
@@ -34,7 +36,7 @@ test "ties share a rank, the next rank skips past them, and the absent have none
     better_at_art,south,4,6
     top,north,1,9.001
     """
-  tuning = Tuning { shard_size: each(1..8), few: each(0, 12) }
+  tuning = Tuning { shard_size: each(1..8), few: each(0, 12), grids: each(GridUse.all) }
   expect ranks(scores, "A = math + art; math", tuning)
     == [(5, 3), (2, 2), none, (2, 1), (4, 2), (1, 1)]
   expect ranks(scores, "A = math + art; art", tuning)
@@ -52,8 +54,9 @@ test "a rank is one more than the number strictly ahead, however the work is div
   rule: Rule,
   shard_size: Small,
   few: Small,
+  grids: GridUse,
 ) {
-  tuning = Tuning { shard_size, few: few - 1 }
+  tuning = Tuning { shard_size, grid_shard_size: shard_size, few: few - 1, grids }
   expect ranks(model.scores_text(candidates), rule.definition("A"), tuning)
     == rule.ranks(candidates)
 }
@@ -64,6 +67,7 @@ test "crowded scores are subdivided as the model says" (
   marks: [Mark; 3],
   rule: Rule,
   shard_size: Small,
+  grids: GridUse,
 ) {
   var rng = random.new(seed), candidates = List<Candidate>()
   for _ in 0..80 {
@@ -72,7 +76,7 @@ test "crowded scores are subdivided as the model says" (
     candidates.push(candidate)
   }
 
-  tuning = Tuning { shard_size }
+  tuning = Tuning { shard_size, grid_shard_size: shard_size, grids }
   expect ranks(model.scores_text(candidates), rule.definition("A"), tuning)
     == rule.ranks(candidates)
 }

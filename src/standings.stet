@@ -3,6 +3,7 @@
 import ./block { Block }
 import ./combination { Combination }
 import ./digits
+import ./grid { Finder }
 import ./ranking { Ranks, Result }
 import ./sheet { Sheet }
 
@@ -28,9 +29,10 @@ pub fn rows(
   edit out: List<u8>,
 ) -> Size {
   block = sheet.blocks[block_number]
-  var results = List.filled(combinations.size * block.size(), Result {})
+  var results = List.filled(combinations.size * block.size(), Result {}), finder = Finder.new()
   for at, combination in combinations {
-    ranking.fill(ranked[at], sheet, combination, block_number, edit results.chunk(at, block.size()))
+    edit column = results.chunk(at, block.size())
+    ranked[at].fill(sheet, combination, block_number, edit finder, edit column)
   }
 
   write_rows(sheet, block, results, edit out)
