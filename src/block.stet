@@ -1,7 +1,7 @@
 // A run of candidates, with a byte for each score. There's a column for each subject, and then one
 // for the number of the candidate's province.
 import masks
-import ./ids { Ids }
+import ./ids { Counted, Ids }
 import ./marking { Marking, absent, odd }
 
 // Where a candidate is in a list of blocks.
@@ -12,12 +12,13 @@ Seat is Ordered
 pub data Odd { at: u32, value: u32 }
 
 pub type Block {
+  pub readonly size: Size,
   pub readonly ids: Ids,
   pub readonly markings: List<Marking>,
   codes: List<u8>,  // One column after another.
   odds: List<Odd>,  // In the order of their codes.
 }
-  tested claim @codes.size == @markings.size * @ids.size
+  tested claim @codes.size == @markings.size * @size
   tested claim every i in 1..@odds.size { @odds[i - 1].at < @odds[i].at }
 
 pub fn Block.new(
@@ -26,16 +27,15 @@ pub fn Block.new(
   take codes: List<u8>,
   take odds: List<Odd>,
 ) -> Block {
-  require codes.size == markings.size * ids.size
+  require codes.size == markings.size * ids.size()
   require every i in 1..odds.size { odds[i - 1].at < odds[i].at }
 
-  Block { ids, markings: markings.list(), codes, odds }
+  Block { size: ids.size(), ids, markings: markings.list(), codes, odds }
 }
 
-// Returns a block of just the candidates in those seats.
+// Returns a block of just the candidates in those seats, with numbers in place of their ids.
 pub fn Block.gather(blocks: [Block], seats: [Seat], markings: [Marking]) -> Block {
-  var ids = Ids.new(), codes = List<u8>(), odds = List<Odd>()
-  for seat in seats { ids.push(blocks[seat.block].ids.at(seat.row)) }
+  var codes = List<u8>(), odds = List<Odd>()
   for column in 0..markings.size {
     for seat in seats {
       block = blocks[seat.block]
@@ -43,7 +43,7 @@ pub fn Block.gather(blocks: [Block], seats: [Seat], markings: [Marking]) -> Bloc
       if code == odd {
         odds.push(Odd {
           at: u32(codes.size),
-          value: block.odd_value(column * block.size() + seat.row),
+          value: block.odd_value(column * block.size + seat.row),
         })
       }
 
@@ -51,15 +51,14 @@ pub fn Block.gather(blocks: [Block], seats: [Seat], markings: [Marking]) -> Bloc
     }
   }
 
-  Block.new(ids, markings, codes, odds)
+  Block.new(:counted(Counted { first: 0, size: seats.size, width: 10 }), markings, codes, odds)
 }
 
-pub inline fn Block.size(self) -> Size { @ids.size }
 pub inline fn Block.province_column(self) -> Size { @markings.size - 1 }
-pub inline fn Block.codes_in(self, column: Size) -> [u8] { @codes.chunk(column, @size()) }
+pub inline fn Block.codes_in(self, column: Size) -> [u8] { @codes.chunk(column, @size) }
 
 pub fn Block.odds_in(self, column: Size) -> [Odd] {
-  @odds[@odds_before(column * @size())..@odds_before((column + 1) * @size())]
+  @odds[@odds_before(column * @size)..@odds_before((column + 1) * @size)]
 }
 
 inline fn Block.odds_before(self, at: Size) -> Size { @odds.partition_point(held => held.at < at) }
@@ -68,7 +67,7 @@ inline fn Block.odds_before(self, at: Size) -> Size { @odds.partition_point(held
 pub inline fn Block.value(self, column: Size, row: Size) -> u32? {
   code = @codes_in(column)[row]
   if code < odd { return code * @markings[column].step }
-  if code == absent { none } else { @odd_value(column * @size() + row) }
+  if code == absent { none } else { @odd_value(column * @size + row) }
 }
 
 fn Block.odd_value(self, at: Size) -> u32 {
@@ -82,16 +81,16 @@ pub inline fn Block.province(self, row: Size) -> u32 {
 }
 
 pub fn Block.set(edit self, column: Size, row: Size, value: u32?) {
-  require column < @markings.size, row < @size()
+  require column < @markings.size, row < @size
 
   // An appeal changes its own score and no other.
   tested claim every c in 0..@markings.size {
-    every r in 0..@size() {
+    every r in 0..@size {
       @value(c, r) == if c == column and r == row { value } else { (old self).value(c, r) }
     }
   }
 
-  at = column * @size() + row
+  at = column * @size + row
   position = @odds_before(at)
   if @odds.get(position)?.at == u32(at) { @odds.remove(position) }
   @codes[at] = absent
@@ -104,7 +103,7 @@ pub fn Block.set(edit self, column: Size, row: Size, value: u32?) {
 // Gives each odd value in the province column a new number.
 pub fn Block.renumber_odd_provinces(edit self, number_of: fn(u32) -> u32) {
   column = @province_column()
-  for held in @odds.split_off(@odds_before(column * @size())) {
+  for held in @odds.split_off(@odds_before(column * @size)) {
     value = number_of(held.value)
     @codes[held.at] = @markings[column].code(value)
     if @codes[held.at] == odd { @odds.push(Odd { ..held, value }) }
@@ -127,11 +126,11 @@ pub fn Block.who_is_from(self, province: u32) -> List<Size> {
 // Returns the rows of those who sat all of the subjects.
 pub simd fn Block.who_sat(self, subjects: [Size]) -> List<u32> {
   // The extra rows make up a whole mask.
-  var highest = List.filled(@size().round_up(64), absent)
-  highest[..@size()].fill(0)
-  for subject in subjects { raise(edit highest[..@size()], @codes_in(subject)) }
+  var highest = List.filled(@size.round_up(64), absent)
+  highest[..@size].fill(0)
+  for subject in subjects { raise(edit highest[..@size], @codes_in(subject)) }
 
-  var rows = List.filled(@size(), u32(0)), count: Size = 0
+  var rows = List.filled(@size, u32(0)), count: Size = 0
   for first in 0..highest.size by 64 {
     group = highest[first..first + 64]
     var sat = masks.bitmask_x64(k => group[k] != absent)
@@ -151,7 +150,7 @@ pub fn Block.who_sat_oddly(self, subjects: [Size]) -> List<Size> {
   var rows = List<Size>()
   for subject in subjects {
     for held in @odds_in(subject) {
-      row = held.at - subject * @size()
+      row = held.at - subject * @size
       if subjects.all(other => @codes_in(other)[row] != absent) { rows.push(row) }
     }
   }
@@ -180,7 +179,7 @@ pub fn Block.add_values(self, column: Size, factor: Int, rows: [u32], edit sums:
     if code < odd {
       sums[at] += factor * (code * step)
     } else {
-      while odds[next_odd].at < column * @size() + row { next_odd += 1 }
+      while odds[next_odd].at < column * @size + row { next_odd += 1 }
       sums[at] += factor * odds[next_odd].value
     }
   }

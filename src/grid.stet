@@ -71,7 +71,7 @@ inline fn Finder.each(edit self, grid: Grid, sheet: Sheet, at: Size, visit: fn(S
 // Sets the cell of each row of a block. It means nothing for a candidate who missed a subject.
 pub simd fn Finder.find(edit self, grid: Grid, sheet: Sheet, at: Size) {
   block = sheet.blocks[at]
-  rows = block.size()
+  rows = block.size
 
   // The extra rows make up a whole mask.
   @highest.clear()
@@ -149,7 +149,7 @@ data Shard { counts: List<u32>, candidates: List<Placed>, block_sizes: List<Size
 simd fn Grid.list_shard(self, sheet: Sheet, first: Size, end: Size) -> Shard {
   var counts = List.filled(@size(), u32(0)), finder = Finder.new()
   var candidates = List<Placed>(), block_sizes = List<Size>()
-  candidates.reserve_exact(sheet.blocks[first..end].sum(block => block.size()))
+  candidates.reserve_exact(sheet.blocks[first..end].sum(block => block.size))
   for at in first..end {
     provinces = sheet.blocks[at].codes_in(sheet.subjects.size)
     before = candidates.size

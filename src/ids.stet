@@ -1,36 +1,44 @@
-// The ids of a run of candidates, packed end to end.
+// The ids of a run of candidates. They're usually consecutive numbers, and then take no room.
 
-// `starts` is empty if every id has the same width, as is usual.
-pub type Ids {
-  pub readonly size: Size = 0,
-  text: List<u8> = [],
-  width: Size = 0,
-  starts: List<u32> = [],
+pub type Ids = counted(Counted) | spelled(Spelled)
+
+// Numbers from `first` up, with leading zeros to make up the width.
+pub data Counted { first: Size, size: Size, width: Size }
+
+// Any number of this many digits is a Size.
+pub const max_counted_width = 16
+
+pub inline fn Ids.size(self) -> Size {
+  match self {
+    :counted(counted) => counted.size
+    :spelled(spelled) => spelled.size
+  }
 }
 
-pub fn Ids.new() -> Ids { Ids {} }
-
-// The text is `size` ids of the same width.
-pub fn Ids.of_width(width: Size, size: Size, take text: List<u8>) -> Ids {
-  require text.size == width * size
-
-  Ids { size, text, width }
+pub fn Ids.text(self, row: Size) -> List<u8> {
+  match self {
+    :counted(counted) => (counted.first + row).zero_pad(counted.width).into_bytes()
+    :spelled(spelled) => spelled.at(row).list()
+  }
 }
 
-pub fn Ids.push(edit self, id: [u8]) {
-  if @size == 0 { @width = id.size }
-  if @starts.is_empty() and id.size != @width {
-    @starts = List.filled_by(@size, at => u32(at * @width))
+pub fn Ids.spell(self) -> Spelled {
+  counted = match self {
+    :counted(counted) => counted
+    :spelled(spelled) => return spelled
   }
 
-  if not @starts.is_empty() { @starts.push(u32(@text.size)) }
-  @text.extend(id)
-  @size += 1
-}
+  var id = @text(0), text = List<u8>()
+  text.reserve_exact(counted.size * id.size)
+  for _ in 0..counted.size {
+    text.extend(id)
+    for edit digit in reverse id {
+      digit = if digit == '9' { '0' } else { digit + 1 }
+      if digit != '0' { break }
+    }
+  }
 
-pub inline fn Ids.at(self, row: Size) -> [u8] {
-  if @starts.is_empty() { return @text.chunk(row, @width) }
-  @text[@starts[row]..if row + 1 < @size { @starts[row + 1] } else { @text.size }]
+  Spelled { size: counted.size, text, width: id.size }
 }
 
 // Shorter ids come first, so numbers ascend with or without leading zeros.
@@ -41,20 +49,50 @@ pub inline fn precedes(a: [u8], b: [u8]) -> Bool {
 }
 
 pub fn Ids.ascend(self) -> Bool {
-  for row in 1..@size {
-    if not precedes(@at(row - 1), @at(row)) { return false }
+  :spelled(spelled) = self else return true
+  for row in 1..spelled.size {
+    if not precedes(spelled.at(row - 1), spelled.at(row)) { return false }
   }
 
   true
 }
 
-test "ids read back as they were pushed" (all: List<List<u8>>) {
-  var ids = Ids.new()
-  for id in all { ids.push(id) }
-  expect List.filled_by(ids.size, row => ids.at(row).list()) == all
+// The ids have to ascend.
+pub fn Ids.find(self, id: [u8]) -> Size? {
+  match self {
+    :counted(counted) => {
+      row = (try id.parse_digits(10)) - counted.first
+      if id.size == counted.width and 0 <= row < counted.size { row } else { none }
+    }
+    :spelled(spelled) => {
+      row = spelled.size.partition_point(at => precedes(spelled.at(at), id))
+      if row < spelled.size and spelled.at(row) == id { row } else { none }
+    }
+  }
 }
 
-test "ids are ordered by their sizes and then their bytes" (a: List<u8>, b: List<u8>, same: u8) {
-  prefix = List.filled(same % 10, u8('0'))
-  expect precedes(prefix + a, prefix + b) == ((a.size, a) < (b.size, b))
+// Ids that are packed end to end. `starts` is empty if they all have the same width.
+pub type Spelled {
+  pub readonly size: Size = 0,
+  text: List<u8> = [],
+  width: Size = 0,
+  starts: List<u32> = [],
+}
+
+pub fn Spelled.new() -> Spelled { Spelled {} }
+
+pub fn Spelled.push(edit self, id: [u8]) {
+  if @size == 0 { @width = id.size }
+  if @starts.is_empty() and id.size != @width {
+    @starts = List.filled_by(@size, at => u32(at * @width))
+  }
+
+  if not @starts.is_empty() { @starts.push(u32(@text.size)) }
+  @text.extend(id)
+  @size += 1
+}
+
+pub inline fn Spelled.at(self, row: Size) -> [u8] {
+  if @starts.is_empty() { return @text.chunk(row, @width) }
+  @text[@starts[row]..if row + 1 < @size { @starts[row + 1] } else { @text.size }]
 }

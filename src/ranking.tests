@@ -11,7 +11,7 @@ fn ranks_in(sheet: Sheet, definition: Str, tuning: Tuning = Tuning {}) -> List<(
   ranked = rank_all(sheet, combinations, tuning)
   var all = List.filled(sheet.size, Result {}), finder = Finder.new()
   for at, first in sheet.firsts {
-    edit results = all[first..first + sheet.blocks[at].size()]
+    edit results = all[first..first + sheet.blocks[at].size]
     ranked[0].fill(sheet, combinations[0], at, edit finder, edit results)
   }
 

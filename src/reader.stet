@@ -1,15 +1,12 @@
 // Reads pieces of a file of scores into blocks. A sample of the file tells it beforehand how each
 // paper is marked, and what most of the provinces are.
 import ./block { Block, Odd }
-import ./fields { Fields }
-import ./ids { Ids }
+import ./ids { Counted, Ids, Spelled }
 import ./input { Mistake, Piece }
 import ./marking { Marking, absent, odd }
 import ./numbers { Thousandths }
+import ./rows { Rows }
 import ./spellings { Spellings }
-
-// The text of this many rows stays in the fastest cache while each column is looked up.
-const tile_rows = 192
 
 // An absence is none, so it can't be taken for a zero.
 pub type Score = Thousandths?
@@ -70,13 +67,13 @@ fn count_fields(sample: [[u8]], width: Size) -> List<Map<[u8], Int>> {
 }
 
 fn learn(seen: Map<[u8], Int>, separator: u8, code_of: fn([u8]) -> u8) -> Spellings {
-  var known = List<(List<u8>, u8)>()
+  var known = List<([u8], u8)>()
   for entry in seen.entry_list().sorted_by(entry => -entry.value) {
     code = code_of(entry.key)
-    if code != odd { known.push((concat([entry.key, [separator]]), code)) }
+    if code != odd { known.push((entry.key, code)) }
   }
 
-  Spellings.new(known)
+  Spellings.new(known, separator)
 }
 
 fn parse_header(header: [u8]) -> List<Text> {
@@ -107,76 +104,88 @@ fn guess_marking(spellings: Map<[u8], Int>) -> Marking {
 }
 
 pub fn Reader.read(self, piece: Piece) -> Part {
-  fields = Fields.find(piece.text, @subjects.size + 2) else return @read_by_lines(piece)
-
-  // Only reading by lines finds the first mistake, and its line.
-  @read_by_columns(fields) catch _ { @read_by_lines(piece) }
+  // Only reading by lines skips blank ones, and finds the first mistake and its line.
+  @read_by_columns(piece.text) catch _ { @read_by_lines(piece) }
 }
 
-fn Reader.read_by_columns(self, fields: Fields) -> Part {
-  rows = fields.rows
-  subjects = @subjects.size
-  var draft = Draft.new(self, rows)
-  for first in 0..rows by tile_rows {
-    for at, known in @spellings {
-      column = if at == 0 { subjects } else { at - 1 }
-      edit codes = draft.codes.chunk(column, rows)[first..min(first + tile_rows, rows)]
-      known.look_up(
-        fields.text,
-        fields.starts[first * fields.width + at + 1..],
-        fields.width,
-        edit codes,
-      )
+fn Reader.read_by_columns(self, text: [u8]) -> Part {
+  var rows = Rows.find(text)
+  ids = read_ids(edit rows)
+  var draft = Draft.new(self, rows.size), found = List.filled(rows.cursors.size, u8(0))
+  for at, known in @spellings {
+    column = if at == 0 { @subjects.size } else { at - 1 }
+    known.look_up(edit rows, edit found)
+    codes = found[..rows.size]
+    draft.codes.chunk(column, codes.size).copy_from(codes)
+
+    // Any field that wasn't known is parsed.
+    var row = codes.find_or_end(odd)
+    while row < codes.size {
+      field = rows.next_field(row, known.separator)
+      if at == 0 {
+        draft.put_province(self, row, input.name(field, "province", 0))
+      } else {
+        draft.put_score(self, column, row, parse_score(field, "", 0))
+      }
+
+      row += 1 + codes[row + 1..].find_or_end(odd)
     }
   }
 
-  // Any field that wasn't known is parsed.
-  var at = draft.codes.find_or_end(odd)
-  while at < draft.codes.size {
-    (column, row) = (at / rows, at % rows)
-    if column == subjects {
-      draft.put_province(self, row, input.name(fields.at(row, 1), "province", 0))
-    } else {
-      draft.put_score(self, column, row, parse_score(fields.at(row, column + 2), "", 0))
+  draft.finish(self, ids)
+}
+
+fn read_ids(edit rows: Rows) -> Ids {
+  if counted_ids(rows) is some(counted) {
+    for edit cursor in rows.cursors[..rows.size] { cursor += counted.width + 1 }
+    return :counted(counted)
+  }
+
+  var ids = Spelled.new()
+  for row in 0..rows.size { ids.push(input.name(rows.next_field(row, ','), "id", 0)) }
+  :spelled(ids)
+}
+
+// Returns none unless the rows start with consecutive numbers of one width.
+simd fn counted_ids(rows: Rows) -> Counted? {
+  text = rows.text
+  width = try text.find(',')
+  if not (1 <= width <= ids.max_counted_width) { return none }
+  first = try text[..width].parse_digits(10)
+
+  // Most ids are the last one with a higher last digit, so they're compared and not parsed. The
+  // tail is up to eight bytes at an id's end, and the head is any before those.
+  tail_at = max(width - 8, 0)
+  head_bits = if tail_at == 0 { 0 } else { u64.max_value() >> (64 - 8 * tail_at) }
+  tail_shift = 8 * (8 - min(width, 8))
+  var last_head: u64 = 0, last_tail = u64('9') << 56
+  for row, start in rows.cursors[..rows.size] {
+    if start > text.size - 17 {
+      if not is_numbered(text[start..], width, first + row) { return none }
+      continue
     }
 
-    at += 1 + draft.codes[at + 1..].find_or_end(odd)
+    line = text[start..start + 17]
+    (head, tail) = (line.load_le64(0) & head_bits, line.load_le64(tail_at) <<% tail_shift)
+    follows = last_tail >> 56 < '9' and tail == last_tail + (1 << 56) and head == last_head
+    if not (follows and line[width] == ',') and not is_numbered(line, width, first + row) {
+      return none
+    }
+
+    (last_head, last_tail) = (head, tail)
   }
 
-  draft.finish(self, plain_ids(fields) else read_ids(fields))
+  Counted { first, size: rows.size, width }
 }
 
-fn read_ids(fields: Fields) -> Ids {
-  var ids = Ids.new()
-  for row in 0..fields.rows { ids.push(input.name(fields.at(row, 0), "id", 0)) }
-  ids
-}
-
-// Returns none unless the ids have one width, and are ASCII that needs no trimming or refusing.
-simd fn plain_ids(fields: Fields) -> Ids? {
-  width = fields.at(0, 0).size
-  if width == 0 { return none }
-
-  var text = List<u8>()
-  text.reserve_exact(min(fields.rows * width, fields.text.size))
-  for row in 0..fields.rows {
-    id = fields.at(row, 0)
-    if id.size != width { return none }
-    text.extend(id)
-  }
-
-  var has_other: u8 = 0
-  for byte in text {
-    has_other |= u8((byte <= ' ') | (byte >= 0x7f) | (byte == '"'))
-  }
-
-  if has_other != 0 { none } else { Ids.of_width(width, fields.rows, text) }
+fn is_numbered(line: [u8], width: Size, number: Int) -> Bool {
+  line.get(width) == ',' and line[..width].parse_digits(10) == number
 }
 
 fn Reader.read_by_lines(self, piece: Piece) -> Part {
   lines = piece.lines()
   subjects = @subjects.size
-  var draft = Draft.new(self, lines.size), ids = Ids.new()
+  var draft = Draft.new(self, lines.size), ids = Spelled.new()
   for row, (line, text) in lines {
     var column = 0
     for field in text.split(',') {
@@ -196,7 +205,7 @@ fn Reader.read_by_lines(self, piece: Piece) -> Part {
     }
   }
 
-  draft.finish(self, ids)
+  draft.finish(self, :spelled(ids))
 }
 
 // An empty field is an absence.

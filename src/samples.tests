@@ -36,8 +36,9 @@ fn Paper.score(self, edit rng: Rng, chance_odd: F64) -> Text {
 fn ids(edit rng: Rng, count: Size) -> List<Text> {
   width = pick(edit rng, [0, 5, 8, 9, 20])
   prefix = pick(edit rng, ["", "", "số "])
-  var all = List.filled_by(count, at => "{prefix}{(3 * at).zero_pad(width)}")
-  if rng.chance(0.3) { rng.shuffle(edit all) }
+  stride = pick(edit rng, [1, 1, 3])
+  var all = List.filled_by(count, at => "{prefix}{(stride * at).zero_pad(width)}")
+  if rng.chance(0.3) { rng.shuffle(edit all[rng.below(count + 1)..]) }
   all
 }
 

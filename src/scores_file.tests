@@ -6,9 +6,9 @@ with Fs, Disk, FileInfo, FileControl = FakeDisk.new()
 fn rows(sheet: Sheet) -> List<(Text, Text, List<u32?>)> {
   sheet.blocks.flat_map(
     block => List.filled_by(
-      block.size(),
+      block.size,
       row => (
-        block.ids.at(row).utf8_lossy(),
+        block.ids.text(row).utf8_lossy(),
         copy sheet.provinces[block.province(row)],
         List.filled_by(sheet.subjects.size, subject => block.value(subject, row)),
       ),

@@ -59,7 +59,7 @@ pub fn Sheet.join(reader: Reader, take parts: List<Part>) -> Sheet {
     numbers = part.strangers.map(name => provinces.get_or_insert(name, u32(provinces.size)))
     var block = take part.block
     block.renumber_odd_provinces(stranger => numbers[stranger])
-    if block.size() > 0 { blocks.push(block) }
+    if block.size > 0 { blocks.push(block) }
   }
 
   (firsts, size) = number_candidates(blocks)
@@ -69,7 +69,7 @@ pub fn Sheet.join(reader: Reader, take parts: List<Part>) -> Sheet {
 
   ids_ascend = directory.ids_ascend(blocks)
   if not ids_ascend and directory.first_repeat(blocks) is some(seat) {
-    id = blocks[seat.block].ids.at(seat.row).utf8_lossy()
+    id = blocks[seat.block].ids.text(seat.row).utf8_lossy()
     fail Mistake { line: none, message: "candidate {id} is listed twice" }
   }
 
@@ -90,7 +90,7 @@ fn number_candidates(blocks: [Block]) -> (List<Size>, Size) {
   var firsts = List<Size>(), size: Size = 0
   for block in blocks {
     firsts.push(size)
-    size += block.size()
+    size += block.size
   }
 
   (firsts, size)
@@ -107,7 +107,7 @@ fn highest_scores(markings: [Marking], blocks: [Block]) -> List<Thousandths> {
   })
 }
 
-// Leaves only the candidates from one province.
+// Leaves only the candidates from one province, who can no longer be found by their ids.
 pub fn Sheet.keep_province(edit self, province: Size) {
   var kept = parallel.map(@blocks.chunks(blocks_to_gather).list(), blocks => {
     var seats = List<Seat>()
@@ -118,7 +118,7 @@ pub fn Sheet.keep_province(edit self, province: Size) {
     Block.gather(blocks, seats, @markings)
   })
 
-  kept.retain(block => block.size() > 0)
+  kept.retain(block => block.size > 0)
   (@firsts, @size) = number_candidates(kept)
   @blocks = kept
 }
@@ -147,7 +147,7 @@ pub fn Sheet.subject_named(self, field: [u8], line: Int) -> Size {
 // Returns the seat of the candidate with each id, if there is one.
 pub fn Sheet.seats_of(self, ids: [[u8]]) -> List<Seat?> {
   if not @ids_ascend { return directory.scan(@blocks, ids) }
-  parallel.map(ids, id => directory.search(@blocks, id))
+  directory.search(@blocks, ids)
 }
 
 pub fn Sheet.correct(edit self, subject: Size, seat: Seat, score: Score) {

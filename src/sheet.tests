@@ -3,8 +3,8 @@ import ./plain { Candidate, Exam }
 import ./samples
 
 fn Sheet.candidates(self) -> List<Candidate> {
-  @blocks.flat_map(block => List.filled_by(block.size(), row => Candidate {
-    id: block.ids.at(row).utf8_lossy(),
+  @blocks.flat_map(block => List.filled_by(block.size, row => Candidate {
+    id: block.ids.text(row).utf8_lossy(),
     province: @provinces[block.province(row)],
     scores: List.filled_by(@subjects.size, subject => {
       block.value(subject, row).map(score => Thousandths(score))
@@ -111,4 +111,19 @@ test "of several repeated ids, the one that's repeated first is reported" (ids: 
   }
 
   expect mistake_in(text, 10) == "none"
+}
+
+test "an id that only looks like the next number is kept as it is" {
+  width = each(1, 7, 8, 9, 16, 17)
+  next = 5.zero_pad(width)
+  odd_one =
+    each("{next}0", "1{next[1..]}", "{next[1..]}:", "{next} ", "{next[1..]}6", "x{next[1..]}")
+  ids = List.filled_by(9, at => if at == 5 { copy odd_one } else { at.zero_pad(width) })
+  text = "id,province,math\n" + ids.map(id => "{id},north,1.25\n").join("")
+  exam = Exam.parse(text) catch e {
+    expect mistake_in(text, 1000) == "0: {e.message}"
+    return
+  }
+
+  expect Sheet.parse(text).candidates() == exam.candidates
 }

@@ -29,9 +29,9 @@ pub fn rows(
   edit out: List<u8>,
 ) -> Size {
   block = sheet.blocks[block_number]
-  var results = List.filled(combinations.size * block.size(), Result {}), finder = Finder.new()
+  var results = List.filled(combinations.size * block.size, Result {}), finder = Finder.new()
   for at, combination in combinations {
-    edit column = results.chunk(at, block.size())
+    edit column = results.chunk(at, block.size)
     ranked[at].fill(sheet, combination, block_number, edit finder, edit column)
   }
 
@@ -40,11 +40,11 @@ pub fn rows(
 
 // The results are in columns, one for each combination.
 simd fn write_rows(sheet: Sheet, block: Block, results: [Result], edit out: List<u8>) -> Size {
-  rows = block.size()
+  (rows, ids) = (block.size, block.ids.spell())
   room_for_results = results.size / rows * max_result_bytes + digits.slack
   var end: Size = 0
   for row in 0..rows {
-    (id, province) = (block.ids.at(row), sheet.provinces[block.province(row)])
+    (id, province) = (ids.at(row), sheet.provinces[block.province(row)])
     out.grow_to(end + id.size + province.size + 2 + room_for_results, 0)
     edit text = out[..]
     end = digits.put_text(edit text, end, id)
