@@ -4,6 +4,9 @@ import masks
 import ./ids { Counted, Ids }
 import ./marking { Marking, absent, odd }
 
+// Codes are read in groups of 64, so there are that many more after the last column.
+pub const slack = 64
+
 // Where a candidate is in a list of blocks.
 pub data Seat { block: Size, row: Size }
 Seat is Ordered
@@ -15,10 +18,10 @@ pub type Block {
   pub readonly size: Size,
   pub readonly ids: Ids,
   pub readonly markings: List<Marking>,
-  codes: List<u8>,  // One column after another.
+  codes: List<u8>,  // One column after another, and then the slack.
   odds: List<Odd>,  // In the order of their codes.
 }
-  tested claim @codes.size == @markings.size * @size
+  tested claim @codes.size >= @markings.size * @size
   tested claim every i in 1..@odds.size { @odds[i - 1].at < @odds[i].at }
 
 pub fn Block.new(
@@ -27,7 +30,7 @@ pub fn Block.new(
   take codes: List<u8>,
   take odds: List<Odd>,
 ) -> Block {
-  require codes.size == markings.size * ids.size()
+  require codes.size == markings.size * ids.size() + slack
   require every i in 1..odds.size { odds[i - 1].at < odds[i].at }
 
   Block { size: ids.size(), ids, markings: markings.list(), codes, odds }
@@ -51,11 +54,21 @@ pub fn Block.gather(blocks: [Block], seats: [Seat], markings: [Marking]) -> Bloc
     }
   }
 
+  codes.grow_by(slack, 0)
   Block.new(:counted(Counted { first: 0, size: seats.size, width: 10 }), markings, codes, odds)
 }
 
 pub inline fn Block.province_column(self) -> Size { @markings.size - 1 }
 pub inline fn Block.codes_in(self, column: Size) -> [u8] { @codes.chunk(column, @size) }
+
+// Returns 64 codes, of which only those in `rows_in_group` belong to the column.
+pub inline fn Block.group(self, column: Size, first: Size) -> [u8] {
+  @codes[column * @size + first..column * @size + first + 64]
+}
+
+pub inline fn Block.rows_in_group(self, first: Size) -> u64 {
+  u64.max_value() >> (64 - min(@size - first, 64))
+}
 
 pub fn Block.odds_in(self, column: Size) -> [Odd] {
   @odds[@odds_before(column * @size)..@odds_before((column + 1) * @size)]
@@ -125,15 +138,14 @@ pub fn Block.who_is_from(self, province: u32) -> List<Size> {
 
 // Returns the rows of those who sat all of the subjects.
 pub simd fn Block.who_sat(self, subjects: [Size]) -> List<u32> {
-  // The extra rows make up a whole mask.
-  var highest = List.filled(@size.round_up(64), absent)
-  highest[..@size].fill(0)
-  for subject in subjects { raise(edit highest[..@size], @codes_in(subject)) }
-
   var rows = List.filled(@size, u32(0)), count: Size = 0
-  for first in 0..highest.size by 64 {
-    group = highest[first..first + 64]
-    var sat = masks.bitmask_x64(k => group[k] != absent)
+  for first in 0..@size by 64 {
+    var sat = @rows_in_group(first)
+    for subject in subjects {
+      codes = @group(subject, first)
+      sat &= masks.bitmask_x64(k => codes[k] != absent)
+    }
+
     while sat != 0 {
       rows[count] = u32(first + masks.first_set_bit(sat))
       count += 1
@@ -158,12 +170,6 @@ pub fn Block.who_sat_oddly(self, subjects: [Size]) -> List<Size> {
   rows.sort()
   rows.dedup()
   rows
-}
-
-inline fn raise(edit highest: [u8], codes: [u8]) {
-  require highest.size == codes.size
-
-  for row in 0..codes.size { highest[row] = max(highest[row], codes[row]) }
 }
 
 // Adds a multiple of each row's value to its sum. The rows ascend, and none of them is absent.

@@ -2,47 +2,66 @@
 // and may overwrite the eight bytes after that.
 import ./numbers { Millionths }
 
-// A total has up to twelve digits before its point, and six after.
-pub const max_total_bytes = 19
-pub const max_rank_bytes = 10
+// With its comma, a total has up to twelve digits before its point, and six after.
+pub const max_total_bytes = 20
+pub const max_rank_bytes = 11
 pub const slack = 8
 
-// The text of each number below 1000, with leading zeros, and with its first digit in the low byte.
-const triples: List<u32> =
-  List.filled_by(1000, n => n.zero_pad(3).bytes.load_le64_padded()).map(text => u32(text))
+// Up to seven bytes of text, with their number in the top byte.
+fn pack(text: [u8]) -> u64 { text.load_le64_padded() | (u64(text.size) << 56) }
 
-const zeros: u64 = 0x3030_3030_3030
-
-inline fn six_digits(number: u32) -> u64 {
-  require number < 1_000_000
-
-  u64(triples[number / 1000]) | (u64(triples[number % 1000]) << 24)
+inline fn put_packed(edit out: [u8], at: Size, packed: u64) -> Size {
+  out.store_le64(at, packed)
+  at + Int(packed >> 56)
 }
 
-// Writes a comma, and then the rank.
-pub inline fn put_rank(edit out: [u8], at: Size, rank: u32) -> Size {
-  if rank == 0 or rank >= 1_000_000 { return put_plainly(edit out, at, ",{rank}") }
-  text = six_digits(rank)
-  leading_zeros = (text ^ zeros).trailing_zeros() / 8
-  out.store_le64(at, ((text >> (8 * leading_zeros)) <<% 8) | ',')
-  at + 7 - leading_zeros
+// A number is written in two parts. The first is a comma and its thousands, if it has any.
+const thousands: List<u64> = List.filled_by(1000, n => pack(if n == 0 { "," } else { ",{n}" }))
+
+// The second has leading zeros, in the first half of this table, unless there are no thousands.
+const units: List<u64> = List.filled_by(2000, n => {
+  pack(if n < 1000 { n.zero_pad(3) } else { "{n - 1000}" })
+})
+
+// Writes a comma, and then the number.
+pub inline fn put_number(edit out: [u8], at: Size, number: u32) -> Size {
+  if number >= 1_000_000 { return put_millions(edit out, at, number) }
+  end = put_packed(edit out, at, thousands[number / 1000])
+  put_packed(edit out, end, units[number % 1000 + 1000 * u32(number < 1000)])
 }
 
-// Writes a comma, and then what `numbers.write_total` would.
-pub inline fn put_total(edit out: [u8], at: Size, total: Millionths) -> Size {
-  if total >= 1_000_000_000 { return put_large_total(edit out, at, total) }
-  whole = u64(triples[total / 1_000_000])
-  leading_zeros = ((whole ^ 0x3030) | 0x1_0000).trailing_zeros() / 8
-  out.store_le64(at, (((whole | (u64('.') << 24)) >> (8 * leading_zeros)) <<% 8) | ',')
-
-  point = at + 4 - leading_zeros
-  decimals = six_digits(u32(total % 1_000_000))
-  out.store_le64(point + 1, decimals)
-  point + 1 + (((decimals ^ zeros) | 0x100).bit_width() + 7) / 8
+fn put_millions(edit out: [u8], at: Size, number: u32) -> Size {
+  put_packed(edit out, put_number(edit out, at, number / 1000), units[number % 1000])
 }
 
-fn put_large_total(edit out: [u8], at: Size, total: Millionths) -> Size {
-  var text: List<u8> = [',']
+// A total that's ready to write. It's packed text if that fits, and otherwise has its top bit set.
+pub type Label { bits: u64 }
+
+const too_long: u64 = 1 << 63
+
+pub fn Label.blank() -> Label { Label { bits: 0 } }
+
+pub inline fn Label.of(total: Millionths) -> Label {
+  if total >= 1000 * 1_000_000 { return Label { bits: too_long | u64(total) } }
+  whole = units[1000 + total / 1_000_000]
+  fraction = total % 1_000_000
+  decimals = (units[fraction / 1000] & 0xff_ffff) | ((units[fraction % 1000] & 0xff_ffff) << 24)
+  places = (((decimals ^ 0x3030_3030_3030) | 0x100).bit_width() + 7) / 8
+  point = Int(whole >> 56)
+  if point + 1 + places > 7 { return Label { bits: too_long | u64(total) } }
+  text = whole | ((decimals << 8 | '.') <<% (8 * point))
+  Label { bits: (text & ((1 << 56) - 1)) | (u64(point + 1 + places) << 56) }
+}
+
+// Writes what `numbers.write_total` would.
+pub inline fn Label.put(self, edit out: [u8], at: Size) -> Size {
+  if @bits >= too_long { return put_long_total(edit out, at, Int(@bits - too_long)) }
+  put_packed(edit out, at, @bits)
+}
+
+fn put_long_total(edit out: [u8], at: Size, total: Millionths) -> Size {
+  var text = List<u8>()
+  text.reserve(max_total_bytes)
   numbers.write_total(edit text, total)
   put_plainly(edit out, at, text)
 }

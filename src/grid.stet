@@ -6,7 +6,7 @@ import parallel
 import ./block { Block, Seat }
 import ./formula { Formula }
 import ./histogram
-import ./marking { absent }
+import ./marking { absent, odd }
 import ./selection { Group }
 import ./sheet { Sheet }
 import ./tuning { Tuning }
@@ -49,52 +49,34 @@ pub fn Grid.new(sheet: Sheet, subjects: [Size], tuning: Tuning) -> Grid? {
 
 pub fn Grid.size(self) -> Size { @regular_cells + @odd_seats.size }
 
-// Room to work out the cells of one block after another.
-pub type Finder { pub readonly cells: List<u32> = [], highest: List<u8> = [] }
+// Calls `visit` with the row and the cell of each candidate in a block who sat every subject.
+pub inline fn Grid.each_in(self, sheet: Sheet, at: Size, visit: fn(Size, u32)) {
+  block = sheet.blocks[at]
+  var cells = [u32(0); 64], next_odd = u32(@regular_cells + @odd_starts[at])
+  for first in 0..block.size by 64 {
+    // Only the number of a row with an odd score or an absence can wrap, and that isn't used.
+    var numbers = [u32(0); 64], highest = [u8(0); 64]
+    for subject in @subjects {
+      (codes, radix) = (block.group(subject, first), u32(block.markings[subject].levels))
+      for k in 0..64 { numbers[k] = numbers[k] *% radix +% u32(codes[k]) }
+      for k in 0..64 { highest[k] = max(highest[k], codes[k]) }
+    }
 
-pub fn Finder.new() -> Finder { Finder {} }
+    for k in 0..64 { cells[k] = numbers[k] }
+    var sat = masks.bitmask_x64(k => highest[k] != absent) & block.rows_in_group(first)
+    var oddly = masks.bitmask_x64(k => highest[k] == odd) & sat
+    while oddly != 0 {
+      cells[masks.first_set_bit(oddly)] = next_odd
+      next_odd += 1
+      oddly = masks.clear_first_set_bit(oddly)
+    }
 
-// Calls `visit` with the row and the cell of each candidate in the block who sat every subject.
-inline fn Finder.each(edit self, grid: Grid, sheet: Sheet, at: Size, visit: fn(Size, u32)) {
-  @find(grid, sheet, at)
-  for first in 0..@highest.size by 64 {
-    (highest, cells) = (@highest[first..first + 64], @cells[first..first + 64])
-    var sat = masks.bitmask_x64(k => highest[k] != absent)
     while sat != 0 {
       k = masks.first_set_bit(sat)
       visit(first + k, cells[k])
       sat = masks.clear_first_set_bit(sat)
     }
   }
-}
-
-// Sets the cell of each row of a block. It means nothing for a candidate who missed a subject.
-pub simd fn Finder.find(edit self, grid: Grid, sheet: Sheet, at: Size) {
-  block = sheet.blocks[at]
-  rows = block.size
-
-  // The extra rows make up a whole mask.
-  @highest.clear()
-  @highest.grow_to(rows, 0)
-  @highest.grow_to(rows.round_up(64), absent)
-  @cells.grow_to(@highest.size, 0)
-  for position, subject in grid.subjects {
-    // The first digit replaces what an earlier block left.
-    radix = if position == 0 { 0 } else { u32(block.markings[subject].levels) }
-    append_digits(edit @cells[..rows], edit @highest[..rows], radix, block.codes_in(subject))
-  }
-
-  for number in grid.odd_starts[at]..grid.odd_starts[at + 1] {
-    @cells[grid.odd_seats[number].row] = u32(grid.regular_cells + number)
-  }
-}
-
-// Only the cell of a row with an odd score or an absence can wrap, and that isn't used.
-inline fn append_digits(edit cells: [u32], edit highest: [u8], radix: u32, codes: [u8]) {
-  require cells.size == codes.size, highest.size == codes.size
-
-  for row in 0..codes.size { cells[row] = cells[row] *% radix +% u32(codes[row]) }
-  for row in 0..codes.size { highest[row] = max(highest[row], codes[row]) }
 }
 
 // Returns how many candidates are in each cell. Each thread counts a shard of them into a private
@@ -110,22 +92,24 @@ pub fn Grid.count(self, sheet: Sheet, tuning: Tuning) -> List<u32> {
 }
 
 simd fn Grid.count_shard(self, sheet: Sheet, first: Size, end: Size) -> List<u32> {
-  var counts = List.filled(@size(), u32(0)), finder = Finder.new()
+  var counts = List.filled(@size(), u32(0))
+  edit slots = counts[..]
   for at in first..end {
-    finder.each(self, sheet, at, (_, cell) => { counts[cell] += 1 })
+    @each_in(sheet, at, (_, cell) => { slots[cell] += 1 })
   }
 
   counts
 }
 
-// A candidate's cell and the code of their province.
+// A candidate's cell, and a byte that goes with it.
 pub type Placed { bits: u32 }
 
+pub inline fn Placed.new(cell: u32, tag: u8) -> Placed { Placed { bits: (cell << 8) | tag } }
 pub inline fn Placed.cell(self) -> u32 { @bits >> 8 }
-pub inline fn Placed.province(self) -> u8 { u8(@bits & 0xff) }
+pub inline fn Placed.tag(self) -> u8 { u8(@bits & 0xff) }
 
-// The counts, and the candidates of each shard who were counted. `starts` has how many of them come
-// before each block, and then how many there are.
+// The counts, and the candidates of each shard, tagged with their provinces. `starts` has how many
+// of them come before each block, and then how many there are.
 pub data Census { counts: List<u32>, candidates: List<List<Placed>>, starts: List<Size> }
 
 // Like `count`, and also lists the candidates.
@@ -147,18 +131,22 @@ pub fn Grid.census(self, sheet: Sheet, tuning: Tuning) -> Census {
 data Shard { counts: List<u32>, candidates: List<Placed>, block_sizes: List<Size> }
 
 simd fn Grid.list_shard(self, sheet: Sheet, first: Size, end: Size) -> Shard {
-  var counts = List.filled(@size(), u32(0)), finder = Finder.new()
-  var candidates = List<Placed>(), block_sizes = List<Size>()
+  var counts = List.filled(@size(), u32(0)), candidates = List<Placed>(), block_sizes = List<Size>()
+  var placed = List<Placed>()
   candidates.reserve_exact(sheet.blocks[first..end].sum(block => block.size))
   for at in first..end {
     provinces = sheet.blocks[at].codes_in(sheet.subjects.size)
-    before = candidates.size
-    finder.each(self, sheet, at, (row, cell) => {
+    placed.grow_to(provinces.size, Placed.new(0, 0))
+    edit slots = placed[..]
+    var size: Size = 0
+    @each_in(sheet, at, (row, cell) => {
       counts[cell] += 1
-      candidates.push(Placed { bits: (cell << 8) | provinces[row] })
+      slots[size] = Placed.new(cell, provinces[row])
+      size += 1
     })
 
-    block_sizes.push(candidates.size - before)
+    candidates.extend(placed[..size])
+    block_sizes.push(size)
   }
 
   Shard { counts, candidates, block_sizes }

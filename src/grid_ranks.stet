@@ -7,103 +7,170 @@
 // That histogram has only a byte for each count. So the ties are divided into *bands*, in which
 // nobody has over 255 from their own province ahead of them. Only the bands have full counts.
 import masks
+import ./combination { Combination }
+import ./digits { Label }
 import ./grid { Census, Grid, Placed }
-import ./keys { Word }
-import ./marking
+import ./keys
 import ./ordering
 import ./sheet { Sheet }
+import ./tile { Column, Result }
 import ./tuning { Tuning }
 
 // Rows are padded to a whole number of vectors.
 const lanes = 32
 
 pub type GridRanks {
-  pub readonly grid: Grid,
-  // For each cell, its band in the high half. The low half is how many in the band are ahead.
-  places: List<u32>,
-  // For each band, how many from each province are in earlier bands, and then how many in all.
+  grid: Grid,
+  // For each cell.
+  places: List<Place>,
+  stretches: List<Stretch>,
+  // For each band and each province, how many are in earlier bands.
   bands: List<u32>,
-  band_width: Size,
   // For each candidate who isn't excluded, how many from their province are ahead in their band.
   ahead_in_band: List<u8>,
   // Where each block starts in that list.
   starts: List<Size>,
 }
 
-// Every province has to have a code. A band ends only once it has 256 candidates, so with this
-// many its number fits in half of a place.
-pub fn can_rank(sheet: Sheet) -> Bool {
-  sheet.provinces.size <= marking.odd and sheet.size < 1 << 24
-}
+// Some ties that have the same total and band. `band` is where that band's counts start.
+data Stretch { total: Label, best_rank: u32, band: u32 }
 
-pub fn GridRanks.in_block(self, at: Size) -> [u8] { @ahead_in_band[@starts[at]..@starts[at + 1]] }
+// `ahead` is how many are ahead in the stretch, which is at most 255 from each of 254 provinces.
+data Place { stretch: u16, ahead: u16 }
 
-// Returns the national and provincial rank.
-pub inline fn GridRanks.of(self, cell: u32, province: u8, ahead_in_band: u8) -> (u32, u32) {
-  place = @places[cell]
-  band = Int(place >> 16) * @band_width
-  (
-    @bands[band + @band_width - 1] + (place & 0xffff) + 1,
-    @bands[band + province] + ahead_in_band + 1,
-  )
-}
-
+// Returns none if there are too many different totals.
 pub fn GridRanks.new(
   sheet: Sheet,
-  words: [Word],
+  combination: Combination,
   grid: Grid,
   census: Census,
   tuning: Tuning,
-) -> GridRanks {
-  var groups = grid.groups(sheet, words[0].formula, census.counts)
-  var tie_of = List.filled(grid.size(), u32(0)), tie_sizes = List<u32>()
+) -> GridRanks? {
+  ties = Ties.find(sheet, combination, grid, census.counts, tuning)
+  var tally = Tally.new(ties.sizes.size, sheet.provinces.size)
+  for shard in census.candidates { tally.count(shard, ties.of_cell) }
+  (band_ends, bands) = tally.accumulate()
+  (stretches, tie_places) = try ties.place(band_ends, sheet.provinces.size)
+
+  var ahead_in_band = List.filled(census.candidates.sum(shard => shard.size), u8(0)), done = 0
+  for shard in census.candidates {
+    tally.look_up(shard, ties.of_cell, edit ahead_in_band[done..done + shard.size])
+    done += shard.size
+  }
+
+  var places = List.filled(grid.size(), Place { stretch: 0, ahead: 0 })
+  for cell in ties.cells { places[cell] = tie_places[ties.of_cell[cell]] }
+  GridRanks { grid, places, stretches, bands, ahead_in_band, starts: census.starts }
+}
+
+// The ties are numbered from the best down. `cells` are those that anyone is in, and `totals` has
+// the first tie with each total.
+type Ties { of_cell: List<u32>, cells: List<u32>, sizes: List<u32>, totals: List<(Size, Int)> }
+
+fn Ties.find(
+  sheet: Sheet,
+  combination: Combination,
+  grid: Grid,
+  counts: [u32],
+  tuning: Tuning,
+) -> Ties {
+  words = keys.words(combination, sheet)
+  var groups = grid.groups(sheet, words[0].formula, counts)
+  var of_cell = List.filled(grid.size(), u32(0)), sizes = List<u32>(), totals = List<(Size, Int)>()
+  sizes.reserve(groups.size)
+
+  // Keys from this one up have the last total.
+  var lowest_key = Int.max_value()
   ordering.each_tie(
     edit groups,
     words.size,
     tuning.few,
     (cell, word) => { grid.value(sheet, words[word].formula, cell) },
     tie => {
+      if tie[0].key < lowest_key {
+        total = grid.value(sheet, combination.total, tie[0].member)
+        if totals.last()?.1 != total { totals.push((sizes.size, total)) }
+        if words.size == 1 { lowest_key = tie[0].key.round_down(words[0].radix) }
+      }
+
       var size: u32 = 0
       for group in tie {
-        tie_of[group.member] = u32(tie_sizes.size)
+        of_cell[group.member] = u32(sizes.size)
         size += group.tag
       }
 
-      tie_sizes.push(size)
+      sizes.push(size)
     },
   )
 
-  var tally = Tally.new(tie_sizes.size, sheet.provinces.size)
-  for shard in census.candidates { tally.count(shard, tie_of) }
-  (tie_places, bands) = tally.accumulate(tie_sizes)
-
-  var ahead_in_band = List.filled(census.candidates.sum(shard => shard.size), u8(0)), done = 0
-  for shard in census.candidates {
-    tally.look_up(shard, tie_of, edit ahead_in_band[done..done + shard.size])
-    done += shard.size
-  }
-
-  for group in groups { tie_of[group.member] = tie_places[tie_of[group.member]] }
-  GridRanks {
-    grid,
-    places: tie_of,
-    bands,
-    band_width: sheet.provinces.size + 1,
-    ahead_in_band,
-    starts: census.starts,
-  }
+  Ties { of_cell, cells: groups.map(group => group.member), sizes, totals }
 }
 
+// Accumulates the ties' sizes. Returns the stretches, and each tie's place.
+fn Ties.place(self, band_ends: [Size], provinces: Size) -> (List<Stretch>, List<Place>)? {
+  var stretches = List<Stretch>(), places = List<Place>()
+  places.reserve_exact(@sizes.size)
+  var band: Size = 0, total: Size = 0, ahead: u32 = 0
+  while places.size < @sizes.size {
+    stretch = try u16.of(stretches.size)
+    label = Label.of(@totals[total].1)
+    stretches.push(Stretch { total: label, best_rank: ahead + 1, band: u32(band * provinces) })
+
+    total_end = @totals.get(total + 1)?.0 else @sizes.size
+    band_end = band_ends.get(band) else @sizes.size
+    var in_stretch: u32 = 0
+    for size in @sizes[places.size..min(total_end, band_end)] {
+      places.push(Place { stretch, ahead: u16(in_stretch) })
+      in_stretch += size
+    }
+
+    ahead += in_stretch
+    if places.size == total_end { total += 1 }
+    if places.size == band_end { band += 1 }
+  }
+
+  stretches.shrink_to_fit()
+  (stretches, places)
+}
+
+// These tables are too large for the cache. So each is read in a short loop of its own, in which
+// the processor can wait for many reads at once.
+pub simd fn GridRanks.column(self, sheet: Sheet, at: Size) -> Column {
+  ahead_in_band = @ahead_in_band[@starts[at]..@starts[at + 1]]
+  var rows = List.filled(ahead_in_band.size, u32(0)), cells = List.filled(rows.size, u32(0))
+  var size: Size = 0
+  @grid.each_in(sheet, at, (row, cell) => {
+    (rows[size], cells[size]) = (u32(row), cell)
+    size += 1
+  })
+
+  places = cells.map(cell => @places[cell])
+  provinces = sheet.blocks[at].codes_in(sheet.subjects.size)
+  var results = List.filled_by(rows.size, position => {
+    stretch = @stretches[places[position].stretch]
+    national = stretch.best_rank + places[position].ahead
+    Result { total: stretch.total, national, provincial: stretch.band + provinces[rows[position]] }
+  })
+
+  for position, ahead in ahead_in_band {
+    results[position].provincial = @bands[results[position].provincial] + ahead + 1
+  }
+
+  Column { rows, results }
+}
+
+type Width = Size where it <= 256
+
 // A count that passes 255 starts again, and its position is added to `carries`.
-type Tally { counts: List<u8>, carries: List<u32>, provinces: Size, width: Size }
+type Tally { counts: List<u8>, carries: List<u32>, provinces: Width, width: Width }
 
 fn Tally.new(ties: Size, provinces: Size) -> Tally {
   width = provinces.round_up(lanes)
   Tally { counts: List.filled(ties * width, u8(0)), carries: [], provinces, width }
 }
 
-inline fn position(candidate: Placed, tie_of: [u32], width: Size) -> Size {
-  Int(tie_of[candidate.cell()]) * width + candidate.province()
+inline fn position(candidate: Placed, tie_of: [u32], width: Width) -> Size {
+  Int(tie_of[candidate.cell()]) * width + candidate.tag()
 }
 
 fn Tally.count(edit self, candidates: [Placed], tie_of: [u32]) {
@@ -122,38 +189,36 @@ fn Tally.look_up(self, candidates: [Placed], tie_of: [u32], edit found: [u8]) {
   for at, candidate in candidates { found[at] = @counts[position(candidate, tie_of, @width)] }
 }
 
-// Replaces each count with the sum of those above it in its band. Returns each tie's place, and the
-// bands.
-simd fn Tally.accumulate(edit self, tie_sizes: [u32]) -> (List<u32>, List<u32>) {
+// Replaces each count with the sum of those above it in its band. Returns how many ties there are
+// up to the end of each band but the last, and the bands' counts.
+simd fn Tally.accumulate(edit self) -> (List<Size>, List<u32>) {
   @carries.sort_by_int(at => at)
-  var places = List.filled(tie_sizes.size, u32(0)), bands = List.filled(@provinces + 1, u32(0))
-  var sums = List.filled(@width, u8(0)), band: u32 = 0, in_band: u32 = 0, carried: Size = 0
-  for tie, size in tie_sizes {
-    places[tie] = (band << 16) | in_band
-    in_band += size
-    edit row = @counts.chunk(tie, @width)
-    has_overflowed = add_row(edit row, edit sums)
-    row_end = (tie + 1) * @width
-    if not has_overflowed and not (@carries.get(carried) is some(at) and at < row_end) { continue }
+  var ends = List<Size>(), bands = List.filled(@provinces, u32(0))
+  var sums = List.filled(@width, u8(0)), carried: Size = 0
+  for first in 0..@counts.size by max(@width, 1) {
+    edit row = @counts[first..first + @width]
+    has_wrapped = add_row(edit row, edit sums)
+    if not has_wrapped and not (@carries.get(carried) is some(at) and at < first + @width) {
+      continue
+    }
 
     // The next band starts after this tie.
     for province in 0..@provinces {
       count = sums[province] -% row[province]
-      bands.push(bands[bands.size - @provinces - 1] + row[province] + count)
+      bands.push(bands[bands.size - @provinces] + row[province] + count)
     }
 
-    while @carries.get(carried) is some(at) and at < row_end {
-      bands[bands.size - @provinces + at % @width] += 256
+    while @carries.get(carried) is some(at) and at < first + @width {
+      bands[bands.size - @provinces + at - first] += 256
       carried += 1
     }
 
-    bands.push(bands[bands.size - @provinces - 1] + in_band)
+    ends.push(first / @width + 1)
     sums.fill(0)
-    (band, in_band) = (band + 1, 0)
   }
 
   bands.shrink_to_fit()
-  (places, bands)
+  (ends, bands)
 }
 
 // Swaps the row's counts for the sums so far, and adds them to the sums. Returns true if a sum

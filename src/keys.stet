@@ -7,8 +7,9 @@ import ./combination { Combination }
 import ./formula { Formula }
 import ./sheet { Sheet }
 
-// No candidate's value is above `highest`.
-pub data Word { formula: Formula, highest: Int }
+// No candidate's value is above `highest`. In the first word, the tie-breakers make up less than
+// `radix`.
+pub data Word { formula: Formula, highest: Int, radix: Int = 1 }
 
 // Returns at least one word. The first has no value for a candidate who is excluded.
 pub fn words(combination: Combination, sheet: Sheet) -> List<Word> {
@@ -49,4 +50,5 @@ fn Word.append_digit(edit self, subject: Size, radix: Int) {
   for edit term in @formula.terms { term.factor *= radix }
   @formula.add(subject, 1)
   @highest = @highest * radix + (radix - 1)
+  @radix *= radix
 }

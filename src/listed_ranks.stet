@@ -10,24 +10,34 @@
 // input alone, so the number of threads can't matter.
 import parallel
 import ./block { Block }
+import ./digits { Label }
 import ./formula { Formula }
 import ./histogram { Bins, Entry, Scale }
 import ./keys { Word }
 import ./ordering
 import ./sheet { Sheet }
+import ./tile { Column, Result }
 import ./tuning { Tuning }
 
 // How many items ahead to start fetching from memory.
 const prefetch_distance = 32
 
-pub data Standing { national: u32, provincial: u32 }
+data Standing { national: u32, provincial: u32 }
 
 // The standings of those who aren't excluded, in the order of the file, and where each block's
 // start. An entry's member is its position here, and its tag is its province.
 pub type ListedRanks { standings: List<Standing>, starts: List<Size> }
 
-pub fn ListedRanks.in_block(self, at: Size) -> [Standing] {
-  @standings[@starts[at]..@starts[at + 1]]
+pub simd fn ListedRanks.column(self, sheet: Sheet, total: Formula, at: Size) -> Column {
+  rows = sheet.blocks[at].who_sat(total.subjects())
+  totals = total.values(sheet.blocks[at], rows)
+  standings = @standings[@starts[at]..@starts[at + 1]]
+  results = List.filled_by(rows.size, position => {
+    Standing { national, provincial } = standings[position]
+    Result { total: Label.of(totals[position]), national, provincial }
+  })
+
+  Column { rows, results }
 }
 
 type Shard { counts: List<u32>, bins: Bins }

@@ -1,6 +1,7 @@
 import random
 import ./appeals
 import ./model { Candidate, Mark, Province, Rule, Subject }
+import ./standings
 import ./tuning { GridUse }
 
 type Small = Size where 1 <= it <= 40
@@ -9,16 +10,18 @@ type Small = Size where 1 <= it <= 40
 fn ranks_in(sheet: Sheet, definition: Str, tuning: Tuning = Tuning {}) -> List<(Int, Int)?> {
   combinations = combination.parse_all(definition, sheet)
   ranked = rank_all(sheet, combinations, tuning)
-  var all = List.filled(sheet.size, Result {}), finder = Finder.new()
-  for at, first in sheet.firsts {
-    edit results = all[first..first + sheet.blocks[at].size]
-    ranked[0].fill(sheet, combinations[0], at, edit finder, edit results)
+  var all = List<(Int, Int)?>(), buffer = List<u8>()
+  for block in 0..sheet.blocks.size {
+    size = standings.rows(sheet, combinations, ranked, block, edit buffer)
+    for line in buffer[..size].lines() {
+      [_, _, _, national, provincial] = line.split(',').list() else panic("there's one combination")
+      all.push(
+        if (national.to_int(), provincial.to_int()) is (some(a), some(b)) { (a, b) } else { none }
+      )
+    }
   }
 
-  all.map(result => {
-    if result.national == 0 { return none }
-    some((Int(result.national), Int(result.provincial)))
-  })
+  all
 }
 
 fn ranks(scores: Str, definition: Str, tuning: Tuning = Tuning {}) -> List<(Int, Int)?> {

@@ -224,7 +224,7 @@ pub fn parse_score(field: [u8], subject: Str, line: Int) -> Score {
 type Draft { rows: Size, codes: List<u8>, odds: List<Odd> = [], strangers: Map<Text, u32> = Map() }
 
 fn Draft.new(reader: Reader, rows: Size) -> Draft {
-  Draft { rows, codes: List.filled(reader.markings.size * rows, u8(0)) }
+  Draft { rows, codes: List.filled(reader.markings.size * rows + block.slack, u8(0)) }
 }
 
 fn Draft.put_score(edit self, reader: Reader, subject: Size, row: Size, score: Score) {

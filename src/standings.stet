@@ -1,11 +1,10 @@
 // The table of standings, which has a row for each candidate and three columns for each
 // combination.
-import ./block { Block }
 import ./combination { Combination }
 import ./digits
-import ./grid { Finder }
-import ./ranking { Ranks, Result }
+import ./ranking { Ranks }
 import ./sheet { Sheet }
+import ./tile { Tile, tile_rows }
 
 pub fn header(combinations: [Combination]) -> Text {
   var text = "id,province"
@@ -17,9 +16,6 @@ pub fn header(combinations: [Combination]) -> Text {
   text + "\n"
 }
 
-// The most that a result takes, with its commas.
-const max_result_bytes = 3 + digits.max_total_bytes + 2 * digits.max_rank_bytes
-
 // Puts the lines of the candidates in one block at the start of `out`, and returns their size.
 pub fn rows(
   sheet: Sheet,
@@ -29,40 +25,27 @@ pub fn rows(
   edit out: List<u8>,
 ) -> Size {
   block = sheet.blocks[block_number]
-  var results = List.filled(combinations.size * block.size, Result {}), finder = Finder.new()
-  for at, combination in combinations {
-    edit column = results.chunk(at, block.size)
-    ranked[at].fill(sheet, combination, block_number, edit finder, edit column)
-  }
+  columns = List.filled_by(ranked.size, at => match ranked[at] {
+    :gridded(ranks) => ranks.column(sheet, block_number)
+    :listed(ranks) => ranks.column(sheet, combinations[at].total, block_number)
+  })
 
-  write_rows(sheet, block, results, edit out)
-}
-
-// The results are in columns, one for each combination.
-simd fn write_rows(sheet: Sheet, block: Block, results: [Result], edit out: List<u8>) -> Size {
-  (rows, ids) = (block.size, block.ids.spell())
-  room_for_results = results.size / rows * max_result_bytes + digits.slack
+  ids = block.ids.spell()
+  var tile = Tile.new(block.size, columns.size), written = List.filled(columns.size, Size(0))
   var end: Size = 0
-  for row in 0..rows {
-    (id, province) = (ids.at(row), sheet.provinces[block.province(row)])
-    out.grow_to(end + id.size + province.size + 2 + room_for_results, 0)
-    edit text = out[..]
-    end = digits.put_text(edit text, end, id)
-    text[end] = ','
-    end = digits.put_text(edit text, end + 1, province)
-    for at in row..results.size by rows {
-      result = results[at]
-      if result.national == 0 {
-        end = digits.put_text(edit text, end, ",,,")
-      } else {
-        end = digits.put_total(edit text, end, result.total)
-        end = digits.put_rank(edit text, end, result.national)
-        end = digits.put_rank(edit text, end, result.provincial)
-      }
+  for first in 0..block.size by tile_rows {
+    for at, column in columns { written[at] = tile.put(at, column, first, written[at]) }
+    for row in first..min(first + tile_rows, block.size) {
+      (id, province) = (ids.at(row), sheet.provinces[block.province(row)])
+      size = tile.size_of(row - first, columns.size)
+      out.grow_to(end + id.size + province.size + size + 2 + digits.slack, 0)
+      end = digits.put_text(edit out, end, id)
+      out[end] = ','
+      end = digits.put_text(edit out, end + 1, province)
+      tile.move_out(row - first, edit out[end..end + size])
+      out[end + size] = '\n'
+      end += size + 1
     }
-
-    text[end] = '\n'
-    end += 1
   }
 
   end
