@@ -1,79 +1,73 @@
-// Writes numbers into a buffer eight bytes at a time. Each function returns where its text ends,
-// and may overwrite the eight bytes after that.
+// Writes numbers from tables of *words*. A word has up to seven bytes of text, and their number in
+// its top three bits, so it's written with one store.
 import ./numbers { Millionths }
 
 // With its comma, a total has up to twelve digits before its point, and six after.
 pub const max_total_bytes = 20
 pub const max_rank_bytes = 11
+
+// Writing may overwrite this many bytes after the text.
 pub const slack = 8
 
-// Up to seven bytes of text, with their number in the top byte.
-fn pack(text: [u8]) -> u64 { text.load_le64_padded() | (u64(text.size) << 56) }
+fn word_of(text: [u8]) -> u64 { text.load_le64_padded() | (u64(text.size) << 61) }
 
-inline fn put_packed(edit out: [u8], at: Size, packed: u64) -> Size {
-  out.store_le64(at, packed)
-  at + Int(packed >> 56)
+pub inline fn size_of(word: u64) -> Int { Int(word >> 61) }
+
+// Returns where the text ends, as the other functions that write do.
+pub inline fn put_word(edit out: [u8], at: Size, word: u64) -> Size {
+  out.store_le64(at, word)
+  at + size_of(word)
 }
 
-// A number is written in two parts. The first is a comma and its thousands, if it has any.
-const thousands: List<u64> = List.filled_by(1000, n => pack(if n == 0 { "," } else { ",{n}" }))
+// A rank is written in two parts. The first is a comma and its thousands, if it has any.
+const thousands: List<u64> =
+  List.filled_by(1 << 13, n => word_of(if n == 0 { "," } else { ",{n}" }))
 
-// The second has leading zeros, in the first half of this table, unless there are no thousands.
-const units: List<u64> = List.filled_by(2000, n => {
-  pack(if n < 1000 { n.zero_pad(3) } else { "{n - 1000}" })
+// The second has leading zeros, unless there are no thousands. Those words start at `alone`.
+const alone = 1 << 10
+
+const units: List<u64> = List.filled_by(2 * alone, n => {
+  word_of(if n < alone { n.zero_pad(3) } else { "{n - alone}" })
 })
 
-// Writes a comma, and then the number.
-pub inline fn put_number(edit out: [u8], at: Size, number: u32) -> Size {
-  if number >= 1_000_000 { return put_millions(edit out, at, number) }
-  end = put_packed(edit out, at, thousands[number / 1000])
-  put_packed(edit out, end, units[number % 1000 + 1000 * u32(number < 1000)])
+pub const rank_limit = 1000 << 13
+
+// Returns the positions of a rank's two words, for `put_split`.
+pub inline fn split(rank: u32) -> u32 {
+  require rank < rank_limit
+
+  if rank < 1000 { rank + alone } else { ((rank / 1000) << 19) | (rank % 1000) }
 }
 
-fn put_millions(edit out: [u8], at: Size, number: u32) -> Size {
-  put_packed(edit out, put_number(edit out, at, number / 1000), units[number % 1000])
+pub inline fn put_split(edit out: [u8], at: Size, parts: u32) -> Size {
+  put_word(edit out, put_word(edit out, at, thousands[parts >> 19]), units[parts % (2 * alone)])
 }
 
-// A total that's ready to write. It's packed text if that fits, and otherwise has its top bit set.
-pub type Label { bits: u64 }
+// Writes a comma, and then any rank.
+pub fn put_rank(edit out: [u8], at: Size, rank: u32) -> Size {
+  if rank < rank_limit { return put_split(edit out, at, split(rank)) }
+  put_word(edit out, put_split(edit out, at, split(rank / 1000)), units[rank % 1000])
+}
 
-const too_long: u64 = 1 << 63
+// Returns the word for what `numbers.write_total` would write. If that's too long, it returns the
+// total itself, which has a size of 0.
+pub inline fn pack_total(total: Millionths) -> u64 {
+  require total < 1 << 61
 
-pub fn Label.blank() -> Label { Label { bits: 0 } }
-
-pub inline fn Label.of(total: Millionths) -> Label {
-  if total >= 1000 * 1_000_000 { return Label { bits: too_long | u64(total) } }
-  whole = units[1000 + total / 1_000_000]
-  fraction = total % 1_000_000
+  if total >= 1000 * 1_000_000 { return u64(total) }
+  (whole, fraction) = (units[alone + u32(total) / 1_000_000], u32(total) % 1_000_000)
   decimals = (units[fraction / 1000] & 0xff_ffff) | ((units[fraction % 1000] & 0xff_ffff) << 24)
-  places = (((decimals ^ 0x3030_3030_3030) | 0x100).bit_width() + 7) / 8
-  point = Int(whole >> 56)
-  if point + 1 + places > 7 { return Label { bits: too_long | u64(total) } }
-  text = whole | ((decimals << 8 | '.') <<% (8 * point))
-  Label { bits: (text & ((1 << 56) - 1)) | (u64(point + 1 + places) << 56) }
+  size = size_of(whole) + 1 + (((decimals ^ 0x3030_3030_3030) | 0x100).bit_width() + 7) / 8
+  if size > 7 { return u64(total) }
+  text = whole | (((decimals << 8) | '.') <<% (8 * size_of(whole)))
+  (text & ((1 << 56) - 1)) | (u64(size) << 61)
 }
 
-// Writes what `numbers.write_total` would.
-pub inline fn Label.put(self, edit out: [u8], at: Size) -> Size {
-  if @bits >= too_long { return put_long_total(edit out, at, Int(@bits - too_long)) }
-  put_packed(edit out, at, @bits)
-}
-
-fn put_long_total(edit out: [u8], at: Size, total: Millionths) -> Size {
+pub fn put_total(edit out: [u8], at: Size, packed: u64) -> Size {
+  if size_of(packed) > 0 { return put_word(edit out, at, packed) }
   var text = List<u8>()
   text.reserve(max_total_bytes)
-  numbers.write_total(edit text, total)
-  put_plainly(edit out, at, text)
-}
-
-fn put_plainly(edit out: [u8], at: Size, text: [u8]) -> Size {
+  numbers.write_total(edit text, Int(packed))
   out[at..at + text.size].copy_from(text)
-  at + text.size
-}
-
-// Writes any text, with no call if it's short.
-pub inline fn put_text(edit out: [u8], at: Size, text: [u8]) -> Size {
-  if text.size > 8 { return put_plainly(edit out, at, text) }
-  out.store_le64(at, text.load_le64_padded())
   at + text.size
 }

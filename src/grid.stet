@@ -49,9 +49,9 @@ pub fn Grid.new(sheet: Sheet, subjects: [Size], tuning: Tuning) -> Grid? {
 
 pub fn Grid.size(self) -> Size { @regular_cells + @odd_seats.size }
 
-// Calls `visit` with the row and the cell of each candidate in a block who sat every subject.
-pub inline fn Grid.each_in(self, sheet: Sheet, at: Size, visit: fn(Size, u32)) {
-  block = sheet.blocks[at]
+// Calls `visit` for each group of 64 rows in the block whose number is `at`. It gets the first row,
+// a mask of those who sat every subject, and their cells.
+inline fn Grid.each_group(self, block: Block, at: Size, visit: fn(Size, u64, edit [u32; 64])) {
   var cells = [u32(0); 64], next_odd = u32(@regular_cells + @odd_starts[at])
   for first in 0..block.size by 64 {
     // Only the number of a row with an odd score or an absence can wrap, and that isn't used.
@@ -63,7 +63,7 @@ pub inline fn Grid.each_in(self, sheet: Sheet, at: Size, visit: fn(Size, u32)) {
     }
 
     for k in 0..64 { cells[k] = numbers[k] }
-    var sat = masks.bitmask_x64(k => highest[k] != absent) & block.rows_in_group(first)
+    sat = masks.bitmask_x64(k => highest[k] != absent) & block.rows_in_group(first)
     var oddly = masks.bitmask_x64(k => highest[k] == odd) & sat
     while oddly != 0 {
       cells[masks.first_set_bit(oddly)] = next_odd
@@ -71,11 +71,7 @@ pub inline fn Grid.each_in(self, sheet: Sheet, at: Size, visit: fn(Size, u32)) {
       oddly = masks.clear_first_set_bit(oddly)
     }
 
-    while sat != 0 {
-      k = masks.first_set_bit(sat)
-      visit(first + k, cells[k])
-      sat = masks.clear_first_set_bit(sat)
-    }
+    visit(first, sat, edit cells)
   }
 }
 
@@ -95,22 +91,46 @@ simd fn Grid.count_shard(self, sheet: Sheet, first: Size, end: Size) -> List<u32
   var counts = List.filled(@size(), u32(0))
   edit slots = counts[..]
   for at in first..end {
-    @each_in(sheet, at, (_, cell) => { slots[cell] += 1 })
+    @each_group(sheet.blocks[at], at, (_, sat, edit cells) => {
+      var rest = sat
+      while rest != 0 {
+        slots[cells[masks.first_set_bit(rest)]] += 1
+        rest = masks.clear_first_set_bit(rest)
+      }
+    })
   }
 
   counts
 }
 
-// A candidate's cell, and a byte that goes with it.
-pub type Placed { bits: u32 }
+// A *placing* is a candidate's cell and the code of their province.
+pub inline fn cell_of(placing: u32) -> u32 { placing >> 8 }
+pub inline fn province_of(placing: u32) -> u32 { placing & 0xff }
 
-pub inline fn Placed.new(cell: u32, tag: u8) -> Placed { Placed { bits: (cell << 8) | tag } }
-pub inline fn Placed.cell(self) -> u32 { @bits >> 8 }
-pub inline fn Placed.tag(self) -> u8 { u8(@bits & 0xff) }
+// Puts the placings of those in a block who sat every subject at the start of `placings`. Returns a
+// bit for each of their rows.
+pub simd fn Grid.place(self, sheet: Sheet, at: Size, edit placings: [u32]) -> List<u64> {
+  block = sheet.blocks[at]
+  var rows = List.filled(block.size.ceil_div(64), u64(0)), size: Size = 0
+  @each_group(block, at, (first, sat, edit cells) => {
+    provinces = block.group(block.province_column(), first)
+    for k in 0..64 { cells[k] = (cells[k] <<% 8) | u32(provinces[k]) }
+    rows[first / 64] = sat
+    var rest = sat
+    for edit placing in placings[size..size + sat.count_ones()] {
+      placing = cells[masks.first_set_bit(rest) % 64]
+      rest = masks.clear_first_set_bit(rest)
+    }
+
+    size += sat.count_ones()
+  })
+
+  rows
+}
 
 // The counts, and the candidates of each shard, tagged with their provinces. `starts` has how many
 // of them come before each block, and then how many there are.
-pub data Census { counts: List<u32>, candidates: List<List<Placed>>, starts: List<Size> }
+pub data Census { counts: List<u32>, candidates: List<List<u32>>, starts: List<Size> }
 
 // Like `count`, and also lists the candidates.
 pub fn Grid.census(self, sheet: Sheet, tuning: Tuning) -> Census {
@@ -128,24 +148,17 @@ pub fn Grid.census(self, sheet: Sheet, tuning: Tuning) -> Census {
   all
 }
 
-data Shard { counts: List<u32>, candidates: List<Placed>, block_sizes: List<Size> }
+data Shard { counts: List<u32>, candidates: List<u32>, block_sizes: List<Size> }
 
-simd fn Grid.list_shard(self, sheet: Sheet, first: Size, end: Size) -> Shard {
-  var counts = List.filled(@size(), u32(0)), candidates = List<Placed>(), block_sizes = List<Size>()
-  var placed = List<Placed>()
+fn Grid.list_shard(self, sheet: Sheet, first: Size, end: Size) -> Shard {
+  var counts = List.filled(@size(), u32(0)), candidates = List<u32>(), block_sizes = List<Size>()
+  var placings = List<u32>()
   candidates.reserve_exact(sheet.blocks[first..end].sum(block => block.size))
   for at in first..end {
-    provinces = sheet.blocks[at].codes_in(sheet.subjects.size)
-    placed.grow_to(provinces.size, Placed.new(0, 0))
-    edit slots = placed[..]
-    var size: Size = 0
-    @each_in(sheet, at, (row, cell) => {
-      counts[cell] += 1
-      slots[size] = Placed.new(cell, provinces[row])
-      size += 1
-    })
-
-    candidates.extend(placed[..size])
+    placings.grow_to(sheet.blocks[at].size, 0)
+    size = @place(sheet, at, edit placings).sum(rows => rows.count_ones())
+    for placing in placings[..size] { counts[cell_of(placing)] += 1 }
+    candidates.extend(placings[..size])
     block_sizes.push(size)
   }
 

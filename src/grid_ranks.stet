@@ -7,22 +7,26 @@
 // That histogram has only a byte for each count. So the ties are divided into *bands*, in which
 // nobody has over 255 from their own province ahead of them. Only the bands have full counts.
 import masks
+import cpu/simd
 import ./combination { Combination }
-import ./digits { Label }
-import ./grid { Census, Grid, Placed }
+import ./digits
+import ./grid { Census, Grid, cell_of, province_of }
 import ./keys
 import ./ordering
 import ./sheet { Sheet }
-import ./tile { Column, Result }
+import ./tile { Column }
 import ./tuning { Tuning }
 
 // Rows are padded to a whole number of vectors.
-const lanes = 32
+const vector_bytes = 32
+
+// Tables are read for this many candidates at a time.
+const lanes = 16
 
 pub type GridRanks {
   grid: Grid,
   // For each cell.
-  places: List<Place>,
+  places: List<u32>,
   stretches: List<Stretch>,
   // For each band and each province, how many are in earlier bands.
   bands: List<u32>,
@@ -32,11 +36,13 @@ pub type GridRanks {
   starts: List<Size>,
 }
 
-// Some ties that have the same total and band. `band` is where that band's counts start.
-data Stretch { total: Label, best_rank: u32, band: u32 }
+// Some ties that have the same total, which is packed, and the same band. `band` is where that
+// band's counts start.
+data Stretch { total: u64, best_rank: u32, band: u32 }
 
-// `ahead` is how many are ahead in the stretch, which is at most 255 from each of 254 provinces.
-data Place { stretch: u16, ahead: u16 }
+// A place is a stretch's number, and how many are ahead in it. That's at most 255 from each of 254
+// provinces.
+inline fn place(stretch: u16, ahead: u16) -> u32 { (u32(stretch) << 16) | ahead }
 
 // Returns none if there are too many different totals.
 pub fn GridRanks.new(
@@ -52,13 +58,14 @@ pub fn GridRanks.new(
   (band_ends, bands) = tally.accumulate()
   (stretches, tie_places) = try ties.place(band_ends, sheet.provinces.size)
 
-  var ahead_in_band = List.filled(census.candidates.sum(shard => shard.size), u8(0)), done = 0
+  var ahead_in_band = List.filled(census.candidates.sum(shard => shard.size), u8(0))
+  var done = 0
   for shard in census.candidates {
     tally.look_up(shard, ties.of_cell, edit ahead_in_band[done..done + shard.size])
     done += shard.size
   }
 
-  var places = List.filled(grid.size(), Place { stretch: 0, ahead: 0 })
+  var places = List.filled(grid.size(), u32(0))
   for cell in ties.cells { places[cell] = tie_places[ties.of_cell[cell]] }
   GridRanks { grid, places, stretches, bands, ahead_in_band, starts: census.starts }
 }
@@ -107,20 +114,20 @@ fn Ties.find(
 }
 
 // Accumulates the ties' sizes. Returns the stretches, and each tie's place.
-fn Ties.place(self, band_ends: [Size], provinces: Size) -> (List<Stretch>, List<Place>)? {
-  var stretches = List<Stretch>(), places = List<Place>()
+fn Ties.place(self, band_ends: [Size], provinces: Size) -> (List<Stretch>, List<u32>)? {
+  var stretches = List<Stretch>(), places = List<u32>()
   places.reserve_exact(@sizes.size)
   var band: Size = 0, total: Size = 0, ahead: u32 = 0
   while places.size < @sizes.size {
     stretch = try u16.of(stretches.size)
-    label = Label.of(@totals[total].1)
-    stretches.push(Stretch { total: label, best_rank: ahead + 1, band: u32(band * provinces) })
+    packed = digits.pack_total(@totals[total].1)
+    stretches.push(Stretch { total: packed, best_rank: ahead + 1, band: u32(band * provinces) })
 
     total_end = @totals.get(total + 1)?.0 else @sizes.size
     band_end = band_ends.get(band) else @sizes.size
     var in_stretch: u32 = 0
     for size in @sizes[places.size..min(total_end, band_end)] {
-      places.push(Place { stretch, ahead: u16(in_stretch) })
+      places.push(place(stretch, u16(in_stretch)))
       in_stretch += size
     }
 
@@ -137,26 +144,51 @@ fn Ties.place(self, band_ends: [Size], provinces: Size) -> (List<Stretch>, List<
 // the processor can wait for many reads at once.
 pub simd fn GridRanks.column(self, sheet: Sheet, at: Size) -> Column {
   ahead_in_band = @ahead_in_band[@starts[at]..@starts[at + 1]]
-  var rows = List.filled(ahead_in_band.size, u32(0)), cells = List.filled(rows.size, u32(0))
-  var size: Size = 0
-  @grid.each_in(sheet, at, (row, cell) => {
-    (rows[size], cells[size]) = (u32(row), cell)
-    size += 1
-  })
+  size = ahead_in_band.size
 
-  places = cells.map(cell => @places[cell])
-  provinces = sheet.blocks[at].codes_in(sheet.subjects.size)
-  var results = List.filled_by(rows.size, position => {
-    stretch = @stretches[places[position].stretch]
-    national = stretch.best_rank + places[position].ahead
-    Result { total: stretch.total, national, provincial: stretch.band + provinces[rows[position]] }
-  })
+  // Each list is worked on in place, and is named for what it ends up with.
+  var provincial = List.filled(size, u32(0))
+  ranked = @grid.place(sheet, at, edit provincial)
+  var national = provincial.map(placing => cell_of(placing))
+  look_up(@places, edit national)
 
-  for position, ahead in ahead_in_band {
-    results[position].provincial = @bands[results[position].provincial] + ahead + 1
+  var totals = List.filled(size, u64(0))
+  @look_up_stretches(edit totals, edit national, edit provincial)
+  look_up(@bands, edit provincial)
+  for position in 0..size { provincial[position] += u32(ahead_in_band[position]) + 1 }
+  Column.new(ranked, totals, national, provincial)
+}
+
+// Replaces each position with what the table has there.
+simd fn look_up(table: [u32], edit items: [u32]) {
+  simd.enable_gathers()
+  for number in 0..items.size / lanes {
+    edit own = items[number * lanes..number * lanes + lanes]
+    var positions = [u32(0); lanes], found = [u32(0); lanes]
+    for k in 0..lanes { positions[k] = own[k] }
+    for k in 0..lanes { found[k] = table[Int(positions[k])] }
+    for k in 0..lanes { own[k] = found[k] }
   }
 
-  Column { rows, results }
+  for edit item in items[items.size.round_down(lanes)..] { item = table[item] }
+}
+
+// Turns places into national ranks, and placings into positions in the bands.
+simd fn GridRanks.look_up_stretches(
+  self,
+  edit totals: [u64],
+  edit places: [u32],
+  edit placings: [u32],
+) {
+  require places.size == totals.size, placings.size == totals.size
+
+  stretches = @stretches[..]
+  for at in 0..totals.size {
+    stretch = stretches[places[at] >> 16]
+    totals[at] = stretch.total
+    places[at] = stretch.best_rank + (places[at] & 0xffff)
+    placings[at] = stretch.band + province_of(placings[at])
+  }
 }
 
 type Width = Size where it <= 256
@@ -165,15 +197,15 @@ type Width = Size where it <= 256
 type Tally { counts: List<u8>, carries: List<u32>, provinces: Width, width: Width }
 
 fn Tally.new(ties: Size, provinces: Size) -> Tally {
-  width = provinces.round_up(lanes)
+  width = provinces.round_up(vector_bytes)
   Tally { counts: List.filled(ties * width, u8(0)), carries: [], provinces, width }
 }
 
-inline fn position(candidate: Placed, tie_of: [u32], width: Width) -> Size {
-  Int(tie_of[candidate.cell()]) * width + candidate.tag()
+inline fn position(candidate: u32, tie_of: [u32], width: Width) -> Size {
+  Int(tie_of[cell_of(candidate)]) * width + province_of(candidate)
 }
 
-fn Tally.count(edit self, candidates: [Placed], tie_of: [u32]) {
+fn Tally.count(edit self, candidates: [u32], tie_of: [u32]) {
   width = @width
   edit counts = @counts[..]
   for candidate in candidates {
@@ -183,7 +215,7 @@ fn Tally.count(edit self, candidates: [Placed], tie_of: [u32]) {
   }
 }
 
-fn Tally.look_up(self, candidates: [Placed], tie_of: [u32], edit found: [u8]) {
+fn Tally.look_up(self, candidates: [u32], tie_of: [u32], edit found: [u8]) {
   require found.size == candidates.size
 
   for at, candidate in candidates { found[at] = @counts[position(candidate, tie_of, @width)] }
@@ -225,14 +257,14 @@ simd fn Tally.accumulate(edit self) -> (List<Size>, List<u32>) {
 // passed 255, and so wrapped.
 inline fn add_row(edit row: [u8], edit sums: [u8]) -> Bool {
   var wrapped: u32 = 0
-  for first in 0..row.size by lanes {
-    edit counts = row[first..first + lanes]
-    edit totals = sums[first..first + lanes]
-    var before = [u8(0); lanes], after = [u8(0); lanes]
-    for k in 0..lanes { before[k] = totals[k] }
-    for k in 0..lanes { after[k] = before[k] +% counts[k] }
-    for k in 0..lanes { counts[k] = before[k] }
-    for k in 0..lanes { totals[k] = after[k] }
+  for first in 0..row.size by vector_bytes {
+    edit counts = row[first..first + vector_bytes]
+    edit totals = sums[first..first + vector_bytes]
+    var before = [u8(0); vector_bytes], after = [u8(0); vector_bytes]
+    for k in 0..vector_bytes { before[k] = totals[k] }
+    for k in 0..vector_bytes { after[k] = before[k] +% counts[k] }
+    for k in 0..vector_bytes { counts[k] = before[k] }
+    for k in 0..vector_bytes { totals[k] = after[k] }
     wrapped |= masks.bitmask_x32(k => after[k] < before[k])
   }
 

@@ -10,13 +10,13 @@
 // input alone, so the number of threads can't matter.
 import parallel
 import ./block { Block }
-import ./digits { Label }
+import ./digits
 import ./formula { Formula }
 import ./histogram { Bins, Entry, Scale }
 import ./keys { Word }
 import ./ordering
 import ./sheet { Sheet }
-import ./tile { Column, Result }
+import ./tile { Column }
 import ./tuning { Tuning }
 
 // How many items ahead to start fetching from memory.
@@ -32,12 +32,14 @@ pub simd fn ListedRanks.column(self, sheet: Sheet, total: Formula, at: Size) -> 
   rows = sheet.blocks[at].who_sat(total.subjects())
   totals = total.values(sheet.blocks[at], rows)
   standings = @standings[@starts[at]..@starts[at + 1]]
-  results = List.filled_by(rows.size, position => {
-    Standing { national, provincial } = standings[position]
-    Result { total: Label.of(totals[position]), national, provincial }
-  })
-
-  Column { rows, results }
+  var ranked = List.filled(sheet.blocks[at].size.ceil_div(64), u64(0))
+  for row in rows { ranked[row / 64] |= u64(1) << (row % 64) }
+  Column.new(
+    ranked,
+    totals.map(sum => digits.pack_total(sum)),
+    standings.map(standing => standing.national),
+    standings.map(standing => standing.provincial),
+  )
 }
 
 type Shard { counts: List<u32>, bins: Bins }

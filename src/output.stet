@@ -1,8 +1,11 @@
 // Writes a long table. One thread writes a batch of rows while the others format the next.
-import file_changes
+import file_changes { Writer }
 import io
 
 const batch_size = 6
+
+// The system is quicker to take writes that start and end at multiples of this.
+const alignment = 1 << 18
 
 // `format(block, edit buffer)` puts the lines of one block of rows at the start of a buffer that's
 // used again and again, and returns their size. A file is replaced whole or not at all. With no
@@ -16,7 +19,7 @@ pub fn write_table(
   if out is some(path) and is_plain_file(path) {
     file_changes.save_by_writer(path, (edit writer) => {
       writer.add(header)
-      overlap(block_count, format, text => writer.add(text))
+      overlap(block_count, format, text => add_aligned(edit writer, text))
     })
   } else if out is none {
     io.with_stdout(add => {
@@ -40,6 +43,19 @@ pub fn write_table(
 fn is_plain_file(path: Path) -> Bool {
   stat = io.stat_no_follow(path) catch _ { return false }
   stat is none or stat?.kind == :file
+}
+
+fn add_aligned(edit writer: Writer, text: [u8]) {
+  start = writer.position().round_up(alignment) - writer.position()
+  if start > text.size { return writer.add(text) }
+  writer.add(text[..start])
+  writer.flush()
+
+  // What's left over waits in the writer's buffer.
+  end = start + (text.size - start).round_down(alignment)
+  writer.add(text[start..end])
+  writer.flush()
+  writer.add(text[end..])
 }
 
 data Lines { buffer: List<u8> = [], size: Size = 0 }

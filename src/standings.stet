@@ -1,7 +1,6 @@
 // The table of standings, which has a row for each candidate and three columns for each
 // combination.
 import ./combination { Combination }
-import ./digits
 import ./ranking { Ranks }
 import ./sheet { Sheet }
 import ./tile { Tile, tile_rows }
@@ -36,15 +35,17 @@ pub fn rows(
   for first in 0..block.size by tile_rows {
     for at, column in columns { written[at] = tile.put(at, column, first, written[at]) }
     for row in first..min(first + tile_rows, block.size) {
-      (id, province) = (ids.at(row), sheet.provinces[block.province(row)])
+      (id, province) = (ids.at(row), sheet.provinces[block.province(row)].bytes)
       size = tile.size_of(row - first, columns.size)
-      out.grow_to(end + id.size + province.size + size + 2 + digits.slack, 0)
-      end = digits.put_text(edit out, end, id)
-      out[end] = ','
-      end = digits.put_text(edit out, end + 1, province)
-      tile.move_out(row - first, edit out[end..end + size])
-      out[end + size] = '\n'
-      end += size + 1
+      line_end = end + id.size + 1 + province.size + size + 1
+      if out.size < line_end { out.grow_to(line_end, 0) }
+      edit line = out[end..line_end]
+      line[..id.size].copy_from(id)
+      line[id.size] = ','
+      line[id.size + 1..id.size + 1 + province.size].copy_from(province)
+      tile.move_out(row - first, edit line[line.size - 1 - size..line.size - 1])
+      line[line.size - 1] = '\n'
+      end = line_end
     }
   }
 

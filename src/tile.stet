@@ -1,9 +1,10 @@
 // The results of a few candidates, which are written one combination at a time. Each candidate has
 // a line that starts as all commas, so nothing has to be written for one who is excluded.
-import ./digits { Label }
+import masks
+import ./digits
 
-// The places that are being written in this many lines stay in the fastest cache.
-pub const tile_rows = 128
+// One for each bit of a mask. The places that are being written stay in the fastest cache.
+pub const tile_rows = 64
 
 // A result has three commas, whether or not there's anything after them.
 const commas_per_result = 3
@@ -12,48 +13,97 @@ const max_result_bytes = digits.max_total_bytes + 2 * digits.max_rank_bytes
 const window = max_result_bytes + digits.slack
 const commas: u64 = ',' * 0x0101_0101_0101_0101
 
-pub data Result { total: Label = Label.blank(), national: u32 = 0, provincial: u32 = 0 }
+// One combination's results in a block. If they're all short, the ranks have been split.
+pub type Column {
+  ranked: List<u64>,
+  totals: List<u64>,
+  national: List<u32>,
+  provincial: List<u32>,
+  is_short: Bool,
+}
 
-// One combination's results for those in a block who aren't excluded, and their rows.
-pub data Column { rows: List<u32>, results: List<Result> }
+// `ranked` has a bit for each row that isn't excluded, and the other lists have an item for each of
+// those. The totals are packed.
+pub simd fn Column.new(
+  take ranked: List<u64>,
+  take totals: List<u64>,
+  take national: List<u32>,
+  take provincial: List<u32>,
+) -> Column {
+  var column = Column { ranked, totals, national, provincial, is_short: false }
+  var least_total = u64.max_value(), worst_rank: u32 = 0
+  for total in column.totals { least_total = min(least_total, total) }
+  for rank in column.national { worst_rank = max(worst_rank, rank) }
+  column.is_short = digits.size_of(least_total) > 0 and worst_rank < digits.rank_limit
+  if column.is_short {
+    for edit rank in column.national { rank = digits.split(rank) }
+    for edit rank in column.provincial { rank = digits.split(rank) }
+  }
 
-// `extra[row]` is how much the row's results so far have, apart from their commas.
-pub type Tile { text: List<u8>, line_bytes: Size, extra: [Size; tile_rows] }
+  column
+}
+
+// A row's next result goes at `ends[row]`, plus the commas of all the columns before it.
+pub type Tile { text: List<u8>, line_bytes: Size, ends: [Int; tile_rows] }
 
 pub fn Tile.new(rows: Size, columns: Size) -> Tile {
   line_bytes = columns * max_result_bytes + digits.slack
-  text = List.filled(min(rows, tile_rows) * line_bytes, u8(','))
-  Tile { text, line_bytes, extra: [0; tile_rows] }
+  var ends = [0; tile_rows]
+  for row in 0..tile_rows { ends[row] = row * line_bytes }
+  Tile { text: List.filled(min(rows, tile_rows) * line_bytes, u8(',')), line_bytes, ends }
 }
 
 // Writes the next column of the tile that starts at the row `first`. Those are the results from
 // `start` on, and this returns where they end.
 pub simd fn Tile.put(edit self, number: Size, column: Column, first: Size, start: Size) -> Size {
-  edit text = @text[number * commas_per_result..]
-  (rows, results, line_bytes) = (column.rows[..], column.results[..column.rows.size], @line_bytes)
-  for at in start..rows.size {
-    row = rows[at] - first
-    if row >= tile_rows { return at }
-    place = row * line_bytes + @extra[row]
-    edit out = text[place..place + window]
-    var end = results[at].total.put(edit out, 1)
-    end = digits.put_number(edit out, end, results[at].national)
-    end = digits.put_number(edit out, end, results[at].provincial)
-    out.store_le64(end, commas)
-    @extra[row] += end - commas_per_result
+  rows = column.ranked[first / tile_rows]
+  end = start + rows.count_ones()
+  totals = column.totals[start..end]
+  (national, provincial) = (column.national[start..end], column.provincial[start..end])
+  if column.is_short {
+    @put_each(number, rows, totals.size, (at, edit out) => {
+      size = digits.put_split(edit out, digits.put_word(edit out, 1, totals[at]), national[at])
+      digits.put_split(edit out, size, provincial[at])
+    })
+  } else {
+    @put_each(number, rows, totals.size, (at, edit out) => {
+      size = digits.put_rank(edit out, digits.put_total(edit out, 1, totals[at]), national[at])
+      digits.put_rank(edit out, size, provincial[at])
+    })
   }
 
-  rows.size
+  end
+}
+
+// `put` writes one of the results, after its first comma, and returns its size.
+inline fn Tile.put_each(
+  edit self,
+  column: Size,
+  rows: u64,
+  count: Size,
+  put: fn(Size, edit [u8]) -> Size,
+) {
+  edit text = @text[column * commas_per_result..]
+  var rest = rows
+  for at in 0..count {
+    edit end = @ends[masks.first_set_bit(rest) % tile_rows]
+    rest = masks.clear_first_set_bit(rest)
+    edit out = text[end..end + window]
+    size = put(at, edit out)
+    out.store_le64(size, commas)
+    end += size - commas_per_result
+  }
 }
 
 pub inline fn Tile.size_of(self, row: Size, columns: Size) -> Size {
-  columns * commas_per_result + @extra[row]
+  columns * commas_per_result + @ends[row] - row * @line_bytes
 }
 
 // Moves a row's results to `out`, which has their size.
 pub inline fn Tile.move_out(edit self, row: Size, edit out: [u8]) {
-  edit line = @text[row * @line_bytes..row * @line_bytes + out.size]
+  start = row * @line_bytes
+  edit line = @text[start..start + out.size]
   out.copy_from(line)
   line.fill(',')
-  @extra[row] = 0
+  @ends[row] = start
 }
