@@ -1,6 +1,7 @@
 // A run of candidates, with a byte for each score. There's a column for each subject, and then one
 // for the number of the candidate's province.
 import masks
+import cpu/simd512
 import ./ids { Counted, Ids }
 import ./marking { Marking, absent, odd }
 
@@ -172,21 +173,23 @@ pub fn Block.who_sat_oddly(self, subjects: [Size]) -> List<Size> {
   rows
 }
 
-// Adds a multiple of each row's value to its sum. The rows ascend, and none of them is absent.
-pub fn Block.add_values(self, column: Size, factor: Int, rows: [u32], edit sums: [Int]) {
-  require rows.size == sums.size
+// Adds a multiple of each row's value to its sum, or nothing for an absence.
+pub simd fn Block.add_values(self, column: Size, factor: Int, edit sums: [Int]) {
+  require sums.size == @size, factor >= 0
 
-  codes = @codes_in(column)
-  step = Int(@markings[column].step)
-  odds = @odds_in(column)
-  var next_odd: Size = 0
-  for at, row in rows {
-    code = codes[row]
-    if code < odd {
-      sums[at] += factor * (code * step)
-    } else {
-      while odds[next_odd].at < column * @size + row { next_odd += 1 }
-      sums[at] += factor * odds[next_odd].value
-    }
+  simd512.enable()
+  codes = @codes_in(column)[..sums.size]
+  per_step = factor * @markings[column].step
+  if 0 <= per_step < 1 << 55 {
+    // This is the same loop, but its products need no guard.
+    for row in 0..sums.size { sums[row] += per_step * steps(codes[row]) }
+  } else {
+    for row in 0..sums.size { sums[row] += per_step * steps(codes[row]) }
   }
+
+  for held in @odds_in(column) { sums[held.at - column * @size] += factor * held.value }
+}
+
+inline fn steps(code: u8) -> u8 {
+  if code < odd { code } else { 0 }
 }

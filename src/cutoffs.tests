@@ -101,7 +101,7 @@ test "cutoffs are the plain version's, however the work is divided" (
 
   province: Str? = if is_provincial { exam.candidates.last()?.province } else { none }
   all_places: List<Places> = [size, 0, 1, 2, size / 3, size / 3, size / 2, 7]
-  tuning = Tuning { grid_shard_size: 60, shard_size: 40, grids }
+  tuning = Tuning { shard_size: 40, grids }
   expect text_of(sheet, files.combinations, province, all_places, tuning)
     == exam.cutoffs(files.combinations, province, all_places)
 }

@@ -22,14 +22,14 @@ pub inline fn Formula.factor(self, subject: Size) -> Int {
 
 pub fn Formula.subjects(self) -> List<Size> { @terms.map(term => term.subject) }
 
-// Returns the value for each of the rows, which ascend, and sat all of the subjects.
+// Returns the value for each of the rows, which have to have sat all of the subjects.
 pub fn Formula.values(self, block: Block, rows: [u32]) -> List<Int> {
-  var sums = List.filled(rows.size, 0)
+  var sums = List.filled(block.size, 0)
   for term in @terms {
-    if term.factor != 0 { block.add_values(term.subject, term.factor, rows, edit sums) }
+    if term.factor != 0 { block.add_values(term.subject, term.factor, edit sums) }
   }
 
-  sums
+  rows.map(row => sums[row])
 }
 
 // Gives the subject one term, however often it's added.

@@ -78,7 +78,7 @@ inline fn Grid.each_group(self, block: Block, at: Size, visit: fn(Size, u64, edi
 // Returns how many candidates are in each cell. Each thread counts a shard of them into a private
 // histogram, and those are merged.
 pub fn Grid.count(self, sheet: Sheet, tuning: Tuning) -> List<u32> {
-  shards = parallel.map(sheet.shards(tuning.grid_shard_size), ((first, end)) => {
+  shards = parallel.map(sheet.shards(tuning.shard_size), ((first, end)) => {
     @count_shard(sheet, first, end)
   })
 
@@ -134,7 +134,7 @@ pub data Census { counts: List<u32>, candidates: List<List<u32>>, starts: List<S
 
 // Like `count`, and also lists the candidates.
 pub fn Grid.census(self, sheet: Sheet, tuning: Tuning) -> Census {
-  shards = parallel.map(sheet.shards(tuning.grid_shard_size), ((first, end)) => {
+  shards = parallel.map(sheet.shards(tuning.shard_size), ((first, end)) => {
     @list_shard(sheet, first, end)
   })
 

@@ -93,7 +93,7 @@ fn Ties.find(
     words.size,
     tuning.few,
     (cell, word) => { grid.value(sheet, words[word].formula, cell) },
-    tie => {
+    (edit tie) => {
       if tie[0].key < lowest_key {
         total = grid.value(sheet, combination.total, tie[0].member)
         if totals.last()?.1 != total { totals.push((sizes.size, total)) }

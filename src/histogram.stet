@@ -60,17 +60,3 @@ pub inline fn deal(entries: [Entry], scale: Scale, edit ends: [u32], edit dealt:
     slot += 1
   }
 }
-
-// Entries that are grouped by their bins.
-pub type Bins { entries: List<Entry>, ends: List<u32> }
-
-pub fn Bins.deal(entries: [Entry], scale: Scale) -> Bins {
-  var ends = List.filled(scale.bins, u32(0))
-  var dealt = List.filled(entries.size, Entry { key: 0, member: 0, tag: 0 })
-  deal(entries, scale, edit ends, edit dealt)
-  Bins { entries: dealt, ends }
-}
-
-pub inline fn Bins.at(self, bin: Size) -> [Entry] {
-  @entries[if bin == 0 { 0 } else { @ends[bin - 1] }..@ends[bin]]
-}

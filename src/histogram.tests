@@ -19,8 +19,10 @@ test "merged counts accumulate down each column" {
 test "dealing puts every entry in its own bin, once" (keys: List<u8>, room: u8) {
   entries = List.filled_by(keys.size, at => Entry { key: keys[at], member: u32(at), tag: 0 })
   scale = Scale.new(0, 255, Int(room) + 1)
-  bins = Bins.deal(entries, scale)
-  for bin in 0..scale.bins {
-    expect bins.at(bin) == entries.filter(entry => scale.bin(entry.key) == bin)
+  var ends = List.filled(scale.bins, u32(0)), dealt = copy entries
+  deal(entries, scale, edit ends, edit dealt)
+  for bin, end in ends {
+    start = if bin == 0 { 0 } else { ends[bin - 1] }
+    expect dealt[start..end] == entries.filter(entry => scale.bin(entry.key) == bin)
   }
 }

@@ -23,12 +23,14 @@ test "keys are in the order of the total and then each tie-breaker" (
     key_a = key(all, sheet, 0) else panic("a has every subject")
     key_b = key(all, sheet, 1) else panic("b has every subject")
     expect (key_a < key_b) == (merit_a < merit_b) and (key_a == key_b) == (merit_a == merit_b)
+    radix = all[0].radix
+    expect (key_a[0] / radix == key_b[0] / radix) == (merit_a[0] == merit_b[0])
     for at, word in all { expect 0 <= key_a[at] <= word.highest }
   }
 }
 
 fn word_count(scores: Str, definition: Str) -> Int {
-  text = "id,province,a,b,c\nx,north,{scores}"
+  text = "id,province,a,b,c\nx,north,{scores}\ny,north,0.001,0.001,0.001"
   sheet = Sheet.parse(text)
   words(combination.parse_all(definition, sheet)[0], sheet).size
 }

@@ -3,8 +3,8 @@
 //    a row for each bin of keys and a column for each province.
 // 2. The histograms are merged and accumulated, which gives the number in each province who are in
 //    earlier bins. A row's sum is that number for the nation.
-// 3. Each thread takes a bin, and subdivides its crowd with finer histograms until only ties
-//    remain.
+// 3. The candidates are dealt into their bins. Each thread takes a bin, and subdivides its crowd
+//    with finer histograms until only ties remain.
 //
 // No thread writes to anything that another can see, and the work is divided by the size of the
 // input alone, so the number of threads can't matter.
@@ -12,12 +12,16 @@ import parallel
 import ./block { Block }
 import ./digits
 import ./formula { Formula }
-import ./histogram { Bins, Entry, Scale }
+import ./histogram { Entry, Scale }
 import ./keys { Word }
+import ./marking
 import ./ordering
 import ./sheet { Sheet }
 import ./tile { Column }
 import ./tuning { Tuning }
+
+// A shard's histogram has about this many counts, unless there are more provinces.
+const max_counts = 1 << 16
 
 // How many items ahead to start fetching from memory.
 const prefetch_distance = 32
@@ -42,87 +46,100 @@ pub simd fn ListedRanks.column(self, sheet: Sheet, total: Formula, at: Size) -> 
   )
 }
 
-type Shard { counts: List<u32>, bins: Bins }
-
 pub fn ListedRanks.new(sheet: Sheet, words: [Word], tuning: Tuning) -> ListedRanks {
-  subjects = words[0].formula.subjects()
-  seated = parallel.map(sheet.blocks, block => block.who_sat(subjects))
-  var starts: List<Size> = [0]
-  for at, rows in seated { starts.push(starts[at] + rows.size) }
-  size = starts[seated.size]
-  if size == 0 { return ListedRanks { standings: [], starts } }
+  if sheet.size == 0 { return ListedRanks { standings: [], starts: [0] } }
 
-  // A shard's histogram has about as many counts as the shard has candidates.
-  width = sheet.provinces.size
-  scale = Scale.new(0, words[0].highest, min(tuning.shard_size, sheet.size).ceil_div(width))
-  shards = parallel.map(sheet.shards(tuning.shard_size), ((first, end)) => {
-    var entries = List<Entry>()
-    entries.reserve_exact(starts[end] - starts[first])
-    for at in first..end {
-      list_block(sheet.blocks[at], seated[at], words[0].formula, starts[at], edit entries)
-    }
+  (key, width) = (words[0].formula, sheet.provinces.size)
+  scale = Scale.new(0, words[0].highest, min(max_counts, sheet.size).ceil_div(width))
+  ahead = count_ahead(sheet, key, scale, tuning)
+  bounds = List.filled_by(scale.bins + 1, bin => ahead.chunk(bin, width).sum(count => Int(count)))
 
-    Shard.count(entries, scale, width)
-  })
+  var (entries, starts) = deal(sheet, key, scale, bounds)
+  seated: List<List<u32>> = if words.size == 1 {
+    []
+  } else {
+    sheet.blocks.map(block => block.who_sat(key.subjects()))
+  }
 
-  var ahead = List.filled(scale.bins * width, u32(0))
-  for shard in shards { histogram.merge(edit ahead, shard.counts) }
-  histogram.accumulate(edit ahead, width)
-
-  crowds = parallel.filled_by(scale.bins, bin => {
-    var crowd = List<Entry>()
-    crowd.reserve_exact(shards.sum(shard => shard.bins.at(bin).size))
-    for shard in shards { crowd.extend(shard.bins.at(bin)) }
-    place(crowd, ahead.chunk(bin, width), words.size, tuning.few, (member, word) => {
+  parallel.parts(edit entries, bounds, (bin, edit crowd) => {
+    place(edit crowd, ahead.chunk(bin, width), words.size, tuning.few, (member, word) => {
       at = starts.partition_point(start => start <= member) - 1
       words[word].formula.value(sheet.blocks[at], seated[at][member - starts[at]])
         else panic("the first word excludes anyone who missed a subject")
     })
   })
 
-  var standings = List.filled(size, Standing { national: 0, provincial: 0 })
-  for placed in crowds {
-    for at, (member, standing) in placed {
-      if placed.get(at + prefetch_distance) is some((later, _)) { standings.prefetch(later) }
-      standings[member] = standing
-    }
+  var standings = List.filled(entries.size, Standing { national: 0, provincial: 0 })
+  for at, entry in entries {
+    if entries.get(at + prefetch_distance) is some(later) { standings.prefetch(later.member) }
+    standings[entry.member] = Standing { national: u32(entry.key), provincial: entry.tag }
   }
 
   ListedRanks { standings, starts }
 }
 
-fn list_block(block: Block, rows: [u32], key: Formula, start: Size, edit entries: List<Entry>) {
+// Calls `visit` with the key and the province of each candidate in a block who isn't excluded.
+inline fn each_key(block: Block, key: Formula, subjects: [Size], visit: fn(Int, u32)) {
+  rows = block.who_sat(subjects)
+  provinces = block.codes_in(block.province_column())
   for at, value in key.values(block, rows) {
-    entries.push(Entry { key: value, member: u32(start + at), tag: block.province(rows[at]) })
+    code = provinces[rows[at]]
+    visit(value, if code == marking.odd { block.province(rows[at]) } else { code })
   }
 }
 
-fn Shard.count(entries: [Entry], scale: Scale, width: Size) -> Shard {
-  var counts = List.filled(scale.bins * width, u32(0))
-  for entry in entries { counts[scale.bin(entry.key) * width + entry.tag] += 1 }
-  Shard { counts, bins: Bins.deal(entries, scale) }
+// Returns how many from each province are ahead of each bin, and then how many there are.
+fn count_ahead(sheet: Sheet, key: Formula, scale: Scale, tuning: Tuning) -> List<u32> {
+  (subjects, width) = (key.subjects(), sheet.provinces.size)
+  shards = parallel.map(sheet.shards(tuning.shard_size), ((first, end)) => {
+    var counts = List.filled(scale.bins * width, u32(0))
+    for block in sheet.blocks[first..end] {
+      each_key(block, key, subjects, (value, province) => {
+        counts[scale.bin(value) * width + province] += 1
+      })
+    }
+
+    counts
+  })
+
+  var ahead = List.filled((scale.bins + 1) * width, u32(0))
+  for counts in shards { histogram.merge(edit ahead[..counts.size], counts) }
+  histogram.accumulate(edit ahead, width)
+  ahead
+}
+
+// Returns everyone's entries, grouped by their bins, and how many come before each block.
+fn deal(sheet: Sheet, key: Formula, scale: Scale, bounds: [Int]) -> (List<Entry>, List<Size>) {
+  subjects = key.subjects()
+  var entries = List.filled(bounds[scale.bins], Entry { key: 0, member: 0, tag: 0 })
+  var next = copy bounds, starts: List<Size> = [0], member: u32 = 0
+  for block in sheet.blocks {
+    each_key(block, key, subjects, (value, province) => {
+      edit slot = next[scale.bin(value)]
+      entries[slot] = Entry { key: value, member, tag: province }
+      slot += 1
+      member += 1
+    })
+
+    starts.push(member)
+  }
+
+  (entries, starts)
 }
 
 // Works down through one bin, and keeps count of how many are ahead of all who aren't placed yet.
-fn place(
-  take entries: List<Entry>,
-  ahead: [u32],
-  words: Size,
-  few: Size,
-  key_of: fn(u32, Size) -> Int,
-) -> List<(u32, Standing)> {
-  var crowd = entries, national = u32(ahead.sum()), provincial = copy ahead
-  var placed = List<(u32, Standing)>()
-  placed.reserve_exact(crowd.size)
-  ordering.each_tie(edit crowd, words, few, key_of, tie => {
-    for entry in tie {
-      standing = Standing { national: national + 1, provincial: provincial[entry.tag] + 1 }
-      placed.push((entry.member, standing))
+// Each entry ends up with its national rank as its key, and its provincial rank as its tag.
+fn place(edit crowd: [Entry], ahead: [u32], words: Size, few: Size, key_of: fn(u32, Size) -> Int) {
+  if crowd.is_empty() { return }
+  var national = ahead.sum(count => Int(count)), provincial = copy ahead, ranks = List<u32>()
+  ordering.each_tie(edit crowd, words, few, key_of, (edit tie) => {
+    ranks.clear()
+    for entry in tie { ranks.push(provincial[entry.tag] + 1) }
+    for at, edit entry in tie {
+      provincial[entry.tag] += 1
+      (entry.key, entry.tag) = (national + 1, ranks[at])
     }
 
-    national += u32(tie.size)
-    for entry in tie { provincial[entry.tag] += 1 }
+    national += tie.size
   })
-
-  placed
 }

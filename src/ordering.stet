@@ -8,7 +8,7 @@ pub inline fn each_tie(
   words: Size,
   few: Size,
   key_of: fn(u32, Size) -> Int,
-  visit: fn([Entry]),
+  visit: fn(edit [Entry]),
 ) {
   var dealer = Dealer { few, spare: [], next: [] }
   dealer.arrange(edit crowd)
@@ -17,7 +17,7 @@ pub inline fn each_tie(
   var first: Size = 0
   while first < crowd.size {
     end = end_of_tie(crowd, first)
-    visit(crowd[first..end])
+    visit(edit crowd[first..end])
     first = end
   }
 }
@@ -115,7 +115,7 @@ test "ties come whole, from the best down" (keys: List<[Small; 3]>, few: Small, 
     3,
     few,
     (member, word) => keys[member][word],
-    tie => { ties.push(tie.map(entry => merits[entry.member])) },
+    (edit tie) => { ties.push(tie.map(entry => merits[entry.member])) },
   )
 
   expect ties == merits.sorted().reversed().chunks_by(merit => merit).map(tie => tie.list())

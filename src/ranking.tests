@@ -59,7 +59,7 @@ test "a rank is one more than the number strictly ahead, however the work is div
   few: Small,
   grids: GridUse,
 ) {
-  tuning = Tuning { shard_size, grid_shard_size: shard_size, few: few - 1, grids }
+  tuning = Tuning { shard_size, few: few - 1, grids }
   expect ranks(model.scores_text(candidates), rule.definition("A"), tuning)
     == rule.ranks(candidates)
 }
@@ -79,7 +79,7 @@ test "crowded scores are subdivided as the model says" (
     candidates.push(candidate)
   }
 
-  tuning = Tuning { shard_size, grid_shard_size: shard_size, grids }
+  tuning = Tuning { shard_size, grids }
   expect ranks(model.scores_text(candidates), rule.definition("A"), tuning)
     == rule.ranks(candidates)
 }

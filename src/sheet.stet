@@ -17,11 +17,19 @@ const sampled_pieces = 8
 // A province's candidates in this many blocks make one new block.
 const blocks_to_gather = 32
 
+// Every score is a multiple of `unit`, and none is above `highest`.
+pub data Spread { highest: Thousandths, unit: Thousandths where it >= 1 }
+
+fn Spread.include(edit self, score: Thousandths) {
+  @highest = max(@highest, score)
+  if score % @unit != 0 { @unit = Thousandths(Int(@unit).gcd(score)) }
+}
+
 pub type Sheet {
   pub readonly subjects: List<Text>,
   pub readonly markings: List<Marking>,
-  // For each subject, a score that nobody's is above.
-  pub readonly highest: List<Thousandths>,
+  // For each subject.
+  pub readonly spreads: List<Spread>,
   pub readonly provinces: List<Text>,
   // None of them is empty.
   pub readonly blocks: List<Block>,
@@ -76,7 +84,7 @@ pub fn Sheet.join(reader: Reader, take parts: List<Part>) -> Sheet {
   Sheet {
     subjects: reader.subjects,
     markings: reader.markings,
-    highest: highest_scores(reader.markings[..reader.subjects.size], blocks),
+    spreads: spreads(reader.markings[..reader.subjects.size], blocks),
     provinces: provinces.keys(),
     blocks,
     firsts,
@@ -96,14 +104,14 @@ fn number_candidates(blocks: [Block]) -> (List<Size>, Size) {
   (firsts, size)
 }
 
-fn highest_scores(markings: [Marking], blocks: [Block]) -> List<Thousandths> {
-  List.filled_by(markings.size, subject => {
-    var highest = markings[subject].highest()
+fn spreads(markings: [Marking], blocks: [Block]) -> List<Spread> {
+  parallel.filled_by(markings.size, subject => {
+    var spread = Spread { highest: markings[subject].highest(), unit: markings[subject].step }
     for block in blocks {
-      for held in block.odds_in(subject) { highest = max(highest, Thousandths(held.value)) }
+      for held in block.odds_in(subject) { spread.include(Thousandths(held.value)) }
     }
 
-    highest
+    spread
   })
 }
 
@@ -152,5 +160,5 @@ pub fn Sheet.seats_of(self, ids: [[u8]]) -> List<Seat?> {
 
 pub fn Sheet.correct(edit self, subject: Size, seat: Seat, score: Score) {
   @blocks[seat.block].set(subject, seat.row, score)
-  if score is some(sat) { @highest[subject] = max(@highest[subject], sat) }
+  if score is some(sat) { @spreads[subject].include(sat) }
 }

@@ -32,7 +32,7 @@ test "a file is read the same way however it's divided among threads" {
   expect sheet.candidates().map(candidate => candidate.province)
     == ["Huế", "Hà Nội", "Huế", "Cà Mau"]
   expect sheet.scores(0) == [7500, 0, none, 1125] and sheet.scores(1) == [none, 10_000, none, 2000]
-  expect sheet.highest == [7500, 10_000]
+  expect sheet.spreads.map(spread => spread.highest) == [7500, 10_000]
 }
 
 test "a byte-order mark, CR LF, spaces, blank lines and no last line break are accepted" {
@@ -76,8 +76,9 @@ test "a sheet holds what the plain version reads, before and after appeals" (
   appeals.apply(edit sheet, files.appeals)
   exam.correct(files.appeals)
   expect sheet.candidates() == exam.candidates
-  for subject, highest in sheet.highest {
-    expect sheet.scores(subject).all(score => (score else 0) <= highest)
+  for subject, spread in sheet.spreads {
+    expect sheet.scores(subject).all(score => (score else 0) <= spread.highest)
+    expect sheet.scores(subject).all(score => (score else 0) % spread.unit == 0)
   }
 }
 

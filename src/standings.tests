@@ -27,7 +27,7 @@ test "the standings are the plain version's, however the work is divided" (
   appeals.apply(edit sheet, files.appeals)
   var exam = Exam.parse(files.scores)
   exam.correct(files.appeals)
-  tuning = Tuning { grid_shard_size: 60, shard_size: 40, grids }
+  tuning = Tuning { shard_size: 40, grids }
   expect table_text(sheet, files.combinations, tuning) == exam.standings(files.combinations)
 }
 
@@ -42,6 +42,6 @@ test "a province can have more in a tie, or in a few ties, than a byte can count
 
   var scores = "id,province,math\n"
   for id, line in lines { scores.add("{id},{line}\n") }
-  expect table_text(Sheet.parse(scores, 2000), "A = math", Tuning { grid_shard_size: 500 })
+  expect table_text(Sheet.parse(scores, 2000), "A = math", Tuning { shard_size: 500 })
     == Exam.parse(scores).standings("A = math")
 }

@@ -3,10 +3,8 @@
 pub type GridUse = if_quicker | if_possible | not_at_all
 
 pub data Tuning {
-  // How many candidates a thread counts into a private histogram of a grid's cells.
-  grid_shard_size: Size where it >= 1 = 1 << 18,
-  // The same, where each candidate is listed with their key.
-  shard_size: Size where it >= 1 = 1 << 16,
+  // How many candidates a thread counts into a private histogram.
+  shard_size: Size where it >= 1 = 1 << 18,
   // A crowd of up to this many is quicker to count directly than with a histogram.
   few: Size = 12,
   grids: GridUse = :if_quicker,
