@@ -42,13 +42,20 @@ pub fn parse_all(text: [u8], sheet: Sheet) -> List<Combination> {
 // returns its result for each combination in order.
 pub fn map_by_subjects<T: Owned>(
   combinations: [Combination],
+  sheet: Sheet,
   work: pure fn([Size], [Combination]) -> List<T>,
 ) -> List<T> {
   positions = List.filled_by(combinations.size, at => at)
   var families = positions.group_by(at => combinations[at].total.subjects().sorted()).values()
 
-  // The longest jobs go first, so that the cores finish together.
-  families.sort_by(family => (-combinations[family[0]].total.terms.size, -family.size))
+  // The longest jobs go first, so that the cores finish together, and so that the most memory is
+  // needed while the fewest results are held.
+  families.sort_by_int(family => {
+    subjects = combinations[family[0]].subjects()
+    sample = sheet.blocks.first_items(1).sum(block => block.who_sat(subjects).size)
+    -sample * family.size * subjects.size * subjects.size * subjects.size
+  })
+
   results = parallel.map(families, family => {
     work(combinations[family[0]].subjects(), family.map(at => combinations[at]))
   })

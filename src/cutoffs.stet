@@ -21,7 +21,7 @@ pub fn rows(
   all_places: [Places],
   tuning: Tuning = Tuning {},
 ) -> List<List<u8>> {
-  combination.map_by_subjects(combinations, (subjects, family) => {
+  combination.map_by_subjects(combinations, sheet, (subjects, family) => {
     grid = Grid.new(sheet, subjects, tuning)
       else return parallel.map(family, each => rows_by_list(sheet, each, all_places, tuning))
     counts = grid.count(sheet, tuning)

@@ -128,9 +128,8 @@ pub simd fn Grid.place(self, sheet: Sheet, at: Size, edit placings: [u32]) -> Li
   rows
 }
 
-// The counts, and the candidates of each shard, tagged with their provinces. `starts` has how many
-// of them come before each block, and then how many there are.
-pub data Census { counts: List<u32>, candidates: List<List<u32>>, starts: List<Size> }
+// The counts, and the placings of each block.
+pub data Census { counts: List<u32>, placings: List<List<u32>> }
 
 // Like `count`, and also lists the candidates.
 pub fn Grid.census(self, sheet: Sheet, tuning: Tuning) -> Census {
@@ -138,31 +137,31 @@ pub fn Grid.census(self, sheet: Sheet, tuning: Tuning) -> Census {
     @list_shard(sheet, first, end)
   })
 
-  var all = Census { counts: List.filled(@size(), u32(0)), candidates: [], starts: [0] }
+  var all = Census { counts: [], placings: [] }
   for shard in take shards {
-    histogram.merge(edit all.counts, shard.counts)
-    for size in shard.block_sizes { all.starts.push(all.starts[all.starts.size - 1] + size) }
-    all.candidates.push(take shard.candidates)
+    if all.counts.is_empty() {
+      all.counts = take shard.counts
+    } else {
+      histogram.merge(edit all.counts, shard.counts)
+    }
+
+    all.placings.append(take shard.placings)
   }
 
+  all.counts.grow_to(@size(), 0)
   all
 }
 
-data Shard { counts: List<u32>, candidates: List<u32>, block_sizes: List<Size> }
+fn Grid.list_shard(self, sheet: Sheet, first: Size, end: Size) -> Census {
+  var counts = List.filled(@size(), u32(0)), room = List<u32>()
+  placings = List.filled_by(end - first, at => {
+    room.grow_to(sheet.blocks[first + at].size, 0)
+    size = @place(sheet, first + at, edit room).sum(rows => rows.count_ones())
+    for placing in room[..size] { counts[cell_of(placing)] += 1 }
+    room[..size].list()
+  })
 
-fn Grid.list_shard(self, sheet: Sheet, first: Size, end: Size) -> Shard {
-  var counts = List.filled(@size(), u32(0)), candidates = List<u32>(), block_sizes = List<Size>()
-  var placings = List<u32>()
-  candidates.reserve_exact(sheet.blocks[first..end].sum(block => block.size))
-  for at in first..end {
-    placings.grow_to(sheet.blocks[at].size, 0)
-    size = @place(sheet, at, edit placings).sum(rows => rows.count_ones())
-    for placing in placings[..size] { counts[cell_of(placing)] += 1 }
-    candidates.extend(placings[..size])
-    block_sizes.push(size)
-  }
-
-  Shard { counts, candidates, block_sizes }
+  Census { counts, placings }
 }
 
 // Returns the value that everyone in the cell has. The formula's subjects are among the grid's.

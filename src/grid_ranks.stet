@@ -31,9 +31,8 @@ pub type GridRanks {
   // For each band and each province, how many are in earlier bands.
   bands: List<u32>,
   // For each candidate who isn't excluded, how many from their province are ahead in their band.
-  ahead_in_band: List<u8>,
-  // Where each block starts in that list.
-  starts: List<Size>,
+  // There's a list for each block.
+  ahead_in_band: List<List<u8>>,
 }
 
 // Some ties that have the same total, which is packed, and the same band. `band` is where that
@@ -54,20 +53,14 @@ pub fn GridRanks.new(
 ) -> GridRanks? {
   ties = Ties.find(sheet, combination, grid, census.counts, tuning)
   var tally = Tally.new(ties.sizes.size, sheet.provinces.size)
-  for shard in census.candidates { tally.count(shard, ties.of_cell) }
+  for placings in census.placings { tally.count(placings, ties.of_cell) }
   (band_ends, bands) = tally.accumulate()
   (stretches, tie_places) = try ties.place(band_ends, sheet.provinces.size)
+  ahead_in_band = census.placings.map(placings => tally.look_up(placings, ties.of_cell))
 
-  var ahead_in_band = List.filled(census.candidates.sum(shard => shard.size), u8(0))
-  var done = 0
-  for shard in census.candidates {
-    tally.look_up(shard, ties.of_cell, edit ahead_in_band[done..done + shard.size])
-    done += shard.size
-  }
-
-  var places = List.filled(grid.size(), u32(0))
-  for cell in ties.cells { places[cell] = tie_places[ties.of_cell[cell]] }
-  GridRanks { grid, places, stretches, bands, ahead_in_band, starts: census.starts }
+  var places = take ties.of_cell
+  for cell in ties.cells { places[cell] = tie_places[places[cell]] }
+  GridRanks { grid, places, stretches, bands, ahead_in_band }
 }
 
 // The ties are numbered from the best down. `cells` are those that anyone is in, and `totals` has
@@ -143,7 +136,7 @@ fn Ties.place(self, band_ends: [Size], provinces: Size) -> (List<Stretch>, List<
 // These tables are too large for the cache. So each is read in a short loop of its own, in which
 // the processor can wait for many reads at once.
 pub simd fn GridRanks.column(self, sheet: Sheet, at: Size) -> Column {
-  ahead_in_band = @ahead_in_band[@starts[at]..@starts[at + 1]]
+  ahead_in_band = @ahead_in_band[at]
   size = ahead_in_band.size
 
   // Each list is worked on in place, and is named for what it ends up with.
@@ -215,10 +208,8 @@ fn Tally.count(edit self, candidates: [u32], tie_of: [u32]) {
   }
 }
 
-fn Tally.look_up(self, candidates: [u32], tie_of: [u32], edit found: [u8]) {
-  require found.size == candidates.size
-
-  for at, candidate in candidates { found[at] = @counts[position(candidate, tie_of, @width)] }
+fn Tally.look_up(self, placings: [u32], tie_of: [u32]) -> List<u8> {
+  placings.map(placing => @counts[position(placing, tie_of, @width)])
 }
 
 // Replaces each count with the sum of those above it in its band. Returns how many ties there are

@@ -26,42 +26,64 @@ const max_counts = 1 << 16
 // How many items ahead to start fetching from memory.
 const prefetch_distance = 32
 
-data Standing { national: u32, provincial: u32 }
+// Each pair of ranks takes only as many bytes as the largest need.
+type Standings { bytes: List<u8>, width: Width, national_bits: Bits, provincial_bits: Bits }
+type Width = Size where it <= 8
+type Bits = Int where 0 <= it <= 32
+
+fn Standings.new(size: Size, largest_province: u32) -> Standings {
+  (national_bits, provincial_bits) = (size.bit_width(), largest_province.bit_width())
+  width = (national_bits + provincial_bits).ceil_div(8)
+  Standings { bytes: List.filled(size * width + 8, u8(0)), width, national_bits, provincial_bits }
+}
+
+// Each pair is put only once.
+inline fn Standings.put(edit self, at: u32, national: u32, provincial: u32) {
+  bits = u64(national) | (u64(provincial) << @national_bits)
+  @bytes.store_le64(at * @width, @bytes.load_le64(at * @width) | bits)
+}
+
+inline fn Standings.at(self, at: Size) -> (u32, u32) {
+  bits = @bytes.load_le64(at * @width)
+  (low_bits(bits, @national_bits), low_bits(bits >> @national_bits, @provincial_bits))
+}
+
+inline fn low_bits(bits: u64, count: Bits) -> u32 { u32(bits & ((u64(1) << count) - 1)) }
 
 // The standings of those who aren't excluded, in the order of the file, and where each block's
 // start. An entry's member is its position here, and its tag is its province.
-pub type ListedRanks { standings: List<Standing>, starts: List<Size> }
+pub type ListedRanks { standings: Standings, starts: List<Size> }
 
 pub simd fn ListedRanks.column(self, sheet: Sheet, total: Formula, at: Size) -> Column {
-  rows = sheet.blocks[at].who_sat(total.subjects())
-  totals = total.values(sheet.blocks[at], rows)
-  standings = @standings[@starts[at]..@starts[at + 1]]
-  var ranked = List.filled(sheet.blocks[at].size.ceil_div(64), u64(0))
-  for row in rows { ranked[row / 64] |= u64(1) << (row % 64) }
-  Column.new(
-    ranked,
-    totals.map(sum => digits.pack_total(sum)),
-    standings.map(standing => standing.national),
-    standings.map(standing => standing.provincial),
-  )
+  block = sheet.blocks[at]
+  rows = block.who_sat(total.subjects())
+  var ranked = List.filled(block.size.ceil_div(64), u64(0))
+  var national = List.filled(rows.size, u32(0)), provincial = List.filled(rows.size, u32(0))
+  for position, row in rows {
+    ranked[row / 64] |= u64(1) << (row % 64)
+    (national[position], provincial[position]) = @standings.at(@starts[at] + position)
+  }
+
+  totals = total.values(block, rows).map(sum => digits.pack_total(sum))
+  Column.new(ranked, totals, national, provincial)
 }
 
 pub fn ListedRanks.new(sheet: Sheet, words: [Word], tuning: Tuning) -> ListedRanks {
-  if sheet.size == 0 { return ListedRanks { standings: [], starts: [0] } }
+  if sheet.size == 0 {
+    return ListedRanks { standings: Standings.new(0, 0), starts: [0] }
+  }
 
   (key, width) = (words[0].formula, sheet.provinces.size)
   scale = Scale.new(0, words[0].highest, min(max_counts, sheet.size).ceil_div(width))
   ahead = count_ahead(sheet, key, scale, tuning)
-  bounds = List.filled_by(scale.bins + 1, bin => ahead.chunk(bin, width).sum(count => Int(count)))
-
-  var (entries, starts) = deal(sheet, key, scale, bounds)
+  var (crowds, starts) = deal(sheet, key, scale, ahead)
   seated: List<List<u32>> = if words.size == 1 {
     []
   } else {
     sheet.blocks.map(block => block.who_sat(key.subjects()))
   }
 
-  parallel.parts(edit entries, bounds, (bin, edit crowd) => {
+  crowds.parallel_each((bin, edit crowd) => {
     place(edit crowd, ahead.chunk(bin, width), words.size, tuning.few, (member, word) => {
       at = starts.partition_point(start => start <= member) - 1
       words[word].formula.value(sheet.blocks[at], seated[at][member - starts[at]])
@@ -69,10 +91,15 @@ pub fn ListedRanks.new(sheet: Sheet, words: [Word], tuning: Tuning) -> ListedRan
     })
   })
 
-  var standings = List.filled(entries.size, Standing { national: 0, provincial: 0 })
-  for at, entry in entries {
-    if entries.get(at + prefetch_distance) is some(later) { standings.prefetch(later.member) }
-    standings[entry.member] = Standing { national: u32(entry.key), provincial: entry.tag }
+  var standings = Standings.new(starts[sheet.blocks.size], ahead.max() else 0)
+  for crowd in crowds {
+    for at, entry in crowd {
+      if crowd.get(at + prefetch_distance) is some(later) {
+        standings.bytes.prefetch(later.member * standings.width)
+      }
+
+      standings.put(entry.member, u32(entry.key), entry.tag)
+    }
   }
 
   ListedRanks { standings, starts }
@@ -108,23 +135,25 @@ fn count_ahead(sheet: Sheet, key: Formula, scale: Scale, tuning: Tuning) -> List
   ahead
 }
 
-// Returns everyone's entries, grouped by their bins, and how many come before each block.
-fn deal(sheet: Sheet, key: Formula, scale: Scale, bounds: [Int]) -> (List<Entry>, List<Size>) {
-  subjects = key.subjects()
-  var entries = List.filled(bounds[scale.bins], Entry { key: 0, member: 0, tag: 0 })
-  var next = copy bounds, starts: List<Size> = [0], member: u32 = 0
+// Returns each bin's entries, and how many come before each block.
+fn deal(sheet: Sheet, key: Formula, scale: Scale, ahead: [u32]) -> (List<List<Entry>>, List<Size>) {
+  (subjects, width) = (key.subjects(), sheet.provinces.size)
+  var crowds = List.filled(scale.bins, List<Entry>())
+  for bin, edit crowd in crowds {
+    crowd.reserve_exact(ahead.chunk(bin + 1, width).sum() - ahead.chunk(bin, width).sum())
+  }
+
+  var starts: List<Size> = [0], member: u32 = 0
   for block in sheet.blocks {
     each_key(block, key, subjects, (value, province) => {
-      edit slot = next[scale.bin(value)]
-      entries[slot] = Entry { key: value, member, tag: province }
-      slot += 1
+      crowds[scale.bin(value)].push(Entry { key: value, member, tag: province })
       member += 1
     })
 
     starts.push(member)
   }
 
-  (entries, starts)
+  (crowds, starts)
 }
 
 // Works down through one bin, and keeps count of how many are ahead of all who aren't placed yet.

@@ -17,7 +17,7 @@ pub fn rank_all(
   combinations: [Combination],
   tuning: Tuning = Tuning {},
 ) -> List<Ranks> {
-  combination.map_by_subjects(combinations, (subjects, family) => {
+  combination.map_by_subjects(combinations, sheet, (subjects, family) => {
     grid = grid_for(sheet, subjects, tuning)
       else return parallel.map(family, each => by_list(sheet, each, tuning))
     census = grid.census(sheet, tuning)

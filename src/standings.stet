@@ -5,6 +5,9 @@ import ./ranking { Ranks }
 import ./sheet { Sheet }
 import ./tile { Tile, tile_rows }
 
+// This only decides how large a buffer starts out.
+const usual_result_bytes = 16
+
 pub fn header(combinations: [Combination]) -> Text {
   var text = "id,province"
   for combination in combinations {
@@ -32,13 +35,17 @@ pub fn rows(
   ids = block.ids.spell()
   var tile = Tile.new(block.size, columns.size), written = List.filled(columns.size, Size(0))
   var end: Size = 0
+  if out.is_empty() {
+    grow(edit out, columns.sum(column => 2 * block.size + usual_result_bytes * column.size()))
+  }
+
   for first in 0..block.size by tile_rows {
     for at, column in columns { written[at] = tile.put(at, column, first, written[at]) }
     for row in first..min(first + tile_rows, block.size) {
       (id, province) = (ids.at(row), sheet.provinces[block.province(row)].bytes)
       size = tile.size_of(row - first, columns.size)
       line_end = end + id.size + 1 + province.size + size + 1
-      if out.size < line_end { out.grow_to(line_end, 0) }
+      if out.size < line_end { grow(edit out, line_end) }
       edit line = out[end..line_end]
       line[..id.size].copy_from(id)
       line[id.size] = ','
@@ -50,4 +57,10 @@ pub fn rows(
   }
 
   end
+}
+
+// Blocks are much alike in size, so doubling would only waste memory.
+fn grow(edit out: List<u8>, size: Size) {
+  out.reserve_exact(size + size / 8 - out.size)
+  out.grow_to(size + size / 8, 0)
 }

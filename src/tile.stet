@@ -43,6 +43,8 @@ pub simd fn Column.new(
   column
 }
 
+pub fn Column.size(self) -> Size { @totals.size }
+
 // A row's next result goes at `ends[row]`, plus the commas of all the columns before it.
 pub type Tile { text: List<u8>, line_bytes: Size, ends: [Int; tile_rows] }
 
