@@ -67,6 +67,10 @@ pub inline fn Block.group(self, column: Size, first: Size) -> [u8] {
   @codes[column * @size + first..column * @size + first + 64]
 }
 
+pub inline fn Block.prefetch(self, column: Size, row: Size) {
+  @codes.prefetch(column * @size + row)
+}
+
 pub inline fn Block.rows_in_group(self, first: Size) -> u64 {
   u64.max_value() >> (64 - min(@size - first, 64))
 }

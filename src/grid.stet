@@ -3,7 +3,7 @@
 // those subjects. So once the candidates are counted into the cells, only the cells need keys.
 import masks
 import parallel
-import ./block { Block, Seat }
+import ./block { Seat }
 import ./formula { Formula }
 import ./histogram
 import ./marking { absent, odd }
@@ -51,12 +51,15 @@ pub fn Grid.size(self) -> Size { @regular_cells + @odd_seats.size }
 
 // Calls `visit` for each group of 64 rows in the block whose number is `at`. It gets the first row,
 // a mask of those who sat every subject, and their cells.
-inline fn Grid.each_group(self, block: Block, at: Size, visit: fn(Size, u64, edit [u32; 64])) {
+inline fn Grid.each_group(self, sheet: Sheet, at: Size, visit: fn(Size, u64, edit [u32; 64])) {
+  // A block's columns are too short for the processor to read ahead in by itself.
+  (block, next) = (sheet.blocks[at], sheet.blocks[min(at + 1, sheet.blocks.size - 1)])
   var cells = [u32(0); 64], next_odd = u32(@regular_cells + @odd_starts[at])
   for first in 0..block.size by 64 {
     // Only the number of a row with an odd score or an absence can wrap, and that isn't used.
     var numbers = [u32(0); 64], highest = [u8(0); 64]
     for subject in @subjects {
+      next.prefetch(subject, first)
       (codes, radix) = (block.group(subject, first), u32(block.markings[subject].levels))
       for k in 0..64 { numbers[k] = numbers[k] *% radix +% u32(codes[k]) }
       for k in 0..64 { highest[k] = max(highest[k], codes[k]) }
@@ -91,7 +94,7 @@ simd fn Grid.count_shard(self, sheet: Sheet, first: Size, end: Size) -> List<u32
   var counts = List.filled(@size(), u32(0))
   edit slots = counts[..]
   for at in first..end {
-    @each_group(sheet.blocks[at], at, (_, sat, edit cells) => {
+    @each_group(sheet, at, (_, sat, edit cells) => {
       var rest = sat
       while rest != 0 {
         slots[cells[masks.first_set_bit(rest)]] += 1
@@ -112,7 +115,7 @@ pub inline fn province_of(placing: u32) -> u32 { placing & 0xff }
 pub simd fn Grid.place(self, sheet: Sheet, at: Size, edit placings: [u32]) -> List<u64> {
   block = sheet.blocks[at]
   var rows = List.filled(block.size.ceil_div(64), u64(0)), size: Size = 0
-  @each_group(block, at, (first, sat, edit cells) => {
+  @each_group(sheet, at, (first, sat, edit cells) => {
     provinces = block.group(block.province_column(), first)
     for k in 0..64 { cells[k] = (cells[k] <<% 8) | u32(provinces[k]) }
     rows[first / 64] = sat

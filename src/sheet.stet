@@ -12,7 +12,7 @@ import ./reader { Part, Reader, Score }
 pub const usual_piece_bytes = 1 << 16
 
 // The sample is the starts of this many pieces, from all through the file.
-const sampled_pieces = 8
+const sampled_pieces = 32
 
 // A province's candidates in this many blocks make one new block.
 const blocks_to_gather = 32
