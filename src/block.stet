@@ -22,8 +22,8 @@ pub type Block {
   codes: List<u8>,  // One column after another, and then the slack.
   odds: List<Odd>,  // In the order of their codes.
 }
-  tested claim @codes.size >= @markings.size * @size
-  tested claim every i in 1..@odds.size { @odds[i - 1].at < @odds[i].at }
+  claim @codes.size >= @markings.size * @size
+  claim every i in 1..@odds.size { @odds[i - 1].at < @odds[i].at }
 
 pub fn Block.new(
   take ids: Ids,
@@ -98,14 +98,23 @@ pub inline fn Block.province(self, row: Size) -> u32 {
   @value(@province_column(), row) else panic("everyone has a province")
 }
 
+spec fn Block.can_read(self, at: Size) -> Bool {
+  @codes[at] != odd or @odds.any(held => held.at == at)
+}
+
 pub fn Block.set(edit self, column: Size, row: Size, value: u32?) {
   require column < @markings.size, row < @size
 
   // An appeal changes its own score and no other.
-  tested claim every c in 0..@markings.size {
+  claim every c in 0..@markings.size {
     every r in 0..@size {
       @value(c, r) == if c == column and r == row { value } else { (old self).value(c, r) }
     }
+  }
+
+  // No odd code loses its value, which would make `value` panic.
+  claim every at in 0..@markings.size * @size {
+    if (old self).can_read(at) or at == column * @size + row { @can_read(at) }
   }
 
   at = column * @size + row

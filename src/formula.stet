@@ -6,13 +6,18 @@ pub data Formula { terms: List<Term> }
 
 // Returns none if the candidate missed any of the subjects, even one whose factor is 0.
 pub fn Formula.value(self, block: Block, row: Size) -> Int? {
-  tested claim (result is none) == @terms.any(term => block.value(term.subject, row) is none)
-  tested claim if result is some(value) {
+  claim (result is none) == @terms.any(term => block.value(term.subject, row) is none)
+  claim if result is some(value) {
     value == @terms.sum(term => term.factor * (block.value(term.subject, row) else 0))
   }
 
   var sum = 0
-  for term in @terms { sum += term.factor * try block.value(term.subject, row) }
+  for at, term in @terms {
+    invariant every done in 0..at { block.value(@terms[done].subject, row) is not none }
+
+    sum += term.factor * try block.value(term.subject, row)
+  }
+
   sum
 }
 
