@@ -17,7 +17,7 @@ import ./sheet { Sheet }
 import ./tile { Column }
 import ./tuning { Tuning }
 
-// Rows are padded to a whole number of vectors.
+// The histogram's rows are padded to a whole number of vectors.
 const vector_bytes = 32
 
 // Tables are read for this many candidates at a time.

@@ -115,3 +115,14 @@ test "the ranks after appeals are those of the corrected scores" (
   appeals.apply(edit scores, text)
   expect ranks_in(scores, definition) == rule.ranks(corrected)
 }
+
+test "a grid gives way to a list, when there are too many different totals" {
+  count = each(65_000, 66_000)
+  var scores = "id,province,math\n"
+  for at in 0..count { scores.add("{at},P{at % 2},{count - at}\n") }
+  (sheet, tuning) = (Sheet.parse(scores), Tuning { grids: :if_possible })
+  ranked = rank_all(sheet, combination.parse_all("A = math", sheet), tuning)
+  expect (ranked[0] is :listed(_)) == (count > 1 << 16)
+  expect ranks_in(sheet, "A = math", tuning)
+    == List<(Int, Int)?>.filled_by(count, at => (at + 1, at / 2 + 1))
+}
