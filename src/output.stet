@@ -2,7 +2,7 @@
 import file_changes { Writer }
 import io
 
-const batch_size = 6
+const batch_size = 8
 
 // The system is quicker to take writes that start and end at multiples of this.
 const alignment = 1 << 18

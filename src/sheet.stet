@@ -9,7 +9,7 @@ import ./numbers { Thousandths }
 import ./reader { Part, Reader, Score }
 
 // A piece's text, and the lists that are made from it, fit in a core's cache.
-pub const usual_piece_bytes = 1 << 16
+pub const usual_piece_bytes = 1 << 17
 
 // The sample is the starts of this many pieces, from all through the file.
 const sampled_pieces = 32
