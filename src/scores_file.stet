@@ -20,7 +20,10 @@ pub fn read_in_pieces(path: Path, piece_bytes: Size = sheet.usual_piece_bytes) -
 }
 
 fn read_pieces(file: io.File, piece_bytes: Size) -> Sheet {
+  // The file may have been replaced just before it was opened.
   size = file.size()
+  if size <= piece_bytes { fail file.error(:changed) }
+
   first_line = read_lines(file, size, 0, 1)
   (header, _) = Piece.of_file(first_line.text()).cut_header()
 

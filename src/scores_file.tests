@@ -38,3 +38,9 @@ test "a file with a mistake is left to be read whole" {
   expect rows_in_pieces(text, 4) is none
   expect read_in_pieces("lost", 4) is none
 }
+
+test "a file that was emptied just before it was opened has changed" {
+  io.save("scores", "")
+  file = io.open("scores")
+  expect (rows(read_pieces(file, 4)) catch _ { none }) is none
+}
