@@ -24,7 +24,7 @@ pub fn write_table(
   } else if out is none {
     io.with_stdout(add => {
       add(header)
-      overlap(block_count, format, text => Stdout.write(text))
+      overlap(block_count, format, text => print(text))
     })
   } else {
     // This `add` can't be called while other threads work.
@@ -36,6 +36,15 @@ pub fn write_table(
         for lines in batch { add(lines.text()) }
       }
     })
+  }
+}
+
+// `Stdout.write` doesn't say when output is lost, and the runtime stops a program that goes on
+// losing it. `busy` only means that the reader is slow.
+fn print(text: [u8]) {
+  Stdout.write(text)
+  if Stdout.flush() is :failed(reason) and reason is not :busy {
+    fail io.Error { path: "standard output", reason }
   }
 }
 
