@@ -23,7 +23,57 @@ pub type Block {
   odds: List<Odd>,  // In the order of their codes.
 }
   claim @codes.size >= @markings.size * @size
-  claim every i in 1..@odds.size { @odds[i - 1].at < @odds[i].at }
+  claim odds_ascend(@odds)
+  claim every held in @odds { held.at < @markings.size * @size and @codes[held.at] == odd }
+  claim every column, marking in @markings {
+    every at in column * @size..(column + 1) * @size { marking.has_code(@codes[at]) }
+  }
+
+spec fn odds_ascend(odds: [Odd]) -> Bool {
+  every j in 0..odds.size {
+    every i in 0..j { odds[i].at < odds[j].at }
+  }
+}
+
+// What the codes mean. Every claim about a total, a rank or a cutoff comes down to `has_score` and
+// `score`. There's no score outside of the block.
+pub spec fn Block.code(self, column: Int, row: Int) -> u8 {
+  if 0 <= column < @markings.size and 0 <= row < @size {
+    @codes[column * @size + row]
+  } else {
+    absent
+  }
+}
+
+pub spec fn Block.has_score(self, column: Int, row: Int) -> Bool { @code(column, row) != absent }
+
+pub spec fn Block.score(self, column: Int, row: Int) -> Int {
+  claim result >= 0
+
+  code = @code(column, row)
+  if code == absent { return 0 }
+  if code == odd { odd_score(@odds, column * @size + row) } else { code * @markings[column].step }
+}
+
+// At most one of the odd values is at any position.
+spec fn odd_score(odds: [Odd], at: Int) -> Int {
+  claim result >= 0
+
+  odds.sum(held => if held.at == at { Int(held.value) } else { 0 })
+}
+
+pub spec fn Block.has_scores(self, subjects: [Size], row: Int) -> Bool {
+  every subject in subjects { @has_score(subject, row) }
+}
+
+pub spec fn Block.has_odd_score(self, subjects: [Size], row: Int) -> Bool {
+  any subject in subjects { @code(subject, row) == odd }
+}
+
+proof fn odd_score_is_held(odds: [Odd], position: Int) {
+  require odds_ascend(odds), 0 <= position < odds.size
+  claim odd_score(odds, odds[position].at) == odds[position].value
+}
 
 pub fn Block.new(
   take ids: Ids,
@@ -33,6 +83,8 @@ pub fn Block.new(
 ) -> Block {
   require codes.size == markings.size * ids.size() + slack
   require every i in 1..odds.size { odds[i - 1].at < odds[i].at }
+  require every held in odds { held.at < codes.size - slack and codes[held.at] == odd }
+  require every column, marking in markings { marking.has_codes(codes.chunk(column, ids.size())) }
 
   Block { size: ids.size(), ids, markings: markings.list(), codes, odds }
 }
@@ -64,6 +116,11 @@ pub inline fn Block.codes_in(self, column: Size) -> [u8] { @codes.chunk(column, 
 
 // Returns 64 codes, of which only those in `rows_in_group` belong to the column.
 pub inline fn Block.group(self, column: Size, first: Size) -> [u8] {
+  claim result.size == 64
+  claim every k in 0..64 {
+    if column < @markings.size and first + k < @size { result[k] == @code(column, first + k) }
+  }
+
   @codes[column * @size + first..column * @size + first + 64]
 }
 
@@ -72,23 +129,53 @@ pub inline fn Block.prefetch(self, column: Size, row: Size) {
 }
 
 pub inline fn Block.rows_in_group(self, first: Size) -> u64 {
+  claim every k in 0..64 { has_bit(result, k) == (first + k < @size) }
+
   u64.max_value() >> (64 - min(@size - first, 64))
 }
 
 pub fn Block.odds_in(self, column: Size) -> [Odd] {
+  require column < @markings.size
+  claim every held in result {
+    column * @size <= held.at < (column + 1) * @size and @odds.has(held)
+  }
+
+  claim every held in @odds {
+    if column * @size <= held.at < (column + 1) * @size { result.has(held) }
+  }
+
+  claim every at in column * @size..(column + 1) * @size {
+    odd_score(result, at) == odd_score(@odds, at)
+  }
+
+  spec (start, end) = (@odds_before(column * @size), @odds_before((column + 1) * @size))
+  prove every at in column * @size..(column + 1) * @size {
+    odd_score(@odds[..start], at) == 0 and odd_score(@odds[end..], at) == 0
+  }
+
   @odds[@odds_before(column * @size)..@odds_before((column + 1) * @size)]
 }
 
-inline fn Block.odds_before(self, at: Size) -> Size { @odds.partition_point(held => held.at < at) }
+inline fn Block.odds_before(self, at: Size) -> Size {
+  claim result <= @odds.size and every i, held in @odds { (held.at < at) == (i < result) }
+
+  @odds.partition_point(held => held.at < at)
+}
 
 // Returns none for an absence.
 pub inline fn Block.value(self, column: Size, row: Size) -> u32? {
+  require column < @markings.size
+  claim (result is not none) == @has_score(column, row) and (result else 0) == @score(column, row)
+
   code = @codes_in(column)[row]
   if code < odd { return code * @markings[column].step }
   if code == absent { none } else { @odd_value(column * @size + row) }
 }
 
 fn Block.odd_value(self, at: Size) -> u32 {
+  claim result == odd_score(@odds, at)
+
+  proof if @odds_before(at) < @odds.size { odd_score_is_held(@odds, @odds_before(at)) }
   held = @odds[@odds_before(at)]
   if held.at != at { panic("every odd code has a value") }
   held.value
@@ -152,23 +239,65 @@ pub fn Block.who_is_from(self, province: u32) -> List<Size> {
 
 // Returns the rows of those who sat all of the subjects.
 pub simd fn Block.who_sat(self, subjects: [Size]) -> List<u32> {
+  require every subject in subjects { subject < @markings.size }
+  claim result.map(row => Int(row)) == @rows_with_scores(subjects, @size)
+
   var rows = List.filled(@size, u32(0)), count: Size = 0
   for first in 0..@size by 64 {
-    var sat = @rows_in_group(first)
-    for subject in subjects {
-      codes = @group(subject, first)
-      sat &= masks.bitmask_x64(k => codes[k] != absent)
-    }
+    invariant count <= rows.size
+    invariant rows[..count].map(row => Int(row)) == @rows_with_scores(subjects, min(first, @size))
 
+    var sat = @who_sat_in_group(subjects, first)
+    spec var from = 0
     while sat != 0 {
+      invariant 0 <= from <= 64 and first + from <= @size and count <= rows.size
+      invariant every k in 0..64 {
+        has_bit(sat, k) == (k >= from and first + k < @size and @has_scores(subjects, first + k))
+      }
+
+      invariant rows[..count].map(row => Int(row)) == @rows_with_scores(subjects, first + from)
+
+      spec next = masks.first_set_bit(sat)
+      prove every k in from..next + 1 {
+        @rows_with_scores(subjects, first + k) == @rows_with_scores(subjects, first + from)
+      }
+
+      spec from = next + 1
       rows[count] = u32(first + masks.first_set_bit(sat))
       count += 1
       sat = masks.clear_first_set_bit(sat)
+    }
+
+    prove every k in from..min(64, @size - first) + 1 {
+      @rows_with_scores(subjects, first + k) == @rows_with_scores(subjects, first + from)
     }
   }
 
   rows.truncate(count)
   rows
+}
+
+pub spec fn Block.rows_with_scores(self, subjects: [Size], end: Int) -> [Int] {
+  range_list(0, end).filter(row => @has_scores(subjects, row))
+}
+
+inline fn Block.who_sat_in_group(self, subjects: [Size], first: Size) -> u64 {
+  proved require first < @size, every subject in subjects { subject < @markings.size }
+  claim every k in 0..64 {
+    has_bit(result, k) == (first + k < @size and @has_scores(subjects, first + k))
+  }
+
+  var sat = @rows_in_group(first)
+  for done, subject in subjects {
+    invariant every k in 0..64 {
+      has_bit(sat, k) == (first + k < @size and @has_scores(subjects[..done], first + k))
+    }
+
+    codes = @group(subject, first)
+    sat &= masks.bitmask_x64(k => codes[k] != absent)
+  }
+
+  sat
 }
 
 // Returns the rows of those who sat all of the subjects, and have an odd score in any of them.
@@ -188,19 +317,38 @@ pub fn Block.who_sat_oddly(self, subjects: [Size]) -> List<Size> {
 
 // Adds a multiple of each row's value to its sum, or nothing for an absence.
 pub simd fn Block.add_values(self, column: Size, factor: Int, edit sums: [Int]) {
-  require sums.size == @size, factor >= 0
+  require sums.size == @size, factor >= 0, column < @markings.size
+  claim every row in 0..@size { sums[row] == (old sums)[row] + factor * @score(column, row) }
 
   simd512.enable()
   codes = @codes_in(column)[..sums.size]
   per_step = factor * @markings[column].step
   if 0 <= per_step < 1 << 55 {
     // This is the same loop, but its products need no guard.
-    for row in 0..sums.size { sums[row] += per_step * steps(codes[row]) }
+    add_steps(codes, per_step, edit sums)
   } else {
-    for row in 0..sums.size { sums[row] += per_step * steps(codes[row]) }
+    add_steps(codes, per_step, edit sums)
   }
 
-  for held in @odds_in(column) { sums[held.at - column * @size] += factor * held.value }
+  spec regular = sums
+  odds = @odds_in(column)
+  for done, held in odds {
+    invariant every row in 0..@size {
+      sums[row] == regular[row] + factor * odd_score(odds[..done], column * @size + row)
+    }
+
+    sums[held.at - column * @size] += factor * held.value
+  }
+
+  prove every row in 0..@size {
+    if @code(column, row) != odd { odd_score(@odds, column * @size + row) == 0 }
+  }
+}
+
+inline fn add_steps(codes: [u8], per_step: Int, edit sums: [Int]) {
+  claim every row in 0..sums.size { sums[row] == (old sums)[row] + per_step * steps(codes[row]) }
+
+  for row in 0..sums.size { sums[row] += per_step * steps(codes[row]) }
 }
 
 inline fn steps(code: u8) -> u8 {

@@ -13,6 +13,18 @@ pub inline fn Marking.code(self, score: u32) -> u8 {
   if score % @step == 0 and score / @step < @levels { u8(score / @step) } else { odd }
 }
 
+// No regular code is above the highest level.
+pub spec fn Marking.has_code(self, code: u8) -> Bool { code < @levels or code >= odd }
+
+// Adding 2 wraps `odd` and `absent` below the regular codes, so that one maximum tests them all.
+pub simd fn Marking.has_codes(self, codes: [u8]) -> Bool {
+  claim result == every code in codes { @has_code(code) }
+
+  var highest: u8 = 0
+  for code in codes { highest = max(highest, code +% 2) }
+  highest < @levels + 2
+}
+
 pub fn Marking.highest(self) -> Thousandths { Thousandths(@step * (@levels - 1)) }
 
 // Guesses the marking from how often each score comes up in a sample. A bad guess only costs time.
