@@ -25,6 +25,7 @@ pub type Block {
   claim @codes.size >= @markings.size * @size
   claim odds_ascend(@odds)
   claim every held in @odds { held.at < @markings.size * @size and @codes[held.at] == odd }
+  claim every at in 0..@markings.size * @size { @codes[at] != odd or is_held(@odds, at) }
   claim every column, marking in @markings {
     every at in column * @size..(column + 1) * @size { marking.has_code(@codes[at]) }
   }
@@ -32,6 +33,26 @@ pub type Block {
 spec fn odds_ascend(odds: [Odd]) -> Bool {
   every j in 0..odds.size {
     every i in 0..j { odds[i].at < odds[j].at }
+  }
+}
+
+spec fn is_held(odds: [Odd], at: Int) -> Bool {
+  any held in odds { held.at == at }
+}
+
+// If any odd code has no value, there are more of those codes than values.
+proof fn count_finds_lost_values(codes: [u8], odds: [Odd]) {
+  require odds_ascend(odds), every held in odds { held.at < codes.size and codes[held.at] == odd }
+  decreases codes.size
+  claim codes.count(code => code == odd) >= odds.size
+  claim every at in 0..codes.size {
+    if codes[at] == odd and not is_held(odds, at) { codes.count(code => code == odd) > odds.size }
+  }
+
+  if codes.size > 0 {
+    last = codes.size - 1
+    is_last_held = odds.size > 0 and odds[odds.size - 1].at == last
+    count_finds_lost_values(codes[..last], odds[..odds.size - Int(is_last_held)])
   }
 }
 
@@ -53,6 +74,12 @@ pub spec fn Block.score(self, column: Int, row: Int) -> Int {
   code = @code(column, row)
   if code == absent { return 0 }
   if code == odd { odd_score(@odds, column * @size + row) } else { code * @markings[column].step }
+}
+
+// The score in `row` is the one that the other block has in `other_row`, or both are absences.
+pub spec fn Block.agrees_with(self, other: Block, column: Int, row: Int, other_row: Int) -> Bool {
+  @has_score(column, row) == other.has_score(column, other_row)
+    and @score(column, row) == other.score(column, other_row)
 }
 
 // At most one of the odd values is at any position.
@@ -84,16 +111,47 @@ pub fn Block.new(
   require codes.size == markings.size * ids.size() + slack
   require every i in 1..odds.size { odds[i - 1].at < odds[i].at }
   require every held in odds { held.at < codes.size - slack and codes[held.at] == odd }
+  require codes.count(code => code == odd) == odds.size
   require every column, marking in markings { marking.has_codes(codes.chunk(column, ids.size())) }
 
+  proof count_finds_lost_values(codes, odds)
   Block { size: ids.size(), ids, markings: markings.list(), codes, odds }
 }
 
 // Returns a block of just the candidates in those seats, with numbers in place of their ids.
 pub fn Block.gather(blocks: [Block], seats: [Seat], markings: [Marking]) -> Block {
+  proved require every block in blocks { block.markings == markings }
+  proved require every seat in seats { seat.block < blocks.size }
+  claim result.size == seats.size and result.markings == markings
+  claim every column in 0..markings.size {
+    every row, seat in seats {
+      result.agrees_with(blocks[seat.block], column, row, seat.row)
+    }
+  }
+
   var codes = List<u8>(), odds = List<Odd>()
   for column in 0..markings.size {
-    for seat in seats {
+    invariant codes.size == column * seats.size and every held in odds { held.at < codes.size }
+    invariant every c in 0..column {
+      every r, seat in seats {
+        is_copy(codes, odds, c * seats.size + r, blocks[seat.block], c, seat.row)
+      }
+    }
+
+    for row, seat in seats {
+      invariant codes.size == column * seats.size + row
+        and every held in odds { held.at < codes.size }
+      invariant every c in 0..column {
+        every r, each in seats {
+          is_copy(codes, odds, c * seats.size + r, blocks[each.block], c, each.row)
+        }
+      }
+
+      invariant every r in 0..row {
+        is_copy(codes, odds, column * seats.size + r, blocks[seats[r].block], column, seats[r].row)
+      }
+
+      prove odd_score(odds, codes.size) == 0
       block = blocks[seat.block]
       code = block.codes_in(column)[seat.row]
       if code == odd {
@@ -109,6 +167,12 @@ pub fn Block.gather(blocks: [Block], seats: [Seat], markings: [Marking]) -> Bloc
 
   codes.grow_by(slack, 0)
   Block.new(:counted(Counted { first: 0, size: seats.size, width: 10 }), markings, codes, odds)
+}
+
+spec fn is_copy(codes: [u8], odds: [Odd], at: Int, block: Block, column: Int, row: Int) -> Bool {
+  0 <= at < codes.size
+    and codes[at] == block.code(column, row)
+    and (codes[at] != odd or odd_score(odds, at) == block.score(column, row))
 }
 
 pub inline fn Block.province_column(self) -> Size { @markings.size - 1 }
@@ -132,6 +196,23 @@ pub inline fn Block.rows_in_group(self, first: Size) -> u64 {
   claim every k in 0..64 { has_bit(result, k) == (first + k < @size) }
 
   u64.max_value() >> (64 - min(@size - first, 64))
+}
+
+// Every score is a level of its marking or one of the column's odd values.
+pub proof fn Block.scores_are_known(self, column: Size, row: Int) {
+  require column < @markings.size
+  claim if @code(column, row) == odd {
+    any held in @odds_in(column) {
+      held.at == column * @size + row and held.value == @score(column, row)
+    }
+  }
+
+  claim @markings[column].has_code(@code(column, row))
+
+  if @code(column, row) == odd
+      and @odds.find_where(held => held.at == column * @size + row) is some(position) {
+    odd_score_is_held(@odds, position)
+  }
 }
 
 pub fn Block.odds_in(self, column: Size) -> [Odd] {
@@ -185,23 +266,15 @@ pub inline fn Block.province(self, row: Size) -> u32 {
   @value(@province_column(), row) else panic("everyone has a province")
 }
 
-spec fn Block.can_read(self, at: Size) -> Bool {
-  @codes[at] != odd or @odds.any(held => held.at == at)
-}
-
 pub fn Block.set(edit self, column: Size, row: Size, value: u32?) {
   require column < @markings.size, row < @size
 
   // An appeal changes its own score and no other.
+  claim @has_score(column, row) == (value is not none) and @score(column, row) == (value else 0)
   claim every c in 0..@markings.size {
     every r in 0..@size {
-      @value(c, r) == if c == column and r == row { value } else { (old self).value(c, r) }
+      (c == column and r == row) or @agrees_with(old self, c, r, r)
     }
-  }
-
-  // No odd code loses its value, which would make `value` panic.
-  claim every at in 0..@markings.size * @size {
-    if (old self).can_read(at) or at == column * @size + row { @can_read(at) }
   }
 
   at = column * @size + row
@@ -217,7 +290,27 @@ pub fn Block.set(edit self, column: Size, row: Size, value: u32?) {
 // Gives each odd value in the province column a new number.
 pub fn Block.renumber_odd_provinces(edit self, number_of: fn(u32) -> u32) {
   column = @province_column()
-  for held in @odds.split_off(@odds_before(column * @size)) {
+  pending = @odds.split_off(@odds_before(column * @size))
+  prove every held in pending { column * @size <= held.at < (column + 1) * @size }
+  for done, held in pending {
+    invariant @codes.size == old @codes.size and odds_ascend(@odds)
+    invariant every kept in @odds {
+      kept.at < @markings.size * @size
+        and @codes[kept.at] == odd
+        and every later in done..pending.size { kept.at < pending[later].at }
+    }
+
+    invariant every at in 0..@markings.size * @size {
+      @codes[at] != odd
+        or is_held(@odds, at)
+        or any later in done..pending.size { pending[later].at == at }
+    }
+
+    invariant every at in 0..column * @size { @codes[at] == (old @codes)[at] }
+    invariant every at in column * @size..(column + 1) * @size {
+      @markings[column].has_code(@codes[at])
+    }
+
     value = number_of(held.value)
     @codes[held.at] = @markings[column].code(value)
     if @codes[held.at] == odd { @odds.push(Odd { ..held, value }) }

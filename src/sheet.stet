@@ -5,6 +5,7 @@ import ./block { Block, Seat }
 import ./directory
 import ./input { Mistake, Piece }
 import ./marking { Marking }
+import ./multiples
 import ./numbers { Thousandths }
 import ./reader { Part, Reader, Score }
 
@@ -20,9 +21,26 @@ const blocks_to_gather = 32
 // Every score is a multiple of `unit`, and none is above `highest`.
 pub data Spread { highest: Thousandths, unit: Thousandths where it >= 1 }
 
+pub spec fn Spread.holds(self, score: Int) -> Bool { 0 <= score <= @highest and score % @unit == 0 }
+
+spec fn Spread.holds_column(self, block: Block, subject: Int) -> Bool {
+  every row in 0..block.size { @holds(block.score(subject, row)) }
+}
+
 fn Spread.include(edit self, score: Thousandths) {
+  claim @holds(score)
+  claim every other: Int {
+    if (old self).holds(other) { @holds(other) }
+  }
+
+  spec unit = @unit
   @highest = max(@highest, score)
   if score % @unit != 0 { @unit = Thousandths(Int(@unit).gcd(score)) }
+  prove every other: Int {
+    if other >= 0 and other % unit == 0 { other % @unit == 0 }
+  } by {
+    multiples.divisor_divides(other, unit, @unit)
+  }
 }
 
 pub type Sheet {
@@ -38,6 +56,14 @@ pub type Sheet {
   pub readonly size: Size,
   ids_ascend: Bool,
 }
+  claim @markings.size == @subjects.size + 1 and @spreads.size == @subjects.size
+  claim every block in @blocks { block.markings == @markings }
+  claim every subject, spread in @spreads {
+    every block in @blocks { spread.holds_column(block, subject) }
+  }
+  claim @firsts.size == @blocks.size
+  claim every at, first in @firsts { first == @blocks[..at].sum(block => block.size) }
+  claim @size == @blocks.sum(block => block.size)
 
 // Threads read pieces of about `piece_bytes` each. Of several bad lines, the first is reported.
 pub fn Sheet.parse(text: [u8], piece_bytes: Size = usual_piece_bytes) -> Sheet {
@@ -62,6 +88,9 @@ fn sample_of(piece: [u8]) -> [u8] {
 
 // Takes the parts in the order of the file.
 pub fn Sheet.join(reader: Reader, take parts: List<Part>) -> Sheet {
+  require reader.markings.size == reader.subjects.size + 1
+  require every part in parts { part.block.markings == reader.markings }
+
   var provinces = copy reader.provinces, blocks = List<Block>()
   for part in take parts {
     numbers = part.strangers.map(name => provinces.get_or_insert(name, u32(provinces.size)))
@@ -95,6 +124,9 @@ pub fn Sheet.join(reader: Reader, take parts: List<Part>) -> Sheet {
 
 // Returns how many candidates come before each block, and how many there are.
 fn number_candidates(blocks: [Block]) -> (List<Size>, Size) {
+  claim result.0.size == blocks.size and result.1 == blocks.sum(block => block.size)
+  claim every at, first in result.0 { first == blocks[..at].sum(block => block.size) }
+
   var firsts = List<Size>(), size: Size = 0
   for block in blocks {
     firsts.push(size)
@@ -105,30 +137,73 @@ fn number_candidates(blocks: [Block]) -> (List<Size>, Size) {
 }
 
 fn spreads(markings: [Marking], blocks: [Block]) -> List<Spread> {
-  parallel.filled_by(markings.size, subject => {
-    var spread = Spread { highest: markings[subject].highest(), unit: markings[subject].step }
-    for block in blocks {
-      for held in block.odds_in(subject) { spread.include(Thousandths(held.value)) }
+  proved require every block in blocks { markings.is_prefix_of(block.markings) }
+  claim result.size == markings.size
+  claim every subject, spread in result {
+    every block in blocks { spread.holds_column(block, subject) }
+  }
+
+  parallel.filled_by(
+    markings.size,
+    subject => Spread.of_subject(subject, markings[subject], blocks),
+  )
+}
+
+fn Spread.of_subject(subject: Size, marking: Marking, blocks: [Block]) -> Spread {
+  proved require every block in blocks { block.markings.get(subject) == marking }
+  claim every block in blocks { result.holds_column(block, subject) }
+
+  var spread = Spread { highest: marking.highest(), unit: marking.step }
+  prove every level in 0..marking.levels { spread.holds(level * marking.step) } by {
+    index_splits(level, 0, marking.step)
+  }
+
+  for at, block in blocks {
+    invariant every level in 0..marking.levels { spread.holds(level * marking.step) }
+    invariant every done in 0..at { spread.holds_column(blocks[done], subject) }
+
+    spec before = spread
+    odds = block.odds_in(subject)
+    for position, held in odds {
+      invariant every score: Int {
+        if before.holds(score) { spread.holds(score) }
+      }
+
+      invariant every done in 0..position { spread.holds(odds[done].value) }
+
+      spread.include(Thousandths(held.value))
     }
 
-    spread
-  })
+    prove every row in 0..block.size { spread.holds(block.score(subject, row)) } by {
+      block.scores_are_known(subject, row)
+    }
+  }
+
+  spread
 }
 
 // Leaves only the candidates from one province, who can no longer be found by their ids.
 pub fn Sheet.keep_province(edit self, province: Size) {
-  var kept = parallel.map(@blocks.chunks(blocks_to_gather).list(), blocks => {
-    var seats = List<Seat>()
-    for at, block in blocks {
-      for row in block.who_is_from(u32(province)) { seats.push(Seat { block: at, row }) }
-    }
-
-    Block.gather(blocks, seats, @markings)
+  var kept = parallel.filled_by(@blocks.size.ceil_div(blocks_to_gather), run => {
+    first = run * blocks_to_gather
+    @gather_province(province, first, min(first + blocks_to_gather, @blocks.size))
   })
 
   kept.retain(block => block.size > 0)
   (@firsts, @size) = number_candidates(kept)
   @blocks = kept
+}
+
+fn Sheet.gather_province(self, province: Size, first: Size, end: Size) -> Block {
+  claim result.markings == @markings
+  claim every subject, spread in @spreads { spread.holds_column(result, subject) }
+
+  var seats = List<Seat>()
+  for at in first..end {
+    for row in @blocks[at].who_is_from(u32(province)) { seats.push(Seat { block: at, row }) }
+  }
+
+  Block.gather(@blocks, seats, @markings)
 }
 
 // Finds a candidate by their position in the file.
@@ -159,6 +234,22 @@ pub fn Sheet.seats_of(self, ids: [[u8]]) -> List<Seat?> {
 }
 
 pub fn Sheet.correct(edit self, subject: Size, seat: Seat, score: Score) {
-  @blocks[seat.block].set(subject, seat.row, score)
+  require subject < @subjects.size
+
+  // An appeal changes its own score and no other in the whole sheet.
+  claim @blocks.size == old @blocks.size and seat.block < @blocks.size
+  claim @blocks[seat.block].has_score(subject, seat.row) == (score is not none)
+  claim @blocks[seat.block].score(subject, seat.row) == (score else 0)
+  claim every at, block in @blocks {
+    was = (old @blocks)[at]
+    block.size == was.size and identical(block.ids, was.ids) and every column in 0..@markings.size {
+      every row in 0..block.size {
+        (at == seat.block and column == subject and row == seat.row)
+          or block.agrees_with(was, column, row, row)
+      }
+    }
+  }
+
   if score is some(sat) { @spreads[subject].include(sat) }
+  @blocks[seat.block].set(subject, seat.row, score)
 }
