@@ -89,6 +89,17 @@ spec fn odd_score(odds: [Odd], at: Int) -> Int {
   odds.sum(held => if held.at == at { Int(held.value) } else { 0 })
 }
 
+// Someone's score in each column, whether or not they exist.
+pub spec data Scores { all: List<Int> }
+
+pub spec fn Scores.of(self, subject: Int) -> Int { @all.get(subject) else 0 }
+
+pub spec fn Block.scores(self, row: Int) -> Scores {
+  claim every column: Int { result.of(column) == @score(column, row) }
+
+  Scores { all: range_list(0, @markings.size).map(column => @score(column, row)) }
+}
+
 pub spec fn Block.has_scores(self, subjects: [Size], row: Int) -> Bool {
   every subject in subjects { @has_score(subject, row) }
 }

@@ -2,6 +2,7 @@
 //
 //     D01 = math + literature + 2*english; english, math
 import parallel
+import ./block { Scores }
 import ./formula { Formula }
 import ./input { Mistake, Piece }
 import ./numbers { Thousandths }
@@ -14,6 +15,24 @@ pub type Combination {
   pub readonly total: Formula,
   // Subjects, in the order that they're compared.
   pub readonly tie_breakers: List<Size>,
+}
+  claim every subject in @tie_breakers { @total.has_subject(subject) }
+  claim every j in 0..@tie_breakers.size {
+    every i in 0..j { @tie_breakers[i] != @tie_breakers[j] }
+  }
+
+// The rule for who is ahead. It's above 0 if `a` is, below 0 if `b` is, and 0 for a full tie.
+pub spec fn Combination.lead(self, a: Scores, b: Scores) -> Int {
+  @lead_after(@tie_breakers.size, a, b)
+}
+
+// The higher total wins. Only a tie is left to the next tie-breaker, of the first `count`.
+pub spec fn Combination.lead_after(self, count: Int, a: Scores, b: Scores) -> Int {
+  require 0 <= count <= @tie_breakers.size
+
+  if count == 0 { return @total.exact(a) - @total.exact(b) }
+  (so_far, subject) = (@lead_after(count - 1, a, b), @tie_breakers[count - 1])
+  if so_far != 0 { so_far } else { a.of(subject) - b.of(subject) }
 }
 
 pub fn parse_all(text: [u8], sheet: Sheet) -> List<Combination> {
@@ -93,7 +112,7 @@ fn Combination.parse(definition: [u8], sheet: Sheet, line: Int) -> Combination {
 }
 
 fn parse_sum(text: [u8], sheet: Sheet, line: Int) -> Formula {
-  var sum = Formula { terms: [] }, all_weights: Thousandths = 0
+  var sum = Formula.empty(), all_weights: Thousandths = 0
   for term_text in text.split('+') {
     (weight, subject) = match term_text.cut('*') {
       (digits, some(name)) => (parse_weight(digits, line), sheet.subject_named(name, line))

@@ -2,7 +2,7 @@
 // tied candidates share a rank, so a tie for the last place admits all of them.
 import parallel
 import ./combination { Combination }
-import ./formula { Formula, Term }
+import ./formula { Formula }
 import ./grid { Grid }
 import ./keys { Word }
 import ./numbers
@@ -122,7 +122,7 @@ fn write_scores(
   for at, subject in combination.tie_breakers {
     if at > 0 { out.push(';') }
     out.extend("{sheet.subjects[subject]}=")
-    score = value_of(Formula { terms: [Term { subject, factor: 1 }] })
+    score = value_of(Formula.of_subject(subject))
     numbers.write_score(edit out, numbers.Thousandths(score))
   }
 }

@@ -1,7 +1,7 @@
 // Every candidate's scores, as read from a CSV file. The candidates are in the order of the file.
 // Provinces and subjects are known by their positions.
 import parallel
-import ./block { Block, Seat }
+import ./block { Block, Scores, Seat }
 import ./directory
 import ./input { Mistake, Piece }
 import ./marking { Marking }
@@ -22,6 +22,10 @@ const blocks_to_gather = 32
 pub data Spread { highest: Thousandths, unit: Thousandths where it >= 1 }
 
 pub spec fn Spread.holds(self, score: Int) -> Bool { 0 <= score <= @highest and score % @unit == 0 }
+
+pub spec fn Spread.holds_levels(self, marking: Marking) -> Bool {
+  every level in 0..marking.levels { @holds(level * marking.step) }
+}
 
 spec fn Spread.holds_column(self, block: Block, subject: Int) -> Bool {
   every row in 0..block.size { @holds(block.score(subject, row)) }
@@ -61,9 +65,15 @@ pub type Sheet {
   claim every subject, spread in @spreads {
     every block in @blocks { spread.holds_column(block, subject) }
   }
+  claim every subject, spread in @spreads { spread.holds_levels(@markings[subject]) }
   claim @firsts.size == @blocks.size
   claim every at, first in @firsts { first == @blocks[..at].sum(block => block.size) }
   claim @size == @blocks.sum(block => block.size)
+
+// These scores are within the spreads, as every candidate's are.
+pub spec fn Sheet.allows(self, scores: Scores) -> Bool {
+  every subject, spread in @spreads { spread.holds(scores.of(subject)) }
+}
 
 // Threads read pieces of about `piece_bytes` each. Of several bad lines, the first is reported.
 pub fn Sheet.parse(text: [u8], piece_bytes: Size = usual_piece_bytes) -> Sheet {
@@ -139,6 +149,7 @@ fn number_candidates(blocks: [Block]) -> (List<Size>, Size) {
 fn spreads(markings: [Marking], blocks: [Block]) -> List<Spread> {
   proved require every block in blocks { markings.is_prefix_of(block.markings) }
   claim result.size == markings.size
+  claim every subject, spread in result { spread.holds_levels(markings[subject]) }
   claim every subject, spread in result {
     every block in blocks { spread.holds_column(block, subject) }
   }
@@ -151,7 +162,8 @@ fn spreads(markings: [Marking], blocks: [Block]) -> List<Spread> {
 
 fn Spread.of_subject(subject: Size, marking: Marking, blocks: [Block]) -> Spread {
   proved require every block in blocks { block.markings.get(subject) == marking }
-  claim every block in blocks { result.holds_column(block, subject) }
+  claim result.holds_levels(marking)
+    and every block in blocks { result.holds_column(block, subject) }
 
   var spread = Spread { highest: marking.highest(), unit: marking.step }
   prove every level in 0..marking.levels { spread.holds(level * marking.step) } by {
@@ -159,7 +171,7 @@ fn Spread.of_subject(subject: Size, marking: Marking, blocks: [Block]) -> Spread
   }
 
   for at, block in blocks {
-    invariant every level in 0..marking.levels { spread.holds(level * marking.step) }
+    invariant spread.holds_levels(marking)
     invariant every done in 0..at { spread.holds_column(blocks[done], subject) }
 
     spec before = spread
