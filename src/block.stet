@@ -94,6 +94,16 @@ pub spec data Scores { all: List<Int> }
 
 pub spec fn Scores.of(self, subject: Int) -> Int { @all.get(subject) else 0 }
 
+pub spec fn Scores.having(self, subject: Int, score: Int) -> Scores {
+  require 0 <= subject < @all.size
+  claim result.all.size == @all.size
+  claim every other: Int {
+    result.of(other) == if other == subject { score } else { @of(other) }
+  }
+
+  Scores { all: @all.with_item_at(subject, score) }
+}
+
 pub spec fn Block.scores(self, row: Int) -> Scores {
   claim every column: Int { result.of(column) == @score(column, row) }
 
@@ -406,17 +416,81 @@ inline fn Block.who_sat_in_group(self, subjects: [Size], first: Size) -> u64 {
 
 // Returns the rows of those who sat all of the subjects, and have an odd score in any of them.
 pub fn Block.who_sat_oddly(self, subjects: [Size]) -> List<Size> {
+  require every subject in subjects { subject < @markings.size }
+  claim result == @rows_sat_oddly(subjects, @size)
+
   var rows = List<Size>()
-  for subject in subjects {
-    for held in @odds_in(subject) {
+  for done, subject in subjects {
+    invariant every row in rows { row < @size and @sat_oddly(subjects, row) }
+    invariant every row in 0..@size {
+      if @has_scores(subjects, row) and @has_odd_score(subjects[..done], row) { rows.has(row) }
+    }
+
+    spec before = rows
+    odds = @odds_in(subject)
+    for next, held in odds {
+      invariant every row in rows { row < @size and @sat_oddly(subjects, row) }
+      invariant every row in before { rows.has(row) }
+      invariant every at in 0..next {
+        if @has_scores(subjects, odds[at].at - subject * @size) {
+          rows.has(odds[at].at - subject * @size)
+        }
+      }
+
       row = held.at - subject * @size
-      if subjects.all(other => @codes_in(other)[row] != absent) { rows.push(row) }
+      prove @code(subject, row) == odd
+      if subjects.all(other => @code_at(other, row) != absent) { rows.push(row) }
+    }
+
+    prove every row in 0..@size {
+      if @has_scores(subjects, row) and @code(subject, row) == odd { rows.has(row) }
+    } by {
+      @scores_are_known(subject, row)
     }
   }
 
   rows.sort()
   rows.dedup()
+  proof is_every_odd_row(self, subjects, rows, @size)
   rows
+}
+
+inline fn Block.code_at(self, column: Size, row: Size) -> u8 {
+  claim if column < @markings.size { result == @code(column, row) }
+
+  @codes_in(column)[row]
+}
+
+pub spec fn Block.sat_oddly(self, subjects: [Size], row: Int) -> Bool {
+  @has_scores(subjects, row) and @has_odd_score(subjects, row)
+}
+
+pub spec fn Block.rows_sat_oddly(self, subjects: [Size], end: Int) -> [Int] {
+  range_list(0, end).filter(row => @sat_oddly(subjects, row))
+}
+
+proof fn is_every_odd_row(block: Block, subjects: [Size], rows: [Size], end: Int) {
+  require end >= 0,
+    every j in 0..rows.size {
+      every i in 0..j { rows[i] < rows[j] }
+    }
+
+  require every row in rows { row < end and block.sat_oddly(subjects, row) }
+  require every row in 0..end {
+    if block.sat_oddly(subjects, row) { rows.has(row) }
+  }
+
+  decreases end
+  claim rows == block.rows_sat_oddly(subjects, end)
+
+  if end > 0 {
+    is_every_odd_row(
+      block,
+      subjects,
+      rows[..rows.size - Int(block.sat_oddly(subjects, end - 1))],
+      end - 1,
+    )
+  }
 }
 
 // Adds a multiple of each row's value to its sum, or nothing for an absence.

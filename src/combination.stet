@@ -1,7 +1,6 @@
 // The subject combinations, which are read from lines such as:
 //
 //     D01 = math + literature + 2*english; english, math
-import parallel
 import ./block { Scores }
 import ./formula { Formula }
 import ./input { Mistake, Piece }
@@ -57,41 +56,8 @@ pub fn parse_all(text: [u8], sheet: Sheet) -> List<Combination> {
   combinations
 }
 
-// Calls `work` for each family of combinations that use the same subjects, on all cores, and
-// returns its result for each combination in order.
-pub fn map_by_subjects<T: Owned>(
-  combinations: [Combination],
-  sheet: Sheet,
-  work: pure fn([Size], [Combination]) -> List<T>,
-) -> List<T> {
-  positions = List.filled_by(combinations.size, at => at)
-  var families = positions.group_by(at => combinations[at].total.subjects().sorted()).values()
-
-  // The longest jobs go first, so that the cores finish together, and so that the most memory is
-  // needed while the fewest results are held.
-  families.sort_by_int(family => {
-    subjects = combinations[family[0]].subjects()
-    sample = sheet.blocks.first_items(1).sum(block => block.who_sat(subjects).size)
-    -sample * family.size * subjects.size * subjects.size * subjects.size
-  })
-
-  results = parallel.map(families, family => {
-    work(combinations[family[0]].subjects(), family.map(at => combinations[at]))
-  })
-
-  var numbered = List<(Int, T)>()
-  for family, found in take results {
-    for member, result in take found { numbered.push((families[family][member], result)) }
-  }
-
-  numbered.sort_by(pair => pair.0)
-  var ordered = List<T>()
-  for (_, result) in take numbered { ordered.push(result) }
-  ordered
-}
-
 // Lists the tie-breakers first, so that a grid's cells are in their order.
-fn Combination.subjects(self) -> List<Size> {
+pub fn Combination.subjects(self) -> List<Size> {
   @tie_breakers + @total.subjects().filter(subject => not @tie_breakers.has(subject))
 }
 

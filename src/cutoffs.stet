@@ -2,6 +2,7 @@
 // tied candidates share a rank, so a tie for the last place admits all of them.
 import parallel
 import ./combination { Combination }
+import ./family
 import ./formula { Formula }
 import ./grid { Grid }
 import ./keys { Word }
@@ -21,12 +22,20 @@ pub fn rows(
   all_places: [Places],
   tuning: Tuning = Tuning {},
 ) -> List<List<u8>> {
-  combination.map_by_subjects(combinations, sheet, (subjects, family) => {
-    grid = Grid.new(sheet, subjects, tuning)
-      else return parallel.map(family, each => rows_by_list(sheet, each, all_places, tuning))
+  families = family.find_all(combinations, sheet)
+  found = parallel.map(families, each => {
+    grid = Grid.new(sheet, each.subjects, tuning) else return parallel.map(
+      each.members,
+      at => rows_by_list(sheet, combinations[at], all_places, tuning),
+    )
     counts = grid.count(sheet, tuning)
-    parallel.map(family, each => rows_by_grid(sheet, each, all_places, grid, counts))
+    parallel.map(
+      each.members,
+      at => rows_by_grid(sheet, combinations[at], all_places, grid, counts),
+    )
   })
+
+  family.in_order(families, found, combinations.size)
 }
 
 fn rows_by_grid(
@@ -36,6 +45,8 @@ fn rows_by_grid(
   grid: Grid,
   counts: [u32],
 ) -> List<u8> {
+  proved require grid.is_for(sheet)
+
   words = keys.words(combination, sheet)
   shards: List<List<Group>> = [grid.groups(sheet, words[0].formula, counts)]
   lines(sheet, combination, all_places, words, shards, (formula, cell) => {

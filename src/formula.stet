@@ -50,7 +50,36 @@ pub fn Formula.value(self, block: Block, row: Size) -> Int? {
 }
 
 pub inline fn Formula.factor(self, subject: Size) -> Int {
+  claim result == @factor_of(subject)
+
   @terms.first_where(term => term.subject == subject)?.factor else 0
+}
+
+pub spec fn Formula.factor_of(self, subject: Int) -> Int {
+  @terms.first_where(term => term.subject == subject)?.factor else 0
+}
+
+pub proof fn Formula.changing_a_score(self, scores: Scores, subject: Int, score: Int) {
+  require 0 <= subject < scores.all.size
+
+  spec changed = scores.having(subject, score)
+  claim @exact(changed) == @exact(scores) + @factor_of(subject) * (score - scores.of(subject))
+
+  if @terms.find_where(term => term.subject == subject) is some(at) {
+    sum_differs_at(
+      @terms,
+      at,
+      term => term.factor * changed.of(term.subject),
+      term => term.factor * scores.of(term.subject),
+    )
+  } else {
+    @ignores_other_scores(changed, scores)
+  }
+}
+
+pub proof fn Formula.ignores_other_scores(self, a: Scores, b: Scores) {
+  require every term in @terms { a.of(term.subject) == b.of(term.subject) }
+  claim @exact(a) == @exact(b)
 }
 
 pub fn Formula.subjects(self) -> List<Size> { @terms.map(term => term.subject) }

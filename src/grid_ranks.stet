@@ -35,6 +35,8 @@ pub type GridRanks {
   ahead_in_band: List<List<u8>>,
 }
 
+pub spec fn GridRanks.is_for(self, sheet: Sheet) -> Bool { @grid.is_for(sheet) }
+
 // Some ties that have the same total, which is packed, and the same band. `band` is where that
 // band's counts start.
 data Stretch { total: u64, best_rank: u32, band: u32 }
@@ -51,6 +53,9 @@ pub fn GridRanks.new(
   census: Census,
   tuning: Tuning,
 ) -> GridRanks? {
+  proved require grid.is_for(sheet)
+  claim if result is some(ranks) { ranks.is_for(sheet) }
+
   ties = Ties.find(sheet, combination, grid, census.counts, tuning)
   var tally = Tally.new(ties.sizes.size, sheet.provinces.size)
   for placings in census.placings { tally.count(placings, ties.of_cell) }
@@ -74,6 +79,8 @@ fn Ties.find(
   counts: [u32],
   tuning: Tuning,
 ) -> Ties {
+  proved require grid.is_for(sheet)
+
   words = keys.words(combination, sheet)
   var groups = grid.groups(sheet, words[0].formula, counts)
   var of_cell = List.filled(grid.size(), u32(0)), sizes = List<u32>(), totals = List<(Size, Int)>()
@@ -136,12 +143,15 @@ fn Ties.place(self, band_ends: [Size], provinces: Size) -> (List<Stretch>, List<
 // These tables are too large for the cache. So each is read in a short loop of its own, in which
 // the processor can wait for many reads at once.
 pub simd fn GridRanks.column(self, sheet: Sheet, at: Size) -> Column {
+  require at < sheet.blocks.size
+  proved require @is_for(sheet)
+
   ahead_in_band = @ahead_in_band[at]
   size = ahead_in_band.size
 
   // Each list is worked on in place, and is named for what it ends up with.
   var provincial = List.filled(size, u32(0))
-  ranked = @grid.place(sheet, at, edit provincial)
+  (ranked, _) = @grid.place(sheet, at, edit provincial)
   var national = provincial.map(placing => cell_of(placing))
   look_up(@places, edit national)
 

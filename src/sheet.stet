@@ -61,7 +61,7 @@ pub type Sheet {
   ids_ascend: Bool,
 }
   claim @markings.size == @subjects.size + 1 and @spreads.size == @subjects.size
-  claim every block in @blocks { block.markings == @markings }
+  claim every block in @blocks { block.markings == @markings and block.size > 0 }
   claim every subject, spread in @spreads {
     every block in @blocks { spread.holds_column(block, subject) }
   }
@@ -227,10 +227,23 @@ pub fn Sheet.seat(self, candidate: Size) -> Seat {
 // Divides the blocks into runs of about `size` candidates, and returns the range of each run.
 pub fn Sheet.shards(self, size: Size) -> List<(Size, Size)> {
   require size >= 1
+  claim divide(result, @blocks.size)
 
   count = min(@size.ceil_div(size), @blocks.size)
+  prove every at in 0..count {
+    at * @blocks.size / count <= (at + 1) * @blocks.size / count <= @blocks.size
+  }
+
   List.filled_by(count, at => (at * @blocks.size / count, (at + 1) * @blocks.size / count))
 }
+
+// Each range starts where the last one ended, from 0 to `size`.
+pub spec fn divide(ranges: [(Size, Size)], size: Int) -> Bool {
+  end_of(ranges, ranges.size) == size
+    and every at, range in ranges { range.0 == end_of(ranges, at) and range.0 <= range.1 <= size }
+}
+
+pub spec fn end_of(ranges: [(Size, Size)], count: Int) -> Int { ranges.get(count - 1)?.1 else 0 }
 
 // Finds a subject that another file names on the given line.
 pub fn Sheet.subject_named(self, field: [u8], line: Int) -> Size {

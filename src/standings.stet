@@ -26,6 +26,8 @@ pub fn rows(
   block_number: Size,
   edit out: List<u8>,
 ) -> Size {
+  proved require every ranks in ranked { ranks.is_for(sheet) }
+
   block = sheet.blocks[block_number]
   columns = List.filled_by(ranked.size, at => match ranked[at] {
     :gridded(ranks) => ranks.column(sheet, block_number)
