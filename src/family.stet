@@ -5,6 +5,20 @@ import ./sheet { Sheet }
 // The members are positions in the list of combinations.
 pub data Family { subjects: List<Size>, members: List<Size> }
 
+// Every member uses just the family's subjects.
+pub fn Family.has_subjects_of(self, combinations: [Combination]) -> Bool {
+  claim if result {
+    every at in @members {
+      at < combinations.size and combinations[at].total.has_just(@subjects)
+    }
+  }
+
+  @members.all(at => {
+    own = combinations[at].total.subjects()
+    own.all(subject => @subjects.has(subject)) and @subjects.all(subject => own.has(subject))
+  })
+}
+
 pub fn find_all(combinations: [Combination], sheet: Sheet) -> List<Family> {
   positions = List.filled_by(combinations.size, at => Size(at))
   groups = positions.group_by(at => combinations[at].total.subjects().sorted()).values()

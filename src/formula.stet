@@ -11,6 +11,8 @@ pub type Formula { pub readonly terms: List<Term> }
 pub fn Formula.empty() -> Formula { Formula { terms: [] } }
 
 pub fn Formula.of_subject(subject: Size) -> Formula {
+  claim every scores: Scores { result.exact(scores) == scores.of(subject) }
+
   Formula { terms: [Term { subject, factor: 1 }] }
 }
 
@@ -82,7 +84,16 @@ pub proof fn Formula.ignores_other_scores(self, a: Scores, b: Scores) {
   claim @exact(a) == @exact(b)
 }
 
-pub fn Formula.subjects(self) -> List<Size> { @terms.map(term => term.subject) }
+pub fn Formula.subjects(self) -> List<Size> {
+  claim @has_just(result)
+
+  @terms.map(term => term.subject)
+}
+
+pub spec fn Formula.has_just(self, subjects: [Size]) -> Bool {
+  (every subject in subjects { @has_subject(subject) })
+    and every term in @terms { subjects.has(term.subject) }
+}
 
 // Returns the value for each of the rows, which have to have sat all of the subjects.
 pub fn Formula.values(self, block: Block, rows: [u32]) -> List<Int> {

@@ -6,10 +6,14 @@ part proofs/grid
 import masks
 import parallel
 import ./block { Block, Scores, Seat }
+import ./combination { Combination }
 import ./formula { Formula }
 import ./histogram
 import ./marking { Marking, absent, odd }
-import ./selection { Group }
+import ./merit { are_alike }
+import ./order { Order }
+import ./rules
+import ./selection { Group, at_least, headcount }
 import ./sheet { Sheet, end_of }
 import ./tuning { Tuning }
 
@@ -107,6 +111,18 @@ pub proof fn Grid.cell_has_scores(self, sheet: Sheet, at: Int, row: Int) {
   } else {
     digits_read_back(block, @subjects, row)
   }
+}
+
+// It's for this sheet, and for just the combination's subjects.
+pub spec fn Grid.suits(self, sheet: Sheet, combination: Combination) -> Bool {
+  @is_for(sheet) and combination.total.has_just(@subjects)
+}
+
+pub spec fn Grid.all_scores(self, sheet: Sheet) -> [Scores] {
+  claim result.size == @cell_total()
+    and every cell, scores in result { identical(scores, @scores(sheet, cell)) }
+
+  range_list(0, @cell_total()).map(cell => @scores(sheet, cell))
 }
 
 // Returns a mask of those who sat every subject, among 64 rows of the block whose number is `at`,
@@ -422,7 +438,7 @@ fn Grid.list_shard(self, sheet: Sheet, first: Size, end: Size) -> Census {
 // Returns the value that everyone in the cell has. The formula's subjects are among the grid's.
 pub fn Grid.value(self, sheet: Sheet, formula: Formula, cell: Size) -> Int {
   proved require @is_for(sheet)
-  claim result == formula.exact(@scores(sheet, cell))
+  claim cell < @cell_total() and result == formula.exact(@scores(sheet, cell))
 
   if cell >= @regular_cells {
     seat = @odd_seats[cell - @regular_cells]

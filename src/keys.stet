@@ -22,6 +22,7 @@ pub spec fn have_same_sign(a: Int, b: Int) -> Bool { (a > 0) == (b > 0) and (a <
 // These words order any scores that the sheet allows just as the combination does.
 pub spec fn are_keys(words: [Word], combination: Combination, sheet: Sheet) -> Bool {
   words.size >= 1
+    and combination.total.fits(sheet.subjects.size)
     and (every subject: Size {
       words[0].formula.has_subject(subject) == combination.total.has_subject(subject)
     })
@@ -104,7 +105,9 @@ fn total_word(total: Formula, sheet: Sheet) -> Word {
     result.formula.has_subject(subject) == total.has_subject(subject)
   }
 
-  claim result.is_sound(sheet) and result.leads_with(total, sheet)
+  claim total.fits(sheet.subjects.size)
+    and result.is_sound(sheet)
+    and result.leads_with(total, sheet)
   claim every a: Scores {
     every b: Scores {
       if sheet.allows(a) and sheet.allows(b) {

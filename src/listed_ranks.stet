@@ -131,7 +131,7 @@ fn count_ahead(sheet: Sheet, key: Formula, scale: Scale, tuning: Tuning) -> List
 
   var ahead = List.filled((scale.bins + 1) * width, u32(0))
   for counts in shards { histogram.merge(edit ahead[..counts.size], counts) }
-  histogram.accumulate(edit ahead, width)
+  histogram.accumulate_columns(edit ahead, width)
   ahead
 }
 

@@ -1,3 +1,5 @@
+import ./key_table { KeyTable }
+
 // A group's two words and its size. The words are few and far apart, so that bins are crowded.
 data Sample { first: Word, second: Word, size: u8 where it >= 1 }
 
@@ -27,7 +29,11 @@ test "a place is held by the tie that it falls in, when everyone is lined up" (
   shards = groups.chunks(Int(shard_size) % 8 + 1).map(shard => shard.list())
   var places = List<Size>()
   for place in 1..line.size + 1 by Int(stride) + 1 { places.push(place) }
-  ties = ties_at(shards, places, 2, (member, _) => merits[member].1)
+  ties = ties_at(shards, places, KeyTable {
+    keys: merits.map(merit => [merit.0, merit.1].list()),
+    words: 2,
+  })
+
   expect ties.size == places.size
   for at, tie in ties {
     merit = line[places[at] - 1]

@@ -1,5 +1,7 @@
 // Every candidate's scores, as read from a CSV file. The candidates are in the order of the file.
 // Provinces and subjects are known by their positions.
+part proofs/sheet
+
 import parallel
 import ./block { Block, Scores, Seat }
 import ./directory
@@ -73,6 +75,17 @@ pub type Sheet {
 // These scores are within the spreads, as every candidate's are.
 pub spec fn Sheet.allows(self, scores: Scores) -> Bool {
   every subject, spread in @spreads { spread.holds(scores.of(subject)) }
+}
+
+pub spec fn Sheet.allows_all(self, all: [Scores]) -> Bool {
+  every scores in all { @allows(scores) }
+}
+
+// Each candidate's scores, by their position in the file.
+pub spec fn Sheet.everyone(self) -> [Scores] { scores_in(@blocks) }
+
+spec fn scores_in(blocks: [Block]) -> [Scores] {
+  blocks.flat_map(block => range_list(0, block.size).map(row => block.scores(row)))
 }
 
 // Threads read pieces of about `piece_bytes` each. Of several bad lines, the first is reported.
@@ -220,6 +233,8 @@ fn Sheet.gather_province(self, province: Size, first: Size, end: Size) -> Block 
 
 // Finds a candidate by their position in the file.
 pub fn Sheet.seat(self, candidate: Size) -> Seat {
+  claim result.block < @blocks.size and @firsts[result.block] + result.row == candidate
+
   block = @firsts.partition_point(first => first <= candidate) - 1
   Seat { block, row: candidate - @firsts[block] }
 }

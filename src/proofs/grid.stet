@@ -240,3 +240,161 @@ proof fn clearing_counts_down(mask: u64) {
     masks.clear_first_set_bit(mask).count_ones() == mask.count_ones() - 1
   }
 }
+
+pub proof fn Grid.cells_are_allowed(self, sheet: Sheet) {
+  require @is_for(sheet)
+  claim sheet.allows_all(@all_scores(sheet))
+
+  prove every cell in 0..@cell_total() { sheet.allows(@scores(sheet, cell)) } by {
+    regular_scores_are_allowed(sheet, @subjects, cell)
+  }
+}
+
+proof fn regular_scores_are_allowed(sheet: Sheet, subjects: [Size], cell: Int) {
+  require cell >= 0, are_columns(subjects, sheet.subjects.size)
+  claim sheet.allows(regular_scores(sheet.markings, subjects, cell))
+
+  if subjects.last() is some(last) {
+    regular_scores_are_allowed(
+      sheet,
+      subjects[..subjects.size - 1],
+      cell / sheet.markings[last].levels,
+    )
+    prove sheet.spreads[last].holds_levels(sheet.markings[last])
+    prove sheet.spreads[last].holds(cell % sheet.markings[last].levels * sheet.markings[last].step)
+  } else {
+    prove every subject in 0..sheet.spreads.size {
+      regular_scores(sheet.markings, subjects, cell).of(subject) == 0
+    }
+  }
+}
+
+// These are the cells of the field, one for one.
+pub spec fn Grid.stand_for(
+  self,
+  sheet: Sheet,
+  combination: Combination,
+  cells: [Int],
+  field: [Scores],
+) -> Bool {
+  cells.size == field.size and every at, cell in cells {
+    0 <= cell < @cell_total() and are_alike(combination, @scores(sheet, cell), field[at])
+  }
+}
+
+pub proof fn Grid.same_rows_compete(self, sheet: Sheet, combination: Combination, at: Int) {
+  require @suits(sheet, combination), 0 <= at < sheet.blocks.size
+
+  spec block = sheet.blocks[at]
+  claim range_list(0, block.size).filter(row => @has_seat(sheet, at, row))
+    == rules.competing_rows(block, combination, block.size)
+
+  filter_same(
+    range_list(0, block.size),
+    row => @has_seat(sheet, at, row),
+    row => combination.total.covers(block, row),
+  )
+}
+
+pub proof fn Grid.cells_stand_for_the_field(
+  self,
+  sheet: Sheet,
+  combination: Combination,
+  end: Int,
+) {
+  require @suits(sheet, combination), 0 <= end <= sheet.blocks.size
+  claim @stand_for(
+    sheet,
+    combination,
+    @cells_in(sheet, 0, end),
+    rules.field_in(sheet, combination, 0, end),
+  )
+
+  if end > 0 {
+    (at, block) = (end - 1, sheet.blocks[end - 1])
+    @cells_stand_for_the_field(sheet, combination, at)
+    @same_rows_compete(sheet, combination, at)
+    prove every row in rules.competing_rows(block, combination, block.size) {
+      0 <= @cell(sheet, at, row) < @cell_total()
+        and are_alike(combination, @scores(sheet, @cell(sheet, at, row)), block.scores(row))
+    } by {
+      @cell_has_scores(sheet, at, row)
+    }
+
+    prove @stand_for(
+      sheet,
+      combination,
+      @cells_in_block(sheet, at, block.size),
+      rules.field_in_block(sheet, combination, at),
+    )
+  }
+}
+
+// Adding up the groups of some cells counts everyone who is in those cells.
+pub proof fn groups_count_their_cells(
+  groups: [Group],
+  counts: [u32],
+  cells: [Int],
+  end: Int,
+  is_wanted: fn(Int) -> Bool,
+) {
+  require has_each_count(groups, counts, end), are_counts(counts, cells)
+  decreases end
+  claim groups.sum(group => if is_wanted(group.member) { Int(group.tag) } else { 0 })
+    == cells.count(cell => 0 <= cell < end and is_wanted(cell))
+
+  if end > 0 {
+    has_last = groups.size > 0 and groups[groups.size - 1].member == end - 1
+    groups_count_their_cells(
+      groups[..groups.size - Int(has_last)],
+      counts,
+      cells,
+      end - 1,
+      is_wanted,
+    )
+    one_more_cell(cells, end - 1, is_wanted)
+  }
+}
+
+proof fn one_more_cell(cells: [Int], last: Int, is_wanted: fn(Int) -> Bool) {
+  require last >= 0
+  claim cells.count(cell => 0 <= cell < last + 1 and is_wanted(cell))
+    == cells.count(cell => 0 <= cell < last and is_wanted(cell))
+      + if is_wanted(last) { cells.count_of(last) } else { 0 }
+}
+
+pub proof fn Grid.groups_count_the_field(
+  self,
+  sheet: Sheet,
+  combination: Combination,
+  groups: [Group],
+  counts: [u32],
+  order: Order,
+  least: Int,
+) {
+  spec cells = @cells_in(sheet, 0, sheet.blocks.size)
+  spec field = rules.field(sheet, combination)
+
+  require @suits(sheet, combination), counts.size == @cell_total()
+  require has_each_count(groups, counts, counts.size), are_counts(counts, cells)
+  require every cell in 0..counts.size {
+    order.merit(cell) == merit.merit(combination, @scores(sheet, cell))
+  }
+
+  claim at_least(groups, least, order) == merit.count_from(field, combination, least)
+  claim headcount(groups) == field.size
+
+  @cells_stand_for_the_field(sheet, combination, sheet.blocks.size)
+  groups_count_their_cells(groups, counts, cells, counts.size, cell => order.merit(cell) >= least)
+  groups_count_their_cells(groups, counts, cells, counts.size, _ => true)
+  prove every at in 0..cells.size {
+    order.merit(cells[at]) == merit.merit(combination, field[at])
+  } by {
+    merit.alike_scores_have_one_merit(combination, @scores(sheet, cells[at]), field[at])
+  }
+
+  prove every n in 0..cells.size + 1 {
+    cells[..n].count(cell => 0 <= cell < counts.size and order.merit(cell) >= least)
+      == merit.count_from(field[..n], combination, least)
+  }
+}
