@@ -78,7 +78,7 @@ pub spec fn Block.score(self, column: Int, row: Int) -> Int {
 
 // The score in `row` is the one that the other block has in `other_row`, or both are absences.
 pub spec fn Block.agrees_with(self, other: Block, column: Int, row: Int, other_row: Int) -> Bool {
-  @has_score(column, row) == other.has_score(column, other_row)
+  @code(column, row) == other.code(column, other_row)
     and @score(column, row) == other.score(column, other_row)
 }
 
@@ -287,6 +287,45 @@ pub inline fn Block.province(self, row: Size) -> u32 {
   @value(@province_column(), row) else panic("everyone has a province")
 }
 
+pub inline fn Block.replace_with_provinces(self, edit rows: [u32], _count: Size) {
+  proved require @has_provinces(_count)
+  claim every at, province in rows { province == @score(@markings.size - 1, (old rows)[at]) }
+
+  codes = @codes_in(@province_column())
+  for edit row in rows {
+    row = if codes[row] == odd { @province(row) } else { codes[row] }
+  }
+}
+
+// Everyone has one of that many provinces, whose number is its code if there are codes enough.
+pub spec fn Block.has_provinces(self, count: Int) -> Bool {
+  column = @markings.size - 1
+  column >= 0 and @markings[column].step == 1 and every row in 0..@size {
+    @score(column, row) < count and @code(column, row) == min(@score(column, row), odd)
+  }
+}
+
+pub fn Block.provinces_are_below(self, count: Size) -> Bool {
+  claim if result { @has_provinces(count) }
+
+  column = @province_column()
+  (codes, numbers) = (@codes_in(column), Marking { step: 1, levels: count.clamp(1, odd) })
+  prove every row in 0..@size {
+    codes[row] == @code(column, row)
+      and if codes[row] == odd {
+        any held in @odds_in(column) { held.value == @score(column, row) }
+      }
+  } by {
+    @scores_are_known(column, row)
+  }
+
+  (@size == 0 or count > 0)
+    and @markings[column].step == 1
+    and numbers.has_codes(codes)
+    and codes.find(absent) is none
+    and @odds_in(column).all(held => odd <= held.value < count)
+}
+
 pub fn Block.set(edit self, column: Size, row: Size, value: u32?) {
   require column < @markings.size, row < @size
 
@@ -339,16 +378,34 @@ pub fn Block.renumber_odd_provinces(edit self, number_of: fn(u32) -> u32) {
 }
 
 // Returns the rows of a province's candidates.
-pub fn Block.who_is_from(self, province: u32) -> List<Size> {
+pub fn Block.who_is_from(self, province: u32, _count: Size) -> List<Size> {
+  proved require @has_provinces(_count)
+  claim result == @rows_from(province, @size)
+
   codes = @codes_in(@province_column())
   code = @markings[@province_column()].code(province)
+  prove every at in 0..@size {
+    @score(@markings.size - 1, at) != province or codes[at] == code
+  } by {
+    @scores_are_known(@markings.size - 1, at)
+  }
+
   var rows = List<Size>(), row = codes.find_or_end(code)
+  prove every skipped in 0..row + 1 { @rows_from(province, skipped) == rows }
   while row < codes.size {
+    invariant row <= @size and rows == @rows_from(province, row)
+
     if @province(row) == province { rows.push(row) }
+    spec next = row + 1
     row += 1 + codes[row + 1..].find_or_end(code)
+    prove every skipped in next..row + 1 { @rows_from(province, skipped) == rows }
   }
 
   rows
+}
+
+pub spec fn Block.rows_from(self, province: Int, end: Int) -> [Int] {
+  range_list(0, end).filter(row => @score(@markings.size - 1, row) == province)
 }
 
 // Returns the rows of those who sat all of the subjects.

@@ -7,7 +7,8 @@ import ./block { Scores }
 import ./combination { Combination }
 import ./family { Family }
 import ./formula { Formula }
-import ./grid { Grid, are_counts }
+import ./grid { Grid }
+import ./histogram { are_counts }
 import ./keys { Word }
 import ./merit { count_from, order_of }
 import ./numbers

@@ -52,6 +52,18 @@ pub fn put_rank(edit out: [u8], at: Size, rank: u32) -> Size {
 // Returns the word for what `numbers.write_total` would write. If that's too long, it returns the
 // total itself, which has a size of 0.
 pub inline fn pack_total(total: Millionths) -> u64 {
+  claim is_packed(result, total)
+
+  total_word(total)
+}
+
+pub spec fn is_packed(word: u64, total: Int) -> Bool {
+  opaque
+
+  0 <= total < 1 << 61 and total_word(total) == word
+}
+
+inline fn total_word(total: Millionths) -> u64 {
   require total < 1 << 61
 
   if total >= 1000 * 1_000_000 { return u64(total) }

@@ -8,7 +8,7 @@ import parallel
 import ./block { Block, Scores, Seat }
 import ./combination { Combination }
 import ./formula { Formula }
-import ./histogram
+import ./histogram { are_counts }
 import ./marking { Marking, absent, odd }
 import ./merit { are_alike }
 import ./order { Order }
@@ -87,11 +87,6 @@ pub spec fn Grid.cells_in_block(self, sheet: Sheet, at: Int, end: Int) -> [Int] 
 
 pub spec fn Grid.has_seat(self, sheet: Sheet, at: Int, row: Int) -> Bool {
   is_seat(sheet, @subjects, at, row)
-}
-
-// `counts` says how often each number comes up among the items.
-pub spec fn are_counts(counts: [u32], items: [Int]) -> Bool {
-  every number, count in counts { count == items.count_of(number) }
 }
 
 // Whoever is counted into a cell has the scores that the cell stands for.

@@ -11,8 +11,9 @@ import cpu/simd
 import ./combination { Combination }
 import ./digits
 import ./grid { Census, Grid, cell_of, province_of }
-import ./keys
 import ./ordering
+import ./results { Results }
+import ./roster { Roster }
 import ./sheet { Sheet }
 import ./tile { Column }
 import ./tuning { Tuning }
@@ -81,34 +82,33 @@ fn Ties.find(
 ) -> Ties {
   proved require grid.is_for(sheet)
 
-  words = keys.words(combination, sheet)
+  roster = Roster.new(sheet, combination, :cells(grid))
+  words = roster.words
   var groups = grid.groups(sheet, words[0].formula, counts)
   var of_cell = List.filled(grid.size(), u32(0)), sizes = List<u32>(), totals = List<(Size, Int)>()
   sizes.reserve(groups.size)
+  proof roster.is_in_order()
+  ordering.arrange(edit groups, tuning.few, roster)
 
   // Keys from this one up have the last total.
-  var lowest_key = Int.max_value()
-  ordering.each_tie(
-    edit groups,
-    words.size,
-    tuning.few,
-    (cell, word) => { grid.value(sheet, words[word].formula, cell) },
-    (edit tie) => {
-      if tie[0].key < lowest_key {
-        total = grid.value(sheet, combination.total, tie[0].member)
-        if totals.last()?.1 != total { totals.push((sizes.size, total)) }
-        if words.size == 1 { lowest_key = tie[0].key.round_down(words[0].radix) }
-      }
+  var lowest_key = Int.max_value(), first: Size = 0
+  while first < groups.size {
+    tie = groups[first..ordering.end_of_tie(groups, first)]
+    if tie[0].key < lowest_key {
+      total = roster.value(combination.total, tie[0].member)
+      if totals.last()?.1 != total { totals.push((sizes.size, total)) }
+      if words.size == 1 { lowest_key = tie[0].key.round_down(words[0].radix) }
+    }
 
-      var size: u32 = 0
-      for group in tie {
-        of_cell[group.member] = u32(sizes.size)
-        size += group.tag
-      }
+    var size: u32 = 0
+    for group in tie {
+      of_cell[group.member] = u32(sizes.size)
+      size += group.tag
+    }
 
-      sizes.push(size)
-    },
-  )
+    sizes.push(size)
+    first += tie.size
+  }
 
   Ties { of_cell, cells: groups.map(group => group.member), sizes, totals }
 }
@@ -159,7 +159,7 @@ pub simd fn GridRanks.column(self, sheet: Sheet, at: Size) -> Column {
   @look_up_stretches(edit totals, edit national, edit provincial)
   look_up(@bands, edit provincial)
   for position in 0..size { provincial[position] += u32(ahead_in_band[position]) + 1 }
-  Column.new(ranked, totals, national, provincial)
+  Column.new(Results { ranked, totals, national, provincial })
 }
 
 // Replaces each position with what the table has there.

@@ -1,4 +1,6 @@
 // Counting candidates into bins by their keys. No key is compared with another.
+part proofs/histogram
+
 import ./order { Order }
 
 // This is as fine as a histogram can be while it stays in the fastest cache.
@@ -66,23 +68,110 @@ pub inline fn accumulate(edit counts: [u32]) {
 }
 
 // The same, down each column of a histogram that has a row of `width` counts for each bin.
-pub inline fn accumulate_columns(edit counts: [u32], width: Size) {
+pub inline fn accumulate_columns(edit counts: [u32], rows: Size, width: Size) {
+  require counts.size == rows * width
+  claim every row in 0..rows {
+    every column in 0..width {
+      counts[row * width + column] == sum_above(old counts, row, column, width)
+    }
+  }
+
+  var ahead = List.filled(width, u32(0))
+  for row in 0..rows {
+    invariant ahead.size == width
+      and every column, sum in ahead { sum == sum_above(old counts, row, column, width) }
+    invariant every at in row * width..counts.size { counts[at] == (old counts)[at] }
+    invariant every done in 0..row {
+      every column in 0..width {
+        counts[done * width + column] == sum_above(old counts, done, column, width)
+      }
+    }
+
+    spec (was, before) = (counts, ahead)
+    first = row * width
+    for column in 0..width {
+      invariant ahead.size == width and every each, sum in ahead {
+        sum == before[each] + if each < column { Int(was[first + each]) } else { 0 }
+      }
+
+      invariant every at, count in counts {
+        count == if first <= at < first + column { before[at - first] } else { was[at] }
+      }
+
+      ahead[column] += replace(edit counts[first + column], ahead[column])
+    }
+  }
+}
+
+pub spec fn sum_above(counts: [u32], row: Int, column: Int, width: Int) -> Int {
+  range_list(0, row).sum(each => Int(counts.get(each * width + column) else 0))
+}
+
+// `counts` says how often each number comes up among the items.
+pub spec fn are_counts(counts: [u32], items: [Int]) -> Bool {
+  every number, count in counts { count == items.count_of(number) }
+}
+
+// The items are positions in a histogram. This is how many are in that column, above that row.
+pub spec fn count_above(items: [Int], row: Int, column: Int, width: Int) -> Int {
   require width >= 1
 
-  for column in 0..width {
-    var ahead: u32 = 0
-    for at in column..counts.size by width { ahead += replace(edit counts[at], ahead) }
-  }
+  items.count(item => item >= 0 and item / width < row and item % width == column)
 }
 
 // Groups the entries by their bins, and otherwise keeps their order. `ends` starts as zeros, and
 // is left with where each bin ends.
 pub inline fn deal(entries: [Entry], scale: Scale, edit ends: [u32], edit dealt: [Entry]) {
-  for entry in entries { ends[scale.bin(entry.key)] += 1 }
+  proved require dealt.size == entries.size and every end in ends { end == 0 }
+  claim is_permutation(dealt, entries) and start_of(entries, scale, ends.size) == dealt.size
+  claim start_of(entries, scale, 0) == 0 and every bin, end in ends {
+    end == start_of(entries, scale, bin + 1)
+      and start_of(entries, scale, bin) <= end <= dealt.size
+      and every at in start_of(entries, scale, bin)..end { scale.bin_of(dealt[at].key) == bin }
+  }
+
+  for done, entry in entries {
+    invariant every bin, end in ends { end == in_bin(entries[..done], scale, bin).size }
+    invariant every at in 0..done { 0 <= scale.bin_of(entries[at].key) < ends.size }
+
+    ends[scale.bin(entry.key)] += 1
+  }
+
+  prove start_of(entries, scale, 0) == 0 and start_of(entries, scale, ends.size) == entries.size
+  prove every bin in 0..ends.size + 1 { ends[..bin].sum() == start_of(entries, scale, bin) } by {
+    bins_follow_on(entries, scale, bin - 1, bin, 0)
+  }
+
   accumulate(edit ends)
-  for entry in entries {
+  for done, entry in entries {
+    invariant every bin, end in ends { is_dealt(entries, scale, done, bin, end, dealt) }
+
+    spec (own, was, was_ends) = (scale.bin_of(entry.key), dealt, ends)
     edit slot = ends[scale.bin(entry.key)]
     dealt[slot] = entry
     slot += 1
+    prove every bin, end in ends { is_dealt(entries, scale, done + 1, bin, end, dealt) } by {
+      prove is_dealt(entries, scale, done, bin, was_ends[bin], was)
+        and is_dealt(entries, scale, done, own, was_ends[own], was)
+      bins_follow_on(entries, scale, bin, own, done + 1)
+      bins_follow_on(entries, scale, own, bin, done + 1)
+    }
   }
+
+  prove every bin, end in ends { end == start_of(entries, scale, bin + 1) } by {
+    bins_follow_on(entries, scale, bin, bin, 0)
+  }
+
+  proof bins_hold_everyone(entries, scale, ends, dealt, ends.size)
+}
+
+// How many of the entries are in earlier bins.
+pub spec fn start_of(entries: [Entry], scale: Scale, bin: Int) -> Int {
+  claim 0 <= result <= entries.size
+
+  entries.count(entry => scale.bin_of(entry.key) < bin)
+}
+
+pub spec fn in_bin(entries: [Entry], scale: Scale, bin: Int) -> [Entry] {
+  entries.filter(entry => scale.bin_of(entry.key) == bin)
 }

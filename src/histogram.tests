@@ -12,7 +12,7 @@ test "a scale keeps the order of its keys, and separates its ends" (keys: [Key; 
 test "merged counts accumulate down each column" {
   var counts: List<u32> = [1, 0, 0, 2, 3, 3]
   merge(edit counts, [1, 1, 0, 0, 1, 1])
-  accumulate_columns(edit counts, 2)
+  accumulate_columns(edit counts, 3, 2)
   expect counts == [0, 0, 2, 1, 2, 3]
 }
 

@@ -8,16 +8,23 @@
 //
 // No thread writes to anything that another can see, and the work is divided by the size of the
 // input alone, so the number of threads can't matter.
+part proofs/listed_ranks
+
 import parallel
-import ./block { Block }
+import ./block { Scores }
+import ./combination { Combination }
 import ./digits
 import ./formula { Formula }
-import ./histogram { Entry, Scale }
-import ./keys { Word }
-import ./marking
-import ./ordering
-import ./sheet { Sheet }
-import ./tile { Column }
+import ./histogram { Entry, Scale, count_above, have_word }
+import ./keys
+import ./merit { count_from }
+import ./order { Order }
+import ./ordering { who }
+import ./rank_pairs { RankPairs }
+import ./results { Results }
+import ./roster { Roster, are_positions }
+import ./rules { field_in, field_in_block, from_province, rank }
+import ./sheet { Sheet, end_of }
 import ./tuning { Tuning }
 
 // A shard's histogram has about this many counts, unless there are more provinces.
@@ -26,129 +33,327 @@ const max_counts = 1 << 16
 // How many items ahead to start fetching from memory.
 const prefetch_distance = 32
 
-// Each pair of ranks takes only as many bytes as the largest need.
-type Standings { bytes: List<u8>, width: Width, national_bits: Bits, provincial_bits: Bits }
-type Width = Size where it <= 8
-type Bits = Int where 0 <= it <= 32
+// The ranks of the field, and where each block's start. An entry's member is its position in the
+// field, and its tag is its province.
+pub type ListedRanks { pairs: RankPairs, starts: List<Size> }
 
-fn Standings.new(size: Size, largest_province: u32) -> Standings {
-  (national_bits, provincial_bits) = (size.bit_width(), largest_province.bit_width())
-  width = (national_bits + provincial_bits).ceil_div(8)
-  Standings { bytes: List.filled(size * width + 8, u8(0)), width, national_bits, provincial_bits }
+pub spec fn ListedRanks.are_right(self, sheet: Sheet, combination: Combination) -> Bool {
+  field = rules.field(sheet, combination)
+  are_starts(@starts, sheet, combination, sheet.blocks.size) and every member, mine in field {
+    @pairs.pair(member) == ranks_of(mine, field, sheet, combination)
+  }
 }
 
-// Each pair is put only once.
-inline fn Standings.put(edit self, at: u32, national: u32, provincial: u32) {
-  bits = u64(national) | (u64(provincial) << @national_bits)
-  @bytes.store_le64(at * @width, @bytes.load_le64(at * @width) | bits)
+pub spec fn ranks_of(
+  mine: Scores,
+  field: [Scores],
+  sheet: Sheet,
+  combination: Combination,
+) -> (Int, Int) {
+  (
+    rank(mine, field, combination),
+    rank(mine, from_province(sheet.province_of(mine), field, sheet), combination),
+  )
 }
 
-inline fn Standings.at(self, at: Size) -> (u32, u32) {
-  bits = @bytes.load_le64(at * @width)
-  (low_bits(bits, @national_bits), low_bits(bits >> @national_bits, @provincial_bits))
-}
+pub simd fn ListedRanks.results(self, sheet: Sheet, combination: Combination, at: Size) -> Results {
+  proved require @are_right(sheet, combination)
+  claim result.are_right(sheet, combination, at)
 
-inline fn low_bits(bits: u64, count: Bits) -> u32 { u32(bits & ((u64(1) << count) - 1)) }
-
-// The standings of those who aren't excluded, in the order of the file, and where each block's
-// start. An entry's member is its position here, and its tag is its province.
-pub type ListedRanks { standings: Standings, starts: List<Size> }
-
-pub simd fn ListedRanks.column(self, sheet: Sheet, total: Formula, at: Size) -> Column {
   block = sheet.blocks[at]
-  rows = block.who_sat(total.subjects())
-  var ranked = List.filled(block.size.ceil_div(64), u64(0))
+  rows = competing_rows(sheet, combination, at)
+  spec (field, own) = (rules.field(sheet, combination), field_in_block(sheet, combination, at))
+  proof rules.block_is_in_the_field(sheet, combination, at)
   var national = List.filled(rows.size, u32(0)), provincial = List.filled(rows.size, u32(0))
-  for position, row in rows {
-    ranked[row / 64] |= u64(1) << (row % 64)
-    (national[position], provincial[position]) = @standings.at(@starts[at] + position)
+  start = @starts[at]
+  for position in 0..rows.size {
+    invariant national.size == rows.size and provincial.size == rows.size
+    invariant every done in 0..position {
+      (Int(national[done]), Int(provincial[done])) == ranks_of(own[done], field, sheet, combination)
+    }
+
+    prove identical(field[start + position], own[position])
+    (national[position], provincial[position]) = @pairs.get(start + position)
   }
 
-  totals = total.values(block, rows).map(sum => digits.pack_total(sum))
-  Column.new(ranked, totals, national, provincial)
+  totals = combination.total.values(block, rows).map(sum => digits.pack_total(sum))
+  Results { ranked: bits_for(rows, block.size), totals, national, provincial }
 }
 
-pub fn ListedRanks.new(sheet: Sheet, words: [Word], tuning: Tuning) -> ListedRanks {
-  if sheet.size == 0 {
-    return ListedRanks { standings: Standings.new(0, 0), starts: [0] }
+// Returns the rows of a block's part of the field.
+fn competing_rows(sheet: Sheet, combination: Combination, at: Size) -> List<u32> {
+  require at < sheet.blocks.size
+  spec block = sheet.blocks[at]
+  spec own = field_in_block(sheet, combination, at)
+  claim result.size == own.size and every position, row in result {
+    row < block.size and identical(own[position], block.scores(row))
   }
 
-  (key, width) = (words[0].formula, sheet.provinces.size)
-  scale = Scale.new(0, words[0].highest, min(max_counts, sheet.size).ceil_div(width))
-  ahead = count_ahead(sheet, key, scale, tuning)
-  var (crowds, starts) = deal(sheet, key, scale, ahead)
-  seated: List<List<u32>> = if words.size == 1 {
-    []
-  } else {
-    sheet.blocks.map(block => block.who_sat(key.subjects()))
+  claim every row in 0..block.size {
+    combination.total.covers(block, row) == any each in result { each == row }
   }
 
-  crowds.parallel_each((bin, edit crowd) => {
-    place(edit crowd, ahead.chunk(bin, width), words.size, tuning.few, (member, word) => {
-      at = starts.partition_point(start => start <= member) - 1
-      words[word].formula.value(sheet.blocks[at], seated[at][member - starts[at]])
-        else panic("the first word excludes anyone who missed a subject")
-    })
-  })
+  subjects = combination.total.subjects()
+  proof rules.sitting_is_competing(block, combination, subjects)
+  rows = sheet.blocks[at].who_sat(subjects)
+  prove every row in 0..block.size {
+    combination.total.covers(block, row)
+      == rules.competing_rows(block, combination, block.size).has(row)
+  }
 
-  var standings = Standings.new(starts[sheet.blocks.size], ahead.max() else 0)
-  for crowd in crowds {
-    for at, entry in crowd {
-      if crowd.get(at + prefetch_distance) is some(later) {
-        standings.bytes.prefetch(later.member * standings.width)
-      }
+  rows
+}
 
-      standings.put(entry.member, u32(entry.key), entry.tag)
+inline fn bits_for(rows: [u32], size: Size) -> List<u64> {
+  claim result.size == size.ceil_div(64) and every group, bits in result {
+    every k in 0..64 {
+      has_bit(bits, k) == any row in rows { row == group * 64 + k }
     }
   }
 
-  ListedRanks { standings, starts }
+  var groups = List.filled(size.ceil_div(64), u64(0))
+  for done, row in rows {
+    invariant groups.size == size.ceil_div(64) and every group, bits in groups {
+      every k in 0..64 {
+        has_bit(bits, k) == any at in 0..done { rows[at] == group * 64 + k }
+      }
+    }
+
+    proof set_bit_if(groups.get(row / 64) else 0, row % 64, true)
+    groups[row / 64] |= u64(1) << (row % 64)
+  }
+
+  groups
 }
 
-// Calls `visit` with the key and the province of each candidate in a block who isn't excluded.
-inline fn each_key(block: Block, key: Formula, subjects: [Size], visit: fn(Int, u32)) {
-  rows = block.who_sat(subjects)
-  provinces = block.codes_in(block.province_column())
-  for at, value in key.values(block, rows) {
-    code = provinces[rows[at]]
-    visit(value, if code == marking.odd { block.province(rows[at]) } else { code })
+pub fn ListedRanks.new(sheet: Sheet, combination: Combination, tuning: Tuning) -> ListedRanks {
+  claim result.are_right(sheet, combination)
+
+  if sheet.blocks.is_empty() {
+    return ListedRanks { pairs: RankPairs.new(0, 0), starts: [0] }
   }
+
+  is_long = keys.words(combination, sheet).size > 1
+  positions = if is_long { positions_in_file(sheet, combination) } else { [] }
+  roster = Roster.new(sheet, combination, :competitors(positions))
+  (word, width) = (roster.words[0], sheet.provinces.size)
+  scale = Scale.new(0, word.highest, min(max_counts, sheet.size).ceil_div(width))
+  ahead = count_ahead(sheet, combination, word.formula, scale, tuning)
+  var (crowds, starts) = deal(sheet, combination, word.formula, scale, ahead)
+  spec dealt = crowds
+  crowds.parallel_each((bin, edit crowd) => {
+    invariant crowds.size == dealt.size and every each, entries in crowds {
+      if each < bin {
+        is_ranked(entries, dealt[each], sheet, combination)
+      } else {
+        entries == dealt[each]
+      }
+    }
+
+    rank_bin(edit crowd, bin, scale, ahead, tuning.few, roster)
+  })
+
+  var pairs = RankPairs.new(starts[sheet.blocks.size], ahead.max() else 0)
+  spec field = rules.field(sheet, combination)
+  for bin, crowd in crowds {
+    invariant pairs.size == field.size and every member, mine in field {
+      if scale.bin_of(word.formula.exact(mine)) < bin {
+        pairs.pair(member) == ranks_of(mine, field, sheet, combination)
+      }
+    }
+
+    put_all(edit pairs, crowd, sheet, combination)
+    prove every member, mine in field {
+      if scale.bin_of(word.formula.exact(mine)) == bin {
+        any entry in crowd { entry.member == member }
+      }
+    } by {
+      bin_has_member(dealt[bin], field, word.formula, scale, bin, member)
+    }
+  }
+
+  ListedRanks { pairs, starts }
+}
+
+fn put_all(edit pairs: RankPairs, crowd: [Entry], _sheet: Sheet, _combination: Combination) {
+  spec field = rules.field(_sheet, _combination)
+  proved require pairs.size == field.size and have_ranks(crowd, _sheet, _combination)
+  claim every member, mine in field {
+    pairs.pair(member)
+      == if any entry in crowd { entry.member == member } {
+        ranks_of(mine, field, _sheet, _combination)
+      } else {
+        (old pairs).pair(member)
+      }
+  }
+
+  for at, entry in crowd {
+    invariant pairs.size == field.size and every member, mine in field {
+      pairs.pair(member)
+        == if any done in 0..at { crowd[done].member == member } {
+          ranks_of(mine, field, _sheet, _combination)
+        } else {
+          (old pairs).pair(member)
+        }
+    }
+
+    if crowd.get(at + prefetch_distance) is some(later) { pairs.prefetch(later.member) }
+    pairs.put(entry.member, u32(entry.key), entry.tag)
+  }
+}
+
+fn positions_in_file(sheet: Sheet, combination: Combination) -> List<u32> {
+  spec field = rules.field(sheet, combination)
+  claim are_positions(result, field, sheet)
+
+  proof sheet.lists_everyone()
+  var positions = List<u32>()
+  for at in 0..sheet.blocks.size {
+    invariant positions.size == field_in(sheet, combination, 0, at).size
+      and are_positions(positions, field, sheet)
+
+    proof rules.block_is_in_the_field(sheet, combination, at)
+    spec start = positions.size
+    for done, row in competing_rows(sheet, combination, at) {
+      invariant positions.size == start + done and are_positions(positions, field, sheet)
+
+      prove identical(field[start + done], field_in_block(sheet, combination, at)[done])
+      positions.push(u32(sheet.firsts[at] + row))
+    }
+  }
+
+  positions
+}
+
+// Returns the key and the province of each candidate in a block's part of the field.
+inline fn keys_and_provinces(
+  sheet: Sheet,
+  combination: Combination,
+  key: Formula,
+  at: Size,
+) -> (List<Int>, List<u32>) {
+  spec own = field_in_block(sheet, combination, at)
+  claim result.0.size == own.size and result.1.size == own.size and every position, scores in own {
+    result.0[position] == key.exact(scores) and result.1[position] == sheet.province_of(scores)
+  }
+
+  block = sheet.blocks[at]
+  var rows = competing_rows(sheet, combination, at)
+  values = key.values(block, rows)
+  block.replace_with_provinces(edit rows, sheet.provinces.size)
+  (values, rows)
 }
 
 // Returns how many from each province are ahead of each bin, and then how many there are.
-fn count_ahead(sheet: Sheet, key: Formula, scale: Scale, tuning: Tuning) -> List<u32> {
-  (subjects, width) = (key.subjects(), sheet.provinces.size)
-  shards = parallel.map(sheet.shards(tuning.shard_size), ((first, end)) => {
-    var counts = List.filled(scale.bins * width, u32(0))
-    for block in sheet.blocks[first..end] {
-      each_key(block, key, subjects, (value, province) => {
-        counts[scale.bin(value) * width + province] += 1
-      })
+fn count_ahead(
+  sheet: Sheet,
+  combination: Combination,
+  key: Formula,
+  scale: Scale,
+  tuning: Tuning,
+) -> List<u32> {
+  require sheet.provinces.size >= 1
+  spec slots = slots_of(rules.field(sheet, combination), sheet, key, scale)
+  claim result.size == (scale.bins + 1) * sheet.provinces.size
+  claim are_ahead(result, slots, scale.bins, sheet.provinces.size)
+
+  (ranges, width) = (sheet.shards(tuning.shard_size), sheet.provinces.size)
+  shards =
+    parallel.map(ranges, ((first, end)) => count_shard(sheet, combination, key, scale, first, end))
+  var ahead = List.filled((scale.bins + 1) * width, u32(0))
+  for done, counts in shards {
+    invariant ahead.size == (scale.bins + 1) * width and every slot in 0..scale.bins * width {
+      ahead[slot]
+        == slots_of(field_in(sheet, combination, 0, end_of(ranges, done)), sheet, key, scale)
+          .count_of(slot)
     }
 
-    counts
-  })
+    proof rules.fields_join(sheet, combination, ranges[done].0, ranges[done].1)
+    histogram.merge(edit ahead[..counts.size], counts)
+  }
 
-  var ahead = List.filled((scale.bins + 1) * width, u32(0))
-  for counts in shards { histogram.merge(edit ahead[..counts.size], counts) }
-  histogram.accumulate_columns(edit ahead, width)
+  prove every bin in 0..scale.bins {
+    every province in 0..width {
+      histogram.sum_above(ahead, bin, province, width) == count_above(slots, bin, province, width)
+    }
+  } by {
+    scaling_keeps_order(bin, scale.bins, width)
+    histogram.sums_count_the_items(ahead, slots, bin, province, width)
+  }
+
+  histogram.accumulate_columns(edit ahead, scale.bins + 1, width)
   ahead
 }
 
-// Returns each bin's entries, and how many come before each block.
-fn deal(sheet: Sheet, key: Formula, scale: Scale, ahead: [u32]) -> (List<List<Entry>>, List<Size>) {
-  (subjects, width) = (key.subjects(), sheet.provinces.size)
-  var crowds = List.filled(scale.bins, List<Entry>())
-  for bin, edit crowd in crowds {
-    crowd.reserve_exact(ahead.chunk(bin + 1, width).sum() - ahead.chunk(bin, width).sum())
+fn count_shard(
+  sheet: Sheet,
+  combination: Combination,
+  key: Formula,
+  scale: Scale,
+  first: Size,
+  end: Size,
+) -> List<u32> {
+  claim result.size == scale.bins * sheet.provinces.size
+  claim histogram.are_counts(
+    result,
+    slots_of(field_in(sheet, combination, first, end), sheet, key, scale),
+  )
+
+  width = sheet.provinces.size
+  var counts = List.filled(scale.bins * width, u32(0))
+  for at in first..end {
+    spec earlier = slots_of(field_in(sheet, combination, first, at), sheet, key, scale)
+
+    invariant counts.size == scale.bins * width and histogram.are_counts(counts, earlier)
+
+    spec own = slots_of(field_in_block(sheet, combination, at), sheet, key, scale)
+    (values, provinces) = keys_and_provinces(sheet, combination, key, at)
+    for position, value in values {
+      invariant counts.size == scale.bins * width and every slot, count in counts {
+        count == earlier.count_of(slot) + own[..position].count_of(slot)
+      }
+
+      counts[scale.bin(value) * width + provinces[position]] += 1
+    }
+
+    prove slots_of(field_in(sheet, combination, first, at + 1), sheet, key, scale) == earlier + own
   }
 
+  counts
+}
+
+// Returns each bin's entries, and how many come before each block.
+fn deal(
+  sheet: Sheet,
+  combination: Combination,
+  key: Formula,
+  scale: Scale,
+  ahead: [u32],
+) -> (List<List<Entry>>, List<Size>) {
+  spec field = rules.field(sheet, combination)
+  claim result.0.size == scale.bins and are_dealt(result.0, field, field.size, sheet, key, scale)
+  claim are_starts(result.1, sheet, combination, sheet.blocks.size)
+
+  width = sheet.provinces.size
+  var crowds = List.filled_by(scale.bins, bin => {
+    room_for(ahead.chunk(bin + 1, width).sum() - ahead.chunk(bin, width).sum())
+  })
+
   var starts: List<Size> = [0], member: u32 = 0
-  for block in sheet.blocks {
-    each_key(block, key, subjects, (value, province) => {
-      crowds[scale.bin(value)].push(Entry { key: value, member, tag: province })
+  for at in 0..sheet.blocks.size {
+    invariant are_starts(starts, sheet, combination, at) and member == starts[at]
+    invariant crowds.size == scale.bins and are_dealt(crowds, field, member, sheet, key, scale)
+
+    proof rules.block_is_in_the_field(sheet, combination, at)
+    (values, provinces) = keys_and_provinces(sheet, combination, key, at)
+    for position, value in values {
+      invariant member == starts[at] + position
+      invariant crowds.size == scale.bins and are_dealt(crowds, field, member, sheet, key, scale)
+
+      prove identical(field[member], field_in_block(sheet, combination, at)[position])
+      crowds[scale.bin(value)].push(Entry { key: value, member, tag: provinces[position] })
       member += 1
-    })
+    }
 
     starts.push(member)
   }
@@ -156,19 +361,105 @@ fn deal(sheet: Sheet, key: Formula, scale: Scale, ahead: [u32]) -> (List<List<En
   (crowds, starts)
 }
 
-// Works down through one bin, and keeps count of how many are ahead of all who aren't placed yet.
+fn room_for(size: Int) -> List<Entry> {
+  claim result.is_empty()
+
+  var crowd = List<Entry>()
+  crowd.reserve_exact(size)
+  crowd
+}
+
 // Each entry ends up with its national rank as its key, and its provincial rank as its tag.
-fn place(edit crowd: [Entry], ahead: [u32], words: Size, few: Size, key_of: fn(u32, Size) -> Int) {
+fn rank_bin(edit crowd: [Entry], bin: Size, scale: Scale, ahead: [u32], few: Size, roster: Roster) {
+  spec sheet = roster.sheet
+  spec key = roster.words[0].formula
+  spec field = rules.field(sheet, roster.combination)
+  proved require roster.members is :competitors(_)
+    and sheet.provinces.size >= 1
+    and bin < scale.bins
+  proved require is_bin(crowd, field, field.size, sheet, key, scale, bin)
+  proved require every scores in field { scale.bin_of(key.exact(scores)) >= 0 }
+  proved require are_ahead(
+    ahead,
+    slots_of(field, sheet, key, scale),
+    scale.bins,
+    sheet.provinces.size,
+  )
+  claim is_ranked(crowd, old crowd, sheet, roster.combination)
+
   if crowd.is_empty() { return }
-  var national = ahead.sum(count => Int(count)), provincial = copy ahead, ranks = List<u32>()
-  ordering.each_tie(edit crowd, words, few, key_of, (edit tie) => {
+  proof roster.is_in_order()
+  earlier = ahead.chunk(bin, roster.sheet.provinces.size)
+  place(edit crowd, earlier, few, roster)
+  prove every entry in old crowd {
+    ranks_in_crowd(entry.member, entry.tag, who(old crowd), earlier, roster.order())
+      == ranks_of(field[entry.member], field, sheet, roster.combination)
+  } by {
+    bin_ranks_are_right(old crowd, bin, scale, earlier, roster, entry)
+  }
+}
+
+// Works down through one bin, and keeps count of how many are ahead of all who aren't placed yet.
+fn place(edit crowd: [Entry], ahead: [u32], few: Size, roster: Roster) {
+  spec order = roster.order()
+  proved require order.is_keyed() and have_word(crowd, 0, order)
+  claim every was in old crowd {
+    any entry in crowd { entry.member == was.member }
+  }
+
+  claim every entry in crowd {
+    any was in old crowd {
+      was.member == entry.member
+        and (entry.key, Int(entry.tag))
+          == ranks_in_crowd(was.member, was.tag, who(old crowd), ahead, order)
+    }
+  }
+
+  ordering.arrange(edit crowd, few, roster)
+  spec arranged = crowd
+  before = ahead.sum(count => Int(count))
+  var provincial = copy ahead, ranks = List<u32>(), first: Size = 0
+  while first < crowd.size {
+    invariant first <= crowd.size
+      and (first == 0 or first == crowd.size or arranged[first - 1].key != arranged[first].key)
+    invariant is_placed(crowd, arranged, first, ahead, order)
+      and has_counted(provincial, ahead, arranged, first)
+
+    end = ordering.end_of_tie(crowd, first)
+    proof tie_has_one_rank(arranged, first, end, ahead, order)
+    spec earlier = provincial
     ranks.clear()
-    for entry in tie { ranks.push(provincial[entry.tag] + 1) }
-    for at, edit entry in tie {
-      provincial[entry.tag] += 1
-      (entry.key, entry.tag) = (national + 1, ranks[at])
+    for at in first..end {
+      invariant ranks.size == at - first and every done in first..at {
+        arranged[done].tag < earlier.size and ranks[done - first] == earlier[arranged[done].tag] + 1
+      }
+
+      ranks.push(provincial[crowd[at].tag] + 1)
     }
 
-    national += tie.size
-  })
+    for at in first..end {
+      invariant is_placed(crowd, arranged, at, ahead, order)
+        and has_counted(provincial, ahead, arranged, at)
+
+      provincial[crowd[at].tag] += 1
+      crowd[at] = Entry {
+        key: before + first + 1,
+        member: crowd[at].member,
+        tag: ranks[at - first],
+      }
+    }
+
+    first = end
+  }
+
+  proof {
+    ordering.nobody_is_new(old crowd, arranged)
+    ordering.nobody_is_new(arranged, old crowd)
+    prove every entry in arranged {
+      ranks_in_crowd(entry.member, entry.tag, who(arranged), ahead, order)
+        == ranks_in_crowd(entry.member, entry.tag, who(old crowd), ahead, order)
+    } by {
+      order_does_not_matter(entry.member, entry.tag, who(arranged), who(old crowd), ahead, order)
+    }
+  }
 }

@@ -1,31 +1,54 @@
 // Subdivides a crowd with finer and finer histograms, until only ties remain.
-import ./histogram { Entry, Scale }
+part proofs/ordering
 
-// Calls `visit` with each set of fully tied entries, from the best down. The entries have the first
-// of `words` words of their keys, and `key_of(member, word)` returns the others.
-pub inline fn each_tie(
-  edit crowd: [Entry],
-  words: Size,
-  few: Size,
-  key_of: fn(u32, Size) -> Int,
-  visit: fn(edit [Entry]),
-) {
-  var dealer = Dealer { few, spare: [], next: [] }
-  dealer.arrange(edit crowd)
-  if words > 1 { dealer.break_ties(edit crowd, 1, words, key_of) }
+import ./histogram { Entry, Scale, have_word, start_of }
+import ./order { Keyed, Order }
 
-  var first: Size = 0
-  while first < crowd.size {
-    end = end_of_tie(crowd, first)
-    visit(edit crowd[first..end])
-    first = end
-  }
+// The entries without their keys.
+pub spec fn who(entries: [Entry]) -> [(u32, u32)] {
+  entries.map(entry => (entry.member, entry.tag))
 }
 
-inline fn end_of_tie(arranged: [Entry], first: Size) -> Size {
+// They go from the best down, and two neighbors have the same key exactly if they're fully tied.
+pub spec fn is_arranged(entries: [Entry], order: Order) -> Bool {
+  (every j in 0..entries.size {
+    every i in 0..j {
+      order.merit(entries[i].member) >= order.merit(entries[j].member)
+    }
+  })
+    and every at in 1..entries.size {
+      (entries[at - 1].key == entries[at].key)
+        == (order.merit(entries[at - 1].member) == order.merit(entries[at].member))
+    }
+}
+
+// The entries have the first words of their keys. If there are more, those keys are replaced.
+pub inline fn arrange(edit crowd: [Entry], few: Size, keyed: any Keyed) {
+  spec order = keyed.order()
+  proved require order.is_keyed() and have_word(crowd, 0, order)
+  claim is_arranged(crowd, order) and is_permutation(who(crowd), who(old crowd))
+  claim if order.words == 1 { have_word(crowd, 0, order) and descend(crowd) }
+
+  var dealer = Dealer { few, spare: [], next: [] }
+  dealer.arrange_from(edit crowd, 0, keyed)
+}
+
+// Returns where the run of equal keys that starts at `first` ends.
+pub inline fn end_of_tie(arranged: [Entry], first: Size) -> Size {
+  require first < arranged.size
+  claim first < result <= arranged.size
+  claim every at in first..result { arranged[at].key == arranged[first].key }
+  claim result == arranged.size or arranged[result].key != arranged[first].key
+
   var end = first + 1
   while end < arranged.size and arranged[end].key == arranged[first].key { end += 1 }
   end
+}
+
+pub spec fn descend(entries: [Entry]) -> Bool {
+  every j in 0..entries.size {
+    every i in 0..j { entries[i].key >= entries[j].key }
+  }
 }
 
 // `next` is a stack of histograms, one for each crowd that's being subdivided.
@@ -33,10 +56,15 @@ type Dealer { few: Size, spare: List<Entry>, next: List<u32> }
 
 // Puts higher keys first.
 fn Dealer.arrange(edit self, edit crowd: [Entry]) {
+  claim descend(crowd) and is_permutation(crowd, old crowd)
+  claim @next == old @next
+
   if crowd.size <= max(@few, 1) { return arrange_few(edit crowd) }
 
   var lowest = crowd[0].key, highest = lowest, rises = 0
   for at in 1..crowd.size {
+    invariant rises >= 0 and (rises > 0 or descend(crowd[..at]))
+
     (lowest, highest) = (min(lowest, crowd[at].key), max(highest, crowd[at].key))
     rises += Int(crowd[at - 1].key < crowd[at].key)
   }
@@ -47,12 +75,22 @@ fn Dealer.arrange(edit self, edit crowd: [Entry]) {
   @next.grow_by(scale.bins, 0)
   @spare.clear()
   @spare.extend(crowd)
+  prove @spare == old crowd
   histogram.deal(@spare, scale, edit @next[base..], edit crowd)
 
+  spec (dealt, stack) = (crowd, @next)
   var first: Size = 0
-  for bin in base..base + scale.bins {
-    end = @next[bin]
+  for bin in 0..scale.bins {
+    invariant @next == stack and first == start_of(old crowd, scale, bin)
+    invariant crowd[first..] == dealt[first..] and is_permutation(crowd, dealt)
+    invariant descend(crowd[..first]) and every at in 0..first { scale.bin_of(crowd[at].key) < bin }
+
+    prove stack[base..][bin] == stack[base + bin]
+    end = @next[base + bin]
+    spec was = crowd
+    prove every at in first..end { scale.bin_of(was[at].key) == bin }
     if end > first + 1 { @arrange(edit crowd[first..end]) }
+    proof bin_is_arranged(was, crowd, first, end, scale, bin)
     first = end
   }
 
@@ -60,10 +98,21 @@ fn Dealer.arrange(edit self, edit crowd: [Entry]) {
 }
 
 inline fn arrange_few(edit crowd: [Entry]) {
+  claim descend(crowd) and is_permutation(crowd, old crowd)
+
   for next in 1..crowd.size {
+    invariant descend(crowd[..min(next, crowd.size)]) and is_permutation(crowd, old crowd)
+
     entry = crowd[next]
     var at = next
     while at > 0 and crowd[at - 1].key < entry.key {
+      invariant 0 <= at <= next and is_permutation(crowd.with_item_at(at, entry), old crowd)
+      invariant every j in 0..next + 1 {
+        every i in 0..j { i == at or j == at or crowd[i].key >= crowd[j].key }
+      }
+
+      invariant every j in at + 1..next + 1 { crowd[j].key < entry.key }
+
       crowd[at] = crowd[at - 1]
       at -= 1
     }
@@ -72,51 +121,85 @@ inline fn arrange_few(edit crowd: [Entry]) {
   }
 }
 
-// Arranges each tie by its later words. Afterward, two neighbors have the same key only if they're
-// fully tied.
-fn Dealer.break_ties(
-  edit self,
-  edit arranged: [Entry],
-  word: Size,
-  words: Size,
-  key_of: fn(u32, Size) -> Int,
-) {
+// Arranges entries that have that word of their keys, and then each tie by its later words.
+fn Dealer.arrange_from(edit self, edit crowd: [Entry], word: Size, keyed: any Keyed) {
+  spec order = keyed.order()
+  proved require order.is_keyed() and have_word(crowd, word, order)
+  claim is_arranged(crowd, order) and is_permutation(who(crowd), who(old crowd))
+  claim if word + 1 == order.words { have_word(crowd, word, order) and descend(crowd) }
+
+  @arrange(edit crowd)
+  proof arranging_keeps_the_word(old crowd, crowd, word, order)
+  if word + 1 == keyed.word_count() {
+    proof last_word_settles_it(crowd, word, order)
+    return
+  }
+
+  // Each full tie gets a number of its own as its key.
+  spec sorted = crowd
   var first: Size = 0, number = 0
-  while first < arranged.size {
-    end = end_of_tie(arranged, first)
-    edit tie = arranged[first..end]
-    if tie.size > 1 {
-      for edit entry in tie { entry.key = key_of(entry.member, word) }
-      @arrange(edit tie)
-      if word + 1 < words { @break_ties(edit tie, word + 1, words, key_of) }
-    }
+  while first < crowd.size {
+    invariant first <= crowd.size
+      and crowd[first..] == sorted[first..]
+      and is_permutation(who(crowd), who(sorted))
+    invariant is_arranged(crowd[..first], order) and (first == 0 or crowd[first - 1].key == number)
+    invariant is_ahead_of_rest(crowd, first, order)
 
-    var last_key = -1
-    for edit entry in tie {
-      number += Int(entry.key != last_key)
-      last_key = replace(edit entry.key, number)
-    }
-
+    end = end_of_tie(crowd, first)
+    spec was = crowd
+    proof run_is_tied_so_far(sorted, was, first, end, word, order)
+    number = @break_tie(edit crowd[first..end], word + 1, number, keyed)
+    proof tie_is_in_place(was, crowd, first, end, order)
     first = end
   }
 }
 
-type Small = u8 where it < 4
+// Arranges entries that are tied before that word, and numbers their ties from `last + 1`. Returns
+// the last number.
+fn Dealer.break_tie(edit self, edit tie: [Entry], word: Size, last: Int, keyed: any Keyed) -> Int {
+  spec order = keyed.order()
+  proved require order.is_keyed()
+    and word < order.words
+    and tie.size > 0
+    and are_tied_before(tie, word, order)
+  claim is_arranged(tie, order) and is_permutation(who(tie), who(old tie))
+  claim tie[0].key == last + 1 and tie[tie.size - 1].key == result
 
-test "ties come whole, from the best down" (keys: List<[Small; 3]>, few: Small, shift: u8) {
-  var crowd = List.filled_by(keys.size, at => {
-    Entry { key: Int(keys[at][0]) << (at % 2 * shift % 60), member: u32(at), tag: 0 }
-  })
+  if tie.size > 1 {
+    for at in 0..tie.size {
+      invariant every i, entry in tie {
+        entry.member == (old tie)[i].member
+          and entry.tag == (old tie)[i].tag
+          and (i >= at or entry.key == order.key(entry.member, word))
+      }
 
-  merits = crowd.map(entry => (entry.key, keys[entry.member][1], keys[entry.member][2]))
-  var ties = List<List<(Int, Small, Small)>>()
-  each_tie(
-    edit crowd,
-    3,
-    few,
-    (member, word) => keys[member][word],
-    (edit tie) => { ties.push(tie.map(entry => merits[entry.member])) },
-  )
+      tie[at].key = keyed.key(tie[at].member, word)
+    }
 
-  expect ties == merits.sorted().reversed().chunks_by(merit => merit).map(tie => tie.list())
+    prove who(tie) == who(old tie)
+    @arrange_from(edit tie, word, keyed)
+  }
+
+  spec arranged = tie
+  var number = last + 1, last_key = replace(edit tie[0].key, number)
+  for at in 1..tie.size {
+    invariant every i, entry in tie {
+      entry.member == arranged[i].member
+        and entry.tag == arranged[i].tag
+        and (i < at or entry.key == arranged[i].key)
+    }
+
+    invariant last_key == arranged[at - 1].key
+      and tie[at - 1].key == number
+      and tie[0].key == last + 1
+    invariant every i in 1..at {
+      (tie[i - 1].key == tie[i].key) == (arranged[i - 1].key == arranged[i].key)
+    }
+
+    number += Int(tie[at].key != last_key)
+    last_key = replace(edit tie[at].key, number)
+  }
+
+  prove who(tie) == who(arranged)
+  number
 }

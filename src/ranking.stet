@@ -4,7 +4,6 @@ import ./combination { Combination }
 import ./family { Family }
 import ./grid { Grid }
 import ./grid_ranks { GridRanks }
-import ./keys
 import ./listed_ranks { ListedRanks }
 import ./marking
 import ./sheet { Sheet }
@@ -13,8 +12,11 @@ import ./tuning { Tuning }
 // Everyone's ranks in one combination.
 pub type Ranks = gridded(GridRanks) | listed(ListedRanks)
 
-pub spec fn Ranks.is_for(self, sheet: Sheet) -> Bool {
-  if self is :gridded(ranks) { ranks.is_for(sheet) }
+pub spec fn Ranks.are_right(self, sheet: Sheet, combination: Combination) -> Bool {
+  match self {
+    :gridded(ranks) => ranks.is_for(sheet)
+    :listed(ranks) => ranks.are_right(sheet, combination)
+  }
 }
 
 pub fn rank_all(
@@ -22,7 +24,8 @@ pub fn rank_all(
   combinations: [Combination],
   tuning: Tuning = Tuning {},
 ) -> List<Ranks> {
-  claim result.size == combinations.size and every ranks in result { ranks.is_for(sheet) }
+  claim result.size == combinations.size
+    and every at, ranks in result { ranks.are_right(sheet, combinations[at]) }
 
   families = family.find_all(combinations, sheet)
   found = parallel.map(families, each => rank_family(sheet, combinations, each, tuning))
@@ -35,7 +38,10 @@ fn rank_family(
   family: Family,
   tuning: Tuning,
 ) -> List<Ranks> {
-  claim every ranks in result { ranks.is_for(sheet) }
+  require family.has_subjects_of(combinations)
+  claim result.size == family.members.size and every position, at in family.members {
+    at < combinations.size and result[position].are_right(sheet, combinations[at])
+  }
 
   grid = grid_for(sheet, family.subjects, tuning)
     else return parallel.map(family.members, at => by_list(sheet, combinations[at], tuning))
@@ -53,5 +59,5 @@ fn grid_for(sheet: Sheet, subjects: [Size], tuning: Tuning) -> Grid? {
 }
 
 fn by_list(sheet: Sheet, combination: Combination, tuning: Tuning) -> Ranks {
-  :listed(ListedRanks.new(sheet, keys.words(combination, sheet), tuning))
+  :listed(ListedRanks.new(sheet, combination, tuning))
 }

@@ -4,7 +4,7 @@
 part proofs/selection
 
 import parallel
-import ./histogram { Entry, Scale, have_word }
+import ./histogram { Entry, Scale, have_word, in_bin }
 import ./order { Keyed, Order }
 
 // Some fully tied candidates, whose number is the tag. Other groups may be tied with them too.

@@ -68,9 +68,12 @@ pub type Sheet {
     every block in @blocks { spread.holds_column(block, subject) }
   }
   claim every subject, spread in @spreads { spread.holds_levels(@markings[subject]) }
+  claim every block in @blocks { block.has_provinces(@provinces.size) }
   claim @firsts.size == @blocks.size
   claim every at, first in @firsts { first == @blocks[..at].sum(block => block.size) }
   claim @size == @blocks.sum(block => block.size)
+
+pub spec fn Sheet.province_of(self, scores: Scores) -> Int { scores.of(@subjects.size) }
 
 // These scores are within the spreads, as every candidate's are.
 pub spec fn Sheet.allows(self, scores: Scores) -> Bool {
@@ -120,6 +123,10 @@ pub fn Sheet.join(reader: Reader, take parts: List<Part>) -> Sheet {
     var block = take part.block
     block.renumber_odd_provinces(stranger => numbers[stranger])
     if block.size > 0 { blocks.push(block) }
+  }
+
+  if not blocks.all(block => block.provinces_are_below(provinces.size)) {
+    panic("every province has been numbered")
   }
 
   (firsts, size) = number_candidates(blocks)
@@ -220,15 +227,28 @@ pub fn Sheet.keep_province(edit self, province: Size) {
 }
 
 fn Sheet.gather_province(self, province: Size, first: Size, end: Size) -> Block {
-  claim result.markings == @markings
+  require first < end <= @blocks.size
+  claim result.markings == @markings and result.has_provinces(@provinces.size)
   claim every subject, spread in @spreads { spread.holds_column(result, subject) }
 
   var seats = List<Seat>()
   for at in first..end {
-    for row in @blocks[at].who_is_from(u32(province)) { seats.push(Seat { block: at, row }) }
+    invariant every seat in seats {
+      seat.block < @blocks.size and seat.row < @blocks[seat.block].size
+    }
+
+    rows = @blocks[at].who_is_from(u32(province), @provinces.size)
+    seats.extend(rows.map(row => Seat { block: at, row }))
   }
 
-  Block.gather(@blocks, seats, @markings)
+  gathered = Block.gather(@blocks, seats, @markings)
+  prove every row, seat in seats {
+    gathered.agrees_with(@blocks[seat.block], @subjects.size, row, seat.row)
+      and @blocks[seat.block].has_provinces(@provinces.size)
+  }
+
+  prove @blocks[first].has_provinces(@provinces.size)
+  gathered
 }
 
 // Finds a candidate by their position in the file.

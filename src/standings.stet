@@ -3,7 +3,7 @@
 import ./combination { Combination }
 import ./ranking { Ranks }
 import ./sheet { Sheet }
-import ./tile { Tile, tile_rows }
+import ./tile { Column, Tile, tile_rows }
 
 // This only decides how large a buffer starts out.
 const usual_result_bytes = 16
@@ -26,12 +26,13 @@ pub fn rows(
   block_number: Size,
   edit out: List<u8>,
 ) -> Size {
-  proved require every ranks in ranked { ranks.is_for(sheet) }
+  proved require ranked.size == combinations.size
+    and every at, ranks in ranked { ranks.are_right(sheet, combinations[at]) }
 
   block = sheet.blocks[block_number]
   columns = List.filled_by(ranked.size, at => match ranked[at] {
     :gridded(ranks) => ranks.column(sheet, block_number)
-    :listed(ranks) => ranks.column(sheet, combinations[at].total, block_number)
+    :listed(ranks) => Column.new(ranks.results(sheet, combinations[at], block_number))
   })
 
   ids = block.ids.spell()

@@ -2,6 +2,7 @@
 // a line that starts as all commas, so nothing has to be written for one who is excluded.
 import masks
 import ./digits
+import ./results { Results }
 
 // One for each bit of a mask. The places that are being written stay in the fastest cache.
 pub const tile_rows = 64
@@ -22,14 +23,8 @@ pub type Column {
   is_short: Bool,
 }
 
-// `ranked` has a bit for each row that isn't excluded, and the other lists have an item for each of
-// those. The totals are packed.
-pub simd fn Column.new(
-  take ranked: List<u64>,
-  take totals: List<u64>,
-  take national: List<u32>,
-  take provincial: List<u32>,
-) -> Column {
+pub simd fn Column.new(take results: Results) -> Column {
+  Results { ranked, totals, national, provincial } = take results
   var column = Column { ranked, totals, national, provincial, is_short: false }
   var least_total = u64.max_value(), worst_rank: u32 = 0
   for total in column.totals { least_total = min(least_total, total) }

@@ -1,10 +1,6 @@
 // What a bin holds, and the lemmas that carry a tie from a bin up to its whole crowd.
 part of selection
 
-spec fn in_bin(groups: [Group], scale: Scale, bin: Int) -> [Group] {
-  groups.filter(group => scale.bin_of(group.key) == bin)
-}
-
 spec fn before_bin(groups: [Group], scale: Scale, bin: Int) -> Int {
   groups.sum(group => if scale.bin_of(group.key) < bin { Int(group.tag) } else { 0 })
 }
