@@ -393,41 +393,68 @@ inline fn Grid.pack(
 // The counts, and the placings of each block.
 pub data Census { counts: List<u32>, placings: List<List<u32>> }
 
+// It has the counts and the placings of a range of blocks.
+pub spec fn Census.is_of(self, grid: Grid, sheet: Sheet, first: Int, end: Int) -> Bool {
+  @counts.size == grid.cell_total()
+    and are_counts(@counts, grid.cells_in(sheet, first, end))
+    and @placings.size == end - first
+    and every at, placings in @placings {
+      are_equal(placings, grid.placings_in_block(sheet, first + at, size_of(sheet, first + at)))
+    }
+}
+
 // Like `count`, and also lists the candidates.
 pub fn Grid.census(self, sheet: Sheet, tuning: Tuning) -> Census {
   proved require @is_for(sheet)
+  claim result.is_of(self, sheet, 0, sheet.blocks.size)
 
-  shards = parallel.map(sheet.shards(tuning.shard_size), ((first, end)) => {
-    @list_shard(sheet, first, end)
-  })
+  ranges = sheet.shards(tuning.shard_size)
+  if ranges.is_empty() { return @list_shard(sheet, 0, 0) }
+  var shards = parallel.map(ranges, ((first, end)) => @list_shard(sheet, first, end))
+  var all = shards.remove(0)
+  for done, shard in take shards {
+    invariant all.is_of(self, sheet, 0, end_of(ranges, done + 1))
 
-  var all = Census { counts: [], placings: [] }
-  for shard in take shards {
-    if all.counts.is_empty() {
-      all.counts = take shard.counts
-    } else {
-      histogram.merge(edit all.counts, shard.counts)
-    }
-
+    prove shard.is_of(self, sheet, ranges[done + 1].0, ranges[done + 1].1)
+    proof @cells_join(sheet, ranges[done + 1].0, ranges[done + 1].1)
+    histogram.merge(edit all.counts, shard.counts)
     all.placings.append(take shard.placings)
   }
 
-  all.counts.grow_to(@size(), 0)
   all
 }
 
 fn Grid.list_shard(self, sheet: Sheet, first: Size, end: Size) -> Census {
   proved require @is_for(sheet) and first <= end <= sheet.blocks.size
+  claim result.is_of(self, sheet, first, end)
 
-  var counts = List.filled(@size(), u32(0)), room = List<u32>()
-  placings = List.filled_by(end - first, at => {
-    room.grow_to(sheet.blocks[first + at].size, 0)
-    (_, size) = @place(sheet, first + at, edit room)
-    for placing in room[..size] { counts[cell_of(placing)] += 1 }
-    room[..size].list()
-  })
+  var census = Census { counts: List.filled(@size(), u32(0)), placings: [] }, room = List<u32>()
+  for at in first..end {
+    invariant census.is_of(self, sheet, first, at)
 
-  Census { counts, placings }
+    room.grow_to(sheet.blocks[at].size, 0)
+    (_, size) = @place(sheet, at, edit room)
+    spec cells = @cells_in_block(sheet, at, sheet.blocks[at].size)
+    prove cells == room[..size].map(placing => placing / 256) by { @placings_have_cells(sheet, at) }
+    count_cells(room[..size], edit census.counts)
+    census.placings.push(room[..size].list())
+    prove @cells_in(sheet, first, at + 1) == @cells_in(sheet, first, at) + cells
+  }
+
+  census
+}
+
+inline fn count_cells(placings: [u32], edit counts: [u32]) {
+  spec cells = placings.map(placing => Int(placing) / 256)
+  claim every cell, count in counts { count == (old counts)[cell] + cells.count_of(cell) }
+
+  for done, placing in placings {
+    invariant every cell, count in counts {
+      count == (old counts)[cell] + cells[..done].count_of(cell)
+    }
+
+    counts[cell_of(placing)] += 1
+  }
 }
 
 // Returns the value that everyone in the cell has. The formula's subjects are among the grid's.

@@ -1,25 +1,20 @@
 // Ranks the candidates in a combination whose subjects have a grid.
 // 1. The grid's merged counts are subdivided by their keys into ties, and accumulated. That gives
 //    each cell its national rank.
-// 2. The candidates are counted into a histogram with a row for each tie and a column for each
-//    province, which is accumulated down its columns.
-//
-// That histogram has only a byte for each count. So the ties are divided into *bands*, in which
-// nobody has over 255 from their own province ahead of them. Only the bands have full counts.
-import masks
+// 2. The candidates are tallied by their ties and their provinces, which gives each their
+//    provincial rank, as a band's count plus a byte.
 import cpu/simd
 import ./combination { Combination }
 import ./digits
 import ./grid { Census, Grid, cell_of, province_of }
+import ./marking
 import ./ordering
 import ./results { Results }
 import ./roster { Roster }
 import ./sheet { Sheet }
+import ./tally
 import ./tile { Column }
 import ./tuning { Tuning }
-
-// The histogram's rows are padded to a whole number of vectors.
-const vector_bytes = 32
 
 // Tables are read for this many candidates at a time.
 const lanes = 16
@@ -54,19 +49,24 @@ pub fn GridRanks.new(
   census: Census,
   tuning: Tuning,
 ) -> GridRanks? {
-  proved require grid.is_for(sheet)
+  proved require grid.suits(sheet, combination) and census.is_of(grid, sheet, 0, sheet.blocks.size)
+  proved require sheet.provinces.size <= marking.odd
   claim if result is some(ranks) { ranks.is_for(sheet) }
 
   ties = Ties.find(sheet, combination, grid, census.counts, tuning)
-  var tally = Tally.new(ties.sizes.size, sheet.provinces.size)
-  for placings in census.placings { tally.count(placings, ties.of_cell) }
-  (band_ends, bands) = tally.accumulate()
-  (stretches, tie_places) = try ties.place(band_ends, sheet.provinces.size)
-  ahead_in_band = census.placings.map(placings => tally.look_up(placings, ties.of_cell))
+  proof grid.census_lists_the_field(census, sheet, combination, sheet.blocks.size)
+  bands = tally.find_bands(census.placings, ties.of_cell, ties.sizes.size, sheet.provinces.size)
+  (stretches, tie_places) = try ties.place(bands.ends, sheet.provinces.size)
 
   var places = take ties.of_cell
   for cell in ties.cells { places[cell] = tie_places[places[cell]] }
-  GridRanks { grid, places, stretches, bands, ahead_in_band }
+  GridRanks {
+    grid,
+    places,
+    stretches,
+    bands: take bands.earlier,
+    ahead_in_band: take bands.ahead_in_band,
+  }
 }
 
 // The ties are numbered from the best down. `cells` are those that anyone is in, and `totals` has
@@ -192,82 +192,4 @@ simd fn GridRanks.look_up_stretches(
     places[at] = stretch.best_rank + (places[at] & 0xffff)
     placings[at] = stretch.band + province_of(placings[at])
   }
-}
-
-type Width = Size where it <= 256
-
-// A count that passes 255 starts again, and its position is added to `carries`.
-type Tally { counts: List<u8>, carries: List<u32>, provinces: Width, width: Width }
-
-fn Tally.new(ties: Size, provinces: Size) -> Tally {
-  width = provinces.round_up(vector_bytes)
-  Tally { counts: List.filled(ties * width, u8(0)), carries: [], provinces, width }
-}
-
-inline fn position(candidate: u32, tie_of: [u32], width: Width) -> Size {
-  Int(tie_of[cell_of(candidate)]) * width + province_of(candidate)
-}
-
-fn Tally.count(edit self, candidates: [u32], tie_of: [u32]) {
-  width = @width
-  edit counts = @counts[..]
-  for candidate in candidates {
-    at = position(candidate, tie_of, width)
-    counts[at] = counts[at] +% 1
-    if counts[at] == 0 { @carries.push(u32(at)) }
-  }
-}
-
-fn Tally.look_up(self, placings: [u32], tie_of: [u32]) -> List<u8> {
-  placings.map(placing => @counts[position(placing, tie_of, @width)])
-}
-
-// Replaces each count with the sum of those above it in its band. Returns how many ties there are
-// up to the end of each band but the last, and the bands' counts.
-simd fn Tally.accumulate(edit self) -> (List<Size>, List<u32>) {
-  @carries.sort_by_int(at => at)
-  var ends = List<Size>(), bands = List.filled(@provinces, u32(0))
-  var sums = List.filled(@width, u8(0)), carried: Size = 0
-  for first in 0..@counts.size by max(@width, 1) {
-    edit row = @counts[first..first + @width]
-    has_wrapped = add_row(edit row, edit sums)
-    if not has_wrapped and not (@carries.get(carried) is some(at) and at < first + @width) {
-      continue
-    }
-
-    // The next band starts after this tie.
-    for province in 0..@provinces {
-      count = sums[province] -% row[province]
-      bands.push(bands[bands.size - @provinces] + row[province] + count)
-    }
-
-    while @carries.get(carried) is some(at) and at < first + @width {
-      bands[bands.size - @provinces + at - first] += 256
-      carried += 1
-    }
-
-    ends.push(first / @width + 1)
-    sums.fill(0)
-  }
-
-  bands.shrink_to_fit()
-  (ends, bands)
-}
-
-// Swaps the row's counts for the sums so far, and adds them to the sums. Returns true if a sum
-// passed 255, and so wrapped.
-inline fn add_row(edit row: [u8], edit sums: [u8]) -> Bool {
-  var wrapped: u32 = 0
-  for first in 0..row.size by vector_bytes {
-    edit counts = row[first..first + vector_bytes]
-    edit totals = sums[first..first + vector_bytes]
-    var before = [u8(0); vector_bytes], after = [u8(0); vector_bytes]
-    for k in 0..vector_bytes { before[k] = totals[k] }
-    for k in 0..vector_bytes { after[k] = before[k] +% counts[k] }
-    for k in 0..vector_bytes { counts[k] = before[k] }
-    for k in 0..vector_bytes { totals[k] = after[k] }
-    wrapped |= masks.bitmask_x32(k => after[k] < before[k])
-  }
-
-  wrapped != 0
 }

@@ -92,9 +92,16 @@ pub proof fn everyone_has_a_province(sheet: Sheet, combination: Combination, end
   if end > 0 {
     (block, own) = (sheet.blocks[end - 1], field_in_block(sheet, combination, end - 1))
     everyone_has_a_province(sheet, combination, end - 1)
-    prove block.has_provinces(sheet.provinces.size) and block.markings.size == sheet.subjects.size + 1
-    prove every row in 0..block.size { 0 <= sheet.province_of(block.scores(row)) < sheet.provinces.size }
+    prove block.has_provinces(sheet.provinces.size)
+      and block.markings.size == sheet.subjects.size + 1
+    prove every row in 0..block.size {
+      0 <= sheet.province_of(block.scores(row)) < sheet.provinces.size
+    }
+
     prove every scores in own { 0 <= sheet.province_of(scores) < sheet.provinces.size }
-    prove identical(field_in(sheet, combination, 0, end), field_in(sheet, combination, 0, end - 1) + own)
+    prove identical(
+      field_in(sheet, combination, 0, end),
+      field_in(sheet, combination, 0, end - 1) + own,
+    )
   }
 }

@@ -398,3 +398,113 @@ pub proof fn Grid.groups_count_the_field(
       == merit.count_from(field[..n], combination, least)
   }
 }
+
+proof fn Grid.placings_have_cells(self, sheet: Sheet, at: Int) {
+  require @is_for(sheet), 0 <= at < sheet.blocks.size
+
+  spec placings = @placings_in_block(sheet, at, sheet.blocks[at].size)
+  spec cells = @cells_in_block(sheet, at, sheet.blocks[at].size)
+  claim placings.size == cells.size
+    and every position, cell in cells { cell >= 0 and placings[position] / 256 == cell }
+}
+
+// The placing has the candidate's province, and a cell that has their scores and isn't empty.
+pub spec fn Grid.is_placing_of(
+  self,
+  placing: u32,
+  scores: Scores,
+  counts: [u32],
+  sheet: Sheet,
+  combination: Combination,
+) -> Bool {
+  cell = Int(placing) / 256
+  cell < counts.size
+    and counts[cell] > 0
+    and are_alike(combination, @scores(sheet, cell), scores)
+    and placing % 256 == sheet.province_of(scores)
+    and placing % 256 < sheet.provinces.size
+}
+
+pub spec fn Grid.are_placings_of(
+  self,
+  placings: [u32],
+  field: [Scores],
+  counts: [u32],
+  sheet: Sheet,
+  combination: Combination,
+) -> Bool {
+  placings.size == field.size and every at, placing in placings {
+    @is_placing_of(placing, field[at], counts, sheet, combination)
+  }
+}
+
+pub proof fn Grid.census_lists_a_block(
+  self,
+  census: Census,
+  sheet: Sheet,
+  combination: Combination,
+  at: Int,
+) {
+  require @suits(sheet, combination), census.is_of(self, sheet, 0, sheet.blocks.size)
+  require sheet.provinces.size <= odd, 0 <= at < sheet.blocks.size
+
+  spec own = rules.field_in_block(sheet, combination, at)
+  claim @are_placings_of(census.placings[at], own, census.counts, sheet, combination)
+
+  block = sheet.blocks[at]
+  rows = rules.competing_rows(block, combination, block.size)
+  @same_rows_compete(sheet, combination, at)
+  prove block.has_provinces(sheet.provinces.size) and block.markings.size == sheet.subjects.size + 1
+  prove are_equal(census.placings[at], rows.map(row => @placing(sheet, at, row)))
+  @cells_join(sheet, at + 1, sheet.blocks.size)
+  prove @cells_in(sheet, 0, at + 1)
+    == @cells_in(sheet, 0, at) + rows.map(row => @cell(sheet, at, row))
+  prove every position, row in rows {
+    @is_placing_of(
+      census.placings[at][position],
+      block.scores(row),
+      census.counts,
+      sheet,
+      combination,
+    )
+  } by {
+    @cell_has_scores(sheet, at, row)
+    prove rows.map(each => @cell(sheet, at, each))[position] == @cell(sheet, at, row)
+    prove @cells_in(sheet, 0, sheet.blocks.size).has(@cell(sheet, at, row))
+    count_of_positive(@cells_in(sheet, 0, sheet.blocks.size), @cell(sheet, at, row))
+    prove census.placings[at][position]
+      == @cell(sheet, at, row) * 256 + block.score(sheet.subjects.size, row)
+  }
+}
+
+pub proof fn Grid.census_lists_the_field(
+  self,
+  census: Census,
+  sheet: Sheet,
+  combination: Combination,
+  end: Int,
+) {
+  require @suits(sheet, combination), census.is_of(self, sheet, 0, sheet.blocks.size)
+  require sheet.provinces.size <= odd, 0 <= end <= sheet.blocks.size
+
+  spec all = census.placings[..end].flat_map(placings => placings)
+  claim @are_placings_of(
+    all,
+    rules.field_in(sheet, combination, 0, end),
+    census.counts,
+    sheet,
+    combination,
+  )
+
+  if end > 0 {
+    @census_lists_the_field(census, sheet, combination, end - 1)
+    @census_lists_a_block(census, sheet, combination, end - 1)
+    prove all
+      == census.placings[..end - 1].flat_map(placings => placings) + census.placings[end - 1]
+    prove identical(
+      rules.field_in(sheet, combination, 0, end),
+      rules.field_in(sheet, combination, 0, end - 1)
+        + rules.field_in_block(sheet, combination, end - 1),
+    )
+  }
+}
