@@ -6,6 +6,7 @@ import ./grid { Grid }
 import ./grid_ranks { GridRanks }
 import ./listed_ranks { ListedRanks }
 import ./marking
+import ./results { Results }
 import ./sheet { Sheet }
 import ./tuning { Tuning }
 
@@ -14,8 +15,19 @@ pub type Ranks = gridded(GridRanks) | listed(ListedRanks)
 
 pub spec fn Ranks.are_right(self, sheet: Sheet, combination: Combination) -> Bool {
   match self {
-    :gridded(ranks) => ranks.is_for(sheet)
+    :gridded(ranks) => ranks.are_right(sheet, combination)
     :listed(ranks) => ranks.are_right(sheet, combination)
+  }
+}
+
+// Returns the totals and the ranks of the candidates in the block whose number is `at`.
+pub fn Ranks.results(self, sheet: Sheet, combination: Combination, at: Size) -> Results {
+  proved require @are_right(sheet, combination)
+  claim result.are_right(sheet, combination, at)
+
+  match self {
+    :gridded(ranks) => ranks.results(sheet, combination, at)
+    :listed(ranks) => ranks.results(sheet, combination, at)
   }
 }
 

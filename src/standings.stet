@@ -30,9 +30,8 @@ pub fn rows(
     and every at, ranks in ranked { ranks.are_right(sheet, combinations[at]) }
 
   block = sheet.blocks[block_number]
-  columns = List.filled_by(ranked.size, at => match ranked[at] {
-    :gridded(ranks) => ranks.column(sheet, block_number)
-    :listed(ranks) => Column.new(ranks.results(sheet, combinations[at], block_number))
+  columns = List.filled_by(ranked.size, at => {
+    Column.new(ranked[at].results(sheet, combinations[at], block_number))
   })
 
   ids = block.ids.spell()

@@ -24,6 +24,8 @@ pub type Column {
 }
 
 pub simd fn Column.new(take results: Results) -> Column {
+  proved require every rank in results.national + results.provincial { rank >= 1 }
+
   Results { ranked, totals, national, provincial } = take results
   var column = Column { ranked, totals, national, provincial, is_short: false }
   var least_total = u64.max_value(), worst_rank: u32 = 0
