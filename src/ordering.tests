@@ -8,7 +8,11 @@ test "ties come whole, from the best down" (keys: List<[Small; 3]>, few: Small, 
   })
 
   merits = crowd.map(entry => (entry.key, keys[entry.member][1], keys[entry.member][2]))
-  table = KeyTable { keys: keys.map(key => key.map(word => Int(word))), words: 3 }
+  table = KeyTable {
+    keys: merits.map(merit => [merit.0, Int(merit.1), Int(merit.2)].list()),
+    words: 3,
+  }
+
   arrange(edit crowd, few, table)
   var ties = List<List<(Int, Small, Small)>>(), first: Size = 0
   while first < crowd.size {
