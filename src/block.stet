@@ -110,6 +110,32 @@ pub spec fn Block.scores(self, row: Int) -> Scores {
   Scores { all: range_list(0, @markings.size).map(column => @score(column, row)) }
 }
 
+// All that's known of a candidate but their id.
+pub spec data Record { scores: Scores, sat: List<Bool> }
+
+pub spec fn Block.record(self, row: Int) -> Record {
+  claim identical(result.scores, @scores(row))
+  claim every column: Int { (result.sat.get(column) == true) == @has_score(column, row) }
+
+  Record {
+    scores: @scores(row),
+    sat: range_list(0, @markings.size).map(column => @has_score(column, row)),
+  }
+}
+
+pub spec fn Block.records(self, end: Int) -> [Record] {
+  range_list(0, end).map(row => @record(row))
+}
+
+pub proof fn Block.copies_have_one_record(self, other: Block, row: Int, other_row: Int) {
+  require @markings.size == other.markings.size
+  require every column in 0..@markings.size { @agrees_with(other, column, row, other_row) }
+  claim identical(@record(row), other.record(other_row))
+
+  prove @scores(row).all == other.scores(other_row).all
+  prove @record(row).sat == other.record(other_row).sat
+}
+
 pub spec fn Block.has_scores(self, subjects: [Size], row: Int) -> Bool {
   every subject in subjects { @has_score(subject, row) }
 }

@@ -3,13 +3,15 @@
 part proofs/sheet
 
 import parallel
-import ./block { Block, Scores, Seat }
+import ./block { Block, Record, Scores, Seat }
+import ./combination { Combination }
 import ./directory
 import ./input { Mistake, Piece }
 import ./marking { Marking }
 import ./multiples
 import ./numbers { Thousandths }
 import ./reader { Part, Reader, Score }
+import ./rules
 
 // A piece's text, and the lists that are made from it, fit in a core's cache.
 pub const usual_piece_bytes = 1 << 17
@@ -216,20 +218,52 @@ fn Spread.of_subject(subject: Size, marking: Marking, blocks: [Block]) -> Spread
 
 // Leaves only the candidates from one province, who can no longer be found by their ids.
 pub fn Sheet.keep_province(edit self, province: Size) {
-  var kept = parallel.filled_by(@blocks.size.ceil_div(blocks_to_gather), run => {
+  claim every combination: Combination {
+    identical(
+      rules.field(self, combination),
+      rules.from_province(province, rules.field(old self, combination), old self),
+    )
+  }
+
+  spec was = self
+  runs = @blocks.size.ceil_div(blocks_to_gather)
+  gathered = parallel.filled_by(runs, run => {
     first = run * blocks_to_gather
     @gather_province(province, first, min(first + blocks_to_gather, @blocks.size))
   })
 
-  kept.retain(block => block.size > 0)
+  var kept = List<Block>()
+  for run, block in take gathered {
+    invariant every each in kept { each.size > 0 and @can_hold(each) }
+    invariant identical(
+      records_in(kept),
+      @records_from(province, 0, min(run * blocks_to_gather, @blocks.size)),
+    )
+
+    proof range_list_join(
+      0,
+      run * blocks_to_gather,
+      min((run + 1) * blocks_to_gather, @blocks.size),
+    )
+    if block.size > 0 { kept.push(block) }
+  }
+
   (@firsts, @size) = number_candidates(kept)
   @blocks = kept
+  prove every combination: Combination {
+    identical(
+      rules.field(self, combination),
+      rules.from_province(province, rules.field(was, combination), was),
+    )
+  } by {
+    field_is_from_the_province(was, self, province, combination)
+  }
 }
 
 fn Sheet.gather_province(self, province: Size, first: Size, end: Size) -> Block {
   require first < end <= @blocks.size
-  claim result.markings == @markings and result.has_provinces(@provinces.size)
-  claim every subject, spread in @spreads { spread.holds_column(result, subject) }
+  claim @can_hold(result)
+    and identical(result.records(result.size), @records_from(province, first, end))
 
   var seats = List<Seat>()
   for at in first..end {
@@ -237,17 +271,25 @@ fn Sheet.gather_province(self, province: Size, first: Size, end: Size) -> Block 
       seat.block < @blocks.size and seat.row < @blocks[seat.block].size
     }
 
+    invariant identical(@records_at(seats), @records_from(province, first, at))
+
     rows = @blocks[at].who_is_from(u32(province), @provinces.size)
-    seats.extend(rows.map(row => Seat { block: at, row }))
+    added = rows.map(row => Seat { block: at, row })
+    prove identical(@records_at(added), @records_from_block(province, at))
+    seats.extend(added)
   }
 
   gathered = Block.gather(@blocks, seats, @markings)
   prove every row, seat in seats {
     gathered.agrees_with(@blocks[seat.block], @subjects.size, row, seat.row)
       and @blocks[seat.block].has_provinces(@provinces.size)
+      and identical(gathered.record(row), @blocks[seat.block].record(seat.row))
+  } by {
+    gathered.copies_have_one_record(@blocks[seat.block], row, seat.row)
   }
 
   prove @blocks[first].has_provinces(@provinces.size)
+  prove identical(gathered.records(gathered.size), @records_at(seats))
   gathered
 }
 
