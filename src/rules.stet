@@ -1,6 +1,9 @@
 // What SPEC.md asks for, in the words that the claims use. Nothing here is compiled.
+part proofs/rules
+
 import ./block { Block, Scores }
 import ./combination { Combination }
+import ./merit { count_from }
 import ./sheet { Sheet }
 
 // The *field* is the scores of those who compete in a combination, in the order of the file.
@@ -42,66 +45,57 @@ pub spec fn is_admitted(
   rank(mine, field, combination) <= places
 }
 
-pub proof fn sitting_is_competing(block: Block, combination: Combination, subjects: [Size]) {
-  require combination.total.has_just(subjects)
-  claim block.rows_with_scores(subjects, block.size)
-    == competing_rows(block, combination, block.size)
+// The rest is what must never happen to a candidate, whatever the rules above say. Every
+// candidate's scores are ones that the sheet allows.
 
-  filter_same(
-    range_list(0, block.size),
-    row => block.has_scores(subjects, row),
-    row => combination.total.covers(block, row),
-  )
+// Nobody is ranked behind someone who did no better in any subject.
+pub proof fn better_scores_never_rank_lower(
+  mine: Scores,
+  theirs: Scores,
+  field: [Scores],
+  sheet: Sheet,
+  combination: Combination,
+) {
+  require combination.total.fits(sheet.subjects.size), sheet.allows_all(field + [mine, theirs])
+  require every term in combination.total.terms { mine.of(term.subject) >= theirs.of(term.subject) }
+  claim rank(mine, field, combination) <= rank(theirs, field, combination)
+
+  no_lead_without_a_higher_score(mine, theirs, combination, combination.tie_breakers.size)
+  ranks_follow_the_lead(mine, theirs, field, sheet, combination)
 }
 
-pub proof fn fields_join(sheet: Sheet, combination: Combination, middle: Int, end: Int) {
-  require 0 <= middle <= end
-  claim identical(
-    field_in(sheet, combination, 0, end),
-    field_in(sheet, combination, 0, middle) + field_in(sheet, combination, middle, end),
-  )
+// No tie-breaker makes up for a lower total, and only a full tie shares a rank.
+pub proof fn only_a_full_tie_shares_a_rank(
+  mine: Scores,
+  theirs: Scores,
+  field: [Scores],
+  sheet: Sheet,
+  combination: Combination,
+) {
+  require combination.total.fits(sheet.subjects.size), sheet.allows_all(field)
+  require field.has(mine), field.has(theirs)
 
-  range_list_join(0, middle, end)
+  spec my_rank = rank(mine, field, combination)
+  spec their_rank = rank(theirs, field, combination)
+  claim if combination.total.exact(mine) > combination.total.exact(theirs) { my_rank < their_rank }
+  claim (my_rank == their_rank) == merit.are_tied(combination, mine, theirs)
+
+  prove every count in 0..combination.tie_breakers.size + 1 {
+    combination.total.exact(mine) <= combination.total.exact(theirs)
+      or combination.lead_after(count, mine, theirs) > 0
+  }
+
+  ranks_follow_the_lead(mine, theirs, field, sheet, combination)
+  ranks_follow_the_lead(theirs, mine, field, sheet, combination)
 }
 
-pub proof fn block_is_in_the_field(sheet: Sheet, combination: Combination, at: Int) {
-  require 0 <= at < sheet.blocks.size
-
-  spec start = field_in(sheet, combination, 0, at).size
-  spec own = field_in_block(sheet, combination, at)
-  claim field_in(sheet, combination, 0, at + 1).size
-    == start + own.size
-    <= field(sheet, combination).size
-  claim every position, scores in own {
-    identical(field(sheet, combination)[start + position], scores)
-  }
-
-  fields_join(sheet, combination, at + 1, sheet.blocks.size)
-  prove identical(
-    field_in(sheet, combination, 0, at + 1),
-    field_in(sheet, combination, 0, at) + own,
-  )
-}
-
-pub proof fn everyone_has_a_province(sheet: Sheet, combination: Combination, end: Int) {
-  require 0 <= end <= sheet.blocks.size
-  claim every scores in field_in(sheet, combination, 0, end) {
-    0 <= sheet.province_of(scores) < sheet.provinces.size
-  }
-
-  if end > 0 {
-    (block, own) = (sheet.blocks[end - 1], field_in_block(sheet, combination, end - 1))
-    everyone_has_a_province(sheet, combination, end - 1)
-    prove block.has_provinces(sheet.provinces.size)
-      and block.markings.size == sheet.subjects.size + 1
-    prove every row in 0..block.size {
-      0 <= sheet.province_of(block.scores(row)) < sheet.provinces.size
-    }
-
-    prove every scores in own { 0 <= sheet.province_of(scores) < sheet.provinces.size }
-    prove identical(
-      field_in(sheet, combination, 0, end),
-      field_in(sheet, combination, 0, end - 1) + own,
-    )
-  }
+// Nobody ranks lower in their province than in the nation.
+pub proof fn a_province_is_never_harder(
+  mine: Scores,
+  field: [Scores],
+  sheet: Sheet,
+  combination: Combination,
+) {
+  claim rank(mine, from_province(sheet.province_of(mine), field, sheet), combination)
+    <= rank(mine, field, combination)
 }
