@@ -1,3 +1,5 @@
+import ./model
+
 type Total = Int where 0 <= it < 1_000_000_000_000_000_000
 type Places = Int where 0 <= it <= 18
 
@@ -15,4 +17,26 @@ test "a total is written as the plain function does" (digits: Total, cut: Places
   numbers.write_total(edit expected, total)
   end = put_total(edit out, 0, pack_total(total))
   expect out[..end] == expected and end < max_total_bytes
+}
+
+fn rank_text(rank: u32) -> Text {
+  var out = [u8(0); max_rank_bytes + slack]
+  out[..put_rank(edit out, 0, rank)].utf8_lossy()
+}
+
+test "every word in the tables of ranks is right" {
+  for rank in 0..2000 { expect rank_text(u32(rank)) == ",{rank}" }
+  for rank in 999..rank_limit + 2000 by 1000 { expect rank_text(u32(rank)) == ",{rank}" }
+}
+
+test "every three digits of a total are written as the model writes them" {
+  for three in 0..1000 {
+    for scale in [1, 1000, 1_000_000, 1_000_000_000] {
+      for rest in [0, 7_000_000, 25_250_000] {
+        total = three * scale + rest
+        var out = [u8(0); max_total_bytes + slack]
+        expect out[..put_total(edit out, 0, pack_total(total))].utf8_lossy() == model.decimal(total)
+      }
+    }
+  }
 }

@@ -117,6 +117,19 @@ test "after a kill, a power cut or a failing disk, the results are all old or al
   })
 }
 
+test "large results are all old or all new too, though they're saved in pieces" with scenarios {
+  // The scores are read in pieces, and the standings are longer than one aligned write.
+  scores = List.filled_by(150, at => "{at.zero_pad(2000)},Hue,{at % 10}\n").join("")
+  with_tool(() => {
+    write_file("scores", "id,province,math\n{scores}")
+    write_file("rules", "A = math")
+    write_file("results", "earlier")
+    check_all_or_nothing("standings scores rules --out results")
+    expect run_command("standings scores rules --out results") == CommandResult {}
+    expect read_file("results") == Exam.parse("id,province,math\n{scores}").standings("A = math")
+  })
+}
+
 test "generate makes up the same scores for the same seed" with scenarios {
   with_tool(() => {
     printed = run_command("generate --candidates 3").stdout

@@ -6,3 +6,16 @@ set -eu
 "$PROGRAM" generate --candidates 40000 --out scores.csv
 "$PROGRAM" generate --candidates 40000 | cmp - scores.csv
 test "$(cut -d, -f1 scores.csv | sort -u | wc -l)" -eq 40001
+
+# A named pipe gets the same rows, and a link is followed and stays a link.
+mkfifo pipe
+cat pipe > piped.csv &
+"$PROGRAM" generate --candidates 40000 --out pipe
+wait
+cmp piped.csv scores.csv
+
+echo earlier > target.csv
+ln -s target.csv link.csv
+"$PROGRAM" generate --candidates 40000 --out link.csv
+test -L link.csv
+cmp target.csv scores.csv
