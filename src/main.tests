@@ -130,6 +130,17 @@ test "large results are all old or all new too, though they're saved in pieces" 
   })
 }
 
+test "--out can't replace scores that are large enough to be read in pieces" with scenarios {
+  scores = "id,province,math\n" + List.filled_by(150, at => "{at.zero_pad(2000)},Hue,1\n").join("")
+  with_tool(() => {
+    write_file("scores", scores)
+    write_file("rules", "A = math")
+    expect run_command("standings scores rules --out scores")
+      == refused(2, "--out would replace the input scores")
+    expect read_file("scores") == scores
+  })
+}
+
 test "generate makes up the same scores for the same seed" with scenarios {
   with_tool(() => {
     printed = run_command("generate --candidates 3").stdout

@@ -128,3 +128,8 @@ test "an id that only looks like the next number is kept as it is" {
 
   expect Sheet.parse(text).candidates() == exam.candidates
 }
+
+test "the sample may have more provinces than there are codes" {
+  text = "id,province,math\n" + List.filled_by(12_000, at => "{at},P{at % 300},1\n").join("")
+  expect Sheet.parse(text, text.size).candidates() == Exam.parse(text).candidates
+}
