@@ -131,9 +131,6 @@ pub proof fn Block.copies_have_one_record(self, other: Block, row: Int, other_ro
   require @markings.size == other.markings.size
   require every column in 0..@markings.size { @agrees_with(other, column, row, other_row) }
   claim identical(@record(row), other.record(other_row))
-
-  prove @scores(row).all == other.scores(other_row).all
-  prove @record(row).sat == other.record(other_row).sat
 }
 
 pub spec fn Block.has_scores(self, subjects: [Size], row: Int) -> Bool {
@@ -142,11 +139,6 @@ pub spec fn Block.has_scores(self, subjects: [Size], row: Int) -> Bool {
 
 pub spec fn Block.has_odd_score(self, subjects: [Size], row: Int) -> Bool {
   any subject in subjects { @code(subject, row) == odd }
-}
-
-proof fn odd_score_is_held(odds: [Odd], position: Int) {
-  require odds_ascend(odds), 0 <= position < odds.size
-  claim odd_score(odds, odds[position].at) == odds[position].value
 }
 
 pub fn Block.new(
@@ -178,13 +170,6 @@ pub fn Block.gather(blocks: [Block], seats: [Seat], markings: [Marking]) -> Bloc
 
   var codes = List<u8>(), odds = List<Odd>()
   for column in 0..markings.size {
-    invariant codes.size == column * seats.size and every held in odds { held.at < codes.size }
-    invariant every c in 0..column {
-      every r, seat in seats {
-        is_copy(codes, odds, c * seats.size + r, blocks[seat.block], c, seat.row)
-      }
-    }
-
     for row, seat in seats {
       invariant codes.size == column * seats.size + row
         and every held in odds { held.at < codes.size }
@@ -198,7 +183,6 @@ pub fn Block.gather(blocks: [Block], seats: [Seat], markings: [Marking]) -> Bloc
         is_copy(codes, odds, column * seats.size + r, blocks[seats[r].block], column, seats[r].row)
       }
 
-      prove odd_score(odds, codes.size) == 0
       block = blocks[seat.block]
       code = block.codes_in(column)[seat.row]
       if code == odd {
@@ -255,11 +239,6 @@ pub proof fn Block.scores_are_known(self, column: Size, row: Int) {
   }
 
   claim @markings[column].has_code(@code(column, row))
-
-  if @code(column, row) == odd
-      and @odds.find_where(held => held.at == column * @size + row) is some(position) {
-    odd_score_is_held(@odds, position)
-  }
 }
 
 pub fn Block.odds_in(self, column: Size) -> [Odd] {
@@ -274,11 +253,6 @@ pub fn Block.odds_in(self, column: Size) -> [Odd] {
 
   claim every at in column * @size..(column + 1) * @size {
     odd_score(result, at) == odd_score(@odds, at)
-  }
-
-  spec (start, end) = (@odds_before(column * @size), @odds_before((column + 1) * @size))
-  prove every at in column * @size..(column + 1) * @size {
-    odd_score(@odds[..start], at) == 0 and odd_score(@odds[end..], at) == 0
   }
 
   @odds[@odds_before(column * @size)..@odds_before((column + 1) * @size)]
@@ -303,7 +277,6 @@ pub inline fn Block.value(self, column: Size, row: Size) -> u32? {
 fn Block.odd_value(self, at: Size) -> u32 {
   claim result == odd_score(@odds, at)
 
-  proof if @odds_before(at) < @odds.size { odd_score_is_held(@odds, @odds_before(at)) }
   held = @odds[@odds_before(at)]
   if held.at != at { panic("every odd code has a value") }
   held.value
@@ -336,14 +309,6 @@ pub fn Block.provinces_are_below(self, count: Size) -> Bool {
 
   column = @province_column()
   (codes, numbers) = (@codes_in(column), Marking { step: 1, levels: count.clamp(1, odd) })
-  prove every row in 0..@size {
-    codes[row] == @code(column, row)
-      and if codes[row] == odd {
-        any held in @odds_in(column) { held.value == @score(column, row) }
-      }
-  } by {
-    @scores_are_known(column, row)
-  }
 
   (@size == 0 or count > 0)
     and @markings[column].step == 1
@@ -379,7 +344,6 @@ pub fn Block.renumber_odd_provinces(edit self, number_of: fn(u32) -> u32) {
   pending = @odds.split_off(@odds_before(column * @size))
   prove every held in pending { column * @size <= held.at < (column + 1) * @size }
   for done, held in pending {
-    invariant @codes.size == old @codes.size and odds_ascend(@odds)
     invariant every kept in @odds {
       kept.at < @markings.size * @size
         and @codes[kept.at] == odd
@@ -390,11 +354,6 @@ pub fn Block.renumber_odd_provinces(edit self, number_of: fn(u32) -> u32) {
       @codes[at] != odd
         or is_held(@odds, at)
         or any later in done..pending.size { pending[later].at == at }
-    }
-
-    invariant every at in 0..column * @size { @codes[at] == (old @codes)[at] }
-    invariant every at in column * @size..(column + 1) * @size {
-      @markings[column].has_code(@codes[at])
     }
 
     value = number_of(held.value)
@@ -485,11 +444,7 @@ inline fn Block.who_sat_in_group(self, subjects: [Size], first: Size) -> u64 {
   }
 
   var sat = @rows_in_group(first)
-  for done, subject in subjects {
-    invariant every k in 0..64 {
-      has_bit(sat, k) == (first + k < @size and @has_scores(subjects[..done], first + k))
-    }
-
+  for subject in subjects {
     codes = @group(subject, first)
     sat &= masks.bitmask_x64(k => codes[k] != absent)
   }
@@ -512,7 +467,6 @@ pub fn Block.who_sat_oddly(self, subjects: [Size]) -> List<Size> {
     spec before = rows
     odds = @odds_in(subject)
     for next, held in odds {
-      invariant every row in rows { row < @size and @sat_oddly(subjects, row) }
       invariant every row in before { rows.has(row) }
       invariant every at in 0..next {
         if @has_scores(subjects, odds[at].at - subject * @size) {
@@ -521,14 +475,7 @@ pub fn Block.who_sat_oddly(self, subjects: [Size]) -> List<Size> {
       }
 
       row = held.at - subject * @size
-      prove @code(subject, row) == odd
       if subjects.all(other => @code_at(other, row) != absent) { rows.push(row) }
-    }
-
-    prove every row in 0..@size {
-      if @has_scores(subjects, row) and @code(subject, row) == odd { rows.has(row) }
-    } by {
-      @scores_are_known(subject, row)
     }
   }
 
@@ -599,10 +546,6 @@ pub simd fn Block.add_values(self, column: Size, factor: Int, edit sums: [Int]) 
     }
 
     sums[held.at - column * @size] += factor * held.value
-  }
-
-  prove every row in 0..@size {
-    if @code(column, row) != odd { odd_score(@odds, column * @size + row) == 0 }
   }
 }
 

@@ -118,7 +118,6 @@ fn find_by_grid(
   proof {
     prove joined(shards) == shards[0]
     order = order_of(cells, combination, words)
-    grid.groups_count_the_field(sheet, combination, shards[0], counts, order, 0)
     prove every least: Least {
       counts_alike(shards[0], order, rules.field(sheet, combination), combination, least)
     } by {
@@ -145,11 +144,9 @@ fn find_by_list(
   })
 
   proof {
-    sheet.lists_everyone()
     shards_list_the_field(sheet, combination, words[0].formula, shards, ranges, ranges.size)
     (order, field) =
       (order_of(sheet.everyone(), combination, words), rules.field(sheet, combination))
-    listing_counts_the_field(joined(shards), field, sheet, combination, words, 0)
     prove every least: Least {
       counts_alike(joined(shards), order, field, combination, least)
     } by {
@@ -226,7 +223,6 @@ fn find(roster: Roster, shards: [List<Group>], all_places: [Places]) -> Cutoffs 
     last_place = min(places, candidates)
     if last_place == 0 {
       all.push(Cutoff { admitted: 0, last: none })
-      proof nobody_is_admitted(places, field, combination)
       continue
     }
 
@@ -258,9 +254,7 @@ fn Marks.of_member(member: u32, roster: Roster) -> Marks {
 
   combination = roster.combination
   var tie_breakers = List<Int>()
-  for done, subject in combination.tie_breakers {
-    invariant tie_breakers == combination.tie_breakers[..done].map(each => scores.of(each))
-
+  for subject in combination.tie_breakers {
     tie_breakers.push(roster.value(Formula.of_subject(subject), member))
   }
 

@@ -44,19 +44,11 @@ pub fn in_order<T: Owned>(families: [Family], take results: List<List<T>>, count
 
   var slots = List<T?>.filled_by(count, _ => none)
   for number, found in take results {
-    invariant slots.size == count
     invariant every at, slot in slots {
       if slot is some(item) { is_result_for(at, item, families, given) }
     }
 
-    for position, result in take found {
-      invariant slots.size == count
-      invariant every at, slot in slots {
-        if slot is some(item) { is_result_for(at, item, families, given) }
-      }
-
-      slots[families[number].members[position]] = result
-    }
+    for position, result in take found { slots[families[number].members[position]] = result }
   }
 
   var ordered = List<T>()

@@ -42,11 +42,7 @@ pub fn Formula.value(self, block: Block, row: Size) -> Int? {
   claim if result is some(value) { value == @exact(block.scores(row)) }
 
   var sum = 0
-  for at, term in @terms {
-    invariant every done in 0..at { block.has_score(@terms[done].subject, row) }
-
-    sum += term.factor * try block.value(term.subject, row)
-  }
+  for term in @terms { sum += term.factor * try block.value(term.subject, row) }
 
   sum
 }
@@ -66,22 +62,6 @@ pub proof fn Formula.changing_a_score(self, scores: Scores, subject: Int, score:
 
   spec changed = scores.having(subject, score)
   claim @exact(changed) == @exact(scores) + @factor_of(subject) * (score - scores.of(subject))
-
-  if @terms.find_where(term => term.subject == subject) is some(at) {
-    sum_differs_at(
-      @terms,
-      at,
-      term => term.factor * changed.of(term.subject),
-      term => term.factor * scores.of(term.subject),
-    )
-  } else {
-    @ignores_other_scores(changed, scores)
-  }
-}
-
-pub proof fn Formula.ignores_other_scores(self, a: Scores, b: Scores) {
-  require every term in @terms { a.of(term.subject) == b.of(term.subject) }
-  claim @exact(a) == @exact(b)
 }
 
 pub fn Formula.subjects(self) -> List<Size> {
@@ -102,7 +82,6 @@ pub fn Formula.values(self, block: Block, rows: [u32]) -> List<Int> {
 
   var sums = List.filled(block.size, 0)
   for at, term in @terms {
-    invariant sums.size == block.size
     invariant every row in 0..block.size { sums[row] == sum_of(@terms[..at], block.scores(row)) }
 
     if term.factor != 0 { block.add_values(term.subject, term.factor, edit sums) }

@@ -56,9 +56,6 @@ pub fn Grid.new(sheet: Sheet, subjects: [Size], tuning: Tuning) -> Grid? {
   for at, block in sheet.blocks {
     invariant odd_starts.size == at + 1 and odd_starts[at] == odd_seats.size <= max_cells / 2
     invariant every seat in odd_seats { is_seat(sheet, subjects, seat.block, seat.row) }
-    invariant every done in 0..at {
-      lists_odd_rows(sheet, subjects, done, odd_seats, odd_starts[done])
-    }
 
     odd_seats.extend(block.who_sat_oddly(subjects).map(row => Seat { block: at, row }))
     if odd_seats.size > most_odd { return none }
@@ -102,7 +99,6 @@ pub proof fn Grid.cell_has_scores(self, sheet: Sheet, at: Int, row: Int) {
   block = sheet.blocks[at]
   if block.has_odd_score(@subjects, row) {
     odd_row_is_listed(block, @subjects, row, block.size)
-    prove lists_odd_rows(sheet, @subjects, at, @odd_seats, @odd_starts[at])
   } else {
     digits_read_back(block, @subjects, row)
   }
@@ -224,11 +220,7 @@ simd fn Grid.count_shard(self, sheet: Sheet, first: Size, end: Size) -> List<u32
   claim result.size == @cell_total() and are_counts(result, @cells_in(sheet, first, end))
 
   var counts = List.filled(@size(), u32(0))
-  for at in first..end {
-    invariant counts.size == @cell_total() and are_counts(counts, @cells_in(sheet, first, at))
-
-    @count_block(sheet, at, edit counts)
-  }
+  for at in first..end { @count_block(sheet, at, edit counts) }
 
   counts
 }
@@ -243,9 +235,6 @@ inline fn Grid.count_block(self, sheet: Sheet, at: Size, edit counts: [u32]) {
   var cells = [u32(0); 64], next_odd = @first_odd(at)
   for first in 0..size by 64 {
     invariant next_odd == @odd_cell(sheet, at, min(first, size))
-    invariant every cell, count in counts {
-      count == (old counts)[cell] + @cells_in_block(sheet, at, min(first, size)).count_of(cell)
-    }
 
     var rest = @find_cells(sheet, at, first, edit next_odd, edit cells)
     spec var from = 0
@@ -303,18 +292,7 @@ pub simd fn Grid.place(self, sheet: Sheet, at: Size, edit placings: [u32]) -> (L
   var rows = List.filled(block.size.ceil_div(64), u64(0)), size: Size = 0
   var cells = [u32(0); 64], next_odd = @first_odd(at)
   for group in 0..rows.size {
-    invariant rows.size == block.size.ceil_div(64)
     invariant next_odd == @odd_cell(sheet, at, min(group * 64, block.size))
-    invariant size <= placings.size
-    invariant are_equal(
-      placings[..size],
-      @placings_in_block(sheet, at, min(group * 64, block.size)),
-    )
-    invariant every done in 0..group {
-      every k in 0..64 {
-        has_bit(rows[done], k) == @has_seat(sheet, at, done * 64 + k)
-      }
-    }
 
     first = group * 64
     sat = @find_cells(sheet, at, first, edit next_odd, edit cells)
@@ -415,7 +393,6 @@ pub fn Grid.census(self, sheet: Sheet, tuning: Tuning) -> Census {
   for done, shard in take shards {
     invariant all.is_of(self, sheet, 0, end_of(ranges, done + 1))
 
-    prove shard.is_of(self, sheet, ranges[done + 1].0, ranges[done + 1].1)
     proof @cells_join(sheet, ranges[done + 1].0, ranges[done + 1].1)
     histogram.merge(edit all.counts, shard.counts)
     all.placings.append(take shard.placings)
@@ -448,13 +425,7 @@ inline fn count_cells(placings: [u32], edit counts: [u32]) {
   spec cells = placings.map(placing => Int(placing) / 256)
   claim every cell, count in counts { count == (old counts)[cell] + cells.count_of(cell) }
 
-  for done, placing in placings {
-    invariant every cell, count in counts {
-      count == (old counts)[cell] + cells[..done].count_of(cell)
-    }
-
-    counts[cell_of(placing)] += 1
-  }
+  for placing in placings { counts[cell_of(placing)] += 1 }
 }
 
 // Returns the value that everyone in the cell has. The formula's subjects are among the grid's.
@@ -512,16 +483,11 @@ pub fn Grid.groups(self, sheet: Sheet, formula: Formula, counts: [u32]) -> List<
   spec runs = cell_count(sheet.markings, @subjects[..@subjects.size - 1])
   proof division_is_unique(@regular_cells, run, runs, 0)
   for number in 0..@regular_cells / run {
-    invariant has_each_count(groups, counts, number * run)
     invariant every group in groups { group.key == formula.exact(@scores(sheet, group.member)) }
 
-    proof scaling_keeps_order(number, runs, run)
     first = number * run
     sizes = counts[first..first + run]
-    if sizes.all(size => size == 0) {
-      prove every cell in first..first + run { counts[cell] == sizes[cell - first] }
-      continue
-    }
+    if sizes.all(size => size == 0) { continue }
 
     start = @value(sheet, formula, first)
     for level, size in sizes {
@@ -537,7 +503,6 @@ pub fn Grid.groups(self, sheet: Sheet, formula: Formula, counts: [u32]) -> List<
 
   for cell in @regular_cells..@size() {
     invariant has_each_count(groups, counts, cell)
-    invariant every group in groups { group.key == formula.exact(@scores(sheet, group.member)) }
 
     groups.push(Group { key: @value(sheet, formula, cell), member: u32(cell), tag: counts[cell] })
   }

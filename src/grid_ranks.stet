@@ -160,12 +160,7 @@ fn find_stretches(ties: Ties, band_ends: [Size], provinces: Size) -> (List<Stret
     for done, size in ties.sizes[first..min(total_end, band_end)] {
       invariant places.size == first + done
         and ahead + in_stretch == ties.sizes[..first + done].sum()
-      invariant every tie, own in places {
-        is_place_of(tie, own, stretches, ties, band_ends, provinces)
-      }
 
-      prove is_in_band(first + done, band, band_ends)
-        and has_total(first + done, total, ties.totals)
       places.push(place(stretch, u16(in_stretch)))
       in_stretch += size
     }
@@ -194,8 +189,6 @@ pub simd fn GridRanks.results(self, sheet: Sheet, _combination: Combination, at:
   spec (own, placings) = (field_in_block(sheet, _combination, at), provincial)
   prove own.size == size and every position, mine in own {
     @has_results(mine, placings[position], ahead_in_band[position], sheet, _combination)
-  } by {
-    prove placings[..size] == placings
   }
 
   var national = provincial.map(placing => cell_of(placing))

@@ -60,11 +60,7 @@ pub inline fn accumulate(edit counts: [u32]) {
   claim every bin in 0..counts.size { counts[bin] == (old counts)[..bin].sum() }
 
   var ahead: u32 = 0
-  for bin in 0..counts.size {
-    invariant ahead == (old counts)[..bin].sum()
-
-    ahead += replace(edit counts[bin], ahead)
-  }
+  for bin in 0..counts.size { ahead += replace(edit counts[bin], ahead) }
 }
 
 // The same, down each column of a histogram that has a row of `width` counts for each bin.
@@ -81,11 +77,6 @@ pub inline fn accumulate_columns(edit counts: [u32], rows: Size, width: Size) {
     invariant ahead.size == width
       and every column, sum in ahead { sum == sum_above(old counts, row, column, width) }
     invariant every at in row * width..counts.size { counts[at] == (old counts)[at] }
-    invariant every done in 0..row {
-      every column in 0..width {
-        counts[done * width + column] == sum_above(old counts, done, column, width)
-      }
-    }
 
     spec (was, before) = (counts, ahead)
     first = row * width

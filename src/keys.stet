@@ -73,12 +73,7 @@ pub fn words(combination: Combination, sheet: Sheet) -> List<Word> {
   for done, subject in combination.tie_breakers {
     spec first = full.first() else word
 
-    invariant every each: Size {
-      first.formula.has_subject(each) == combination.total.has_subject(each)
-    }
-
     invariant first.leads_with(combination.total, sheet)
-    invariant every each in full { each.is_within(combination.total) and each.is_sound(sheet) }
     invariant word.is_within(combination.total) and word.is_sound(sheet)
     invariant every a: Scores {
       every b: Scores {
@@ -176,13 +171,7 @@ fn common_factor(total: Formula) -> Int {
     invariant common >= 0
       and every at in 0..done { multiples.divides(common, total.terms[at].factor) }
 
-    spec was = common
     common = common.gcd(term.factor)
-    prove every at in 0..done { multiples.divides(common, total.terms[at].factor) } by {
-      if was > 0 {
-        multiples.divisor_divides(total.terms[at].factor, was, common)
-      }
-    }
   }
 
   max(common, 1)
@@ -233,7 +222,6 @@ fn Word.append_digit(edit self, subject: Size, sheet: Sheet) -> Bool {
         and @on(a) / @radix == was.on(a) / was.radix
     }
   } by {
-    prove spread.holds(a.of(subject))
     digit_fits(was.on(a), a.of(subject), was.highest, was.gap, was.radix, scale, spread.unit)
   }
 
@@ -270,8 +258,4 @@ proof fn digit_fits(
   claim 0 <= appended <= (highest + gap) * scale - unit
   claim appended / (radix * scale) == value / radix
   claim appended % (radix * scale) + unit <= radix * scale
-
-  mul_monotonic(value, highest, scale)
-  mul_monotonic(value % radix + gap, radix, scale)
-  division_is_unique(appended, radix * scale, value / radix, value % radix * scale + digit)
 }

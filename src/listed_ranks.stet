@@ -112,16 +112,7 @@ inline fn bits_for(rows: [u32], size: Size) -> List<u64> {
   }
 
   var groups = List.filled(size.ceil_div(64), u64(0))
-  for done, row in rows {
-    invariant groups.size == size.ceil_div(64) and every group, bits in groups {
-      every k in 0..64 {
-        has_bit(bits, k) == any at in 0..done { rows[at] == group * 64 + k }
-      }
-    }
-
-    proof set_bit_if(groups.get(row / 64) else 0, row % 64, true)
-    groups[row / 64] |= u64(1) << (row % 64)
-  }
+  for row in rows { groups[row / 64] |= u64(1) << (row % 64) }
 
   groups
 }
@@ -213,11 +204,7 @@ fn positions_in_file(sheet: Sheet, combination: Combination) -> List<u32> {
       and are_positions(positions, field, sheet)
 
     proof rules.block_is_in_the_field(sheet, combination, at)
-    spec start = positions.size
-    for done, row in competing_rows(sheet, combination, at) {
-      invariant positions.size == start + done and are_positions(positions, field, sheet)
-
-      prove identical(field[start + done], field_in_block(sheet, combination, at)[done])
+    for row in competing_rows(sheet, combination, at) {
       positions.push(u32(sheet.firsts[at] + row))
     }
   }
@@ -277,7 +264,6 @@ fn count_ahead(
       histogram.sum_above(ahead, bin, province, width) == count_above(slots, bin, province, width)
     }
   } by {
-    scaling_keeps_order(bin, scale.bins, width)
     histogram.sums_count_the_items(ahead, slots, bin, province, width)
   }
 

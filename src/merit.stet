@@ -58,12 +58,7 @@ proof fn digits_follow_the_rule(
       a.of(combination.tie_breakers[at]) == b.of(combination.tie_breakers[at])
     })
 
-  if count > 0 {
-    subject = combination.tie_breakers[count - 1]
-    prove sheet.spreads[subject].holds(a.of(subject))
-      and sheet.spreads[subject].holds(b.of(subject))
-    digits_follow_the_rule(sheet, combination, count - 1, a, b)
-  }
+  if count > 0 { digits_follow_the_rule(sheet, combination, count - 1, a, b) }
 }
 
 pub proof fn rank_counts_higher_merits(
@@ -90,11 +85,6 @@ pub spec fn are_alike(combination: Combination, a: Scores, b: Scores) -> Bool {
 pub proof fn alike_scores_have_one_merit(combination: Combination, a: Scores, b: Scores) {
   require are_alike(combination, a, b)
   claim merit(combination, a) == merit(combination, b) and are_tied(combination, a, b)
-
-  combination.total.ignores_other_scores(a, b)
-  prove every count in 0..combination.tie_breakers.size + 1 {
-    merit_after(combination, count, a) == merit_after(combination, count, b)
-  }
 }
 
 pub proof fn field_is_allowed(sheet: Sheet, combination: Combination, first: Int, end: Int) {
@@ -135,13 +125,7 @@ pub proof fn order_is_keyed(
   } by {
     merits_follow_the_rule(sheet, combination, members[a], members[b])
     first_difference_leads(words, members[a], members[b])
-    prove have_same_sign(
-      keys.lead(words, members[a], members[b]),
-      combination.lead(members[a], members[b]),
-    )
   }
-
-  unfold order.is_keyed()
 }
 
 proof fn first_difference_leads(words: [Word], a: Scores, b: Scores) {

@@ -1,12 +1,5 @@
 // Lemmas about multiples, for the proofs that scores and keys move in whole steps.
 
-pub proof fn divisor_divides(number: Int, unit: Int, divisor: Int) {
-  require number >= 0, unit >= 1, divisor >= 1, number % unit == 0, unit % divisor == 0
-  claim number % divisor == 0
-
-  division_is_unique(number, divisor, number / unit * (unit / divisor), 0)
-}
-
 // Only 0 is a multiple of 0.
 pub spec fn divides(divisor: Int, number: Int) -> Bool {
   if divisor == 0 { number == 0 } else { number % divisor == 0 }
@@ -21,8 +14,6 @@ pub proof fn divides_sum(divisor: Int, gap: Int, sum: Int, factor: Int, unit: In
   claim divides(divisor, sum + factor * score)
 
   if divisor > 0 {
-    if gap > 0 { divisor_divides(sum, gap, divisor) }
-    prove factor * score == score / unit * (factor * unit)
     division_is_unique(
       sum + factor * score,
       divisor,
@@ -39,6 +30,4 @@ pub spec fn are_apart(a: Int, b: Int, unit: Int) -> Bool {
 pub proof fn multiples_are_apart(a: Int, b: Int, unit: Int) {
   require a >= 0, b >= 0, unit >= 1, a % unit == 0, b % unit == 0
   claim are_apart(a, b, unit)
-
-  scaling_keeps_order(a / unit, b / unit, unit)
 }

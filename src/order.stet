@@ -49,7 +49,4 @@ pub proof fn Order.compare(self, word: Int, a: Int, b: Int) {
   claim if @key(a, word) > @key(b, word) { @merit(a) > @merit(b) }
   claim if @key(a, word) < @key(b, word) { @merit(a) < @merit(b) }
   claim if @key(a, word) == @key(b, word) and word + 1 == @words { @merit(a) == @merit(b) }
-
-  unfold @is_keyed()
-  prove @keys_decide(a, b) and @keys_decide(b, a)
 }

@@ -63,8 +63,6 @@ fn Dealer.arrange(edit self, edit crowd: [Entry]) {
 
   var lowest = crowd[0].key, highest = lowest, rises = 0
   for at in 1..crowd.size {
-    invariant rises >= 0 and (rises > 0 or descend(crowd[..at]))
-
     (lowest, highest) = (min(lowest, crowd[at].key), max(highest, crowd[at].key))
     rises += Int(crowd[at - 1].key < crowd[at].key)
   }
@@ -75,7 +73,6 @@ fn Dealer.arrange(edit self, edit crowd: [Entry]) {
   @next.grow_by(scale.bins, 0)
   @spare.clear()
   @spare.extend(crowd)
-  prove @spare == old crowd
   histogram.deal(@spare, scale, edit @next[base..], edit crowd)
 
   spec (dealt, stack) = (crowd, @next)
@@ -83,12 +80,12 @@ fn Dealer.arrange(edit self, edit crowd: [Entry]) {
   for bin in 0..scale.bins {
     invariant @next == stack and first == start_of(old crowd, scale, bin)
     invariant crowd[first..] == dealt[first..] and is_permutation(crowd, dealt)
+
+    // The earlier bins are done, and have only higher keys than those that are left.
     invariant descend(crowd[..first]) and every at in 0..first { scale.bin_of(crowd[at].key) < bin }
 
-    prove stack[base..][bin] == stack[base + bin]
     end = @next[base + bin]
     spec was = crowd
-    prove every at in first..end { scale.bin_of(was[at].key) == bin }
     if end > first + 1 { @arrange(edit crowd[first..end]) }
     proof bin_is_arranged(was, crowd, first, end, scale, bin)
     first = end
@@ -111,8 +108,6 @@ inline fn arrange_few(edit crowd: [Entry]) {
         every i in 0..j { i == at or j == at or crowd[i].key >= crowd[j].key }
       }
 
-      invariant every j in at + 1..next + 1 { crowd[j].key < entry.key }
-
       crowd[at] = crowd[at - 1]
       at -= 1
     }
@@ -129,7 +124,6 @@ fn Dealer.arrange_from(edit self, edit crowd: [Entry], word: Size, keyed: any Ke
   claim if word + 1 == order.words { have_word(crowd, word, order) and descend(crowd) }
 
   @arrange(edit crowd)
-  proof arranging_keeps_the_word(old crowd, crowd, word, order)
   if word + 1 == keyed.word_count() {
     proof last_word_settles_it(crowd, word, order)
     return
@@ -139,11 +133,7 @@ fn Dealer.arrange_from(edit self, edit crowd: [Entry], word: Size, keyed: any Ke
   spec sorted = crowd
   var first: Size = 0, number = 0
   while first < crowd.size {
-    invariant first <= crowd.size
-      and crowd[first..] == sorted[first..]
-      and is_permutation(who(crowd), who(sorted))
     invariant is_arranged(crowd[..first], order) and (first == 0 or crowd[first - 1].key == number)
-    invariant is_ahead_of_rest(crowd, first, order)
 
     end = end_of_tie(crowd, first)
     spec was = crowd
@@ -166,15 +156,7 @@ fn Dealer.break_tie(edit self, edit tie: [Entry], word: Size, last: Int, keyed: 
   claim tie[0].key == last + 1 and tie[tie.size - 1].key == result
 
   if tie.size > 1 {
-    for at in 0..tie.size {
-      invariant every i, entry in tie {
-        entry.member == (old tie)[i].member
-          and entry.tag == (old tie)[i].tag
-          and (i >= at or entry.key == order.key(entry.member, word))
-      }
-
-      tie[at].key = keyed.key(tie[at].member, word)
-    }
+    for at in 0..tie.size { tie[at].key = keyed.key(tie[at].member, word) }
 
     prove who(tie) == who(old tie)
     @arrange_from(edit tie, word, keyed)
@@ -183,12 +165,6 @@ fn Dealer.break_tie(edit self, edit tie: [Entry], word: Size, last: Int, keyed: 
   spec arranged = tie
   var number = last + 1, last_key = replace(edit tie[0].key, number)
   for at in 1..tie.size {
-    invariant every i, entry in tie {
-      entry.member == arranged[i].member
-        and entry.tag == arranged[i].tag
-        and (i < at or entry.key == arranged[i].key)
-    }
-
     invariant last_key == arranged[at - 1].key
       and tie[at - 1].key == number
       and tie[0].key == last + 1

@@ -40,25 +40,18 @@ pub inline fn RankPairs.put(edit self, at: u32, national: u32, provincial: u32) 
   claim every other in 0..@size { other == at or @pair(other) == (old self).pair(other) }
 
   bits = u64(national) | (u64(provincial) << @national_bits)
-  proof scaling_keeps_order(at, @size, @width)
   proof packing_reads_back(national, provincial, @national_bits, @provincial_bits, @width)
   store(edit @bytes, at * @width, @width, bits)
   prove every other in 0..@size { other == at or @pair(other) == (old self).pair(other) } by {
     scaling_keeps_order(other, at, @width)
-    scaling_keeps_order(other, @size, @width)
     same_bytes_read_alike(@bytes, old @bytes, other * @width, @width)
-    unfold @pair(other)
-    unfold (old self).pair(other)
   }
-
-  proof unfold @pair(at)
 }
 
 pub inline fn RankPairs.get(self, at: Size) -> (u32, u32) {
   require at < @size
   claim (Int(result.0), Int(result.1)) == @pair(at)
 
-  proof unfold @pair(at)
   bits = @bytes.load_le64(at * @width) & mask_of(@width)
   (low_bits(bits, @national_bits), low_bits(bits >> @national_bits, @provincial_bits))
 }
@@ -86,12 +79,7 @@ inline fn store(edit bytes: [u8], at: Size, width: Width, bits: u64) {
     k < width or (word >> (8 * k)) & 0xff == (was >> (8 * k)) & 0xff
   } by bits
 
-  prove every k in 0..8 { bytes[at + k] == (was >> (8 * k)) & 0xff } by { cases k }
   bytes.store_le64(at, word)
-  prove every k in 0..8 { bytes[at + k] == (word >> (8 * k)) & 0xff } by { cases k }
-  prove every other in at + width..at + 8 {
-    bytes[at + (other - at)] == (old bytes)[at + (other - at)]
-  }
 }
 
 proof fn packing_reads_back(
@@ -115,6 +103,4 @@ proof fn same_bytes_read_alike(a: [u8], b: [u8], at: Int, width: Width) {
   claim if every each in at..at + width { a[each] == b[each] } {
     word_at(a, at) & mask_of(width) == word_at(b, at) & mask_of(width)
   }
-
-  cases width
 }

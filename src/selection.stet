@@ -77,8 +77,6 @@ fn descend(
     bins = deal_wanted(crowd, scale, ahead, places)
     var found = List<Tie>()
     for done, bin in bins {
-      invariant found.size <= places.size
-      invariant every at, tie in found { tie.holds(places[at], all, ahead, order) }
       invariant every at in found.size..places.size {
         every earlier in 0..done { places[at] > bins[earlier].end() }
       }
@@ -107,7 +105,6 @@ fn descend(
           and every group in each { group.key == order.key(group.member, word + 1) }
       }
 
-      prove every group in shard { all.has(group) }
       var groups = List<Group>()
       groups.reserve_exact(shard.size)
       for next, group in shard {
@@ -122,24 +119,15 @@ fn descend(
 
     proof rekeying_keeps_members(crowd, rekeyed, word + 1, order)
     ties = descend(rekeyed, places, ahead, word + 1, keyed)
-    prove every at, tie in ties { tie.holds(places[at], all, ahead, order) } by {
-      same_members_count_alike(all, joined(rekeyed), order.merit(tie.member), order)
-      same_members_count_alike(all, joined(rekeyed), order.merit(tie.member) + 1, order)
-    }
 
-    proof same_members_count_alike(all, joined(rekeyed), 0, order)
     return ties
   }
 
   shard = crowd.first_where(shard => not shard.is_empty()) else panic("someone holds the place")
   tie = Tie { member: shard[0].member, end: ahead + size(crowd) }
   prove all.has(shard[0])
-  prove every group in all { order.merit(group.member) == order.merit(tie.member) } by {
-    order.compare(word, group.member, tie.member)
-  }
+  prove every group in all { order.merit(group.member) == order.merit(tie.member) }
 
-  prove at_least(all, order.merit(tie.member), order) == headcount(all)
-  prove at_least(all, order.merit(tie.member) + 1, order) == 0
   List.filled(places.partition_point(place => place <= tie.end), tie)
 }
 
@@ -156,8 +144,6 @@ fn key_range(crowd: [List<Group>]) -> (Int, Int) {
 
   var lowest = Int.max_value(), highest = 0
   for done, shard in crowd {
-    invariant every group in joined(crowd[..done]) { lowest <= group.key <= highest }
-
     for next, group in shard {
       invariant every each in joined(crowd[..done]) + shard[..next] {
         lowest <= each.key <= highest
@@ -192,7 +178,6 @@ fn deal_wanted(crowd: [List<Group>], scale: Scale, ahead: Size, places: [Size]) 
   earlier = count_earlier(crowd, scale)
   var wanted = List<Bin>(), position_of = List<u16?>.filled(scale.bins, none)
   for done, place in places {
-    invariant position_of.size == scale.bins
     invariant every at, bin in wanted {
       bin.number < scale.bins
         and position_of[bin.number] == at
@@ -267,7 +252,6 @@ fn count_earlier(crowd: [List<Group>], scale: Scale) -> List<u32> {
   // The extra bin is empty, and so accumulates the whole crowd.
   var earlier = List.filled(scale.bins + 1, u32(0))
   for done, counts in parallel.map(crowd, shard => count(shard, scale)) {
-    invariant earlier.size == scale.bins + 1
     invariant every group in joined(crowd[..done]) { 0 <= scale.bin_of(group.key) < scale.bins }
     invariant every bin in 0..scale.bins {
       earlier[bin] == count_in_bin(joined(crowd[..done]), scale, bin)
@@ -277,9 +261,7 @@ fn count_earlier(crowd: [List<Group>], scale: Scale) -> List<u32> {
   }
 
   prove before_bin(all, scale, 0) == 0 and before_bin(all, scale, scale.bins) == headcount(all)
-  prove every bin in 0..scale.bins + 1 { earlier[..bin].sum() == before_bin(all, scale, bin) } by {
-    bins_add_up(all, scale, bin - 1)
-  }
+  prove every bin in 0..scale.bins + 1 { earlier[..bin].sum() == before_bin(all, scale, bin) }
 
   histogram.accumulate(edit earlier)
   earlier

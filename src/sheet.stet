@@ -41,14 +41,8 @@ fn Spread.include(edit self, score: Thousandths) {
     if (old self).holds(other) { @holds(other) }
   }
 
-  spec unit = @unit
   @highest = max(@highest, score)
   if score % @unit != 0 { @unit = Thousandths(Int(@unit).gcd(score)) }
-  prove every other: Int {
-    if other >= 0 and other % unit == 0 { other % @unit == 0 }
-  } by {
-    multiples.divisor_divides(other, unit, @unit)
-  }
 }
 
 pub type Sheet {
@@ -188,22 +182,16 @@ fn Spread.of_subject(subject: Size, marking: Marking, blocks: [Block]) -> Spread
     and every block in blocks { result.holds_column(block, subject) }
 
   var spread = Spread { highest: marking.highest(), unit: marking.step }
-  prove every level in 0..marking.levels { spread.holds(level * marking.step) } by {
-    index_splits(level, 0, marking.step)
-  }
 
-  for at, block in blocks {
+  for block in blocks {
     invariant spread.holds_levels(marking)
-    invariant every done in 0..at { spread.holds_column(blocks[done], subject) }
 
     spec before = spread
     odds = block.odds_in(subject)
-    for position, held in odds {
+    for held in odds {
       invariant every score: Int {
         if before.holds(score) { spread.holds(score) }
       }
-
-      invariant every done in 0..position { spread.holds(odds[done].value) }
 
       spread.include(Thousandths(held.value))
     }
@@ -275,7 +263,6 @@ fn Sheet.gather_province(self, province: Size, first: Size, end: Size) -> Block 
 
     rows = @blocks[at].who_is_from(u32(province), @provinces.size)
     added = rows.map(row => Seat { block: at, row })
-    prove identical(@records_at(added), @records_from_block(province, at))
     seats.extend(added)
   }
 
@@ -307,9 +294,6 @@ pub fn Sheet.shards(self, size: Size) -> List<(Size, Size)> {
   claim divide(result, @blocks.size)
 
   count = min(@size.ceil_div(size), @blocks.size)
-  prove every at in 0..count {
-    at * @blocks.size / count <= (at + 1) * @blocks.size / count <= @blocks.size
-  }
 
   List.filled_by(count, at => (at * @blocks.size / count, (at + 1) * @blocks.size / count))
 }

@@ -67,12 +67,8 @@ pub fn find_bands(blocks: [List<u32>], tie_of: [u32], ties: Size, provinces: Siz
 
   var tally = Tally.new(ties, provinces)
   for done, placings in blocks {
-    invariant tally.has_counted(slots_of(joined(blocks[..done]), tie_of, tally.width))
-
     spec before = slots_of(joined(blocks[..done]), tie_of, tally.width)
     tally.count(placings, tie_of, proof_only(Slots { all: before }))
-    prove slots_of(joined(blocks[..done + 1]), tie_of, tally.width)
-      == before + slots_of(placings, tie_of, tally.width)
   }
 
   spec slots = slots_of(all, tie_of, tally.width)
@@ -154,13 +150,9 @@ simd fn Tally.accumulate(edit self, _slots: ProofOnly<Slots>) -> (List<Size>, Li
   }
 
   @carries.sort_by_int(at => at)
-  prove @has_counted(_slots.all)
   spec counted = @counts
   var ends = List<Size>(), bands = List.filled(@provinces, u32(0))
   var sums = List.filled(@width, u8(0)), carried: Size = 0
-  prove every province in 0..@provinces { count_above(_slots.all, 0, province, @width) == 0 } by {
-    histogram.one_more_row(_slots.all, 0, province, @width)
-  }
 
   for tie in 0..@ties {
     invariant @counts.size == counted.size
@@ -168,8 +160,12 @@ simd fn Tally.accumulate(edit self, _slots: ProofOnly<Slots>) -> (List<Size>, Li
     invariant sums.size == @width
       and bands.size == (ends.size + 1) * @provinces
       and every end in ends { end <= tie }
+
+    // The carries before `carried` are those of earlier ties, and are in the bands already.
     invariant carried <= @carries.size
       and every i, at in @carries { (at < tie * @width) == (i < carried) }
+
+    // The last band and the sums add up to everyone above this tie.
     invariant every province in 0..@provinces {
       bands[bands.size - @provinces + province] + sums[province]
         == count_above(_slots.all, tie, province, @width)
@@ -179,8 +175,6 @@ simd fn Tally.accumulate(edit self, _slots: ProofOnly<Slots>) -> (List<Size>, Li
       is_accumulated(@counts, ends, bands, done, _slots.all, @provinces, @width)
     }
 
-    proof scaling_keeps_order(tie, @ties, @width)
-    spec (was, was_ends, was_bands, was_sums) = (@counts, ends, bands, sums)
     first = tie * @width
     has_wrapped = add_row(edit @counts[first..first + @width], edit sums)
     prove every province in 0..@provinces {
@@ -192,14 +186,6 @@ simd fn Tally.accumulate(edit self, _slots: ProofOnly<Slots>) -> (List<Size>, Li
       histogram.one_more_row(_slots.all, tie, province, @width)
     }
 
-    prove every province in 0..@width {
-      @counts[first + province] == was_sums[province]
-        and sums[province] == was_sums[province] +% counted[first + province]
-        and (has_wrapped or sums[province] == was_sums[province] + counted[first + province])
-    } by {
-      prove was[first..first + @width][province] == counted[first + province]
-    }
-
     if has_wrapped or (@carries.get(carried) is some(at) and at < first + @width) {
       // The next band starts after this tie.
       start_band(edit bands, @counts[first..first + @width], sums, @provinces)
@@ -208,14 +194,6 @@ simd fn Tally.accumulate(edit self, _slots: ProofOnly<Slots>) -> (List<Size>, Li
       sums.fill(0)
     } else {
       prove every province in 0..@provinces { carries_at(@carries, first + province) == 0 }
-    }
-
-    prove every done in 0..tie + 1 {
-      is_accumulated(@counts, ends, bands, done, _slots.all, @provinces, @width)
-    } by {
-      stays_accumulated(
-        was, was_ends, was_bands, @counts, ends, bands, done, tie, _slots.all, @provinces, @width,
-      )
     }
   }
 
@@ -237,12 +215,6 @@ inline fn start_band(edit bands: List<u32>, before: [u8], after: [u8], provinces
   }
 
   for province in 0..provinces {
-    invariant bands.size == size + province and (old bands).is_prefix_of(bands)
-    invariant every done in 0..province {
-      bands[size + done]
-        == bands[size - provinces + done] + before[done] + (after[done] -% before[done])
-    }
-
     count = after[province] -% before[province]
     bands.push(bands[bands.size - provinces] + before[province] + count)
   }
@@ -269,20 +241,11 @@ inline fn add_carries(
   }
 
   var next = carried
-  prove every slot in first..end { carries_at(carries[..next], slot) == 0 }
   while carries.get(next) is some(at) and at < end {
-    invariant carried <= next <= carries.size and every i in 0..next { carries[i] < end }
-    invariant every each, count in bands {
-      count
-        == (old bands)[each]
-          + if each < last { 0 } else { 256 * carries_at(carries[..next], first + each - last) }
-    }
-
     bands[bands.size - provinces + at - first] += 256
     next += 1
   }
 
-  prove every slot in first..end { carries_at(carries[next..], slot) == 0 }
   next
 }
 
@@ -294,31 +257,8 @@ inline fn add_row(edit row: [u8], edit sums: [u8]) -> Bool {
 
   var wrapped: u32 = 0
   for first in 0..row.size by vector_bytes {
-    invariant every at in 0..min(first, row.size) {
-      is_added(at, old row, old sums, row, sums, wrapped != 0)
-    }
-
-    invariant every at in first..row.size {
-      row[at] == (old row)[at] and sums[at] == (old sums)[at]
-    }
-
-    spec (was_row, was_sums, had_wrapped) = (row, sums, wrapped)
     mask = add_vector(edit row[first..first + vector_bytes], edit sums[first..first + vector_bytes])
     wrapped |= mask
-    prove (wrapped != 0) == (had_wrapped != 0 or mask != 0)
-    prove every at in first..first + vector_bytes {
-      is_added(at, old row, old sums, row, sums, mask != 0)
-    } by {
-      end = first + vector_bytes
-      prove is_added(
-        at - first,
-        was_row[first..end],
-        was_sums[first..end],
-        row[first..end],
-        sums[first..end],
-        mask != 0,
-      )
-    }
   }
 
   wrapped != 0
@@ -334,8 +274,5 @@ inline fn add_vector(edit counts: [u8], edit sums: [u8]) -> u32 {
   for k in 0..vector_bytes { after[k] = before[k] +% counts[k] }
   for k in 0..vector_bytes { counts[k] = before[k] }
   for k in 0..vector_bytes { sums[k] = after[k] }
-  mask = masks.bitmask_x32(k => after[k] < before[k])
-  proof zero_has_no_bits()
-  prove every k in 0..vector_bytes { has_bit32(mask, k) == (after[k] < before[k]) }
-  mask
+  masks.bitmask_x32(k => after[k] < before[k])
 }

@@ -78,7 +78,6 @@ pub fn Ties.find(
   spec (listed, order) = (groups, roster.order())
   proof roster.is_in_order()
   ordering.arrange(edit groups, tuning.few, roster)
-  proof ordering.nobody_is_new(listed, groups)
   ties = Ties.number(groups, grid.size(), roster)
   proof {
     ordering.nobody_is_new(groups, listed)
@@ -119,8 +118,7 @@ fn Ties.number(groups: [Group], cells: Size, roster: Roster) -> Ties {
   // If keys are one word, those from this one up have the last total.
   var lowest_key = 0, first: Size = 0
   while first < groups.size {
-    invariant first <= groups.size
-      and (first == 0 or first == groups.size or groups[first - 1].key != groups[first].key)
+    // The groups before `first` are whole ties, and have their numbers.
     invariant ties.of_cell.size == cells and ties.has_numbered(groups, first, roster)
     invariant first == 0 or ties.totals.last()?.value == total_of(groups[first - 1], roster)
     invariant first == 0
@@ -159,13 +157,7 @@ inline fn assign(tie: [Group], number: u32, edit of_cell: [u32]) -> u32 {
   }
 
   var size: u32 = 0
-  for done, group in tie {
-    invariant size == headcount(tie[..done])
-      and every at in 0..done { of_cell.get(tie[at].member) == number }
-    invariant every cell, now in of_cell {
-      now == (old of_cell)[cell] or any each in tie { each.member == cell }
-    }
-
+  for group in tie {
     of_cell[group.member] = number
     size += group.tag
   }

@@ -47,7 +47,6 @@ proof fn shards_list_the_field(
   if count > 0 {
     shards_list_the_field(sheet, combination, key, shards, ranges, count - 1)
     rules.fields_join(sheet, combination, ranges[count - 1].0, ranges[count - 1].1)
-    prove joined(shards[..count]) == joined(shards[..count - 1]) + shards[count - 1]
   }
 }
 
@@ -74,11 +73,6 @@ proof fn listing_counts_the_field(
       least,
     )
   }
-}
-
-proof fn nobody_is_admitted(places: Int, field: [Scores], combination: Combination) {
-  require places == 0 or field.size == 0
-  claim Cutoff { admitted: 0, last: none }.is_right(places, field, combination)
 }
 
 proof fn higher_bars_pass_fewer(field: [Scores], combination: Combination, low: Int, high: Int) {
@@ -120,9 +114,6 @@ proof fn last_tie_is_the_cutoff(
     is_admitted(mine, places, field, combination) == (merit.merit(combination, mine) >= bar)
   } by {
     merit.rank_counts_higher_merits(sheet, combination, field, mine)
-    higher_bars_pass_fewer(field, combination, bar + 1, merit.merit(combination, mine) + 1)
-    higher_bars_pass_fewer(field, combination, merit.merit(combination, mine) + 1, bar)
-    higher_bars_pass_fewer(field, combination, bar, bar)
   }
 
   count_same(
@@ -133,7 +124,6 @@ proof fn last_tie_is_the_cutoff(
   higher_bars_pass_fewer(field, combination, bar, bar)
   if field.first_where(theirs => merit.merit(combination, theirs) == bar) is some(theirs) {
     merit.merits_follow_the_rule(sheet, combination, theirs, last)
-    prove cutoff.last is some(marks) and marks.are_of(theirs, combination)
     prove every mine in field {
       is_admitted(mine, places, field, combination) == (combination.lead(mine, theirs) >= 0)
     } by {

@@ -142,8 +142,6 @@ proof fn along_a_run(
     == formula.exact(regular_scores(markings, subjects, number * marking.levels))
       + level * (formula.factor_of(last) * marking.step)
 
-  index_splits(number, level, marking.levels)
-  index_splits(number, 0, marking.levels)
   last_digit_adds(formula, markings, subjects, number * marking.levels + level)
   last_digit_adds(formula, markings, subjects, number * marking.levels)
 }
@@ -162,8 +160,6 @@ proof fn digits_read_back(block: Block, subjects: [Size], row: Int) {
     (others, levels) = (subjects[..subjects.size - 1], block.markings[last].levels)
     digits_read_back(block, others, row)
     block.scores_are_known(last, row)
-    index_splits(number_of(block, others, row), block.code(last, row), levels)
-    scaling_keeps_order(number_of(block, others, row), cell_count(block.markings, others), levels)
   }
 }
 
@@ -260,12 +256,7 @@ proof fn regular_scores_are_allowed(sheet: Sheet, subjects: [Size], cell: Int) {
       subjects[..subjects.size - 1],
       cell / sheet.markings[last].levels,
     )
-    prove sheet.spreads[last].holds_levels(sheet.markings[last])
     prove sheet.spreads[last].holds(cell % sheet.markings[last].levels * sheet.markings[last].step)
-  } else {
-    prove every subject in 0..sheet.spreads.size {
-      regular_scores(sheet.markings, subjects, cell).of(subject) == 0
-    }
   }
 }
 
@@ -499,12 +490,5 @@ pub proof fn Grid.census_lists_the_field(
   if end > 0 {
     @census_lists_the_field(census, sheet, combination, end - 1)
     @census_lists_a_block(census, sheet, combination, end - 1)
-    prove all
-      == census.placings[..end - 1].flat_map(placings => placings) + census.placings[end - 1]
-    prove identical(
-      rules.field_in(sheet, combination, 0, end),
-      rules.field_in(sheet, combination, 0, end - 1)
-        + rules.field_in_block(sheet, combination, end - 1),
-    )
   }
 }

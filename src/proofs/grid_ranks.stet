@@ -43,11 +43,7 @@ proof fn earlier_ties_are_ahead(
 
   if placings.last() is some(last) {
     theirs = field[field.size - 1]
-    prove grid.is_placing_of(last, theirs, counts, sheet, combination)
-    merit.alike_scores_have_one_merit(combination, grid.scores(sheet, placing / 256), mine)
     merit.alike_scores_have_one_merit(combination, grid.scores(sheet, last / 256), theirs)
-    prove (ties.of_cell[last / 256] < ties.of_cell[placing / 256])
-      == (merit.merit(combination, theirs) > merit.merit(combination, mine))
     earlier_ties_are_ahead(
       placing,
       mine,
@@ -132,7 +128,6 @@ proof fn block_has_results(
       combination,
     )
   } by {
-    prove sheet.allows(mine)
     candidate_has_results(
       ranks,
       census,
@@ -175,7 +170,6 @@ proof fn candidate_has_results(
   (grid, field, cell) = (ranks.grid, rules.field(sheet, combination), Int(placing) / 256)
   merit.field_is_allowed(sheet, combination, 0, sheet.blocks.size)
   merit.alike_scores_have_one_merit(combination, grid.scores(sheet, cell), mine)
-  merit.rank_counts_higher_merits(sheet, combination, field, mine)
   merit.rank_counts_higher_merits(
     sheet,
     combination,
@@ -193,14 +187,5 @@ proof fn candidate_has_results(
     ties,
     sheet,
     combination,
-  )
-  prove ties.describe(cell, rank(mine, field, combination) - 1, combination.total.exact(mine))
-  prove is_place_of(
-    ties.of_cell[cell],
-    ranks.places[cell],
-    ranks.stretches,
-    ties,
-    bands.ends,
-    sheet.provinces.size,
   )
 }

@@ -49,20 +49,9 @@ proof fn bins_hold_everyone(
 
   if count > 0 {
     bins_hold_everyone(entries, scale, ends, dealt, count - 1)
-    prove is_dealt(entries, scale, entries.size, count - 1, ends[count - 1], dealt)
-    one_more_bin(entries, scale, count - 1)
     prove dealt[..start_of(entries, scale, count)]
       == dealt[..start_of(entries, scale, count - 1)] + in_bin(entries, scale, count - 1)
   }
-}
-
-proof fn one_more_bin(entries: [Entry], scale: Scale, bin: Int) {
-  claim is_permutation(
-    entries.filter(entry => scale.bin_of(entry.key) < bin) + in_bin(entries, scale, bin),
-    entries.filter(entry => scale.bin_of(entry.key) < bin + 1),
-  )
-
-  if entries.size > 0 { one_more_bin(entries[..entries.size - 1], scale, bin) }
 }
 
 pub proof fn one_more_row(items: [Int], row: Int, column: Int, width: Int) {
@@ -71,7 +60,6 @@ pub proof fn one_more_row(items: [Int], row: Int, column: Int, width: Int) {
   claim count_above(items, row + 1, column, width)
     == count_above(items, row, column, width) + items.count_of(row * width + column)
 
-  index_splits(row, column, width)
   if items.size > 0 { one_more_row(items[..items.size - 1], row, column, width) }
 }
 

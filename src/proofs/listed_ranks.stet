@@ -247,22 +247,13 @@ proof fn columns_add_up(ahead: [u32], slots: [Int], bin: Int, width: Int, column
   require every province, count in ahead { count == count_above(slots, bin, province, width) }
   claim ahead[..columns].sum(count => Int(count)) == count_left_of(slots, bin, columns, width)
 
-  if columns > 0 {
-    columns_add_up(ahead, slots, bin, width, columns - 1)
-    one_more_column(slots, bin, columns - 1, width)
-  }
+  if columns > 0 { columns_add_up(ahead, slots, bin, width, columns - 1) }
 }
 
 spec fn count_left_of(slots: [Int], bin: Int, column: Int, width: Int) -> Int {
   require width >= 1
 
   slots.count(slot => slot >= 0 and slot / width < bin and slot % width < column)
-}
-
-proof fn one_more_column(slots: [Int], bin: Int, column: Int, width: Int) {
-  require width >= 1
-  claim count_left_of(slots, bin, column + 1, width)
-    == count_left_of(slots, bin, column, width) + count_above(slots, bin, column, width)
 }
 
 proof fn counts_split_at_bin(

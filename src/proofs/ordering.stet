@@ -18,40 +18,11 @@ proof fn bin_is_arranged(was: [Entry], now: [Entry], first: Int, end: Int, scale
   require every at in first..end { scale.bin_of(was[at].key) == bin }
   claim is_permutation(now, was) and descend(now[..end])
   claim every at in 0..end { scale.bin_of(now[at].key) <= bin }
-
-  prove now == now[..first] + now[first..end] + now[end..]
-    and was == was[..first] + was[first..end] + was[end..]
-
-  permutation_all(now[first..end], was[first..end], entry => scale.bin_of(entry.key) == bin)
-  prove every j in first..end {
-    every i in 0..first { now[i].key > now[j].key }
-  } by {
-    prove scale.bin_of(now[first..end][j - first].key) == bin
-    histogram.earlier_bins_are_ahead(scale, now[i].key, now[j].key)
-  }
-}
-
-proof fn arranging_keeps_the_word(was: [Entry], now: [Entry], word: Int, order: Order) {
-  require is_permutation(now, was), have_word(was, word, order)
-  claim have_word(now, word, order) and is_permutation(who(now), who(was))
-
-  permutation_map(now, was, entry => (entry.member, entry.tag))
-  prove every entry in now { was.has(entry) }
 }
 
 proof fn last_word_settles_it(crowd: [Entry], word: Int, order: Order) {
   require order.is_keyed(), have_word(crowd, word, order), descend(crowd), word + 1 == order.words
   claim is_arranged(crowd, order)
-
-  prove every j in 0..crowd.size {
-    every i in 0..j {
-      order.merit(crowd[i].member) >= order.merit(crowd[j].member)
-        and (crowd[i].key == crowd[j].key)
-          == (order.merit(crowd[i].member) == order.merit(crowd[j].member))
-    }
-  } by {
-    order.compare(word, crowd[i].member, crowd[j].member)
-  }
 }
 
 spec fn are_tied_before(entries: [Entry], word: Int, order: Order) -> Bool {
@@ -82,13 +53,6 @@ proof fn run_is_tied_so_far(
   require end == crowd.size or crowd[end].key != crowd[first].key
   require is_ahead_of_rest(crowd, first, order)
   claim are_tied_before(crowd[first..end], word + 1, order) and is_ahead_of_rest(crowd, end, order)
-
-  prove every at in first..crowd.size { crowd[at] == sorted[at] }
-  prove every j in end..crowd.size {
-    every i in first..end { order.merit(crowd[i].member) > order.merit(crowd[j].member) }
-  } by {
-    order.compare(word, sorted[i].member, sorted[j].member)
-  }
 }
 
 // Everyone in `now` is somewhere in `was`.
@@ -97,12 +61,6 @@ pub proof fn nobody_is_new(was: [Entry], now: [Entry]) {
   claim now.size == was.size
   claim every entry in now {
     any earlier in was { earlier.member == entry.member and earlier.tag == entry.tag }
-  }
-
-  prove every at, entry in now {
-    any earlier in was { earlier.member == entry.member and earlier.tag == entry.tag }
-  } by {
-    prove who(was).has(who(now)[at])
   }
 }
 
@@ -119,14 +77,6 @@ proof fn tie_is_in_place(was: [Entry], now: [Entry], first: Int, end: Int, order
   prove who(was) == who(was[..first]) + who(was[first..end]) + who(was[end..])
 
   nobody_is_new(was[first..end], now[first..end])
-  prove every at in first..end {
-    any earlier in first..end { was[earlier].member == now[at].member }
-  } by {
-    prove now[first..end][at - first] == now[at]
-  }
-
-  prove every at in 0..now.size { first <= at < end or now[at] == was[at] }
-  prove is_ahead_of_rest(now, first, order)
 }
 
 // A run of equal keys is a whole tie.
@@ -141,6 +91,4 @@ pub proof fn run_is_a_tie(arranged: [Entry], first: Int, end: Int, order: Order)
     (order.merit(entry.member) > merit) == (at < first)
       and (order.merit(entry.member) < merit) == (at >= end)
   }
-
-  prove every at in first..end { order.merit(arranged[at].member) == merit }
 }

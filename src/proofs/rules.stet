@@ -19,8 +19,6 @@ pub proof fn fields_join(sheet: Sheet, combination: Combination, middle: Int, en
     field_in(sheet, combination, 0, end),
     field_in(sheet, combination, 0, middle) + field_in(sheet, combination, middle, end),
   )
-
-  range_list_join(0, middle, end)
 }
 
 pub proof fn block_is_in_the_field(sheet: Sheet, combination: Combination, at: Int) {
@@ -36,10 +34,6 @@ pub proof fn block_is_in_the_field(sheet: Sheet, combination: Combination, at: I
   }
 
   fields_join(sheet, combination, at + 1, sheet.blocks.size)
-  prove identical(
-    field_in(sheet, combination, 0, at + 1),
-    field_in(sheet, combination, 0, at) + own,
-  )
 }
 
 pub proof fn everyone_has_a_province(sheet: Sheet, combination: Combination, end: Int) {
@@ -51,11 +45,6 @@ pub proof fn everyone_has_a_province(sheet: Sheet, combination: Combination, end
   if end > 0 {
     (block, own) = (sheet.blocks[end - 1], field_in_block(sheet, combination, end - 1))
     everyone_has_a_province(sheet, combination, end - 1)
-    prove block.has_provinces(sheet.provinces.size)
-      and block.markings.size == sheet.subjects.size + 1
-    prove every row in 0..block.size {
-      0 <= sheet.province_of(block.scores(row)) < sheet.provinces.size
-    }
 
     prove every scores in own { 0 <= sheet.province_of(scores) < sheet.provinces.size }
     prove identical(
@@ -77,12 +66,6 @@ proof fn no_lead_without_a_higher_score(
 
   if count > 0 {
     no_lead_without_a_higher_score(mine, theirs, combination, count - 1)
-  } else {
-    sum_le(
-      combination.total.terms,
-      term => term.factor * theirs.of(term.subject),
-      term => term.factor * mine.of(term.subject),
-    )
   }
 }
 
@@ -114,17 +97,4 @@ proof fn ranks_follow_the_lead(
   merit.merits_follow_the_rule(sheet, combination, theirs, mine)
   merit.rank_counts_higher_merits(sheet, combination, field, mine)
   merit.rank_counts_higher_merits(sheet, combination, field, theirs)
-  passing_counts(field, combination, mine, merit.merit(combination, theirs))
-}
-
-proof fn passing_counts(field: [Scores], combination: Combination, mine: Scores, lower: Int) {
-  spec own = merit.merit(combination, mine)
-  claim if own >= lower {
-    count_from(field, combination, own + 1) + Int(own > lower and field.has(mine))
-      <= count_from(field, combination, lower + 1)
-  }
-
-  if field.size > 0 {
-    passing_counts(field[..field.size - 1], combination, mine, lower)
-  }
 }

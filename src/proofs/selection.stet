@@ -46,7 +46,6 @@ proof fn holds_in_crowd(
     } by {
       order.compare(word, group.member, own.member)
       histogram.earlier_bins_are_ahead(scale, group.key, own.key)
-      histogram.earlier_bins_are_ahead(scale, own.key, group.key)
     }
 
     count_splits_at_bin(all, scale, bin.number, merit, order)
@@ -90,14 +89,5 @@ proof fn rekeying_keeps_members(
 
   if crowd.size > 0 {
     rekeying_keeps_members(crowd[..crowd.size - 1], rekeyed[..crowd.size - 1], word, order)
-  }
-}
-
-proof fn same_members_count_alike(a: [Group], b: [Group], merit: Int, order: Order) {
-  require have_same_members(a, b)
-  claim at_least(a, merit, order) == at_least(b, merit, order) and headcount(a) == headcount(b)
-
-  if a.size > 0 {
-    same_members_count_alike(a[..a.size - 1], b[..a.size - 1], merit, order)
   }
 }

@@ -61,43 +61,6 @@ spec fn is_accumulated(
   }
 }
 
-// Working on a tie settles its row, and leaves the earlier ones settled.
-proof fn stays_accumulated(
-  was: [u8],
-  was_ends: [Size],
-  was_bands: [u32],
-  counts: [u8],
-  ends: [Size],
-  bands: [u32],
-  done: Int,
-  tie: Int,
-  slots: [Int],
-  provinces: Int,
-  width: Int,
-) {
-  require 0 <= done <= tie,
-    0 <= provinces <= width,
-    counts.size == was.size,
-    tie * width + width <= was.size
-  require every at in 0..tie * width { counts[at] == was[at] }
-  require was_bands.is_prefix_of(bands), was_bands.size == (was_ends.size + 1) * provinces
-  require ends == was_ends or ends == was_ends + [tie + 1], every end in was_ends { end <= tie }
-  require done == tie or is_accumulated(was, was_ends, was_bands, done, slots, provinces, width)
-  require every province in 0..provinces {
-    was_bands[was_bands.size - provinces + province] + counts[tie * width + province]
-      == count_above(slots, tie, province, width)
-  }
-
-  claim is_accumulated(counts, ends, bands, done, slots, provinces, width)
-
-  scaling_keeps_order(done, tie, width)
-  prove every band in 0..ends.size + 1 {
-    if is_in_band(done, band, ends) {
-      is_in_band(done, band, was_ends) and (done < tie or band == was_ends.size)
-    }
-  }
-}
-
 proof fn slots_count_the_placings(mine: u32, placings: [u32], tie_of: [u32], width: Int) {
   require width >= 1, every placing in placings { placing % 256 < width }
   claim count_above(slots_of(placings, tie_of, width), tie_at(mine, tie_of), mine % 256, width)

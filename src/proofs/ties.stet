@@ -37,8 +37,6 @@ proof fn order_does_not_matter(a: [Group], b: [Group], least: Int, order: Order)
 
   prove at_least(a, least, order)
     == who(a).sum(each => if order.merit(each.0) >= least { Int(each.1) } else { 0 })
-  prove at_least(b, least, order)
-    == who(b).sum(each => if order.merit(each.0) >= least { Int(each.1) } else { 0 })
 }
 
 spec fn is_a_tie(groups: [Group], first: Int, end: Int, roster: Roster) -> Bool {
@@ -84,11 +82,6 @@ proof fn near_keys_have_one_total(higher: Group, lower: Group, roster: Roster) {
   }
 
   roster.is_in_order()
-  order.compare(0, higher.member, lower.member)
-  order.compare(0, lower.member, higher.member)
-  if lower.key >= higher.key / radix * radix {
-    division_is_unique(lower.key, radix, higher.key / radix, lower.key - higher.key / radix * radix)
-  }
 }
 
 proof fn the_better_come_first(groups: [Group], first: Int, least: Int, order: Order) {
@@ -126,31 +119,7 @@ proof fn one_more_tie(was: Ties, now: Ties, groups: [Group], first: Int, end: In
 
   order = roster.order()
   the_better_come_first(groups, first, order.merit(groups[first].member) + 1, order)
-  prove every at in first..end { groups[first..end][at - first] == groups[at] }
   prove every at in 0..first {
     now.of_cell.get(groups[at].member) == was.of_cell.get(groups[at].member)
-  }
-
-  prove now.sizes == was.sizes + [now.sizes[number]]
-    and groups[..end] == groups[..first] + groups[first..end]
-  prove every at in 0..end {
-    now.describe(
-      groups[at].member,
-      at_least(groups, order.merit(groups[at].member) + 1, order),
-      total_of(groups[at], roster),
-    )
-  } by {
-    if at < first {
-      prove was.describe(
-        groups[at].member,
-        at_least(groups, order.merit(groups[at].member) + 1, order),
-        total_of(groups[at], roster),
-      )
-      tie = was.of_cell[groups[at].member]
-      prove now.sizes[..tie] == was.sizes[..tie]
-      prove every position in 0..now.totals.size {
-        if has_total(tie, position, now.totals) { has_total(tie, position, was.totals) }
-      }
-    }
   }
 }
