@@ -1,5 +1,7 @@
 // A run of candidates, with a byte for each score. There's a column for each subject, and then one
 // for the number of the candidate's province.
+part proofs/block
+
 import masks
 import cpu/simd512
 import ./ids { Counted, Ids }
@@ -29,32 +31,6 @@ pub type Block {
   claim every column, marking in @markings {
     every at in column * @size..(column + 1) * @size { marking.has_code(@codes[at]) }
   }
-
-spec fn odds_ascend(odds: [Odd]) -> Bool {
-  every j in 0..odds.size {
-    every i in 0..j { odds[i].at < odds[j].at }
-  }
-}
-
-spec fn is_held(odds: [Odd], at: Int) -> Bool {
-  any held in odds { held.at == at }
-}
-
-// If any odd code has no value, there are more of those codes than values.
-proof fn count_finds_lost_values(codes: [u8], odds: [Odd]) {
-  require odds_ascend(odds), every held in odds { held.at < codes.size and codes[held.at] == odd }
-  decreases codes.size
-  claim codes.count(code => code == odd) >= odds.size
-  claim every at in 0..codes.size {
-    if codes[at] == odd and not is_held(odds, at) { codes.count(code => code == odd) > odds.size }
-  }
-
-  if codes.size > 0 {
-    last = codes.size - 1
-    is_last_held = odds.size > 0 and odds[odds.size - 1].at == last
-    count_finds_lost_values(codes[..last], odds[..odds.size - Int(is_last_held)])
-  }
-}
 
 // What the codes mean. Every claim about a total, a rank or a cutoff comes down to `has_score` and
 // `score`. There's no score outside of the block.
@@ -127,12 +103,6 @@ pub spec fn Block.records(self, end: Int) -> [Record] {
   range_list(0, end).map(row => @record(row))
 }
 
-pub proof fn Block.copies_have_one_record(self, other: Block, row: Int, other_row: Int) {
-  require @markings.size == other.markings.size
-  require every column in 0..@markings.size { @agrees_with(other, column, row, other_row) }
-  claim identical(@record(row), other.record(other_row))
-}
-
 pub spec fn Block.has_scores(self, subjects: [Size], row: Int) -> Bool {
   every subject in subjects { @has_score(subject, row) }
 }
@@ -200,12 +170,6 @@ pub fn Block.gather(blocks: [Block], seats: [Seat], markings: [Marking]) -> Bloc
   Block.new(:counted(Counted { first: 0, size: seats.size, width: 10 }), markings, codes, odds)
 }
 
-spec fn is_copy(codes: [u8], odds: [Odd], at: Int, block: Block, column: Int, row: Int) -> Bool {
-  0 <= at < codes.size
-    and codes[at] == block.code(column, row)
-    and (codes[at] != odd or odd_score(odds, at) == block.score(column, row))
-}
-
 pub inline fn Block.province_column(self) -> Size { @markings.size - 1 }
 pub inline fn Block.codes_in(self, column: Size) -> [u8] { @codes.chunk(column, @size) }
 
@@ -227,18 +191,6 @@ pub inline fn Block.rows_in_group(self, first: Size) -> u64 {
   claim every k in 0..64 { has_bit(result, k) == (first + k < @size) }
 
   u64.max_value() >> (64 - min(@size - first, 64))
-}
-
-// Every score is a level of its marking or one of the column's odd values.
-pub proof fn Block.scores_are_known(self, column: Size, row: Int) {
-  require column < @markings.size
-  claim if @code(column, row) == odd {
-    any held in @odds_in(column) {
-      held.at == column * @size + row and held.value == @score(column, row)
-    }
-  }
-
-  claim @markings[column].has_code(@code(column, row))
 }
 
 pub fn Block.odds_in(self, column: Size) -> [Odd] {
@@ -497,30 +449,6 @@ pub spec fn Block.sat_oddly(self, subjects: [Size], row: Int) -> Bool {
 
 pub spec fn Block.rows_sat_oddly(self, subjects: [Size], end: Int) -> [Int] {
   range_list(0, end).filter(row => @sat_oddly(subjects, row))
-}
-
-proof fn is_every_odd_row(block: Block, subjects: [Size], rows: [Size], end: Int) {
-  require end >= 0,
-    every j in 0..rows.size {
-      every i in 0..j { rows[i] < rows[j] }
-    }
-
-  require every row in rows { row < end and block.sat_oddly(subjects, row) }
-  require every row in 0..end {
-    if block.sat_oddly(subjects, row) { rows.has(row) }
-  }
-
-  decreases end
-  claim rows == block.rows_sat_oddly(subjects, end)
-
-  if end > 0 {
-    is_every_odd_row(
-      block,
-      subjects,
-      rows[..rows.size - Int(block.sat_oddly(subjects, end - 1))],
-      end - 1,
-    )
-  }
 }
 
 // Adds a multiple of each row's value to its sum, or nothing for an absence.
