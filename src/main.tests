@@ -108,6 +108,19 @@ test "a run that's refused says why, and leaves the files as they were" with sce
   })
 }
 
+test "an option that takes one value is refused if it's given twice" with scenarios {
+  with_tool(() => {
+    write_file("later", "id,subject,score\n001,math,1\n")
+    expect run_command("standings scores rules --appeals appeals --appeals later")
+      == refused(2, "--appeals was given twice (see --help)")
+    expect run_command("cutoffs scores rules --places 1 --province Hue --province Hanoi")
+      == refused(2, "--province was given twice (see --help)")
+    expect run_command("-o first standings scores rules --out second")
+      == refused(2, "--out was given twice (see --help)")
+    expect read_file("first") is none and read_file("second") is none
+  })
+}
+
 test "after a kill, a power cut or a failing disk, the results are all old or all new"
     with scenarios {
   command = each("standings", "cutoffs --places 2")
