@@ -152,7 +152,7 @@ fn report(exit_code: u8, message: Str) -> u8 {
 }
 
 fn main() -> u8 {
-  options = cli.read<Options>("ranks") catch e { return cli.report(e) }
+  options = cli.read<Options>("ranks", reject_repeats: true) catch e { return cli.report(e) }
   run(options) catch e {
     return match e {
       Refusal(:mistake(message)) => report(1, message)
