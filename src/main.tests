@@ -1,5 +1,7 @@
 // These tests run the real main on a simulated machine.
-import server/scenarios { CommandResult, check_all_or_nothing, read_file, run_command, write_file }
+import server/scenarios {
+  CommandResult, check_all_or_nothing, main_host, read_file, run_command, write_file,
+}
 import ./plain { Exam }
 import ./samples
 
@@ -105,6 +107,15 @@ test "a run that's refused says why, and leaves the files as they were" with sce
     expect run_command("standings scores rules -o results --threads 0").exit_code == 2
     expect run_command("standings scores rules -o nowhere/results").exit_code == 3
     expect read_file("results") == "earlier" and read_file("scores") == example_scores.utf8()
+  })
+}
+
+test "scores that may not be read aren't blamed on the results" with scenarios {
+  with_tool(() => {
+    write_file("results", "earlier")
+    main_host().edit_disk(disk => disk.denied.push("scores"))
+    expect run_command("standings scores rules -o results")
+      == refused(2, "scores: access is denied")
   })
 }
 
