@@ -1,4 +1,5 @@
 // These tests run the real main on a simulated machine.
+import file_details
 import server/scenarios {
   CommandResult, check_all_or_nothing, main_host, read_file, run_command, write_file,
 }
@@ -116,6 +117,45 @@ test "scores that may not be read aren't blamed on the results" with scenarios {
     main_host().edit_disk(disk => disk.denied.push("scores"))
     expect run_command("standings scores rules -o results")
       == refused(2, "scores: access is denied")
+  })
+}
+
+type Trouble = no_folder | is_folder | below_a_file | denied | loop_of_links
+
+// Returns a path that can be neither read nor written.
+fn path_with(trouble: Trouble) -> Text {
+  match trouble {
+    :no_folder => return "nowhere/bad"
+    :below_a_file => return "rules/bad"
+    :is_folder => write_file("bad/inside", "")
+    :denied => main_host().edit_disk(disk => disk.denied.push("bad"))
+    :loop_of_links => file_details.make_symlink("bad", "bad")
+  }
+
+  "bad"
+}
+
+test "any input that can't be read ends the run with 2, and is named" with scenarios {
+  (trouble, position) = (each(Trouble.all), each(0..3))
+  (command, out) = (each("standings", "cutoffs --places 2"), each("", " -o results"))
+  with_tool(() => {
+    write_file("results", "earlier")
+    var files: List<Text> = ["scores", "rules", "appeals"]
+    files[position] = path_with(trouble)
+    ended = run_command("{command} {files[0]} {files[1]} --appeals {files[2]}{out}")
+    expect ended.exit_code == 2 and ended.stderr.starts_with("ranks: {files[position]}: ")
+    expect ended.stdout == "" and read_file("results") == "earlier"
+  })
+}
+
+test "any --out that can't be written ends the run with 3, and is named" with scenarios {
+  trouble = each(Trouble.all)
+  command = each("standings scores rules", "cutoffs scores rules --places 2", "generate")
+  with_tool(() => {
+    out = path_with(trouble)
+    ended = run_command("{command} -o {out}")
+    expect ended.exit_code == 3
+    expect ended.stderr.starts_with("ranks: couldn't write the results: {out}")
   })
 }
 
