@@ -55,7 +55,11 @@ Generate is cli.Cli
 type Refusal = mistake(Text) | cannot_start(Text)
 
 fn refuse_to_replace(file: cli.File, out: Path?) {
-  if out is some(path) and io.is_same_file(path, file.path()) {
+  path = out else return
+
+  // Once the input has been looked up, a failure to compare the two is the output's.
+  _ = io.stat(file.path()) catch e { fail Refusal.cannot_start(e.unquoted()) }
+  if io.is_same_file(path, file.path()) {
     fail Refusal.cannot_start("--out would replace the input {file.text()}")
   }
 }
