@@ -8,6 +8,16 @@
    one of the weighted ones. Missing it excludes the candidate too, since any other choice would have
    to make up a score for them.
 3. **What are the file formats and the scale of the scores?** SPEC.md gives none, so README.md does.
+   No paper has a top mark, so 85 typed for 8.5 is accepted, and ranks first. The alternative is to
+   state each subject's top mark, and refuse anything above it.
+4. **Should a file that may have been cut short be refused?** The last line needn't end with a line
+   break, as hand-written files often don't. So a copy that stops in a line's last field, or at its
+   end, is ranked with no warning: the later lines are lost, and an appeal that's cut to
+   `002,physics,` makes the candidate absent. Rule 7 doesn't catch that. Requiring the line break
+   would catch most such cuts, and only a stated number of lines would catch them all.
+5. **Are provinces whose names look alike the same?** Names are compared exactly. So `Huế` with a
+   combining accent, with a no-break space after it or in lower case is another province, with ranks
+   of its own, and there's no warning. The alternative is to refuse such names, or to merge them.
 
 ## Rules that must always hold
 1. My rank is one more than the number of candidates strictly ahead of me, in the nation and in my
@@ -20,3 +30,7 @@
 5. A cutoff never admits one of two fully tied candidates without the other.
 6. After appeals, the results are those that the corrected scores would have given from the start.
 7. A mistake in the input, or a run that fails, never replaces good results with wrong or partial ones.
+
+## Other rules
+- A combination has no way to quote a subject's name, so one such as `C++` has to be renamed before it
+  can be added to a total.
