@@ -111,6 +111,42 @@ test "a run that's refused says why, and leaves the files as they were" with sce
   })
 }
 
+test "one province in two spellings is refused, even outside the --province" with scenarios {
+  with_tool(() => {
+    write_file("rules", "M = math\n")
+    write_file("scores", "id,province,math\n001,Hu\u{1ebf},9\n002,Hue\u{302}\u{301},3\n")
+    expect run_command("standings scores rules") == refused(
+      1,
+      "scores: one province is spelled \"Hu\u{1ebf}\" for candidate 001, "
+        + "and \"Hue\u{302}\u{301}\" for candidate 002",
+    )
+
+    write_file(
+      "scores",
+      "id,province,math\n001,Hue,9\n002,Ha Noi,7\n003,Ha Noi,6\n004,ha\u{a0} noi,3\n",
+    )
+    expect run_command("cutoffs scores rules --places 1 --province Hue") == refused(
+      1,
+      "scores: one province is spelled \"Ha Noi\" for candidate 002, "
+        + "and \"ha\u{a0} noi\" for candidate 004",
+    )
+  })
+}
+
+test "accents tell provinces apart, and --province matches exactly" with scenarios {
+  with_tool(() => {
+    write_file("rules", "M = math")
+    write_file("scores", "id,province,math\n001,Hue,9\n002,Huế,3\n003,Huế,5\n")
+    expect run_command("standings scores rules") == CommandResult {
+      stdout: "id,province,M_total,M_national,M_provincial\n"
+        + "001,Hue,9.00,1,1\n002,Huế,3.00,3,2\n003,Huế,5.00,2,1\n",
+    }
+
+    expect run_command("cutoffs scores rules --places 1 --province hue")
+      == refused(2, "no candidate is from the province hue")
+  })
+}
+
 test "scores that may not be read aren't blamed on the results" with scenarios {
   with_tool(() => {
     write_file("results", "earlier")
