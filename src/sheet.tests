@@ -1,3 +1,4 @@
+import random { Rng }
 import ./appeals
 import ./plain { Candidate, Exam }
 import ./samples
@@ -132,4 +133,60 @@ test "an id that only looks like the next number is kept as it is" {
 test "the sample may have more provinces than there are codes" {
   text = "id,province,math\n" + List.filled_by(12_000, at => "{at},P{at % 300},1\n").join("")
   expect Sheet.parse(text, text.size).candidates() == Exam.parse(text).candidates
+}
+
+// Each row has the ways to type one piece of a name. No two rows are the same piece.
+const ways_to_type: List<List<Text>> = [
+  ["e", "E"],
+  ["\u{ea}", "\u{ca}", "e\u{302}", "E\u{302}"],
+  ["\u{1ebf}", "\u{1ebe}", "\u{ea}\u{301}", "E\u{302}\u{301}", "e \u{302}\u{341}"],
+  ["\u{1ec7}", "\u{1ec6}", "\u{1eb9}\u{302}", "e\u{302}\u{323}", "E\u{323}\u{302}"],
+  ["d", "D"],
+  ["đ", "Đ"],
+  ["σ", "ς", "Σ"],
+  ["ß", "ss", "SS", "s s"],
+  ["-"],
+  ["2"],
+  ["²"],
+]
+
+// Unicode's white space, apart from the control characters, and then the spaces that have no width.
+const spaces = " \u{85}\u{a0}\u{1680}\u{2000}\u{2001}\u{2002}\u{2003}\u{2004}\u{2005}\u{2006}"
+  + "\u{2007}\u{2008}\u{2009}\u{200a}\u{2028}\u{2029}\u{202f}\u{205f}\u{3000}"
+  + "\u{180e}\u{200b}\u{2060}\u{feff}"
+
+// Types the name of a province, which has a piece for each digit of its number.
+fn spell(edit rng: Rng, province: Size) -> Text {
+  var name = ""
+  for digit in province.to_radix(ways_to_type.size, 1).bytes {
+    ways = ways_to_type[digit.to_digit(ways_to_type.size) else panic("it's a digit")]
+    name.add(ways[rng.below(ways.size)])
+    while rng.chance(0.2) { name.push_char(rng.choice(spaces.char_list()) else ' ') }
+  }
+
+  if rng.chance(0.1) { "\u{a0}{name}" } else { name.trim() }
+}
+
+test "scores are refused just if a province is typed in two ways, and the first two are named" (
+  seed: Int,
+  size: u8,
+  piece_bytes: u16,
+) {
+  var rng = random.new(seed)
+  (count, chance_retyped) = each((3, 0.2), (40, 0.0), (40, 0.02), (1000, 0.05))
+  usual = List.filled_by(count, province => spell(edit rng, province))
+
+  var text = "id,province,math\n", firsts = Map<Int, (Text, Int)>(), expected = "none"
+  for id in 0..Int(size) * 4 {
+    province = rng.below(count)
+    name = if rng.chance(chance_retyped) { spell(edit rng, province) } else { usual[province] }
+    text.add("{id},{name},1\n")
+    (first_name, first_id) = firsts.get_or_insert(province, (name, id))
+    if expected == "none" and name != first_name {
+      expected = "0: one province is spelled \"{first_name}\" for candidate {first_id}, "
+        + "and \"{name}\" for candidate {id}"
+    }
+  }
+
+  expect mistake_in(text, piece_bytes % 4000) == expected
 }
