@@ -15,9 +15,6 @@
    end, is ranked with no warning: the later lines are lost, and an appeal that's cut to
    `002,physics,` makes the candidate absent. Rule 7 doesn't catch that. Requiring the line break
    would catch most such cuts, and only a stated number of lines would catch them all.
-5. **Are provinces whose names look alike the same?** Names are compared exactly. So `Huế` with a
-   combining accent, with a no-break space after it or in lower case is another province, with ranks
-   of its own, and there's no warning. The alternative is to refuse such names, or to merge them.
 
 ## Rules that must always hold
 1. My rank is one more than the number of candidates strictly ahead of me, in the nation and in my
@@ -30,7 +27,11 @@
 5. A cutoff never admits one of two fully tied candidates without the other.
 6. After appeals, the results are those that the corrected scores would have given from the start.
 7. A mistake in the input, or a run that fails, never replaces good results with wrong or partial ones.
+8. No result rests on one province split by case, spacing or how its accents were typed.
 
 ## Other rules
 - A combination has no way to quote a subject's name, so one such as `C++` has to be renamed before it
   can be added to a total.
+- White space in a province's name includes the spaces that have no width: U+180E, U+200B, U+2060 and
+  U+FEFF. Case follows Unicode's default rules, so `ß` is `SS`, but Turkish `ı` isn't `I`.
+- If several provinces are spelled in two ways, the one whose second spelling comes first is named.

@@ -1,6 +1,7 @@
 // A plain version of the whole program, from the text of its files to the text of its results, for
 // the tests to compare the fast one with. It reads a line at a time, and ranks by sorting. It only
 // shares the readers of single names and numbers.
+import unicode
 import ./cutoffs { Places }
 import ./input { Mistake, Piece }
 import ./model
@@ -31,7 +32,26 @@ pub fn Exam.parse(text: [u8]) -> Exam {
     ids.add(candidate.id)
   }
 
+  var firsts = Map<Text, Candidate>()
+  for candidate in candidates {
+    first = firsts.get_or_insert(bare_name(candidate.province), candidate)
+    if first.province != candidate.province {
+      fail Mistake {
+        line: none,
+        message: "one province is spelled \"{first.province}\" for candidate {first.id}, "
+          + "and \"{candidate.province}\" for candidate {candidate.id}",
+      }
+    }
+  }
+
   Exam { subjects, candidates }
+}
+
+// Takes the white space and the case out of a name, and puts its accents after their letters.
+fn bare_name(name: Str) -> Text {
+  var bare = unicode.words(name).join("")
+  for space in "\u{180e}\u{200b}\u{2060}\u{feff}".chars { bare = bare.replace("{space}", "") }
+  unicode.nfd(unicode.fold_full(unicode.nfd(bare)))
 }
 
 fn parse_candidate(row: [u8], subjects: [Text], line: Int) -> Candidate {

@@ -10,6 +10,7 @@ import ./input { Mistake, Piece }
 import ./marking { Marking }
 import ./multiples
 import ./numbers { Thousandths }
+import ./province_names
 import ./reader { Part, Reader, Score }
 import ./rules
 
@@ -136,11 +137,14 @@ pub fn Sheet.join(reader: Reader, take parts: List<Part>) -> Sheet {
     fail Mistake { line: none, message: "candidate {id} is listed twice" }
   }
 
+  names = provinces.keys()
+  province_names.refuse_two_spellings(names, blocks)
+
   Sheet {
     subjects: reader.subjects,
     markings: reader.markings,
     spreads: spreads(reader.markings[..reader.subjects.size], blocks),
-    provinces: provinces.keys(),
+    provinces: names,
     blocks,
     firsts,
     size,
