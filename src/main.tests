@@ -147,6 +147,24 @@ test "accents tell provinces apart, and --province matches exactly" with scenari
   })
 }
 
+const three_scores =
+  "id,province,math,physics,english\n" + "001,Hanoi,9,8,70\n002,Hue,8,9,\n003,Hue,8.5,10,100\n"
+
+fn cut_short(file: Str) -> CommandResult {
+  refused(1, "{file}: the file may have been cut short. If it's whole, add a line break at its end")
+}
+
+test "appeals or scores that were cut short are refused" with scenarios {
+  with_tool(() => {
+    write_file("rules", "A = math + physics; math\n")
+    write_file("scores", three_scores)
+    write_file("appeals", "id,subject,score\n002,physics,")
+    expect run_command("standings scores rules --appeals appeals") == cut_short("appeals")
+    write_file("scores", three_scores.trim_suffix("0\n"))
+    expect run_command("cutoffs scores rules --places 1") == cut_short("scores")
+  })
+}
+
 test "scores that may not be read aren't blamed on the results" with scenarios {
   with_tool(() => {
     write_file("results", "earlier")
