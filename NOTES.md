@@ -10,11 +10,6 @@
 3. **What are the file formats and the scale of the scores?** SPEC.md gives none, so README.md does.
    No paper has a top mark, so 85 typed for 8.5 is accepted, and ranks first. The alternative is to
    state each subject's top mark, and refuse anything above it.
-4. **Should a file that may have been cut short be refused?** The last line needn't end with a line
-   break, as hand-written files often don't. So a copy that stops in a line's last field, or at its
-   end, is ranked with no warning: the later lines are lost, and an appeal that's cut to
-   `002,physics,` makes the candidate absent. Rule 7 doesn't catch that. Requiring the line break
-   would catch most such cuts, and only a stated number of lines would catch them all.
 
 ## Rules that must always hold
 1. My rank is one more than the number of candidates strictly ahead of me, in the nation and in my
@@ -35,3 +30,5 @@
 - White space in a province's name includes the spaces that have no width: U+180E, U+200B, U+2060 and
   U+FEFF. Case follows Unicode's default rules, so `ß` is `SS`, but Turkish `ı` isn't `I`.
 - If several provinces are spelled in two ways, the one whose second spelling comes first is named.
+- A CR by itself isn't a line break, so a file that stops between CR and LF counts as cut short. That's
+  reported before any other mistake in the file.

@@ -1,23 +1,24 @@
 import ./numbers
 
 fn mistake_in(text: Str) -> Text {
-  var scores = Sheet.parse("id,province,math\n01,north,5")
+  var scores = Sheet.parse("id,province,math\n01,north,5\n")
   apply(edit scores, text) catch e { return "{e.line else 0}: {e.message}" }
   "none"
 }
 
 test mistake_in {
-  "id,subject,score"              => "none"
-  "01,math,6"                     => "1: expected the header id,subject,score"
-  "id,subject,score\n01,math"     => "2: expected 3 fields, but found 2"
-  "id,subject,score\n01,math,6,5" => "2: expected 3 fields, but found 4"
-  "id,subject,score\n\n1,math,6"  => "3: the scores have no candidate 1"
-  "id,subject,score\n01,art,6"    => "2: the scores have no subject art"
-  "id,subject,score\n01,math,six" => "2: the score for math has to be empty, or {numbers.description}"
+  "id,subject,score"                => "0: the file may have been cut short. If it's whole, add a line break at its end"
+  "id,subject,score\n"              => "none"
+  "01,math,6\n"                     => "1: expected the header id,subject,score"
+  "id,subject,score\n01,math\n"     => "2: expected 3 fields, but found 2"
+  "id,subject,score\n01,math,6,5\n" => "2: expected 3 fields, but found 4"
+  "id,subject,score\n\n1,math,6\n"  => "3: the scores have no candidate 1"
+  "id,subject,score\n01,art,6\n"    => "2: the scores have no subject art"
+  "id,subject,score\n01,math,six\n" => "2: the score for math has to be empty, or {numbers.description}"
 }
 
 test "an appeal can change, grant or annul a score, and the last one stands" {
-  var scores = Sheet.parse("id,province,math\na,north,5\nb,north,\nc,north,5\nd,north,5")
+  var scores = Sheet.parse("id,province,math\na,north,5\nb,north,\nc,north,5\nd,north,5\n")
   apply(edit scores, "id,subject,score\r\na,math,9\r\nb,math,0\r\nc,math,\r\na,math,4.5\r\n")
   expect List.filled_by(4, row => scores.blocks[0].value(0, row)) == [4500, 0, none, 5000]
 }

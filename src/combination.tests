@@ -4,6 +4,7 @@ const scores_text = """
   zero,north,7.5,0,1
   no_art,north,7.5,,1
   largest,north,999999.999,999999.999,999999.999
+
   """
 
 fn totals(definition: Str) -> List<Int?> {

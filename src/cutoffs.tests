@@ -36,6 +36,7 @@ const tied_scores = """
   also_tied,south,6,4
   lost_the_tie,south,4,6
   absent,east,10,
+
   """
 
 test "a cutoff admits all of a full tie, but not those whom a tie-breaker separates" {

@@ -12,8 +12,20 @@ pub fn Piece.of_file(text: [u8]) -> Piece {
   Piece { text: text.strip_prefix(byte_order_mark) else text, first_line: 1 }
 }
 
-// Returns the first line of a CSV file, and the lines after it.
+// The last line that isn't blank has to end with a line break, or some of it may have been lost.
+pub fn Piece.refuse_cut_short(self) {
+  end = @text.trim_end().size
+  if end > 0 and not @text[end..].has('\n') {
+    fail Mistake {
+      line: none,
+      message: "the file may have been cut short. If it's whole, add a line break at its end",
+    }
+  }
+}
+
+// Returns the first line of a CSV file, and the lines after it. Fails if the file was cut short.
 pub fn Piece.cut_header(self) -> ([u8], Piece) {
+  @refuse_cut_short()
   (header, rest) = @text.cut('\n')
   (header.trim(), Piece { text: rest else [], first_line: @first_line + 1 })
 }

@@ -30,7 +30,7 @@ test "keys are in the order of the total and then each tie-breaker" (
 }
 
 fn word_count(scores: Str, definition: Str) -> Int {
-  text = "id,province,a,b,c\nx,north,{scores}\ny,north,0.001,0.001,0.001"
+  text = "id,province,a,b,c\nx,north,{scores}\ny,north,0.001,0.001,0.001\n"
   sheet = Sheet.parse(text)
   words(combination.parse_all(definition, sheet)[0], sheet).size
 }

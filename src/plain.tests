@@ -20,9 +20,16 @@ type Rank = u32 where it >= 1
 
 // The header has to be valid.
 pub fn Exam.parse(text: [u8]) -> Exam {
-  (header, body) = Piece.of_file(text).cut_header()
-  subjects = header.split(',').list()[2..].map(name => name.trim().utf8_lossy())
-  candidates = body.lines().map(((line, row)) => parse_candidate(row, subjects, line))
+  if not (text.cut_last('\n').1 else text).trim().is_empty() {
+    fail Mistake {
+      line: none,
+      message: "the file may have been cut short. If it's whole, add a line break at its end",
+    }
+  }
+
+  lines = Piece.of_file(text).lines()
+  subjects = lines[0].1.split(',').list()[2..].map(name => name.trim().utf8_lossy())
+  candidates = lines[1..].map(((line, row)) => parse_candidate(row, subjects, line))
   var ids = Set<Text>()
   for candidate in candidates {
     if ids.has(candidate.id) {

@@ -38,6 +38,7 @@ test "ties share a rank, the next rank skips past them, and the absent have none
     also_tied,south,6,4
     better_at_art,south,4,6
     top,north,1,9.001
+
     """
   tuning = Tuning { shard_size: each(1..8), few: each(0, 12), grids: each(GridUse.all) }
   expect ranks(scores, "A = math + art; math", tuning)
@@ -48,8 +49,8 @@ test "ties share a rank, the next rank skips past them, and the absent have none
 }
 
 test "there may be nobody to rank" {
-  expect ranks("id,province,math", "A = math").is_empty()
-  expect ranks("id,province,math\na,north,", "A = math") == [none]
+  expect ranks("id,province,math\n", "A = math").is_empty()
+  expect ranks("id,province,math\na,north,\n", "A = math") == [none]
 }
 
 test "a rank is one more than the number strictly ahead, however the work is divided" (
@@ -91,6 +92,7 @@ test "the last tie-breaker decides, when the key takes several words" {
     x,north,999999,999999,999999,999999
     y,south,999999,999999,999999,999998
     z,south,999999,999999,999998,999999
+
     """
   expect ranks(scores, "A = a + 999*b; a, b, c, d") == [(2, 2), (1, 1), (2, 1), (4, 2)]
 }

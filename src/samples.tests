@@ -73,7 +73,8 @@ pub fn files(seed: Int, count: Size) -> Files {
     scores.add("{ending}{fields.join(",")}")
   }
 
-  if rng.chance(0.8) { scores.add(ending) }
+  scores.add(ending)
+  if rng.chance(0.2) { scores.add(pick(edit rng, [" ", "\t\r", "\n", " \r\n"])) }
 
   var appeals = "id,subject,score\n"
   for _ in 0..rng.below(count / 8 + 1) {

@@ -36,7 +36,9 @@ fn read_pieces(file: io.File, piece_bytes: Size) -> Sheet {
   reader = Reader.new(header, sample.map(lines => lines.text()))
   Sheet.join(reader, cores.map(starts, start => {
     lines = read_lines(file, size, start, piece_bytes)
-    reader.read(Piece { text: lines.text(), first_line: 0 })
+    piece = Piece { text: lines.text(), first_line: 0 }
+    piece.refuse_cut_short()
+    reader.read(piece)
   }))
 }
 

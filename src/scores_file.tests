@@ -23,7 +23,7 @@ fn rows_in_pieces(text: Str, piece_bytes: Size) -> List<(Text, Text, List<u32?>)
 
 test "every line is read once, wherever the pieces are cut" {
   text =
-    "\u{feff}id,province,math\r\na,n,1\n\nb,s,\n{"c".repeat(1500)},n,2.5\nd,n,3{each("", "\n")}"
+    "\u{feff}id,province,math\r\na,n,1\n\nb,s,\n{"c".repeat(1500)},n,2.5\nd,n,3\n{each("", " ")}"
   expect rows_in_pieces(text, each(1, 2, 3, 5, 6, 7, 8, 12, 13, 700, 1512))
     == rows(Sheet.parse(text))
 }
@@ -34,9 +34,14 @@ test "a file in pieces is the same as when it's read whole" (seed: Int, size: u8
 }
 
 test "a file with a mistake is left to be read whole" {
-  text = each("id,province\na,n\n", "id,province,math\na,n,x\n", "id,province,math\na,n,1\na,n,2")
+  text = each("id,province\na,n\n", "id,province,math\na,n,x\n", "id,province,math\na,n,1\na,n,2\n")
   expect rows_in_pieces(text, 4) is none
   expect read_in_pieces("lost", 4) is none
+}
+
+test "a file that was cut short is left too, wherever its pieces end" {
+  text = each("id,province,mathematics", "id,province,math\na,n,1\nb,n,2{each("", " ", "\r")}")
+  expect rows_in_pieces(text, each(1..text.size)) is none
 }
 
 test "a file that was emptied just before it was opened has changed" {

@@ -36,30 +36,31 @@ test "a file is read the same way however it's divided among threads" {
   expect sheet.spreads.map(spread => spread.highest) == [7500, 10_000]
 }
 
-test "a byte-order mark, CR LF, spaces, blank lines and no last line break are accepted" {
-  sheet = Sheet.parse("\u{feff}id, province, math\r\n a , north , 1 \r\n\r\nb,north, \r\nc,north,2")
+test "a byte-order mark, CR LF, spaces and blank lines are accepted" {
+  sheet =
+    Sheet.parse("\u{feff}id, province, math\r\n a , north , 1 \r\n\r\nb,north, \r\nc,north,2\n ")
   expect sheet.ids() == ["a", "b", "c"] and sheet.provinces == ["north"]
   expect sheet.scores(0) == [1000, none, 2000]
 }
 
-expect Sheet.parse("id,province,math").size == 0
+expect Sheet.parse("id,province,math\n").size == 0
 
 test mistake_in {
-  ""                               => "1: expected the header id,province and then the subjects"
-  "id,province\n"                  => "1: expected the header id,province and then the subjects"
-  "province,id,math\n"             => "1: expected the header id,province and then the subjects"
-  "id,province,math,math\n"        => "1: subject math is listed twice"
-  "id,province,math,\n"            => "1: the subject is missing"
-  "id,province,math\na,n\n"        => "2: expected 3 fields, but found 2"
-  "id,province,math\na,n,7,5\n"    => "2: expected 3 fields, but found 4"
-  "id,province,math\n,n,1\n"       => "2: the id is missing"
-  "id,province,math\na,,1\n"       => "2: the province is missing"
-  "id,province,math\na,\"n\",1\n"  => "2: the province has a quote, a comma or a control character in it"
-  "id,province,math\na,n,-1\n"     => "2: the score for math has to be empty, or {numbers.description}"
-  "id,province,math\na,n,1\na,s,2" => "0: candidate a is listed twice"
+  ""                                 => "1: expected the header id,province and then the subjects"
+  "id,province\n"                    => "1: expected the header id,province and then the subjects"
+  "province,id,math\n"               => "1: expected the header id,province and then the subjects"
+  "id,province,math,math\n"          => "1: subject math is listed twice"
+  "id,province,math,\n"              => "1: the subject is missing"
+  "id,province,math\na,n\n"          => "2: expected 3 fields, but found 2"
+  "id,province,math\na,n,7,5\n"      => "2: expected 3 fields, but found 4"
+  "id,province,math\n,n,1\n"         => "2: the id is missing"
+  "id,province,math\na,,1\n"         => "2: the province is missing"
+  "id,province,math\na,\"n\",1\n"    => "2: the province has a quote, a comma or a control character in it"
+  "id,province,math\na,n,-1\n"       => "2: the score for math has to be empty, or {numbers.description}"
+  "id,province,math\na,n,1\na,s,2\n" => "0: candidate a is listed twice"
 }
 
-expect mistake_in(concat(["id,province,math\n", [0xff], ",n,1"])) == "2: the id isn't UTF-8"
+expect mistake_in(concat(["id,province,math\n", [0xff], ",n,1\n"])) == "2: the id isn't UTF-8"
 
 test "the first bad line is reported, whichever thread finds it" {
   text = "id,province,math\na,n,1\n\nb,n,2\nc,n\nd,n,3\ne\n"
