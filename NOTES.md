@@ -21,6 +21,7 @@
    a real zero never counts as an absence.
 5. A cutoff never admits one of two fully tied candidates without the other.
 6. After appeals, the results are those that the corrected scores would have given from the start.
+   Several files of appeals give what their lines would give in one file.
 7. A mistake in the input, or a run that fails, never replaces good results with wrong or partial ones.
 8. No result rests on one province split by case, spacing or how its accents were typed.
 

@@ -31,7 +31,8 @@ type Command =
 data Inputs {
   scores: cli.File,        // CSV with the header id,province and then the subjects
   combinations: cli.File,  // lines such as: D01 = math + 2*english; english, math
-  appeals: cli.File?,      // correct the scores from this CSV, with the header id,subject,score
+  // correct the scores from this CSV, with the header id,subject,score, once for each round
+  appeals: List<cli.File>,
 }
 
 data Admission {
@@ -89,7 +90,7 @@ fn read_scores_and_definitions(inputs: Inputs, out: Path?) -> (Sheet, List<u8>) 
 // Reads and checks all of the input, before `write` is called.
 fn with_exam<E>(inputs: Inputs, out: Path?, write: fn(edit Sheet, [Combination]) fails E) {
   var (sheet, definitions) = read_scores_and_definitions(inputs, out)
-  if inputs.appeals is some(file) {
+  for file in inputs.appeals {
     corrections = read_input(file, out)
     appeals.apply(edit sheet, corrections) catch e { fail mistake_in(file, e) }
   }

@@ -88,6 +88,59 @@ test "the results are the plain version's" (seed: Int, size: u8) with scenarios 
   })
 }
 
+// Shares the lines of the appeals among some files, in order, and returns the options that name
+// them.
+fn write_rounds(appeals: Str, count: Size) -> Text {
+  lines = appeals.lines()[1..]
+  var options = ""
+  for round in 0..count {
+    share = lines[round * lines.size / count..(round + 1) * lines.size / count]
+    write_file("round{round}", "id,subject,score\n" + share.map(line => "{line}\n").join(""))
+    options.add(" --appeals round{round}")
+  }
+
+  options
+}
+
+test "rounds of appeals give what their lines would in one file" (seed: Int, size: u8, rounds: u8)
+    with scenarios {
+  files = samples.files(seed, size)
+  command = each("standings scores rules", "cutoffs scores rules --places 3")
+  with_tool(() => {
+    write_file("scores", files.scores)
+    write_file("rules", files.combinations)
+    write_file("appeals", files.appeals)
+    ended = run_command(command + write_rounds(files.appeals, 2 + rounds % 4))
+    expect ended.exit_code == 0 and ended == run_command("{command} --appeals appeals")
+  })
+}
+
+test "the last round to appeal a score stands" with scenarios {
+  with_tool(() => {
+    write_file("rules", "A = math")
+    write_file("low", "id,subject,score\n001,math,20\n")
+    write_file("high", "id,subject,score\n001,math,30\n")
+    cutoff = "cutoffs scores rules --places 1"
+    expect run_command("{cutoff} --appeals low --appeals high").stdout.ends_with(",30.00,\n")
+    expect run_command("{cutoff} --appeals high --appeals low").stdout.ends_with(",20.00,\n")
+  })
+}
+
+test "each round is named for its own trouble, and can't be the --out" with scenarios {
+  rounds = each("--appeals round --appeals appeals", "--appeals appeals --appeals round")
+  command = "standings scores rules {rounds}"
+  with_tool(() => {
+    expect run_command(command) == refused(2, "round: no such file or folder")
+    write_file("round", "001,math,1\n")
+    expect run_command(command) == refused(1, "round:1: expected the header id,subject,score")
+    write_file("round", "id,subject,score\n001,math,1")
+    expect run_command(command) == cut_short("round")
+    write_file("round", "id,subject,score\n")
+    expect run_command("{command} -o round") == refused(2, "--out would replace the input round")
+    expect read_file("round") == "id,subject,score\n"
+  })
+}
+
 test "a run that's refused says why, and leaves the files as they were" with scenarios {
   with_tool(() => {
     write_file("results", "earlier")
@@ -258,9 +311,8 @@ test "any --out that can't be written ends the run with 3, and is named" with sc
 
 test "an option that takes one value is refused if it's given twice" with scenarios {
   with_tool(() => {
-    write_file("later", "id,subject,score\n001,math,1\n")
-    expect run_command("standings scores rules --appeals appeals --appeals later")
-      == refused(2, "--appeals was given twice (see --help)")
+    expect run_command("standings scores rules --threads 1 --threads 2")
+      == refused(2, "--threads was given twice (see --help)")
     expect run_command("cutoffs scores rules --places 1 --province Hue --province Hanoi")
       == refused(2, "--province was given twice (see --help)")
     expect run_command("-o first standings scores rules --out second")
