@@ -261,6 +261,38 @@ test "nor is it when the scores are read in pieces" with scenarios {
   })
 }
 
+test "a score above its top mark is refused, unless an appeal puts it right" with scenarios {
+  marks = each("--top-mark 10 --top-mark english=100", "--top-mark english=100 --top-mark 10")
+  with_tool(() => {
+    write_file("rules", "A = math + physics; math\n")
+    write_file("scores", three_scores.replace("8.5", "85"))
+    write_file("first", "id,subject,score\n003,math,8.5\n002,physics,92.5\n")
+    write_file("second", "id,subject,score\n002,physics,9.25\n")
+    command = "standings scores rules {marks}"
+    expect run_command(command)
+      == refused(1, "scores: candidate 003 has 85.00 in math, above its top mark of 10.00")
+    expect run_command("{command} --appeals first")
+      == refused(1, "first:3: candidate 002 has 92.50 in physics, above its top mark of 10.00")
+    expect run_command("{command} --appeals first --appeals second") == CommandResult {
+      stdout: "id,province,A_total,A_national,A_provincial\n"
+        + "001,Hanoi,17.00,3,1\n002,Hue,17.25,2,2\n003,Hue,18.50,1,1\n",
+    }
+  })
+}
+
+test "so is one outside the --province, in a subject that no combination uses" with scenarios {
+  with_tool(() => {
+    write_file("rules", "A = math + physics; math\n")
+    write_file("scores", three_scores)
+    write_file("appeals", "id,subject,score\n001,english,100.001\n")
+    write_file("results", "earlier")
+    options = "--places 1 --province Hue --top-mark english=100 --appeals appeals -o results"
+    expect run_command("cutoffs scores rules {options}")
+      == refused(1, "appeals:2: candidate 001 has 100.001 in english, above its top mark of 100.00")
+    expect read_file("results") == "earlier"
+  })
+}
+
 test "scores that may not be read aren't blamed on the results" with scenarios {
   with_tool(() => {
     write_file("results", "earlier")
