@@ -1,8 +1,10 @@
 // These tests run the real main on a simulated machine.
 import file_details
+import random
 import server/scenarios {
   CommandResult, check_all_or_nothing, main_host, read_file, run_command, write_file,
 }
+import ./model
 import ./plain { Exam }
 import ./samples
 
@@ -290,6 +292,39 @@ test "so is one outside the --province, in a subject that no combination uses" w
     expect run_command("cutoffs scores rules {options}")
       == refused(1, "appeals:2: candidate 001 has 100.001 in english, above its top mark of 100.00")
     expect read_file("results") == "earlier"
+  })
+}
+
+test "top marks refuse just what the plain version does, and change no result" (seed: Int, size: u8)
+    with scenarios {
+  files = samples.files(seed, size)
+  var exam = Exam.parse(files.scores), rng = random.new(seed)
+  exam.correct(files.appeals)
+
+  // Any subject that has no mark of its own may get one of the others, as the general mark.
+  var marks = samples.top_marks(edit rng, exam), options = List<Text>()
+  general = if rng.chance(0.5) { marks[rng.below(marks.size)] } else { none }
+  if general is some(mark) { options.push("--top-mark {model.decimal(Int(mark) * 1000)}") }
+  for subject, name in exam.subjects {
+    if marks[subject] is some(mark) {
+      options.push("--top-mark {name}={model.decimal(Int(mark) * 1000)}")
+    } else {
+      marks[subject] = general
+    }
+  }
+
+  rng.shuffle(edit options)
+  with_tool(() => {
+    write_file("scores", files.scores)
+    write_file("rules", files.combinations)
+    command = each("standings scores rules", "cutoffs scores rules --places 3")
+      + write_rounds(files.appeals, 2)
+    ended = run_command("{command} {options.join(" ")}")
+    if exam.first_above(marks) is some(message) {
+      expect ended.exit_code == 1 and ended.stdout == "" and ended.stderr.ends_with(": {message}\n")
+    } else {
+      expect ended.exit_code == 0 and ended == run_command(command)
+    }
   })
 }
 

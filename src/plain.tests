@@ -92,6 +92,20 @@ pub fn Exam.correct(edit self, appeals: Str) {
   }
 }
 
+// Takes each subject's top mark, if it has one, and describes the first score that's above its own.
+pub fn Exam.first_above(self, marks: [Score]) -> Text? {
+  for candidate in @candidates {
+    for subject, score in candidate.scores {
+      if (score, marks[subject]) is (some(sat), some(mark)) and sat > mark {
+        return "candidate {candidate.id} has {model.decimal(Int(sat) * 1000)} in {@subjects[subject]}, "
+          + "above its top mark of {model.decimal(Int(mark) * 1000)}"
+      }
+    }
+  }
+
+  none
+}
+
 fn Exam.subject_named(self, name: Str) -> Size {
   @subjects.find_where(subject => subject == name.trim()) else panic("there's no such subject")
 }

@@ -1,6 +1,9 @@
 // Makes up the files of small exams, in all the shapes that the fast code treats differently.
 import random { Rng }
 import ./model
+import ./numbers { Thousandths }
+import ./plain { Exam }
+import ./reader { Score }
 
 pub data Files { scores: Text, combinations: Text, appeals: Text }
 
@@ -85,4 +88,15 @@ pub fn files(seed: Int, count: Size) -> Files {
 
   combinations = List.filled_by(1 + rng.below(3), at => combination(edit rng, "C{at}")).join("")
   Files { scores, combinations, appeals }
+}
+
+// Draws a top mark, or none, for each subject. Most are its highest score or just below that.
+pub fn top_marks(edit rng: Rng, exam: Exam) -> List<Score> {
+  List.filled_by(exam.subjects.size, subject => {
+    sat = exam.candidates.filter_map(candidate => candidate.scores[subject])
+    highest = Int(sat.max() else 0)
+    other = Int(rng.choice(sat) else 0)
+    if rng.chance(0.3) { return none }
+    Thousandths.of(if rng.chance(0.7) { highest } else { pick(edit rng, [highest - 1, other]) })
+  })
 }
