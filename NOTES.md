@@ -7,9 +7,6 @@
 2. **What if a candidate missed a subject that only breaks ties?** A tie-breaking subject needn't be
    one of the weighted ones. Missing it excludes the candidate too, since any other choice would have
    to make up a score for them.
-3. **What are the file formats and the scale of the scores?** SPEC.md gives none, so README.md does.
-   No paper has a top mark, so 85 typed for 8.5 is accepted, and ranks first. The alternative is to
-   state each subject's top mark, and refuse anything above it.
 
 ## Rules that must always hold
 1. My rank is one more than the number of candidates strictly ahead of me, in the nation and in my
@@ -24,6 +21,7 @@
    Several files of appeals give what their lines would give in one file.
 7. A mistake in the input, or a run that fails, never replaces good results with wrong or partial ones.
 8. No result rests on one province split by case, spacing or how its accents were typed.
+9. No result rests on a score above its stated top mark.
 
 ## Other rules
 - A combination has no way to quote a subject's name, so one such as `C++` has to be renamed before it
@@ -33,3 +31,6 @@
 - If several provinces are spelled in two ways, the one whose second spelling comes first is named.
 - A CR by itself isn't a line break, so a file that stops between CR and LF counts as cut short. That's
   reported before any other mistake in the file.
+- A score above its top mark is blamed on the file and line of its last appeal, or else on the scores.
+- `--top-mark` is cut at its last `=`, so a subject's name may have one. Spaces around the subject and
+  the mark are ignored. A mark that's repeated is refused even if it's the same.

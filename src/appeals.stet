@@ -5,11 +5,11 @@ import ./input { Mistake, Piece }
 import ./reader { Score }
 import ./sheet { Sheet }
 
-data Correction { seat: Seat, subject: Size, score: Score }
+pub data Correction { line: Int, seat: Seat, subject: Size, score: Score }
 
 // Applies the lines in order, so the last appeal of a score stands. An empty score makes the
-// candidate absent.
-pub fn apply(edit corrected: Sheet, text: [u8]) {
+// candidate absent. Returns what was applied.
+pub fn apply(edit corrected: Sheet, text: [u8]) -> List<Correction> {
   (header, body) = Piece.of_file(text).cut_header()
   if header.split(',').list().map(name => name.trim().utf8_lossy()) != ["id", "subject", "score"] {
     fail Mistake { line: 1, message: "expected the header id,subject,score" }
@@ -25,6 +25,8 @@ pub fn apply(edit corrected: Sheet, text: [u8]) {
   for correction in corrections {
     corrected.correct(correction.subject, correction.seat, correction.score)
   }
+
+  corrections
 }
 
 // `found` is the candidate whom the appeal's first field names.
@@ -36,5 +38,10 @@ fn Correction.parse(appeal: [u8], line: Int, found: Seat?, sheet: Sheet) -> Corr
   id = input.name(id_field, "id", line)
   seat = found else fail Mistake { line, message: "the scores have no candidate {id}" }
   subject = sheet.subject_named(subject_name, line)
-  Correction { seat, subject, score: reader.parse_score(score, sheet.subjects[subject], line) }
+  Correction {
+    line,
+    seat,
+    subject,
+    score: reader.parse_score(score, sheet.subjects[subject], line),
+  }
 }

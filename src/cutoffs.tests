@@ -96,7 +96,7 @@ test "cutoffs are the plain version's, however the work is divided" (
 ) {
   files = samples.files(seed, size)
   var sheet = Sheet.parse(files.scores, files.scores.size / (pieces % 50 + 1))
-  appeals.apply(edit sheet, files.appeals)
+  _ = appeals.apply(edit sheet, files.appeals)
   var exam = Exam.parse(files.scores)
   exam.correct(files.appeals)
 

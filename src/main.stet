@@ -3,7 +3,7 @@ import cli
 import cores
 import io
 import system
-import ./appeals
+import ./appeals { Correction }
 import ./combination { Combination }
 import ./cutoffs { Places }
 import ./input { Mistake }
@@ -13,6 +13,12 @@ import ./ranking
 import ./scores_file
 import ./sheet { Sheet }
 import ./standings
+import ./top_marks { BadMark, Excess, TopMarks }
+
+// Nobody is ranked until the scores are known to be within their top marks, after all appeals.
+claim before ranking.rank_all(_, _, _) { top_marks.first_above returned none }
+claim before cutoffs.rows(_, _, _, _) { top_marks.first_above returned none }
+claim before appeals.apply(_, _) { not top_marks.first_above called }
 
 // Ranks exam candidates in every subject combination and province.
 data Options {
@@ -33,6 +39,8 @@ data Inputs {
   combinations: cli.File,  // lines such as: D01 = math + 2*english; english, math
   // correct the scores from this CSV, with the header id,subject,score, once for each round
   appeals: List<cli.File>,
+  // refuse a score above MARK, in one subject or in all that have no mark of their own
+  top_marks: List<Text>,
 }
 
 data Admission {
@@ -48,11 +56,15 @@ data Generate {
 }
 
 Options is cli.Cli { out as "-o --out FILE", command as "COMMAND" }
-Inputs is cli.Cli { scores as "SCORES", combinations as "COMBINATIONS" }
+
+Inputs is cli.Cli {
+  scores as "SCORES", combinations as "COMBINATIONS", top_marks as "--top-mark [SUBJECT=]MARK"
+}
+
 Admission is cli.Cli { province as "--province NAME" }
 Generate is cli.Cli
 
-// Any other failure is an io.Error, from writing the results.
+// Any other failure is a BadMark, or an io.Error from writing the results.
 type Refusal = mistake(Text) | cannot_start(Text)
 
 fn refuse_to_replace(file: cli.File, out: Path?) {
@@ -87,12 +99,34 @@ fn read_scores_and_definitions(inputs: Inputs, out: Path?) -> (Sheet, List<u8>) 
   (Sheet.parse(scores) catch e { fail mistake_in(inputs.scores, e) }, definitions)
 }
 
+// A score came from its last appeal, or else from the file of scores.
+fn blame(excess: Excess, sheet: Sheet, inputs: Inputs, rounds: [List<Correction>]) -> Refusal {
+  message = excess.describe(sheet)
+  for round, corrections in reverse rounds {
+    last = corrections.last_where(
+      appeal => appeal.seat == excess.seat and appeal.subject == excess.subject
+    )
+    if last is some(appeal) {
+      return mistake_in(inputs.appeals[round], Mistake { line: appeal.line, message })
+    }
+  }
+
+  mistake_in(inputs.scores, Mistake { line: none, message })
+}
+
 // Reads and checks all of the input, before `write` is called.
 fn with_exam<E>(inputs: Inputs, out: Path?, write: fn(edit Sheet, [Combination]) fails E) {
+  stated = TopMarks.parse(inputs.top_marks)
   var (sheet, definitions) = read_scores_and_definitions(inputs, out)
+  marks = stated.of_each(sheet.subjects)
+  var rounds = List<List<Correction>>()
   for file in inputs.appeals {
     corrections = read_input(file, out)
-    appeals.apply(edit sheet, corrections) catch e { fail mistake_in(file, e) }
+    rounds.push(appeals.apply(edit sheet, corrections) catch e { fail mistake_in(file, e) })
+  }
+
+  if top_marks.first_above(sheet, marks) is some(excess) {
+    fail blame(excess, sheet, inputs, rounds)
   }
 
   combinations = combination.parse_all(definitions, sheet) catch e {
@@ -162,6 +196,7 @@ fn main() -> u8 {
     return match e {
       Refusal(:mistake(message)) => report(1, message)
       Refusal(:cannot_start(message)) => report(2, message)
+      BadMark(bad) => report(2, bad.message)
       io.Error(reason) => report(3, "couldn't write the results: {reason.unquoted()}")
     }
   }

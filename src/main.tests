@@ -295,6 +295,26 @@ test "so is one outside the --province, in a subject that no combination uses" w
   })
 }
 
+test "a score above its top mark is blamed on the line that it stands by" with scenarios {
+  with_tool(() => {
+    write_file("first", "id,subject,score\n002,math,11\n")
+    write_file("second", "id,subject,score\n002,math,12\n002,math,13\n002,physics,1\n003,math,1\n")
+    write_file("third", "id,subject,score\n001,math,1\n")
+    rounds = "--appeals first --appeals second --appeals third"
+    expect run_command("standings scores rules --top-mark 10 {rounds}")
+      == refused(1, "second:3: candidate 002 has 13.00 in math, above its top mark of 10.00")
+  })
+}
+
+test "a wrong --top-mark ends the run with 2, whatever the scores are" with scenarios {
+  command = each("standings scores rules", "cutoffs scores rules --places 1")
+  marks = each("ten", "-1", "math=", "latin=10", "math=9 --top-mark math=9", "9 --top-mark 9")
+  with_tool(() => {
+    ended = run_command("{command} --top-mark english=1 --top-mark {marks}")
+    expect ended.exit_code == 2 and ended.stdout == "" and ended.stderr.contains("mark")
+  })
+}
+
 test "top marks refuse just what the plain version does, and change no result" (seed: Int, size: u8)
     with scenarios {
   files = samples.files(seed, size)

@@ -37,3 +37,9 @@ pub fn write_total(edit out: List<u8>, total: Millionths) {
 pub fn write_score(edit out: List<u8>, score: Thousandths) {
   write_total(edit out, Int(score) * one)
 }
+
+pub fn score_text(score: Thousandths) -> Text {
+  var digits = List<u8>()
+  write_score(edit digits, score)
+  digits.utf8_lossy()
+}

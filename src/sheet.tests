@@ -75,7 +75,7 @@ test "a sheet holds what the plain version reads, before and after appeals" (
   files = samples.files(seed, Int(size) * 2)
   var sheet = Sheet.parse(files.scores, piece_bytes % 4000), exam = Exam.parse(files.scores)
   expect sheet.candidates() == exam.candidates
-  appeals.apply(edit sheet, files.appeals)
+  _ = appeals.apply(edit sheet, files.appeals)
   exam.correct(files.appeals)
   expect sheet.candidates() == exam.candidates
   for subject, spread in sheet.spreads {
