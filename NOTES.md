@@ -1,12 +1,7 @@
 # Notes
 
 ## Open questions
-1. **What happens when the last place falls inside a full tie?** SPEC.md only says that the tie isn't
-   separated. All of the tied candidates are admitted, so more may be admitted than there are places.
-   The other reading would turn all of them away, and leave places empty.
-2. **What if a candidate missed a subject that only breaks ties?** A tie-breaking subject needn't be
-   one of the weighted ones. Missing it excludes the candidate too, since any other choice would have
-   to make up a score for them.
+None.
 
 ## Rules that must always hold
 1. My rank is one more than the number of candidates strictly ahead of me, in the nation and in my
