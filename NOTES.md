@@ -17,6 +17,12 @@ None.
 7. A mistake in the input, or a run that fails, never replaces good results with wrong or partial ones.
 8. No result rests on one province split by case, spacing or how its accents were typed.
 9. No result rests on a score above its stated top mark.
+10. I'm never refused a programme that I'd prefer and am eligible for, while it has a place free or
+    admits someone who isn't strictly ahead of me.
+11. Nobody holds two places, or a place that they didn't list or aren't eligible for.
+12. Everyone in a programme has fewer people strictly ahead of them in it than it has places.
+13. Of all the outcomes that keep rules 10 to 12, none would give me a programme that I'd prefer.
+14. The order of the candidates' and programmes' lines never changes who gets what.
 
 ## Other rules
 - A combination has no way to quote a subject's name, so one such as `C++` has to be renamed before it
@@ -29,3 +35,9 @@ None.
 - A score above its top mark is blamed on the file and line of its last appeal, or else on the scores.
 - `--top-mark` is cut at its last `=`, so a subject's name may have one. Spaces around the subject and
   the mark are ignored. A mark that's repeated is refused even if it's the same.
+- A programme's name is like any other: it's compared exactly, and can't hold a quote or a control
+  character. Spaces around each choice are ignored, and `Law;` ends with an empty choice.
+- Places are digits alone, of any length, and are printed without leading zeros.
+- A file of programmes or of choices may have only its header.
+- Of several mistakes in programmes or in choices, the earliest line's is reported. The programmes
+  are checked after the combinations, and the choices last.
