@@ -1,7 +1,7 @@
 // Corrections to the scores, from a CSV file with the header id,subject,score.
 import parallel
 import ./block { Seat }
-import ./input { Mistake, Piece }
+import ./input { Mistake }
 import ./reader { Score }
 import ./sheet { Sheet }
 
@@ -10,12 +10,7 @@ pub data Correction { line: Int, seat: Seat, subject: Size, score: Score }
 // Applies the lines in order, so the last appeal of a score stands. An empty score makes the
 // candidate absent. Returns what was applied.
 pub fn apply(edit corrected: Sheet, text: [u8]) -> List<Correction> {
-  (header, body) = Piece.of_file(text).cut_header()
-  if header.split(',').list().map(name => name.trim().utf8_lossy()) != ["id", "subject", "score"] {
-    fail Mistake { line: 1, message: "expected the header id,subject,score" }
-  }
-
-  lines = body.lines()
+  lines = input.lines_under("id,subject,score", text)
   seats = corrected.seats_of(lines.map(((_, appeal)) => appeal.cut(',').0.trim()))
   corrections = parallel.filled_by(lines.size, at => {
     (line, appeal) = lines[at]

@@ -56,6 +56,18 @@ pub fn Piece.lines(self) -> List<(Int, [u8])> {
   lines
 }
 
+// Returns the lines of a CSV file after its header, which has to have just these columns.
+pub fn lines_under(columns: Str, text: [u8]) -> List<(Int, [u8])> {
+  from text
+
+  (header, body) = Piece.of_file(text).cut_header()
+  if header.split(',').map(name => name.trim().utf8_lossy()).join(",") != columns {
+    fail Mistake { line: 1, message: "expected the header {columns}" }
+  }
+
+  body.lines()
+}
+
 const not_in_names = ascii_set_where(c => c < ' ' or c == 0x7f or c == '"' or c == ',')
 
 // Reads an id or another name. These are copied into the results, so they can't hold anything that

@@ -1,0 +1,90 @@
+// The programmes that admit candidates, which are read from CSV lines such as:
+//
+//     Teaching,D01,120,18.5,Hue
+import ./combination { Combination }
+import ./input { Mistake }
+import ./numbers { Thousandths }
+import ./sheet { Sheet }
+
+pub data Programme {
+  name: Str,
+  combination: read Combination,
+  // A number that's too large for a Size is held as the largest, which no exam could fill either.
+  places: Size,
+  // The number in full, for the results.
+  places_text: Str,
+  floor: Thousandths?,
+  province: Size?,
+}
+
+pub fn parse_all(text: [u8], sheet: Sheet, combinations: [Combination]) -> List<Programme> {
+  from text, combinations
+
+  known = Known {
+    combinations: positions(combinations.map(combination => combination.name)),
+    provinces: positions(sheet.provinces.map(province => province[..])),
+  }
+
+  var programmes = List<Programme>(), names = Set<Str>()
+  for (line, row) in input.lines_under("programme,combination,places,floor,province", text) {
+    programme = Programme.parse(row, line, combinations, known)
+    if not names.add(programme.name) {
+      fail Mistake { line, message: "programme {programme.name} is listed twice" }
+    }
+
+    programmes.push(programme)
+  }
+
+  programmes
+}
+
+// The position of each name that a programme may give.
+data Known { combinations: Map<Str, Size>, provinces: Map<Str, Size> }
+
+fn positions(names: [Str]) -> Map<Str, Size> {
+  Map.of_pairs(List.filled_by(names.size, at => (names[at], Size(at))))
+}
+
+fn Programme.parse(row: [u8], line: Int, combinations: [Combination], known: Known) -> Programme {
+  from row, combinations
+
+  fields = row.split(',').map(field => field.trim())
+  [name_field, combination_field, places_field, floor_field, province_field] = fields
+    else fail Mistake { line, message: "expected 5 fields, but found {fields.size}" }
+
+  name = input.name(name_field, "programme's name", line)
+  if name.has(';') {
+    fail Mistake { line, message: "the programme's name has a semicolon in it" }
+  }
+
+  combination_name = input.name(combination_field, "combination", line)
+  combination = known.combinations.get(combination_name)
+    else fail Mistake { line, message: "there's no combination {combination_name}" }
+
+  (some(places), some(digits)) = (places_field.parse_size_clamped(), places_field.utf8())
+    else fail Mistake { line, message: "the places have to be a whole number, 0 or more" }
+
+  Programme {
+    name,
+    combination: combinations[combination],
+    places,
+    places_text: if places == 0 { "0" } else { digits.trim_start_chars("0") },
+    floor: parse_floor(floor_field, line),
+    province: parse_province(province_field, line, known),
+  }
+}
+
+fn parse_floor(field: [u8], line: Int) -> Thousandths? {
+  if field.is_empty() { return none }
+  floor = numbers.parse(field)
+    else fail Mistake { line, message: "the floor has to be empty, or {numbers.description}" }
+  floor
+}
+
+fn parse_province(field: [u8], line: Int, known: Known) -> Size? {
+  if field.is_empty() { return none }
+  name = input.name(field, "province", line)
+  province = known.provinces.get(name)
+    else fail Mistake { line, message: "no candidate is from the province {name}" }
+  province
+}
