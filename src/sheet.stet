@@ -292,6 +292,8 @@ pub fn Sheet.seat(self, candidate: Size) -> Seat {
   Seat { block, row: candidate - @firsts[block] }
 }
 
+pub fn Sheet.position(self, seat: Seat) -> Size { @firsts[seat.block] + seat.row }
+
 // Divides the blocks into runs of about `size` candidates, and returns the range of each run.
 pub fn Sheet.shards(self, size: Size) -> List<(Size, Size)> {
   require size >= 1
