@@ -3,12 +3,16 @@ import cli
 import cores
 import io
 import system
+import ./admission
+import ./admission_tables
 import ./appeals { Correction }
+import ./choices
 import ./combination { Combination }
 import ./cutoffs { Places }
 import ./input { Mistake }
 import ./made_up
 import ./output
+import ./programme
 import ./ranking
 import ./scores_file
 import ./sheet { Sheet }
@@ -18,6 +22,7 @@ import ./top_marks { BadMark, Excess, TopMarks }
 // Nobody is ranked until the scores are known to be within their top marks, after all appeals.
 claim before ranking.rank_all(_, _, _) { top_marks.first_above returned none }
 claim before cutoffs.rows(_, _, _, _) { top_marks.first_above returned none }
+claim before admission.admit(_, _, _) { top_marks.first_above returned none }
 claim before appeals.apply(_, _) { not top_marks.first_above called }
 
 // Ranks exam candidates in every subject combination and province.
@@ -32,6 +37,7 @@ type Threads = Int where it >= 1
 type Command =
   | standings(Inputs)           // write each candidate's totals, and national and provincial ranks
   | cutoffs(Inputs, Admission)  // write each combination's cutoff for a number of places
+  | admit(Inputs, Admit)        // admit each candidate to one programme, by their own choices
   | generate(Generate)          // make up a file of scores
 
 data Inputs {
@@ -50,6 +56,11 @@ data Admission {
 
 type SomePlaces = List<Places> where it.size > 0, "is required"
 
+data Admit {
+  programmes: cli.File,  // CSV with the header programme,combination,places,floor,province
+  choices: cli.File,     // CSV with the header id,choices, and lines such as: 001,Medicine;Law
+}
+
 data Generate {
   candidates: u32 = 1_000_000,  // how many candidates to make up
   seed: Int = 1,                // the same seed gives the same scores
@@ -62,6 +73,7 @@ Inputs is cli.Cli {
 }
 
 Admission is cli.Cli { province as "--province NAME" }
+Admit is cli.Cli { programmes as "PROGRAMMES", choices as "CHOICES" }
 Generate is cli.Cli
 
 // Any other failure is a BadMark, or an io.Error from writing the results.
@@ -166,6 +178,30 @@ fn find_province(sheet: Sheet, name: Str) -> Size {
     else fail Refusal.cannot_start("no candidate is from the province {name}")
 }
 
+fn write_admissions(inputs: Inputs, admit: Admit, out: Path?) {
+  with_exam(inputs, out, (edit sheet, combinations) => {
+    (offered, chosen) = (read_input(admit.programmes, out), read_input(admit.choices, out))
+    programmes = programme.parse_all(offered, sheet, combinations) catch e {
+      fail mistake_in(admit.programmes, e)
+    }
+
+    lists = choices.parse_all(chosen, sheet, programmes) catch e {
+      fail mistake_in(admit.choices, e)
+    }
+
+    admissions = admission.admit(sheet, programmes, lists)
+    output.write_table(
+      out,
+      admission_tables.candidates_header,
+      sheet.blocks.size,
+      (block, edit buffer) => {
+        buffer = admission_tables.candidate_rows(sheet, programmes, lists, admissions, block)
+        buffer.size
+      },
+    )
+  })
+}
+
 fn generate(options: Generate, out: Path?) {
   block_rows = 1024
   count = Int(options.candidates)
@@ -182,6 +218,7 @@ fn run(options: Options) {
   match options.command {
     :standings(inputs) => write_standings(inputs, out)
     :cutoffs(inputs, admission) => write_cutoffs(inputs, admission, out)
+    :admit(inputs, admit) => write_admissions(inputs, admit, out)
     :generate(generating) => generate(generating, out)
   }
 }

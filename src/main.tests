@@ -11,6 +11,8 @@ import ./samples
 const example_scores: [u8] = embed "../examples/scores.csv"
 const example_combinations: [u8] = embed "../examples/combinations.txt"
 const example_appeals: [u8] = embed "../examples/appeals.csv"
+const example_programmes: [u8] = embed "../examples/programmes.csv"
+const example_choices: [u8] = embed "../examples/choices.csv"
 
 const example_standings = """
   id,province,A_total,A_national,A_provincial,D_total,D_national,D_provincial
@@ -22,11 +24,15 @@ const example_standings = """
 
   """
 
+const admit_command = "admit scores rules programmes choices"
+
 fn with_tool(scene: fn()) {
   scenarios.run(main, autostart: false, () => {
     write_file("scores", example_scores)
     write_file("rules", example_combinations)
     write_file("appeals", example_appeals)
+    write_file("programmes", example_programmes)
+    write_file("choices", example_choices)
     scene()
   })
 }
@@ -307,7 +313,7 @@ test "a score above its top mark is blamed on the line that it stands by" with s
 }
 
 test "a wrong --top-mark ends the run with 2, whatever the scores are" with scenarios {
-  command = each("standings scores rules", "cutoffs scores rules --places 1")
+  command = each("standings scores rules", "cutoffs scores rules --places 1", admit_command)
   marks = each("ten", "-1", "math=", "latin=10", "math=9 --top-mark math=9", "9 --top-mark 9")
   with_tool(() => {
     ended = run_command("{command} --top-mark english=1 --top-mark {marks}")
@@ -387,7 +393,8 @@ test "any input that can't be read ends the run with 2, and is named" with scena
 
 test "any --out that can't be written ends the run with 3, and is named" with scenarios {
   trouble = each(Trouble.all)
-  command = each("standings scores rules", "cutoffs scores rules --places 2", "generate")
+  command =
+    each("standings scores rules", "cutoffs scores rules --places 2", admit_command, "generate")
   with_tool(() => {
     out = path_with(trouble)
     ended = run_command("{command} -o {out}")
@@ -410,10 +417,10 @@ test "an option that takes one value is refused if it's given twice" with scenar
 
 test "after a kill, a power cut or a failing disk, the results are all old or all new"
     with scenarios {
-  command = each("standings", "cutoffs --places 2")
+  command = each("standings scores rules", "cutoffs --places 2 scores rules", admit_command)
   with_tool(() => {
     write_file("results", "earlier")
-    check_all_or_nothing("{command} scores rules --out results")
+    check_all_or_nothing("{command} --out results")
   })
 }
 
@@ -448,5 +455,122 @@ test "generate makes up the same scores for the same seed" with scenarios {
     expect run_command("generate --candidates 3 --out made.csv") == CommandResult {}
     expect read_file("made.csv") == printed
     expect run_command("generate --candidates 3 --seed 2").stdout != printed
+  })
+}
+
+const programmes_header = "programme,combination,places,floor,province\n"
+
+const four_programmes =
+  programmes_header + "Medicine,A,1,,\nEngineering,A,2,,\nLaw,D,1,,\nTeaching,D,3,21,Hue\n"
+
+fn with_six_applicants(scene: fn()) {
+  with_tool(() => {
+    write_file(
+      "scores",
+      """
+        id,province,math,physics,english
+        001,Hanoi,9,8,7
+        002,Hue,8,9,
+        003,Hue,8,9,6.5
+        004,Hanoi,10,9.25,5
+        005,Hue,7,,9
+        006,Hanoi,6,6,8
+
+        """,
+    )
+    write_file("rules", "A = math + physics; math\nD = math + 2*english; english\n")
+    write_file("programmes", four_programmes)
+    write_file(
+      "choices",
+      """
+        id,choices
+        004,Medicine;Law
+        001,Medicine;Engineering
+        002,Law;Engineering
+        003,Engineering;Teaching
+        005,Medicine;Law;Teaching
+        006,Law;Teaching
+
+        """,
+    )
+    scene()
+  })
+}
+
+test "each candidate is admitted to one programme at most" with scenarios {
+  admitted = """
+    id,province,programme,choice,total
+    001,Hanoi,Engineering,2,17.00
+    002,Hue,Engineering,2,17.00
+    003,Hue,Engineering,1,17.00
+    004,Hanoi,Medicine,1,19.25
+    005,Hue,Law,2,25.00
+    006,Hanoi,,,
+
+    """
+  with_six_applicants(() => {
+    expect run_command(admit_command) == CommandResult { stdout: admitted }
+    expect run_command("{admit_command} --threads 3 --out results") == CommandResult {}
+    expect read_file("results") == admitted
+  })
+}
+
+test "an appeal that breaks a tie moves a candidate to a programme whose floor they just reach"
+    with scenarios {
+  with_six_applicants(() => {
+    write_file("appeals", "id,subject,score\n003,physics,8.75\n")
+    expect run_command("{admit_command} --appeals appeals").stdout.lines()[1..] == [
+      "001,Hanoi,Engineering,2,17.00",
+      "002,Hue,Engineering,2,17.00",
+      "003,Hue,Teaching,2,21.00",
+      "004,Hanoi,Medicine,1,19.25",
+      "005,Hue,Law,2,25.00",
+      "006,Hanoi,,,",
+    ]
+  })
+}
+
+test "a candidate may have no choices, or no line" with scenarios {
+  with_six_applicants(() => {
+    write_file("choices", "id,choices\n001,Medicine;Law\n004, Law ; Medicine\n\n006,\n")
+    expect run_command(admit_command).stdout.lines()[1..] == [
+      "001,Hanoi,Medicine,1,17.00",
+      "002,Hue,,,",
+      "003,Hue,,,",
+      "004,Hanoi,Law,1,20.00",
+      "005,Hue,,,",
+      "006,Hanoi,,,",
+    ]
+  })
+}
+
+test "an admission that's refused says why, and leaves the files as they were" with scenarios {
+  command = "{admit_command} -o results"
+  with_six_applicants(() => {
+    write_file("results", "earlier")
+    expect run_command("{command} --top-mark 9.5")
+      == refused(1, "scores: candidate 004 has 10.00 in math, above its top mark of 9.50")
+    write_file("choices", "id,choices\n001,Law\n004,Medicine;Medecine\n")
+    expect run_command(command) == refused(1, "choices:3: there's no programme Medecine")
+    write_file("choices", "id,choices\n004,Medicine;Law\n001,Medicine")
+    expect run_command(command) == cut_short("choices")
+    write_file("programmes", four_programmes.replace("Hue", "hue"))
+    expect run_command(command) == refused(1, "programmes:5: no candidate is from the province hue")
+    write_file("programmes", four_programmes.trim_suffix("Hue\n"))
+    expect run_command(command) == cut_short("programmes")
+    expect read_file("results") == "earlier"
+  })
+}
+
+test "the programmes and the choices have to be there, and can't be the --out" with scenarios {
+  file = each("programmes", "choices")
+  with_tool(() => {
+    was = read_file(file)
+    expect run_command("{admit_command} -o ./{file}")
+      == refused(2, "--out would replace the input {file}")
+    expect read_file(file) == was
+    expect run_command(admit_command.replace(file, "lost"))
+      == refused(2, "lost: no such file or folder")
+    expect run_command(admit_command.replace(" {file}", "")).exit_code == 2
   })
 }
