@@ -1,8 +1,11 @@
 // The tables that say who was admitted where.
+import parallel
 import ./admission { Admissions }
 import ./choices { Choices }
+import ./cutoffs { Marks }
 import ./numbers
 import ./programme { Programme }
+import ./roster { Roster }
 import ./sheet { Sheet }
 
 pub const candidates_header = "id,province,programme,choice,total\n"
@@ -36,5 +39,28 @@ pub fn candidate_rows(
     out.push('\n')
   }
 
+  out
+}
+
+pub const programmes_header = "programme,places,applicants,admitted,total,tie_breakers\n"
+
+pub fn programme_rows(
+  sheet: Sheet,
+  programmes: [Programme],
+  admissions: Admissions,
+) -> List<List<u8>> {
+  parallel.filled_by(programmes.size, at => programme_row(sheet, programmes[at], admissions, at))
+}
+
+fn programme_row(sheet: Sheet, programme: Programme, admissions: Admissions, at: Size) -> List<u8> {
+  applicants = admissions.applicants[at]
+  admitted = applicants.filter(applicant => admissions.positions[applicant.member] == applicant.tag)
+  roster = Roster.new(sheet, programme.combination, :candidates)
+  lowest = admitted.last().map(applicant => Marks.of_member(applicant.member, roster))
+
+  var out = List<u8>()
+  out.extend("{programme.name},{programme.places_text},{applicants.size},{admitted.size},")
+  cutoffs.write_marks(edit out, sheet, programme.combination, lowest)
+  out.push('\n')
   out
 }

@@ -247,7 +247,7 @@ fn find(roster: Roster, shards: [List<Group>], all_places: [Places]) -> Cutoffs 
   Cutoffs { candidates, all }
 }
 
-fn Marks.of_member(member: u32, roster: Roster) -> Marks {
+pub fn Marks.of_member(member: u32, roster: Roster) -> Marks {
   proved require member < roster.scores().size
   spec scores = roster.scores()[member]
   claim result.are_of(scores, roster.combination)
@@ -283,19 +283,16 @@ fn lines(
   var out = List<u8>()
   for at, cutoff in cutoffs.all {
     out.extend("{combination.name},{all_places[at]},{cutoffs.candidates},{cutoff.admitted},")
-    if cutoff.last is some(marks) {
-      write_marks(edit out, sheet, combination, marks)
-    } else {
-      out.push(',')
-    }
-
+    write_marks(edit out, sheet, combination, cutoff.last)
     out.push('\n')
   }
 
   out
 }
 
-fn write_marks(edit out: List<u8>, sheet: Sheet, combination: Combination, marks: Marks) {
+// Writes the cells for the total and the tie-breakers, which are empty if nobody is admitted.
+pub fn write_marks(edit out: List<u8>, sheet: Sheet, combination: Combination, last: Marks?) {
+  marks = last else return out.push(',')
   numbers.write_total(edit out, marks.total)
   out.push(',')
   for at, subject in combination.tie_breakers {

@@ -59,6 +59,7 @@ type SomePlaces = List<Places> where it.size > 0, "is required"
 data Admit {
   programmes: cli.File,  // CSV with the header programme,combination,places,floor,province
   choices: cli.File,     // CSV with the header id,choices, and lines such as: 001,Medicine;Law
+  by_programme: Bool,    // write a row for each programme, and not for each candidate
 }
 
 data Generate {
@@ -165,11 +166,14 @@ fn write_standings(inputs: Inputs, out: Path?) {
 fn write_cutoffs(inputs: Inputs, admission: Admission, out: Path?) {
   with_exam(inputs, out, (edit sheet, combinations) => {
     if admission.province is some(name) { sheet.keep_province(find_province(sheet, name)) }
-    rows = cutoffs.rows(sheet, combinations, admission.places)
-    io.save_or_print(out, add => {
-      add(cutoffs.header)
-      for lines in rows { add(lines) }
-    })
+    write_rows(out, cutoffs.header, cutoffs.rows(sheet, combinations, admission.places))
+  })
+}
+
+fn write_rows(out: Path?, header: Str, rows: [List<u8>]) {
+  io.save_or_print(out, add => {
+    add(header)
+    for lines in rows { add(lines) }
   })
 }
 
@@ -190,6 +194,11 @@ fn write_admissions(inputs: Inputs, admit: Admit, out: Path?) {
     }
 
     admissions = admission.admit(sheet, programmes, lists)
+    if admit.by_programme {
+      rows = admission_tables.programme_rows(sheet, programmes, admissions)
+      return write_rows(out, admission_tables.programmes_header, rows)
+    }
+
     output.write_table(
       out,
       admission_tables.candidates_header,

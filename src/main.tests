@@ -417,7 +417,12 @@ test "an option that takes one value is refused if it's given twice" with scenar
 
 test "after a kill, a power cut or a failing disk, the results are all old or all new"
     with scenarios {
-  command = each("standings scores rules", "cutoffs --places 2 scores rules", admit_command)
+  command = each(
+    "standings scores rules",
+    "cutoffs --places 2 scores rules",
+    admit_command,
+    "{admit_command} --by-programme",
+  )
   with_tool(() => {
     write_file("results", "earlier")
     check_all_or_nothing("{command} --out results")
@@ -540,6 +545,56 @@ test "a candidate may have no choices, or no line" with scenarios {
       "004,Hanoi,Law,1,20.00",
       "005,Hue,,,",
       "006,Hanoi,,,",
+    ]
+  })
+}
+
+test "--by-programme gives each programme's numbers and its lowest marks" with scenarios {
+  with_six_applicants(() => {
+    expect run_command("{admit_command} --by-programme") == CommandResult {
+      stdout: """
+        programme,places,applicants,admitted,total,tie_breakers
+        Medicine,1,2,1,19.25,math=10.00
+        Engineering,2,3,3,17.00,math=8.00
+        Law,1,3,1,25.00,english=9.00
+        Teaching,3,2,0,,
+
+        """,
+    }
+  })
+}
+
+test "a programme may have no places, no applicants, or places left over" with scenarios {
+  with_six_applicants(() => {
+    write_file(
+      "programmes",
+      programmes_header + """
+        Closed,D,0,,
+        Law,D,1,,
+        Engineering,A,1,,
+        Pharmacy,A,5,17.001,
+        Nursing,A,5,,
+
+        """,
+    )
+    write_file(
+      "choices",
+      """
+        id,choices
+        002,Engineering;Pharmacy;Nursing
+        003,Engineering;Nursing
+        001,Law;Engineering
+        005,Closed;Law
+        006,Nursing
+
+        """,
+    )
+    expect run_command("{admit_command} --by-programme").stdout.lines()[1..] == [
+      "Closed,0,1,0,,",
+      "Law,1,2,1,25.00,english=9.00",
+      "Engineering,1,3,1,17.00,math=9.00",
+      "Pharmacy,5,0,0,,",
+      "Nursing,5,3,3,12.00,math=6.00",
     ]
   })
 }
