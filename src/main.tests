@@ -629,3 +629,45 @@ test "the programmes and the choices have to be there, and can't be the --out" w
     expect run_command(admit_command.replace(" {file}", "")).exit_code == 2
   })
 }
+
+// Writes a drawn exam's files, and returns what the plain version makes of them.
+fn write_drawn_admission(seed: Int, size: u8) -> plain.Admitted {
+  files = samples.files(seed, size)
+  var exam = Exam.parse(files.scores), rng = random.new(seed)
+  exam.correct(files.appeals)
+  (programmes, lists) = samples.programmes_and_choices(edit rng, exam, files.combinations)
+  write_file("scores", files.scores)
+  write_file("rules", files.combinations)
+  write_file("appeals", files.appeals)
+  write_file("programmes", programmes)
+  write_file("choices", lists)
+  exam.admit(files.combinations, programmes, lists)
+}
+
+test "the admissions are the plain version's" (seed: Int, size: u8) with scenarios {
+  command = "{admit_command} --appeals appeals"
+  with_tool(() => {
+    expected = write_drawn_admission(seed, size)
+    expect run_command(command) == CommandResult { stdout: expected.by_candidate }
+    expect run_command("{command} --by-programme")
+      == CommandResult { stdout: expected.by_programme }
+  })
+}
+
+test "the order of the lines never changes who gets what" (seed: Int, size: u8) with scenarios {
+  command = "{admit_command} --appeals appeals"
+  var rng = random.new(seed)
+  with_tool(() => {
+    expected = write_drawn_admission(seed, size)
+    for file in ["scores", "programmes", "choices"] {
+      text = read_file(file) else panic("it was just written")
+      var lines = text.lines()
+      rng.shuffle(edit lines[1..])
+      write_file(file, lines.map(line => "{line}\n").join(""))
+    }
+
+    expect run_command(command).stdout.lines().sorted() == expected.by_candidate.lines().sorted()
+    expect run_command("{command} --by-programme").stdout.lines().sorted()
+      == expected.by_programme.lines().sorted()
+  })
+}

@@ -231,3 +231,87 @@ fn Exam.cutoff_text(self, rule: Rule, merit: Merit) -> Text {
 
   "{model.decimal(merit[0])},{scores.join(";")}"
 }
+
+data Course { name: Text, rule: Rule, places: Int, floor: Score, province: Text }
+
+// A choice that its candidate is eligible for. The first in a list has the number 1.
+data Wish { course: Size, number: Int, merit: Merit }
+
+pub data Admitted { by_candidate: Text, by_programme: Text }
+
+// The files have to be valid, with no blank lines or spaces around a field.
+pub fn Exam.admit(self, definitions: Str, programmes: Str, choices: Str) -> Admitted {
+  rules = @rules(definitions)
+  courses = programmes.lines()[1..].map(line => Course.parse(line, rules))
+  lists = Map.of(choices.lines()[1..], line => (line.cut(',').0, line.cut(',').1 else ""))
+  wishes =
+    @candidates.map(candidate => wishes_of(candidate, lists.get(candidate.id) else "", courses))
+  got = hold_rounds(wishes, courses)
+
+  var by_candidate = "id,province,programme,choice,total\n"
+  for at, candidate in @candidates {
+    cells = if got[at] is some(wish) {
+      "{courses[wish.course].name},{wish.number},{model.decimal(wish.merit[0])}"
+    } else {
+      ",,"
+    }
+
+    by_candidate.add("{candidate.id},{candidate.province},{cells}\n")
+  }
+
+  var by_programme = "programme,places,applicants,admitted,total,tie_breakers\n"
+  for at, course in courses {
+    applicants = wishes.count(list => list.any(wish => wish.course == at))
+    admitted = got.filter_map(wish => if wish?.course == at { wish?.merit } else { none }).sorted()
+    marks = if admitted.first() is some(lowest) { @cutoff_text(course.rule, lowest) } else { "," }
+    by_programme.add("{course.name},{course.places},{applicants},{admitted.size},{marks}\n")
+  }
+
+  Admitted { by_candidate, by_programme }
+}
+
+fn Course.parse(line: Str, rules: [Rule]) -> Course {
+  [name, rule_name, places, floor, province] =
+    line.split(',').list() else panic("a programme has five fields")
+  Course {
+    name,
+    rule: rules.first_where(rule => rule.name == rule_name) else panic("there's no such rule"),
+    places: places.to_int() else panic("places are a number"),
+    floor: numbers.parse(floor),
+    province,
+  }
+}
+
+fn wishes_of(candidate: Candidate, list: Str, courses: [Course]) -> List<Wish> {
+  var wishes = List<Wish>()
+  for position, name in list.split(';').list() {
+    at = courses.find_where(course => course.name == name) else continue
+    merit = courses[at].rule.merit(candidate) else continue
+    if courses[at].floor is some(floor) and merit[0] < Int(floor) * 1000 { continue }
+    if courses[at].province != "" and courses[at].province != candidate.province { continue }
+    wishes.push(Wish { course: at, number: position + 1, merit })
+  }
+
+  wishes
+}
+
+// In each round everyone asks for their first wish that's left, and loses it if those who ask for
+// it strictly ahead of them would fill its places.
+fn hold_rounds(take wishes: List<List<Wish>>, courses: [Course]) -> List<Wish?> {
+  loop {
+    asked: List<Wish?> = wishes.map(list => list.first())
+    var is_over = true
+    for who, wish in asked {
+      mine = wish else continue
+      ahead = asked.count(
+        other => other is some(it) and it.course == mine.course and it.merit > mine.merit
+      )
+      if ahead >= courses[mine.course].places {
+        _ = wishes[who].remove(0)
+        is_over = false
+      }
+    }
+
+    if is_over { return asked }
+  }
+}

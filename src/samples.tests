@@ -100,3 +100,25 @@ pub fn top_marks(edit rng: Rng, exam: Exam) -> List<Score> {
     Thousandths.of(if rng.chance(0.7) { highest } else { pick(edit rng, [highest - 1, other]) })
   })
 }
+
+// Draws a file of programmes for the exam, and then one of choices.
+pub fn programmes_and_choices(edit rng: Rng, exam: Exam, combinations: Str) -> (Text, Text) {
+  var names = List.filled_by(rng.below(8), at => "Ngành {at}")
+  var programmes = "programme,combination,places,floor,province\n"
+  for name in names {
+    places = pick(edit rng, [0, 1, 1, 2, 3, 10, 40, 1000])
+    floor = pick(edit rng, ["", "", "", "0", "0.5", "1", "2", "25", "999999.999"])
+    someone = if rng.chance(0.3) { rng.choice(exam.candidates) } else { none }
+    rule = rng.below(combinations.lines().size)
+    programmes.add("{name},C{rule},{places},{floor},{someone?.province else ""}\n")
+  }
+
+  var choices = "id,choices\n"
+  for candidate in exam.candidates {
+    if rng.chance(0.1) { continue }
+    if rng.chance(0.5) { rng.shuffle(edit names) }
+    choices.add("{candidate.id},{names.first_items(rng.below(8)).join(";")}\n")
+  }
+
+  (programmes, choices)
+}
