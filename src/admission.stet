@@ -2,9 +2,8 @@
 import parallel
 import ./applicants { Applicant }
 import ./choices { Choices }
+import ./contest { Contest }
 import ./matching { Application, Applications, Offer }
-import ./programme { Programme }
-import ./sheet { Sheet }
 
 pub data Admissions {
   // Where each candidate's programme is in their choices. It's past the last if they have none.
@@ -13,15 +12,15 @@ pub data Admissions {
   applicants: List<List<Applicant>>,
 }
 
-pub fn admit(sheet: Sheet, programmes: [Programme], choices: [Choices]) -> Admissions {
-  queues = applicants.line_up_all(sheet, programmes, choices)
-  offers = List.filled_by(programmes.size, at => Offer {
-    places: programmes[at].places,
+pub fn admit(contest: Contest) -> Admissions {
+  queues = applicants.line_up_all(contest)
+  offers = List.filled_by(queues.size, at => Offer {
+    places: contest.programmes[at].places,
     ties: if queues[at].last() is some(last) { last.key + 1 } else { 0 },
   })
 
   Admissions {
-    positions: matching.settle(applications(choices, queues), offers),
+    positions: matching.settle(applications(contest.choices, queues), offers),
     applicants: queues,
   }
 }

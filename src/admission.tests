@@ -1,6 +1,8 @@
 import random
 import ./combination
 import ./model { Candidate, Mark, Province, Rule }
+import ./programme
+import ./sheet { Sheet }
 
 data Course { rule: Rule, places: u8 where it < 4, floor: Mark, province: Province? }
 
@@ -20,7 +22,8 @@ fn positions_for(candidates: [Candidate], courses: [Course], lists: [Choices]) -
   }
 
   combinations = combination.parse_all(definitions, scores)
-  admit(scores, programme.parse_all(text, scores, combinations), lists).positions
+  programmes = programme.parse_all(text, scores, combinations)
+  admit(Contest { sheet: scores, programmes, choices: lists }).positions
 }
 
 test "nobody is refused for a free place, or for someone who isn't ahead" (

@@ -1,23 +1,16 @@
 // The tables that say who was admitted where.
 import parallel
 import ./admission { Admissions }
-import ./choices { Choices }
+import ./contest { Contest }
 import ./cutoffs { Marks }
 import ./numbers
-import ./programme { Programme }
 import ./roster { Roster }
-import ./sheet { Sheet }
 
 pub const candidates_header = "id,province,programme,choice,total\n"
 
 // Returns the lines of the candidates in one block.
-pub fn candidate_rows(
-  sheet: Sheet,
-  programmes: [Programme],
-  choices: [Choices],
-  admissions: Admissions,
-  block_number: Size,
-) -> List<u8> {
+pub fn candidate_rows(contest: Contest, admissions: Admissions, block_number: Size) -> List<u8> {
+  sheet = contest.sheet
   block = sheet.blocks[block_number]
   ids = block.ids.spell()
   var out = List<u8>()
@@ -26,8 +19,8 @@ pub fn candidate_rows(
     position = admissions.positions[candidate]
     out.extend(ids.at(row))
     out.extend(",{sheet.provinces[block.province(row)]},")
-    if choices[candidate].get(position) is some(chosen) {
-      programme = programmes[chosen]
+    if contest.choices[candidate].get(position) is some(chosen) {
+      programme = contest.programmes[chosen]
       total = programme.combination.total.value(block, row)
         else panic("a candidate who is admitted sat every subject")
       out.extend("{programme.name},{position + 1},")
@@ -44,15 +37,12 @@ pub fn candidate_rows(
 
 pub const programmes_header = "programme,places,applicants,admitted,total,tie_breakers\n"
 
-pub fn programme_rows(
-  sheet: Sheet,
-  programmes: [Programme],
-  admissions: Admissions,
-) -> List<List<u8>> {
-  parallel.filled_by(programmes.size, at => programme_row(sheet, programmes[at], admissions, at))
+pub fn programme_rows(contest: Contest, admissions: Admissions) -> List<List<u8>> {
+  parallel.filled_by(contest.programmes.size, at => programme_row(contest, admissions, at))
 }
 
-fn programme_row(sheet: Sheet, programme: Programme, admissions: Admissions, at: Size) -> List<u8> {
+fn programme_row(contest: Contest, admissions: Admissions, at: Size) -> List<u8> {
+  (sheet, programme) = (contest.sheet, contest.programmes[at])
   applicants = admissions.applicants[at]
   admitted = applicants.filter(applicant => admissions.positions[applicant.member] == applicant.tag)
   roster = Roster.new(sheet, programme.combination, :candidates)

@@ -1,12 +1,10 @@
 // Lines up each programme's eligible applicants in its combination's order. Nobody else is ranked
 // there, so the work doesn't grow with the number of combinations.
 import parallel
-import ./choices { Choices }
+import ./contest { Contest }
 import ./histogram { Entry }
 import ./ordering
-import ./programme { Programme }
 import ./roster { Roster }
-import ./sheet { Sheet }
 import ./tuning { Tuning }
 
 // Threads take this many runs of candidates, and list the applicants in each separately.
@@ -18,38 +16,31 @@ const shard_count = 16
 pub type Applicant = Entry
 
 // Returns each programme's applicants, from the best down.
-pub fn line_up_all(
-  sheet: Sheet,
-  programmes: [Programme],
-  choices: [Choices],
-) -> List<List<Applicant>> {
-  rosters = programmes.map(programme => Roster.new(sheet, programme.combination, :candidates))
+pub fn line_up_all(contest: Contest) -> List<List<Applicant>> {
+  sheet = contest.sheet
+  rosters =
+    contest.programmes.map(programme => Roster.new(sheet, programme.combination, :candidates))
   shards = parallel.filled_by(shard_count, shard => {
     (first, end) = (sheet.size * shard / shard_count, sheet.size * (shard + 1) / shard_count)
-    list_applicants(sheet, programmes, choices, rosters, first, end)
+    list_applicants(contest, rosters, first, end)
   })
 
-  parallel.filled_by(
-    programmes.size,
-    at => line_up(shards.flat_map(shard => shard[at]), rosters[at]),
-  )
+  parallel.filled_by(rosters.size, at => line_up(shards.flat_map(shard => shard[at]), rosters[at]))
 }
 
 // Lists each programme's applicants among a run of candidates, with the first words of their keys.
 fn list_applicants(
-  sheet: Sheet,
-  programmes: [Programme],
-  choices: [Choices],
+  contest: Contest,
   rosters: [Roster],
   first: Size,
   end: Size,
 ) -> List<List<Applicant>> {
-  var listed = List.filled(programmes.size, List<Applicant>())
+  var listed = List.filled(rosters.size, List<Applicant>())
   for candidate in first..end {
-    seat = sheet.seat(candidate)
-    block = sheet.blocks[seat.block]
-    for position, chosen in choices[candidate] {
-      if not programmes[chosen].accepts(block, seat.row) { continue }
+    seat = contest.sheet.seat(candidate)
+    block = contest.sheet.blocks[seat.block]
+    for position, chosen in contest.choices[candidate] {
+      if not contest.programmes[chosen].accepts(block, seat.row) { continue }
       key = rosters[chosen].words[0].formula.value(block, seat.row)
         else panic("a candidate who is eligible sat every subject")
       listed[chosen].push(Applicant { key, member: u32(candidate), tag: u32(position) })

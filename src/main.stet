@@ -8,6 +8,7 @@ import ./admission_tables
 import ./appeals { Correction }
 import ./choices
 import ./combination { Combination }
+import ./contest { Contest }
 import ./cutoffs { Places }
 import ./input { Mistake }
 import ./made_up
@@ -22,7 +23,7 @@ import ./top_marks { BadMark, Excess, TopMarks }
 // Nobody is ranked until the scores are known to be within their top marks, after all appeals.
 claim before ranking.rank_all(_, _, _) { top_marks.first_above returned none }
 claim before cutoffs.rows(_, _, _, _) { top_marks.first_above returned none }
-claim before admission.admit(_, _, _) { top_marks.first_above returned none }
+claim before admission.admit(_) { top_marks.first_above returned none }
 claim before appeals.apply(_, _) { not top_marks.first_above called }
 
 // Ranks exam candidates in every subject combination and province.
@@ -182,7 +183,7 @@ fn find_province(sheet: Sheet, name: Str) -> Size {
     else fail Refusal.cannot_start("no candidate is from the province {name}")
 }
 
-fn write_admissions(inputs: Inputs, admit: Admit, out: Path?) {
+fn run_admission(inputs: Inputs, admit: Admit, out: Path?) {
   with_exam(inputs, out, (edit sheet, combinations) => {
     (offered, chosen) = (read_input(admit.programmes, out), read_input(admit.choices, out))
     programmes = programme.parse_all(offered, sheet, combinations) catch e {
@@ -193,21 +194,21 @@ fn write_admissions(inputs: Inputs, admit: Admit, out: Path?) {
       fail mistake_in(admit.choices, e)
     }
 
-    admissions = admission.admit(sheet, programmes, lists)
-    if admit.by_programme {
-      rows = admission_tables.programme_rows(sheet, programmes, admissions)
-      return write_rows(out, admission_tables.programmes_header, rows)
-    }
+    write_admissions(Contest { sheet, programmes, choices: lists }, admit.by_programme, out)
+  })
+}
 
-    output.write_table(
-      out,
-      admission_tables.candidates_header,
-      sheet.blocks.size,
-      (block, edit buffer) => {
-        buffer = admission_tables.candidate_rows(sheet, programmes, lists, admissions, block)
-        buffer.size
-      },
-    )
+fn write_admissions(contest: Contest, by_programme: Bool, out: Path?) {
+  admissions = admission.admit(contest)
+  if by_programme {
+    rows = admission_tables.programme_rows(contest, admissions)
+    return write_rows(out, admission_tables.programmes_header, rows)
+  }
+
+  header = admission_tables.candidates_header
+  output.write_table(out, header, contest.sheet.blocks.size, (block, edit buffer) => {
+    buffer = admission_tables.candidate_rows(contest, admissions, block)
+    buffer.size
   })
 }
 
@@ -227,7 +228,7 @@ fn run(options: Options) {
   match options.command {
     :standings(inputs) => write_standings(inputs, out)
     :cutoffs(inputs, admission) => write_cutoffs(inputs, admission, out)
-    :admit(inputs, admit) => write_admissions(inputs, admit, out)
+    :admit(inputs, admit) => run_admission(inputs, admit, out)
     :generate(generating) => generate(generating, out)
   }
 }
