@@ -1,6 +1,6 @@
 // Admits each candidate to at most one programme, by their own choices.
 import parallel
-import ./applicants { Applicant }
+import ./applicants { Applicant, are_queues }
 import ./choices { Choices }
 import ./contest { Contest }
 import ./matching { Application, Applications, Offer }
@@ -13,6 +13,8 @@ pub data Admissions {
 }
 
 pub fn admit(contest: Contest) -> Admissions {
+  claim are_queues(result.applicants, contest)
+
   queues = applicants.line_up_all(contest)
   offers = List.filled_by(queues.size, at => Offer {
     places: contest.programmes[at].places,

@@ -1,6 +1,7 @@
 // The tables that say who was admitted where.
 import parallel
 import ./admission { Admissions }
+import ./applicants { are_queues }
 import ./contest { Contest }
 import ./cutoffs { Marks }
 import ./numbers
@@ -38,14 +39,19 @@ pub fn candidate_rows(contest: Contest, admissions: Admissions, block_number: Si
 pub const programmes_header = "programme,places,applicants,admitted,total,tie_breakers\n"
 
 pub fn programme_rows(contest: Contest, admissions: Admissions) -> List<List<u8>> {
+  proved require are_queues(admissions.applicants, contest)
+
   parallel.filled_by(contest.programmes.size, at => programme_row(contest, admissions, at))
 }
 
 fn programme_row(contest: Contest, admissions: Admissions, at: Size) -> List<u8> {
+  proved require are_queues(admissions.applicants, contest)
+
   (sheet, programme) = (contest.sheet, contest.programmes[at])
   applicants = admissions.applicants[at]
   admitted = applicants.filter(applicant => admissions.positions[applicant.member] == applicant.tag)
   roster = Roster.new(sheet, programme.combination, :candidates)
+  proof sheet.lists_everyone()
   lowest = admitted.last().map(applicant => Marks.of_member(applicant.member, roster))
 
   var out = List<u8>()

@@ -1,7 +1,6 @@
 // The programmes that admit candidates, which are read from CSV lines such as:
 //
 //     Teaching,D01,120,18.5,Hue
-import ./block { Block }
 import ./combination { Combination }
 import ./input { Mistake }
 import ./numbers { Thousandths }
@@ -16,13 +15,6 @@ pub data Programme {
   places_text: Str,
   floor: Thousandths?,
   province: Size?,
-}
-
-// Is the candidate in that row eligible?
-pub fn Programme.accepts(self, block: Block, row: Size) -> Bool {
-  if @province is some(province) and block.province(row) != province { return false }
-  total = @combination.total.value(block, row) else return false
-  if @floor is some(floor) { total >= Int(floor) * numbers.one } else { true }
 }
 
 pub fn parse_all(text: [u8], sheet: Sheet, combinations: [Combination]) -> List<Programme> {

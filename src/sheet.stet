@@ -84,6 +84,15 @@ pub spec fn Sheet.allows_all(self, all: [Scores]) -> Bool {
 // Each candidate's scores, by their position in the file.
 pub spec fn Sheet.everyone(self) -> [Scores] { scores_in(@blocks) }
 
+pub spec fn Sheet.scores_of(self, candidate: Int) -> Scores {
+  @everyone().get(candidate) else Scores { all: [] }
+}
+
+// The candidate at that position sat all of the combination's subjects and tie-breakers.
+pub spec fn Sheet.is_ranked(self, candidate: Int, combination: Combination) -> Bool {
+  records_in(@blocks).get(candidate) is some(record) and has_sat(record, combination)
+}
+
 spec fn scores_in(blocks: [Block]) -> [Scores] {
   blocks.flat_map(block => range_list(0, block.size).map(row => block.scores(row)))
 }

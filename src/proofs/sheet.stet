@@ -27,6 +27,32 @@ proof fn blocks_are_listed(sheet: Sheet, count: Int) {
   if count > 0 { blocks_are_listed(sheet, count - 1) }
 }
 
+pub proof fn Sheet.seat_is_the_candidates(self, at: Int, row: Int, combination: Combination) {
+  require 0 <= at < @blocks.size, 0 <= row < @blocks[at].size
+  claim identical(@scores_of(@firsts[at] + row), @blocks[at].scores(row))
+  claim @is_ranked(@firsts[at] + row, combination) == combination.total.covers(@blocks[at], row)
+
+  @lists_everyone()
+  record_is_listed(@blocks, at, row)
+}
+
+proof fn record_is_listed(blocks: [Block], at: Int, row: Int) {
+  require 0 <= at < blocks.size, 0 <= row < blocks[at].size
+  claim records_in(blocks).get(blocks[..at].sum(block => block.size) + row) is some(record)
+    and identical(record, blocks[at].record(row))
+
+  records_are_counted(blocks[..at])
+  prove identical(blocks, blocks[..at] + [blocks[at]] + blocks[at + 1..])
+  prove identical(
+    records_in(blocks),
+    records_in(blocks[..at]) + blocks[at].records(blocks[at].size) + records_in(blocks[at + 1..]),
+  )
+}
+
+proof fn records_are_counted(blocks: [Block]) {
+  claim records_in(blocks).size == blocks.sum(block => block.size)
+}
+
 spec fn Sheet.can_hold(self, block: Block) -> Bool {
   block.markings == @markings
     and block.has_provinces(@provinces.size)
