@@ -1,9 +1,11 @@
 // Admits each candidate to at most one programme, by their own choices.
+part proofs/admission
+
 import parallel
 import ./applicants { Applicant, are_queues }
 import ./choices { Choices }
 import ./contest { Contest }
-import ./matching { Application, Applications, Offer }
+import ./matching { Application, Applications, Offer, application_at }
 
 pub data Admissions {
   // Where each candidate's programme is in their choices. It's past the last if they have none.
@@ -13,25 +15,52 @@ pub data Admissions {
 }
 
 pub fn admit(contest: Contest) -> Admissions {
+  claim contest.allows(result.positions)
+
+  // Every candidate does at least as well as in any other outcome that keeps the rules.
+  claim every other: List<Int> {
+    if contest.allows(other) {
+      every candidate, got in result.positions { got <= other[candidate] }
+    }
+  }
+
   claim are_queues(result.applicants, contest)
 
   queues = applicants.line_up_all(contest)
+  lists = applications(contest.choices, queues)
   offers = List.filled_by(queues.size, at => Offer {
     places: contest.programmes[at].places,
     ties: if queues[at].last() is some(last) { last.key + 1 } else { 0 },
   })
 
-  Admissions {
-    positions: matching.settle(applications(contest.choices, queues), offers),
-    applicants: queues,
+  positions = matching.settle(lists, offers)
+  proof {
+    queues_describe_the_contest(lists, queues, contest)
+    stable_is_allowed(positions, lists, offers, contest)
+    prove every other: List<Int> {
+      if contest.allows(other) { matching.is_stable(other, lists, offers) }
+    } by {
+      allowed_is_stable(other, lists, offers, contest)
+    }
   }
+
+  Admissions { positions, applicants: queues }
 }
 
 // Tells each candidate which tie they're in, for each choice that they're eligible for.
 fn applications(choices: [Choices], queues: [List<Applicant>]) -> List<Applications> {
+  claim are_from_queues(result, choices, queues)
+  claim every queue in queues { has_everyone_in(queue, result) }
+
   var lists = parallel.map(choices, chosen => Applications.filled(chosen.size, none))
   for programme, queue in queues {
-    for applicant in queue {
+    invariant are_from_queues(lists, choices, queues)
+    invariant every earlier in 0..programme { has_everyone_in(queues[earlier], lists) }
+
+    for at, applicant in queue {
+      invariant are_from_queues(lists, choices, queues) and has_everyone_in(queue[..at], lists)
+      invariant every earlier in 0..programme { has_everyone_in(queues[earlier], lists) }
+
       lists[applicant.member][applicant.tag] = Application {
         programme: u32(programme),
         tie: u32(applicant.key),

@@ -31,3 +31,47 @@ pub spec fn Contest.is_ahead(self, programme: Int, one: Int, other: Int) -> Bool
 pub spec fn Contest.applies(self, candidate: Int, position: Int, programme: Int) -> Bool {
   @choice(candidate, position) == programme and @is_eligible(candidate, programme)
 }
+
+// An *outcome* gives each candidate a position in their choices, or the list's size for no place.
+// So a lower number is better. Returns their programme, or -1.
+pub spec fn Contest.place_of(self, candidate: Int, outcome: [Int]) -> Int {
+  @choice(candidate, outcome.get(candidate) else -1)
+}
+
+pub spec fn Contest.places(self, programme: Int) -> Int {
+  @programmes.get(programme)?.places else 0
+}
+
+// How many are admitted to the programme strictly ahead of the candidate.
+pub spec fn Contest.admitted_ahead(self, candidate: Int, programme: Int, outcome: [Int]) -> Int {
+  range_list(0, @choices.size).count(other => {
+    @place_of(other, outcome) == programme and @is_ahead(programme, other, candidate)
+  })
+}
+
+// They get one programme at most, which they listed and are eligible for, and in which fewer are
+// strictly ahead of them than it has places.
+pub spec fn Contest.deserves_place(self, candidate: Int, outcome: [Int]) -> Bool {
+  (some(list), some(got)) = (@choices.get(candidate), outcome.get(candidate)) else return false
+  programme = @choice(candidate, got)
+  got == list.size
+    or (@is_eligible(candidate, programme)
+      and @admitted_ahead(candidate, programme, outcome) < @places(programme))
+}
+
+// They miss a choice that they'd prefer only if those ahead of them fill it, or they aren't
+// eligible.
+pub spec fn Contest.misses_fairly(self, candidate: Int, outcome: [Int]) -> Bool {
+  every position in 0..(outcome.get(candidate) else 0) {
+    programme = @choice(candidate, position)
+    if @is_eligible(candidate, programme) {
+      @admitted_ahead(candidate, programme, outcome) >= @places(programme)
+    }
+  }
+}
+
+pub spec fn Contest.allows(self, outcome: [Int]) -> Bool {
+  outcome.size == @choices.size and every candidate in 0..outcome.size {
+    @deserves_place(candidate, outcome) and @misses_fairly(candidate, outcome)
+  }
+}
