@@ -6,6 +6,7 @@ import ./applicants { Applicant, are_queues }
 import ./choices { Choices }
 import ./contest { Contest }
 import ./matching { Application, Applications, Offer, application_at }
+import ./merit
 
 pub data Admissions {
   // Where each candidate's programme is in their choices. It's past the last if they have none.
@@ -15,7 +16,7 @@ pub data Admissions {
 }
 
 pub fn admit(contest: Contest) -> Admissions {
-  claim contest.allows(result.positions)
+  claim contest.allows(result.positions) and contest.wrongs_nobody(result.positions)
 
   // Every candidate does at least as well as in any other outcome that keeps the rules.
   claim every other: List<Int> {
@@ -37,6 +38,7 @@ pub fn admit(contest: Contest) -> Admissions {
   proof {
     queues_describe_the_contest(lists, queues, contest)
     stable_is_allowed(positions, lists, offers, contest)
+    the_rules_wrong_nobody(positions, contest)
     prove every other: List<Int> {
       if contest.allows(other) { matching.is_stable(other, lists, offers) }
     } by {

@@ -58,7 +58,7 @@ pub spec fn are_queues(queues: [List<Applicant>], contest: Contest) -> Bool {
 
 // Returns each programme's applicants, from the best down.
 pub fn line_up_all(contest: Contest) -> List<List<Applicant>> {
-  claim are_queues(result, contest)
+  claim are_queues(result, contest) and contest.fits()
 
   sheet = contest.sheet
   rosters =

@@ -75,3 +75,27 @@ pub spec fn Contest.allows(self, outcome: [Int]) -> Bool {
     @deserves_place(candidate, outcome) and @misses_fairly(candidate, outcome)
   }
 }
+
+// What must never happen to me, whatever the rules above say, is to be refused a programme while it
+// has a place free or admits someone who isn't strictly ahead of me. So no full tie is separated.
+pub spec fn Contest.may_refuse(self, me: Int, programme: Int, outcome: [Int]) -> Bool {
+  range_list(0, @choices.size).count(other => @place_of(other, outcome) == programme)
+      >= @places(programme)
+    and every other in 0..@choices.size {
+      if @place_of(other, outcome) == programme { @is_ahead(programme, other, me) }
+    }
+}
+
+pub spec fn Contest.wrongs_nobody(self, outcome: [Int]) -> Bool {
+  every me, got in outcome {
+    every preferred in 0..got {
+      programme = @choice(me, preferred)
+      if @is_eligible(me, programme) { @may_refuse(me, programme, outcome) }
+    }
+  }
+}
+
+// The combinations use only subjects that the scores have.
+pub spec fn Contest.fits(self) -> Bool {
+  every programme in @programmes { programme.combination.total.fits(@sheet.subjects.size) }
+}

@@ -192,3 +192,71 @@ proof fn allowed_is_stable(
     ties_count_who_is_ahead(outcome, candidate, position, lists, offers, contest)
   }
 }
+
+proof fn the_rules_wrong_nobody(outcome: [Int], contest: Contest) {
+  require contest.fits(), contest.allows(outcome)
+  claim contest.wrongs_nobody(outcome)
+
+  prove every me, got in outcome {
+    every preferred in 0..got {
+      programme = contest.choice(me, preferred)
+      if contest.is_eligible(me, programme) { contest.may_refuse(me, programme, outcome) }
+    }
+  } by {
+    prove contest.misses_fairly(me, outcome)
+    if contest.is_eligible(me, contest.choice(me, preferred)) {
+      filled_ahead_may_refuse(me, contest.choice(me, preferred), outcome, contest)
+    }
+  }
+}
+
+proof fn filled_ahead_may_refuse(me: Int, programme: Int, outcome: [Int], contest: Contest) {
+  require contest.fits(), contest.allows(outcome)
+  require 0 <= me < outcome.size, 0 <= programme < contest.programmes.size
+  require contest.admitted_ahead(me, programme, outcome) >= contest.places(programme)
+  claim contest.may_refuse(me, programme, outcome)
+
+  prove every other in 0..outcome.size {
+    if contest.place_of(other, outcome) == programme { contest.is_ahead(programme, other, me) }
+  } by {
+    prove contest.deserves_place(other, outcome)
+    if not contest.is_ahead(programme, other, me) {
+      no_fewer_are_ahead(other, me, programme, outcome, contest)
+    }
+  }
+
+  matching.count_grows(
+    range_list(0, contest.choices.size),
+    other => contest.place_of(other, outcome) == programme
+      and contest.is_ahead(programme, other, me),
+    other => contest.place_of(other, outcome) == programme,
+  )
+}
+
+proof fn no_fewer_are_ahead(one: Int, me: Int, programme: Int, outcome: [Int], contest: Contest) {
+  spec sheet = contest.sheet
+
+  require 0 <= one < sheet.size, 0 <= me < sheet.size, 0 <= programme < contest.programmes.size
+  require contest.fits(), not contest.is_ahead(programme, one, me)
+
+  claim contest.admitted_ahead(one, programme, outcome)
+    >= contest.admitted_ahead(me, programme, outcome)
+
+  combination = contest.programmes[programme].combination
+  sheet.lists_everyone()
+  merit.merits_follow_the_rule(sheet, combination, sheet.scores_of(one), sheet.scores_of(me))
+  prove every other in 0..sheet.size {
+    if contest.is_ahead(programme, other, me) { contest.is_ahead(programme, other, one) }
+  } by {
+    merit.merits_follow_the_rule(sheet, combination, sheet.scores_of(other), sheet.scores_of(me))
+    merit.merits_follow_the_rule(sheet, combination, sheet.scores_of(other), sheet.scores_of(one))
+  }
+
+  matching.count_grows(
+    range_list(0, contest.choices.size),
+    other => contest.place_of(other, outcome) == programme
+      and contest.is_ahead(programme, other, me),
+    other => contest.place_of(other, outcome) == programme
+      and contest.is_ahead(programme, other, one),
+  )
+}

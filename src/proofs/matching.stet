@@ -93,7 +93,7 @@ spec fn Matching.refusals_are_needed(self, lists: [Applications], offers: [Offer
   }
 }
 
-proof fn count_grows(items: [Int], fewer: fn(Int) -> Bool, more: fn(Int) -> Bool) {
+pub proof fn count_grows(items: [Int], fewer: fn(Int) -> Bool, more: fn(Int) -> Bool) {
   require every item in items { not fewer(item) or more(item) }
   claim items.count(fewer) <= items.count(more)
 }
