@@ -56,9 +56,6 @@ fn applications(choices: [Choices], queues: [List<Applicant>]) -> List<Applicati
 
   var lists = parallel.map(choices, chosen => Applications.filled(chosen.size, none))
   for programme, queue in queues {
-    invariant are_from_queues(lists, choices, queues)
-    invariant every earlier in 0..programme { has_everyone_in(queues[earlier], lists) }
-
     for at, applicant in queue {
       invariant are_from_queues(lists, choices, queues) and has_everyone_in(queue[..at], lists)
       invariant every earlier in 0..programme { has_everyone_in(queues[earlier], lists) }

@@ -188,10 +188,6 @@ fn number_ties(edit arranged: [Applicant], _roster: Roster) {
   spec was = arranged
   var tie = 0, last_key = 0
   for at in 0..arranged.size {
-    invariant arranged[at..] == was[at..] and every i in 0..at {
-      arranged[i].member == was[i].member and arranged[i].tag == was[i].tag
-    }
-
     invariant tie >= 0
       and (at == 0 or (last_key == was[at - 1].key and tie == arranged[at - 1].key))
     invariant every i in 0..at {

@@ -96,6 +96,8 @@ pub fn settle(lists: [Applications], offers: [Offer]) -> List<Int> {
 
   proof matching.starts_well(lists, offers)
   while matching.waiting.last() is some(candidate) {
+    // Nobody has been turned away who is admitted in any stable outcome, and no programme holds a
+    // tie that it has no room for.
     invariant matching.is_sound(lists, offers)
     invariant every programme in 0..offers.size { not matching.intakes[programme].is_overfull() }
 
@@ -105,7 +107,6 @@ pub fn settle(lists: [Applications], offers: [Offer]) -> List<Int> {
       proof settled_need_not_wait(was, matching, lists, offers)
     } else if matching.try_next_choice(candidate, lists, offers) is some(programme) {
       while matching.intakes[programme].is_full_without_last_tie() {
-        invariant matching.is_sound(lists, offers)
         invariant every other in 0..offers.size {
           other == programme or not matching.intakes[other].is_overfull()
         }

@@ -127,16 +127,7 @@ proof fn ties_count_who_is_ahead(
       matching.is_ahead_in(outcome, lists, other, own.programme, own.tie)
         == (contest.place_of(other, outcome) == own.programme
           and contest.is_ahead(own.programme, other, candidate))
-    } by {
-      prove are_in_order(lists, contest, other, outcome[other], candidate, position)
     }
-
-    count_same(
-      range_list(0, lists.size),
-      other => matching.is_ahead_in(outcome, lists, other, own.programme, own.tie),
-      other => contest.place_of(other, outcome) == own.programme
-        and contest.is_ahead(own.programme, other, candidate),
-    )
   }
 }
 
@@ -149,7 +140,6 @@ proof fn stable_is_allowed(
   require describe(lists, offers, contest), matching.is_stable(outcome, lists, offers)
   claim contest.allows(outcome)
 
-  prove has_only_applications(outcome, lists)
   prove every candidate, got in outcome { contest.deserves_place(candidate, outcome) } by {
     ties_count_who_is_ahead(outcome, candidate, got, lists, offers, contest)
   }
@@ -176,19 +166,12 @@ proof fn allowed_is_stable(
   claim matching.is_stable(outcome, lists, offers)
 
   prove every candidate, got in outcome {
-    got == lists[candidate].size or application_at(lists, candidate, got) is not none
-  } by {
-    prove contest.deserves_place(candidate, outcome)
-  }
-
-  prove every candidate, got in outcome {
     every position in 0..got + 1 {
       if application_at(lists, candidate, position) is some(own) {
         matching.has_room(outcome, lists, offers, own) == (position == got)
       }
     }
   } by {
-    prove contest.deserves_place(candidate, outcome) and contest.misses_fairly(candidate, outcome)
     ties_count_who_is_ahead(outcome, candidate, position, lists, offers, contest)
   }
 }
@@ -203,7 +186,6 @@ proof fn the_rules_wrong_nobody(outcome: [Int], contest: Contest) {
       if contest.is_eligible(me, programme) { contest.may_refuse(me, programme, outcome) }
     }
   } by {
-    prove contest.misses_fairly(me, outcome)
     if contest.is_eligible(me, contest.choice(me, preferred)) {
       filled_ahead_may_refuse(me, contest.choice(me, preferred), outcome, contest)
     }
@@ -219,18 +201,10 @@ proof fn filled_ahead_may_refuse(me: Int, programme: Int, outcome: [Int], contes
   prove every other in 0..outcome.size {
     if contest.place_of(other, outcome) == programme { contest.is_ahead(programme, other, me) }
   } by {
-    prove contest.deserves_place(other, outcome)
     if not contest.is_ahead(programme, other, me) {
       no_fewer_are_ahead(other, me, programme, outcome, contest)
     }
   }
-
-  matching.count_grows(
-    range_list(0, contest.choices.size),
-    other => contest.place_of(other, outcome) == programme
-      and contest.is_ahead(programme, other, me),
-    other => contest.place_of(other, outcome) == programme,
-  )
 }
 
 proof fn no_fewer_are_ahead(one: Int, me: Int, programme: Int, outcome: [Int], contest: Contest) {
@@ -251,12 +225,4 @@ proof fn no_fewer_are_ahead(one: Int, me: Int, programme: Int, outcome: [Int], c
     merit.merits_follow_the_rule(sheet, combination, sheet.scores_of(other), sheet.scores_of(me))
     merit.merits_follow_the_rule(sheet, combination, sheet.scores_of(other), sheet.scores_of(one))
   }
-
-  matching.count_grows(
-    range_list(0, contest.choices.size),
-    other => contest.place_of(other, outcome) == programme
-      and contest.is_ahead(programme, other, me),
-    other => contest.place_of(other, outcome) == programme
-      and contest.is_ahead(programme, other, one),
-  )
 }

@@ -41,33 +41,7 @@ proof fn shards_join(
   claim have_keys(joined, roster)
   claim are_applicants(joined, contest, programme, 0, shard_start(contest.sheet.size, count))
 
-  if count > 0 {
-    shards_join(shards, count - 1, contest, programme, roster)
-    earlier = shards[..count - 1].flat_map(shard => shard.get(programme) else [])
-    prove joined == earlier + shards[count - 1][programme]
-    runs_join(
-      earlier,
-      shards[count - 1][programme],
-      contest,
-      programme,
-      shard_start(contest.sheet.size, count - 1),
-      shard_start(contest.sheet.size, count),
-    )
-  }
-}
-
-proof fn runs_join(
-  earlier: [Applicant],
-  later: [Applicant],
-  contest: Contest,
-  programme: Int,
-  middle: Int,
-  end: Int,
-) {
-  require 0 <= middle <= end
-  require are_applicants(earlier, contest, programme, 0, middle),
-    are_applicants(later, contest, programme, middle, end)
-  claim are_applicants(earlier + later, contest, programme, 0, end)
+  if count > 0 { shards_join(shards, count - 1, contest, programme, roster) }
 }
 
 proof fn order_changes_no_applicant(
@@ -80,13 +54,5 @@ proof fn order_changes_no_applicant(
     are_applicants(was, contest, programme, 0, contest.sheet.size)
   claim are_applicants(now, contest, programme, 0, contest.sheet.size)
 
-  prove every applicant in now { has_application(was, applicant.member, applicant.tag) } by {
-    prove who(now).has((applicant.member, applicant.tag))
-    prove who(was).has((applicant.member, applicant.tag))
-  }
-
-  prove every applicant in was { has_application(now, applicant.member, applicant.tag) } by {
-    prove who(was).has((applicant.member, applicant.tag))
-    prove who(now).has((applicant.member, applicant.tag))
-  }
+  prove every applicant in was { has_application(now, applicant.member, applicant.tag) }
 }

@@ -93,11 +93,6 @@ spec fn Matching.refusals_are_needed(self, lists: [Applications], offers: [Offer
   }
 }
 
-pub proof fn count_grows(items: [Int], fewer: fn(Int) -> Bool, more: fn(Int) -> Bool) {
-  require every item in items { not fewer(item) or more(item) }
-  claim items.count(fewer) <= items.count(more)
-}
-
 proof fn more_are_ahead_of_a_later_tie(
   outcome: [Int],
   lists: [Applications],
@@ -107,12 +102,6 @@ proof fn more_are_ahead_of_a_later_tie(
 ) {
   require tie <= later
   claim ahead(outcome, lists, programme, tie) <= ahead(outcome, lists, programme, later)
-
-  count_grows(
-    range_list(0, lists.size),
-    candidate => is_ahead_in(outcome, lists, candidate, programme, tie),
-    candidate => is_ahead_in(outcome, lists, candidate, programme, later),
-  )
 }
 
 // The candidate has gone from a choice that doesn't hold them to their next.
@@ -157,24 +146,6 @@ proof fn Matching.starts_well(self, lists: [Applications], offers: [Offer]) {
     }
 
   claim @is_sound(lists, offers)
-
-  prove every programme, intake in @intakes { intake.has_counts(@positions, lists, programme) } by {
-    prove every tie in 0..intake.ties.size + 1 {
-      ahead(@positions, lists, programme, tie) == 0
-    } by {
-      count_range(
-        range_list(0, lists.size),
-        candidate => is_ahead_in(@positions, lists, candidate, programme, tie),
-      )
-    }
-  }
-
-  prove every candidate in 0..lists.size { @knows(candidate, lists) } by {
-    prove @waiting[candidate] == candidate
-  }
-
-  prove @passed_only_refusals(lists)
-  prove @refusals_are_needed(lists, offers)
 }
 
 proof fn settled_need_not_wait(
@@ -188,14 +159,6 @@ proof fn settled_need_not_wait(
   require identical(now.positions, was.positions), identical(now.intakes, was.intakes)
   require now.waiting == was.waiting[..was.waiting.size - 1]
   claim now.is_sound(lists, offers)
-
-  prove every candidate in 0..lists.size { now.knows(candidate, lists) } by {
-    prove was.knows(candidate, lists)
-  }
-
-  prove now.passed_only_refusals(lists)
-  prove now.counts_are_right(lists, offers)
-  prove now.refusals_are_needed(lists, offers)
 }
 
 proof fn passing_is_sound(
@@ -212,21 +175,7 @@ proof fn passing_is_sound(
 
   prove every programme, intake in now.intakes {
     intake.has_counts(now.positions, lists, programme)
-  } by {
-    prove intake.has_counts(was.positions, lists, programme)
-    prove every tie in 0..intake.ties.size + 1 {
-      ahead(now.positions, lists, programme, tie) == ahead(was.positions, lists, programme, tie)
-    } by {
-      a_move_changes_counts_by_one(was.positions, now.positions, mover, lists, programme, tie)
-    }
   }
-
-  prove every candidate in 0..lists.size { now.knows(candidate, lists) } by {
-    prove was.knows(candidate, lists)
-  }
-
-  prove now.passed_only_refusals(lists)
-  prove now.refusals_are_needed(lists, offers)
 }
 
 proof fn holding_is_sound(
@@ -257,7 +206,6 @@ proof fn holding_is_sound(
   prove every programme, intake in now.intakes {
     intake.has_counts(now.positions, lists, programme)
   } by {
-    prove was.intakes[programme].has_counts(was.positions, lists, programme)
     prove every tie in 0..intake.ties.size + 1 {
       ahead(now.positions, lists, programme, tie)
         == ahead(was.positions, lists, programme, tie)
@@ -265,29 +213,6 @@ proof fn holding_is_sound(
     } by {
       a_move_changes_counts_by_one(was.positions, now.positions, mover, lists, programme, tie)
     }
-  }
-
-  prove every candidate in 0..lists.size { now.knows(candidate, lists) } by {
-    prove was.knows(candidate, lists)
-  }
-
-  prove now.passed_only_refusals(lists)
-  prove now.refusals_are_needed(lists, offers)
-}
-
-// Whoever has passed a choice can't have it in any stable outcome.
-proof fn Matching.does_at_least_as_well(
-  self,
-  other: List<Int>,
-  lists: [Applications],
-  offers: [Offer],
-) {
-  require @is_sound(lists, offers), is_stable(other, lists, offers)
-  claim every candidate, got in @positions { got <= other[candidate] }
-
-  prove @refuses_none_of(other, lists)
-  prove every candidate, got in @positions { got <= other[candidate] } by {
-    prove other[candidate] >= got or not @is_open_at(lists, candidate, other[candidate])
   }
 }
 
@@ -309,19 +234,7 @@ proof fn enough_stay_ahead(
       if is_ahead_in(held, lists, candidate, own.programme, own.tie) {
         is_ahead_in(other, lists, candidate, own.programme, own.tie)
       }
-    } by {
-      if application_at(lists, candidate, held[candidate]) is some(theirs) {
-        more_are_ahead_of_a_later_tie(other, lists, own.programme, theirs.tie, own.tie)
-        prove has_room(other, lists, offers, theirs)
-        prove held[candidate] == other[candidate]
-      }
     }
-
-    count_grows(
-      range_list(0, lists.size),
-      candidate => is_ahead_in(held, lists, candidate, own.programme, own.tie),
-      candidate => is_ahead_in(other, lists, candidate, own.programme, own.tie),
-    )
   }
 }
 
@@ -348,23 +261,11 @@ proof fn turning_away_is_sound(
 
   claim now.is_sound(lists, offers)
 
-  prove every programme: Int {
-    now.open_ties(programme) == was.open_ties(programme) - Int(programme == full)
-  }
-
-  prove before.has_counts(was.positions, lists, full)
   prove after.held == ahead(was.positions, lists, full, last)
-  prove now.counts_are_right(lists, offers)
-  prove every candidate in 0..lists.size { now.knows(candidate, lists) } by {
-    prove was.knows(candidate, lists)
-  }
 
-  prove now.passed_only_refusals(lists)
   prove every other: List<Int> {
     if is_stable(other, lists, offers) { now.refuses_none_of(other, lists) }
   } by {
-    was.does_at_least_as_well(other, lists, offers)
-    prove was.refuses_none_of(other, lists)
     prove every candidate, got in other {
       application_at(lists, candidate, got) is none or now.is_open_at(lists, candidate, got)
     } by {
@@ -385,12 +286,6 @@ proof fn Matching.ends_well(self, lists: [Applications], offers: [Offer]) {
     if is_stable(other, lists, offers) {
       every candidate, got in @positions { got <= other[candidate] }
     }
-  } by {
-    @does_at_least_as_well(other, lists, offers)
-  }
-
-  prove every candidate in 0..lists.size { not @has_to_move(candidate, lists) } by {
-    prove @knows(candidate, lists)
   }
 
   prove every candidate in 0..lists.size {
@@ -405,8 +300,6 @@ proof fn Matching.ends_well(self, lists: [Applications], offers: [Offer]) {
       prove @intakes[own.programme].has_counts(@positions, lists, own.programme)
       if own.tie < open {
         more_are_ahead_of_a_later_tie(@positions, lists, own.programme, own.tie, open - 1)
-      } else {
-        more_are_ahead_of_a_later_tie(@positions, lists, own.programme, open, own.tie)
       }
     }
   }

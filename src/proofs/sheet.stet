@@ -43,10 +43,6 @@ proof fn record_is_listed(blocks: [Block], at: Int, row: Int) {
 
   records_are_counted(blocks[..at])
   prove identical(blocks, blocks[..at] + [blocks[at]] + blocks[at + 1..])
-  prove identical(
-    records_in(blocks),
-    records_in(blocks[..at]) + blocks[at].records(blocks[at].size) + records_in(blocks[at + 1..]),
-  )
 }
 
 proof fn records_are_counted(blocks: [Block]) {
