@@ -1,7 +1,11 @@
 # Notes
 
 ## Open questions
-None.
+- `--merge-province` lets NEW be any new name, but `Ha Tay=hanoi` beside the scores' `Hanoi` would
+  split one province by case, against rule 8. The rule is kept, so that run is refused with 2. Should
+  it count as `Hanoi` instead?
+- Scores that spell one province in two ways are still refused with 1, even with a merge such as
+  `hanoi=Hanoi` that would join them. Should a merge be allowed to mend them?
 
 ## Rules that must always hold
 1. My rank is one more than the number of candidates strictly ahead of me, in the nation and in my
@@ -23,6 +27,8 @@ None.
 12. Everyone in a programme has fewer people strictly ahead of them in it than it has places.
 13. Of all the outcomes that keep rules 10 to 12, none would give me a programme that I'd prefer.
 14. The order of the candidates' and programmes' lines never changes who gets what.
+15. Merging provinces never changes my totals or my national ranks.
+16. My provincial rank counts everyone who is in my province after merging, and nobody else.
 
 ## Other rules
 - A combination has no way to quote a subject's name, so one such as `C++` has to be renamed before it
@@ -41,3 +47,7 @@ None.
 - A file of programmes or of choices may have only its header.
 - Of several mistakes in programmes or in choices, the earliest line's is reported. The programmes
   are checked after the combinations, and the choices last.
+- Merges are refused with 2 if two of the names that stand after them, new or old, are one province in
+  two spellings. A name that's merged away doesn't count, so `Hanoi=HANOI` respells a province.
+- A merge's names are read as a file's are: tabs around them are ignored too, and they're compared
+  exactly. The merges are checked against the scores before any appeals are read.
