@@ -1,0 +1,40 @@
+// The provinces that were merged after registration, as --merge-province states them.
+import ./input
+
+// Something that's wrong with a --merge-province.
+pub data BadMerge { message: Text }
+
+// Each old name has the new one that it goes into.
+pub type Merges { new_names: Map<Text, Text> = Map() }
+
+// Each option is an old name, an equals sign and a new name.
+pub fn Merges.parse(options: [Text]) -> Merges {
+  var merges = Merges {}
+  for option in options {
+    (old_name, new_name) = parse_names(option)
+    if merges.new_names.has(old_name) {
+      fail BadMerge { message: "--merge-province was given twice for {old_name}" }
+    }
+
+    merges.new_names[old_name] = new_name
+  }
+
+  for _, name in merges.new_names {
+    if merges.new_names.has(name) {
+      fail BadMerge { message: "--merge-province has {name} as both an old name and a new one" }
+    }
+  }
+
+  merges
+}
+
+fn parse_names(option: Str) -> (Str, Str) {
+  // The old name may have an equals sign in it.
+  (before, some(after)) = option.cut_last('=')
+    else fail BadMerge { message: "--merge-province {option}: expected OLD=NEW" }
+  (input.name(before, "old name", 0), input.name(after, "new name", 0)) catch e {
+    fail BadMerge { message: "--merge-province {option}: {e.message}" }
+  }
+}
+
+pub fn Merges.name_after(self, province: Str) -> Text { @new_names.get(province) else province }

@@ -1,0 +1,30 @@
+// Returns what four provinces are called after the merges, or else why those are refused.
+fn names_after(options: Str) -> Text {
+  merges = Merges.parse(options.split('|').map(option => "{option}")) catch e { return e.message }
+  ["A", "B", "C", "x=y"].map(province => merges.name_after(province)).join("|")
+}
+
+test names_after {
+  "A=B"            => "B|B|C|x=y"
+  "A=New|C=New"    => "New|B|New|x=y"
+  " A = Hà  Nội\t" => "Hà  Nội|B|C|x=y"
+  "x=y=C"          => "A|B|C|C"
+  "A=a|B=a"        => "a|a|C|x=y"
+  "A"              => "--merge-province A: expected OLD=NEW"
+  " =B"            => "--merge-province  =B: the old name is missing"
+  "A=B="           => "--merge-province A=B=: the new name is missing"
+  "A=B|A=C"        => "--merge-province was given twice for A"
+  "A=B|C=B| A =B"  => "--merge-province was given twice for A"
+  "A=B|B=C"        => "--merge-province has B as both an old name and a new one"
+  "B=C|A=B"        => "--merge-province has B as both an old name and a new one"
+  "A=B|B=A"        => "--merge-province has B as both an old name and a new one"
+  "A = A"          => "--merge-province has A as both an old name and a new one"
+}
+
+test "neither name can hold what CSV would have to quote" {
+  name = "x{each(",", "\"", "\n", "\t", "\u{1b}", "\u{7f}")}y"
+  (option, which) = each(("{name}=B", "old"), ("A={name}", "new"))
+  expect names_after(option)
+    == "--merge-province {option}: "
+      + "the {which} name has a quote, a comma or a control character in it"
+}
