@@ -314,6 +314,19 @@ pub fn Block.renumber_odd_provinces(edit self, number_of: fn(u32) -> u32) {
   }
 }
 
+// Moves everyone from province n to province `numbers[n]`.
+pub fn Block.move_provinces(edit self, numbers: [u32]) {
+  column = @province_column()
+  var provinces = List.filled_by(@size, row => u32(row))
+  @replace_with_provinces(edit provinces, numbers.size)
+  @odds.truncate(@odds_before(column * @size))
+  for row, province in provinces {
+    (at, value) = (column * @size + row, numbers[province])
+    @codes[at] = u8(min(value, odd))
+    if value >= odd { @odds.push(Odd { at: u32(at), value }) }
+  }
+}
+
 // Returns the rows of a province's candidates.
 pub fn Block.who_is_from(self, province: u32, _count: Size) -> List<Size> {
   proved require @has_provinces(_count)

@@ -1,5 +1,6 @@
 // The provinces that were merged after registration, as --merge-province states them.
 import ./input
+import ./sheet { Sheet }
 
 // Something that's wrong with a --merge-province.
 pub data BadMerge { message: Text }
@@ -37,4 +38,15 @@ fn parse_names(option: Str) -> (Str, Str) {
   }
 }
 
-pub fn Merges.name_after(self, province: Str) -> Text { @new_names.get(province) else province }
+fn Merges.name_after(self, province: Str) -> Text { @new_names.get(province) else province }
+
+pub fn Merges.apply(self, edit sheet: Sheet) {
+  if @new_names.is_empty() { return }
+  for name, _ in @new_names {
+    if not sheet.provinces.has(name) {
+      fail BadMerge { message: "--merge-province names {name}, but no candidate is from there" }
+    }
+  }
+
+  sheet.rename_provinces(sheet.provinces.map(province => @name_after(province)))
+}

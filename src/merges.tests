@@ -1,3 +1,5 @@
+const scores = "id,province,math\n001,Hanoi,9\n002,Ha Tay,8\n003,Huế,7\n"
+
 // Returns what four provinces are called after the merges, or else why those are refused.
 fn names_after(options: Str) -> Text {
   merges = Merges.parse(options.split('|').map(option => "{option}")) catch e { return e.message }
@@ -27,4 +29,22 @@ test "neither name can hold what CSV would have to quote" {
   expect names_after(option)
     == "--merge-province {option}: "
       + "the {which} name has a quote, a comma or a control character in it"
+}
+
+// Returns the provinces that stand after the merges, or else why those are refused.
+fn provinces_after(options: Str) -> Text {
+  var sheet = Sheet.parse(scores)
+  Merges.parse(options.split('|').map(option => "{option}")).apply(edit sheet) catch e {
+    return e.message
+  }
+
+  sheet.provinces.sorted().join("|")
+}
+
+test provinces_after {
+  "Ha Tay=Hanoi"                 => "Hanoi|Huế"
+  "Ha Tay=North|Hanoi=North"     => "Huế|North"
+  "Huế=All|Hanoi=All|Ha Tay=All" => "All"
+  "Ha Tay=Hanoi|Vinh=Hanoi"      => "--merge-province names Vinh, but no candidate is from there"
+  "ha tay=Hanoi"                 => "--merge-province names ha tay, but no candidate is from there"
 }

@@ -92,6 +92,15 @@ pub fn Exam.correct(edit self, appeals: Str) {
   }
 }
 
+// Takes old names and their new ones, which have to be valid.
+pub fn Exam.merge(edit self, merges: [(Text, Text)]) {
+  for edit candidate in @candidates {
+    if merges.first_where(merge => merge.0 == candidate.province) is some(merge) {
+      candidate.province = merge.1
+    }
+  }
+}
+
 // Takes each subject's top mark, if it has one, and describes the first score that's above its own.
 pub fn Exam.first_above(self, marks: [Score]) -> Text? {
   for candidate in @candidates {

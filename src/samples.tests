@@ -101,6 +101,15 @@ pub fn top_marks(edit rng: Rng, exam: Exam) -> List<Score> {
   })
 }
 
+// Draws some of the exam's provinces, each with another or a new name for it to go into.
+pub fn merges(edit rng: Rng, exam: Exam) -> List<(Text, Text)> {
+  var names = Set.of(exam.candidates.map(candidate => candidate.province)).keys()
+  rng.shuffle(edit names)
+  kept = names.split_off(rng.below(min(names.size, pick(edit rng, [2, 30, 1000])) + 1))
+  targets = kept.first_items(pick(edit rng, [1, 3, 1000])).list() + ["Miền Trung", "Miền Nam"]
+  names.map(name => (name, pick(edit rng, targets)))
+}
+
 // Draws a file of programmes for the exam, and then one of choices.
 pub fn programmes_and_choices(edit rng: Rng, exam: Exam, combinations: Str) -> (Text, Text) {
   var names = List.filled_by(rng.below(8), at => "Ngành {at}")

@@ -217,6 +217,16 @@ fn Spread.of_subject(subject: Size, marking: Marking, blocks: [Block]) -> Spread
   spread
 }
 
+// Takes a name for each province. Those that are given the same name become one.
+pub fn Sheet.rename_provinces(edit self, names: [Text]) {
+  require names.size == @provinces.size
+
+  var standing = Map<Text, u32>()
+  numbers = names.map(name => standing.get_or_insert(name, u32(standing.size)))
+  @blocks.parallel_each((_, edit block) => block.move_provinces(numbers))
+  @provinces = standing.keys()
+}
+
 // Leaves only the candidates from one province, who can no longer be found by their ids.
 pub fn Sheet.keep_province(edit self, province: Size) {
   claim every combination: Combination {

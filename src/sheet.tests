@@ -1,5 +1,6 @@
 import random { Rng }
 import ./appeals
+import ./merges { Merges }
 import ./plain { Candidate, Exam }
 import ./samples
 
@@ -134,6 +135,33 @@ test "an id that only looks like the next number is kept as it is" {
 test "the sample may have more provinces than there are codes" {
   text = "id,province,math\n" + List.filled_by(12_000, at => "{at},P{at % 300},1\n").join("")
   expect Sheet.parse(text, text.size).candidates() == Exam.parse(text).candidates
+}
+
+test "after merges, a sheet holds what the plain version does, and lists each province once" (
+  seed: Int,
+  size: u8,
+  piece_bytes: u16,
+) {
+  files = samples.files(seed, Int(size) * 2)
+  var sheet = Sheet.parse(files.scores, piece_bytes % 4000), exam = Exam.parse(files.scores)
+  var rng = random.new(seed)
+  drawn = samples.merges(edit rng, exam)
+  Merges.parse(drawn.map(merge => "{merge.0}={merge.1}")).apply(edit sheet)
+  exam.merge(drawn)
+  expect sheet.candidates() == exam.candidates
+  expect sheet.provinces.sorted()
+    == Set.of(exam.candidates.map(candidate => candidate.province)).keys().sorted()
+}
+
+test "a merge may leave more provinces than there are codes, or just few enough" {
+  text = "id,province,math\n" + List.filled_by(900, at => "{at},P{at % 300},{at}\n").join("")
+  (left, first) = (each(1, 253, 254, 255, 256, 299), each(0, 1))
+  drawn = List.filled_by(300 - left, at => ("P{first + at}", "P{(first + 299) % 300}"))
+  var sheet = Sheet.parse(text, each(500, text.size)), exam = Exam.parse(text)
+  Merges.parse(drawn.map(merge => "{merge.0}={merge.1}")).apply(edit sheet)
+  exam.merge(drawn)
+  expect sheet.candidates() == exam.candidates and sheet.provinces.size == left
+  expect sheet.blocks.all(block => block.provinces_are_below(left))
 }
 
 // Each row has the ways to type one piece of a name. No two rows are the same piece.
