@@ -1,5 +1,6 @@
 // The provinces that were merged after registration, as --merge-province states them.
 import ./input
+import ./province_names
 import ./sheet { Sheet }
 
 // Something that's wrong with a --merge-province.
@@ -49,4 +50,7 @@ pub fn Merges.apply(self, edit sheet: Sheet) {
   }
 
   sheet.rename_provinces(sheet.provinces.map(province => @name_after(province)))
+  province_names.refuse_two_spellings(sheet.provinces, sheet.blocks) catch e {
+    fail BadMerge { message: "after --merge-province, {e.message}" }
+  }
 }

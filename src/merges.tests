@@ -48,3 +48,20 @@ test provinces_after {
   "Ha Tay=Hanoi|Vinh=Hanoi"      => "--merge-province names Vinh, but no candidate is from there"
   "ha tay=Hanoi"                 => "--merge-province names ha tay, but no candidate is from there"
 }
+
+test "a new name can't be another spelling of a province that stays" {
+  name = each("hanoi", "Ha Noi", "Hanoi\u{a0}", "Ha\u{200b}noi")
+  expect provinces_after("Ha Tay={name}")
+    == "after --merge-province, one province is spelled "
+      + "\"Hanoi\" for candidate 001, and \"{name}\" for candidate 002"
+}
+
+test "nor can two new names, or the same accents typed in two ways" {
+  expect provinces_after("Hanoi=North|Ha Tay=NORTH").contains("one province is spelled")
+  expect provinces_after("Ha Tay=Hue\u{302}\u{301}").contains("one province is spelled")
+}
+
+test "a province can be respelled, and accents still tell two apart" {
+  expect provinces_after("Hanoi=Ha Noi|Ha Tay=Ha Noi") == "Ha Noi|Huế"
+  expect provinces_after("Ha Tay=Hue") == "Hanoi|Hue|Huế"
+}
