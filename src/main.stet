@@ -12,6 +12,7 @@ import ./contest { Contest }
 import ./cutoffs { Places }
 import ./input { Mistake }
 import ./made_up
+import ./merges { BadMerge, Merges }
 import ./output
 import ./programme
 import ./ranking
@@ -48,6 +49,7 @@ data Inputs {
   appeals: List<cli.File>,
   // refuse a score above MARK, in one subject or in all that have no mark of their own
   top_marks: List<Text>,
+  merges: List<Text>,  // count everyone from the province OLD as being from NEW
 }
 
 data Admission {
@@ -71,14 +73,17 @@ data Generate {
 Options is cli.Cli { out as "-o --out FILE", command as "COMMAND" }
 
 Inputs is cli.Cli {
-  scores as "SCORES", combinations as "COMBINATIONS", top_marks as "--top-mark [SUBJECT=]MARK"
+  scores as "SCORES",
+  combinations as "COMBINATIONS",
+  top_marks as "--top-mark [SUBJECT=]MARK",
+  merges as "--merge-province OLD=NEW"
 }
 
 Admission is cli.Cli { province as "--province NAME" }
 Admit is cli.Cli { programmes as "PROGRAMMES", choices as "CHOICES" }
 Generate is cli.Cli
 
-// Any other failure is a BadMark, or an io.Error from writing the results.
+// Any other failure is a BadMark, a BadMerge, or an io.Error from writing the results.
 type Refusal = mistake(Text) | cannot_start(Text)
 
 fn refuse_to_replace(file: cli.File, out: Path?) {
@@ -131,8 +136,10 @@ fn blame(excess: Excess, sheet: Sheet, inputs: Inputs, rounds: [List<Correction>
 // Reads and checks all of the input, before `write` is called.
 fn with_exam<E>(inputs: Inputs, out: Path?, write: fn(edit Sheet, [Combination]) fails E) {
   stated = TopMarks.parse(inputs.top_marks)
+  merged = Merges.parse(inputs.merges)
   var (sheet, definitions) = read_scores_and_definitions(inputs, out)
   marks = stated.of_each(sheet.subjects)
+  merged.apply(edit sheet)
   var rounds = List<List<Correction>>()
   for file in inputs.appeals {
     corrections = read_input(file, out)
@@ -244,6 +251,7 @@ fn main() -> u8 {
       Refusal(:mistake(message)) => report(1, message)
       Refusal(:cannot_start(message)) => report(2, message)
       BadMark(bad) => report(2, bad.message)
+      BadMerge(bad) => report(2, bad.message)
       io.Error(reason) => report(3, "couldn't write the results: {reason.unquoted()}")
     }
   }
