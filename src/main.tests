@@ -808,3 +808,64 @@ test "a merge doesn't mend scores that have one province in two spellings" with 
     )
   })
 }
+
+// Writes a drawn exam's files, and draws some merges. Returns the exam as it stands after those and
+// its appeals, its combinations, and the options for the merges.
+fn write_drawn_merges(seed: Int, size: u8) -> (Exam, Text, Text) {
+  files = samples.files(seed, size)
+  var exam = Exam.parse(files.scores), rng = random.new(seed)
+  drawn = samples.merges(edit rng, exam)
+  exam.correct(files.appeals)
+  exam.merge(drawn)
+  write_file("scores", files.scores)
+  write_file("rules", files.combinations)
+  write_file("appeals", files.appeals)
+  options = drawn.map(merge => "--merge-province '{merge.0}={merge.1}'").join(" ")
+  (exam, files.combinations, options)
+}
+
+test "after merges, every command's results are the plain version's" (seed: Int, size: u8)
+    with scenarios {
+  var rng = random.new(seed)
+  with_tool(() => {
+    (exam, rules, merging) = write_drawn_merges(seed, size)
+    options = "--appeals appeals {merging}"
+    expect run_command("standings scores rules {options}")
+      == CommandResult { stdout: exam.standings(rules) }
+
+    if rng.choice(exam.candidates) is some(someone) {
+      expect run_command(
+        "cutoffs scores rules --places 3 --province '{someone.province}' {options}"
+      ) == CommandResult { stdout: cutoffs.header + exam.cutoffs(rules, someone.province, [3]) }
+    }
+
+    (programmes, lists) = samples.programmes_and_choices(edit rng, exam, rules)
+    write_file("programmes", programmes)
+    write_file("choices", lists)
+    expected = exam.admit(rules, programmes, lists)
+    expect run_command("{admit_command} {options}")
+      == CommandResult { stdout: expected.by_candidate }
+    expect run_command("{admit_command} --by-programme {options}")
+      == CommandResult { stdout: expected.by_programme }
+  })
+}
+
+// Leaves out the province and the provincial ranks, which are every third column.
+fn national_cells(table: Str) -> List<Text> {
+  table.lines().flat_map(line => {
+    cells = line.split(',').list()
+    List.filled_by(cells.size, at => if at % 3 == 1 { "" } else { "{cells[at]}" })
+  })
+}
+
+test "merges change no total, national rank or national cutoff" (seed: Int, size: u8)
+    with scenarios {
+  (ranks, cutoff) = ("standings scores rules", "cutoffs scores rules --places 3")
+  with_tool(() => {
+    (_, _, merging) = write_drawn_merges(seed, size)
+    ended = run_command("{ranks} {merging}")
+    expect ended.exit_code == 0
+    expect national_cells(ended.stdout) == national_cells(run_command(ranks).stdout)
+    expect run_command("{cutoff} {merging}") == run_command(cutoff)
+  })
+}
