@@ -105,12 +105,12 @@ def parse_cutoffs(printed):
     return {(name, int(places)): rest for name, places, *rest in rows}
 
 
-def check_exam(scores, combinations, province, names=None):
+def check_exam(scores, combinations, province, names=None, options=()):
     """Appeals some of the scores, which scores.csv has, and checks the standings, the nation's
     cutoffs and one province's. They have to be the same at any thread count, and those of the
     combinations that are named, or else of all, have to match the reference."""
     appeal(scores)
-    inputs = ["scores.csv", combinations, "--appeals", "appeals.csv"]
+    inputs = ["scores.csv", combinations, "--appeals", "appeals.csv", *options]
     run("standings", *inputs, "--out", "standings.csv")
     saved = hashlib.sha256(Path("standings.csv").read_bytes()).digest()
     ask_nation = ["cutoffs", *inputs, *(f"--places={places}" for places in PLACES)]
