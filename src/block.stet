@@ -314,13 +314,47 @@ pub fn Block.renumber_odd_provinces(edit self, number_of: fn(u32) -> u32) {
   }
 }
 
+// It's the other block with everyone's province renumbered, and nothing else changed.
+pub spec fn Block.is_moved(self, was: Block, numbers: [u32]) -> Bool {
+  column = @markings.size - 1
+  @size == was.size
+    and @markings == was.markings
+    and identical(@ids, was.ids)
+    and (every subject in 0..column {
+      every row in 0..@size { @agrees_with(was, subject, row, row) }
+    })
+    and every row in 0..@size {
+      numbers.get(was.score(column, row)) is some(number)
+        and @score(column, row) == number
+        and @code(column, row) == min(number, odd)
+    }
+}
+
 // Moves everyone from province n to province `numbers[n]`.
 pub fn Block.move_provinces(edit self, numbers: [u32]) {
+  proved require @has_provinces(numbers.size)
+  require @markings[@province_column()].levels == odd
+  claim @is_moved(old self, numbers)
+
   column = @province_column()
   var provinces = List.filled_by(@size, row => u32(row))
   @replace_with_provinces(edit provinces, numbers.size)
   @odds.truncate(@odds_before(column * @size))
+  spec kept = @odds
+  prove every at in 0..column * @size { odd_score(kept, at) == odd_score(old @odds, at) }
   for row, province in provinces {
+    invariant every held in @odds { held.at < column * @size + row and @codes[held.at] == odd }
+    invariant every at in 0..column * @size + row { @codes[at] != odd or is_held(@odds, at) }
+    invariant every at in 0..column * @size {
+      @codes[at] == (old @codes)[at] and odd_score(@odds, at) == odd_score(kept, at)
+    }
+
+    invariant every done in 0..row {
+      number = numbers[provinces[done]]
+      @codes[column * @size + done] == min(number, odd)
+        and (number < odd or odd_score(@odds, column * @size + done) == number)
+    }
+
     (at, value) = (column * @size + row, numbers[province])
     @codes[at] = u8(min(value, odd))
     if value >= odd { @odds.push(Odd { at: u32(at), value }) }

@@ -27,6 +27,11 @@ claim before cutoffs.rows(_, _, _, _) { top_marks.first_above returned none }
 claim before admission.admit(_) { top_marks.first_above returned none }
 claim before appeals.apply(_, _) { not top_marks.first_above called }
 
+// Nor is anyone ranked by the old borders.
+claim before ranking.rank_all(_, _, _) { Merges.apply returned _ }
+claim before cutoffs.rows(_, _, _, _) { Merges.apply returned _ }
+claim before admission.admit(_) { Merges.apply returned _ }
+
 // Ranks exam candidates in every subject combination and province.
 data Options {
   out: cli.File?,     // write to this file, and not to standard output

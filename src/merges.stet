@@ -41,7 +41,14 @@ fn parse_names(option: Str) -> (Str, Str) {
 
 fn Merges.name_after(self, province: Str) -> Text { @new_names.get(province) else province }
 
+// Everyone from an old name's province is from the new name's, and everyone else stays.
+spec fn Merges.names_in(self, sheet: Sheet) -> [Text] {
+  sheet.provinces.map(name => if @new_names.has(name) { @new_names[name] } else { name })
+}
+
 pub fn Merges.apply(self, edit sheet: Sheet) {
+  claim if succeeds { sheet.is_renamed(old sheet, @names_in(old sheet)) }
+
   if @new_names.is_empty() { return }
   for name, _ in @new_names {
     if not sheet.provinces.has(name) {

@@ -66,9 +66,16 @@ pub type Sheet {
   }
   claim every subject, spread in @spreads { spread.holds_levels(@markings[subject]) }
   claim every block in @blocks { block.has_provinces(@provinces.size) }
+  claim are_distinct(@provinces)
   claim @firsts.size == @blocks.size
   claim every at, first in @firsts { first == @blocks[..at].sum(block => block.size) }
   claim @size == @blocks.sum(block => block.size)
+
+spec fn are_distinct(names: [Text]) -> Bool {
+  every j in 0..names.size {
+    every i in 0..j { names[i] != names[j] }
+  }
+}
 
 pub spec fn Sheet.province_of(self, scores: Scores) -> Int { scores.of(@subjects.size) }
 
@@ -217,14 +224,48 @@ fn Spread.of_subject(subject: Size, marking: Marking, blocks: [Block]) -> Spread
   spread
 }
 
+// It's the other sheet with province n called `names[n]`, and the same ids, scores and absences.
+pub spec fn Sheet.is_renamed(self, was: Sheet, names: [Text]) -> Bool {
+  column = @subjects.size
+  @subjects == was.subjects and @blocks.size == was.blocks.size and every at, block in @blocks {
+    before = was.blocks[at]
+    block.size == before.size and identical(block.ids, before.ids) and every row in 0..block.size {
+      @provinces.get(block.score(column, row)) == names.get(before.score(column, row))
+        and every subject in 0..column { block.agrees_with(before, subject, row, row) }
+    }
+  }
+}
+
 // Takes a name for each province. Those that are given the same name become one.
 pub fn Sheet.rename_provinces(edit self, names: [Text]) {
   require names.size == @provinces.size
+  claim @is_renamed(old self, names)
 
-  var standing = Map<Text, u32>()
-  numbers = names.map(name => standing.get_or_insert(name, u32(standing.size)))
-  @blocks.parallel_each((_, edit block) => block.move_provinces(numbers))
-  @provinces = standing.keys()
+  (standing, numbers) = number_names(names)
+  @blocks.parallel_each((at, edit block) => {
+    invariant every done in 0..at { @blocks[done].is_moved((old @blocks)[done], numbers) }
+    invariant every later in at..@blocks.size { identical(@blocks[later], (old @blocks)[later]) }
+
+    block.move_provinces(numbers)
+  })
+
+  @provinces = standing
+}
+
+// Returns the names without their repeats, and where each name is among those.
+fn number_names(names: [Text]) -> (List<Text>, List<u32>) {
+  claim are_distinct(result.0) and result.1.size == names.size
+  claim every at, number in result.1 { result.0.get(number) == names[at] }
+
+  var known = Map<Text, u32>(), numbers = List<u32>()
+  for name in names {
+    invariant every each, number in known { known.keys().get(number) == each }
+    invariant every at, number in numbers { known.keys().get(number) == names[at] }
+
+    numbers.push(known.get_or_insert(name, u32(known.size)))
+  }
+
+  (known.keys(), numbers)
 }
 
 // Leaves only the candidates from one province, who can no longer be found by their ids.
