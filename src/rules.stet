@@ -99,3 +99,49 @@ pub proof fn a_province_is_never_harder(
   claim rank(mine, from_province(sheet.province_of(mine), field, sheet), combination)
     <= rank(mine, field, combination)
 }
+
+// Merging provinces changes neither who competes, nor anyone's total or national rank. Their
+// provincial rank is among just those whose province has the same name afterwards.
+pub proof fn merging_changes_only_provincial_ranks(
+  was: Sheet,
+  now: Sheet,
+  names: [Text],
+  combination: Combination,
+  position: Int,
+) {
+  require now.is_renamed(was, names), combination.total.fits(was.subjects.size)
+
+  spec before = field(was, combination)
+  spec after = field(now, combination)
+  claim after.size == before.size and every at, block in now.blocks {
+    competing_rows(block, combination, block.size)
+      == competing_rows(was.blocks[at], combination, block.size)
+  }
+
+  claim if (before.get(position), after.get(position)) is (some(had), some(mine)) {
+    neighbours = before.filter(other => share_a_name(other, had, was, names))
+    combination.total.exact(mine) == combination.total.exact(had)
+      and rank(mine, after, combination) == rank(had, before, combination)
+      and rank(mine, from_province(now.province_of(mine), after, now), combination)
+        == rank(had, neighbours, combination)
+  }
+
+  renamed_fields_pair_up(was, now, names, combination, was.blocks.size)
+  if 0 <= position < before.size {
+    same_scores_give_one_total(after[position], before[position], was.subjects.size, combination)
+    pairs_have_the_same_ranks(
+      was,
+      now,
+      names,
+      combination,
+      before,
+      after,
+      before[position],
+      after[position],
+    )
+  }
+}
+
+spec fn share_a_name(a: Scores, b: Scores, sheet: Sheet, names: [Text]) -> Bool {
+  names.get(sheet.province_of(a)) == names.get(sheet.province_of(b))
+}
