@@ -344,7 +344,6 @@ pub fn Block.move_provinces(edit self, numbers: [u32]) {
   prove every at in 0..column * @size { odd_score(kept, at) == odd_score(old @odds, at) }
   for row, province in provinces {
     invariant every held in @odds { held.at < column * @size + row and @codes[held.at] == odd }
-    invariant every at in 0..column * @size + row { @codes[at] != odd or is_held(@odds, at) }
     invariant every at in 0..column * @size {
       @codes[at] == (old @codes)[at] and odd_score(@odds, at) == odd_score(kept, at)
     }

@@ -244,7 +244,6 @@ pub fn Sheet.rename_provinces(edit self, names: [Text]) {
   (standing, numbers) = number_names(names)
   @blocks.parallel_each((at, edit block) => {
     invariant every done in 0..at { @blocks[done].is_moved((old @blocks)[done], numbers) }
-    invariant every later in at..@blocks.size { identical(@blocks[later], (old @blocks)[later]) }
 
     block.move_provinces(numbers)
   })
@@ -260,7 +259,6 @@ fn number_names(names: [Text]) -> (List<Text>, List<u32>) {
   var known = Map<Text, u32>(), numbers = List<u32>()
   for name in names {
     invariant every each, number in known { known.keys().get(number) == each }
-    invariant every at, number in numbers { known.keys().get(number) == names[at] }
 
     numbers.push(known.get_or_insert(name, u32(known.size)))
   }

@@ -183,6 +183,7 @@ proof fn same_scores_give_one_lead(
   require have_same_scores(a.0, a.1, subjects), have_same_scores(b.0, b.1, subjects)
   claim combination.lead_after(count, a.0, b.0) == combination.lead_after(count, a.1, b.1)
 
+  // The lead starts as the difference of the two totals.
   same_scores_give_one_total(a.0, a.1, subjects, combination)
   same_scores_give_one_total(b.0, b.1, subjects, combination)
   if count > 0 {
