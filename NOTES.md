@@ -49,5 +49,5 @@
   are checked after the combinations, and the choices last.
 - Merges are refused with 2 if two of the names that stand after them, new or old, are one province in
   two spellings. A name that's merged away doesn't count, so `Hanoi=HANOI` respells a province.
-- A merge's names are read as a file's are: tabs around them are ignored too, and they're compared
-  exactly. The merges are checked against the scores before any appeals are read.
+- A merge's names are read as a file's are: they have to be UTF-8, tabs around them are ignored too,
+  and they're compared exactly. The merges are checked against the scores before any appeals are read.

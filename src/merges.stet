@@ -1,4 +1,5 @@
 // The provinces that were merged after registration, as --merge-province states them.
+import system
 import ./input
 import ./province_names
 import ./sheet { Sheet }
@@ -30,9 +31,12 @@ pub fn Merges.parse(options: [Text]) -> Merges {
   merges
 }
 
-fn parse_names(option: Str) -> (Str, Str) {
+fn parse_names(option: Str) -> (Text, Text) {
+  // An argument holds a byte that isn't UTF-8 as a character, which mustn't pass for a name.
+  typed = system.raw_name_bytes(option)
+
   // The old name may have an equals sign in it.
-  (before, some(after)) = option.cut_last('=')
+  (before, some(after)) = typed.cut_last('=')
     else fail BadMerge { message: "--merge-province {option}: expected OLD=NEW" }
   (input.name(before, "old name", 0), input.name(after, "new name", 0)) catch e {
     fail BadMerge { message: "--merge-province {option}: {e.message}" }

@@ -31,6 +31,11 @@ test "neither name can hold what CSV would have to quote" {
       + "the {which} name has a quote, a comma or a control character in it"
 }
 
+test "a name that was typed in another encoding is refused" {
+  option = system.decode_file_name(concat(["Hue=Hu", [0xea]]))
+  expect names_after(option) == "--merge-province {option}: the new name isn't UTF-8"
+}
+
 // Returns the provinces that stand after the merges, or else why those are refused.
 fn provinces_after(options: Str) -> Text {
   var sheet = Sheet.parse(scores)
