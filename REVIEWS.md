@@ -1,5 +1,81 @@
 # Reviews
 
+## 2027-01-07, second review, at 83a1799
+
+One bug, in speed. No wrong rank, cutoff or admission, and no panic. The code is as it was for the
+review below, so that review's two bugs and six gaps still stand.
+
+### Bug
+
+**With fine scores, a rerun after whole papers are re-marked takes up to a minute and a half.** It's
+worst when the appeals aren't in the order of the scores. This makes a million candidates marked in
+hundredths, and a shuffled file of new marks for each paper:
+
+    import random
+    r = random.Random(1)
+    subjects = "math literature english physics chemistry biology history geography civics".split()
+    mark = lambda: f"{r.randrange(1001) / 100:.2f}"
+    ids = list(range(1, 1_000_001))
+    with open("scores.csv", "w") as f:
+        print("id,province", *subjects, sep=",", file=f)
+        for i in ids: print(f"{i:08},P{i % 63}", *(mark() for _ in subjects), sep=",", file=f)
+    r.shuffle(ids)
+    for paper in subjects:
+        with open(f"{paper}.csv", "w") as f:
+            print("id,subject,score", file=f)
+            for i in ids: print(f"{i:08},{paper},{mark()}", file=f)
+
+    ranks standings scores.csv examples/forty.txt --out out.csv --appeals math.csv
+
+SPEC.md says that it "must rerun in seconds after appeals", and a wrong answer key changes a whole
+paper's marks. The results were right, but on four cores the runs took:
+
+| Appeals | Time |
+|-|-|
+| None | 2 s |
+| The first 100,000 of math.csv | 5 s |
+| math.csv | 17 s and 30 s, in two runs |
+| The first three papers | 57 s and 71 s |
+| All nine papers | 95 s |
+| None, with all nine corrected in scores.csv, which gives the same bytes | 2 s |
+| The first three papers, sorted by id | 11 s |
+| The first three papers, on the coarse scores that `generate` makes | 3 s |
+
+`cutoffs` goes from 0.5 s to 17 s with math.csv. Shuffled scores with one paper's appeals in the order
+of the ids took 32 s. Ten thousand appeals add under a second.
+
+### For the owner to decide
+
+Each was tried on the files in examples/, and exits with 0 and no warning.
+
+1. **An appeal whose score is left blank makes the candidate absent,** as README.md says. So a line for
+   an appeal that's refused or undecided can cost a place: with `004,math,`, 004 loses Medicine.
+2. **A floor that nobody could reach is accepted, even with `--top-mark`.** With 185 typed for 18.5 and
+   `--top-mark 10`, Medicine admits nobody.
+3. **A candidate who is listed twice counts twice** if one id has lost its leading zeros, as in a
+   spreadsheet, or follows a byte order mark, as where files are joined. With 004 repeated as `4`,
+   001 misses the cutoff for two places in A.
+4. **`--merge-province 'Hue=>Hanoi'` makes a province called `>Hanoi`,** and Hue is ranked by itself.
+5. **Joining two files of combinations can drop one.** If the first ends in a comment with no line
+   break, the second's first line becomes part of that comment.
+
+### What was tried
+
+- 4,281 drawn files of up to 45,000 candidates, most of them damaged by a few bytes, often at the start,
+  the end or a boundary between pieces. They were read as files and through pipes, on 1 to 4 threads,
+  against a strict reader and a reference written for this review. All 2,103 bad ones were refused
+  with 1. The rest matched in standings, cutoffs and both tables of `admit`, with appeals, merges, up
+  to 40 tie-breakers, the largest scores and weights, and ids of 1 to 19 digits.
+- Printing to pipes, sockets and terminals that were slow, full or non-blocking. Five signals during a
+  run, a limit on file size, and closed standard streams. Each gave whole results or an exit that
+  wasn't 0, and a failed `--out` kept the old file.
+- `--out` with a private file, which kept its mode and owner, a dangling or looping link, a name of
+  255 bytes, a folder and a device.
+- Odd numbers of places and threads, repeated options, swapped files, no candidates, and programmes,
+  choices and appeals that were each joined to themselves.
+- A million candidates with 500 rounds of appeals, 50,000 numbers of places or a blank line after each
+  row, all in under 4 s. Smaller exams with 6,000 combinations, and with 50,000 subjects (9 s).
+
 ## 2027-01-07, at 8de92d7
 
 Two small bugs, both in refusing bad input. Well-formed input gave no wrong rank, cutoff or admission,
