@@ -2,30 +2,21 @@
 import parallel
 import ./block { Seat }
 import ./input { Mistake }
-import ./reader { Score }
-import ./sheet { Sheet }
+import ./reader
+import ./sheet { Correction, Sheet }
 
-pub data Correction { line: Int, seat: Seat, subject: Size, score: Score }
-
-// Applies the lines in order, so the last appeal of a score stands. An empty score makes the
-// candidate absent. Returns what was applied.
-pub fn apply(edit corrected: Sheet, text: [u8]) -> List<Correction> {
+// An empty score makes the candidate absent. Of several bad lines, the first is reported.
+pub fn parse_all(text: [u8], sheet: Sheet) -> List<Correction> {
   lines = input.lines_under("id,subject,score", text)
-  seats = corrected.seats_of(lines.map(((_, appeal)) => appeal.cut(',').0.trim()))
-  corrections = parallel.filled_by(lines.size, at => {
+  seats = sheet.seats_of(lines.map(((_, appeal)) => appeal.cut(',').0.trim()))
+  parallel.filled_by(lines.size, at => {
     (line, appeal) = lines[at]
-    Correction.parse(appeal, line, seats[at], corrected)
+    parse(appeal, line, seats[at], sheet)
   })
-
-  for correction in corrections {
-    corrected.correct(correction.subject, correction.seat, correction.score)
-  }
-
-  corrections
 }
 
 // `found` is the candidate whom the appeal's first field names.
-fn Correction.parse(appeal: [u8], line: Int, found: Seat?, sheet: Sheet) -> Correction {
+fn parse(appeal: [u8], line: Int, found: Seat?, sheet: Sheet) -> Correction {
   fields = appeal.split(',').list()
   [id_field, subject_name, score] = fields
     else fail Mistake { line, message: "expected 3 fields, but found {fields.size}" }

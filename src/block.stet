@@ -269,25 +269,91 @@ pub fn Block.provinces_are_below(self, count: Size) -> Bool {
     and @odds_in(column).all(held => odd <= held.value < count)
 }
 
-pub fn Block.set(edit self, column: Size, row: Size, value: u32?) {
-  require column < @markings.size, row < @size
+// A new score, or an absence, for one row of a column.
+pub data Change { column: Size, row: Size, value: u32? }
 
-  // An appeal changes its own score and no other.
-  claim @has_score(column, row) == (value is not none) and @score(column, row) == (value else 0)
-  claim every c in 0..@markings.size {
-    every r in 0..@size {
-      (c == column and r == row) or @agrees_with(old self, c, r, r)
+// Its score there is the value, or it has none there if the value is none.
+pub spec fn Block.holds(self, column: Int, row: Int, value: u32?) -> Bool {
+  @has_score(column, row) == (value is not none) and @score(column, row) == (value else 0)
+}
+
+spec fn last_change(changes: [Change], column: Int, row: Int) -> Change? {
+  changes.last_where(change => change.column == column and change.row == row)
+}
+
+// It's the other block with the last change to each score made, and nothing else changed.
+pub spec fn Block.is_changed(self, was: Block, changes: [Change]) -> Bool {
+  @size == was.size
+    and @markings == was.markings
+    and identical(@ids, was.ids)
+    and every column in 0..@markings.size {
+      every row in 0..@size {
+        match last_change(changes, column, row) {
+          some(change) => @holds(column, row, change.value)
+          none => @agrees_with(was, column, row, row)
+        }
+      }
+    }
+}
+
+// Takes all of the block's changes at once, since each one by itself could shift every odd value.
+pub fn Block.change(edit self, changes: [Change]) {
+  require every change in changes { change.column < @markings.size and change.row < @size }
+  claim @is_changed(old self, changes)
+
+  var values = spread_out(@odds, @markings.size * @size)
+  for done, change in changes {
+    invariant values.size == @markings.size * @size and @codes.size == old @codes.size
+    invariant every column in 0..@markings.size {
+      every row in 0..@size {
+        at = column * @size + row
+        match last_change(changes[..done], column, row) {
+          some(last) => stands_for(@codes[at], values[at], @markings[column], last.value)
+          none => @codes[at] == (old @codes)[at] and values[at] == odd_score(old @odds, at)
+        }
+      }
+    }
+
+    at = change.column * @size + change.row
+    @codes[at] = absent
+    if change.value is some(value) {
+      (@codes[at], values[at]) = (@markings[change.column].code(value), value)
     }
   }
 
-  at = column * @size + row
-  position = @odds_before(at)
-  if @odds.get(position)?.at == u32(at) { @odds.remove(position) }
-  @codes[at] = absent
-  if value is some(held) {
-    @codes[at] = @markings[column].code(held)
-    if @codes[at] == odd { @odds.insert(position, Odd { at: u32(at), value: held }) }
+  @odds = odds_among(@codes[..values.size], values)
+}
+
+// Returns a list that has each odd value at the position of its code.
+fn spread_out(odds: [Odd], size: Size) -> List<u32> {
+  proved require odds_ascend(odds)
+  claim result.size == size and every at, value in result { value == odd_score(odds, at) }
+
+  var values = List.filled(size, u32(0))
+  for done, held in odds {
+    invariant every at, value in values { value == odd_score(odds[..done], at) }
+
+    values[held.at] = held.value
   }
+
+  values
+}
+
+// Returns the values whose codes are odd.
+fn odds_among(codes: [u8], values: [u32]) -> List<Odd> {
+  require values.size == codes.size
+  claim are_odds_before(codes.size, result, codes, values)
+
+  var odds = List<Odd>(), at = codes.find_or_end(odd)
+  while at < codes.size {
+    invariant at <= codes.size and (at == codes.size or codes[at] == odd)
+    invariant are_odds_before(at, odds, codes, values)
+
+    odds.push(Odd { at: u32(at), value: values[at] })
+    at += 1 + codes[at + 1..].find_or_end(odd)
+  }
+
+  odds
 }
 
 // Gives each odd value in the province column a new number.

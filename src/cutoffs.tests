@@ -96,7 +96,7 @@ test "cutoffs are the plain version's, however the work is divided" (
 ) {
   files = samples.files(seed, size)
   var sheet = Sheet.parse(files.scores, files.scores.size / (pieces % 50 + 1))
-  _ = appeals.apply(edit sheet, files.appeals)
+  sheet.correct([appeals.parse_all(files.appeals, sheet)])
   var exam = Exam.parse(files.scores)
   exam.correct(files.appeals)
 

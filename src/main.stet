@@ -5,7 +5,7 @@ import io
 import system
 import ./admission
 import ./admission_tables
-import ./appeals { Correction }
+import ./appeals
 import ./choices
 import ./combination { Combination }
 import ./contest { Contest }
@@ -17,7 +17,7 @@ import ./output
 import ./programme
 import ./ranking
 import ./scores_file
-import ./sheet { Sheet }
+import ./sheet { Correction, Sheet }
 import ./standings
 import ./top_marks { BadMark, Excess, TopMarks }
 
@@ -25,7 +25,8 @@ import ./top_marks { BadMark, Excess, TopMarks }
 claim before ranking.rank_all(_, _, _) { top_marks.first_above returned none }
 claim before cutoffs.rows(_, _, _, _) { top_marks.first_above returned none }
 claim before admission.admit(_) { top_marks.first_above returned none }
-claim before appeals.apply(_, _) { not top_marks.first_above called }
+claim before top_marks.first_above(_, _) { Sheet.correct returned _ }
+claim before Sheet.correct(_, _) { not top_marks.first_above called }
 
 // Nor is anyone ranked by the old borders.
 claim before ranking.rank_all(_, _, _) { Merges.apply returned _ }
@@ -148,9 +149,10 @@ fn with_exam<E>(inputs: Inputs, out: Path?, write: fn(edit Sheet, [Combination])
   var rounds = List<List<Correction>>()
   for file in inputs.appeals {
     corrections = read_input(file, out)
-    rounds.push(appeals.apply(edit sheet, corrections) catch e { fail mistake_in(file, e) })
+    rounds.push(appeals.parse_all(corrections, sheet) catch e { fail mistake_in(file, e) })
   }
 
+  sheet.correct(rounds)
   if top_marks.first_above(sheet, marks) is some(excess) {
     fail blame(excess, sheet, inputs, rounds)
   }

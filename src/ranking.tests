@@ -114,7 +114,7 @@ test "the ranks after appeals are those of the corrected scores" (
   scores_text = model.scores_text(candidates)
   definition = rule.definition("A")
   var scores = Sheet.parse(scores_text)
-  _ = appeals.apply(edit scores, text)
+  scores.correct([appeals.parse_all(text, scores)])
   expect ranks_in(scores, definition) == rule.ranks(corrected)
 }
 

@@ -3,7 +3,7 @@
 part proofs/sheet
 
 import parallel
-import ./block { Block, Record, Scores, Seat }
+import ./block { Block, Change, Record, Scores, Seat }
 import ./combination { Combination }
 import ./directory
 import ./input { Mistake, Piece }
@@ -383,23 +383,75 @@ pub fn Sheet.seats_of(self, ids: [[u8]]) -> List<Seat?> {
   directory.search(@blocks, ids)
 }
 
-pub fn Sheet.correct(edit self, subject: Size, seat: Seat, score: Score) {
-  require subject < @subjects.size
+// An appeal, and its line in its round's file.
+pub data Correction { line: Int, seat: Seat, subject: Size, score: Score }
 
-  // An appeal changes its own score and no other in the whole sheet.
-  claim @blocks.size == old @blocks.size and seat.block < @blocks.size
-  claim @blocks[seat.block].has_score(subject, seat.row) == (score is not none)
-  claim @blocks[seat.block].score(subject, seat.row) == (score else 0)
-  claim every at, block in @blocks {
+spec fn last_appeal(appeals: [Correction], at: Int, subject: Int, row: Int) -> Correction? {
+  appeals.last_where(
+    appeal => appeal.seat.block == at and appeal.seat.row == row and appeal.subject == subject
+  )
+}
+
+pub fn Sheet.correct(edit self, rounds: [List<Correction>]) {
+  // Each score is that of its last appeal, in the last round that has one. Nothing else changes.
+  claim @blocks.size == old @blocks.size and every at, block in @blocks {
     was = (old @blocks)[at]
     block.size == was.size and identical(block.ids, was.ids) and every column in 0..@markings.size {
       every row in 0..block.size {
-        (at == seat.block and column == subject and row == seat.row)
-          or block.agrees_with(was, column, row, row)
+        match last_appeal(rounds.flat_map(round => round), at, column, row) {
+          some(appeal) => block.holds(column, row, appeal.score)
+          none => block.agrees_with(was, column, row, row)
+        }
       }
     }
   }
 
-  if score is some(sat) { @spreads[subject].include(sat) }
-  @blocks[seat.block].set(subject, seat.row, score)
+  changes = changes_by_block(rounds, @blocks.size)
+  widen(edit @spreads, changes)
+  @blocks.parallel_each((at, edit block) => {
+    invariant every done in 0..at { @blocks[done].is_changed((old @blocks)[done], changes[done]) }
+
+    if not changes[at].is_empty() { block.change(changes[at]) }
+  })
+
+  prove every block in @blocks {
+    every subject, spread in @spreads { spread.holds_column(block, subject) }
+  }
 }
+
+// Has each spread cover the new scores, as well as those that it did.
+fn widen(edit spreads: [Spread], changes: [List<Change>]) {
+  claim are_wider(spreads, old spreads) and every own in changes { cover(spreads, own) }
+
+  for at, own in changes {
+    invariant are_wider(spreads, old spreads)
+      and every done in 0..at { cover(spreads, changes[done]) }
+
+    spec before = spreads
+    for next, change in own {
+      invariant are_wider(spreads, before) and cover(spreads, own[..next])
+
+      edit spread = spreads[change.column]
+      if change.value is some(score) { spread.include(Thousandths(score)) }
+    }
+  }
+}
+
+fn changes_by_block(rounds: [List<Correction>], blocks: Size) -> List<List<Change>> {
+  claim result.size == blocks and are_shared_out(rounds.flat_map(round => round), result)
+
+  var changes = List.filled(blocks, List<Change>())
+  for number, round in rounds {
+    invariant are_shared_out(rounds[..number].flat_map(each => each), changes)
+
+    for done, appeal in round {
+      invariant are_shared_out(rounds[..number].flat_map(each => each) + round[..done], changes)
+
+      changes[appeal.seat.block].push(appeal.change())
+    }
+  }
+
+  changes
+}
+
+fn Correction.change(self) -> Change { Change { column: @subject, row: @seat.row, value: @score } }

@@ -76,13 +76,38 @@ test "a sheet holds what the plain version reads, before and after appeals" (
   files = samples.files(seed, Int(size) * 2)
   var sheet = Sheet.parse(files.scores, piece_bytes % 4000), exam = Exam.parse(files.scores)
   expect sheet.candidates() == exam.candidates
-  _ = appeals.apply(edit sheet, files.appeals)
+  sheet.correct([appeals.parse_all(files.appeals, sheet)])
   exam.correct(files.appeals)
   expect sheet.candidates() == exam.candidates
   for subject, spread in sheet.spreads {
     expect sheet.scores(subject).all(score => (score else 0) <= spread.highest)
     expect sheet.scores(subject).all(score => (score else 0) % spread.unit == 0)
   }
+}
+
+test "re-marking every paper gives the new scores, in any order and whatever came between" (
+  seed: Int,
+  size: u8,
+  piece_bytes: u16,
+) {
+  var sheet = Sheet.parse(samples.files(seed, size).scores, piece_bytes % 4000)
+  var expected = sheet.candidates(), rounds = List<List<Correction>>(), rng = random.new(seed)
+  for _ in 0..3 {
+    var lines = List<Text>()
+    for at, other in Exam.parse(samples.files(rng.below(1 << 40), size).scores).candidates {
+      expected[at].scores = other.scores
+      for subject, score in other.scores {
+        mark = if score is some(sat) { numbers.score_text(sat) } else { "" }
+        lines.push("{expected[at].id},{sheet.subjects[subject]},{mark}\n")
+      }
+    }
+
+    rng.shuffle(edit lines)
+    rounds.push(appeals.parse_all("id,subject,score\n" + lines.join(""), sheet))
+  }
+
+  sheet.correct(rounds)
+  expect sheet.candidates() == expected
 }
 
 const damage: [u8] = [',', '\n', '\r', ' ', '"', '.', '0', '3', 'x', 0, 0x7f, 0xff]

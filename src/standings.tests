@@ -24,7 +24,7 @@ test "the standings are the plain version's, however the work is divided" (
 ) {
   files = samples.files(seed, size)
   var sheet = Sheet.parse(files.scores, files.scores.size / (pieces % 50 + 1))
-  _ = appeals.apply(edit sheet, files.appeals)
+  sheet.correct([appeals.parse_all(files.appeals, sheet)])
   var exam = Exam.parse(files.scores)
   exam.correct(files.appeals)
   tuning = Tuning { shard_size: 40, grids }

@@ -36,7 +36,7 @@ test "the plain version names the same score, however the scores are divided" (
 ) {
   files = samples.files(seed, size)
   var sheet = Sheet.parse(files.scores, piece_bytes % 1000), exam = Exam.parse(files.scores)
-  _ = appeals.apply(edit sheet, files.appeals)
+  sheet.correct([appeals.parse_all(files.appeals, sheet)])
   exam.correct(files.appeals)
   var rng = random.new(seed)
   marks = samples.top_marks(edit rng, exam)

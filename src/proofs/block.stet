@@ -27,6 +27,22 @@ proof fn count_finds_lost_values(codes: [u8], odds: [Odd]) {
   }
 }
 
+spec fn are_odds_before(end: Int, odds: [Odd], codes: [u8], values: [u32]) -> Bool {
+  0 <= end <= codes.size
+    and values.size == codes.size
+    and odds_ascend(odds)
+    and (every held in odds { held.at < end and codes[held.at] == odd })
+    and every at in 0..end {
+      if codes[at] == odd { is_held(odds, at) and odd_score(odds, at) == values[at] }
+    }
+}
+
+// The code stands for the value, with the help of `held` if it's odd.
+spec fn stands_for(code: u8, held: u32, marking: Marking, value: u32?) -> Bool {
+  score = value else return code == absent
+  if code == odd { held == score } else { code < marking.levels and code * marking.step == score }
+}
+
 spec fn is_copy(codes: [u8], odds: [Odd], at: Int, block: Block, column: Int, row: Int) -> Bool {
   0 <= at < codes.size
     and codes[at] == block.code(column, row)
