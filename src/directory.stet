@@ -1,12 +1,16 @@
 // Searches the candidates' ids. They usually ascend, and then need no table.
 import parallel
+import xxh
 import ./block { Block, Seat }
-import ./ids { Spelled }
+import ./ids
 
-// Ids in no order are checked in this many separate sets, each small enough for a core's cache.
-const set_count = 32
+pub type Directory = ascending | hashed(Table)
 
-pub fn ids_ascend(blocks: [Block]) -> Bool {
+pub fn Directory.new(blocks: [Block]) -> Directory {
+  if ids_ascend(blocks) { :ascending } else { :hashed(Table.new(blocks)) }
+}
+
+fn ids_ascend(blocks: [Block]) -> Bool {
   for at in 1..blocks.size {
     earlier = blocks[at - 1]
     if not ids.precedes(earlier.ids.text(earlier.size - 1), blocks[at].ids.text(0)) { return false }
@@ -16,36 +20,25 @@ pub fn ids_ascend(blocks: [Block]) -> Bool {
 }
 
 // Returns the first candidate whose id an earlier one has.
-pub fn first_repeat(blocks: [Block]) -> Seat? {
-  all = parallel.map(blocks, block => block.ids.spell())
-  sets = parallel.map(all, listed => List.filled_by(listed.size, row => set_of(listed.at(row))))
-  repeats = parallel.filled_by(set_count, set => first_repeat_in(u8(set), all, sets))
-  repeats.filter_map(repeat => repeat).min()
-}
-
-fn set_of(id: [u8]) -> u8 {
-  var hash: u32 = 0
-  for byte in id { hash = (hash +% u32(byte)) *% 0x9e37_79b1 }
-  u8((hash >> 24) % set_count)
-}
-
-fn first_repeat_in(set: u8, all: [Spelled], sets: [List<u8>]) -> Seat? {
-  var seen = Set<[u8]>()
-  for block, listed in all {
-    var row = sets[block].find_or_end(set)
-    while row < listed.size {
-      known = seen.size
-      seen.add(listed.at(row))
-      if seen.size == known { return Seat { block, row } }
-      row += 1 + sets[block][row + 1..].find_or_end(set)
+pub fn Directory.first_repeat(self, blocks: [Block]) -> Seat? {
+  :hashed(table) = self else return none
+  var repeats = List<Seat>()
+  for at, entry in table.entries {
+    for earlier in reverse table.entries[..at] {
+      if earlier.hash != entry.hash { break }
+      if earlier.id(blocks) == entry.id(blocks) {
+        repeats.push(entry.seat())
+        break
+      }
     }
   }
 
-  none
+  repeats.min()
 }
 
-// Finds each of the wanted ids, among ids that ascend.
-pub fn search(blocks: [Block], wanted: [[u8]]) -> List<Seat?> {
+// Finds each of the wanted ids.
+pub fn Directory.find_all(self, blocks: [Block], wanted: [[u8]]) -> List<Seat?> {
+  if self is :hashed(table) { return parallel.map(wanted, id => table.find(blocks, id)) }
   firsts = blocks.map(block => block.ids.text(0))
   parallel.map(wanted, id => {
     block = try Size.of(firsts.partition_point(first => not ids.precedes(id, first)) - 1)
@@ -53,23 +46,44 @@ pub fn search(blocks: [Block], wanted: [[u8]]) -> List<Seat?> {
   })
 }
 
-// Finds each of the wanted ids, in one pass over ids that are in any order.
-pub fn scan(blocks: [Block], wanted: [[u8]]) -> List<Seat?> {
-  var seats = Map<[u8], Seat?>()
-  for id in wanted { seats[id] = none }
-  found = parallel.map(blocks, block => {
-    listed = block.ids.spell()
-    var rows = List<(Size, Int)>()
-    for row in 0..listed.size {
-      if seats.position(listed.at(row)) is some(position) { rows.push((row, position)) }
-    }
+// There's an entry for each candidate, in the order of their ids' hashes and then of their seats.
+// A *bucket* is the few entries whose hashes are the same after the shift.
+pub type Table { entries: List<Entry>, shift: Size, bucket_starts: List<u32> }
 
-    rows
+const usual_bucket_size = 16
+
+type Entry { hash: u32, block: u32, row: u32 }
+
+fn Entry.seat(self) -> Seat { Seat { block: @block, row: @row } }
+fn Entry.id(self, blocks: [Block]) -> List<u8> { blocks[@block].ids.text(@row) }
+fn hash_of(id: [u8]) -> u32 { u32.wrap(xxh.xxh64(id)) }
+
+fn Table.new(blocks: [Block]) -> Table {
+  by_block = parallel.filled_by(blocks.size, block => {
+    listed = blocks[block].ids.spell()
+    List.filled_by(listed.size, row => {
+      Entry { hash: hash_of(listed.at(row)), block: u32(block), row: u32(row) }
+    })
   })
 
-  for block, rows in found {
-    for (row, position) in rows { seats.value_at(position) = Seat { block, row } }
+  var entries = by_block.join([])
+  parallel.sort_by_int(edit entries, entry => entry.hash)
+
+  bits = (entries.size / usual_bucket_size).bit_width()
+  shift = 32 - bits
+  bucket_starts = parallel.filled_by((1 << bits) + 1, bucket => {
+    u32(entries.partition_point(entry => Int(entry.hash) >> shift < bucket))
+  })
+
+  Table { entries, shift, bucket_starts }
+}
+
+fn Table.find(self, blocks: [Block], id: [u8]) -> Seat? {
+  hash = hash_of(id)
+  bucket = Int(hash) >> @shift
+  for entry in @entries[@bucket_starts[bucket]..@bucket_starts[bucket + 1]] {
+    if entry.hash == hash and entry.id(blocks) == id { return entry.seat() }
   }
 
-  wanted.map(id => seats[id])
+  none
 }

@@ -5,7 +5,7 @@ part proofs/sheet
 import parallel
 import ./block { Block, Change, Record, Scores, Seat }
 import ./combination { Combination }
-import ./directory
+import ./directory { Directory }
 import ./input { Mistake, Piece }
 import ./marking { Marking }
 import ./multiples
@@ -57,7 +57,7 @@ pub type Sheet {
   // How many candidates come before each block.
   pub readonly firsts: List<Size>,
   pub readonly size: Size,
-  ids_ascend: Bool,
+  directory: Directory,
 }
   claim @markings.size == @subjects.size + 1 and @spreads.size == @subjects.size
   claim every block in @blocks { block.markings == @markings and block.size > 0 }
@@ -147,8 +147,8 @@ pub fn Sheet.join(reader: Reader, take parts: List<Part>) -> Sheet {
     fail Mistake { line: none, message: "there are too many candidates to rank" }
   }
 
-  ids_ascend = directory.ids_ascend(blocks)
-  if not ids_ascend and directory.first_repeat(blocks) is some(seat) {
+  directory = Directory.new(blocks)
+  if directory.first_repeat(blocks) is some(seat) {
     id = blocks[seat.block].ids.text(seat.row).utf8_lossy()
     fail Mistake { line: none, message: "candidate {id} is listed twice" }
   }
@@ -164,7 +164,7 @@ pub fn Sheet.join(reader: Reader, take parts: List<Part>) -> Sheet {
     blocks,
     firsts,
     size,
-    ids_ascend,
+    directory,
   }
 }
 
@@ -378,10 +378,7 @@ pub fn Sheet.subject_named(self, field: [u8], line: Int) -> Size {
 }
 
 // Returns the seat of the candidate with each id, if there is one.
-pub fn Sheet.seats_of(self, ids: [[u8]]) -> List<Seat?> {
-  if not @ids_ascend { return directory.scan(@blocks, ids) }
-  directory.search(@blocks, ids)
-}
+pub fn Sheet.seats_of(self, ids: [[u8]]) -> List<Seat?> { @directory.find_all(@blocks, ids) }
 
 // An appeal, and its line in its round's file.
 pub data Correction { line: Int, seat: Seat, subject: Size, score: Score }
