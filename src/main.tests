@@ -617,6 +617,46 @@ test "an admission that's refused says why, and leaves the files as they were" w
   })
 }
 
+fn out_of_reach(line: Int, name: Str, floor: Str, most: Str) -> CommandResult {
+  refused(
+    1,
+    "programmes:{line}: programme {name} has a floor of {floor}, "
+      + "but the top marks only add up to {most}",
+  )
+}
+
+test "a floor above the sum of the top marks is refused" with scenarios {
+  with_tool(() => {
+    write_file("programmes", programmes_header + "Law,D,1,,\nMedicine,A,1,185,\n")
+    write_file("choices", "id,choices\n001,Medicine;Law\n004,Medicine\n005,Law\n")
+    expect run_command("{admit_command} --top-mark 10")
+      == out_of_reach(3, "Medicine", "185.00", "20.00")
+  })
+}
+
+test "only the subjects that are added count, and each has to have a top mark" with scenarios {
+  command = "{admit_command} --top-mark english=100 --top-mark math=10"
+  offered = programmes_header + "Law,D,2,160,\nMedicine,A,1,185,\nTeaching,D,1,,\n"
+  with_tool(() => {
+    write_file(
+      "scores",
+      "id,province,math,physics,english\n001,Hanoi,10,8,100\n002,Hue,10,9,99.99\n003,Hue,8,9,65\n",
+    )
+    write_file("rules", "A = math + physics; math\nD = math + 1.5*english; physics\n")
+    write_file("programmes", offered)
+    write_file("choices", "id,choices\n001,Law\n002,Medicine;Law;Teaching\n003,Teaching\n")
+    expect run_command(command) == CommandResult {
+      stdout: "id,province,programme,choice,total\n"
+        + "001,Hanoi,Law,1,160.00\n002,Hue,Teaching,3,159.985\n003,Hue,,,\n",
+    }
+
+    // This one has no places, and no applicants.
+    write_file("programmes", offered + "Languages,D,0,160.001,\n")
+    expect run_command("{command} --by-programme")
+      == out_of_reach(5, "Languages", "160.001", "160.00")
+  })
+}
+
 test "the programmes and the choices have to be there, and can't be the --out" with scenarios {
   file = each("programmes", "choices")
   with_tool(() => {
