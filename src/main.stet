@@ -28,7 +28,14 @@ claim before admission.admit(_) { top_marks.first_above returned none }
 claim before top_marks.first_above(_, _) { Sheet.correct returned _ }
 claim before Sheet.correct(_, _) { not top_marks.first_above called }
 
-// Nor is anyone ranked by the old borders.
+// No admission rests on a floor that those top marks put out of reach.
+claim before admission.admit(contest) {
+  any top_marks.first_above(_, marks) returned _ {
+    every offered in contest.programmes { offered.is_within_reach(marks) }
+  }
+}
+
+// Nobody is ranked by the old borders.
 claim before ranking.rank_all(_, _, _) { Merges.apply returned _ }
 claim before cutoffs.rows(_, _, _, _) { Merges.apply returned _ }
 claim before admission.admit(_) { Merges.apply returned _ }

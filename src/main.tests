@@ -5,7 +5,9 @@ import server/scenarios {
   CommandResult, check_all_or_nothing, main_host, read_file, run_command, write_file,
 }
 import ./model
+import ./numbers { Thousandths }
 import ./plain { Exam }
+import ./reader { Score }
 import ./samples
 
 const example_scores: [u8] = embed "../examples/scores.csv"
@@ -654,6 +656,45 @@ test "only the subjects that are added count, and each has to have a top mark" w
     write_file("programmes", offered + "Languages,D,0,160.001,\n")
     expect run_command("{command} --by-programme")
       == out_of_reach(5, "Languages", "160.001", "160.00")
+  })
+}
+
+test "a floor is refused just if it's above the top total, and otherwise nothing changes" (
+  seed: Int,
+  size: u8,
+) with scenarios {
+  files = samples.files(seed, size % 16)
+  var exam = Exam.parse(files.scores), rng = random.new(seed)
+
+  // No score is above its mark, so only a floor can be refused.
+  var marks = List<Score>(), options = ""
+  for subject, name in exam.subjects {
+    highest = exam.candidates.filter_map(candidate => candidate.scores[subject]).max() else 0
+    marks.push(if rng.chance(0.8) { Thousandths.of(highest + rng.below(3)) } else { none })
+    if marks[subject] is some(mark) {
+      options.add(" --top-mark {name}={model.decimal(Int(mark) * 1000)}")
+    }
+  }
+
+  var offered = programmes_header + "", refusal: CommandResult? = none
+  for at in 0..files.combinations.lines().size {
+    top = exam.top_total(files.combinations, "C{at}", marks)
+    near_top = (top else Int.max_value()) / 1000 + rng.below(3) - 1
+    floor = near_top.clamp(0, 999_999_999) * 1000
+    offered.add("P{at},C{at},{rng.below(2)},{model.decimal(floor)},\n")
+    if refusal is none and top is some(most) and floor > most {
+      refusal = out_of_reach(at + 2, "P{at}", model.decimal(floor), model.decimal(most))
+    }
+  }
+
+  choices = "id,choices\n" + exam.candidates.map(candidate => "{candidate.id},P0\n").join("")
+  admitted = exam.admit(files.combinations, offered, choices).by_candidate
+  with_tool(() => {
+    write_file("scores", files.scores)
+    write_file("rules", files.combinations)
+    write_file("programmes", offered)
+    write_file("choices", choices)
+    expect run_command(admit_command + options) == (refusal else CommandResult { stdout: admitted })
   })
 }
 

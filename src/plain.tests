@@ -279,6 +279,16 @@ pub fn Exam.admit(self, definitions: Str, programmes: Str, choices: Str) -> Admi
   Admitted { by_candidate, by_programme }
 }
 
+// Returns the total of someone who has the top mark in each subject that the combination adds, if
+// all of those have one.
+pub fn Exam.top_total(self, definitions: Str, combination: Str, marks: [Score]) -> Int? {
+  rule = @rules(definitions).first_where(rule => rule.name == combination)
+    else panic("there's no such rule")
+  var total = 0
+  for (subject, weight) in rule.weights { total += weight * try marks[subject] }
+  total
+}
+
 fn Course.parse(line: Str, rules: [Rule]) -> Course {
   [name, rule_name, places, floor, province] =
     line.split(',').list() else panic("a programme has five fields")

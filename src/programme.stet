@@ -1,10 +1,12 @@
 // The programmes that admit candidates, which are read from CSV lines such as:
 //
 //     Teaching,D01,120,18.5,Hue
+import ./block { Scores }
 import ./combination { Combination }
 import ./input { Mistake }
 import ./numbers { Thousandths }
 import ./sheet { Sheet }
+import ./top_marks { Mark }
 
 pub data Programme {
   name: Str,
@@ -15,6 +17,14 @@ pub data Programme {
   places_text: Str,
   floor: Thousandths?,
   province: Size?,
+}
+
+// Someone could reach its floor, with no score above a top mark.
+pub spec fn Programme.is_within_reach(self, marks: [Mark]) -> Bool {
+  floor = @floor else return true
+  any scores: Scores {
+    top_marks.allow(marks, scores) and @combination.total.exact(scores) >= floor * 1000
+  }
 }
 
 pub fn parse_all(text: [u8], sheet: Sheet, combinations: [Combination]) -> List<Programme> {

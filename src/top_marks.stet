@@ -1,6 +1,6 @@
 // The highest score that each paper can give, as --top-mark states it.
 import parallel
-import ./block { Block, Seat }
+import ./block { Block, Scores, Seat }
 import ./numbers { Thousandths }
 import ./sheet { Sheet }
 
@@ -48,6 +48,13 @@ pub fn TopMarks.of_each(self, subjects: [Text]) -> List<Mark> {
   }
 
   subjects.map(subject => @by_subject.get(subject) else @general)
+}
+
+// None of the scores is above its subject's top mark.
+pub spec fn allow(marks: [Mark], scores: Scores) -> Bool {
+  every subject, top in marks {
+    if top is some(mark) { scores.of(subject) <= mark }
+  }
 }
 
 // A score that's above its top mark.
