@@ -22,7 +22,7 @@ fn positions_for(candidates: [Candidate], courses: [Course], lists: [Choices]) -
   }
 
   combinations = combination.parse_all(definitions, scores)
-  programmes = programme.parse_all(text, scores, combinations)
+  programmes = programme.parse_all(text, scores, combinations, [none; 4])
   admit(Contest { sheet: scores, programmes, choices: lists }).positions
 }
 

@@ -8,6 +8,7 @@ fn read_for(ids: [Str], text: Str) -> Text {
     "programme,combination,places,floor,province\nLaw,A,9,,\nFine Art,A,0,,\nY,A,1,,\n",
     scores,
     combinations,
+    [none],
   )
 
   lists = parse_all(text, scores, programmes) catch e { return "{e.line else 0}: {e.message}" }

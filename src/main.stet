@@ -19,7 +19,7 @@ import ./ranking
 import ./scores_file
 import ./sheet { Correction, Sheet }
 import ./standings
-import ./top_marks { BadMark, Excess, TopMarks }
+import ./top_marks { BadMark, Excess, Mark, TopMarks }
 
 // Nobody is ranked until the scores are known to be within their top marks, after all appeals.
 claim before ranking.rank_all(_, _, _) { top_marks.first_above returned none }
@@ -147,7 +147,7 @@ fn blame(excess: Excess, sheet: Sheet, inputs: Inputs, rounds: [List<Correction>
 }
 
 // Reads and checks all of the input, before `write` is called.
-fn with_exam<E>(inputs: Inputs, out: Path?, write: fn(edit Sheet, [Combination]) fails E) {
+fn with_exam<E>(inputs: Inputs, out: Path?, write: fn(edit Sheet, [Combination], [Mark]) fails E) {
   stated = TopMarks.parse(inputs.top_marks)
   merged = Merges.parse(inputs.merges)
   var (sheet, definitions) = read_scores_and_definitions(inputs, out)
@@ -168,11 +168,11 @@ fn with_exam<E>(inputs: Inputs, out: Path?, write: fn(edit Sheet, [Combination])
     fail mistake_in(inputs.combinations, e)
   }
 
-  write(edit sheet, combinations)
+  write(edit sheet, combinations, marks)
 }
 
 fn write_standings(inputs: Inputs, out: Path?) {
-  with_exam(inputs, out, (edit sheet, combinations) => {
+  with_exam(inputs, out, (edit sheet, combinations, _) => {
     ranked = ranking.rank_all(sheet, combinations)
     output.write_table(
       out,
@@ -186,7 +186,7 @@ fn write_standings(inputs: Inputs, out: Path?) {
 }
 
 fn write_cutoffs(inputs: Inputs, admission: Admission, out: Path?) {
-  with_exam(inputs, out, (edit sheet, combinations) => {
+  with_exam(inputs, out, (edit sheet, combinations, _) => {
     if admission.province is some(name) { sheet.keep_province(find_province(sheet, name)) }
     write_rows(out, cutoffs.header, cutoffs.rows(sheet, combinations, admission.places))
   })
@@ -205,9 +205,9 @@ fn find_province(sheet: Sheet, name: Str) -> Size {
 }
 
 fn run_admission(inputs: Inputs, admit: Admit, out: Path?) {
-  with_exam(inputs, out, (edit sheet, combinations) => {
+  with_exam(inputs, out, (edit sheet, combinations, marks) => {
     (offered, chosen) = (read_input(admit.programmes, out), read_input(admit.choices, out))
-    programmes = programme.parse_all(offered, sheet, combinations) catch e {
+    programmes = programme.parse_all(offered, sheet, combinations, marks) catch e {
       fail mistake_in(admit.programmes, e)
     }
 

@@ -38,8 +38,10 @@ pub fn write_score(edit out: List<u8>, score: Thousandths) {
   write_total(edit out, Int(score) * one)
 }
 
-pub fn score_text(score: Thousandths) -> Text {
+pub fn total_text(total: Millionths) -> Text {
   var digits = List<u8>()
-  write_score(edit digits, score)
+  write_total(edit digits, total)
   digits.utf8_lossy()
 }
+
+pub fn score_text(score: Thousandths) -> Text { total_text(Int(score) * one) }

@@ -1,9 +1,3 @@
-fn total_text(total: Millionths) -> Text {
-  var out = List<u8>()
-  write_total(edit out, total)
-  out.utf8_lossy()
-}
-
 test parse {
   "0"          => 0
   "7"          => 7000

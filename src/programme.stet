@@ -1,7 +1,6 @@
 // The programmes that admit candidates, which are read from CSV lines such as:
 //
 //     Teaching,D01,120,18.5,Hue
-import ./block { Scores }
 import ./combination { Combination }
 import ./input { Mistake }
 import ./numbers { Thousandths }
@@ -22,13 +21,19 @@ pub data Programme {
 // Someone could reach its floor, with no score above a top mark.
 pub spec fn Programme.is_within_reach(self, marks: [Mark]) -> Bool {
   floor = @floor else return true
-  any scores: Scores {
-    top_marks.allow(marks, scores) and @combination.total.exact(scores) >= floor * 1000
-  }
+  top_marks.can_reach(floor * 1000, @combination.total, marks)
 }
 
-pub fn parse_all(text: [u8], sheet: Sheet, combinations: [Combination]) -> List<Programme> {
+pub fn parse_all(
+  text: [u8],
+  sheet: Sheet,
+  combinations: [Combination],
+  marks: [Mark],
+) -> List<Programme> {
   from text, combinations
+  claim if succeeds {
+    every programme in result { programme.is_within_reach(marks) }
+  }
 
   known = Known {
     combinations: positions(combinations.map(combination => combination.name)),
@@ -42,10 +47,25 @@ pub fn parse_all(text: [u8], sheet: Sheet, combinations: [Combination]) -> List<
       fail Mistake { line, message: "programme {programme.name} is listed twice" }
     }
 
+    programme.refuse_floor_out_of_reach(marks, line)
     programmes.push(programme)
   }
 
   programmes
+}
+
+fn Programme.refuse_floor_out_of_reach(self, marks: [Mark], line: Int) {
+  claim succeeds == @is_within_reach(marks)
+
+  floor = @floor else return
+  if top_marks.top_total(@combination.total, marks) is some(top)
+      and Int(floor) * numbers.one > top {
+    fail Mistake {
+      line,
+      message: "programme {@name} has a floor of {numbers.score_text(floor)}, "
+        + "but the top marks only add up to {numbers.total_text(top)}",
+    }
+  }
 }
 
 // The position of each name that a programme may give.

@@ -4,7 +4,7 @@ const header = "programme,combination,places,floor,province\n"
 fn read_file(text: Str) -> Text {
   scores = Sheet.parse("id,province,math\n01,north,5\n02,Huế,6\n")
   combinations = combination.parse_all("A = math\nB = 2*math\n", scores)
-  programmes = parse_all(text, scores, combinations) catch e {
+  programmes = parse_all(text, scores, combinations, [10_000]) catch e {
     return "{e.line else 0}: {e.message}"
   }
 
@@ -25,6 +25,8 @@ test read_lines {
   "\r\n Fine Art , A , 007 , , \r\n " => "Fine Art: 7 by A"
   "Law,A,00,,north\nlaw,A,10,,\n"     => "Law: 0 by A of north; law: 10 by A"
   "Law,A,99999999999999999999,,\n"    => "Law: 99999999999999999999 by A"
+  "Law,A,1,10,\nArt,B,1,20,\n"        => "Law: 1 by A from 10.00; Art: 1 by B from 20.00"
+  "Law,B,1,20.001,\nArt,C,1,,\n"      => "2: programme Law has a floor of 20.001, but the top marks only add up to 20.00"
   "Law,A,1,\n"                        => "2: expected 5 fields, but found 4"
   "Law,A,1,,,\n"                      => "2: expected 5 fields, but found 6"
   " ,A,1,,\n"                         => "2: the programme's name is missing"

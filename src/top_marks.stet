@@ -1,7 +1,10 @@
 // The highest score that each paper can give, as --top-mark states it.
+part proofs/top_marks
+
 import parallel
 import ./block { Block, Scores, Seat }
-import ./numbers { Thousandths }
+import ./formula { Formula, Term, sum_of }
+import ./numbers { Millionths, Thousandths }
 import ./sheet { Sheet }
 
 // It's none for a subject whose top mark isn't stated.
@@ -51,10 +54,35 @@ pub fn TopMarks.of_each(self, subjects: [Text]) -> List<Mark> {
 }
 
 // None of the scores is above its subject's top mark.
-pub spec fn allow(marks: [Mark], scores: Scores) -> Bool {
+spec fn allow(marks: [Mark], scores: Scores) -> Bool {
   every subject, top in marks {
     if top is some(mark) { scores.of(subject) <= mark }
   }
+}
+
+// Someone could have that total or more, with no score above a top mark.
+pub spec fn can_reach(least: Int, total: Formula, marks: [Mark]) -> Bool {
+  any scores: Scores { allow(marks, scores) and total.exact(scores) >= least }
+}
+
+// Returns the highest total that the marks allow, or none if a subject that's added has no mark.
+pub fn top_total(total: Formula, marks: [Mark]) -> Millionths? {
+  require every term in total.terms { term.subject < marks.size }
+  claim every least: Int {
+    can_reach(least, total, marks) == (least <= (result else least))
+  } by {
+    top_total_is_the_limit(total, marks, least)
+  }
+
+  var sum = 0
+  for at, term in total.terms {
+    invariant are_marked(total.terms[..at], marks) and sum == top_sum(total.terms[..at], marks)
+
+    // A subject that only breaks ties has a factor of 0.
+    if term.factor > 0 { sum += term.factor * try marks[term.subject] }
+  }
+
+  sum
 }
 
 // A score that's above its top mark.
