@@ -210,6 +210,15 @@ test "accents tell provinces apart, and --province matches exactly" with scenari
   })
 }
 
+test "a second header isn't ranked, though its subjects look like scores" with scenarios {
+  with_tool(() => {
+    write_file("rules", "A = 101 + 102\n")
+    write_file("scores", "id,province,101,102\n1,Hue,9,8\nid,province,102,101\n2,Hanoi,7,8\n")
+    expect run_command("cutoffs scores rules --places 1")
+      == refused(1, "scores:3: the header is repeated")
+  })
+}
+
 const three_scores =
   "id,province,math,physics,english\n" + "001,Hanoi,9,8,70\n002,Hue,8,9,\n003,Hue,8.5,10,100\n"
 
