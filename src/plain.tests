@@ -69,6 +69,9 @@ fn parse_candidate(row: [u8], subjects: [Text], line: Int) -> Candidate {
       candidate.id = input.name(field, "id", line)
     } else if column == 1 {
       candidate.province = input.name(field, "province", line)
+      if candidate.id == "id" and candidate.province == "province" {
+        fail Mistake { line, message: "the header is repeated" }
+      }
     } else if column - 2 < subjects.size {
       candidate.scores.push(reader.parse_score(field, subjects[column - 2], line))
     }

@@ -132,6 +132,32 @@ test "a damaged file is read or refused as the plain version does it" (
   expect Sheet.parse(text, piece_bytes % 1000).candidates() == exam.candidates
 }
 
+// Draws some scores, and adds a line anywhere below their header. Returns those, and its number.
+fn with_line(added: Str, seed: Int, size: u8) -> (Text, Int) {
+  scores = samples.files(seed, size).scores
+  var lines = scores.split('\n').list(), rng = random.new(seed)
+  at = 1 + rng.below(lines.size - 1)
+  lines.insert(at, added)
+  (lines.join("\n"), at + 1)
+}
+
+test "a header is refused on any later line, whatever follows its province" (
+  seed: Int,
+  size: u8,
+  piece_bytes: u16,
+) {
+  start = each("id,province", " id\t, province ")
+  rest = each(",101,102,0,1,2", ",,,,,\r", ",math,art,music,sport,latin", ",1", ",1,2,3,4,5,6", "")
+  (text, line) = with_line(start + rest, seed, size % 64)
+  expect mistake_in(text, piece_bytes % 1000) == "{line}: the header is repeated"
+}
+
+test "a line that's only like a header is a candidate's" (seed: Int, size: u8, piece_bytes: u16) {
+  start = each("id,Hue", "x,province", "province,id", "ID,province", "id,Province", "id,provinces")
+  (text, _) = with_line("{start},1,2,3,4,5", seed, size % 64)
+  expect Sheet.parse(text, piece_bytes % 1000).candidates() == Exam.parse(text).candidates
+}
+
 test "of several repeated ids, the one that's repeated first is reported" (ids: List<u8>) {
   text = "id,province,math\n" + ids.map(id => "{id % 32},n,1\n").join("")
   _ = Exam.parse(text) catch e {

@@ -22,7 +22,7 @@ def scores_with(*changes):
     return (header + "".join(changed)).encode()
 
 
-def expect_refusal(scores, message, *options):
+def expect_refusal(scores, message, *options, line=None):
     """The scores are read in pieces from a file, and whole from a pipe."""
     Path("scores.csv").write_bytes(scores)
     for command, file, threads in [
@@ -36,7 +36,8 @@ def expect_refusal(scores, message, *options):
             input=scores,
             capture_output=True,
         )
-        expected = (1, b"", f"ranks: {file}: {message}\n")
+        place = f"{file}:{line}" if line else file
+        expected = (1, b"", f"ranks: {place}: {message}\n")
         assert (ended.returncode, ended.stdout, ended.stderr.decode()) == expected, ended.stderr
 
 
@@ -53,6 +54,9 @@ expect_refusal(
     scores_with((600_000, 4, "10.001"), (600_000, 5, "85"), (900_000, 2, "85")),
     "candidate 00600000 has 10.001 in english, above its top mark of 10.00",
     "--top-mark=10",
+)
+expect_refusal(
+    scores_with((600_000, 0, "id"), (600_000, 1, "province")), "the header is repeated", line=600_001
 )
 
 # Once appeals have put those scores right, the top mark changes nothing.
