@@ -135,6 +135,9 @@ fn Reader.read_by_columns(self, text: [u8]) -> Part {
   draft.finish(self, ids)
 }
 
+// Only reading by lines tells a repeated header from a candidate whose id is `id`.
+type MayBeHeader {}
+
 fn read_ids(edit rows: Rows) -> Ids {
   if counted_ids(rows) is some(counted) {
     for edit cursor in rows.cursors[..rows.size] { cursor += counted.width + 1 }
@@ -142,7 +145,12 @@ fn read_ids(edit rows: Rows) -> Ids {
   }
 
   var ids = Spelled.new()
-  for row in 0..rows.size { ids.push(input.name(rows.next_field(row, ','), "id", 0)) }
+  for row in 0..rows.size {
+    id = input.name(rows.next_field(row, ','), "id", 0)
+    if id == "id" { fail MayBeHeader {} }
+    ids.push(id)
+  }
+
   :spelled(ids)
 }
 
@@ -192,7 +200,12 @@ fn Reader.read_by_lines(self, piece: Piece) -> Part {
       if column == 0 {
         ids.push(input.name(field, "id", line))
       } else if column == 1 {
-        draft.put_province(self, row, input.name(field, "province", line))
+        province = input.name(field, "province", line)
+        if province == "province" and ids.at(row) == "id".bytes {
+          fail Mistake { line, message: "the header is repeated" }
+        }
+
+        draft.put_province(self, row, province)
       } else if column - 2 < subjects {
         draft.put_score(self, column - 2, row, parse_score(field, @subjects[column - 2], line))
       }
