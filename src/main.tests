@@ -219,6 +219,36 @@ test "a second header isn't ranked, though its subjects look like scores" with s
   })
 }
 
+test "a candidate isn't counted twice for a space that can't be seen" with scenarios {
+  id = each("\u{feff}004", "004\u{a0}")
+  with_tool(() => {
+    write_file("scores", concat([example_scores, "{id},Hanoi,10,9.25,0\n"]))
+    expect run_command("cutoffs scores rules --places 2")
+      == refused(1, "scores:7: the id has white space in it that isn't an ordinary space")
+  })
+}
+
+test "ids are otherwise compared exactly, and a file may start with a byte-order mark"
+    with scenarios {
+  with_tool(() => {
+    write_file(
+      "scores",
+      "\u{feff}id,province,math,physics\n004,Ha\u{a0}Noi,7.01,8.13\n4,Hue,9.99,0.37\n"
+        + "id,Hue,,6.42\nB 17,province,5.55,7.14\n003,Hue,8.08,9.5\n",
+    )
+    write_file("rules", "A = math + physics; math\n")
+    write_file(
+      "math",
+      "id,subject,score\nB 17,math,8.01\n003,math,\n004,math,7.02\nid,math,8.73\n4,math,1.11\n",
+    )
+    write_file("later", "id,subject,score\n4,physics,6.42\n4,math,8.73\n")
+    expect run_command("standings scores rules --appeals math --appeals later") == CommandResult {
+      stdout: "id,province,A_total,A_national,A_provincial\n004,Ha\u{a0}Noi,15.15,4,1\n"
+        + "4,Hue,15.15,1,1\nid,Hue,15.15,1,1\nB 17,province,15.15,3,1\n003,Hue,,,\n",
+    }
+  })
+}
+
 const three_scores =
   "id,province,math,physics,english\n" + "001,Hanoi,9,8,70\n002,Hue,8,9,\n003,Hue,8.5,10,100\n"
 
