@@ -54,12 +54,14 @@ pub fn Exam.parse(text: [u8]) -> Exam {
   Exam { subjects, candidates }
 }
 
-// Takes the white space and the case out of a name, and puts its accents after their letters.
-fn bare_name(name: Str) -> Text {
-  var bare = unicode.words(name).join("")
-  for space in "\u{180e}\u{200b}\u{2060}\u{feff}".chars { bare = bare.replace("{space}", "") }
-  unicode.nfd(unicode.fold_full(unicode.nfd(bare)))
+fn unspaced(name: Str) -> Text {
+  var rest = unicode.words(name).join("")
+  for space in "\u{180e}\u{200b}\u{2060}\u{feff}".chars { rest = rest.replace("{space}", "") }
+  rest
 }
+
+// Takes the white space and the case out of a name, and puts its accents after their letters.
+fn bare_name(name: Str) -> Text { unicode.nfd(unicode.fold_full(unicode.nfd(unspaced(name)))) }
 
 fn parse_candidate(row: [u8], subjects: [Text], line: Int) -> Candidate {
   var candidate = Candidate { id: "", province: "", scores: [] }
@@ -67,6 +69,9 @@ fn parse_candidate(row: [u8], subjects: [Text], line: Int) -> Candidate {
   for column, field in fields {
     if column == 0 {
       candidate.id = input.name(field, "id", line)
+      if unspaced(candidate.id) != candidate.id.replace(" ", "") {
+        fail Mistake { line, message: "the id has white space in it that isn't an ordinary space" }
+      }
     } else if column == 1 {
       candidate.province = input.name(field, "province", line)
       if candidate.id == "id" and candidate.province == "province" {

@@ -39,6 +39,11 @@ test "a file with a mistake is left to be read whole" {
   expect read_in_pieces("lost", 4) is none
 }
 
+test "a byte-order mark is only skipped at the start of the file, and not of a piece" {
+  text = "\u{feff}id,province,math\na,n,1\n\u{feff}b,n,2\n"
+  expect rows_in_pieces(text, each(1..text.size)) is none
+}
+
 test "a file that was cut short is left too, wherever its pieces end" {
   text = each("id,province,mathematics", "id,province,math\na,n,1\nb,n,2{each("", " ", "\r")}")
   expect rows_in_pieces(text, each(1..text.size)) is none

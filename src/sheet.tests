@@ -270,3 +270,24 @@ test "scores are refused just if a province is typed in two ways, and the first 
 
   expect mistake_in(text, piece_bytes % 4000) == expected
 }
+
+test "an id that's repeated with any white space around it is refused" (
+  seed: Int,
+  size: u8,
+  piece_bytes: u16,
+) {
+  count = size % 32 + 1
+  exam = Exam.parse(samples.files(seed, count).scores)
+  id = exam.candidates[seed.floor_mod(count)].id
+  space = each("{spaces}\t\r\u{b}\u{c}".char_list())
+  (text, _) = with_line(each("{space}{id}", "{id}{space}") + ",P0,1,2,3,4,5", seed, count)
+  expect mistake_in(text, piece_bytes % 1000) != "none"
+}
+
+test "an id may hold the ordinary space and no other, even if it repeats nobody's" {
+  space = each(spaces.char_list())
+  id = each("{space}x", "x{space}y", "số{space}")
+  (text, line) = with_line("{id},P0,1,2,3,4,5", 1, 20)
+  found = mistake_in(text, each(0, 100, text.size))
+  expect if space == ' ' { found == "none" } else { found.starts_with("{line}: the id has ") }
+}

@@ -58,6 +58,11 @@ expect_refusal(
 expect_refusal(
     scores_with((600_000, 0, "id"), (600_000, 1, "province")), "the header is repeated", line=600_001
 )
+expect_refusal(
+    scores_with((600_000, 0, "\ufeff00000004")),
+    "the id has white space in it that isn't an ordinary space",
+    line=600_001,
+)
 
 # Once appeals have put those scores right, the top mark changes nothing.
 Path("first.csv").write_text("id,subject,score\n00600000,english,10\n00600000,physics,58\n")
