@@ -21,7 +21,7 @@ fn parse(appeal: [u8], line: Int, found: Seat?, sheet: Sheet) -> Correction {
   [id_field, subject_name, score] = fields
     else fail Mistake { line, message: "expected 3 fields, but found {fields.size}" }
 
-  id = input.name(id_field, "id", line)
+  id = input.id(id_field, line)
   seat = found else fail Mistake { line, message: "the scores have no candidate {id}" }
   subject = sheet.subject_named(subject_name, line)
   Correction {

@@ -7,14 +7,15 @@ fn mistake_in(text: Str) -> Text {
 }
 
 test mistake_in {
-  "id,subject,score"                => "0: the file may have been cut short. If it's whole, add a line break at its end"
-  "id,subject,score\n"              => "none"
-  "01,math,6\n"                     => "1: expected the header id,subject,score"
-  "id,subject,score\n01,math\n"     => "2: expected 3 fields, but found 2"
-  "id,subject,score\n01,math,6,5\n" => "2: expected 3 fields, but found 4"
-  "id,subject,score\n\n1,math,6\n"  => "3: the scores have no candidate 1"
-  "id,subject,score\n01,art,6\n"    => "2: the scores have no subject art"
-  "id,subject,score\n01,math,six\n" => "2: the score for math has to be empty, or {numbers.description}"
+  "id,subject,score"                      => "0: the file may have been cut short. If it's whole, add a line break at its end"
+  "id,subject,score\n"                    => "none"
+  "01,math,6\n"                           => "1: expected the header id,subject,score"
+  "id,subject,score\n01,math\n"           => "2: expected 3 fields, but found 2"
+  "id,subject,score\n01,math,6,5\n"       => "2: expected 3 fields, but found 4"
+  "id,subject,score\n\n1,math,6\n"        => "3: the scores have no candidate 1"
+  "id,subject,score\n\u{feff}01,math,6\n" => "2: the id has white space in it that isn't an ordinary space"
+  "id,subject,score\n01,art,6\n"          => "2: the scores have no subject art"
+  "id,subject,score\n01,math,six\n"       => "2: the score for math has to be empty, or {numbers.description}"
 }
 
 test "an appeal can change, grant or annul a score, and the last one stands" {

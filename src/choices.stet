@@ -40,7 +40,7 @@ fn cut_fields(row: [u8], line: Int) -> (Str, [u8]) {
   fields = row.split(',').list()
   [id, list] = fields
     else fail Mistake { line, message: "expected 2 fields, but found {fields.size}" }
-  (input.name(id, "id", line), list)
+  (input.id(id, line), list)
 }
 
 fn parse_list(list: [u8], line: Int, numbers: Map<[u8], u32>) -> Choices {

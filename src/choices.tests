@@ -24,6 +24,7 @@ test read_lines {
   "01\n"                                 => "2: expected 2 fields, but found 1"
   "01,Law,Y\n"                           => "2: expected 2 fields, but found 3"
   ",Law\n"                               => "2: the id is missing"
+  "01\u{a0},Law\n"                       => "2: the id has white space in it that isn't an ordinary space"
   "1,Law\n"                              => "2: the scores have no candidate 1"
   "01,\n02,Y\n\n01,\n01,Y\n"             => "5: candidate 01 is listed twice"
   "01,Law;\n"                            => "2: the choice is missing"

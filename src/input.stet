@@ -81,3 +81,20 @@ pub fn name(field: [u8], what: Str, line: Int) -> Str {
 
   text
 }
+
+// Reads a candidate's id. Two that look the same mustn't differ by their white space.
+pub fn id(field: [u8], line: Int) -> Str {
+  text = name(field, "id", line)
+
+  // ASCII's other spaces are control characters, which no name has.
+  if not text.is_ascii() and text.chars.any(char => char != ' ' and is_any_space(char)) {
+    fail Mistake { line, message: "the id has white space in it that isn't an ordinary space" }
+  }
+
+  text
+}
+
+// Unicode's White_Space leaves out the spaces that have no width.
+pub fn is_any_space(char: Char) -> Bool {
+  char.is_space() or char is '\u{180e}' | '\u{200b}' | '\u{2060}' | '\u{feff}'
+}

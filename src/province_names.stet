@@ -32,15 +32,10 @@ pub fn refuse_two_spellings(names: [Text], blocks: [Block]) {
 fn key(name: Str) -> Text {
   var unspaced = ""
   for char in name.chars {
-    if not is_any_space(char) { unspaced.push_char(char) }
+    if not input.is_any_space(char) { unspaced.push_char(char) }
   }
 
   unicode.name_key(unspaced)
-}
-
-// Unicode's White_Space leaves out the spaces that have no width.
-fn is_any_space(char: Char) -> Bool {
-  char.is_space() or char is '\u{180e}' | '\u{200b}' | '\u{2060}' | '\u{feff}'
 }
 
 // The spellings may look the same on a screen, so each comes with an id.

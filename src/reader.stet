@@ -146,7 +146,7 @@ fn read_ids(edit rows: Rows) -> Ids {
 
   var ids = Spelled.new()
   for row in 0..rows.size {
-    id = input.name(rows.next_field(row, ','), "id", 0)
+    id = input.id(rows.next_field(row, ','), 0)
     if id == "id" { fail MayBeHeader {} }
     ids.push(id)
   }
@@ -198,7 +198,7 @@ fn Reader.read_by_lines(self, piece: Piece) -> Part {
     var column = 0
     for field in text.split(',') {
       if column == 0 {
-        ids.push(input.name(field, "id", line))
+        ids.push(input.id(field, line))
       } else if column == 1 {
         province = input.name(field, "province", line)
         if province == "province" and ids.at(row) == "id".bytes {
