@@ -919,6 +919,17 @@ test "a wrong --merge-province ends the run with 2, and writes no results" with 
   })
 }
 
+test "a name that can't be read is refused" with scenarios {
+  with_tool(() => {
+    ended = run_command("standings scores rules --merge-province Hue=X\u{85}Y")
+    expect ended.exit_code == 2
+      and ended.stdout == ""
+      and ended.stderr.contains("control character")
+    write_file("scores", example_scores.replace("003,Hue", "003,\u{a0}"))
+    expect run_command("standings scores rules") == refused(1, "scores:4: the province is missing")
+  })
+}
+
 test "a merge doesn't mend scores that have one province in two spellings" with scenarios {
   with_tool(() => {
     write_file("scores", "id,province,math\n001,Hue,9\n002,hue,3\n")
