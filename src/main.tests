@@ -930,6 +930,38 @@ test "a name that can't be read is refused" with scenarios {
   })
 }
 
+const unreadable_names: List<Text> = ["x\u{80}", "\u{9f}x", "\u{a0}", "\u{200b} \u{3000}"]
+
+test "every kind of name in a file has to be readable" with scenarios {
+  name = each(unreadable_names)
+  (file, text, line, what) = each(
+    ("scores", "id,province,math\n{name},Hue,1\n", 2, "id"),
+    ("scores", "id,province,math\n1,{name},1\n", 2, "province"),
+    ("scores", "id,province,math,{name}\n", 1, "subject"),
+    ("rules", "{name} = math\n", 1, "combination's name"),
+    ("programmes", "{programmes_header}{name},A,1,,\n", 2, "programme's name"),
+    ("programmes", "{programmes_header}Law,A,1,,{name}\n", 2, "province"),
+  )
+  with_tool(() => {
+    write_file(file, text)
+    expect run_command(admit_command) == refused(1, "{file}:{line}: the {what} {fault_of(name)}")
+  })
+}
+
+test "both names in a merge have to be readable" with scenarios {
+  name = each(unreadable_names)
+  (option, which) = each(("{name}=Hue", "old"), ("Hue={name}", "new"))
+  with_tool(() => {
+    ended = run_command("standings scores rules --merge-province '{option}'")
+    expect ended.exit_code == 2 and ended.stdout == ""
+    expect ended.stderr.ends_with(": the {which} name {fault_of(name)}\n")
+  })
+}
+
+fn fault_of(name: Str) -> Str {
+  if name.has('x') { "has a quote, a comma or a control character in it" } else { "is missing" }
+}
+
 test "a merge doesn't mend scores that have one province in two spellings" with scenarios {
   with_tool(() => {
     write_file("scores", "id,province,math\n001,Hue,9\n002,hue,3\n")
