@@ -74,12 +74,17 @@ const not_in_names = ascii_set_where(c => c < ' ' or c == 0x7f or c == '"' or c 
 // CSV would have to quote.
 pub fn name(field: [u8], what: Str, line: Int) -> Str {
   text = field.trim().utf8() else fail Mistake { line, message: "the {what} isn't UTF-8" }
-  if text.is_empty() { fail Mistake { line, message: "the {what} is missing" } }
-  if text.find_in(not_in_names) is not none {
+  if text.chars.all(is_any_space) { fail Mistake { line, message: "the {what} is missing" } }
+  if text.find_in(not_in_names) is not none or has_high_control(text) {
     fail Mistake { line, message: "the {what} has a quote, a comma or a control character in it" }
   }
 
   text
+}
+
+// The control characters beyond ASCII all start with one byte, which few names have.
+fn has_high_control(text: Str) -> Bool {
+  text.bytes.has(0xc2) and text.chars.any(char => char is '\u{80}'..='\u{9f}')
 }
 
 // Reads a candidate's id. Two that look the same mustn't differ by their white space.

@@ -231,7 +231,7 @@ const ways_to_type: List<List<Text>> = [
 ]
 
 // Unicode's white space, apart from the control characters, and then the spaces that have no width.
-const spaces = " \u{85}\u{a0}\u{1680}\u{2000}\u{2001}\u{2002}\u{2003}\u{2004}\u{2005}\u{2006}"
+const spaces = " \u{a0}\u{1680}\u{2000}\u{2001}\u{2002}\u{2003}\u{2004}\u{2005}\u{2006}"
   + "\u{2007}\u{2008}\u{2009}\u{200a}\u{2028}\u{2029}\u{202f}\u{205f}\u{3000}"
   + "\u{180e}\u{200b}\u{2060}\u{feff}"
 
@@ -279,13 +279,13 @@ test "an id that's repeated with any white space around it is refused" (
   count = size % 32 + 1
   exam = Exam.parse(samples.files(seed, count).scores)
   id = exam.candidates[seed.floor_mod(count)].id
-  space = each("{spaces}\t\r\u{b}\u{c}".char_list())
+  space = each("{spaces}\t\r\u{b}\u{c}\u{85}".char_list())
   (text, _) = with_line(each("{space}{id}", "{id}{space}") + ",P0,1,2,3,4,5", seed, count)
   expect mistake_in(text, piece_bytes % 1000) != "none"
 }
 
 test "an id may hold the ordinary space and no other, even if it repeats nobody's" {
-  space = each(spaces.char_list())
+  space = each("{spaces}\u{85}".char_list())
   id = each("{space}x", "x{space}y", "số{space}")
   (text, line) = with_line("{id},P0,1,2,3,4,5", 1, 20)
   found = mistake_in(text, each(0, 100, text.size))
