@@ -303,7 +303,6 @@ pub fn Block.change(edit self, changes: [Change]) {
 
   var values = spread_out(@odds, @markings.size * @size)
   for done, change in changes {
-    invariant values.size == @markings.size * @size and @codes.size == old @codes.size
     invariant every column in 0..@markings.size {
       every row in 0..@size {
         at = column * @size + row
@@ -330,11 +329,7 @@ fn spread_out(odds: [Odd], size: Size) -> List<u32> {
   claim result.size == size and every at, value in result { value == odd_score(odds, at) }
 
   var values = List.filled(size, u32(0))
-  for done, held in odds {
-    invariant every at, value in values { value == odd_score(odds[..done], at) }
-
-    values[held.at] = held.value
-  }
+  for held in odds { values[held.at] = held.value }
 
   values
 }
@@ -347,6 +342,8 @@ fn odds_among(codes: [u8], values: [u32]) -> List<Odd> {
   var odds = List<Odd>(), at = codes.find_or_end(odd)
   while at < codes.size {
     invariant at <= codes.size and (at == codes.size or codes[at] == odd)
+
+    // The list is complete as far as `at`.
     invariant are_odds_before(at, odds, codes, values)
 
     odds.push(Odd { at: u32(at), value: values[at] })

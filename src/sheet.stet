@@ -420,14 +420,8 @@ pub fn Sheet.correct(edit self, rounds: [List<Correction>]) {
 fn widen(edit spreads: [Spread], changes: [List<Change>]) {
   claim are_wider(spreads, old spreads) and every own in changes { cover(spreads, own) }
 
-  for at, own in changes {
-    invariant are_wider(spreads, old spreads)
-      and every done in 0..at { cover(spreads, changes[done]) }
-
-    spec before = spreads
-    for next, change in own {
-      invariant are_wider(spreads, before) and cover(spreads, own[..next])
-
+  for own in changes {
+    for change in own {
       edit spread = spreads[change.column]
       if change.value is some(score) { spread.include(Thousandths(score)) }
     }

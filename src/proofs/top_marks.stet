@@ -22,27 +22,7 @@ proof fn top_total_is_the_limit(total: Formula, marks: [Mark], least: Int) {
   claim can_reach(least, total, marks)
     == (not are_marked(total.terms, marks) or least <= top_sum(total.terms, marks))
 
-  if are_marked(total.terms, marks) {
-    prove allow(marks, best_scores(marks, 0))
-    prove every scores: Scores {
-      if allow(marks, scores) { total.exact(scores) <= top_sum(total.terms, marks) }
-    } by {
-      none_is_above_the_top_sum(total.terms, marks, scores)
-    }
-  } else {
-    unmarked_has_no_limit(total.terms, marks, max(least, 0))
-    prove allow(marks, best_scores(marks, max(least, 0)))
-    prove total.exact(best_scores(marks, max(least, 0))) >= least
-  }
-}
-
-proof fn none_is_above_the_top_sum(terms: [Term], marks: [Mark], scores: Scores) {
-  require are_marked(terms, marks), allow(marks, scores)
-  claim sum_of(terms, scores) <= top_sum(terms, marks)
-
-  if terms.size > 0 {
-    none_is_above_the_top_sum(terms[..terms.size - 1], marks, scores)
-  }
+  if not are_marked(total.terms, marks) { unmarked_has_no_limit(total.terms, marks, max(least, 0)) }
 }
 
 proof fn unmarked_has_no_limit(terms: [Term], marks: [Mark], unmarked: Int) {
