@@ -259,8 +259,9 @@ test "scores are refused just if a province is typed in two ways, and the first 
   var text = "id,province,math\n", firsts = Map<Int, (Text, Int)>(), expected = "none"
   for id in 0..Int(size) * 4 {
     province = rng.below(count)
-    name = if rng.chance(chance_retyped) { spell(edit rng, province) } else { usual[province] }
-    text.add("{id},{name},1\n")
+    field = if rng.chance(chance_retyped) { spell(edit rng, province) } else { usual[province] }
+    text.add("{id},{field},1\n")
+    name = field.trim()
     (first_name, first_id) = firsts.get_or_insert(province, (name, id))
     if expected == "none" and name != first_name {
       expected = "0: one province is spelled \"{first_name}\" for candidate {first_id}, "
