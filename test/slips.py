@@ -51,17 +51,17 @@ expect_refusal(
     "the file may have been cut short. If it's whole, add a line break at its end",
 )
 expect_refusal(
-    scores_with((600_000, 4, "10.001"), (600_000, 5, "85"), (900_000, 2, "85")),
-    "candidate 00600000 has 10.001 in english, above its top mark of 10.00",
-    "--top-mark=10",
-)
-expect_refusal(
     scores_with((600_000, 0, "id"), (600_000, 1, "province")), "the header is repeated", line=600_001
 )
 expect_refusal(
     scores_with((600_000, 0, "\ufeff00000004")),
     "the id has white space in it that isn't an ordinary space",
     line=600_001,
+)
+expect_refusal(
+    scores_with((600_000, 4, "10.001"), (600_000, 5, "85"), (900_000, 2, "85")),
+    "candidate 00600000 has 10.001 in english, above its top mark of 10.00",
+    "--top-mark=10",
 )
 
 # Once appeals have put those scores right, the top mark changes nothing.
