@@ -1032,3 +1032,131 @@ test "merges change no total, national rank or national cutoff" (seed: Int, size
     expect run_command("{cutoff} {merging}") == run_command(cutoff)
   })
 }
+
+test "totals are exact, so 0.1 + 0.2 ties with 0.3 and a total may have six decimals"
+    with scenarios {
+  with_tool(() => {
+    write_file(
+      "scores",
+      "id,province,math,art,music\r\n001,Hue,0.1,0.2,5\r\n\r\n 002 ,\tHue, 0.3 ,0,5\r\n"
+        + "003,Vinh,0,0,0\r\n004,Vinh,9,9,\r\n005,Hue,0.301,,1\r\n",
+    )
+    write_file("rules", "# Music only breaks ties.\r\nA = math + art; music\r\n\r\nB = 0.125*math")
+    expect run_command("standings scores rules --threads 1") == CommandResult {
+      stdout: """
+        id,province,A_total,A_national,A_provincial,B_total,B_national,B_provincial
+        001,Hue,0.30,1,1,0.0125,4,3
+        002,Hue,0.30,1,1,0.0375,3,2
+        003,Vinh,0.00,3,1,0.00,5,2
+        004,Vinh,,,,1.125,1,1
+        005,Hue,,,,0.037625,2,1
+
+        """,
+    }
+  })
+}
+
+test "cutoffs come in the order asked for, even with no places or no candidates" with scenarios {
+  with_tool(() => {
+    write_file(
+      "scores",
+      "id,province,math,art,music,latin\n001,Hue,9,9,1,\n002,Hue,6,4,7,\n003,Vinh,6,4,7,\n"
+        + "004,Vinh,6,4,6.5,\n005,Hue,4,6,10,\n",
+    )
+    write_file("rules", "A = math + art; math, music\nB = math + art\nL = latin\n")
+    expect run_command("cutoffs scores rules --places 9 --places 0 --places 2") == CommandResult {
+      stdout: """
+        combination,places,candidates,admitted,total,tie_breakers
+        A,9,5,5,10.00,math=4.00;music=10.00
+        A,0,5,0,,
+        A,2,5,3,10.00,math=6.00;music=7.00
+        B,9,5,5,10.00,
+        B,0,5,0,,
+        B,2,5,5,10.00,
+        L,9,0,0,,
+        L,0,0,0,,
+        L,2,0,0,,
+
+        """,
+    }
+  })
+}
+
+test "the last tie-breaker decides an admission, even among the largest scores" with scenarios {
+  with_tool(() => {
+    write_file(
+      "scores",
+      """
+        id,province,a,b,c,d
+        z,Hue,999999.999,999999.999,999999.999,999999.998
+        x,Hue,999999.999,999999.999,999999.999,999999.999
+        y,Vinh,999999.999,999999.999,999999.999,999999.998
+        w,Vinh,999999.999,999999.999,999999.998,999999.999
+        v,Vinh,0.001,0.001,0.001,0.001
+
+        """,
+    )
+    write_file("rules", "A = a + 999*b; a, b, c, d\n")
+    write_file(
+      "programmes",
+      programmes_header + "Law,A,001,,\nArt,A,1,,\nOpen,A,99999999999999999999,,\n",
+    )
+    write_file("choices", "id,choices\n" + "vwxyz".chars.map(id => "{id},Law;Art;Open\n").join(""))
+    expect run_command("{admit_command} --by-programme") == CommandResult {
+      stdout: """
+        programme,places,applicants,admitted,total,tie_breakers
+        Law,1,5,1,999999999.00,a=999999.999;b=999999.999;c=999999.999;d=999999.999
+        Art,1,5,2,999999999.00,a=999999.999;b=999999.999;c=999999.999;d=999999.998
+        Open,99999999999999999999,5,2,1.00,a=0.001;b=0.001;c=0.001;d=0.001
+
+        """,
+    }
+  })
+}
+
+const unordered_scores =
+  "id,province,math\n30,Hue,10\n7,Hanoi,6\n12,Ha Tay,\n4,Hanoi,9\n21,Ha Tay,7\n"
+
+test "a respelled province has its cutoff after appeals, though the ids are in no order"
+    with scenarios {
+  merging = "--merge-province Hanoi=HANOI --merge-province 'Ha Tay=HANOI'"
+  with_tool(() => {
+    write_file("scores", unordered_scores)
+    write_file("rules", "M = math\n")
+    write_file("appeals", "id,subject,score\n12,math,8.125\n4,math,\n")
+    expect run_command(
+      "cutoffs scores rules --places 1 --province HANOI --appeals appeals {merging}"
+    )
+      == CommandResult {
+        stdout: "combination,places,candidates,admitted,total,tie_breakers\nM,1,3,1,8.125,\n",
+      }
+  })
+}
+
+test "a wrong option's message has the name that's wrong" with scenarios {
+  (options, message) = each(
+    (
+      "--merge-province 'Ha Tay=hanoi'",
+      "after --merge-province, one province is spelled \"Hanoi\" for candidate 7, "
+        + "and \"hanoi\" for candidate 12",
+    ),
+    ("--top-mark latin=10", "--top-mark names latin, but the scores have no such subject"),
+    ("--appeals appeals --out appeals", "--out would replace the input appeals"),
+  )
+  with_tool(() => {
+    write_file("scores", unordered_scores)
+    write_file("rules", "M = math\n")
+    write_file("appeals", "id,subject,score\n12,math,8.125\n4,math,\n")
+    expect run_command("standings scores rules {options}") == refused(2, message)
+  })
+}
+
+test "the first bad appeal is reported, and a blank line counts in its number" with scenarios {
+  with_tool(() => {
+    write_file("scores", unordered_scores)
+    write_file("rules", "M = math\n")
+    write_file("appeals", "id,subject,score\n7,math,8\n\n07,math,8\n4,math,8,5\n")
+    expect run_command("standings scores rules --appeals appeals")
+      == refused(1, "appeals:4: the scores have no candidate 07")
+  })
+}
