@@ -2,7 +2,7 @@ import ./block { Scores }
 import ./combination { Combination }
 import ./formula { Formula, sum_of }
 import ./multiples
-import ./sheet { Sheet, Spread }
+import ./sheet { Sheet }
 
 // No candidate's value is above `highest`, and two that differ are at least `gap` apart. In the
 // first word, two values have the same total if they round down to the same multiple of `radix`.

@@ -8,11 +8,11 @@ import ./combination { Combination }
 import ./directory { Directory }
 import ./input { Mistake, Piece }
 import ./marking { Marking }
-import ./multiples
 import ./numbers { Thousandths }
 import ./province_names
 import ./reader { Part, Reader, Score }
 import ./rules
+import ./spread { Spread }
 
 // A piece's text, and the lists that are made from it, fit in a core's cache.
 pub const usual_piece_bytes = 1 << 17
@@ -22,29 +22,6 @@ const sampled_pieces = 32
 
 // A province's candidates in this many blocks make one new block.
 const blocks_to_gather = 32
-
-// Every score is a multiple of `unit`, and none is above `highest`.
-pub data Spread { highest: Thousandths, unit: Thousandths where it >= 1 }
-
-pub spec fn Spread.holds(self, score: Int) -> Bool { 0 <= score <= @highest and score % @unit == 0 }
-
-pub spec fn Spread.holds_levels(self, marking: Marking) -> Bool {
-  every level in 0..marking.levels { @holds(level * marking.step) }
-}
-
-spec fn Spread.holds_column(self, block: Block, subject: Int) -> Bool {
-  every row in 0..block.size { @holds(block.score(subject, row)) }
-}
-
-fn Spread.include(edit self, score: Thousandths) {
-  claim @holds(score)
-  claim every other: Int {
-    if (old self).holds(other) { @holds(other) }
-  }
-
-  @highest = max(@highest, score)
-  if score % @unit != 0 { @unit = Thousandths(Int(@unit).gcd(score)) }
-}
 
 pub type Sheet {
   pub readonly subjects: List<Text>,
@@ -159,7 +136,7 @@ pub fn Sheet.join(reader: Reader, take parts: List<Part>) -> Sheet {
   Sheet {
     subjects: reader.subjects,
     markings: reader.markings,
-    spreads: spreads(reader.markings[..reader.subjects.size], blocks),
+    spreads: spread.find_all(reader.markings[..reader.subjects.size], blocks),
     provinces: names,
     blocks,
     firsts,
@@ -180,48 +157,6 @@ fn number_candidates(blocks: [Block]) -> (List<Size>, Size) {
   }
 
   (firsts, size)
-}
-
-fn spreads(markings: [Marking], blocks: [Block]) -> List<Spread> {
-  proved require every block in blocks { markings.is_prefix_of(block.markings) }
-  claim result.size == markings.size
-  claim every subject, spread in result { spread.holds_levels(markings[subject]) }
-  claim every subject, spread in result {
-    every block in blocks { spread.holds_column(block, subject) }
-  }
-
-  parallel.filled_by(
-    markings.size,
-    subject => Spread.of_subject(subject, markings[subject], blocks),
-  )
-}
-
-fn Spread.of_subject(subject: Size, marking: Marking, blocks: [Block]) -> Spread {
-  proved require every block in blocks { block.markings.get(subject) == marking }
-  claim result.holds_levels(marking)
-    and every block in blocks { result.holds_column(block, subject) }
-
-  var spread = Spread { highest: marking.highest(), unit: marking.step }
-
-  for block in blocks {
-    invariant spread.holds_levels(marking)
-
-    spec before = spread
-    odds = block.odds_in(subject)
-    for held in odds {
-      invariant every score: Int {
-        if before.holds(score) { spread.holds(score) }
-      }
-
-      spread.include(Thousandths(held.value))
-    }
-
-    prove every row in 0..block.size { spread.holds(block.score(subject, row)) } by {
-      block.scores_are_known(subject, row)
-    }
-  }
-
-  spread
 }
 
 // It's the other sheet with province n called `names[n]`, and the same ids, scores and absences.
