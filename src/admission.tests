@@ -2,7 +2,7 @@ import random
 import ./combination
 import ./model { Candidate, Mark, Province, Rule }
 import ./programme
-import ./sheet { Sheet }
+import ./scores_file
 
 data Course { rule: Rule, places: u8 where it < 4, floor: Mark, province: Province? }
 
@@ -14,7 +14,7 @@ fn Course.merit(self, candidate: Candidate) -> List<Int>? {
 }
 
 fn positions_for(candidates: [Candidate], courses: [Course], lists: [Choices]) -> List<Int> {
-  scores = Sheet.parse(model.scores_text(candidates), 64)
+  scores = scores_file.parse(model.scores_text(candidates), 64)
   var definitions = "", text = "programme,combination,places,floor,province\n"
   for at, course in courses {
     definitions.add(course.rule.definition("C{at}"))

@@ -1,8 +1,9 @@
 import ./combination
+import ./scores_file
 
 // Gives each candidate's choices, or else the mistake. The scores are in several blocks.
 fn read_for(ids: [Str], text: Str) -> Text {
-  scores = Sheet.parse("id,province,math\n" + ids.map(id => "{id},north,5\n").join(""), 12)
+  scores = scores_file.parse("id,province,math\n" + ids.map(id => "{id},north,5\n").join(""), 12)
   combinations = combination.parse_all("A = math", scores)
   programmes = programme.parse_all(
     "programme,combination,places,floor,province\nLaw,A,9,,\nFine Art,A,0,,\nY,A,1,,\n",

@@ -1,3 +1,5 @@
+import ./scores_file
+
 const scores_text = """
   id,province,math,art,music
   all,north,7.5,0.1,0.2
@@ -8,13 +10,16 @@ const scores_text = """
   """
 
 fn totals(definition: Str) -> List<Int?> {
-  sheet = Sheet.parse(scores_text)
+  sheet = scores_file.parse(scores_text)
   total = parse_all(definition, sheet)[0].total
   List.filled_by(sheet.size, row => total.value(sheet.blocks[0], row))
 }
 
 fn mistake_in(text: Str) -> Text {
-  _ = parse_all(text, Sheet.parse(scores_text)) catch e { return "{e.line else 0}: {e.message}" }
+  _ = parse_all(text, scores_file.parse(scores_text)) catch e {
+    return "{e.line else 0}: {e.message}"
+  }
+
   "none"
 }
 
@@ -32,7 +37,7 @@ test "a subject that only breaks ties adds nothing, but has to be sat" {
 }
 
 test "combinations and their tie-breakers keep their order" {
-  sheet = Sheet.parse(scores_text)
+  sheet = scores_file.parse(scores_text)
   all = parse_all("# A comment\r\nB = art + math; music, math\r\n\r\nA=art", sheet)
   expect all.map(each => "{each.name} {each.tie_breakers}") == ["B [2, 0]", "A []"]
 }

@@ -2,10 +2,11 @@ import ./appeals
 import ./model { Candidate, Province, Rule }
 import ./plain { Exam }
 import ./samples
+import ./scores_file
 import ./tuning { GridUse }
 
 fn rows_text(scores: Str, definition: Str, province: Str?, all_places: [Places]) -> Text {
-  sheet = Sheet.parse(scores)
+  sheet = scores_file.parse(scores)
   tuning = Tuning { grids: each(GridUse.if_possible, GridUse.not_at_all) }
   text_of(sheet, definition, province, all_places, tuning)
 }
@@ -95,7 +96,7 @@ test "cutoffs are the plain version's, however the work is divided" (
   is_provincial: Bool,
 ) {
   files = samples.files(seed, size)
-  var sheet = Sheet.parse(files.scores, files.scores.size / (pieces % 50 + 1))
+  var sheet = scores_file.parse(files.scores, files.scores.size / (pieces % 50 + 1))
   sheet.correct([appeals.parse_all(files.appeals, sheet)])
   var exam = Exam.parse(files.scores)
   exam.correct(files.appeals)

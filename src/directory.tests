@@ -1,8 +1,9 @@
 import ./input
+import ./scores_file
 import ./sheet { Sheet }
 
 fn sheet_of(listed: [Text]) -> Sheet {
-  Sheet.parse("id,province,math\n" + listed.map(id => "{id},n,1\n").join(""), 40)
+  scores_file.parse("id,province,math\n" + listed.map(id => "{id},n,1\n").join(""), 40)
 }
 
 fn position_of(id: Str, scores: Sheet) -> Size? {

@@ -1,4 +1,5 @@
 import ./model { Candidate, Rule }
+import ./scores_file
 
 fn key(all: [Word], sheet: Sheet, candidate: Size) -> List<Int>? {
   var values = List<Int>()
@@ -16,7 +17,7 @@ test "keys are in the order of the total and then each tie-breaker" (
 ) {
   text = model.scores_text([a, b])
   definition = rule.definition("A")
-  sheet = Sheet.parse(text)
+  sheet = scores_file.parse(text)
   all = words(combination.parse_all(definition, sheet)[0], sheet)
   expect (all[0].formula.value(sheet.blocks[0], 0) is none) == (rule.merit(a) is none)
   if (rule.merit(a), rule.merit(b)) is (some(merit_a), some(merit_b)) {
@@ -31,7 +32,7 @@ test "keys are in the order of the total and then each tie-breaker" (
 
 fn word_count(scores: Str, definition: Str) -> Int {
   text = "id,province,a,b,c\nx,north,{scores}\ny,north,0.001,0.001,0.001\n"
-  sheet = Sheet.parse(text)
+  sheet = scores_file.parse(text)
   words(combination.parse_all(definition, sheet)[0], sheet).size
 }
 

@@ -128,7 +128,7 @@ fn read_scores_and_definitions(inputs: Inputs, out: Path?) -> (Sheet, List<u8>) 
 
   scores = read_input(inputs.scores, out)
   definitions = read_input(inputs.combinations, out)
-  (Sheet.parse(scores) catch e { fail mistake_in(inputs.scores, e) }, definitions)
+  (scores_file.parse(scores) catch e { fail mistake_in(inputs.scores, e) }, definitions)
 }
 
 // A score came from its last appeal, or else from the file of scores.

@@ -1,3 +1,5 @@
+import ./scores_file
+
 const scores = "id,province,math\n001,Hanoi,9\n002,Ha Tay,8\n003,Huế,7\n"
 
 // Returns what four provinces are called after the merges, or else why those are refused.
@@ -38,7 +40,7 @@ test "a name that was typed in another encoding is refused" {
 
 // Returns the provinces that stand after the merges, or else why those are refused.
 fn provinces_after(options: Str) -> Text {
-  var sheet = Sheet.parse(scores)
+  var sheet = scores_file.parse(scores)
   Merges.parse(options.split('|').map(option => "{option}")).apply(edit sheet) catch e {
     return e.message
   }

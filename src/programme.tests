@@ -1,8 +1,10 @@
+import ./scores_file
+
 const header = "programme,combination,places,floor,province\n"
 
 // Describes each programme that's read, or else the mistake.
 fn read_file(text: Str) -> Text {
-  scores = Sheet.parse("id,province,math\n01,north,5\n02,Huế,6\n")
+  scores = scores_file.parse("id,province,math\n01,north,5\n02,Huế,6\n")
   combinations = combination.parse_all("A = math\nB = 2*math\n", scores)
   programmes = parse_all(text, scores, combinations, [10_000]) catch e {
     return "{e.line else 0}: {e.message}"

@@ -1,6 +1,7 @@
 import random
 import ./appeals
 import ./model { Candidate, Mark, Province, Rule, Subject }
+import ./scores_file
 import ./standings
 import ./tuning { GridUse }
 
@@ -26,7 +27,7 @@ fn ranks_in(sheet: Sheet, definition: Str, tuning: Tuning = Tuning {}) -> List<(
 
 fn ranks(scores: Str, definition: Str, tuning: Tuning = Tuning {}) -> List<(Int, Int)?> {
   // A shard is made of whole pieces.
-  ranks_in(Sheet.parse(scores, min(tuning.shard_size, 100) - 1), definition, tuning)
+  ranks_in(scores_file.parse(scores, min(tuning.shard_size, 100) - 1), definition, tuning)
 }
 
 test "ties share a rank, the next rank skips past them, and the absent have none" {
@@ -113,7 +114,7 @@ test "the ranks after appeals are those of the corrected scores" (
 
   scores_text = model.scores_text(candidates)
   definition = rule.definition("A")
-  var scores = Sheet.parse(scores_text)
+  var scores = scores_file.parse(scores_text)
   scores.correct([appeals.parse_all(text, scores)])
   expect ranks_in(scores, definition) == rule.ranks(corrected)
 }
@@ -122,7 +123,7 @@ test "a grid gives way to a list, when there are too many different totals" {
   count = each(65_000, 66_000)
   var scores = "id,province,math\n"
   for at in 0..count { scores.add("{at},P{at % 2},{count - at}\n") }
-  (sheet, tuning) = (Sheet.parse(scores), Tuning { grids: :if_possible })
+  (sheet, tuning) = (scores_file.parse(scores), Tuning { grids: :if_possible })
   ranked = rank_all(sheet, combination.parse_all("A = math", sheet), tuning)
   expect (ranked[0] is :listed(_)) == (count > 1 << 16)
   expect ranks_in(sheet, "A = math", tuning)

@@ -1,16 +1,35 @@
-// Reads a large file of scores on all cores, a piece at a time, so its text is never all in memory.
+// Reads the file of scores into a sheet. The file is cut into pieces, which threads read at the
+// same time, once a sample of them has shown the reader what to expect.
 import cores
 import io
+import parallel
+import ./block { Block }
 import ./input { Mistake, Piece }
-import ./reader { Reader }
+import ./reader { Part, Reader }
 import ./sheet { Sheet }
+
+// A piece's text, and the lists that are made from it, fit in a core's cache.
+const usual_piece_bytes = 1 << 17
+
+// The sample is the starts of this many pieces, from all through the file.
+const sampled_pieces = 32
 
 // How far to read past a piece, at first, for the end of its last line.
 const margin = 256
 
-// Returns none if the file is small or is a pipe, and if anything goes wrong. It's then to be read
-// whole, which finds a mistake's line, and starts again if the file changes.
-pub fn read_in_pieces(path: Path, piece_bytes: Size = sheet.usual_piece_bytes) -> Sheet? {
+// Takes the whole text of the file. Of several bad lines, the first is reported.
+pub fn parse(text: [u8], piece_bytes: Size = usual_piece_bytes) -> Sheet {
+  (header, body) = Piece.of_file(text).cut_header()
+  pieces = body.split(piece_bytes)
+  sample = sampled(pieces.size).map(at => sample_of(pieces[at].text))
+  reader = Reader.new(header, sample)
+  join(reader, parallel.map(pieces, piece => reader.read(piece)))
+}
+
+// Reads a large file a piece at a time, so its text is never all in memory. Returns none if the
+// file is small or is a pipe, and if anything goes wrong. It's then to be read whole and given to
+// `parse`, which finds a mistake's line.
+pub fn read_in_pieces(path: Path, piece_bytes: Size = usual_piece_bytes) -> Sheet? {
   require piece_bytes >= 1
 
   stat = try (io.stat(path) catch _ { none })
@@ -29,17 +48,46 @@ fn read_pieces(file: io.File, piece_bytes: Size) -> Sheet {
 
   body = first_line.text().size
   starts = List.filled_by((size - body).ceil_div(piece_bytes), at => body + at * piece_bytes)
-  sample = sheet.sampled(starts.size).map(at => {
-    read_lines(file, size, starts[at], sheet.sample_bytes(piece_bytes))
+  sample = sampled(starts.size).map(at => {
+    read_lines(file, size, starts[at], sample_bytes(piece_bytes))
   })
 
   reader = Reader.new(header, sample.map(lines => lines.text()))
-  Sheet.join(reader, cores.map(starts, start => {
+  join(reader, cores.map(starts, start => {
     lines = read_lines(file, size, start, piece_bytes)
     piece = Piece { text: lines.text(), first_line: 0 }
     piece.refuse_cut_short()
     reader.read(piece)
   }))
+}
+
+// Returns the positions of the pieces that are sampled.
+fn sampled(pieces: Size) -> List<Size> {
+  count = min(pieces, sampled_pieces)
+  List.filled_by(count, at => Size(at * pieces / count))
+}
+
+fn sample_bytes(piece_bytes: Size) -> Size { piece_bytes.ceil_div(sampled_pieces) }
+
+fn sample_of(piece: [u8]) -> [u8] {
+  size = sample_bytes(piece.size)
+  piece[..size + piece[size..].find_or_end('\n')]
+}
+
+// Takes the parts in the order of the file, and numbers the provinces that weren't in the sample.
+fn join(reader: Reader, take parts: List<Part>) -> Sheet {
+  require reader.markings.size == reader.subjects.size + 1
+  require every part in parts { part.block.markings == reader.markings }
+
+  var provinces = copy reader.provinces, blocks = List<Block>()
+  for part in take parts {
+    numbers = part.strangers.map(name => provinces.get_or_insert(name, u32(provinces.size)))
+    var block = take part.block
+    block.renumber_odd_provinces(stranger => numbers[stranger])
+    if block.size > 0 { blocks.push(block) }
+  }
+
+  Sheet.new(reader.subjects, reader.markings, provinces.keys(), blocks)
 }
 
 type Lines { bytes: List<u8>, start: Size, end: Size }

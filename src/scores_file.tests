@@ -24,13 +24,12 @@ fn rows_in_pieces(text: Str, piece_bytes: Size) -> List<(Text, Text, List<u32?>)
 test "every line is read once, wherever the pieces are cut" {
   text =
     "\u{feff}id,province,math\r\na,n,1\n\nb,s,\n{"c".repeat(1500)},n,2.5\nd,n,3\n{each("", " ")}"
-  expect rows_in_pieces(text, each(1, 2, 3, 5, 6, 7, 8, 12, 13, 700, 1512))
-    == rows(Sheet.parse(text))
+  expect rows_in_pieces(text, each(1, 2, 3, 5, 6, 7, 8, 12, 13, 700, 1512)) == rows(parse(text))
 }
 
 test "a file in pieces is the same as when it's read whole" (seed: Int, size: u8, cut: u16) {
   text = samples.files(seed, size).scores
-  expect rows_in_pieces(text, max(cut % text.size, 8)) == rows(Sheet.parse(text))
+  expect rows_in_pieces(text, max(cut % text.size, 8)) == rows(parse(text))
 }
 
 test "a file with a mistake is left to be read whole" {

@@ -1,24 +1,18 @@
-// Every candidate's scores, as read from a CSV file. The candidates are in the order of the file.
-// Provinces and subjects are known by their positions.
+// Every candidate's scores, in the order of their file. Provinces and subjects are known by their
+// positions.
 part proofs/sheet
 
 import parallel
 import ./block { Block, Change, Record, Scores, Seat }
 import ./combination { Combination }
 import ./directory { Directory }
-import ./input { Mistake, Piece }
+import ./input { Mistake }
 import ./marking { Marking }
 import ./numbers { Thousandths }
 import ./province_names
-import ./reader { Part, Reader, Score }
+import ./reader { Score }
 import ./rules
 import ./spread { Spread }
-
-// A piece's text, and the lists that are made from it, fit in a core's cache.
-pub const usual_piece_bytes = 1 << 17
-
-// The sample is the starts of this many pieces, from all through the file.
-const sampled_pieces = 32
 
 // A province's candidates in this many blocks make one new block.
 const blocks_to_gather = 32
@@ -48,7 +42,7 @@ pub type Sheet {
   claim every at, first in @firsts { first == @blocks[..at].sum(block => block.size) }
   claim @size == @blocks.sum(block => block.size)
 
-spec fn are_distinct(names: [Text]) -> Bool {
+pub spec fn are_distinct(names: [Text]) -> Bool {
   every j in 0..names.size {
     every i in 0..j { names[i] != names[j] }
   }
@@ -81,39 +75,16 @@ spec fn scores_in(blocks: [Block]) -> [Scores] {
   blocks.flat_map(block => range_list(0, block.size).map(row => block.scores(row)))
 }
 
-// Threads read pieces of about `piece_bytes` each. Of several bad lines, the first is reported.
-pub fn Sheet.parse(text: [u8], piece_bytes: Size = usual_piece_bytes) -> Sheet {
-  (header, body) = Piece.of_file(text).cut_header()
-  pieces = body.split(piece_bytes)
-  sample = sampled(pieces.size).map(at => sample_of(pieces[at].text))
-  reader = Reader.new(header, sample)
-  Sheet.join(reader, parallel.map(pieces, piece => reader.read(piece)))
-}
-
-pub fn sampled(pieces: Size) -> List<Size> {
-  count = min(pieces, sampled_pieces)
-  List.filled_by(count, at => Size(at * pieces / count))
-}
-
-pub fn sample_bytes(piece_bytes: Size) -> Size { piece_bytes.ceil_div(sampled_pieces) }
-
-fn sample_of(piece: [u8]) -> [u8] {
-  size = sample_bytes(piece.size)
-  piece[..size + piece[size..].find_or_end('\n')]
-}
-
-// Takes the parts in the order of the file.
-pub fn Sheet.join(reader: Reader, take parts: List<Part>) -> Sheet {
-  require reader.markings.size == reader.subjects.size + 1
-  require every part in parts { part.block.markings == reader.markings }
-
-  var provinces = copy reader.provinces, blocks = List<Block>()
-  for part in take parts {
-    numbers = part.strangers.map(name => provinces.get_or_insert(name, u32(provinces.size)))
-    var block = take part.block
-    block.renumber_odd_provinces(stranger => numbers[stranger])
-    if block.size > 0 { blocks.push(block) }
-  }
+// `markings` has one for each subject and then one for the provinces, which the blocks know by
+// their positions in `provinces`. Fails if an id is repeated, or a province has two spellings.
+pub fn Sheet.new(
+  subjects: [Text],
+  markings: [Marking],
+  take provinces: List<Text>,
+  take blocks: List<Block>,
+) -> Sheet {
+  proved require markings.size == subjects.size + 1 and are_distinct(provinces)
+  proved require every block in blocks { block.markings == markings and block.size > 0 }
 
   if not blocks.all(block => block.provinces_are_below(provinces.size)) {
     panic("every province has been numbered")
@@ -130,14 +101,13 @@ pub fn Sheet.join(reader: Reader, take parts: List<Part>) -> Sheet {
     fail Mistake { line: none, message: "candidate {id} is listed twice" }
   }
 
-  names = provinces.keys()
-  province_names.refuse_two_spellings(names, blocks)
+  province_names.refuse_two_spellings(provinces, blocks)
 
   Sheet {
-    subjects: reader.subjects,
-    markings: reader.markings,
-    spreads: spread.find_all(reader.markings[..reader.subjects.size], blocks),
-    provinces: names,
+    subjects,
+    markings,
+    spreads: spread.find_all(markings[..subjects.size], blocks),
+    provinces,
     blocks,
     firsts,
     size,

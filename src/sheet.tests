@@ -3,6 +3,7 @@ import ./appeals
 import ./merges { Merges }
 import ./plain { Candidate, Exam }
 import ./samples
+import ./scores_file
 
 fn Sheet.candidates(self) -> List<Candidate> {
   @blocks.flat_map(block => List.filled_by(block.size, row => Candidate {
@@ -22,13 +23,13 @@ fn Sheet.scores(self, subject: Size) -> List<Score> {
 
 // Returns the mistake in a file, after its line number.
 fn mistake_in(text: [u8], piece_bytes: Size = 100) -> Text {
-  _ = Sheet.parse(text, piece_bytes) catch e { return "{e.line else 0}: {e.message}" }
+  _ = scores_file.parse(text, piece_bytes) catch e { return "{e.line else 0}: {e.message}" }
   "none"
 }
 
 test "a file is read the same way however it's divided among threads" {
   text = "id,province,math,art\n07,Huế,7.5,\n7,Hà Nội,0,10\n8,Huế,,\n9,Cà Mau,1.125,2\n"
-  sheet = Sheet.parse(text, each(0..80))
+  sheet = scores_file.parse(text, each(0..80))
   expect sheet.subjects == ["math", "art"] and sheet.ids() == ["07", "7", "8", "9"]
   expect sheet.provinces.sorted() == ["Cà Mau", "Huế", "Hà Nội"]
   expect sheet.candidates().map(candidate => candidate.province)
@@ -38,13 +39,14 @@ test "a file is read the same way however it's divided among threads" {
 }
 
 test "a byte-order mark, CR LF, spaces and blank lines are accepted" {
-  sheet =
-    Sheet.parse("\u{feff}id, province, math\r\n a , north , 1 \r\n\r\nb,north, \r\nc,north,2\n ")
+  sheet = scores_file.parse(
+    "\u{feff}id, province, math\r\n a , north , 1 \r\n\r\nb,north, \r\nc,north,2\n "
+  )
   expect sheet.ids() == ["a", "b", "c"] and sheet.provinces == ["north"]
   expect sheet.scores(0) == [1000, none, 2000]
 }
 
-expect Sheet.parse("id,province,math\n").size == 0
+expect scores_file.parse("id,province,math\n").size == 0
 
 test mistake_in {
   ""                                 => "1: expected the header id,province and then the subjects"
@@ -74,7 +76,7 @@ test "a sheet holds what the plain version reads, before and after appeals" (
   piece_bytes: u16,
 ) {
   files = samples.files(seed, Int(size) * 2)
-  var sheet = Sheet.parse(files.scores, piece_bytes % 4000), exam = Exam.parse(files.scores)
+  var sheet = scores_file.parse(files.scores, piece_bytes % 4000), exam = Exam.parse(files.scores)
   expect sheet.candidates() == exam.candidates
   sheet.correct([appeals.parse_all(files.appeals, sheet)])
   exam.correct(files.appeals)
@@ -90,7 +92,7 @@ test "re-marking every paper gives the new scores, in any order and whatever cam
   size: u8,
   piece_bytes: u16,
 ) {
-  var sheet = Sheet.parse(samples.files(seed, size).scores, piece_bytes % 4000)
+  var sheet = scores_file.parse(samples.files(seed, size).scores, piece_bytes % 4000)
   var expected = sheet.candidates(), rounds = List<List<Correction>>(), rng = random.new(seed)
   for _ in 0..3 {
     var lines = List<Text>()
@@ -129,7 +131,7 @@ test "a damaged file is read or refused as the plain version does it" (
     return
   }
 
-  expect Sheet.parse(text, piece_bytes % 1000).candidates() == exam.candidates
+  expect scores_file.parse(text, piece_bytes % 1000).candidates() == exam.candidates
 }
 
 // Draws some scores, and adds a line anywhere below their header. Returns those, and its number.
@@ -155,7 +157,7 @@ test "a header is refused on any later line, whatever follows its province" (
 test "a line that's only like a header is a candidate's" (seed: Int, size: u8, piece_bytes: u16) {
   start = each("id,Hue", "x,province", "province,id", "ID,province", "id,Province", "id,provinces")
   (text, _) = with_line("{start},1,2,3,4,5", seed, size % 64)
-  expect Sheet.parse(text, piece_bytes % 1000).candidates() == Exam.parse(text).candidates
+  expect scores_file.parse(text, piece_bytes % 1000).candidates() == Exam.parse(text).candidates
 }
 
 test "of several repeated ids, the one that's repeated first is reported" (ids: List<u8>) {
@@ -180,12 +182,12 @@ test "an id that only looks like the next number is kept as it is" {
     return
   }
 
-  expect Sheet.parse(text).candidates() == exam.candidates
+  expect scores_file.parse(text).candidates() == exam.candidates
 }
 
 test "the sample may have more provinces than there are codes" {
   text = "id,province,math\n" + List.filled_by(12_000, at => "{at},P{at % 300},1\n").join("")
-  expect Sheet.parse(text, text.size).candidates() == Exam.parse(text).candidates
+  expect scores_file.parse(text, text.size).candidates() == Exam.parse(text).candidates
 }
 
 test "after merges, a sheet holds what the plain version does, and lists each province once" (
@@ -194,7 +196,7 @@ test "after merges, a sheet holds what the plain version does, and lists each pr
   piece_bytes: u16,
 ) {
   files = samples.files(seed, Int(size) * 2)
-  var sheet = Sheet.parse(files.scores, piece_bytes % 4000), exam = Exam.parse(files.scores)
+  var sheet = scores_file.parse(files.scores, piece_bytes % 4000), exam = Exam.parse(files.scores)
   var rng = random.new(seed)
   drawn = samples.merges(edit rng, exam)
   Merges.parse(drawn.map(merge => "{merge.0}={merge.1}")).apply(edit sheet)
@@ -208,7 +210,7 @@ test "a merge may leave more provinces than there are codes, or just few enough"
   text = "id,province,math\n" + List.filled_by(900, at => "{at},P{at % 300},{at}\n").join("")
   (left, first) = (each(1, 253, 254, 255, 256, 299), each(0, 1))
   drawn = List.filled_by(300 - left, at => ("P{first + at}", "P{(first + 299) % 300}"))
-  var sheet = Sheet.parse(text, each(500, text.size)), exam = Exam.parse(text)
+  var sheet = scores_file.parse(text, each(500, text.size)), exam = Exam.parse(text)
   Merges.parse(drawn.map(merge => "{merge.0}={merge.1}")).apply(edit sheet)
   exam.merge(drawn)
   expect sheet.candidates() == exam.candidates and sheet.provinces.size == left

@@ -2,6 +2,7 @@ import random
 import ./appeals
 import ./plain { Exam }
 import ./samples
+import ./scores_file
 import ./tuning { GridUse, Tuning }
 
 fn table_text(sheet: Sheet, definitions: Str, tuning: Tuning) -> Text {
@@ -23,7 +24,7 @@ test "the standings are the plain version's, however the work is divided" (
   grids: GridUse,
 ) {
   files = samples.files(seed, size)
-  var sheet = Sheet.parse(files.scores, files.scores.size / (pieces % 50 + 1))
+  var sheet = scores_file.parse(files.scores, files.scores.size / (pieces % 50 + 1))
   sheet.correct([appeals.parse_all(files.appeals, sheet)])
   var exam = Exam.parse(files.scores)
   exam.correct(files.appeals)
@@ -42,6 +43,6 @@ test "a province can have more in a tie, or in a few ties, than a byte can count
 
   var scores = "id,province,math\n"
   for id, line in lines { scores.add("{id},{line}\n") }
-  expect table_text(Sheet.parse(scores, 2000), "A = math", Tuning { shard_size: 500 })
+  expect table_text(scores_file.parse(scores, 2000), "A = math", Tuning { shard_size: 500 })
     == Exam.parse(scores).standings("A = math")
 }

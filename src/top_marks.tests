@@ -2,6 +2,7 @@ import random
 import ./appeals
 import ./plain { Exam }
 import ./samples
+import ./scores_file
 
 fn marks_for(options: Str) -> Text {
   subjects: List<Text> = ["math", "art", "a=b"]
@@ -35,7 +36,7 @@ test "the plain version names the same score, however the scores are divided" (
   piece_bytes: u16,
 ) {
   files = samples.files(seed, size)
-  var sheet = Sheet.parse(files.scores, piece_bytes % 1000), exam = Exam.parse(files.scores)
+  var sheet = scores_file.parse(files.scores, piece_bytes % 1000), exam = Exam.parse(files.scores)
   sheet.correct([appeals.parse_all(files.appeals, sheet)])
   exam.correct(files.appeals)
   var rng = random.new(seed)
@@ -45,7 +46,7 @@ test "the plain version names the same score, however the scores are divided" (
 
 test "the earliest candidate comes before the earliest column" {
   text = "id,province,math,art,music\nz,n,10,,0\ny,n,9,11,12\nx,n,13,14,15\n"
-  sheet = Sheet.parse(text, each(0..text.size))
+  sheet = scores_file.parse(text, each(0..text.size))
   expect first_above(sheet, [10_000, 10_000, 0]).map(excess => excess.describe(sheet))
     == "candidate y has 11.00 in art, above its top mark of 10.00"
 }
