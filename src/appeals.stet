@@ -1,12 +1,16 @@
-// Corrections to the scores, from a CSV file with the header id,subject,score.
+// Appeals correct the scores. Each round of them is a CSV file with the header id,subject,score.
 import parallel
 import ./block { Seat }
 import ./input { Mistake }
-import ./reader
-import ./sheet { Correction, Sheet }
+import ./reader { Score }
+import ./sheet { Sheet }
 
-// An empty score makes the candidate absent. Of several bad lines, the first is reported.
-pub fn parse_all(text: [u8], sheet: Sheet) -> List<Correction> {
+// A candidate's new score in one subject, or none if they now count as absent. The line is in its
+// round's file.
+pub data Appeal { line: Int, seat: Seat, subject: Size, score: Score }
+
+// Of several bad lines, the first is reported.
+pub fn parse_all(text: [u8], sheet: Sheet) -> List<Appeal> {
   lines = input.lines_under("id,subject,score", text)
   seats = sheet.seats_of(lines.map(((_, appeal)) => appeal.cut(',').0.trim()))
   parallel.filled_by(lines.size, at => {
@@ -16,7 +20,7 @@ pub fn parse_all(text: [u8], sheet: Sheet) -> List<Correction> {
 }
 
 // `found` is the candidate whom the appeal's first field names.
-fn parse(appeal: [u8], line: Int, found: Seat?, sheet: Sheet) -> Correction {
+fn parse(appeal: [u8], line: Int, found: Seat?, sheet: Sheet) -> Appeal {
   fields = appeal.split(',').list()
   [id_field, subject_name, score] = fields
     else fail Mistake { line, message: "expected 3 fields, but found {fields.size}" }
@@ -24,10 +28,52 @@ fn parse(appeal: [u8], line: Int, found: Seat?, sheet: Sheet) -> Correction {
   id = input.id(id_field, line)
   seat = found else fail Mistake { line, message: "the scores have no candidate {id}" }
   subject = sheet.subject_named(subject_name, line)
-  Correction {
-    line,
-    seat,
-    subject,
-    score: reader.parse_score(score, sheet.subjects[subject], line),
+  Appeal { line, seat, subject, score: reader.parse_score(score, sheet.subjects[subject], line) }
+}
+
+spec fn last_appeal(appeals: [Appeal], at: Int, subject: Int, row: Int) -> Appeal? {
+  appeals.last_where(
+    appeal => appeal.seat.block == at and appeal.seat.row == row and appeal.subject == subject
+  )
+}
+
+pub fn apply(rounds: [List<Appeal>], edit sheet: Sheet) {
+  // Each score is that of its last appeal, in the last round that has one. Nothing else changes.
+  claim sheet.blocks.size == old sheet.blocks.size and every at, block in sheet.blocks {
+    was = (old sheet.blocks)[at]
+    block.size == was.size
+      and identical(block.ids, was.ids)
+      and every column in 0..sheet.markings.size {
+        every row in 0..block.size {
+          match last_appeal(rounds.flat_map(round => round), at, column, row) {
+            some(appeal) => block.holds(column, row, appeal.score)
+            none => block.agrees_with(was, column, row, row)
+          }
+        }
+      }
   }
+
+  sheet.set_scores(share_out(rounds, sheet.blocks.size))
+}
+
+// Each block has its own candidates' appeals, in their order.
+spec fn are_shared_out(appeals: [Appeal], by_block: [List<Appeal>]) -> Bool {
+  every at, own in by_block { own == appeals.filter(appeal => appeal.seat.block == at) }
+}
+
+fn share_out(rounds: [List<Appeal>], blocks: Size) -> List<List<Appeal>> {
+  claim result.size == blocks and are_shared_out(rounds.flat_map(round => round), result)
+
+  var by_block = List.filled(blocks, List<Appeal>())
+  for number, round in rounds {
+    invariant are_shared_out(rounds[..number].flat_map(each => each), by_block)
+
+    for done, appeal in round {
+      invariant are_shared_out(rounds[..number].flat_map(each => each) + round[..done], by_block)
+
+      by_block[appeal.seat.block].push(appeal)
+    }
+  }
+
+  by_block
 }

@@ -22,6 +22,6 @@ test mistake_in {
 test "an appeal can change, grant or annul a score, and the last one stands" {
   var scores = scores_file.parse("id,province,math\na,north,5\nb,north,\nc,north,5\nd,north,5\n")
   text = "id,subject,score\r\na,math,9\r\nb,math,0\r\nc,math,\r\na,math,4.5\r\n"
-  scores.correct([parse_all(text, scores)])
+  apply([parse_all(text, scores)], edit scores)
   expect List.filled_by(4, row => scores.blocks[0].value(0, row)) == [4500, 0, none, 5000]
 }

@@ -4,6 +4,7 @@ part proofs/block
 
 import masks
 import cpu/simd512
+import ./appeals { Appeal }
 import ./ids { Counted, Ids }
 import ./marking { Marking, absent, odd }
 
@@ -269,54 +270,51 @@ pub fn Block.provinces_are_below(self, count: Size) -> Bool {
     and @odds_in(column).all(held => odd <= held.value < count)
 }
 
-// A new score, or an absence, for one row of a column.
-pub data Change { column: Size, row: Size, value: u32? }
-
 // Its score there is the value, or it has none there if the value is none.
 pub spec fn Block.holds(self, column: Int, row: Int, value: u32?) -> Bool {
   @has_score(column, row) == (value is not none) and @score(column, row) == (value else 0)
 }
 
-spec fn last_change(changes: [Change], column: Int, row: Int) -> Change? {
-  changes.last_where(change => change.column == column and change.row == row)
+spec fn last_appeal(appeals: [Appeal], column: Int, row: Int) -> Appeal? {
+  appeals.last_where(appeal => appeal.subject == column and appeal.seat.row == row)
 }
 
-// It's the other block with the last change to each score made, and nothing else changed.
-pub spec fn Block.is_changed(self, was: Block, changes: [Change]) -> Bool {
+// It's the other block with each score as its last appeal has it, and nothing else changed.
+pub spec fn Block.is_corrected(self, was: Block, appeals: [Appeal]) -> Bool {
   @size == was.size
     and @markings == was.markings
     and identical(@ids, was.ids)
     and every column in 0..@markings.size {
       every row in 0..@size {
-        match last_change(changes, column, row) {
-          some(change) => @holds(column, row, change.value)
+        match last_appeal(appeals, column, row) {
+          some(appeal) => @holds(column, row, appeal.score)
           none => @agrees_with(was, column, row, row)
         }
       }
     }
 }
 
-// Takes all of the block's changes at once, since each one by itself could shift every odd value.
-pub fn Block.change(edit self, changes: [Change]) {
-  require every change in changes { change.column < @markings.size and change.row < @size }
-  claim @is_changed(old self, changes)
+// Takes all of the block's appeals at once, since each one by itself could shift every odd value.
+pub fn Block.correct(edit self, appeals: [Appeal]) {
+  require every appeal in appeals { appeal.subject < @markings.size and appeal.seat.row < @size }
+  claim @is_corrected(old self, appeals)
 
   var values = spread_out(@odds, @markings.size * @size)
-  for done, change in changes {
+  for done, appeal in appeals {
     invariant every column in 0..@markings.size {
       every row in 0..@size {
         at = column * @size + row
-        match last_change(changes[..done], column, row) {
-          some(last) => stands_for(@codes[at], values[at], @markings[column], last.value)
+        match last_appeal(appeals[..done], column, row) {
+          some(last) => stands_for(@codes[at], values[at], @markings[column], last.score)
           none => @codes[at] == (old @codes)[at] and values[at] == odd_score(old @odds, at)
         }
       }
     }
 
-    at = change.column * @size + change.row
+    at = appeal.subject * @size + appeal.seat.row
     @codes[at] = absent
-    if change.value is some(value) {
-      (@codes[at], values[at]) = (@markings[change.column].code(value), value)
+    if appeal.score is some(value) {
+      (@codes[at], values[at]) = (@markings[appeal.subject].code(value), value)
     }
   }
 

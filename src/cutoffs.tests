@@ -97,7 +97,7 @@ test "cutoffs are the plain version's, however the work is divided" (
 ) {
   files = samples.files(seed, size)
   var sheet = scores_file.parse(files.scores, files.scores.size / (pieces % 50 + 1))
-  sheet.correct([appeals.parse_all(files.appeals, sheet)])
+  appeals.apply([appeals.parse_all(files.appeals, sheet)], edit sheet)
   var exam = Exam.parse(files.scores)
   exam.correct(files.appeals)
 

@@ -5,7 +5,7 @@ import io
 import system
 import ./admission
 import ./admission_tables
-import ./appeals
+import ./appeals { Appeal }
 import ./choices
 import ./combination { Combination }
 import ./contest { Contest }
@@ -17,7 +17,7 @@ import ./output
 import ./programme
 import ./ranking
 import ./scores_file
-import ./sheet { Correction, Sheet }
+import ./sheet { Sheet }
 import ./standings
 import ./top_marks { BadMark, Excess, Mark, TopMarks }
 
@@ -25,8 +25,8 @@ import ./top_marks { BadMark, Excess, Mark, TopMarks }
 claim before ranking.rank_all(_, _, _) { top_marks.first_above returned none }
 claim before cutoffs.rows(_, _, _, _) { top_marks.first_above returned none }
 claim before admission.admit(_) { top_marks.first_above returned none }
-claim before top_marks.first_above(_, _) { Sheet.correct returned _ }
-claim before Sheet.correct(_, _) { not top_marks.first_above called }
+claim before top_marks.first_above(_, _) { appeals.apply returned _ }
+claim before appeals.apply(_, _) { not top_marks.first_above called }
 
 // No admission rests on a floor that those top marks put out of reach.
 claim before admission.admit(contest) {
@@ -132,12 +132,11 @@ fn read_scores_and_definitions(inputs: Inputs, out: Path?) -> (Sheet, List<u8>) 
 }
 
 // A score came from its last appeal, or else from the file of scores.
-fn blame(excess: Excess, sheet: Sheet, inputs: Inputs, rounds: [List<Correction>]) -> Refusal {
+fn blame(excess: Excess, sheet: Sheet, inputs: Inputs, rounds: [List<Appeal>]) -> Refusal {
   message = excess.describe(sheet)
-  for round, corrections in reverse rounds {
-    last = corrections.last_where(
-      appeal => appeal.seat == excess.seat and appeal.subject == excess.subject
-    )
+  for round, appealed in reverse rounds {
+    last =
+      appealed.last_where(appeal => appeal.seat == excess.seat and appeal.subject == excess.subject)
     if last is some(appeal) {
       return mistake_in(inputs.appeals[round], Mistake { line: appeal.line, message })
     }
@@ -153,13 +152,13 @@ fn with_exam<E>(inputs: Inputs, out: Path?, write: fn(edit Sheet, [Combination],
   var (sheet, definitions) = read_scores_and_definitions(inputs, out)
   marks = stated.of_each(sheet.subjects)
   merged.apply(edit sheet)
-  var rounds = List<List<Correction>>()
+  var rounds = List<List<Appeal>>()
   for file in inputs.appeals {
     corrections = read_input(file, out)
     rounds.push(appeals.parse_all(corrections, sheet) catch e { fail mistake_in(file, e) })
   }
 
-  sheet.correct(rounds)
+  appeals.apply(rounds, edit sheet)
   if top_marks.first_above(sheet, marks) is some(excess) {
     fail blame(excess, sheet, inputs, rounds)
   }

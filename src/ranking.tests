@@ -115,7 +115,7 @@ test "the ranks after appeals are those of the corrected scores" (
   scores_text = model.scores_text(candidates)
   definition = rule.definition("A")
   var scores = scores_file.parse(scores_text)
-  scores.correct([appeals.parse_all(text, scores)])
+  appeals.apply([appeals.parse_all(text, scores)], edit scores)
   expect ranks_in(scores, definition) == rule.ranks(corrected)
 }
 

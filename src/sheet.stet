@@ -3,14 +3,13 @@
 part proofs/sheet
 
 import parallel
-import ./block { Block, Change, Record, Scores, Seat }
+import ./appeals { Appeal }
+import ./block { Block, Record, Scores, Seat }
 import ./combination { Combination }
 import ./directory { Directory }
 import ./input { Mistake }
 import ./marking { Marking }
-import ./numbers { Thousandths }
 import ./province_names
-import ./reader { Score }
 import ./rules
 import ./spread { Spread }
 
@@ -285,69 +284,21 @@ pub fn Sheet.subject_named(self, field: [u8], line: Int) -> Size {
 // Returns the seat of the candidate with each id, if there is one.
 pub fn Sheet.seats_of(self, ids: [[u8]]) -> List<Seat?> { @directory.find_all(@blocks, ids) }
 
-// An appeal, and its line in its round's file.
-pub data Correction { line: Int, seat: Seat, subject: Size, score: Score }
+// Takes a list of appeals for each block.
+pub fn Sheet.set_scores(edit self, by_block: [List<Appeal>]) {
+  claim @blocks.size == old @blocks.size
+    and every at, block in @blocks { block.is_corrected((old @blocks)[at], by_block[at]) }
 
-spec fn last_appeal(appeals: [Correction], at: Int, subject: Int, row: Int) -> Correction? {
-  appeals.last_where(
-    appeal => appeal.seat.block == at and appeal.seat.row == row and appeal.subject == subject
-  )
-}
-
-pub fn Sheet.correct(edit self, rounds: [List<Correction>]) {
-  // Each score is that of its last appeal, in the last round that has one. Nothing else changes.
-  claim @blocks.size == old @blocks.size and every at, block in @blocks {
-    was = (old @blocks)[at]
-    block.size == was.size and identical(block.ids, was.ids) and every column in 0..@markings.size {
-      every row in 0..block.size {
-        match last_appeal(rounds.flat_map(round => round), at, column, row) {
-          some(appeal) => block.holds(column, row, appeal.score)
-          none => block.agrees_with(was, column, row, row)
-        }
-      }
-    }
-  }
-
-  changes = changes_by_block(rounds, @blocks.size)
-  widen(edit @spreads, changes)
+  spread.widen(edit @spreads, by_block)
   @blocks.parallel_each((at, edit block) => {
-    invariant every done in 0..at { @blocks[done].is_changed((old @blocks)[done], changes[done]) }
+    invariant every done in 0..at {
+      @blocks[done].is_corrected((old @blocks)[done], by_block[done])
+    }
 
-    if not changes[at].is_empty() { block.change(changes[at]) }
+    if not by_block[at].is_empty() { block.correct(by_block[at]) }
   })
 
   prove every block in @blocks {
     every subject, spread in @spreads { spread.holds_column(block, subject) }
   }
 }
-
-// Has each spread cover the new scores, as well as those that it did.
-fn widen(edit spreads: [Spread], changes: [List<Change>]) {
-  claim are_wider(spreads, old spreads) and every own in changes { cover(spreads, own) }
-
-  for own in changes {
-    for change in own {
-      edit spread = spreads[change.column]
-      if change.value is some(score) { spread.include(Thousandths(score)) }
-    }
-  }
-}
-
-fn changes_by_block(rounds: [List<Correction>], blocks: Size) -> List<List<Change>> {
-  claim result.size == blocks and are_shared_out(rounds.flat_map(round => round), result)
-
-  var changes = List.filled(blocks, List<Change>())
-  for number, round in rounds {
-    invariant are_shared_out(rounds[..number].flat_map(each => each), changes)
-
-    for done, appeal in round {
-      invariant are_shared_out(rounds[..number].flat_map(each => each) + round[..done], changes)
-
-      changes[appeal.seat.block].push(appeal.change())
-    }
-  }
-
-  changes
-}
-
-fn Correction.change(self) -> Change { Change { column: @subject, row: @seat.row, value: @score } }

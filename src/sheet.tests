@@ -1,7 +1,8 @@
 import random { Rng }
-import ./appeals
 import ./merges { Merges }
+import ./numbers { Thousandths }
 import ./plain { Candidate, Exam }
+import ./reader { Score }
 import ./samples
 import ./scores_file
 
@@ -78,7 +79,7 @@ test "a sheet holds what the plain version reads, before and after appeals" (
   files = samples.files(seed, Int(size) * 2)
   var sheet = scores_file.parse(files.scores, piece_bytes % 4000), exam = Exam.parse(files.scores)
   expect sheet.candidates() == exam.candidates
-  sheet.correct([appeals.parse_all(files.appeals, sheet)])
+  appeals.apply([appeals.parse_all(files.appeals, sheet)], edit sheet)
   exam.correct(files.appeals)
   expect sheet.candidates() == exam.candidates
   for subject, spread in sheet.spreads {
@@ -93,7 +94,7 @@ test "re-marking every paper gives the new scores, in any order and whatever cam
   piece_bytes: u16,
 ) {
   var sheet = scores_file.parse(samples.files(seed, size).scores, piece_bytes % 4000)
-  var expected = sheet.candidates(), rounds = List<List<Correction>>(), rng = random.new(seed)
+  var expected = sheet.candidates(), rounds = List<List<Appeal>>(), rng = random.new(seed)
   for _ in 0..3 {
     var lines = List<Text>()
     for at, other in Exam.parse(samples.files(rng.below(1 << 40), size).scores).candidates {
@@ -108,7 +109,7 @@ test "re-marking every paper gives the new scores, in any order and whatever cam
     rounds.push(appeals.parse_all("id,subject,score\n" + lines.join(""), sheet))
   }
 
-  sheet.correct(rounds)
+  appeals.apply(rounds, edit sheet)
   expect sheet.candidates() == expected
 }
 

@@ -1,5 +1,6 @@
 // The range of each subject's scores, which says how much room the subject needs in a key.
 import parallel
+import ./appeals { Appeal }
 import ./block { Block }
 import ./marking { Marking }
 import ./numbers { Thousandths }
@@ -17,7 +18,7 @@ pub spec fn Spread.holds_column(self, block: Block, subject: Int) -> Bool {
   every row in 0..block.size { @holds(block.score(subject, row)) }
 }
 
-pub fn Spread.include(edit self, score: Thousandths) {
+fn Spread.include(edit self, score: Thousandths) {
   claim @holds(score)
   claim every other: Int {
     if (old self).holds(other) { @holds(other) }
@@ -68,4 +69,30 @@ fn Spread.of_subject(subject: Size, marking: Marking, blocks: [Block]) -> Spread
   }
 
   spread
+}
+
+// Has each spread cover the appeals' scores, as well as those that it did.
+pub fn widen(edit spreads: [Spread], by_block: [List<Appeal>]) {
+  claim are_wider(spreads, old spreads) and every own in by_block { cover(spreads, own) }
+
+  for own in by_block {
+    for appeal in own {
+      edit spread = spreads[appeal.subject]
+      if appeal.score is some(score) { spread.include(score) }
+    }
+  }
+}
+
+pub spec fn are_wider(spreads: [Spread], were: [Spread]) -> Bool {
+  spreads.size == were.size and every subject, spread in spreads {
+    every score: Int {
+      if were[subject].holds(score) { spread.holds(score) }
+    }
+  }
+}
+
+pub spec fn cover(spreads: [Spread], appeals: [Appeal]) -> Bool {
+  every appeal in appeals {
+    appeal.subject < spreads.size and spreads[appeal.subject].holds(appeal.score else 0)
+  }
 }

@@ -37,7 +37,7 @@ test "the plain version names the same score, however the scores are divided" (
 ) {
   files = samples.files(seed, size)
   var sheet = scores_file.parse(files.scores, piece_bytes % 1000), exam = Exam.parse(files.scores)
-  sheet.correct([appeals.parse_all(files.appeals, sheet)])
+  appeals.apply([appeals.parse_all(files.appeals, sheet)], edit sheet)
   exam.correct(files.appeals)
   var rng = random.new(seed)
   marks = samples.top_marks(edit rng, exam)

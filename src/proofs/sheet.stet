@@ -55,27 +55,6 @@ spec fn Sheet.can_hold(self, block: Block) -> Bool {
     and every subject, spread in @spreads { spread.holds_column(block, subject) }
 }
 
-// Each block has the changes that its candidates' appeals ask for, in their order.
-spec fn are_shared_out(appeals: [Correction], changes: [List<Change>]) -> Bool {
-  every at, own in changes {
-    own == appeals.filter(appeal => appeal.seat.block == at).map(appeal => appeal.change())
-  }
-}
-
-spec fn are_wider(spreads: [Spread], were: [Spread]) -> Bool {
-  spreads.size == were.size and every subject, spread in spreads {
-    every score: Int {
-      if were[subject].holds(score) { spread.holds(score) }
-    }
-  }
-}
-
-spec fn cover(spreads: [Spread], changes: [Change]) -> Bool {
-  every change in changes {
-    change.column < spreads.size and spreads[change.column].holds(change.value else 0)
-  }
-}
-
 spec fn records_in(blocks: [Block]) -> [Record] {
   blocks.flat_map(block => block.records(block.size))
 }
