@@ -2,7 +2,7 @@
 import system
 import ./input
 import ./province_names
-import ./sheet { Sheet }
+import ./sheet { Sheet, are_distinct }
 
 // Something that's wrong with a --merge-province.
 pub data BadMerge { message: Text }
@@ -51,7 +51,7 @@ spec fn Merges.names_in(self, sheet: Sheet) -> [Text] {
 }
 
 pub fn Merges.apply(self, edit sheet: Sheet) {
-  claim if succeeds { sheet.is_renamed(old sheet, @names_in(old sheet)) }
+  claim if succeeds { is_renamed(sheet, old sheet, @names_in(old sheet)) }
 
   if @new_names.is_empty() { return }
   for name, _ in @new_names {
@@ -60,8 +60,48 @@ pub fn Merges.apply(self, edit sheet: Sheet) {
     }
   }
 
-  sheet.rename_provinces(sheet.provinces.map(province => @name_after(province)))
+  rename_provinces(edit sheet, sheet.provinces.map(province => @name_after(province)))
   province_names.refuse_two_spellings(sheet.provinces, sheet.blocks) catch e {
     fail BadMerge { message: "after --merge-province, {e.message}" }
   }
+}
+
+// It's the other sheet with province n called `names[n]`, and the same ids, scores and absences.
+pub spec fn is_renamed(now: Sheet, was: Sheet, names: [Text]) -> Bool {
+  column = now.subjects.size
+  now.subjects == was.subjects
+    and now.blocks.size == was.blocks.size
+    and every at, block in now.blocks {
+      before = was.blocks[at]
+      block.size == before.size
+        and identical(block.ids, before.ids)
+        and every row in 0..block.size {
+          now.provinces.get(block.score(column, row)) == names.get(before.score(column, row))
+            and every subject in 0..column { block.agrees_with(before, subject, row, row) }
+        }
+    }
+}
+
+// Takes a name for each province. Those that are given the same name become one.
+fn rename_provinces(edit sheet: Sheet, names: [Text]) {
+  require names.size == sheet.provinces.size
+  claim is_renamed(sheet, old sheet, names)
+
+  (standing, numbers) = number_names(names)
+  sheet.set_provinces(standing, numbers)
+}
+
+// Returns the names without their repeats, and where each name is among those.
+fn number_names(names: [Text]) -> (List<Text>, List<u32>) {
+  claim are_distinct(result.0) and result.1.size == names.size
+  claim every at, number in result.1 { result.0.get(number) == names[at] }
+
+  var known = Map<Text, u32>(), numbers = List<u32>()
+  for name in names {
+    invariant every each, number in known { known.keys().get(number) == each }
+
+    numbers.push(known.get_or_insert(name, u32(known.size)))
+  }
+
+  (known.keys(), numbers)
 }

@@ -3,6 +3,7 @@ part proofs/rules
 
 import ./block { Block, Scores }
 import ./combination { Combination }
+import ./merges
 import ./merit { count_from }
 import ./sheet { Sheet }
 
@@ -109,7 +110,7 @@ pub proof fn merging_changes_only_provincial_ranks(
   combination: Combination,
   position: Int,
 ) {
-  require now.is_renamed(was, names), combination.total.fits(was.subjects.size)
+  require merges.is_renamed(now, was, names), combination.total.fits(was.subjects.size)
 
   spec before = field(was, combination)
   spec after = field(now, combination)

@@ -128,48 +128,6 @@ fn number_candidates(blocks: [Block]) -> (List<Size>, Size) {
   (firsts, size)
 }
 
-// It's the other sheet with province n called `names[n]`, and the same ids, scores and absences.
-pub spec fn Sheet.is_renamed(self, was: Sheet, names: [Text]) -> Bool {
-  column = @subjects.size
-  @subjects == was.subjects and @blocks.size == was.blocks.size and every at, block in @blocks {
-    before = was.blocks[at]
-    block.size == before.size and identical(block.ids, before.ids) and every row in 0..block.size {
-      @provinces.get(block.score(column, row)) == names.get(before.score(column, row))
-        and every subject in 0..column { block.agrees_with(before, subject, row, row) }
-    }
-  }
-}
-
-// Takes a name for each province. Those that are given the same name become one.
-pub fn Sheet.rename_provinces(edit self, names: [Text]) {
-  require names.size == @provinces.size
-  claim @is_renamed(old self, names)
-
-  (standing, numbers) = number_names(names)
-  @blocks.parallel_each((at, edit block) => {
-    invariant every done in 0..at { @blocks[done].is_moved((old @blocks)[done], numbers) }
-
-    block.move_provinces(numbers)
-  })
-
-  @provinces = standing
-}
-
-// Returns the names without their repeats, and where each name is among those.
-fn number_names(names: [Text]) -> (List<Text>, List<u32>) {
-  claim are_distinct(result.0) and result.1.size == names.size
-  claim every at, number in result.1 { result.0.get(number) == names[at] }
-
-  var known = Map<Text, u32>(), numbers = List<u32>()
-  for name in names {
-    invariant every each, number in known { known.keys().get(number) == each }
-
-    numbers.push(known.get_or_insert(name, u32(known.size)))
-  }
-
-  (known.keys(), numbers)
-}
-
 // Leaves only the candidates from one province, who can no longer be found by their ids.
 pub fn Sheet.keep_province(edit self, province: Size) {
   claim every combination: Combination {
@@ -301,4 +259,20 @@ pub fn Sheet.set_scores(edit self, by_block: [List<Appeal>]) {
   prove every block in @blocks {
     every subject, spread in @spreads { spread.holds_column(block, subject) }
   }
+}
+
+// Moves everyone from province n to province `numbers[n]`, which is a position in `names`.
+pub fn Sheet.set_provinces(edit self, take names: List<Text>, numbers: [u32]) {
+  proved require are_distinct(names) and numbers.size == @provinces.size
+  proved require every number in numbers { number < names.size }
+  claim @provinces == old names and @blocks.size == old @blocks.size
+  claim every at, block in @blocks { block.is_moved((old @blocks)[at], numbers) }
+
+  @blocks.parallel_each((at, edit block) => {
+    invariant every done in 0..at { @blocks[done].is_moved((old @blocks)[done], numbers) }
+
+    block.move_provinces(numbers)
+  })
+
+  @provinces = names
 }

@@ -127,7 +127,7 @@ proof fn renamed_fields_pair_up(
   combination: Combination,
   end: Int,
 ) {
-  require now.is_renamed(was, names), combination.total.fits(was.subjects.size)
+  require merges.is_renamed(now, was, names), combination.total.fits(was.subjects.size)
   require 0 <= end <= was.blocks.size
   claim are_pairs(
     field_in(was, combination, 0, end),
