@@ -6,8 +6,10 @@ import ./reader { Score }
 import ./sheet { Sheet }
 
 // A candidate's new score in one subject, or none if they now count as absent. The line is in its
-// round's file.
-pub data Appeal { line: Int, seat: Seat, subject: Size, score: Score }
+// round's file. There may be millions of these, so the positions are kept small.
+pub data Appeal { line: Int, block: u32, row: u32, subject: u32, score: Score }
+
+pub fn Appeal.seat(self) -> Seat { Seat { block: @block, row: @row } }
 
 // Of several bad lines, the first is reported.
 pub fn parse_all(text: [u8], sheet: Sheet) -> List<Appeal> {
@@ -28,12 +30,18 @@ fn parse(appeal: [u8], line: Int, found: Seat?, sheet: Sheet) -> Appeal {
   id = input.id(id_field, line)
   seat = found else fail Mistake { line, message: "the scores have no candidate {id}" }
   subject = sheet.subject_named(subject_name, line)
-  Appeal { line, seat, subject, score: reader.parse_score(score, sheet.subjects[subject], line) }
+  Appeal {
+    line,
+    block: u32(seat.block),
+    row: u32(seat.row),
+    subject: u32(subject),
+    score: reader.parse_score(score, sheet.subjects[subject], line),
+  }
 }
 
 spec fn last_appeal(appeals: [Appeal], at: Int, subject: Int, row: Int) -> Appeal? {
   appeals.last_where(
-    appeal => appeal.seat.block == at and appeal.seat.row == row and appeal.subject == subject
+    appeal => appeal.block == at and appeal.row == row and appeal.subject == subject
   )
 }
 
@@ -58,7 +66,7 @@ pub fn apply(rounds: [List<Appeal>], edit sheet: Sheet) {
 
 // Each block has its own candidates' appeals, in their order.
 spec fn are_shared_out(appeals: [Appeal], by_block: [List<Appeal>]) -> Bool {
-  every at, own in by_block { own == appeals.filter(appeal => appeal.seat.block == at) }
+  every at, own in by_block { own == appeals.filter(appeal => appeal.block == at) }
 }
 
 fn share_out(rounds: [List<Appeal>], blocks: Size) -> List<List<Appeal>> {
@@ -71,7 +79,7 @@ fn share_out(rounds: [List<Appeal>], blocks: Size) -> List<List<Appeal>> {
     for done, appeal in round {
       invariant are_shared_out(rounds[..number].flat_map(each => each) + round[..done], by_block)
 
-      by_block[appeal.seat.block].push(appeal)
+      by_block[appeal.block].push(appeal)
     }
   }
 

@@ -276,7 +276,7 @@ pub spec fn Block.holds(self, column: Int, row: Int, value: u32?) -> Bool {
 }
 
 spec fn last_appeal(appeals: [Appeal], column: Int, row: Int) -> Appeal? {
-  appeals.last_where(appeal => appeal.subject == column and appeal.seat.row == row)
+  appeals.last_where(appeal => appeal.subject == column and appeal.row == row)
 }
 
 // It's the other block with each score as its last appeal has it, and nothing else changed.
@@ -296,7 +296,7 @@ pub spec fn Block.is_corrected(self, was: Block, appeals: [Appeal]) -> Bool {
 
 // Takes all of the block's appeals at once, since each one by itself could shift every odd value.
 pub fn Block.correct(edit self, appeals: [Appeal]) {
-  require every appeal in appeals { appeal.subject < @markings.size and appeal.seat.row < @size }
+  require every appeal in appeals { appeal.subject < @markings.size and appeal.row < @size }
   claim @is_corrected(old self, appeals)
 
   var values = spread_out(@odds, @markings.size * @size)
@@ -311,7 +311,7 @@ pub fn Block.correct(edit self, appeals: [Appeal]) {
       }
     }
 
-    at = appeal.subject * @size + appeal.seat.row
+    at = appeal.subject * @size + appeal.row
     @codes[at] = absent
     if appeal.score is some(value) {
       (@codes[at], values[at]) = (@markings[appeal.subject].code(value), value)

@@ -1,5 +1,6 @@
 import ./appeals
 import ./model { Candidate, Province, Rule }
+import ./narrowing
 import ./plain { Exam }
 import ./samples
 import ./scores_file
@@ -20,8 +21,9 @@ fn text_of(
 ) -> Text {
   var competing = sheet
   if province is some(name) {
-    competing.keep_province(
-      competing.provinces.find_where(known => known == name) else panic("none")
+    narrowing.keep_province(
+      edit competing,
+      competing.provinces.find_where(known => known == name) else panic("none"),
     )
   }
 

@@ -13,6 +13,7 @@ import ./cutoffs { Places }
 import ./input { Mistake }
 import ./made_up
 import ./merges { BadMerge, Merges }
+import ./narrowing
 import ./output
 import ./programme
 import ./ranking
@@ -135,8 +136,9 @@ fn read_scores_and_definitions(inputs: Inputs, out: Path?) -> (Sheet, List<u8>) 
 fn blame(excess: Excess, sheet: Sheet, inputs: Inputs, rounds: [List<Appeal>]) -> Refusal {
   message = excess.describe(sheet)
   for round, appealed in reverse rounds {
-    last =
-      appealed.last_where(appeal => appeal.seat == excess.seat and appeal.subject == excess.subject)
+    last = appealed.last_where(
+      appeal => appeal.seat() == excess.seat and appeal.subject == excess.subject
+    )
     if last is some(appeal) {
       return mistake_in(inputs.appeals[round], Mistake { line: appeal.line, message })
     }
@@ -186,7 +188,10 @@ fn write_standings(inputs: Inputs, out: Path?) {
 
 fn write_cutoffs(inputs: Inputs, admission: Admission, out: Path?) {
   with_exam(inputs, out, (edit sheet, combinations, _) => {
-    if admission.province is some(name) { sheet.keep_province(find_province(sheet, name)) }
+    if admission.province is some(name) {
+      narrowing.keep_province(edit sheet, find_province(sheet, name))
+    }
+
     write_rows(out, cutoffs.header, cutoffs.rows(sheet, combinations, admission.places))
   })
 }

@@ -1,8 +1,8 @@
 // Every candidate's scores, in the order of their file. Provinces and subjects are known by their
-// positions.
+// positions. Only the `set_` methods at the foot change a sheet. What they're given is worked out
+// in appeals.stet, merges.stet and narrowing.stet.
 part proofs/sheet
 
-import parallel
 import ./appeals { Appeal }
 import ./block { Block, Record, Scores, Seat }
 import ./combination { Combination }
@@ -10,11 +10,7 @@ import ./directory { Directory }
 import ./input { Mistake }
 import ./marking { Marking }
 import ./province_names
-import ./rules
 import ./spread { Spread }
-
-// A province's candidates in this many blocks make one new block.
-const blocks_to_gather = 32
 
 pub type Sheet {
   pub readonly subjects: List<Text>,
@@ -27,7 +23,8 @@ pub type Sheet {
   // How many candidates come before each block.
   pub readonly firsts: List<Size>,
   pub readonly size: Size,
-  directory: Directory,
+  // It's none once the blocks that it described have been replaced.
+  directory: Directory?,
 }
   claim @markings.size == @subjects.size + 1 and @spreads.size == @subjects.size
   claim every block in @blocks { block.markings == @markings and block.size > 0 }
@@ -72,6 +69,14 @@ pub spec fn Sheet.is_ranked(self, candidate: Int, combination: Combination) -> B
 
 spec fn scores_in(blocks: [Block]) -> [Scores] {
   blocks.flat_map(block => range_list(0, block.size).map(row => block.scores(row)))
+}
+
+pub spec fn records_in(blocks: [Block]) -> [Record] {
+  blocks.flat_map(block => block.records(block.size))
+}
+
+pub spec fn has_sat(record: Record, combination: Combination) -> Bool {
+  every term in combination.total.terms { record.sat.get(term.subject) == true }
 }
 
 // `markings` has one for each subject and then one for the provinces, which the blocks know by
@@ -128,82 +133,6 @@ fn number_candidates(blocks: [Block]) -> (List<Size>, Size) {
   (firsts, size)
 }
 
-// Leaves only the candidates from one province, who can no longer be found by their ids.
-pub fn Sheet.keep_province(edit self, province: Size) {
-  claim every combination: Combination {
-    identical(
-      rules.field(self, combination),
-      rules.from_province(province, rules.field(old self, combination), old self),
-    )
-  }
-
-  spec was = self
-  runs = @blocks.size.ceil_div(blocks_to_gather)
-  gathered = parallel.filled_by(runs, run => {
-    first = run * blocks_to_gather
-    @gather_province(province, first, min(first + blocks_to_gather, @blocks.size))
-  })
-
-  var kept = List<Block>()
-  for run, block in take gathered {
-    invariant every each in kept { each.size > 0 and @can_hold(each) }
-    invariant identical(
-      records_in(kept),
-      @records_from(province, 0, min(run * blocks_to_gather, @blocks.size)),
-    )
-
-    proof range_list_join(
-      0,
-      run * blocks_to_gather,
-      min((run + 1) * blocks_to_gather, @blocks.size),
-    )
-    if block.size > 0 { kept.push(block) }
-  }
-
-  (@firsts, @size) = number_candidates(kept)
-  @blocks = kept
-  prove every combination: Combination {
-    identical(
-      rules.field(self, combination),
-      rules.from_province(province, rules.field(was, combination), was),
-    )
-  } by {
-    field_is_from_the_province(was, self, province, combination)
-  }
-}
-
-fn Sheet.gather_province(self, province: Size, first: Size, end: Size) -> Block {
-  require first < end <= @blocks.size
-  claim @can_hold(result)
-    and identical(result.records(result.size), @records_from(province, first, end))
-
-  var seats = List<Seat>()
-  for at in first..end {
-    invariant every seat in seats {
-      seat.block < @blocks.size and seat.row < @blocks[seat.block].size
-    }
-
-    invariant identical(@records_at(seats), @records_from(province, first, at))
-
-    rows = @blocks[at].who_is_from(u32(province), @provinces.size)
-    added = rows.map(row => Seat { block: at, row })
-    seats.extend(added)
-  }
-
-  gathered = Block.gather(@blocks, seats, @markings)
-  prove every row, seat in seats {
-    gathered.agrees_with(@blocks[seat.block], @subjects.size, row, seat.row)
-      and @blocks[seat.block].has_provinces(@provinces.size)
-      and identical(gathered.record(row), @blocks[seat.block].record(seat.row))
-  } by {
-    gathered.copies_have_one_record(@blocks[seat.block], row, seat.row)
-  }
-
-  prove @blocks[first].has_provinces(@provinces.size)
-  prove identical(gathered.records(gathered.size), @records_at(seats))
-  gathered
-}
-
 // Finds a candidate by their position in the file.
 pub fn Sheet.seat(self, candidate: Size) -> Seat {
   claim result.block < @blocks.size and @firsts[result.block] + result.row == candidate
@@ -240,7 +169,10 @@ pub fn Sheet.subject_named(self, field: [u8], line: Int) -> Size {
 }
 
 // Returns the seat of the candidate with each id, if there is one.
-pub fn Sheet.seats_of(self, ids: [[u8]]) -> List<Seat?> { @directory.find_all(@blocks, ids) }
+pub fn Sheet.seats_of(self, ids: [[u8]]) -> List<Seat?> {
+  known = @directory else panic("ids are only looked up before a sheet is narrowed")
+  known.find_all(@blocks, ids)
+}
 
 // Takes a list of appeals for each block.
 pub fn Sheet.set_scores(edit self, by_block: [List<Appeal>]) {
@@ -275,4 +207,19 @@ pub fn Sheet.set_provinces(edit self, take names: List<Text>, numbers: [u32]) {
   })
 
   @provinces = names
+}
+
+pub spec fn Sheet.can_hold(self, block: Block) -> Bool {
+  block.markings == @markings
+    and block.has_provinces(@provinces.size)
+    and every subject, spread in @spreads { spread.holds_column(block, subject) }
+}
+
+// Replaces all of the candidates, who can then no longer be found by their ids.
+pub fn Sheet.set_blocks(edit self, take blocks: List<Block>) {
+  proved require every block in blocks { block.size > 0 and @can_hold(block) }
+  claim identical(@blocks, old blocks)
+
+  (@firsts, @size) = number_candidates(blocks)
+  (@blocks, @directory) = (blocks, none)
 }
