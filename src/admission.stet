@@ -60,7 +60,7 @@ fn applications(choices: [Choices], queues: [List<Applicant>]) -> List<Applicati
       invariant are_from_queues(lists, choices, queues) and has_everyone_in(queue[..at], lists)
       invariant every earlier in 0..programme { has_everyone_in(queues[earlier], lists) }
 
-      lists[applicant.member][applicant.tag] = Application {
+      lists[applicant.member][applicant.detail.position] = Application {
         programme: u32(programme),
         tie: u32(applicant.key),
       }

@@ -49,7 +49,9 @@ fn programme_row(contest: Contest, admissions: Admissions, at: Size) -> List<u8>
 
   (sheet, programme) = (contest.sheet, contest.programmes[at])
   applicants = admissions.applicants[at]
-  admitted = applicants.filter(applicant => admissions.positions[applicant.member] == applicant.tag)
+  admitted = applicants.filter(
+    applicant => admissions.positions[applicant.member] == applicant.detail.position
+  )
   roster = Roster.new(sheet, programme.combination, :candidates)
   proof sheet.lists_everyone()
   lowest = admitted.last().map(applicant => Marks.of_member(applicant.member, roster))

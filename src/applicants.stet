@@ -16,13 +16,16 @@ import ./tuning { Tuning }
 // Threads take this many runs of candidates, and list the applicants in each separately.
 const shard_count = 16
 
-// The member is a candidate's position in the scores, and the tag is the programme's position in
+// The member is a candidate's position in the scores, and the detail is the programme's position in
 // their choices. Once they're lined up, the key is the number of their full tie, from 0 for the
 // best.
-pub type Applicant = Entry
+pub type Applicant = Entry<Choice>
+pub data Choice { position: u32 }
 
 pub spec fn has_application(listed: [Applicant], candidate: Int, position: Int) -> Bool {
-  any applicant in listed { applicant.member == candidate and applicant.tag == position }
+  any applicant in listed {
+    applicant.member == candidate and applicant.detail.position == position
+  }
 }
 
 // They're the programme's applicants among the candidates from `first` up to `end`, and no others.
@@ -33,7 +36,9 @@ pub spec fn are_applicants(
   first: Int,
   end: Int,
 ) -> Bool {
-  (every applicant in listed { contest.applies(applicant.member, applicant.tag, programme) })
+  (every applicant in listed {
+    contest.applies(applicant.member, applicant.detail.position, programme)
+  })
     and every candidate in max(first, 0)..min(end, contest.choices.size) {
       every position in 0..contest.choices[candidate].size {
         if contest.applies(candidate, position, programme) {
@@ -111,7 +116,11 @@ fn list_applicants(
       }
 
       if key_if_eligible(contest, seat, chosen, rosters[chosen]) is some(key) {
-        lists[chosen].push(Applicant { key, member: u32(candidate), tag: u32(position) })
+        lists[chosen].push(Applicant {
+          key,
+          member: u32(candidate),
+          detail: Choice { position: u32(position) },
+        })
       }
     }
   }

@@ -186,7 +186,7 @@ fn list_candidates(
     for position, value in key.values(block, rows) {
       invariant lists(groups, earlier + own[..position], sheet, key)
 
-      groups.push(Group { key: value, member: u32(sheet.firsts[at] + rows[position]), tag: 1 })
+      groups.push(selection.new_group(value, u32(sheet.firsts[at] + rows[position]), size: 1))
     }
   }
 

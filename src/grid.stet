@@ -458,7 +458,7 @@ pub spec fn has_each_count(groups: [Group], counts: [u32], end: Int) -> Bool {
   0 <= end <= counts.size
     and (every j, group in groups {
       group.member < end
-        and group.tag == counts[group.member]
+        and group.detail.headcount == counts[group.member]
         and every i in 0..j { groups[i].member < group.member }
     })
     and every cell in 0..end {
@@ -496,7 +496,7 @@ pub fn Grid.groups(self, sheet: Sheet, formula: Formula, counts: [u32]) -> List<
 
       proof along_a_run(formula, sheet.markings, @subjects, number, level)
       if size > 0 {
-        groups.push(Group { key: start + level * rise, member: u32(first + level), tag: size })
+        groups.push(selection.new_group(start + level * rise, u32(first + level), size))
       }
     }
   }
@@ -504,7 +504,7 @@ pub fn Grid.groups(self, sheet: Sheet, formula: Formula, counts: [u32]) -> List<
   for cell in @regular_cells..@size() {
     invariant has_each_count(groups, counts, cell)
 
-    groups.push(Group { key: @value(sheet, formula, cell), member: u32(cell), tag: counts[cell] })
+    groups.push(selection.new_group(@value(sheet, formula, cell), u32(cell), size: counts[cell]))
   }
 
   groups

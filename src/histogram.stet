@@ -6,11 +6,12 @@ import ./order { Order }
 // This is as fine as a histogram can be while it stays in the fastest cache.
 pub const max_bins = 4096
 
-// `key` is one word of a key. `member` says whose it is, and `tag` is one more fact about them.
-pub data Entry { key: Int, member: u32, tag: u32 }
+// What's dealt into the bins. `key` is one word of the member's key, as keys.stet explains.
+// `detail` is the caller's own record of what else it needs about them, and is only carried along.
+pub data Entry<D> { key: Int, member: u32, detail: D }
 
 // The entries have that word of their keys, and are tied in the words before it.
-pub spec fn have_word(entries: [Entry], word: Int, order: Order) -> Bool {
+pub spec fn have_word<D: Plain + Equal>(entries: [Entry<D>], word: Int, order: Order) -> Bool {
   0 <= word < order.words and every a in entries {
     a.member < order.size()
       and a.key == order.key(a.member, word)
@@ -112,7 +113,12 @@ pub spec fn count_above(items: [Int], row: Int, column: Int, width: Int) -> Int 
 
 // Groups the entries by their bins, and otherwise keeps their order. `ends` starts as zeros, and
 // is left with where each bin ends.
-pub inline fn deal(entries: [Entry], scale: Scale, edit ends: [u32], edit dealt: [Entry]) {
+pub inline fn deal<D: Plain + Equal>(
+  entries: [Entry<D>],
+  scale: Scale,
+  edit ends: [u32],
+  edit dealt: [Entry<D>],
+) {
   proved require dealt.size == entries.size and every end in ends { end == 0 }
   claim is_permutation(dealt, entries) and start_of(entries, scale, ends.size) == dealt.size
   claim start_of(entries, scale, 0) == 0 and every bin, end in ends {
@@ -157,12 +163,12 @@ pub inline fn deal(entries: [Entry], scale: Scale, edit ends: [u32], edit dealt:
 }
 
 // How many of the entries are in earlier bins.
-pub spec fn start_of(entries: [Entry], scale: Scale, bin: Int) -> Int {
+pub spec fn start_of<D: Plain + Equal>(entries: [Entry<D>], scale: Scale, bin: Int) -> Int {
   claim 0 <= result <= entries.size
 
   entries.count(entry => scale.bin_of(entry.key) < bin)
 }
 
-pub spec fn in_bin(entries: [Entry], scale: Scale, bin: Int) -> [Entry] {
+pub spec fn in_bin<D: Plain + Equal>(entries: [Entry<D>], scale: Scale, bin: Int) -> [Entry<D>] {
   entries.filter(entry => scale.bin_of(entry.key) == bin)
 }

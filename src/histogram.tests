@@ -17,7 +17,7 @@ test "merged counts accumulate down each column" {
 }
 
 test "dealing puts every entry in its own bin, once" (keys: List<u8>, room: u8) {
-  entries = List.filled_by(keys.size, at => Entry { key: keys[at], member: u32(at), tag: 0 })
+  entries = List.filled_by(keys.size, at => Entry { key: keys[at], member: u32(at), detail: () })
   scale = Scale.new(0, 255, Int(room) + 1)
   var ends = List.filled(scale.bins, u32(0)), dealt = copy entries
   deal(entries, scale, edit ends, edit dealt)

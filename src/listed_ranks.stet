@@ -33,9 +33,13 @@ const max_counts = 1 << 16
 // How many items ahead to start fetching from memory.
 const prefetch_distance = 32
 
-// The ranks of the field, and where each block's start. An entry's member is its position in the
-// field, and its tag is its province.
+// The ranks of the field, and where each block's start.
 pub type ListedRanks { pairs: RankPairs, starts: List<Size> }
+
+// Someone in the field, before and after they're ranked. The member is their position in it.
+type Competitor = Entry<Home>
+data Home { province: u32 }
+data Standing { member: u32, national: u32, provincial: u32 }
 
 pub spec fn ListedRanks.are_right(self, sheet: Sheet, combination: Combination) -> Bool {
   field = rules.field(sheet, combination)
@@ -132,31 +136,35 @@ pub fn ListedRanks.new(sheet: Sheet, combination: Combination, tuning: Tuning) -
   ahead = count_ahead(sheet, combination, word.formula, scale, tuning)
   var (crowds, starts) = deal(sheet, combination, word.formula, scale, ahead)
   spec dealt = crowds
-  crowds.parallel_each((bin, edit crowd) => {
-    invariant crowds.size == dealt.size and every each, entries in crowds {
-      if each < bin {
-        is_ranked(entries, dealt[each], sheet, combination)
-      } else {
-        entries == dealt[each]
+  var ranked = List.filled(crowds.size, List<Standing>())
+  parallel.each_index(crowds.size, bin => {
+    invariant crowds.size == dealt.size
+      and ranked.size == dealt.size
+      and every each, crowd in dealt {
+        if each < bin {
+          is_ranked(ranked[each], crowd, sheet, combination)
+        } else {
+          crowds[each] == crowd
+        }
       }
-    }
 
-    rank_bin(edit crowd, bin, scale, ahead, tuning.few, roster)
+    // Each crowd is freed as it's ranked, so that the standings can use its memory.
+    ranked[bin] = rank_bin(replace(edit crowds[bin], []), bin, scale, ahead, tuning.few, roster)
   })
 
   var pairs = RankPairs.new(starts[sheet.blocks.size], ahead.max() else 0)
   spec field = rules.field(sheet, combination)
-  for bin, crowd in crowds {
+  for bin, standings in ranked {
     invariant pairs.size == field.size and every member, mine in field {
       if scale.bin_of(word.formula.exact(mine)) < bin {
         pairs.pair(member) == ranks_of(mine, field, sheet, combination)
       }
     }
 
-    put_all(edit pairs, crowd, sheet, combination)
+    put_all(edit pairs, standings, sheet, combination)
     prove every member, mine in field {
       if scale.bin_of(word.formula.exact(mine)) == bin {
-        any entry in crowd { entry.member == member }
+        any standing in standings { standing.member == member }
       }
     } by {
       bin_has_member(dealt[bin], field, word.formula, scale, bin, member)
@@ -166,30 +174,30 @@ pub fn ListedRanks.new(sheet: Sheet, combination: Combination, tuning: Tuning) -
   ListedRanks { pairs, starts }
 }
 
-fn put_all(edit pairs: RankPairs, crowd: [Entry], _sheet: Sheet, _combination: Combination) {
+fn put_all(edit pairs: RankPairs, standings: [Standing], _sheet: Sheet, _combination: Combination) {
   spec field = rules.field(_sheet, _combination)
-  proved require pairs.size == field.size and have_ranks(crowd, _sheet, _combination)
+  proved require pairs.size == field.size and have_ranks(standings, _sheet, _combination)
   claim every member, mine in field {
     pairs.pair(member)
-      == if any entry in crowd { entry.member == member } {
+      == if any standing in standings { standing.member == member } {
         ranks_of(mine, field, _sheet, _combination)
       } else {
         (old pairs).pair(member)
       }
   }
 
-  for at, entry in crowd {
+  for at, standing in standings {
     invariant pairs.size == field.size and every member, mine in field {
       pairs.pair(member)
-        == if any done in 0..at { crowd[done].member == member } {
+        == if any done in 0..at { standings[done].member == member } {
           ranks_of(mine, field, _sheet, _combination)
         } else {
           (old pairs).pair(member)
         }
     }
 
-    if crowd.get(at + prefetch_distance) is some(later) { pairs.prefetch(later.member) }
-    pairs.put(entry.member, u32(entry.key), entry.tag)
+    if standings.get(at + prefetch_distance) is some(later) { pairs.prefetch(later.member) }
+    pairs.put(standing.member, standing.national, standing.provincial)
   }
 }
 
@@ -315,7 +323,7 @@ fn deal(
   key: Formula,
   scale: Scale,
   ahead: [u32],
-) -> (List<List<Entry>>, List<Size>) {
+) -> (List<List<Competitor>>, List<Size>) {
   spec field = rules.field(sheet, combination)
   claim result.0.size == scale.bins and are_dealt(result.0, field, field.size, sheet, key, scale)
   claim are_starts(result.1, sheet, combination, sheet.blocks.size)
@@ -337,7 +345,12 @@ fn deal(
       invariant crowds.size == scale.bins and are_dealt(crowds, field, member, sheet, key, scale)
 
       prove identical(field[member], field_in_block(sheet, combination, at)[position])
-      crowds[scale.bin(value)].push(Entry { key: value, member, tag: provinces[position] })
+      crowds[scale.bin(value)].push(Competitor {
+        key: value,
+        member,
+        detail: Home { province: provinces[position] },
+      })
+
       member += 1
     }
 
@@ -347,16 +360,22 @@ fn deal(
   (crowds, starts)
 }
 
-fn room_for(size: Int) -> List<Entry> {
+fn room_for(size: Int) -> List<Competitor> {
   claim result.is_empty()
 
-  var crowd = List<Entry>()
+  var crowd = List<Competitor>()
   crowd.reserve_exact(size)
   crowd
 }
 
-// Each entry ends up with its national rank as its key, and its provincial rank as its tag.
-fn rank_bin(edit crowd: [Entry], bin: Size, scale: Scale, ahead: [u32], few: Size, roster: Roster) {
+fn rank_bin(
+  take crowd: List<Competitor>,
+  bin: Size,
+  scale: Scale,
+  ahead: [u32],
+  few: Size,
+  roster: Roster,
+) -> List<Standing> {
   spec sheet = roster.sheet
   spec key = roster.words[0].formula
   spec field = rules.field(sheet, roster.combination)
@@ -371,81 +390,90 @@ fn rank_bin(edit crowd: [Entry], bin: Size, scale: Scale, ahead: [u32], few: Siz
     scale.bins,
     sheet.provinces.size,
   )
-  claim is_ranked(crowd, old crowd, sheet, roster.combination)
+  claim is_ranked(result, old crowd, sheet, roster.combination)
 
-  if crowd.is_empty() { return }
+  if crowd.is_empty() { return [] }
   proof roster.is_in_order()
   earlier = ahead.chunk(bin, roster.sheet.provinces.size)
-  place(edit crowd, earlier, few, roster)
+  standings = place(crowd, earlier, few, roster)
   prove every entry in old crowd {
-    ranks_in_crowd(entry.member, entry.tag, who(old crowd), earlier, roster.order())
+    ranks_in_crowd(entry.member, entry.detail.province, who(old crowd), earlier, roster.order())
       == ranks_of(field[entry.member], field, sheet, roster.combination)
   } by {
     bin_ranks_are_right(old crowd, bin, scale, earlier, roster, entry)
   }
+
+  standings
 }
 
 // Works down through one bin, and keeps count of how many are ahead of all who aren't placed yet.
-fn place(edit crowd: [Entry], ahead: [u32], few: Size, roster: Roster) {
+fn place(take crowd: List<Competitor>, ahead: [u32], few: Size, roster: Roster) -> List<Standing> {
   spec order = roster.order()
   proved require order.is_keyed() and have_word(crowd, 0, order)
   claim every was in old crowd {
-    any entry in crowd { entry.member == was.member }
+    any standing in result { standing.member == was.member }
   }
 
-  claim every entry in crowd {
+  claim every standing in result {
     any was in old crowd {
-      was.member == entry.member
-        and (entry.key, Int(entry.tag))
-          == ranks_in_crowd(was.member, was.tag, who(old crowd), ahead, order)
+      was.member == standing.member
+        and standing.ranks()
+          == ranks_in_crowd(was.member, was.detail.province, who(old crowd), ahead, order)
     }
   }
 
   ordering.arrange(edit crowd, few, roster)
-  spec arranged = crowd
   before = ahead.sum(count => Int(count))
-  var provincial = copy ahead, ranks = List<u32>(), first: Size = 0
+  var standings = List<Standing>(), provincial = copy ahead
+  standings.reserve_exact(crowd.size)
+  var first: Size = 0
   while first < crowd.size {
     invariant first <= crowd.size
-      and (first == 0 or first == crowd.size or arranged[first - 1].key != arranged[first].key)
-    invariant is_placed(crowd, arranged, first, ahead, order)
-      and has_counted(provincial, ahead, arranged, first)
+      and (first == 0 or first == crowd.size or crowd[first - 1].key != crowd[first].key)
+    invariant are_placed(standings, crowd, first, ahead, order)
+      and has_counted(provincial, ahead, crowd, first)
 
     end = ordering.end_of_tie(crowd, first)
-    proof tie_has_one_rank(arranged, first, end, ahead, order)
-    spec earlier = provincial
-    ranks.clear()
+    proof tie_has_one_rank(crowd, first, end, ahead, order)
+    national = u32(before + first + 1)
     for at in first..end {
-      invariant ranks.size == at - first and every done in first..at {
-        arranged[done].tag < earlier.size and ranks[done - first] == earlier[arranged[done].tag] + 1
-      }
+      invariant are_placed(standings, crowd, at, ahead, order)
 
-      ranks.push(provincial[crowd[at].tag] + 1)
+      own = crowd[at]
+      standings.push(Standing {
+        member: own.member,
+        national,
+        provincial: provincial[own.detail.province] + 1,
+      })
     }
 
+    // Those in a tie aren't ahead of each other, so they're only counted once all are placed.
     for at in first..end {
-      invariant is_placed(crowd, arranged, at, ahead, order)
-        and has_counted(provincial, ahead, arranged, at)
+      invariant has_counted(provincial, ahead, crowd, at)
 
-      provincial[crowd[at].tag] += 1
-      crowd[at] = Entry {
-        key: before + first + 1,
-        member: crowd[at].member,
-        tag: ranks[at - first],
-      }
+      provincial[crowd[at].detail.province] += 1
     }
 
     first = end
   }
 
   proof {
-    ordering.nobody_is_new(old crowd, arranged)
-    ordering.nobody_is_new(arranged, old crowd)
-    prove every entry in arranged {
-      ranks_in_crowd(entry.member, entry.tag, who(arranged), ahead, order)
-        == ranks_in_crowd(entry.member, entry.tag, who(old crowd), ahead, order)
+    ordering.nobody_is_new(old crowd, crowd)
+    ordering.nobody_is_new(crowd, old crowd)
+    prove every entry in crowd {
+      ranks_in_crowd(entry.member, entry.detail.province, who(crowd), ahead, order)
+        == ranks_in_crowd(entry.member, entry.detail.province, who(old crowd), ahead, order)
     } by {
-      order_does_not_matter(entry.member, entry.tag, who(arranged), who(old crowd), ahead, order)
+      order_does_not_matter(
+        entry.member,
+        entry.detail.province,
+        who(crowd),
+        who(old crowd),
+        ahead,
+        order,
+      )
     }
   }
+
+  standings
 }

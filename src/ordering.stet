@@ -5,12 +5,12 @@ import ./histogram { Entry, Scale, have_word, start_of }
 import ./order { Keyed, Order }
 
 // The entries without their keys.
-pub spec fn who(entries: [Entry]) -> [(u32, u32)] {
-  entries.map(entry => (entry.member, entry.tag))
+pub spec fn who<D: Plain + Equal>(entries: [Entry<D>]) -> [(u32, D)] {
+  entries.map(entry => (entry.member, entry.detail))
 }
 
 // They go from the best down, and two neighbors have the same key exactly if they're fully tied.
-pub spec fn is_arranged(entries: [Entry], order: Order) -> Bool {
+pub spec fn is_arranged<D: Plain + Equal>(entries: [Entry<D>], order: Order) -> Bool {
   (every j in 0..entries.size {
     every i in 0..j {
       order.merit(entries[i].member) >= order.merit(entries[j].member)
@@ -23,18 +23,18 @@ pub spec fn is_arranged(entries: [Entry], order: Order) -> Bool {
 }
 
 // The entries have the first words of their keys. If there are more, those keys are replaced.
-pub inline fn arrange(edit crowd: [Entry], few: Size, keyed: any Keyed) {
+pub inline fn arrange<D: Plain + Equal>(edit crowd: [Entry<D>], few: Size, keyed: any Keyed) {
   spec order = keyed.order()
   proved require order.is_keyed() and have_word(crowd, 0, order)
   claim is_arranged(crowd, order) and is_permutation(who(crowd), who(old crowd))
   claim if order.words == 1 { have_word(crowd, 0, order) and descend(crowd) }
 
-  var dealer = Dealer { few, spare: [], next: [] }
+  var dealer = Dealer<D> { few, spare: [], next: [] }
   dealer.arrange_from(edit crowd, 0, keyed)
 }
 
 // Returns where the run of equal keys that starts at `first` ends.
-pub inline fn end_of_tie(arranged: [Entry], first: Size) -> Size {
+pub inline fn end_of_tie<D: Plain + Equal>(arranged: [Entry<D>], first: Size) -> Size {
   require first < arranged.size
   claim first < result <= arranged.size
   claim every at in first..result { arranged[at].key == arranged[first].key }
@@ -45,17 +45,17 @@ pub inline fn end_of_tie(arranged: [Entry], first: Size) -> Size {
   end
 }
 
-pub spec fn descend(entries: [Entry]) -> Bool {
+pub spec fn descend<D: Plain + Equal>(entries: [Entry<D>]) -> Bool {
   every j in 0..entries.size {
     every i in 0..j { entries[i].key >= entries[j].key }
   }
 }
 
 // `next` is a stack of histograms, one for each crowd that's being subdivided.
-type Dealer { few: Size, spare: List<Entry>, next: List<u32> }
+type Dealer<D: Plain + Equal> { few: Size, spare: List<Entry<D>>, next: List<u32> }
 
 // Puts higher keys first.
-fn Dealer.arrange(edit self, edit crowd: [Entry]) {
+fn Dealer.arrange(edit self, edit crowd: [Entry<D>]) {
   claim descend(crowd) and is_permutation(crowd, old crowd)
   claim @next == old @next
 
@@ -94,7 +94,7 @@ fn Dealer.arrange(edit self, edit crowd: [Entry]) {
   @next.truncate(base)
 }
 
-inline fn arrange_few(edit crowd: [Entry]) {
+inline fn arrange_few<D: Plain + Equal>(edit crowd: [Entry<D>]) {
   claim descend(crowd) and is_permutation(crowd, old crowd)
 
   for next in 1..crowd.size {
@@ -117,7 +117,7 @@ inline fn arrange_few(edit crowd: [Entry]) {
 }
 
 // Arranges entries that have that word of their keys, and then each tie by its later words.
-fn Dealer.arrange_from(edit self, edit crowd: [Entry], word: Size, keyed: any Keyed) {
+fn Dealer.arrange_from(edit self, edit crowd: [Entry<D>], word: Size, keyed: any Keyed) {
   spec order = keyed.order()
   proved require order.is_keyed() and have_word(crowd, word, order)
   claim is_arranged(crowd, order) and is_permutation(who(crowd), who(old crowd))
@@ -146,7 +146,13 @@ fn Dealer.arrange_from(edit self, edit crowd: [Entry], word: Size, keyed: any Ke
 
 // Arranges entries that are tied before that word, and numbers their ties from `last + 1`. Returns
 // the last number.
-fn Dealer.break_tie(edit self, edit tie: [Entry], word: Size, last: Int, keyed: any Keyed) -> Int {
+fn Dealer.break_tie(
+  edit self,
+  edit tie: [Entry<D>],
+  word: Size,
+  last: Int,
+  keyed: any Keyed,
+) -> Int {
   spec order = keyed.order()
   proved require order.is_keyed()
     and word < order.words

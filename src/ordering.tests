@@ -4,7 +4,7 @@ type Small = u8 where it < 4
 
 test "ties come whole, from the best down" (keys: List<[Small; 3]>, few: Small, shift: u8) {
   var crowd = List.filled_by(keys.size, at => {
-    Entry { key: Int(keys[at][0]) << (at % 2 * shift % 60), member: u32(at), tag: 0 }
+    Entry { key: Int(keys[at][0]) << (at % 2 * shift % 60), member: u32(at), detail: () }
   })
 
   merits = crowd.map(entry => (entry.key, keys[entry.member][1], keys[entry.member][2]))

@@ -7,8 +7,13 @@ import parallel
 import ./histogram { Entry, Scale, have_word, in_bin }
 import ./order { Keyed, Order }
 
-// Some fully tied candidates, whose number is the tag. Other groups may be tied with them too.
-pub type Group = Entry
+// Some fully tied candidates. Other groups may be tied with them too.
+pub type Group = Entry<GroupSize>
+pub data GroupSize { headcount: u32 }
+
+pub inline fn new_group(key: Int, member: u32, size: u32) -> Group {
+  Group { key, member, detail: GroupSize { headcount: size } }
+}
 
 // A whole tie, and how many candidates are in it or ahead of it.
 pub data Tie { member: u32, end: Size }
@@ -18,12 +23,16 @@ pub spec fn joined(shards: [List<Group>]) -> [Group] { shards.flat_map(shard => 
 pub spec fn headcount(groups: [Group]) -> Int {
   claim result >= 0
 
-  groups.sum(group => Int(group.tag))
+  groups.sum(group => Int(group.detail.headcount))
 }
 
 // How many candidates have that merit or a higher one.
 pub spec fn at_least(groups: [Group], merit: Int, order: Order) -> Int {
-  groups.sum(group => if order.merit(group.member) >= merit { Int(group.tag) } else { 0 })
+  groups.sum(group => if order.merit(group.member) >= merit {
+    Int(group.detail.headcount)
+  } else {
+    0
+  })
 }
 
 // The tie ends where it says, and the place is inside it. `ahead` others come before all the
@@ -135,8 +144,8 @@ fn descend(
 pub fn size(crowd: [List<Group>]) -> Size {
   claim result == headcount(joined(crowd))
 
-  proof sum_by_pieces(joined(crowd), crowd, group => Int(group.tag))
-  crowd.sum(shard => shard.sum(group => Int(group.tag)))
+  proof sum_by_pieces(joined(crowd), crowd, group => Int(group.detail.headcount))
+  crowd.sum(shard => shard.sum(group => Int(group.detail.headcount)))
 }
 
 fn key_range(crowd: [List<Group>]) -> (Int, Int) {
@@ -273,6 +282,6 @@ fn count(shard: [Group], scale: Scale) -> List<u32> {
   claim every bin, count in result { count == count_in_bin(shard, scale, bin) }
 
   var counts = List.filled(scale.bins, u32(0))
-  for group in shard { counts[scale.bin(group.key)] += group.tag }
+  for group in shard { counts[scale.bin(group.key)] += group.detail.headcount }
   counts
 }

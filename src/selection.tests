@@ -22,9 +22,8 @@ test "a place is held by the tie that it falls in, when everyone is lined up" (
   line.sort()
   line.reverse()
 
-  groups = List.filled_by(samples.size, at => {
-    Group { key: merits[at].0, member: u32(at), tag: samples[at].size }
-  })
+  groups =
+    List.filled_by(samples.size, at => { new_group(merits[at].0, u32(at), size: samples[at].size) })
 
   shards = groups.chunks(Int(shard_size) % 8 + 1).map(shard => shard.list())
   var places = List<Size>()

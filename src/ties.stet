@@ -159,7 +159,7 @@ inline fn assign(tie: [Group], number: u32, edit of_cell: [u32]) -> u32 {
   var size: u32 = 0
   for group in tie {
     of_cell[group.member] = number
-    size += group.tag
+    size += group.detail.headcount
   }
 
   size

@@ -54,5 +54,7 @@ proof fn order_changes_no_applicant(
     are_applicants(was, contest, programme, 0, contest.sheet.size)
   claim are_applicants(now, contest, programme, 0, contest.sheet.size)
 
-  prove every applicant in was { has_application(now, applicant.member, applicant.tag) }
+  prove every applicant in was {
+    has_application(now, applicant.member, applicant.detail.position)
+  }
 }

@@ -17,7 +17,7 @@ spec fn counts_alike(
 // There's a group of one for each candidate in the field.
 spec fn lists(groups: [Group], field: [Scores], sheet: Sheet, key: Formula) -> Bool {
   groups.size == field.size and every at, group in groups {
-    group.tag == 1
+    group.detail.headcount == 1
       and group.key == key.exact(field[at])
       and group.member < sheet.everyone().size
       and identical(sheet.everyone()[group.member], field[at])

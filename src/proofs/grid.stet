@@ -331,7 +331,7 @@ pub proof fn groups_count_their_cells(
 ) {
   require has_each_count(groups, counts, end), are_counts(counts, cells)
   decreases end
-  claim groups.sum(group => if is_wanted(group.member) { Int(group.tag) } else { 0 })
+  claim groups.sum(group => if is_wanted(group.member) { Int(group.detail.headcount) } else { 0 })
     == cells.count(cell => 0 <= cell < end and is_wanted(cell))
 
   if end > 0 {

@@ -2,13 +2,13 @@
 part of histogram
 
 // The bin has its share of the first `done` entries.
-spec fn is_dealt(
-  entries: [Entry],
+spec fn is_dealt<D: Plain + Equal>(
+  entries: [Entry<D>],
   scale: Scale,
   done: Int,
   bin: Int,
   end: Int,
-  dealt: [Entry],
+  dealt: [Entry<D>],
 ) -> Bool {
   start = start_of(entries, scale, bin)
   0 <= done <= entries.size
@@ -16,7 +16,13 @@ spec fn is_dealt(
     and dealt[start..end] == in_bin(entries[..done], scale, bin)
 }
 
-proof fn bins_follow_on(entries: [Entry], scale: Scale, bin: Int, later: Int, done: Int) {
+proof fn bins_follow_on<D: Plain + Equal>(
+  entries: [Entry<D>],
+  scale: Scale,
+  bin: Int,
+  later: Int,
+  done: Int,
+) {
   require 0 <= done <= entries.size
   claim start_of(entries, scale, bin + 1)
     == start_of(entries, scale, bin) + in_bin(entries, scale, bin).size
@@ -31,11 +37,11 @@ proof fn bins_follow_on(entries: [Entry], scale: Scale, bin: Int, later: Int, do
   }
 }
 
-proof fn bins_hold_everyone(
-  entries: [Entry],
+proof fn bins_hold_everyone<D: Plain + Equal>(
+  entries: [Entry<D>],
   scale: Scale,
   ends: [u32],
-  dealt: [Entry],
+  dealt: [Entry<D>],
   count: Int,
 ) {
   require 0 <= count <= ends.size, dealt.size == entries.size, start_of(entries, scale, 0) == 0

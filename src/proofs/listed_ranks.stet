@@ -29,7 +29,7 @@ spec fn members_in(field: [Scores], end: Int, key: Formula, scale: Scale, bin: I
 
 // The crowd is those of the first `end` members who belong in the bin.
 spec fn is_bin(
-  crowd: [Entry],
+  crowd: [Competitor],
   field: [Scores],
   end: Int,
   sheet: Sheet,
@@ -41,13 +41,13 @@ spec fn is_bin(
     and every entry in crowd {
       entry.member < field.size
         and entry.key == key.exact(field[entry.member])
-        and entry.tag == sheet.province_of(field[entry.member])
+        and entry.detail.province == sheet.province_of(field[entry.member])
         and scale.bin_of(entry.key) == bin
     }
 }
 
 spec fn are_dealt(
-  crowds: [List<Entry>],
+  crowds: [List<Competitor>],
   field: [Scores],
   end: Int,
   sheet: Sheet,
@@ -60,7 +60,7 @@ spec fn are_dealt(
 }
 
 proof fn bin_has_member(
-  crowd: [Entry],
+  crowd: [Competitor],
   field: [Scores],
   key: Formula,
   scale: Scale,
@@ -74,33 +74,40 @@ proof fn bin_has_member(
   prove members_in(field, field.size, key, scale, bin).has(member)
 }
 
-spec fn have_ranks(crowd: [Entry], sheet: Sheet, combination: Combination) -> Bool {
+spec fn Standing.ranks(self) -> (Int, Int) { (Int(@national), Int(@provincial)) }
+
+spec fn have_ranks(standings: [Standing], sheet: Sheet, combination: Combination) -> Bool {
   field = rules.field(sheet, combination)
-  every entry in crowd {
-    entry.member < field.size
-      and (entry.key, Int(entry.tag)) == ranks_of(field[entry.member], field, sheet, combination)
+  every standing in standings {
+    standing.member < field.size
+      and standing.ranks() == ranks_of(field[standing.member], field, sheet, combination)
   }
 }
 
-spec fn is_ranked(crowd: [Entry], dealt: [Entry], sheet: Sheet, combination: Combination) -> Bool {
-  have_ranks(crowd, sheet, combination) and every was in dealt {
-    any entry in crowd { entry.member == was.member }
+spec fn is_ranked(
+  standings: [Standing],
+  dealt: [Competitor],
+  sheet: Sheet,
+  combination: Combination,
+) -> Bool {
+  have_ranks(standings, sheet, combination) and every was in dealt {
+    any standing in standings { standing.member == was.member }
   }
 }
 
-spec fn count_better(crowd: [(u32, u32)], merit: Int, order: Order) -> Int {
+spec fn count_better(crowd: [(u32, Home)], merit: Int, order: Order) -> Int {
   crowd.sum(other => Int(order.merit(other.0) > merit))
 }
 
-spec fn count_better_from(province: Int, crowd: [(u32, u32)], merit: Int, order: Order) -> Int {
-  crowd.sum(other => Int(other.1 == province and order.merit(other.0) > merit))
+spec fn count_better_from(province: Int, crowd: [(u32, Home)], merit: Int, order: Order) -> Int {
+  crowd.sum(other => Int(other.1.province == province and order.merit(other.0) > merit))
 }
 
 // `ahead` has how many from each province are ahead of the whole crowd.
 spec fn ranks_in_crowd(
   member: Int,
   province: Int,
-  crowd: [(u32, u32)],
+  crowd: [(u32, Home)],
   ahead: [u32],
   order: Order,
 ) -> (Int, Int) {
@@ -115,8 +122,8 @@ spec fn ranks_in_crowd(
 proof fn order_does_not_matter(
   member: Int,
   province: Int,
-  a: [(u32, u32)],
-  b: [(u32, u32)],
+  a: [(u32, Home)],
+  b: [(u32, Home)],
   ahead: [u32],
   order: Order,
 ) {
@@ -125,38 +132,49 @@ proof fn order_does_not_matter(
     == ranks_in_crowd(member, province, b, ahead, order)
 }
 
-spec fn is_placed(crowd: [Entry], arranged: [Entry], end: Int, ahead: [u32], order: Order) -> Bool {
-  crowd.size == arranged.size and every at, entry in crowd {
+// They're the standings of the first `end` who are arranged.
+spec fn are_placed(
+  standings: [Standing],
+  arranged: [Competitor],
+  end: Int,
+  ahead: [u32],
+  order: Order,
+) -> Bool {
+  standings.size == end <= arranged.size and every at, standing in standings {
     was = arranged[at]
-    if at < end {
-      entry.member == was.member
-        and (entry.key, Int(entry.tag))
-          == ranks_in_crowd(was.member, was.tag, who(arranged), ahead, order)
-    } else {
-      entry == was
-    }
+    standing.member == was.member
+      and standing.ranks()
+        == ranks_in_crowd(was.member, was.detail.province, who(arranged), ahead, order)
   }
 }
 
-spec fn has_counted(provincial: [u32], ahead: [u32], arranged: [Entry], end: Int) -> Bool {
+spec fn has_counted(provincial: [u32], ahead: [u32], arranged: [Competitor], end: Int) -> Bool {
   provincial.size == ahead.size
     and 0 <= end <= arranged.size
     and every province, count in provincial {
-      count == ahead[province] + arranged[..end].count(entry => entry.tag == province)
+      count == ahead[province] + arranged[..end].count(entry => entry.detail.province == province)
     }
 }
 
-proof fn tie_has_one_rank(arranged: [Entry], first: Int, end: Int, ahead: [u32], order: Order) {
+proof fn tie_has_one_rank(
+  arranged: [Competitor],
+  first: Int,
+  end: Int,
+  ahead: [u32],
+  order: Order,
+) {
   require ordering.is_arranged(arranged, order), 0 <= first < end <= arranged.size
   require first == 0 or arranged[first - 1].key != arranged[first].key
   require every at in first..end { arranged[at].key == arranged[first].key }
   require end == arranged.size or arranged[end].key != arranged[first].key
   claim every at in first..end {
     own = arranged[at]
-    ranks_in_crowd(own.member, own.tag, who(arranged), ahead, order)
+    ranks_in_crowd(own.member, own.detail.province, who(arranged), ahead, order)
       == (
         1 + ahead.sum(count => Int(count)) + first,
-        1 + (ahead.get(own.tag) else 0) + arranged[..first].count(entry => entry.tag == own.tag),
+        1
+          + (ahead.get(own.detail.province) else 0)
+          + arranged[..first].count(entry => entry.detail.province == own.detail.province),
       )
   }
 
@@ -164,15 +182,15 @@ proof fn tie_has_one_rank(arranged: [Entry], first: Int, end: Int, ahead: [u32],
   merit = order.merit(arranged[first].member)
   prove every at in first..end {
     count_better(who(arranged), merit, order) == first
-      and count_better_from(arranged[at].tag, who(arranged), merit, order)
-        == arranged[..first].count(entry => entry.tag == arranged[at].tag)
+      and count_better_from(arranged[at].detail.province, who(arranged), merit, order)
+        == arranged[..first].count(entry => entry.detail.province == arranged[at].detail.province)
   } by {
-    the_better_come_first(arranged, first, arranged[at].tag, merit, order)
+    the_better_come_first(arranged, first, arranged[at].detail.province, merit, order)
   }
 }
 
 proof fn the_better_come_first(
-  arranged: [Entry],
+  arranged: [Competitor],
   first: Int,
   province: Int,
   merit: Int,
@@ -182,7 +200,7 @@ proof fn the_better_come_first(
     every at, entry in arranged { (order.merit(entry.member) > merit) == (at < first) }
   claim count_better(who(arranged), merit, order) == first
   claim count_better_from(province, who(arranged), merit, order)
-    == arranged[..first].count(entry => entry.tag == province)
+    == arranged[..first].count(entry => entry.detail.province == province)
 
   if arranged.size > 0 {
     the_better_come_first(
@@ -197,12 +215,12 @@ proof fn the_better_come_first(
 
 // Everyone in an earlier bin is ahead, and nobody in a later one is.
 proof fn bin_ranks_are_right(
-  crowd: [Entry],
+  crowd: [Competitor],
   bin: Int,
   scale: Scale,
   ahead: [u32],
   roster: Roster,
-  own: Entry,
+  own: Competitor,
 ) {
   spec sheet = roster.sheet
   spec combination = roster.combination
@@ -217,7 +235,7 @@ proof fn bin_ranks_are_right(
     count == count_above(slots_of(field, sheet, key, scale), bin, province, width)
   }
 
-  claim ranks_in_crowd(own.member, own.tag, who(crowd), ahead, roster.order())
+  claim ranks_in_crowd(own.member, own.detail.province, who(crowd), ahead, roster.order())
     == ranks_of(field[own.member], field, sheet, combination)
 
   (order, mine) = (roster.order(), field[own.member])
@@ -225,7 +243,12 @@ proof fn bin_ranks_are_right(
   roster.is_in_order()
   rules.everyone_has_a_province(sheet, combination, sheet.blocks.size)
   merit.rank_counts_higher_merits(sheet, combination, field, mine)
-  merit.rank_counts_higher_merits(sheet, combination, from_province(own.tag, field, sheet), mine)
+  merit.rank_counts_higher_merits(
+    sheet,
+    combination,
+    from_province(own.detail.province, field, sheet),
+    mine,
+  )
   prove every member, scores in field {
     (scale.bin_of(key.exact(scores)) >= bin or order.merit(member) > bar)
       and (scale.bin_of(key.exact(scores)) <= bin or order.merit(member) < bar)
@@ -236,7 +259,7 @@ proof fn bin_ranks_are_right(
   }
 
   counts_split_at_bin(
-    crowd, field, field.size, bin, own.tag, bar, scale, key, sheet, combination, order,
+    crowd, field, field.size, bin, own.detail.province, bar, scale, key, sheet, combination, order,
   )
   slots = slots_of(field, sheet, key, scale)
   columns_add_up(ahead, slots, bin, width, width)
@@ -257,7 +280,7 @@ spec fn count_left_of(slots: [Int], bin: Int, column: Int, width: Int) -> Int {
 }
 
 proof fn counts_split_at_bin(
-  crowd: [Entry],
+  crowd: [Competitor],
   field: [Scores],
   end: Int,
   bin: Int,

@@ -2,14 +2,26 @@
 part of ordering
 
 // Only the entries from `first` up to `end` differ.
-spec fn differ_within(was: [Entry], now: [Entry], first: Int, end: Int) -> Bool {
+spec fn differ_within<D: Plain + Equal>(
+  was: [Entry<D>],
+  now: [Entry<D>],
+  first: Int,
+  end: Int,
+) -> Bool {
   0 <= first <= end <= was.size
     and now.size == was.size
     and now[..first] == was[..first]
     and now[end..] == was[end..]
 }
 
-proof fn bin_is_arranged(was: [Entry], now: [Entry], first: Int, end: Int, scale: Scale, bin: Int) {
+proof fn bin_is_arranged<D: Plain + Equal>(
+  was: [Entry<D>],
+  now: [Entry<D>],
+  first: Int,
+  end: Int,
+  scale: Scale,
+  bin: Int,
+) {
   require differ_within(was, now, first, end)
   require descend(now[first..end]),
     is_permutation(now[first..end], was[first..end]),
@@ -20,26 +32,26 @@ proof fn bin_is_arranged(was: [Entry], now: [Entry], first: Int, end: Int, scale
   claim every at in 0..end { scale.bin_of(now[at].key) <= bin }
 }
 
-proof fn last_word_settles_it(crowd: [Entry], word: Int, order: Order) {
+proof fn last_word_settles_it<D: Plain + Equal>(crowd: [Entry<D>], word: Int, order: Order) {
   require order.is_keyed(), have_word(crowd, word, order), descend(crowd), word + 1 == order.words
   claim is_arranged(crowd, order)
 }
 
-spec fn are_tied_before(entries: [Entry], word: Int, order: Order) -> Bool {
+spec fn are_tied_before<D: Plain + Equal>(entries: [Entry<D>], word: Int, order: Order) -> Bool {
   every a in entries {
     a.member < order.size() and every b in entries { order.agree_before(word, a.member, b.member) }
   }
 }
 
-spec fn is_ahead_of_rest(crowd: [Entry], end: Int, order: Order) -> Bool {
+spec fn is_ahead_of_rest<D: Plain + Equal>(crowd: [Entry<D>], end: Int, order: Order) -> Bool {
   0 <= end <= crowd.size and every j in end..crowd.size {
     every i in 0..end { order.merit(crowd[i].member) > order.merit(crowd[j].member) }
   }
 }
 
-proof fn run_is_tied_so_far(
-  sorted: [Entry],
-  crowd: [Entry],
+proof fn run_is_tied_so_far<D: Plain + Equal>(
+  sorted: [Entry<D>],
+  crowd: [Entry<D>],
   first: Int,
   end: Int,
   word: Int,
@@ -56,15 +68,23 @@ proof fn run_is_tied_so_far(
 }
 
 // Everyone in `now` is somewhere in `was`.
-pub proof fn nobody_is_new(was: [Entry], now: [Entry]) {
+pub proof fn nobody_is_new<D: Plain + Equal>(was: [Entry<D>], now: [Entry<D>]) {
   require is_permutation(who(now), who(was))
   claim now.size == was.size
   claim every entry in now {
-    any earlier in was { earlier.member == entry.member and earlier.tag == entry.tag }
+    any earlier in was {
+      earlier.member == entry.member and earlier.detail == entry.detail
+    }
   }
 }
 
-proof fn tie_is_in_place(was: [Entry], now: [Entry], first: Int, end: Int, order: Order) {
+proof fn tie_is_in_place<D: Plain + Equal>(
+  was: [Entry<D>],
+  now: [Entry<D>],
+  first: Int,
+  end: Int,
+  order: Order,
+) {
   require first < end, differ_within(was, now, first, end)
   require is_arranged(was[..first], order), is_arranged(now[first..end], order)
   require is_permutation(who(now[first..end]), who(was[first..end]))
@@ -80,7 +100,12 @@ proof fn tie_is_in_place(was: [Entry], now: [Entry], first: Int, end: Int, order
 }
 
 // A run of equal keys is a whole tie.
-pub proof fn run_is_a_tie(arranged: [Entry], first: Int, end: Int, order: Order) {
+pub proof fn run_is_a_tie<D: Plain + Equal>(
+  arranged: [Entry<D>],
+  first: Int,
+  end: Int,
+  order: Order,
+) {
   require is_arranged(arranged, order), 0 <= first < end <= arranged.size
   require first == 0 or arranged[first - 1].key != arranged[first].key
   require every at in first..end { arranged[at].key == arranged[first].key }

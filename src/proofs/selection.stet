@@ -2,11 +2,11 @@
 part of selection
 
 spec fn before_bin(groups: [Group], scale: Scale, bin: Int) -> Int {
-  groups.sum(group => if scale.bin_of(group.key) < bin { Int(group.tag) } else { 0 })
+  groups.sum(group => if scale.bin_of(group.key) < bin { Int(group.detail.headcount) } else { 0 })
 }
 
 spec fn count_in_bin(groups: [Group], scale: Scale, bin: Int) -> Int {
-  groups.sum(group => if scale.bin_of(group.key) == bin { Int(group.tag) } else { 0 })
+  groups.sum(group => if scale.bin_of(group.key) == bin { Int(group.detail.headcount) } else { 0 })
 }
 
 spec fn Bin.end(self) -> Int { @ahead + headcount(@groups) }
@@ -68,8 +68,9 @@ proof fn count_splits_at_bin(all: [Group], scale: Scale, bin: Int, merit: Int, o
 }
 
 spec fn have_same_members(a: [Group], b: [Group]) -> Bool {
-  a.size == b.size
-    and every at in 0..a.size { a[at].member == b[at].member and a[at].tag == b[at].tag }
+  a.size == b.size and every at in 0..a.size {
+    a[at].member == b[at].member and a[at].detail.headcount == b[at].detail.headcount
+  }
 }
 
 proof fn rekeying_keeps_members(

@@ -36,7 +36,7 @@ proof fn order_does_not_matter(a: [Group], b: [Group], least: Int, order: Order)
   claim at_least(a, least, order) == at_least(b, least, order)
 
   prove at_least(a, least, order)
-    == who(a).sum(each => if order.merit(each.0) >= least { Int(each.1) } else { 0 })
+    == who(a).sum(each => if order.merit(each.0) >= least { Int(each.1.headcount) } else { 0 })
 }
 
 spec fn is_a_tie(groups: [Group], first: Int, end: Int, roster: Roster) -> Bool {
