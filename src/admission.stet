@@ -31,7 +31,7 @@ pub fn admit(contest: Contest) -> Admissions {
   lists = applications(contest.choices, queues)
   offers = List.filled_by(queues.size, at => Offer {
     places: contest.programmes[at].places,
-    ties: if queues[at].last() is some(last) { last.key + 1 } else { 0 },
+    ties: if queues[at].last() is some(last) { Int(last.tie) + 1 } else { 0 },
   })
 
   positions = matching.settle(lists, offers)
@@ -60,9 +60,9 @@ fn applications(choices: [Choices], queues: [List<Applicant>]) -> List<Applicati
       invariant are_from_queues(lists, choices, queues) and has_everyone_in(queue[..at], lists)
       invariant every earlier in 0..programme { has_everyone_in(queues[earlier], lists) }
 
-      lists[applicant.member][applicant.detail.position] = Application {
+      lists[applicant.candidate][applicant.position] = Application {
         programme: u32(programme),
-        tie: u32(applicant.key),
+        tie: applicant.tie,
       }
     }
   }

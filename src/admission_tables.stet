@@ -49,12 +49,11 @@ fn programme_row(contest: Contest, admissions: Admissions, at: Size) -> List<u8>
 
   (sheet, programme) = (contest.sheet, contest.programmes[at])
   applicants = admissions.applicants[at]
-  admitted = applicants.filter(
-    applicant => admissions.positions[applicant.member] == applicant.detail.position
-  )
+  admitted =
+    applicants.filter(applicant => admissions.positions[applicant.candidate] == applicant.position)
   roster = Roster.new(sheet, programme.combination, :candidates)
   proof sheet.lists_everyone()
-  lowest = admitted.last().map(applicant => Marks.of_member(applicant.member, roster))
+  lowest = admitted.last().map(applicant => Marks.of_member(applicant.candidate, roster))
 
   var out = List<u8>()
   out.extend("{programme.name},{programme.places_text},{applicants.size},{admitted.size},")

@@ -16,42 +16,38 @@ import ./tuning { Tuning }
 // Threads take this many runs of candidates, and list the applicants in each separately.
 const shard_count = 16
 
-// The member is a candidate's position in the scores, and the detail is the programme's position in
-// their choices. Once they're lined up, the key is the number of their full tie, from 0 for the
-// best.
-pub type Applicant = Entry<Choice>
-pub data Choice { position: u32 }
+// `candidate` is their position in the scores, and `position` is the programme's in their choices.
+// A programme's full ties are numbered from 0 for the best.
+pub data Applicant { candidate: u32, position: u32, tie: u32 }
 
-pub spec fn has_application(listed: [Applicant], candidate: Int, position: Int) -> Bool {
-  any applicant in listed {
-    applicant.member == candidate and applicant.detail.position == position
+// An applicant who isn't lined up yet. The member is the candidate.
+type Request = Entry<Choice>
+data Choice { position: u32 }
+
+pub spec fn has_application(queue: [Applicant], candidate: Int, position: Int) -> Bool {
+  any applicant in queue {
+    applicant.candidate == candidate and applicant.position == position
   }
 }
 
-// They're the programme's applicants among the candidates from `first` up to `end`, and no others.
-pub spec fn are_applicants(
-  listed: [Applicant],
-  contest: Contest,
-  programme: Int,
-  first: Int,
-  end: Int,
-) -> Bool {
-  (every applicant in listed {
-    contest.applies(applicant.member, applicant.detail.position, programme)
+// They're all of the programme's applicants, and no others.
+pub spec fn are_applicants(queue: [Applicant], contest: Contest, programme: Int) -> Bool {
+  (every applicant in queue {
+    contest.applies(applicant.candidate, applicant.position, programme)
   })
-    and every candidate in max(first, 0)..min(end, contest.choices.size) {
+    and every candidate in 0..contest.choices.size {
       every position in 0..contest.choices[candidate].size {
         if contest.applies(candidate, position, programme) {
-          has_application(listed, candidate, position)
+          has_application(queue, candidate, position)
         }
       }
     }
 }
 
 spec fn is_queue(queue: [Applicant], contest: Contest, programme: Int) -> Bool {
-  are_applicants(queue, contest, programme, 0, contest.sheet.size) and every one in queue {
-    0 <= one.key <= queue[queue.size - 1].key and every other in queue {
-      (one.key < other.key) == contest.is_ahead(programme, one.member, other.member)
+  are_applicants(queue, contest, programme) and every one in queue {
+    one.tie <= queue[queue.size - 1].tie and every other in queue {
+      (one.tie < other.tie) == contest.is_ahead(programme, one.candidate, other.candidate)
     }
   }
 }
@@ -70,7 +66,7 @@ pub fn line_up_all(contest: Contest) -> List<List<Applicant>> {
     contest.programmes.map(programme => Roster.new(sheet, programme.combination, :candidates))
   shards = parallel.filled_by(shard_count, shard => {
     (first, end) = (sheet.size * shard / shard_count, sheet.size * (shard + 1) / shard_count)
-    list_applicants(contest, rosters, first, end)
+    list_requests(contest, rosters, first, end)
   })
 
   parallel.filled_by(rosters.size, at => {
@@ -80,43 +76,43 @@ pub fn line_up_all(contest: Contest) -> List<List<Applicant>> {
   })
 }
 
-// Lists each programme's applicants among a run of candidates, with the first words of their keys.
-fn list_applicants(
+// Lists each programme's requests from a run of candidates, with the first words of their keys.
+fn list_requests(
   contest: Contest,
   rosters: [Roster],
   first: Size,
   end: Size,
-) -> List<List<Applicant>> {
+) -> List<List<Request>> {
   proved require rosters.size == contest.programmes.size
     and every programme, roster in rosters { is_roster_of(roster, contest, programme) }
   claim result.size == rosters.size and every programme, listed in result {
-    have_keys(listed, rosters[programme]) and are_applicants(listed, contest, programme, first, end)
+    have_keys(listed, rosters[programme]) and are_requests(listed, contest, programme, first, end)
   }
 
-  var lists = List.filled(rosters.size, List<Applicant>())
+  var lists = List.filled(rosters.size, List<Request>())
   for candidate in first..end {
     invariant lists.size == rosters.size and every programme, listed in lists {
       have_keys(listed, rosters[programme])
-        and are_applicants(listed, contest, programme, first, candidate)
+        and are_requests(listed, contest, programme, first, candidate)
     }
 
     seat = contest.sheet.seat(candidate)
     for position, chosen in contest.choices[candidate] {
       invariant lists.size == rosters.size and every programme, listed in lists {
         have_keys(listed, rosters[programme])
-          and are_applicants(listed, contest, programme, first, candidate)
+          and are_requests(listed, contest, programme, first, candidate)
       }
 
       invariant every programme, listed in lists {
         every earlier in 0..position {
           if contest.applies(candidate, earlier, programme) {
-            has_application(listed, candidate, earlier)
+            has_request(listed, candidate, earlier)
           }
         }
       }
 
       if key_if_eligible(contest, seat, chosen, rosters[chosen]) is some(key) {
-        lists[chosen].push(Applicant {
+        lists[chosen].push(Request {
           key,
           member: u32(candidate),
           detail: Choice { position: u32(position) },
@@ -148,13 +144,13 @@ fn key_if_eligible(contest: Contest, seat: Seat, programme: Size, roster: Roster
 }
 
 fn line_up(
-  take listed: List<Applicant>,
+  take listed: List<Request>,
   roster: Roster,
   _contest: Contest,
   _programme: Size,
 ) -> List<Applicant> {
   proved require is_roster_of(roster, _contest, _programme) and have_keys(listed, roster)
-  proved require are_applicants(listed, _contest, _programme, 0, _contest.sheet.size)
+  proved require are_requests(listed, _contest, _programme, 0, _contest.sheet.size)
   claim is_queue(result, _contest, _programme)
 
   spec (was, order) = (listed, roster.order())
@@ -164,49 +160,49 @@ fn line_up(
   }
 
   ordering.arrange(edit listed, Tuning {}.few, roster)
-  number_ties(edit listed, roster)
-  proof order_changes_no_applicant(was, listed, _contest, _programme)
-  prove every one in listed {
-    every other in listed {
-      (order.merit(one.member) > order.merit(other.member))
-        == _contest.is_ahead(_programme, one.member, other.member)
+  queue = number_ties(listed, roster)
+  proof order_changes_no_applicant(was, listed, queue, _contest, _programme)
+  prove every one in queue {
+    every other in queue {
+      (order.merit(one.candidate) > order.merit(other.candidate))
+        == _contest.is_ahead(_programme, one.candidate, other.candidate)
     }
   } by {
     merit.merits_follow_the_rule(
       roster.sheet,
       roster.combination,
-      roster.sheet.scores_of(one.member),
-      roster.sheet.scores_of(other.member),
+      roster.sheet.scores_of(one.candidate),
+      roster.sheet.scores_of(other.candidate),
     )
   }
 
-  listed
+  queue
 }
 
-// Replaces each key with the number of its tie.
-fn number_ties(edit arranged: [Applicant], _roster: Roster) {
+fn number_ties(arranged: [Request], _roster: Roster) -> List<Applicant> {
   spec order = _roster.order()
   proved require is_arranged(arranged, order)
-  claim who(arranged) == who(old arranged)
-  claim every one in arranged {
-    0 <= one.key <= arranged[arranged.size - 1].key and every other in arranged {
-      (one.key < other.key) == (order.merit(one.member) > order.merit(other.member))
+  claim are_made_from(result, arranged)
+  claim every one in result {
+    one.tie <= result[result.size - 1].tie and every other in result {
+      (one.tie < other.tie) == (order.merit(one.candidate) > order.merit(other.candidate))
     }
   }
 
-  spec was = arranged
-  var tie = 0, last_key = 0
-  for at in 0..arranged.size {
-    invariant tie >= 0
-      and (at == 0 or (last_key == was[at - 1].key and tie == arranged[at - 1].key))
+  var queue = List<Applicant>(), tie: u32 = 0
+  queue.reserve_exact(arranged.size)
+  for at, request in arranged {
+    invariant are_made_from(queue, arranged[..at]) and (at == 0 or tie == queue[at - 1].tie)
     invariant every i in 0..at {
-      0 <= arranged[i].key <= tie and every j in 0..at {
-        (arranged[i].key < arranged[j].key)
-          == (order.merit(was[i].member) > order.merit(was[j].member))
+      queue[i].tie <= tie and every j in 0..at {
+        (queue[i].tie < queue[j].tie)
+          == (order.merit(arranged[i].member) > order.merit(arranged[j].member))
       }
     }
 
-    if at > 0 and arranged[at].key != last_key { tie += 1 }
-    last_key = replace(edit arranged[at].key, tie)
+    if at > 0 and request.key != arranged[at - 1].key { tie += 1 }
+    queue.push(Applicant { candidate: request.member, position: request.detail.position, tie })
   }
+
+  queue
 }

@@ -9,9 +9,7 @@ spec fn is_from_queue(
   queues: [List<Applicant>],
 ) -> Bool {
   own.programme < queues.size and any applicant in queues[own.programme] {
-    applicant.member == candidate
-      and applicant.detail.position == position
-      and applicant.key == own.tie
+    applicant.candidate == candidate and applicant.position == position and applicant.tie == own.tie
   }
 }
 
@@ -29,7 +27,7 @@ spec fn are_from_queues(
 
 spec fn has_everyone_in(queue: [Applicant], lists: [Applications]) -> Bool {
   every applicant in queue {
-    application_at(lists, applicant.member, applicant.detail.position) is not none
+    application_at(lists, applicant.candidate, applicant.position) is not none
   }
 }
 
