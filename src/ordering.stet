@@ -22,7 +22,9 @@ pub spec fn is_arranged<D: Plain + Equal>(entries: [Entry<D>], order: Order) -> 
     }
 }
 
-// The entries have the first words of their keys. If there are more, those keys are replaced.
+// Puts the best first. The entries come with the first words of their keys. If keys have more
+// words, each `key` is then only good for `end_of_tie`: neighbors have the same one just if they're
+// tied.
 pub inline fn arrange<D: Plain + Equal>(edit crowd: [Entry<D>], few: Size, keyed: any Keyed) {
   spec order = keyed.order()
   proved require order.is_keyed() and have_word(crowd, 0, order)
@@ -30,7 +32,12 @@ pub inline fn arrange<D: Plain + Equal>(edit crowd: [Entry<D>], few: Size, keyed
   claim if order.words == 1 { have_word(crowd, 0, order) and descend(crowd) }
 
   var dealer = Dealer<D> { few, spare: [], next: [] }
-  dealer.arrange_from(edit crowd, 0, keyed)
+  dealer.arrange(edit crowd)
+  if keyed.word_count() == 1 {
+    proof last_word_settles_it(crowd, 0, order)
+  } else {
+    _ = dealer.break_ties(edit crowd, 0, 0, keyed)
+  }
 }
 
 // Returns where the run of equal keys that starts at `first` ends.
@@ -116,24 +123,29 @@ inline fn arrange_few<D: Plain + Equal>(edit crowd: [Entry<D>]) {
   }
 }
 
-// Arranges entries that have that word of their keys, and then each tie by its later words.
-fn Dealer.arrange_from(edit self, edit crowd: [Entry<D>], word: Size, keyed: any Keyed) {
+// Takes entries that are in the order of that word of their keys, and arranges each tie by the
+// later words. The full ties get keys from `last + 1` up. Returns the last of those.
+fn Dealer.break_ties(
+  edit self,
+  edit crowd: [Entry<D>],
+  word: Size,
+  last: Int,
+  keyed: any Keyed,
+) -> Int {
   spec order = keyed.order()
-  proved require order.is_keyed() and have_word(crowd, word, order)
+  proved require order.is_keyed() and have_word(crowd, word, order) and descend(crowd)
   claim is_arranged(crowd, order) and is_permutation(who(crowd), who(old crowd))
-  claim if word + 1 == order.words { have_word(crowd, word, order) and descend(crowd) }
+  claim crowd.is_empty() or (crowd[0].key == last + 1 and crowd[crowd.size - 1].key == result)
 
-  @arrange(edit crowd)
-  if word + 1 == keyed.word_count() {
-    proof last_word_settles_it(crowd, word, order)
-    return
-  }
-
-  // Each full tie gets a number of its own as its key.
   spec sorted = crowd
-  var first: Size = 0, number = 0
+  var first: Size = 0, number = last
   while first < crowd.size {
-    invariant is_arranged(crowd[..first], order) and (first == 0 or crowd[first - 1].key == number)
+    invariant is_arranged(crowd[..first], order)
+    invariant if first == 0 {
+      number == last
+    } else {
+      crowd[0].key == last + 1 and crowd[first - 1].key == number
+    }
 
     end = end_of_tie(crowd, first)
     spec was = crowd
@@ -142,10 +154,11 @@ fn Dealer.arrange_from(edit self, edit crowd: [Entry<D>], word: Size, keyed: any
     proof tie_is_in_place(was, crowd, first, end, order)
     first = end
   }
+
+  number
 }
 
-// Arranges entries that are tied before that word, and numbers their ties from `last + 1`. Returns
-// the last number.
+// The same, for entries that are all tied before that word.
 fn Dealer.break_tie(
   edit self,
   edit tie: [Entry<D>],
@@ -155,33 +168,23 @@ fn Dealer.break_tie(
 ) -> Int {
   spec order = keyed.order()
   proved require order.is_keyed()
-    and word < order.words
+    and word <= order.words
     and tie.size > 0
     and are_tied_before(tie, word, order)
   claim is_arranged(tie, order) and is_permutation(who(tie), who(old tie))
   claim tie[0].key == last + 1 and tie[tie.size - 1].key == result
 
-  if tie.size > 1 {
-    for at in 0..tie.size { tie[at].key = keyed.key(tie[at].member, word) }
+  if tie.size == 1 or word == keyed.word_count() {
+    proof if tie.size > 1 { no_word_is_left(tie, order) }
+    for at in 0..tie.size { tie[at].key = last + 1 }
 
     prove who(tie) == who(old tie)
-    @arrange_from(edit tie, word, keyed)
+    return last + 1
   }
 
-  spec arranged = tie
-  var number = last + 1, last_key = replace(edit tie[0].key, number)
-  for at in 1..tie.size {
-    invariant last_key == arranged[at - 1].key
-      and tie[at - 1].key == number
-      and tie[0].key == last + 1
-    invariant every i in 1..at {
-      (tie[i - 1].key == tie[i].key) == (arranged[i - 1].key == arranged[i].key)
-    }
+  for at in 0..tie.size { tie[at].key = keyed.key(tie[at].member, word) }
 
-    number += Int(tie[at].key != last_key)
-    last_key = replace(edit tie[at].key, number)
-  }
-
-  prove who(tie) == who(arranged)
-  number
+  prove who(tie) == who(old tie)
+  @arrange(edit tie)
+  @break_ties(edit tie, word, last, keyed)
 }

@@ -43,6 +43,13 @@ spec fn are_tied_before<D: Plain + Equal>(entries: [Entry<D>], word: Int, order:
   }
 }
 
+proof fn no_word_is_left<D: Plain + Equal>(tie: [Entry<D>], order: Order) {
+  require order.is_keyed(), are_tied_before(tie, order.words, order)
+  claim every a in tie {
+    every b in tie { order.merit(a.member) == order.merit(b.member) }
+  }
+}
+
 spec fn is_ahead_of_rest<D: Plain + Equal>(crowd: [Entry<D>], end: Int, order: Order) -> Bool {
   0 <= end <= crowd.size and every j in end..crowd.size {
     every i in 0..end { order.merit(crowd[i].member) > order.merit(crowd[j].member) }
