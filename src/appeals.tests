@@ -3,7 +3,7 @@ import ./scores_file
 
 fn mistake_in(text: Str) -> Text {
   scores = scores_file.parse("id,province,math\n01,north,5\n")
-  _ = parse_all(text, scores) catch e { return "{e.line else 0}: {e.message}" }
+  _ = parse_all(text, scores) catch e { return input.numbered(e) }
   "none"
 }
 

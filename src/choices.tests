@@ -12,7 +12,7 @@ fn read_for(ids: [Str], text: Str) -> Text {
     [none],
   )
 
-  lists = parse_all(text, scores, programmes) catch e { return "{e.line else 0}: {e.message}" }
+  lists = parse_all(text, scores, programmes) catch e { return input.numbered(e) }
   lists.map(list => list.map(number => programmes[number].name).join(";")).join("|")
 }
 

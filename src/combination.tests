@@ -16,9 +16,7 @@ fn totals(definition: Str) -> List<Int?> {
 }
 
 fn mistake_in(text: Str) -> Text {
-  _ = parse_all(text, scores_file.parse(scores_text)) catch e {
-    return "{e.line else 0}: {e.message}"
-  }
+  _ = parse_all(text, scores_file.parse(scores_text)) catch e { return input.numbered(e) }
 
   "none"
 }

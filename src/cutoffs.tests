@@ -1,7 +1,5 @@
-import ./appeals
 import ./model { Candidate, Province, Rule }
 import ./narrowing
-import ./plain { Exam }
 import ./samples
 import ./scores_file
 import ./tuning { GridUse }
@@ -98,10 +96,8 @@ test "cutoffs are the plain version's, however the work is divided" (
   is_provincial: Bool,
 ) {
   files = samples.files(seed, size)
-  var sheet = scores_file.parse(files.scores, files.scores.size / (pieces % 50 + 1))
-  appeals.apply([appeals.parse_all(files.appeals, sheet)], edit sheet)
-  var exam = Exam.parse(files.scores)
-  exam.correct(files.appeals)
+  (sheet, exam) =
+    (files.appealed_sheet(files.scores.size / (pieces % 50 + 1)), files.appealed_exam())
 
   province: Str? = if is_provincial { exam.candidates.last()?.province } else { none }
   all_places: List<Places> = [size, 0, 1, 2, size / 3, size / 3, size / 2, 7]

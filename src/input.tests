@@ -1,3 +1,7 @@
+// Gives a mistake after its line number, or after 0 if it has none. The tests of every reader use
+// it.
+pub fn numbered(mistake: Mistake) -> Text { "{mistake.line else 0}: {mistake.message}" }
+
 fn mistake_in(field: Str) -> Text {
   _ = name(field, "name", 1) catch e { return e.message }
   "none"

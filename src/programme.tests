@@ -6,9 +6,7 @@ const header = "programme,combination,places,floor,province\n"
 fn read_file(text: Str) -> Text {
   scores = scores_file.parse("id,province,math\n01,north,5\n02,Huế,6\n")
   combinations = combination.parse_all("A = math\nB = 2*math\n", scores)
-  programmes = parse_all(text, scores, combinations, [10_000]) catch e {
-    return "{e.line else 0}: {e.message}"
-  }
+  programmes = parse_all(text, scores, combinations, [10_000]) catch e { return input.numbered(e) }
 
   programmes.map(read => describe(read, scores)).join("; ")
 }

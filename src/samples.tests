@@ -1,11 +1,28 @@
 // Makes up the files of small exams, in all the shapes that the fast code treats differently.
 import random { Rng }
+import ./appeals
 import ./model
 import ./numbers { Thousandths }
 import ./plain { Exam }
 import ./reader { Score }
+import ./scores_file
+import ./sheet { Sheet }
 
 pub data Files { scores: Text, combinations: Text, appeals: Text }
+
+// The exam after its appeals, as the plain version has it.
+pub fn Files.appealed_exam(self) -> Exam {
+  var exam = Exam.parse(@scores)
+  exam.correct(@appeals)
+  exam
+}
+
+// The same, as the program has it.
+pub fn Files.appealed_sheet(self, piece_bytes: Size) -> Sheet {
+  var sheet = scores_file.parse(@scores, piece_bytes)
+  appeals.apply([appeals.parse_all(@appeals, sheet)], edit sheet)
+  sheet
+}
 
 const subjects: List<Text> = ["math", "art", "music", "sport", "latin"]
 

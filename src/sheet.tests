@@ -6,36 +6,38 @@ import ./reader { Score }
 import ./samples
 import ./scores_file
 
-fn Sheet.candidates(self) -> List<Candidate> {
-  @blocks.flat_map(block => List.filled_by(block.size, row => Candidate {
+// Returns what the sheet holds, in the plain version's form.
+pub fn candidates_of(sheet: Sheet) -> List<Candidate> {
+  sheet.blocks.flat_map(block => List.filled_by(block.size, row => Candidate {
     id: block.ids.text(row).utf8_lossy(),
-    province: @provinces[block.province(row)],
-    scores: List.filled_by(@subjects.size, subject => {
+    province: sheet.provinces[block.province(row)],
+    scores: List.filled_by(sheet.subjects.size, subject => {
       block.value(subject, row).map(score => Thousandths(score))
     }),
   }))
 }
 
-fn Sheet.ids(self) -> List<Text> { @candidates().map(candidate => candidate.id) }
+pub fn ids_of(sheet: Sheet) -> List<Text> { candidates_of(sheet).map(candidate => candidate.id) }
 
-fn Sheet.scores(self, subject: Size) -> List<Score> {
-  @candidates().map(candidate => candidate.scores[subject])
+pub fn column_of(sheet: Sheet, subject: Size) -> List<Score> {
+  candidates_of(sheet).map(candidate => candidate.scores[subject])
 }
 
 // Returns the mistake in a file, after its line number.
 fn mistake_in(text: [u8], piece_bytes: Size = 100) -> Text {
-  _ = scores_file.parse(text, piece_bytes) catch e { return "{e.line else 0}: {e.message}" }
+  _ = scores_file.parse(text, piece_bytes) catch e { return input.numbered(e) }
   "none"
 }
 
 test "a file is read the same way however it's divided among threads" {
   text = "id,province,math,art\n07,Huế,7.5,\n7,Hà Nội,0,10\n8,Huế,,\n9,Cà Mau,1.125,2\n"
   sheet = scores_file.parse(text, each(0..80))
-  expect sheet.subjects == ["math", "art"] and sheet.ids() == ["07", "7", "8", "9"]
+  expect sheet.subjects == ["math", "art"] and ids_of(sheet) == ["07", "7", "8", "9"]
   expect sheet.provinces.sorted() == ["Cà Mau", "Huế", "Hà Nội"]
-  expect sheet.candidates().map(candidate => candidate.province)
+  expect candidates_of(sheet).map(candidate => candidate.province)
     == ["Huế", "Hà Nội", "Huế", "Cà Mau"]
-  expect sheet.scores(0) == [7500, 0, none, 1125] and sheet.scores(1) == [none, 10_000, none, 2000]
+  expect column_of(sheet, 0) == [7500, 0, none, 1125]
+    and column_of(sheet, 1) == [none, 10_000, none, 2000]
   expect sheet.spreads.map(spread => spread.highest) == [7500, 10_000]
 }
 
@@ -43,8 +45,8 @@ test "a byte-order mark, CR LF, spaces and blank lines are accepted" {
   sheet = scores_file.parse(
     "\u{feff}id, province, math\r\n a , north , 1 \r\n\r\nb,north, \r\nc,north,2\n "
   )
-  expect sheet.ids() == ["a", "b", "c"] and sheet.provinces == ["north"]
-  expect sheet.scores(0) == [1000, none, 2000]
+  expect ids_of(sheet) == ["a", "b", "c"] and sheet.provinces == ["north"]
+  expect column_of(sheet, 0) == [1000, none, 2000]
 }
 
 expect scores_file.parse("id,province,math\n").size == 0
@@ -77,14 +79,13 @@ test "a sheet holds what the plain version reads, before and after appeals" (
   piece_bytes: u16,
 ) {
   files = samples.files(seed, Int(size) * 2)
-  var sheet = scores_file.parse(files.scores, piece_bytes % 4000), exam = Exam.parse(files.scores)
-  expect sheet.candidates() == exam.candidates
-  appeals.apply([appeals.parse_all(files.appeals, sheet)], edit sheet)
-  exam.correct(files.appeals)
-  expect sheet.candidates() == exam.candidates
+  as_read = scores_file.parse(files.scores, piece_bytes % 4000)
+  expect candidates_of(as_read) == Exam.parse(files.scores).candidates
+  sheet = files.appealed_sheet(piece_bytes % 4000)
+  expect candidates_of(sheet) == files.appealed_exam().candidates
   for subject, spread in sheet.spreads {
-    expect sheet.scores(subject).all(score => (score else 0) <= spread.highest)
-    expect sheet.scores(subject).all(score => (score else 0) % spread.unit == 0)
+    expect column_of(sheet, subject).all(score => (score else 0) <= spread.highest)
+    expect column_of(sheet, subject).all(score => (score else 0) % spread.unit == 0)
   }
 }
 
@@ -94,7 +95,7 @@ test "re-marking every paper gives the new scores, in any order and whatever cam
   piece_bytes: u16,
 ) {
   var sheet = scores_file.parse(samples.files(seed, size).scores, piece_bytes % 4000)
-  var expected = sheet.candidates(), rounds = List<List<Appeal>>(), rng = random.new(seed)
+  var expected = candidates_of(sheet), rounds = List<List<Appeal>>(), rng = random.new(seed)
   for _ in 0..3 {
     var lines = List<Text>()
     for at, other in Exam.parse(samples.files(rng.below(1 << 40), size).scores).candidates {
@@ -110,7 +111,7 @@ test "re-marking every paper gives the new scores, in any order and whatever cam
   }
 
   appeals.apply(rounds, edit sheet)
-  expect sheet.candidates() == expected
+  expect candidates_of(sheet) == expected
 }
 
 const damage: [u8] = [',', '\n', '\r', ' ', '"', '.', '0', '3', 'x', 0, 0x7f, 0xff]
@@ -128,11 +129,11 @@ test "a damaged file is read or refused as the plain version does it" (
   }
 
   exam = Exam.parse(text) catch e {
-    expect mistake_in(text, piece_bytes % 1000) == "{e.line else 0}: {e.message}"
+    expect mistake_in(text, piece_bytes % 1000) == input.numbered(e)
     return
   }
 
-  expect scores_file.parse(text, piece_bytes % 1000).candidates() == exam.candidates
+  expect candidates_of(scores_file.parse(text, piece_bytes % 1000)) == exam.candidates
 }
 
 // Draws some scores, and adds a line anywhere below their header. Returns those, and its number.
@@ -158,13 +159,13 @@ test "a header is refused on any later line, whatever follows its province" (
 test "a line that's only like a header is a candidate's" (seed: Int, size: u8, piece_bytes: u16) {
   start = each("id,Hue", "x,province", "province,id", "ID,province", "id,Province", "id,provinces")
   (text, _) = with_line("{start},1,2,3,4,5", seed, size % 64)
-  expect scores_file.parse(text, piece_bytes % 1000).candidates() == Exam.parse(text).candidates
+  expect candidates_of(scores_file.parse(text, piece_bytes % 1000)) == Exam.parse(text).candidates
 }
 
 test "of several repeated ids, the one that's repeated first is reported" (ids: List<u8>) {
   text = "id,province,math\n" + ids.map(id => "{id % 32},n,1\n").join("")
   _ = Exam.parse(text) catch e {
-    expect mistake_in(text, 10) == "0: {e.message}"
+    expect mistake_in(text, 10) == input.numbered(e)
     return
   }
 
@@ -179,16 +180,16 @@ test "an id that only looks like the next number is kept as it is" {
   ids = List.filled_by(9, at => if at == 5 { copy odd_one } else { at.zero_pad(width) })
   text = "id,province,math\n" + ids.map(id => "{id},north,1.25\n").join("")
   exam = Exam.parse(text) catch e {
-    expect mistake_in(text, 1000) == "0: {e.message}"
+    expect mistake_in(text, 1000) == input.numbered(e)
     return
   }
 
-  expect scores_file.parse(text).candidates() == exam.candidates
+  expect candidates_of(scores_file.parse(text)) == exam.candidates
 }
 
 test "the sample may have more provinces than there are codes" {
   text = "id,province,math\n" + List.filled_by(12_000, at => "{at},P{at % 300},1\n").join("")
-  expect scores_file.parse(text, text.size).candidates() == Exam.parse(text).candidates
+  expect candidates_of(scores_file.parse(text, text.size)) == Exam.parse(text).candidates
 }
 
 test "after merges, a sheet holds what the plain version does, and lists each province once" (
@@ -202,7 +203,7 @@ test "after merges, a sheet holds what the plain version does, and lists each pr
   drawn = samples.merges(edit rng, exam)
   Merges.parse(drawn.map(merge => "{merge.0}={merge.1}")).apply(edit sheet)
   exam.merge(drawn)
-  expect sheet.candidates() == exam.candidates
+  expect candidates_of(sheet) == exam.candidates
   expect sheet.provinces.sorted()
     == Set.of(exam.candidates.map(candidate => candidate.province)).keys().sorted()
 }
@@ -214,7 +215,7 @@ test "a merge may leave more provinces than there are codes, or just few enough"
   var sheet = scores_file.parse(text, each(500, text.size)), exam = Exam.parse(text)
   Merges.parse(drawn.map(merge => "{merge.0}={merge.1}")).apply(edit sheet)
   exam.merge(drawn)
-  expect sheet.candidates() == exam.candidates and sheet.provinces.size == left
+  expect candidates_of(sheet) == exam.candidates and sheet.provinces.size == left
   expect sheet.blocks.all(block => block.provinces_are_below(left))
 }
 

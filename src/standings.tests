@@ -1,5 +1,4 @@
 import random
-import ./appeals
 import ./plain { Exam }
 import ./samples
 import ./scores_file
@@ -24,10 +23,8 @@ test "the standings are the plain version's, however the work is divided" (
   grids: GridUse,
 ) {
   files = samples.files(seed, size)
-  var sheet = scores_file.parse(files.scores, files.scores.size / (pieces % 50 + 1))
-  appeals.apply([appeals.parse_all(files.appeals, sheet)], edit sheet)
-  var exam = Exam.parse(files.scores)
-  exam.correct(files.appeals)
+  (sheet, exam) =
+    (files.appealed_sheet(files.scores.size / (pieces % 50 + 1)), files.appealed_exam())
   tuning = Tuning { shard_size: 40, grids }
   expect table_text(sheet, files.combinations, tuning) == exam.standings(files.combinations)
 }

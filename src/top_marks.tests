@@ -1,6 +1,4 @@
 import random
-import ./appeals
-import ./plain { Exam }
 import ./samples
 import ./scores_file
 
@@ -36,9 +34,7 @@ test "the plain version names the same score, however the scores are divided" (
   piece_bytes: u16,
 ) {
   files = samples.files(seed, size)
-  var sheet = scores_file.parse(files.scores, piece_bytes % 1000), exam = Exam.parse(files.scores)
-  appeals.apply([appeals.parse_all(files.appeals, sheet)], edit sheet)
-  exam.correct(files.appeals)
+  (sheet, exam) = (files.appealed_sheet(piece_bytes % 1000), files.appealed_exam())
   var rng = random.new(seed)
   marks = samples.top_marks(edit rng, exam)
   expect first_above(sheet, marks).map(excess => excess.describe(sheet)) == exam.first_above(marks)
