@@ -1,4 +1,8 @@
+import random
+import ./plain { Exam }
+import ./samples
 import ./scores_file
+import ./sheet { candidates_of }
 
 const scores = "id,province,math\n001,Hanoi,9\n002,Ha Tay,8\n003,Huế,7\n"
 
@@ -71,4 +75,31 @@ test "nor can two new names, or the same accents typed in two ways" {
 test "a province can be respelled, and accents still tell two apart" {
   expect provinces_after("Hanoi=Ha Noi|Ha Tay=Ha Noi") == "Ha Noi|Huế"
   expect provinces_after("Ha Tay=Hue") == "Hanoi|Hue|Huế"
+}
+
+test "after merges, a sheet holds what the plain version does, and lists each province once" (
+  seed: Int,
+  size: u8,
+  piece_bytes: u16,
+) {
+  files = samples.files(seed, Int(size) * 2)
+  var sheet = scores_file.parse(files.scores, piece_bytes % 4000), exam = Exam.parse(files.scores)
+  var rng = random.new(seed)
+  drawn = samples.merges(edit rng, exam)
+  Merges.parse(drawn.map(merge => "{merge.0}={merge.1}")).apply(edit sheet)
+  exam.merge(drawn)
+  expect candidates_of(sheet) == exam.candidates
+  expect sheet.provinces.sorted()
+    == Set.of(exam.candidates.map(candidate => candidate.province)).keys().sorted()
+}
+
+test "a merge may leave more provinces than there are codes, or just few enough" {
+  text = "id,province,math\n" + List.filled_by(900, at => "{at},P{at % 300},{at}\n").join("")
+  (left, first) = (each(1, 253, 254, 255, 256, 299), each(0, 1))
+  drawn = List.filled_by(300 - left, at => ("P{first + at}", "P{(first + 299) % 300}"))
+  var sheet = scores_file.parse(text, each(500, text.size)), exam = Exam.parse(text)
+  Merges.parse(drawn.map(merge => "{merge.0}={merge.1}")).apply(edit sheet)
+  exam.merge(drawn)
+  expect candidates_of(sheet) == exam.candidates and sheet.provinces.size == left
+  expect sheet.blocks.all(block => block.provinces_are_below(left))
 }
