@@ -1,14 +1,14 @@
 // These tests run the real main on a simulated machine.
 import file_details
-import random
+import random { Rng }
 import server/scenarios {
   CommandResult, check_all_or_nothing, main_host, read_file, run_command, write_file,
 }
 import ./model
 import ./numbers { Thousandths }
-import ./plain { Exam }
+import ./plain { Admitted, Exam }
 import ./reader { Score }
-import ./samples
+import ./samples { Files }
 
 const example_scores: [u8] = embed "../examples/scores.csv"
 const example_combinations: [u8] = embed "../examples/combinations.txt"
@@ -28,6 +28,7 @@ const example_standings = """
 
 const admit_command = "admit scores rules programmes choices"
 
+// Runs a scene on a machine that has the files in examples/. The combinations are in `rules`.
 fn with_tool(scene: fn()) {
   scenarios.run(main, autostart: false, () => {
     write_file("scores", example_scores)
@@ -37,6 +38,24 @@ fn with_tool(scene: fn()) {
     write_file("choices", example_choices)
     scene()
   })
+}
+
+// The same, with a drawn exam's scores, combinations and appeals.
+fn with_drawn(files: Files, scene: fn()) {
+  with_tool(() => {
+    write_file("scores", files.scores)
+    write_file("rules", files.combinations)
+    write_file("appeals", files.appeals)
+    scene()
+  })
+}
+
+// Draws and writes some programmes and choices. Returns what the plain version makes of them.
+fn write_drawn_choices(edit rng: Rng, exam: Exam, rules: Str) -> Admitted {
+  (programmes, lists) = samples.programmes_and_choices(edit rng, exam, rules)
+  write_file("programmes", programmes)
+  write_file("choices", lists)
+  exam.admit(rules, programmes, lists)
 }
 
 fn refused(exit_code: Int, message: Str) -> CommandResult {
@@ -85,12 +104,8 @@ test "appeals move the standings and the cutoffs" with scenarios {
 
 test "the results are the plain version's" (seed: Int, size: u8) with scenarios {
   files = samples.files(seed, size)
-  var exam = Exam.parse(files.scores)
-  exam.correct(files.appeals)
-  with_tool(() => {
-    write_file("scores", files.scores)
-    write_file("rules", files.combinations)
-    write_file("appeals", files.appeals)
+  exam = files.appealed_exam()
+  with_drawn(files, () => {
     expect run_command("standings scores rules --appeals appeals")
       == CommandResult { stdout: exam.standings(files.combinations) }
     expect run_command("cutoffs scores rules --appeals appeals --places 40 --places 3")
@@ -116,10 +131,7 @@ test "rounds of appeals give what their lines would in one file" (seed: Int, siz
     with scenarios {
   files = samples.files(seed, size)
   command = each("standings scores rules", "cutoffs scores rules --places 3")
-  with_tool(() => {
-    write_file("scores", files.scores)
-    write_file("rules", files.combinations)
-    write_file("appeals", files.appeals)
+  with_drawn(files, () => {
     ended = run_command(command + write_rounds(files.appeals, 2 + rounds % 4))
     expect ended.exit_code == 0 and ended == run_command("{command} --appeals appeals")
   })
@@ -365,8 +377,8 @@ test "a wrong --top-mark ends the run with 2, whatever the scores are" with scen
 test "top marks refuse just what the plain version does, and change no result" (seed: Int, size: u8)
     with scenarios {
   files = samples.files(seed, size)
-  var exam = Exam.parse(files.scores), rng = random.new(seed)
-  exam.correct(files.appeals)
+  exam = files.appealed_exam()
+  var rng = random.new(seed)
 
   // Any subject that has no mark of its own may get one of the others, as the general mark.
   var marks = samples.top_marks(edit rng, exam), options = List<Text>()
@@ -381,9 +393,7 @@ test "top marks refuse just what the plain version does, and change no result" (
   }
 
   rng.shuffle(edit options)
-  with_tool(() => {
-    write_file("scores", files.scores)
-    write_file("rules", files.combinations)
+  with_drawn(files, () => {
     command = each("standings scores rules", "cutoffs scores rules --places 3")
       + write_rounds(files.appeals, 2)
     ended = run_command("{command} {options.join(" ")}")
@@ -728,9 +738,7 @@ test "a floor is refused just if it's above the top total, and otherwise nothing
 
   choices = "id,choices\n" + exam.candidates.map(candidate => "{candidate.id},P0\n").join("")
   admitted = exam.admit(files.combinations, offered, choices).by_candidate
-  with_tool(() => {
-    write_file("scores", files.scores)
-    write_file("rules", files.combinations)
+  with_drawn(files, () => {
     write_file("programmes", offered)
     write_file("choices", choices)
     expect run_command(admit_command + options) == (refusal else CommandResult { stdout: admitted })
@@ -750,24 +758,12 @@ test "the programmes and the choices have to be there, and can't be the --out" w
   })
 }
 
-// Writes a drawn exam's files, and returns what the plain version makes of them.
-fn write_drawn_admission(seed: Int, size: u8) -> plain.Admitted {
-  files = samples.files(seed, size)
-  var exam = Exam.parse(files.scores), rng = random.new(seed)
-  exam.correct(files.appeals)
-  (programmes, lists) = samples.programmes_and_choices(edit rng, exam, files.combinations)
-  write_file("scores", files.scores)
-  write_file("rules", files.combinations)
-  write_file("appeals", files.appeals)
-  write_file("programmes", programmes)
-  write_file("choices", lists)
-  exam.admit(files.combinations, programmes, lists)
-}
-
 test "the admissions are the plain version's" (seed: Int, size: u8) with scenarios {
   command = "{admit_command} --appeals appeals"
-  with_tool(() => {
-    expected = write_drawn_admission(seed, size)
+  files = samples.files(seed, size)
+  var rng = random.new(seed)
+  with_drawn(files, () => {
+    expected = write_drawn_choices(edit rng, files.appealed_exam(), files.combinations)
     expect run_command(command) == CommandResult { stdout: expected.by_candidate }
     expect run_command("{command} --by-programme")
       == CommandResult { stdout: expected.by_programme }
@@ -776,9 +772,10 @@ test "the admissions are the plain version's" (seed: Int, size: u8) with scenari
 
 test "the order of the lines never changes who gets what" (seed: Int, size: u8) with scenarios {
   command = "{admit_command} --appeals appeals"
+  files = samples.files(seed, size)
   var rng = random.new(seed)
-  with_tool(() => {
-    expected = write_drawn_admission(seed, size)
+  with_drawn(files, () => {
+    expected = write_drawn_choices(edit rng, files.appealed_exam(), files.combinations)
     for file in ["scores", "programmes", "choices"] {
       text = read_file(file) else panic("it was just written")
       var lines = text.lines()
@@ -972,27 +969,19 @@ test "a merge doesn't mend scores that have one province in two spellings" with 
   })
 }
 
-// Writes a drawn exam's files, and draws some merges. Returns the exam as it stands after those and
-// its appeals, its combinations, and the options for the merges.
-fn write_drawn_merges(seed: Int, size: u8) -> (Exam, Text, Text) {
-  files = samples.files(seed, size)
-  var exam = Exam.parse(files.scores), rng = random.new(seed)
+// Draws some merges, makes them in the exam, and returns the options that state them.
+fn merge_some(edit rng: Rng, edit exam: Exam) -> Text {
   drawn = samples.merges(edit rng, exam)
-  exam.correct(files.appeals)
   exam.merge(drawn)
-  write_file("scores", files.scores)
-  write_file("rules", files.combinations)
-  write_file("appeals", files.appeals)
-  options = drawn.map(merge => "--merge-province '{merge.0}={merge.1}'").join(" ")
-  (exam, files.combinations, options)
+  drawn.map(merge => "--merge-province '{merge.0}={merge.1}'").join(" ")
 }
 
 test "after merges, every command's results are the plain version's" (seed: Int, size: u8)
     with scenarios {
-  var rng = random.new(seed)
-  with_tool(() => {
-    (exam, rules, merging) = write_drawn_merges(seed, size)
-    options = "--appeals appeals {merging}"
+  files = samples.files(seed, size)
+  var exam = files.appealed_exam(), rng = random.new(seed)
+  (rules, options) = (files.combinations, "--appeals appeals {merge_some(edit rng, edit exam)}")
+  with_drawn(files, () => {
     expect run_command("standings scores rules {options}")
       == CommandResult { stdout: exam.standings(rules) }
 
@@ -1002,10 +991,7 @@ test "after merges, every command's results are the plain version's" (seed: Int,
       ) == CommandResult { stdout: cutoffs.header + exam.cutoffs(rules, someone.province, [3]) }
     }
 
-    (programmes, lists) = samples.programmes_and_choices(edit rng, exam, rules)
-    write_file("programmes", programmes)
-    write_file("choices", lists)
-    expected = exam.admit(rules, programmes, lists)
+    expected = write_drawn_choices(edit rng, exam, rules)
     expect run_command("{admit_command} {options}")
       == CommandResult { stdout: expected.by_candidate }
     expect run_command("{admit_command} --by-programme {options}")
@@ -1024,8 +1010,10 @@ fn national_cells(table: Str) -> List<Text> {
 test "merges change no total, national rank or national cutoff" (seed: Int, size: u8)
     with scenarios {
   (ranks, cutoff) = ("standings scores rules", "cutoffs scores rules --places 3")
-  with_tool(() => {
-    (_, _, merging) = write_drawn_merges(seed, size)
+  files = samples.files(seed, size)
+  var exam = Exam.parse(files.scores), rng = random.new(seed)
+  merging = merge_some(edit rng, edit exam)
+  with_drawn(files, () => {
     ended = run_command("{ranks} {merging}")
     expect ended.exit_code == 0
     expect national_cells(ended.stdout) == national_cells(run_command(ranks).stdout)
