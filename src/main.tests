@@ -102,7 +102,7 @@ test "appeals move the standings and the cutoffs" with scenarios {
   })
 }
 
-test "the results are the plain version's" (seed: Int, size: u8) with scenarios {
+test "the standings and the cutoffs are the plain version's" (seed: Int, size: u8) with scenarios {
   files = samples.files(seed, size)
   exam = files.appealed_exam()
   with_drawn(files, () => {
@@ -148,7 +148,7 @@ test "the last round to appeal a score stands" with scenarios {
   })
 }
 
-test "each round is named for its own trouble, and can't be the --out" with scenarios {
+test "a refusal names its own round of appeals, and no round can be the --out" with scenarios {
   rounds = each("--appeals round --appeals appeals", "--appeals appeals --appeals round")
   command = "standings scores rules {rounds}"
   with_tool(() => {
@@ -312,7 +312,8 @@ test "wherever a file is cut, no part of a line is ranked" with scenarios {
   })
 }
 
-test "nor is it when the scores are read in pieces" with scenarios {
+test "no part of a line is ranked when scores that were cut short are read in pieces"
+    with scenarios {
   scores = List.filled_by(70, at => "{at.zero_pad(2000)},Hue,9.25\r\n").join("")
   text = "id,province,math\n{scores} \n"
   with_tool(() => {
@@ -341,7 +342,8 @@ test "a score above its top mark is refused, unless an appeal puts it right" wit
   })
 }
 
-test "so is one outside the --province, in a subject that no combination uses" with scenarios {
+test "a top mark applies outside the --province, and in a subject that no combination uses"
+    with scenarios {
   with_tool(() => {
     write_file("rules", "A = math + physics; math\n")
     write_file("scores", three_scores)
@@ -354,7 +356,7 @@ test "so is one outside the --province, in a subject that no combination uses" w
   })
 }
 
-test "a score above its top mark is blamed on the line that it stands by" with scenarios {
+test "a score above its top mark is blamed on its last appeal" with scenarios {
   with_tool(() => {
     write_file("first", "id,subject,score\n002,math,11\n")
     write_file("second", "id,subject,score\n002,math,12\n002,math,13\n002,physics,1\n003,math,1\n")
@@ -685,7 +687,8 @@ test "a floor above the sum of the top marks is refused" with scenarios {
   })
 }
 
-test "only the subjects that are added count, and each has to have a top mark" with scenarios {
+test "a floor is checked against the added subjects' top marks, if they all have one"
+    with scenarios {
   command = "{admit_command} --top-mark english=100 --top-mark math=10"
   offered = programmes_header + "Law,D,2,160,\nMedicine,A,1,185,\nTeaching,D,1,,\n"
   with_tool(() => {
@@ -872,7 +875,7 @@ test "--province takes the names as they stand after merging" with scenarios {
   })
 }
 
-test "so does a programme's province" with scenarios {
+test "a programme's province is named as it stands after merging" with scenarios {
   with_old_borders(() => {
     expect run_command("{admit_command} {into_hanoi}") == CommandResult {
       stdout: """

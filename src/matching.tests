@@ -16,7 +16,9 @@ test "of two outcomes that keep the rules, the candidates get the one that they 
   expect keeps_the_rules([1, 1], lists, offers) and settle(lists, offers) == [0, 0]
 }
 
-// The ticket's first three rules, by counting.
+// Checks by counting that each candidate is eligible for what they got, that fewer are strictly
+// ahead of them in it than it has places, and that no choice that they'd prefer has such room for
+// them.
 fn keeps_the_rules(outcome: [Int], lists: [Applications], offers: [Offer]) -> Bool {
   admitted =
     List.filled_by(lists.size, who => lists[who].get(outcome[who]) else none).filter_map(got => got)

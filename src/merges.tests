@@ -67,7 +67,7 @@ test "a new name can't be another spelling of a province that stays" {
       + "\"Hanoi\" for candidate 001, and \"{name}\" for candidate 002"
 }
 
-test "nor can two new names, or the same accents typed in two ways" {
+test "a merge can't leave names that differ only in case, or in how their accents were typed" {
   expect provinces_after("Hanoi=North|Ha Tay=NORTH").contains("one province is spelled")
   expect provinces_after("Ha Tay=Hue\u{302}\u{301}").contains("one province is spelled")
 }
