@@ -1,4 +1,4 @@
-// These tests run the real main on a simulated machine.
+// What the tests in end_to_end/ share. They run the real main on a simulated machine.
 import file_details
 import random { Rng }
 import server/scenarios {
@@ -10,26 +10,24 @@ import ./plain { Admitted, Exam }
 import ./reader { Score }
 import ./samples { Files }
 
-const example_scores: [u8] = embed "../examples/scores.csv"
+pub const example_scores: [u8] = embed "../examples/scores.csv"
 const example_combinations: [u8] = embed "../examples/combinations.txt"
 const example_appeals: [u8] = embed "../examples/appeals.csv"
 const example_programmes: [u8] = embed "../examples/programmes.csv"
 const example_choices: [u8] = embed "../examples/choices.csv"
 
-const example_standings = """
-  id,province,A_total,A_national,A_provincial,D_total,D_national,D_provincial
-  001,Hanoi,17.00,2,2,19.50,1,1
-  002,Hue,17.00,3,1,,,
-  003,Hue,17.00,3,1,17.75,2,1
-  004,Hanoi,19.25,1,1,10.00,4,2
-  005,Hue,,,,17.00,3,2
+pub const admit_command = "admit scores rules programmes choices"
 
-  """
+pub const programmes_header = "programme,combination,places,floor,province\n"
 
-const admit_command = "admit scores rules programmes choices"
+pub const three_scores =
+  "id,province,math,physics,english\n" + "001,Hanoi,9,8,70\n002,Hue,8,9,\n003,Hue,8.5,10,100\n"
+
+pub const unordered_scores =
+  "id,province,math\n30,Hue,10\n7,Hanoi,6\n12,Ha Tay,\n4,Hanoi,9\n21,Ha Tay,7\n"
 
 // Runs a scene on a machine that has the files in examples/. The combinations are in `rules`.
-fn with_tool(scene: fn()) {
+pub fn with_tool(scene: fn()) {
   scenarios.run(main, autostart: false, () => {
     write_file("scores", example_scores)
     write_file("rules", example_combinations)
@@ -41,7 +39,7 @@ fn with_tool(scene: fn()) {
 }
 
 // The same, with a drawn exam's scores, combinations and appeals.
-fn with_drawn(files: Files, scene: fn()) {
+pub fn with_drawn(files: Files, scene: fn()) {
   with_tool(() => {
     write_file("scores", files.scores)
     write_file("rules", files.combinations)
@@ -51,41 +49,33 @@ fn with_drawn(files: Files, scene: fn()) {
 }
 
 // Draws and writes some programmes and choices. Returns what the plain version makes of them.
-fn write_drawn_choices(edit rng: Rng, exam: Exam, rules: Str) -> Admitted {
+pub fn write_drawn_choices(edit rng: Rng, exam: Exam, rules: Str) -> Admitted {
   (programmes, lists) = samples.programmes_and_choices(edit rng, exam, rules)
   write_file("programmes", programmes)
   write_file("choices", lists)
   exam.admit(rules, programmes, lists)
 }
 
-fn refused(exit_code: Int, message: Str) -> CommandResult {
+// Shares the lines of the appeals among some files, in order, and returns the options that name
+// them.
+pub fn write_rounds(appeals: Str, count: Size) -> Text {
+  lines = appeals.lines()[1..]
+  var options = ""
+  for round in 0..count {
+    share = lines[round * lines.size / count..(round + 1) * lines.size / count]
+    write_file("round{round}", "id,subject,score\n" + share.map(line => "{line}\n").join(""))
+    options.add(" --appeals round{round}")
+  }
+
+  options
+}
+
+pub fn refused(exit_code: Int, message: Str) -> CommandResult {
   CommandResult { exit_code, stderr: "ranks: {message}\n" }
 }
 
-test "standings are printed or saved" with scenarios {
-  with_tool(() => {
-    expect run_command("standings scores rules") == CommandResult { stdout: example_standings }
-    expect run_command("standings scores rules --threads 3 --out results") == CommandResult {}
-    expect read_file("results") == example_standings
-  })
-}
-
-test "cutoffs are written for each number of places" with scenarios {
-  with_tool(() => {
-    expect run_command("cutoffs scores rules --places 2 --places 3").stdout.lines() == [
-      "combination,places,candidates,admitted,total,tie_breakers",
-      "A,2,4,2,17.00,math=9.00",
-      "A,3,4,4,17.00,math=8.00",
-      "D,2,4,2,17.75,english=6.50",
-      "D,3,4,3,17.00,english=8.00",
-    ]
-    expect run_command("cutoffs scores rules --places 1 --province Hue").stdout.lines()[1..]
-      == ["A,1,2,2,17.00,math=8.00", "D,1,2,1,17.75,english=6.50"]
-    expect run_command("cutoffs scores rules --places 1 --province Hu")
-      == refused(2, "no candidate is from the province Hu")
-    expect run_command("cutoffs scores rules").exit_code == 2
-    expect run_command("cutoffs scores rules --places -1").exit_code == 2
-  })
+pub fn cut_short(file: Str) -> CommandResult {
+  refused(1, "{file}: the file may have been cut short. If it's whole, add a line break at its end")
 }
 
 test "appeals move the standings and the cutoffs" with scenarios {
@@ -100,31 +90,6 @@ test "appeals move the standings and the cutoffs" with scenarios {
     expect run_command("cutoffs scores rules --appeals appeals --places 3").stdout.lines()[1..]
       == ["A,3,4,3,17.00,math=9.00", "D,3,3,3,17.00,english=8.00"]
   })
-}
-
-test "the standings and the cutoffs are the plain version's" (seed: Int, size: u8) with scenarios {
-  files = samples.files(seed, size)
-  exam = files.appealed_exam()
-  with_drawn(files, () => {
-    expect run_command("standings scores rules --appeals appeals")
-      == CommandResult { stdout: exam.standings(files.combinations) }
-    expect run_command("cutoffs scores rules --appeals appeals --places 40 --places 3")
-      == CommandResult { stdout: cutoffs.header + exam.cutoffs(files.combinations, none, [40, 3]) }
-  })
-}
-
-// Shares the lines of the appeals among some files, in order, and returns the options that name
-// them.
-fn write_rounds(appeals: Str, count: Size) -> Text {
-  lines = appeals.lines()[1..]
-  var options = ""
-  for round in 0..count {
-    share = lines[round * lines.size / count..(round + 1) * lines.size / count]
-    write_file("round{round}", "id,subject,score\n" + share.map(line => "{line}\n").join(""))
-    options.add(" --appeals round{round}")
-  }
-
-  options
 }
 
 test "rounds of appeals give what their lines would in one file" (seed: Int, size: u8, rounds: u8)
@@ -259,13 +224,6 @@ test "ids are otherwise compared exactly, and a file may start with a byte-order
         + "4,Hue,15.15,1,1\nid,Hue,15.15,1,1\nB 17,province,15.15,3,1\n003,Hue,,,\n",
     }
   })
-}
-
-const three_scores =
-  "id,province,math,physics,english\n" + "001,Hanoi,9,8,70\n002,Hue,8,9,\n003,Hue,8.5,10,100\n"
-
-fn cut_short(file: Str) -> CommandResult {
-  refused(1, "{file}: the file may have been cut short. If it's whole, add a line break at its end")
 }
 
 test "appeals or scores that were cut short are refused" with scenarios {
@@ -505,18 +463,6 @@ test "--out can't replace scores that are large enough to be read in pieces" wit
     expect read_file("scores") == scores
   })
 }
-
-test "generate makes up the same scores for the same seed" with scenarios {
-  with_tool(() => {
-    printed = run_command("generate --candidates 3").stdout
-    expect printed.lines().size == 4 and printed.starts_with("id,province,math,literature,")
-    expect run_command("generate --candidates 3 --out made.csv") == CommandResult {}
-    expect read_file("made.csv") == printed
-    expect run_command("generate --candidates 3 --seed 2").stdout != printed
-  })
-}
-
-const programmes_header = "programme,combination,places,floor,province\n"
 
 const four_programmes =
   programmes_header + "Medicine,A,1,,\nEngineering,A,2,,\nLaw,D,1,,\nTeaching,D,3,21,Hue\n"
@@ -1024,55 +970,6 @@ test "merges change no total, national rank or national cutoff" (seed: Int, size
   })
 }
 
-test "totals are exact, so 0.1 + 0.2 ties with 0.3 and a total may have six decimals"
-    with scenarios {
-  with_tool(() => {
-    write_file(
-      "scores",
-      "id,province,math,art,music\r\n001,Hue,0.1,0.2,5\r\n\r\n 002 ,\tHue, 0.3 ,0,5\r\n"
-        + "003,Vinh,0,0,0\r\n004,Vinh,9,9,\r\n005,Hue,0.301,,1\r\n",
-    )
-    write_file("rules", "# Music only breaks ties.\r\nA = math + art; music\r\n\r\nB = 0.125*math")
-    expect run_command("standings scores rules --threads 1") == CommandResult {
-      stdout: """
-        id,province,A_total,A_national,A_provincial,B_total,B_national,B_provincial
-        001,Hue,0.30,1,1,0.0125,4,3
-        002,Hue,0.30,1,1,0.0375,3,2
-        003,Vinh,0.00,3,1,0.00,5,2
-        004,Vinh,,,,1.125,1,1
-        005,Hue,,,,0.037625,2,1
-
-        """,
-    }
-  })
-}
-
-test "cutoffs come in the order asked for, even with no places or no candidates" with scenarios {
-  with_tool(() => {
-    write_file(
-      "scores",
-      "id,province,math,art,music,latin\n001,Hue,9,9,1,\n002,Hue,6,4,7,\n003,Vinh,6,4,7,\n"
-        + "004,Vinh,6,4,6.5,\n005,Hue,4,6,10,\n",
-    )
-    write_file("rules", "A = math + art; math, music\nB = math + art\nL = latin\n")
-    expect run_command("cutoffs scores rules --places 9 --places 0 --places 2") == CommandResult {
-      stdout: """
-        combination,places,candidates,admitted,total,tie_breakers
-        A,9,5,5,10.00,math=4.00;music=10.00
-        A,0,5,0,,
-        A,2,5,3,10.00,math=6.00;music=7.00
-        B,9,5,5,10.00,
-        B,0,5,0,,
-        B,2,5,5,10.00,
-        L,9,0,0,,
-        L,0,0,0,,
-        L,2,0,0,,
-
-        """,
-    }
-  })
-}
-
 test "the last tie-breaker decides an admission, even among the largest scores" with scenarios {
   with_tool(() => {
     write_file(
@@ -1104,9 +1001,6 @@ test "the last tie-breaker decides an admission, even among the largest scores" 
     }
   })
 }
-
-const unordered_scores =
-  "id,province,math\n30,Hue,10\n7,Hanoi,6\n12,Ha Tay,\n4,Hanoi,9\n21,Ha Tay,7\n"
 
 test "a respelled province has its cutoff after appeals, though the ids are in no order"
     with scenarios {
