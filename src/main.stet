@@ -51,10 +51,10 @@ data Options {
 type Threads = Int where it >= 1
 
 type Command =
-  | standings(Inputs)           // write each candidate's totals, and national and provincial ranks
-  | cutoffs(Inputs, Admission)  // write each combination's cutoff for a number of places
-  | admit(Inputs, Admit)        // admit each candidate to one programme, by their own choices
-  | generate(Generate)          // make up a file of scores
+  | standings(Inputs)  // write each candidate's totals, and national and provincial ranks
+  | cutoffs(Inputs, CutoffsOptions)  // write each combination's cutoff for a number of places
+  | admit(Inputs, AdmitOptions)  // admit each candidate to one programme, by their own choices
+  | generate(GenerateOptions)  // make up a file of scores
 
 data Inputs {
   scores: cli.File,        // CSV with the header id,province and then the subjects
@@ -66,20 +66,20 @@ data Inputs {
   merges: List<Text>,  // count everyone from the province OLD as being from NEW
 }
 
-data Admission {
+data CutoffsOptions {
   places: SomePlaces,  // how many places there are, which may be given several times
   province: Text?,     // admit from this province, and not from the whole nation
 }
 
 type SomePlaces = List<Places> where it.size > 0, "is required"
 
-data Admit {
+data AdmitOptions {
   programmes: cli.File,  // CSV with the header programme,combination,places,floor,province
   choices: cli.File,     // CSV with the header id,choices, and lines such as: 001,Medicine;Law
   by_programme: Bool,    // write a row for each programme, and not for each candidate
 }
 
-data Generate {
+data GenerateOptions {
   candidates: u32 = 1_000_000,  // how many candidates to make up
   seed: Int = 1,                // the same seed gives the same scores
 }
@@ -93,9 +93,9 @@ Inputs is cli.Cli {
   merges as "--merge-province OLD=NEW"
 }
 
-Admission is cli.Cli { province as "--province NAME" }
-Admit is cli.Cli { programmes as "PROGRAMMES", choices as "CHOICES" }
-Generate is cli.Cli
+CutoffsOptions is cli.Cli { province as "--province NAME" }
+AdmitOptions is cli.Cli { programmes as "PROGRAMMES", choices as "CHOICES" }
+GenerateOptions is cli.Cli
 
 // Any other failure is a BadMark, a BadMerge, or an io.Error from writing the results.
 type Refusal = mistake(Text) | cannot_start(Text)
@@ -120,16 +120,17 @@ fn mistake_in(file: cli.File, mistake: Mistake) -> Refusal {
   :mistake("{place}: {mistake.message}")
 }
 
-// A file that can't be read is reported before a mistake in the scores.
+// Returns the sheet, and the text that defines the combinations. A file that can't be read is
+// reported before a mistake in the scores.
 fn read_scores_and_definitions(inputs: Inputs, out: Path?) -> (Sheet, List<u8>) {
   refuse_to_replace(inputs.scores, out)
   if scores_file.read_in_pieces(inputs.scores.path()) is some(sheet) {
     return (sheet, read_input(inputs.combinations, out))
   }
 
-  scores = read_input(inputs.scores, out)
+  scores_csv = read_input(inputs.scores, out)
   definitions = read_input(inputs.combinations, out)
-  (scores_file.parse(scores) catch e { fail mistake_in(inputs.scores, e) }, definitions)
+  (scores_file.parse(scores_csv) catch e { fail mistake_in(inputs.scores, e) }, definitions)
 }
 
 // A score came from its last appeal, or else from the file of scores.
@@ -149,15 +150,15 @@ fn blame(excess: Excess, sheet: Sheet, inputs: Inputs, rounds: [List<Appeal>]) -
 
 // Reads and checks all of the input, before `write` is called.
 fn with_exam<E>(inputs: Inputs, out: Path?, write: fn(edit Sheet, [Combination], [Mark]) fails E) {
-  stated = TopMarks.parse(inputs.top_marks)
-  merged = Merges.parse(inputs.merges)
+  stated_marks = TopMarks.parse(inputs.top_marks)
+  stated_merges = Merges.parse(inputs.merges)
   var (sheet, definitions) = read_scores_and_definitions(inputs, out)
-  marks = stated.of_each(sheet.subjects)
-  merged.apply(edit sheet)
+  marks = stated_marks.of_each(sheet.subjects)
+  stated_merges.apply(edit sheet)
   var rounds = List<List<Appeal>>()
   for file in inputs.appeals {
-    corrections = read_input(file, out)
-    rounds.push(appeals.parse_all(corrections, sheet) catch e { fail mistake_in(file, e) })
+    appeals_csv = read_input(file, out)
+    rounds.push(appeals.parse_all(appeals_csv, sheet) catch e { fail mistake_in(file, e) })
   }
 
   appeals.apply(rounds, edit sheet)
@@ -172,7 +173,7 @@ fn with_exam<E>(inputs: Inputs, out: Path?, write: fn(edit Sheet, [Combination],
   write(edit sheet, combinations, marks)
 }
 
-fn write_standings(inputs: Inputs, out: Path?) {
+fn run_standings(inputs: Inputs, out: Path?) {
   with_exam(inputs, out, (edit sheet, combinations, _) => {
     ranked = ranking.rank_all(sheet, combinations)
     output.write_table(
@@ -186,13 +187,13 @@ fn write_standings(inputs: Inputs, out: Path?) {
   })
 }
 
-fn write_cutoffs(inputs: Inputs, admission: Admission, out: Path?) {
+fn run_cutoffs(inputs: Inputs, options: CutoffsOptions, out: Path?) {
   with_exam(inputs, out, (edit sheet, combinations, _) => {
-    if admission.province is some(name) {
+    if options.province is some(name) {
       narrowing.keep_province(edit sheet, find_province(sheet, name))
     }
 
-    write_rows(out, cutoffs.header, cutoffs.rows(sheet, combinations, admission.places))
+    write_rows(out, cutoffs.header, cutoffs.rows(sheet, combinations, options.places))
   })
 }
 
@@ -208,22 +209,23 @@ fn find_province(sheet: Sheet, name: Str) -> Size {
     else fail Refusal.cannot_start("no candidate is from the province {name}")
 }
 
-fn run_admission(inputs: Inputs, admit: Admit, out: Path?) {
+fn run_admit(inputs: Inputs, options: AdmitOptions, out: Path?) {
   with_exam(inputs, out, (edit sheet, combinations, marks) => {
-    (offered, chosen) = (read_input(admit.programmes, out), read_input(admit.choices, out))
-    programmes = programme.parse_all(offered, sheet, combinations, marks) catch e {
-      fail mistake_in(admit.programmes, e)
+    (programmes_csv, choices_csv) =
+      (read_input(options.programmes, out), read_input(options.choices, out))
+    programmes = programme.parse_all(programmes_csv, sheet, combinations, marks) catch e {
+      fail mistake_in(options.programmes, e)
     }
 
-    lists = choices.parse_all(chosen, sheet, programmes) catch e {
-      fail mistake_in(admit.choices, e)
+    lists = choices.parse_all(choices_csv, sheet, programmes) catch e {
+      fail mistake_in(options.choices, e)
     }
 
-    write_admissions(Contest { sheet, programmes, choices: lists }, admit.by_programme, out)
+    admit_and_write(Contest { sheet, programmes, choices: lists }, options.by_programme, out)
   })
 }
 
-fn write_admissions(contest: Contest, by_programme: Bool, out: Path?) {
+fn admit_and_write(contest: Contest, by_programme: Bool, out: Path?) {
   admissions = admission.admit(contest)
   if by_programme {
     rows = admission_tables.programme_rows(contest, admissions)
@@ -237,7 +239,7 @@ fn write_admissions(contest: Contest, by_programme: Bool, out: Path?) {
   })
 }
 
-fn generate(options: Generate, out: Path?) {
+fn run_generate(options: GenerateOptions, out: Path?) {
   block_rows = 1024
   count = Int(options.candidates)
   output.write_table(out, made_up.header(), count.ceil_div(block_rows), (block, edit buffer) => {
@@ -251,10 +253,10 @@ fn run(options: Options) {
   if options.threads is some(threads) { cores.at_most(threads) }
   out = options.out?.path()
   match options.command {
-    :standings(inputs) => write_standings(inputs, out)
-    :cutoffs(inputs, admission) => write_cutoffs(inputs, admission, out)
-    :admit(inputs, admit) => run_admission(inputs, admit, out)
-    :generate(generating) => generate(generating, out)
+    :standings(inputs) => run_standings(inputs, out)
+    :cutoffs(inputs, own) => run_cutoffs(inputs, own, out)
+    :admit(inputs, own) => run_admit(inputs, own, out)
+    :generate(own) => run_generate(own, out)
   }
 }
 

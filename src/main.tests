@@ -1,8 +1,6 @@
 // What the tests in end_to_end/ share. They run the real main on a simulated machine.
 import random { Rng }
-import server/scenarios {
-  CommandResult, check_all_or_nothing, main_host, read_file, run_command, write_file,
-}
+import server/scenarios { CommandResult, write_file }
 import ./plain { Admitted, Exam }
 import ./samples { Files }
 
