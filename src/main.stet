@@ -12,15 +12,16 @@ import ./contest { Contest }
 import ./cutoffs { Places }
 import ./input { Mistake }
 import ./made_up
-import ./merges { BadMerge, Merges }
+import ./merges { Merges }
 import ./narrowing
 import ./output
 import ./programme
 import ./ranking
+import ./refusal { Refusal, wrong_option }
 import ./scores_file
 import ./sheet { Sheet }
 import ./standings
-import ./top_marks { BadMark, Excess, Mark, TopMarks }
+import ./top_marks { Excess, Mark, TopMarks }
 
 // Nobody is ranked until the scores are known to be within their top marks, after all appeals.
 claim before ranking.rank_all(_, _, _) { top_marks.first_above returned none }
@@ -97,27 +98,28 @@ CutoffsOptions is cli.Cli { province as "--province NAME" }
 AdmitOptions is cli.Cli { programmes as "PROGRAMMES", choices as "CHOICES" }
 GenerateOptions is cli.Cli
 
-// Any other failure is a BadMark, a BadMerge, or an io.Error from writing the results.
-type Refusal = mistake(Text) | cannot_start(Text)
+fn mistake_in(file: cli.File, mistake: Mistake) -> Refusal {
+  place = if mistake.line is some(line) { "{file.text()}:{line}" } else { "{file.text()}" }
+  Refusal { cause: :mistake_in_file, message: "{place}: {mistake.message}" }
+}
+
+fn unreadable(error: io.Error) -> Refusal {
+  Refusal { cause: :unreadable_file, message: error.unquoted() }
+}
 
 fn refuse_to_replace(file: cli.File, out: Path?) {
   path = out else return
 
   // Once the input has been looked up, a failure to compare the two is the output's.
-  _ = io.stat(file.path()) catch e { fail Refusal.cannot_start(e.unquoted()) }
+  _ = io.stat(file.path()) catch e { fail unreadable(e) }
   if io.is_same_file(path, file.path()) {
-    fail Refusal.cannot_start("--out would replace the input {file.text()}")
+    fail wrong_option("--out would replace the input {file.text()}")
   }
 }
 
 fn read_input(file: cli.File, out: Path?) -> List<u8> {
   refuse_to_replace(file, out)
-  io.read(file.path()) catch e { fail Refusal.cannot_start(e.unquoted()) }
-}
-
-fn mistake_in(file: cli.File, mistake: Mistake) -> Refusal {
-  place = if mistake.line is some(line) { "{file.text()}:{line}" } else { "{file.text()}" }
-  :mistake("{place}: {mistake.message}")
+  io.read(file.path()) catch e { fail unreadable(e) }
 }
 
 // Returns the sheet, and the text that defines the combinations. A file that can't be read is
@@ -206,7 +208,7 @@ fn write_rows(out: Path?, header: Str, rows: [List<u8>]) {
 
 fn find_province(sheet: Sheet, name: Str) -> Size {
   sheet.provinces.find_where(known => known == name)
-    else fail Refusal.cannot_start("no candidate is from the province {name}")
+    else fail wrong_option("no candidate is from the province {name}")
 }
 
 fn run_admit(inputs: Inputs, options: AdmitOptions, out: Path?) {
@@ -268,10 +270,7 @@ fn main() -> u8 {
   options = cli.read<Options>("ranks", reject_repeats: true) catch e { return cli.report(e) }
   run(options) catch e {
     return match e {
-      Refusal(:mistake(message)) => report(1, message)
-      Refusal(:cannot_start(message)) => report(2, message)
-      BadMark(bad) => report(2, bad.message)
-      BadMerge(bad) => report(2, bad.message)
+      Refusal(refused) => report(refused.cause.exit_code, refused.message)
       io.Error(reason) => report(3, "couldn't write the results: {reason.unquoted()}")
     }
   }

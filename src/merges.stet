@@ -2,10 +2,8 @@
 import system
 import ./input
 import ./province_names
+import ./refusal { wrong_option }
 import ./sheet { Sheet, are_distinct }
-
-// Something that's wrong with a --merge-province.
-pub data BadMerge { message: Text }
 
 // Each old name has the new one that it goes into.
 pub type Merges { new_names: Map<Text, Text> = Map() }
@@ -16,7 +14,7 @@ pub fn Merges.parse(options: [Text]) -> Merges {
   for option in options {
     (old_name, new_name) = parse_names(option)
     if merges.new_names.has(old_name) {
-      fail BadMerge { message: "--merge-province was given twice for {old_name}" }
+      fail wrong_option("--merge-province was given twice for {old_name}")
     }
 
     merges.new_names[old_name] = new_name
@@ -24,7 +22,7 @@ pub fn Merges.parse(options: [Text]) -> Merges {
 
   for _, name in merges.new_names {
     if merges.new_names.has(name) {
-      fail BadMerge { message: "--merge-province has {name} as both an old name and a new one" }
+      fail wrong_option("--merge-province has {name} as both an old name and a new one")
     }
   }
 
@@ -36,10 +34,10 @@ fn parse_names(option: Str) -> (Text, Text) {
   typed = system.raw_name_bytes(option)
 
   // The old name may have an equals sign in it.
-  (before, some(after)) = typed.cut_last('=')
-    else fail BadMerge { message: "--merge-province {option}: expected OLD=NEW" }
+  (before, some(after)) =
+    typed.cut_last('=') else fail wrong_option("--merge-province {option}: expected OLD=NEW")
   (input.name(before, "old name", 0), input.name(after, "new name", 0)) catch e {
-    fail BadMerge { message: "--merge-province {option}: {e.message}" }
+    fail wrong_option("--merge-province {option}: {e.message}")
   }
 }
 
@@ -56,13 +54,13 @@ pub fn Merges.apply(self, edit sheet: Sheet) {
   if @new_names.is_empty() { return }
   for name, _ in @new_names {
     if not sheet.provinces.has(name) {
-      fail BadMerge { message: "--merge-province names {name}, but no candidate is from there" }
+      fail wrong_option("--merge-province names {name}, but no candidate is from there")
     }
   }
 
   rename_provinces(edit sheet, sheet.provinces.map(province => @name_after(province)))
   province_names.refuse_two_spellings(sheet.provinces, sheet.blocks) catch e {
-    fail BadMerge { message: "after --merge-province, {e.message}" }
+    fail wrong_option("after --merge-province, {e.message}")
   }
 }
 

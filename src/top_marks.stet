@@ -5,13 +5,11 @@ import parallel
 import ./block { Block, Scores, Seat }
 import ./formula { Formula, Term, sum_of }
 import ./numbers { Millionths, Thousandths }
+import ./refusal { wrong_option }
 import ./sheet { Sheet }
 
 // It's none for a subject whose top mark isn't stated.
 pub type Mark = Thousandths?
-
-// Something that's wrong with a --top-mark.
-pub data BadMark { message: Text }
 
 pub type TopMarks { general: Mark = none, by_subject: Map<Text, Thousandths> = Map() }
 
@@ -22,17 +20,17 @@ pub fn TopMarks.parse(options: [Text]) -> TopMarks {
     // A subject's name may have an equals sign in it.
     (before, after) = option.cut_last('=')
     mark = numbers.parse((after else before).trim())
-      else fail BadMark { message: "a top mark has to be {numbers.description}" }
+      else fail wrong_option("a top mark has to be {numbers.description}")
     if after is none {
       if marks.general is not none {
-        fail BadMark { message: "--top-mark was given twice without a subject" }
+        fail wrong_option("--top-mark was given twice without a subject")
       }
 
       marks.general = mark
     } else {
       subject = before.trim()
       if marks.by_subject.has(subject) {
-        fail BadMark { message: "--top-mark was given twice for {subject}" }
+        fail wrong_option("--top-mark was given twice for {subject}")
       }
 
       marks.by_subject[subject] = mark
@@ -46,7 +44,7 @@ pub fn TopMarks.parse(options: [Text]) -> TopMarks {
 pub fn TopMarks.of_each(self, subjects: [Text]) -> List<Mark> {
   for subject, _ in @by_subject {
     if not subjects.has(subject) {
-      fail BadMark { message: "--top-mark names {subject}, but the scores have no such subject" }
+      fail wrong_option("--top-mark names {subject}, but the scores have no such subject")
     }
   }
 
