@@ -4,6 +4,7 @@ import ./admission { Admissions }
 import ./applicants { are_queues }
 import ./contest { Contest }
 import ./cutoffs { Marks }
+import ./cutoffs_table
 import ./numbers
 import ./roster { Roster }
 
@@ -57,7 +58,7 @@ fn programme_row(contest: Contest, admissions: Admissions, at: Size) -> List<u8>
 
   var out = List<u8>()
   out.extend("{programme.name},{programme.places_text},{applicants.size},{admitted.size},")
-  cutoffs.write_marks(edit out, sheet, programme.combination, lowest)
+  cutoffs_table.write_marks(edit out, sheet, programme.combination, lowest)
   out.push('\n')
   out
 }

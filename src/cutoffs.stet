@@ -11,7 +11,6 @@ import ./grid { Grid }
 import ./histogram { are_counts }
 import ./keys { Word }
 import ./merit { count_from, order_of }
-import ./numbers
 import ./order { Order }
 import ./roster { Roster }
 import ./rules { is_admitted }
@@ -259,45 +258,4 @@ pub fn Marks.of_member(member: u32, roster: Roster) -> Marks {
   }
 
   Marks { total: roster.value(combination.total, member), tie_breakers }
-}
-
-pub const header = "combination,places,candidates,admitted,total,tie_breakers\n"
-
-// Returns the lines of each combination, one for each number of places.
-pub fn rows(
-  sheet: Sheet,
-  combinations: [Combination],
-  all_places: [Places],
-  tuning: Tuning = Tuning {},
-) -> List<List<u8>> {
-  found = find_all(sheet, combinations, all_places, tuning)
-  parallel.filled_by(found.size, at => lines(sheet, combinations[at], all_places, found[at]))
-}
-
-fn lines(
-  sheet: Sheet,
-  combination: Combination,
-  all_places: [Places],
-  cutoffs: Cutoffs,
-) -> List<u8> {
-  var out = List<u8>()
-  for at, cutoff in cutoffs.all {
-    out.extend("{combination.name},{all_places[at]},{cutoffs.candidates},{cutoff.admitted},")
-    write_marks(edit out, sheet, combination, cutoff.last)
-    out.push('\n')
-  }
-
-  out
-}
-
-// Writes the cells for the total and the tie-breakers, which are empty if nobody is admitted.
-pub fn write_marks(edit out: List<u8>, sheet: Sheet, combination: Combination, last: Marks?) {
-  marks = last else return out.push(',')
-  numbers.write_total(edit out, marks.total)
-  out.push(',')
-  for at, subject in combination.tie_breakers {
-    if at > 0 { out.push(';') }
-    out.extend("{sheet.subjects[subject]}=")
-    numbers.write_score(edit out, numbers.Thousandths(marks.tie_breakers[at]))
-  }
 }

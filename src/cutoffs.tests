@@ -1,3 +1,4 @@
+import ./cutoffs_table
 import ./model { Candidate, Province, Rule }
 import ./narrowing
 import ./samples
@@ -25,9 +26,9 @@ fn text_of(
     )
   }
 
-  rows(competing, combination.parse_all(definitions, competing), all_places, tuning)
-    .flatten()
-    .utf8_lossy()
+  combinations = combination.parse_all(definitions, competing)
+  found = find_all(competing, combinations, all_places, tuning)
+  cutoffs_table.rows(competing, combinations, all_places, found).flatten().utf8_lossy()
 }
 
 const tied_scores = """

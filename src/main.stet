@@ -10,6 +10,7 @@ import ./choices
 import ./combination { Combination }
 import ./contest { Contest }
 import ./cutoffs { Places }
+import ./cutoffs_table
 import ./input { Mistake }
 import ./made_up
 import ./merges { Merges }
@@ -25,7 +26,7 @@ import ./top_marks { Excess, Mark, TopMarks }
 
 // Nobody is ranked until the scores are known to be within their top marks, after all appeals.
 claim before ranking.rank_all(_, _, _) { top_marks.first_above returned none }
-claim before cutoffs.rows(_, _, _, _) { top_marks.first_above returned none }
+claim before cutoffs.find_all(_, _, _, _) { top_marks.first_above returned none }
 claim before admission.admit(_) { top_marks.first_above returned none }
 claim before top_marks.first_above(_, _) { appeals.apply returned _ }
 claim before appeals.apply(_, _) { not top_marks.first_above called }
@@ -39,7 +40,7 @@ claim before admission.admit(contest) {
 
 // Nobody is ranked by the old borders.
 claim before ranking.rank_all(_, _, _) { Merges.apply returned _ }
-claim before cutoffs.rows(_, _, _, _) { Merges.apply returned _ }
+claim before cutoffs.find_all(_, _, _, _) { Merges.apply returned _ }
 claim before admission.admit(_) { Merges.apply returned _ }
 
 // Ranks exam candidates in every subject combination and province.
@@ -178,7 +179,7 @@ fn with_exam<E>(inputs: Inputs, out: Path?, write: fn(edit Sheet, [Combination],
 fn run_standings(inputs: Inputs, out: Path?) {
   with_exam(inputs, out, (edit sheet, combinations, _) => {
     ranked = ranking.rank_all(sheet, combinations)
-    output.write_table(
+    output.write_long_table(
       out,
       standings.header(combinations),
       sheet.blocks.size,
@@ -195,14 +196,9 @@ fn run_cutoffs(inputs: Inputs, options: CutoffsOptions, out: Path?) {
       narrowing.keep_province(edit sheet, find_province(sheet, name))
     }
 
-    write_rows(out, cutoffs.header, cutoffs.rows(sheet, combinations, options.places))
-  })
-}
-
-fn write_rows(out: Path?, header: Str, rows: [List<u8>]) {
-  io.save_or_print(out, add => {
-    add(header)
-    for lines in rows { add(lines) }
+    found = cutoffs.find_all(sheet, combinations, options.places)
+    rows = cutoffs_table.rows(sheet, combinations, options.places, found)
+    output.write_short_table(out, cutoffs_table.header, rows)
   })
 }
 
@@ -231,11 +227,11 @@ fn admit_and_write(contest: Contest, by_programme: Bool, out: Path?) {
   admissions = admission.admit(contest)
   if by_programme {
     rows = admission_tables.programme_rows(contest, admissions)
-    return write_rows(out, admission_tables.programmes_header, rows)
+    return output.write_short_table(out, admission_tables.programmes_header, rows)
   }
 
   header = admission_tables.candidates_header
-  output.write_table(out, header, contest.sheet.blocks.size, (block, edit buffer) => {
+  output.write_long_table(out, header, contest.sheet.blocks.size, (block, edit buffer) => {
     buffer = admission_tables.candidate_rows(contest, admissions, block)
     buffer.size
   })
@@ -244,10 +240,15 @@ fn admit_and_write(contest: Contest, by_programme: Bool, out: Path?) {
 fn run_generate(options: GenerateOptions, out: Path?) {
   block_rows = 1024
   count = Int(options.candidates)
-  output.write_table(out, made_up.header(), count.ceil_div(block_rows), (block, edit buffer) => {
-    buffer = made_up.rows(options.seed, block * block_rows, min((block + 1) * block_rows, count))
-    buffer.size
-  })
+  output.write_long_table(
+    out,
+    made_up.header(),
+    count.ceil_div(block_rows),
+    (block, edit buffer) => {
+      buffer = made_up.rows(options.seed, block * block_rows, min((block + 1) * block_rows, count))
+      buffer.size
+    },
+  )
 }
 
 fn run(options: Options) {

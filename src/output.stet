@@ -1,4 +1,4 @@
-// Writes a long table. One thread writes a batch of rows while the others format the next.
+// Writes a table. A file is replaced whole or not at all. With no file, the table is printed.
 import file_changes { Writer }
 import io
 
@@ -7,10 +7,18 @@ const batch_size = 8
 // The system is quicker to take writes that start and end at multiples of this.
 const alignment = 1 << 18
 
-// `format(block, edit buffer)` puts the lines of one block of rows at the start of a buffer that's
-// used again and again, and returns their size. A file is replaced whole or not at all. With no
-// file, the table is printed.
-pub fn write_table(
+// Writes a short table, whose rows are all at hand.
+pub fn write_short_table(out: Path?, header: Str, rows: [List<u8>]) {
+  io.save_or_print(out, add => {
+    add(header)
+    for lines in rows { add(lines) }
+  })
+}
+
+// One thread writes a batch of rows while the others format the next. `format(block, edit buffer)`
+// puts the lines of one block of rows at the start of a buffer that's used again and again, and
+// returns their size.
+pub fn write_long_table(
   out: Path?,
   header: [u8],
   block_count: Size,

@@ -1,7 +1,7 @@
 // --merge-province, with each command.
 import random { Rng }
 import server/scenarios { CommandResult, read_file, run_command, write_file }
-import ../cutoffs
+import ../cutoffs_table
 import ../main {
   admit_command, programmes_header, refused, unordered_scores, with_drawn, with_tool,
   write_drawn_choices,
@@ -181,7 +181,10 @@ test "after merges, every command's results are the plain version's" (seed: Int,
     if rng.choice(exam.candidates) is some(someone) {
       expect run_command(
         "cutoffs scores rules --places 3 --province '{someone.province}' {options}"
-      ) == CommandResult { stdout: cutoffs.header + exam.cutoffs(rules, someone.province, [3]) }
+      )
+        == CommandResult {
+          stdout: cutoffs_table.header + exam.cutoffs(rules, someone.province, [3]),
+        }
     }
 
     expected = write_drawn_choices(edit rng, exam, rules)

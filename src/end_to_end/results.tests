@@ -1,6 +1,6 @@
 // Standings, cutoffs and made-up scores, from input that has nothing wrong with it.
 import server/scenarios { CommandResult, read_file, run_command, write_file }
-import ../cutoffs
+import ../cutoffs_table
 import ../main { refused, with_drawn, with_tool }
 import ../samples
 
@@ -96,7 +96,9 @@ test "the standings and the cutoffs are the plain version's" (seed: Int, size: u
     expect run_command("standings scores rules --appeals appeals")
       == CommandResult { stdout: exam.standings(files.combinations) }
     expect run_command("cutoffs scores rules --appeals appeals --places 40 --places 3")
-      == CommandResult { stdout: cutoffs.header + exam.cutoffs(files.combinations, none, [40, 3]) }
+      == CommandResult {
+        stdout: cutoffs_table.header + exam.cutoffs(files.combinations, none, [40, 3]),
+      }
   })
 }
 
