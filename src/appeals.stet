@@ -17,7 +17,7 @@ pub fn parse_all(text: [u8], sheet: Sheet) -> List<Appeal> {
   seats = sheet.seats_of(lines.map(((_, appeal)) => appeal.cut(',').0.trim()))
   parallel.filled_by(lines.size, at => {
     (line, appeal) = lines[at]
-    parse(appeal, line, seats[at], sheet)
+    parse(appeal, line, seats[at], sheet) catch e { fail e.on_line(line) }
   })
 }
 
@@ -25,17 +25,17 @@ pub fn parse_all(text: [u8], sheet: Sheet) -> List<Appeal> {
 fn parse(appeal: [u8], line: Int, found: Seat?, sheet: Sheet) -> Appeal {
   fields = appeal.split(',').list()
   [id_field, subject_name, score] = fields
-    else fail Mistake { line, message: "expected 3 fields, but found {fields.size}" }
+    else fail Mistake { message: "expected 3 fields, but found {fields.size}" }
 
-  id = input.id(id_field, line)
-  seat = found else fail Mistake { line, message: "the scores have no candidate {id}" }
-  subject = sheet.subject_named(subject_name, line)
+  id = input.id(id_field)
+  seat = found else fail Mistake { message: "the scores have no candidate {id}" }
+  subject = sheet.subject_named(subject_name)
   Appeal {
     line,
     block: u32(seat.block),
     row: u32(seat.row),
     subject: u32(subject),
-    score: reader.parse_score(score, sheet.subjects[subject], line),
+    score: reader.parse_score(score, sheet.subjects[subject]),
   }
 }
 

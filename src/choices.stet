@@ -24,33 +24,32 @@ pub fn parse_all(text: [u8], sheet: Sheet, programmes: [Programme]) -> List<Choi
 
   var lists = parallel.filled_by(lines.size, at => {
     (line, row) = lines[at]
-    (id, list) = cut_fields(row, line)
+    (id, list) = cut_fields(row) catch e { fail e.on_line(line) }
     seat = seats[at] else fail Mistake { line, message: "the scores have no candidate {id}" }
     if firsts[sheet.position(seat)] != at {
       fail Mistake { line, message: "candidate {id} is listed twice" }
     }
 
-    parse_list(list, line, numbers)
+    parse_list(list, numbers) catch e { fail e.on_line(line) }
   })
 
   firsts.map(first => if first is some(at) { replace(edit lists[at], []) } else { [] })
 }
 
-fn cut_fields(row: [u8], line: Int) -> (Str, [u8]) {
+fn cut_fields(row: [u8]) -> (Str, [u8]) {
   fields = row.split(',').list()
-  [id, list] = fields
-    else fail Mistake { line, message: "expected 2 fields, but found {fields.size}" }
-  (input.id(id, line), list)
+  [id, list] = fields else fail Mistake { message: "expected 2 fields, but found {fields.size}" }
+  (input.id(id), list)
 }
 
-fn parse_list(list: [u8], line: Int, numbers: Map<[u8], u32>) -> Choices {
+fn parse_list(list: [u8], numbers: Map<[u8], u32>) -> Choices {
   if list.is_empty() { return [] }
   var chosen = Set<u32>()
   for field in list.split(';') {
     if numbers.get(field.trim()) is some(number) and chosen.add(number) { continue }
-    name = input.name(field, "choice", line)
-    if numbers.has(name.bytes) { fail Mistake { line, message: "{name} is chosen twice" } }
-    fail Mistake { line, message: "there's no programme {name}" }
+    name = input.name(field, "choice")
+    if numbers.has(name.bytes) { fail Mistake { message: "{name} is chosen twice" } }
+    fail Mistake { message: "there's no programme {name}" }
   }
 
   chosen.keys()

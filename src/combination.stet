@@ -40,7 +40,7 @@ pub fn parse_all(text: [u8], sheet: Sheet) -> List<Combination> {
   var combinations = List<Combination>(), names = Set<Str>()
   for (line, definition) in Piece.of_file(text).lines() {
     if definition.starts_with("#") { continue }
-    combination = Combination.parse(definition, sheet, line)
+    combination = Combination.parse(definition, sheet) catch e { fail e.on_line(line) }
     if names.has(combination.name) {
       fail Mistake { line, message: "combination {combination.name} is listed twice" }
     }
@@ -49,9 +49,7 @@ pub fn parse_all(text: [u8], sheet: Sheet) -> List<Combination> {
     combinations.push(combination)
   }
 
-  if combinations.is_empty() {
-    fail Mistake { line: none, message: "there are no combinations" }
-  }
+  if combinations.is_empty() { fail Mistake { message: "there are no combinations" } }
 
   combinations
 }
@@ -61,56 +59,55 @@ pub fn Combination.subjects(self) -> List<Size> {
   @tie_breakers + @total.subjects().filter(subject => not @tie_breakers.has(subject))
 }
 
-fn Combination.parse(definition: [u8], sheet: Sheet, line: Int) -> Combination {
+fn Combination.parse(definition: [u8], sheet: Sheet) -> Combination {
   from definition
 
   (label, some(rule)) = definition.cut('=') else fail Mistake {
-    line,
     message: "expected a combination such as D01 = math + 2*english; english, math",
   }
 
-  name = input.name(label, "combination's name", line)
+  name = input.name(label, "combination's name")
   (sum, ties) = rule.cut(';')
-  var total = parse_sum(sum, sheet, line)
-  tie_breakers = if ties is some(names) { parse_tie_breakers(names, sheet, line) } else { [] }
+  var total = parse_sum(sum, sheet)
+  tie_breakers = if ties is some(names) { parse_tie_breakers(names, sheet) } else { [] }
   for subject in tie_breakers { total.add(subject, 0) }
   Combination { name, total, tie_breakers }
 }
 
-fn parse_sum(text: [u8], sheet: Sheet, line: Int) -> Formula {
+fn parse_sum(text: [u8], sheet: Sheet) -> Formula {
   var sum = Formula.empty(), all_weights: Thousandths = 0
   for term_text in text.split('+') {
     (weight, subject) = match term_text.cut('*') {
-      (digits, some(name)) => (parse_weight(digits, line), sheet.subject_named(name, line))
-      (name, none) => (Thousandths(numbers.one), sheet.subject_named(name, line))
+      (digits, some(name)) => (parse_weight(digits), sheet.subject_named(name))
+      (name, none) => (Thousandths(numbers.one), sheet.subject_named(name))
     }
 
     if sum.terms.any(term => term.subject == subject) {
-      fail Mistake { line, message: "{sheet.subjects[subject]} is added twice" }
+      fail Mistake { message: "{sheet.subjects[subject]} is added twice" }
     }
 
     // This keeps every total within an Int.
     all_weights = Thousandths.of(all_weights + weight)
-      else fail Mistake { line, message: "the weights have to add up to less than a million" }
+      else fail Mistake { message: "the weights have to add up to less than a million" }
     sum.add(subject, weight)
   }
 
   sum
 }
 
-fn parse_weight(text: [u8], line: Int) -> Thousandths {
+fn parse_weight(text: [u8]) -> Thousandths {
   weight = numbers.parse(text.trim())
-    else fail Mistake { line, message: "a weight has to be {numbers.description}" }
-  if weight == 0 { fail Mistake { line, message: "a weight can't be 0" } }
+    else fail Mistake { message: "a weight has to be {numbers.description}" }
+  if weight == 0 { fail Mistake { message: "a weight can't be 0" } }
   weight
 }
 
-fn parse_tie_breakers(text: [u8], sheet: Sheet, line: Int) -> List<Size> {
+fn parse_tie_breakers(text: [u8], sheet: Sheet) -> List<Size> {
   var subjects = List<Size>()
   for name in text.split(',') {
-    subject = sheet.subject_named(name, line)
+    subject = sheet.subject_named(name)
     if subjects.has(subject) {
-      fail Mistake { line, message: "{sheet.subjects[subject]} breaks ties twice" }
+      fail Mistake { message: "{sheet.subjects[subject]} breaks ties twice" }
     }
 
     subjects.push(subject)

@@ -1,7 +1,10 @@
 // What the readers of the input files share.
 
-// Something that's wrong in an input file. The line is none if the mistake isn't on any one line.
-pub data Mistake { line: Int?, message: Text }
+// Something that's wrong in an input file. The reader of a field or a row leaves the line out, and
+// the loop over the lines adds it. It stays none if the mistake isn't on any one line.
+pub data Mistake { line: Int? = none, message: Text }
+
+pub fn Mistake.on_line(self, line: Int) -> Mistake { Mistake { line, message: @message } }
 
 // A run of whole lines, which one thread can read by itself.
 pub data Piece { text: [u8], first_line: Int }
@@ -13,11 +16,10 @@ pub fn Piece.of_file(text: [u8]) -> Piece {
 }
 
 // The last line that isn't blank has to end with a line break, or some of it may have been lost.
-pub fn Piece.refuse_cut_short(self) {
-  end = @text.trim_end().size
-  if end > 0 and not @text[end..].has('\n') {
+pub fn refuse_cut_short(text: [u8]) {
+  end = text.trim_end().size
+  if end > 0 and not text[end..].has('\n') {
     fail Mistake {
-      line: none,
       message: "the file may have been cut short. If it's whole, add a line break at its end",
     }
   }
@@ -25,7 +27,7 @@ pub fn Piece.refuse_cut_short(self) {
 
 // Returns the first line of a CSV file, and the lines after it. Fails if the file was cut short.
 pub fn Piece.cut_header(self) -> ([u8], Piece) {
-  @refuse_cut_short()
+  refuse_cut_short(@text)
   (header, rest) = @text.cut('\n')
   (header.trim(), Piece { text: rest else [], first_line: @first_line + 1 })
 }
@@ -56,6 +58,14 @@ pub fn Piece.lines(self) -> List<(Int, [u8])> {
   lines
 }
 
+// The same, for some text by itself, whose lines are counted from 1.
+pub fn lines_of(text: [u8]) -> List<(Int, [u8])> { Piece { text, first_line: 1 }.lines() }
+
+// Takes a mistake that was found in the piece's text by itself, and gives it its line in the file.
+pub fn Piece.locate(self, mistake: Mistake) -> Mistake {
+  if mistake.line is some(line) { mistake.on_line(@first_line + line - 1) } else { mistake }
+}
+
 // Returns the lines of a CSV file after its header, which has to have just these columns.
 pub fn lines_under(columns: Str, text: [u8]) -> List<(Int, [u8])> {
   from text
@@ -72,11 +82,11 @@ const not_in_names = ascii_set_where(c => c < ' ' or c == 0x7f or c == '"' or c 
 
 // Reads an id or another name. These are copied into the results, so they can't hold anything that
 // CSV would have to quote.
-pub fn name(field: [u8], what: Str, line: Int) -> Str {
-  text = field.trim().utf8() else fail Mistake { line, message: "the {what} isn't UTF-8" }
-  if text.chars.all(is_any_space) { fail Mistake { line, message: "the {what} is missing" } }
+pub fn name(field: [u8], what: Str) -> Str {
+  text = field.trim().utf8() else fail Mistake { message: "the {what} isn't UTF-8" }
+  if text.chars.all(is_any_space) { fail Mistake { message: "the {what} is missing" } }
   if text.find_in(not_in_names) is not none or has_high_control(text) {
-    fail Mistake { line, message: "the {what} has a quote, a comma or a control character in it" }
+    fail Mistake { message: "the {what} has a quote, a comma or a control character in it" }
   }
 
   text
@@ -88,12 +98,12 @@ fn has_high_control(text: Str) -> Bool {
 }
 
 // Reads a candidate's id. Two that look the same mustn't differ by their white space.
-pub fn id(field: [u8], line: Int) -> Str {
-  text = name(field, "id", line)
+pub fn id(field: [u8]) -> Str {
+  text = name(field, "id")
 
   // ASCII's other spaces are control characters, which no name has.
   if not text.is_ascii() and text.chars.any(char => char != ' ' and is_any_space(char)) {
-    fail Mistake { line, message: "the id has white space in it that isn't an ordinary space" }
+    fail Mistake { message: "the id has white space in it that isn't an ordinary space" }
   }
 
   text

@@ -3,7 +3,7 @@
 pub fn numbered(mistake: Mistake) -> Text { "{mistake.line else 0}: {mistake.message}" }
 
 fn mistake_in(field: Str) -> Text {
-  _ = name(field, "name", 1) catch e { return e.message }
+  _ = name(field, "name") catch e { return e.message }
   "none"
 }
 

@@ -36,7 +36,7 @@ fn parse_names(option: Str) -> (Text, Text) {
   // The old name may have an equals sign in it.
   (before, some(after)) =
     typed.cut_last('=') else fail wrong_option("--merge-province {option}: expected OLD=NEW")
-  (input.name(before, "old name", 0), input.name(after, "new name", 0)) catch e {
+  (input.name(before, "old name"), input.name(after, "new name")) catch e {
     fail wrong_option("--merge-province {option}: {e.message}")
   }
 }

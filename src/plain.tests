@@ -29,7 +29,10 @@ pub fn Exam.parse(text: [u8]) -> Exam {
 
   lines = Piece.of_file(text).lines()
   subjects = lines[0].1.split(',').list()[2..].map(name => name.trim().utf8_lossy())
-  candidates = lines[1..].map(((line, row)) => parse_candidate(row, subjects, line))
+  candidates = lines[1..].map(((line, row)) => {
+    parse_candidate(row, subjects) catch e { fail Mistake { line, message: e.message } }
+  })
+
   var ids = Set<Text>()
   for candidate in candidates {
     if ids.has(candidate.id) {
@@ -63,27 +66,27 @@ fn unspaced(name: Str) -> Text {
 // Takes the white space and the case out of a name, and puts its accents after their letters.
 fn bare_name(name: Str) -> Text { unicode.nfd(unicode.fold_full(unicode.nfd(unspaced(name)))) }
 
-fn parse_candidate(row: [u8], subjects: [Text], line: Int) -> Candidate {
+fn parse_candidate(row: [u8], subjects: [Text]) -> Candidate {
   var candidate = Candidate { id: "", province: "", scores: [] }
   fields = row.split(',').list()
   for column, field in fields {
     if column == 0 {
-      candidate.id = input.name(field, "id", line)
+      candidate.id = input.name(field, "id")
       if unspaced(candidate.id) != candidate.id.replace(" ", "") {
-        fail Mistake { line, message: "the id has white space in it that isn't an ordinary space" }
+        fail Mistake { message: "the id has white space in it that isn't an ordinary space" }
       }
     } else if column == 1 {
-      candidate.province = input.name(field, "province", line)
+      candidate.province = input.name(field, "province")
       if candidate.id == "id" and candidate.province == "province" {
-        fail Mistake { line, message: "the header is repeated" }
+        fail Mistake { message: "the header is repeated" }
       }
     } else if column - 2 < subjects.size {
-      candidate.scores.push(reader.parse_score(field, subjects[column - 2], line))
+      candidate.scores.push(reader.parse_score(field, subjects[column - 2]))
     }
   }
 
   if fields.size != subjects.size + 2 {
-    fail Mistake { line, message: "expected {subjects.size + 2} fields, but found {fields.size}" }
+    fail Mistake { message: "expected {subjects.size + 2} fields, but found {fields.size}" }
   }
 
   candidate
@@ -96,7 +99,7 @@ pub fn Exam.correct(edit self, appeals: Str) {
     subject = @subject_named(name)
     edit candidate = @candidates.first_where(candidate => candidate.id == id)
       else panic("an appeal names a candidate")
-    candidate.scores[subject] = reader.parse_score(score, name, 0)
+    candidate.scores[subject] = reader.parse_score(score, name)
   }
 }
 

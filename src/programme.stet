@@ -42,26 +42,25 @@ pub fn parse_all(
 
   var programmes = List<Programme>(), names = Set<Str>()
   for (line, row) in input.lines_under("programme,combination,places,floor,province", text) {
-    programme = Programme.parse(row, line, combinations, known)
+    programme = Programme.parse(row, combinations, known) catch e { fail e.on_line(line) }
     if not names.add(programme.name) {
       fail Mistake { line, message: "programme {programme.name} is listed twice" }
     }
 
-    programme.refuse_floor_out_of_reach(marks, line)
+    programme.refuse_floor_out_of_reach(marks) catch e { fail e.on_line(line) }
     programmes.push(programme)
   }
 
   programmes
 }
 
-fn Programme.refuse_floor_out_of_reach(self, marks: [Mark], line: Int) {
+fn Programme.refuse_floor_out_of_reach(self, marks: [Mark]) {
   claim succeeds == @is_within_reach(marks)
 
   floor = @floor else return
   if top_marks.top_total(@combination.total, marks) is some(top)
       and Int(floor) * numbers.one > top {
     fail Mistake {
-      line,
       message: "programme {@name} has a floor of {numbers.score_text(floor)}, "
         + "but the top marks only add up to {numbers.total_text(top)}",
     }
@@ -75,46 +74,46 @@ fn positions(names: [Str]) -> Map<Str, Size> {
   Map.of_pairs(List.filled_by(names.size, at => (names[at], Size(at))))
 }
 
-fn Programme.parse(row: [u8], line: Int, combinations: [Combination], known: Known) -> Programme {
+fn Programme.parse(row: [u8], combinations: [Combination], known: Known) -> Programme {
   from row, combinations
 
   fields = row.split(',').map(field => field.trim())
   [name_field, combination_field, places_field, floor_field, province_field] = fields
-    else fail Mistake { line, message: "expected 5 fields, but found {fields.size}" }
+    else fail Mistake { message: "expected 5 fields, but found {fields.size}" }
 
-  name = input.name(name_field, "programme's name", line)
+  name = input.name(name_field, "programme's name")
   if name.has(';') {
-    fail Mistake { line, message: "the programme's name has a semicolon in it" }
+    fail Mistake { message: "the programme's name has a semicolon in it" }
   }
 
-  combination_name = input.name(combination_field, "combination", line)
+  combination_name = input.name(combination_field, "combination")
   combination = known.combinations.get(combination_name)
-    else fail Mistake { line, message: "there's no combination {combination_name}" }
+    else fail Mistake { message: "there's no combination {combination_name}" }
 
   (some(places), some(digits)) = (places_field.parse_size_clamped(), places_field.utf8())
-    else fail Mistake { line, message: "the places have to be a whole number, 0 or more" }
+    else fail Mistake { message: "the places have to be a whole number, 0 or more" }
 
   Programme {
     name,
     combination: combinations[combination],
     places,
     places_text: if places == 0 { "0" } else { digits.trim_start_chars("0") },
-    floor: parse_floor(floor_field, line),
-    province: parse_province(province_field, line, known),
+    floor: parse_floor(floor_field),
+    province: parse_province(province_field, known),
   }
 }
 
-fn parse_floor(field: [u8], line: Int) -> Thousandths? {
+fn parse_floor(field: [u8]) -> Thousandths? {
   if field.is_empty() { return none }
   floor = numbers.parse(field)
-    else fail Mistake { line, message: "the floor has to be empty, or {numbers.description}" }
+    else fail Mistake { message: "the floor has to be empty, or {numbers.description}" }
   floor
 }
 
-fn parse_province(field: [u8], line: Int, known: Known) -> Size? {
+fn parse_province(field: [u8], known: Known) -> Size? {
   if field.is_empty() { return none }
-  name = input.name(field, "province", line)
+  name = input.name(field, "province")
   province = known.provinces.get(name)
-    else fail Mistake { line, message: "no candidate is from the province {name}" }
+    else fail Mistake { message: "no candidate is from the province {name}" }
   province
 }

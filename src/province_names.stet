@@ -21,7 +21,7 @@ pub fn refuse_two_spellings(names: [Text], blocks: [Block]) {
       first = firsts.get_or_insert(keys[province], seat)
       if blocks[first.block].province(first.row) != province {
         (earlier, later) = (describe(first, names, blocks), describe(seat, names, blocks))
-        fail Mistake { line: none, message: "one province is spelled {earlier}, and {later}" }
+        fail Mistake { message: "one province is spelled {earlier}, and {later}" }
       }
     }
   }

@@ -2,7 +2,7 @@
 // paper is marked, and what most of the provinces are.
 import ./block { Block, Odd }
 import ./ids { Counted, Ids, Spelled }
-import ./input { Mistake, Piece }
+import ./input { Mistake }
 import ./marking { Marking, absent, odd }
 import ./numbers { Thousandths }
 import ./rows { Rows }
@@ -26,12 +26,12 @@ pub data Part { block: Block, strangers: List<Text> }
 
 // The sample is some runs of whole lines. Any mistakes in it are left for `read` to report.
 pub fn Reader.new(header: [u8], sample: [[u8]]) -> Reader {
-  subjects = parse_header(header)
+  subjects = parse_header(header) catch e { fail e.on_line(1) }
   seen = count_fields(sample, subjects.size + 2)
   var provinces = Map<Text, u32>()
   var spellings: List<Spellings> = [
     learn(seen[1], ',', field => {
-      name = input.name(field, "province", 0) catch _ { return odd }
+      name = input.name(field, "province") catch _ { return odd }
       if provinces.size == odd and not provinces.has(name) { return odd }
       u8(provinces.get_or_insert(name, u32(provinces.size)))
     }),
@@ -41,7 +41,7 @@ pub fn Reader.new(header: [u8], sample: [[u8]]) -> Reader {
   for subject, marking in markings {
     separator: u8 = if subject == subjects.size - 1 { '\n' } else { ',' }
     spellings.push(learn(seen[subject + 2], separator, field => {
-      score = parse_score(field, "", 0) catch _ { return odd }
+      score = parse_score(field, subjects[subject]) catch _ { return odd }
       if score is some(sat) { marking.code(sat) } else { absent }
     }))
   }
@@ -79,13 +79,13 @@ fn learn(seen: Map<[u8], Int>, separator: u8, code_of: fn([u8]) -> u8) -> Spelli
 fn parse_header(header: [u8]) -> List<Text> {
   names = header.split(',').list()
   if names.size < 3 or names[0].trim() != "id".bytes or names[1].trim() != "province".bytes {
-    fail Mistake { line: 1, message: "expected the header id,province and then the subjects" }
+    fail Mistake { message: "expected the header id,province and then the subjects" }
   }
 
   var subjects = Set<Text>()
-  for subject in names[2..].map(name => input.name(name, "subject", 1)) {
+  for subject in names[2..].map(name => input.name(name, "subject")) {
     if subjects.has(subject) {
-      fail Mistake { line: 1, message: "subject {subject} is listed twice" }
+      fail Mistake { message: "subject {subject} is listed twice" }
     }
 
     subjects.add(subject)
@@ -103,9 +103,10 @@ fn guess_marking(spellings: Map<[u8], Int>) -> Marking {
   Marking.guess(counts)
 }
 
-pub fn Reader.read(self, piece: Piece) -> Part {
+// Takes a run of whole lines. A mistake's line is counted from the first of those.
+pub fn Reader.read(self, text: [u8]) -> Part {
   // Only reading by lines skips blank ones, and finds the first mistake and its line.
-  @read_by_columns(piece.text) catch _ { @read_by_lines(piece) }
+  @read_by_columns(text) catch _ { @read_by_lines(text) }
 }
 
 fn Reader.read_by_columns(self, text: [u8]) -> Part {
@@ -123,9 +124,9 @@ fn Reader.read_by_columns(self, text: [u8]) -> Part {
     while row < codes.size {
       field = rows.next_field(row, known.separator)
       if at == 0 {
-        draft.put_province(self, row, input.name(field, "province", 0))
+        draft.put_province(self, row, input.name(field, "province"))
       } else {
-        draft.put_score(self, column, row, parse_score(field, "", 0))
+        draft.put_score(self, column, row, parse_score(field, @subjects[column]))
       }
 
       row += 1 + codes[row + 1..].find_or_end(odd)
@@ -146,7 +147,7 @@ fn read_ids(edit rows: Rows) -> Ids {
 
   var ids = Spelled.new()
   for row in 0..rows.size {
-    id = input.id(rows.next_field(row, ','), 0)
+    id = input.id(rows.next_field(row, ','))
     if id == "id" { fail MayBeHeader {} }
     ids.push(id)
   }
@@ -190,43 +191,47 @@ fn is_numbered(line: [u8], width: Size, number: Int) -> Bool {
   line.get(width) == ',' and line[..width].parse_digits(10) == number
 }
 
-fn Reader.read_by_lines(self, piece: Piece) -> Part {
-  lines = piece.lines()
-  subjects = @subjects.size
+fn Reader.read_by_lines(self, text: [u8]) -> Part {
+  lines = input.lines_of(text)
   var draft = Draft.new(self, lines.size), ids = Spelled.new()
-  for row, (line, text) in lines {
-    var column = 0
-    for field in text.split(',') {
-      if column == 0 {
-        ids.push(input.id(field, line))
-      } else if column == 1 {
-        province = input.name(field, "province", line)
-        if province == "province" and ids.at(row) == "id".bytes {
-          fail Mistake { line, message: "the header is repeated" }
-        }
-
-        draft.put_province(self, row, province)
-      } else if column - 2 < subjects {
-        draft.put_score(self, column - 2, row, parse_score(field, @subjects[column - 2], line))
-      }
-
-      column += 1
-    }
-
-    if column != subjects + 2 {
-      fail Mistake { line, message: "expected {subjects + 2} fields, but found {column}" }
-    }
+  for row, (line, fields) in lines {
+    @read_line(fields, row, edit ids, edit draft) catch e { fail e.on_line(line) }
   }
 
   draft.finish(self, :spelled(ids))
 }
 
+// A bad field is reported before a wrong number of them.
+inline fn Reader.read_line(self, text: [u8], row: Size, edit ids: Spelled, edit draft: Draft) {
+  subjects = @subjects.size
+  var column = 0
+  for field in text.split(',') {
+    if column == 0 {
+      ids.push(input.id(field))
+    } else if column == 1 {
+      province = input.name(field, "province")
+      if province == "province" and ids.at(row) == "id".bytes {
+        fail Mistake { message: "the header is repeated" }
+      }
+
+      draft.put_province(self, row, province)
+    } else if column - 2 < subjects {
+      draft.put_score(self, column - 2, row, parse_score(field, @subjects[column - 2]))
+    }
+
+    column += 1
+  }
+
+  if column != subjects + 2 {
+    fail Mistake { message: "expected {subjects + 2} fields, but found {column}" }
+  }
+}
+
 // An empty field is an absence.
-pub fn parse_score(field: [u8], subject: Str, line: Int) -> Score {
+pub fn parse_score(field: [u8], subject: Str) -> Score {
   text = field.trim()
   if text.is_empty() { return none }
   score = numbers.parse(text) else fail Mistake {
-    line,
     message: "the score for {subject} has to be empty, or {numbers.description}",
   }
 

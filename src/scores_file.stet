@@ -23,7 +23,9 @@ pub fn parse(text: [u8], piece_bytes: Size = usual_piece_bytes) -> Sheet {
   pieces = body.split(piece_bytes)
   sample = sampled(pieces.size).map(at => sample_of(pieces[at].text))
   reader = Reader.new(header, sample)
-  join(reader, parallel.map(pieces, piece => reader.read(piece)))
+  join(reader, parallel.map(pieces, piece => {
+    reader.read(piece.text) catch e { fail piece.locate(e) }
+  }))
 }
 
 // Reads a large file a piece at a time, so its text is never all in memory. Returns none if the
@@ -55,9 +57,8 @@ fn read_pieces(file: io.File, piece_bytes: Size) -> Sheet {
   reader = Reader.new(header, sample.map(lines => lines.text()))
   join(reader, cores.map(starts, start => {
     lines = read_lines(file, size, start, piece_bytes)
-    piece = Piece { text: lines.text(), first_line: 0 }
-    piece.refuse_cut_short()
-    reader.read(piece)
+    input.refuse_cut_short(lines.text())
+    reader.read(lines.text())
   }))
 }
 

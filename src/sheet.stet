@@ -96,13 +96,13 @@ pub fn Sheet.new(
 
   (firsts, size) = number_candidates(blocks)
   if size > u32.max_value() {
-    fail Mistake { line: none, message: "there are too many candidates to rank" }
+    fail Mistake { message: "there are too many candidates to rank" }
   }
 
   directory = Directory.new(blocks)
   if directory.first_repeat(blocks) is some(seat) {
     id = blocks[seat.block].ids.text(seat.row).utf8_lossy()
-    fail Mistake { line: none, message: "candidate {id} is listed twice" }
+    fail Mistake { message: "candidate {id} is listed twice" }
   }
 
   province_names.refuse_two_spellings(provinces, blocks)
@@ -161,11 +161,11 @@ pub spec fn divide(ranges: [(Size, Size)], size: Int) -> Bool {
 
 pub spec fn end_of(ranges: [(Size, Size)], count: Int) -> Int { ranges.get(count - 1)?.1 else 0 }
 
-// Finds a subject that another file names on the given line.
-pub fn Sheet.subject_named(self, field: [u8], line: Int) -> Size {
-  name = input.name(field, "subject", line)
+// Finds a subject that another file names.
+pub fn Sheet.subject_named(self, field: [u8]) -> Size {
+  name = input.name(field, "subject")
   @subjects.find_where(subject => subject == name)
-    else fail Mistake { line, message: "the scores have no subject {name}" }
+    else fail Mistake { message: "the scores have no subject {name}" }
 }
 
 // Returns the seat of the candidate with each id, if there is one.
