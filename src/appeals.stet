@@ -1,7 +1,6 @@
 // Appeals correct the scores. Each round of them is a CSV file with the header id,subject,score.
-import parallel
 import ./block { Seat }
-import ./input { Mistake }
+import ./candidate_rows { CandidateRows, Row }
 import ./reader { Score }
 import ./sheet { Sheet }
 
@@ -13,27 +12,17 @@ pub fn Appeal.seat(self) -> Seat { Seat { block: @block, row: @row } }
 
 // Of several bad lines, the first is reported.
 pub fn parse_all(text: [u8], sheet: Sheet) -> List<Appeal> {
-  lines = input.lines_under("id,subject,score", text)
-  seats = sheet.seats_of(lines.map(((_, appeal)) => appeal.cut(',').0.trim()))
-  parallel.filled_by(lines.size, at => {
-    (line, appeal) = lines[at]
-    parse(appeal, line, seats[at], sheet) catch e { fail e.on_line(line) }
-  })
+  rows = CandidateRows.new("id,subject,score", text, sheet)
+  rows.parse_each<3, Appeal>((_, row) => parse(row, sheet))
 }
 
-// `found` is the candidate whom the appeal's first field names.
-fn parse(appeal: [u8], line: Int, found: Seat?, sheet: Sheet) -> Appeal {
-  fields = appeal.split(',').list()
-  [id_field, subject_name, score] = fields
-    else fail Mistake { message: "expected 3 fields, but found {fields.size}" }
-
-  id = input.id(id_field)
-  seat = found else fail Mistake { message: "the scores have no candidate {id}" }
+fn parse(row: Row<3>, sheet: Sheet) -> Appeal {
+  [_, subject_name, score] = row.fields
   subject = sheet.subject_named(subject_name)
   Appeal {
-    line,
-    block: u32(seat.block),
-    row: u32(seat.row),
+    line: row.line,
+    block: u32(row.seat.block),
+    row: u32(row.seat.row),
     subject: u32(subject),
     score: reader.parse_score(score, sheet.subjects[subject]),
   }

@@ -1,4 +1,5 @@
 import random
+import ./input
 import ./numbers
 import ./plain { Exam }
 import ./samples

@@ -78,6 +78,24 @@ pub fn lines_under(columns: Str, text: [u8]) -> List<(Int, [u8])> {
   body.lines()
 }
 
+// Splits a row that has to have just that many fields. They come without the spaces around them.
+pub inline fn fields<count>(row: [u8]) -> [[u8]; count] {
+  var all = [row[..0]; count], found = 0
+  for field in row.split(',') {
+    if found < count { all[found] = field.trim() }
+    found += 1
+  }
+
+  check_field_count(count, found)
+  all
+}
+
+pub inline fn check_field_count(expected: Int, found: Int) {
+  if found != expected {
+    fail Mistake { message: "expected {expected} fields, but found {found}" }
+  }
+}
+
 const not_in_names = ascii_set_where(c => c < ' ' or c == 0x7f or c == '"' or c == ',')
 
 // Reads an id or another name. These are copied into the results, so they can't hold anything that

@@ -77,9 +77,7 @@ fn positions(names: [Str]) -> Map<Str, Size> {
 fn Programme.parse(row: [u8], combinations: [Combination], known: Known) -> Programme {
   from row, combinations
 
-  fields = row.split(',').map(field => field.trim())
-  [name_field, combination_field, places_field, floor_field, province_field] = fields
-    else fail Mistake { message: "expected 5 fields, but found {fields.size}" }
+  [name_field, combination_field, places_field, floor_field, province_field] = input.fields<5>(row)
 
   name = input.name(name_field, "programme's name")
   if name.has(';') {

@@ -222,9 +222,7 @@ inline fn Reader.read_line(self, text: [u8], row: Size, edit ids: Spelled, edit 
     column += 1
   }
 
-  if column != subjects + 2 {
-    fail Mistake { message: "expected {subjects + 2} fields, but found {column}" }
-  }
+  input.check_field_count(subjects + 2, column)
 }
 
 // An empty field is an absence.
