@@ -1,5 +1,5 @@
-// Writes numbers from tables of *words*. A word has up to seven bytes of text, and their number in
-// its top three bits, so it's written with one store.
+// Writes numbers from tables of *snippets*. A snippet has up to seven bytes of text, and their
+// number in its top three bits, so it's written with one store.
 import ./numbers { Millionths }
 
 // With its comma, a total has up to twelve digits before its point, and six after.
@@ -9,30 +9,30 @@ pub const max_rank_bytes = 11
 // Writing may overwrite this many bytes after the text.
 pub const slack = 8
 
-fn word_of(text: [u8]) -> u64 { text.load_le64_padded() | (u64(text.size) << 61) }
+fn snippet_of(text: [u8]) -> u64 { text.load_le64_padded() | (u64(text.size) << 61) }
 
-pub inline fn size_of(word: u64) -> Int { Int(word >> 61) }
+pub inline fn size_of(snippet: u64) -> Int { Int(snippet >> 61) }
 
 // Returns where the text ends, as the other functions that write do.
-pub inline fn put_word(edit out: [u8], at: Size, word: u64) -> Size {
-  out.store_le64(at, word)
-  at + size_of(word)
+pub inline fn put_snippet(edit out: [u8], at: Size, snippet: u64) -> Size {
+  out.store_le64(at, snippet)
+  at + size_of(snippet)
 }
 
 // A rank is written in two parts. The first is a comma and its thousands, if it has any.
 const thousands: List<u64> =
-  List.filled_by(1 << 13, n => word_of(if n == 0 { "," } else { ",{n}" }))
+  List.filled_by(1 << 13, n => snippet_of(if n == 0 { "," } else { ",{n}" }))
 
-// The second has leading zeros, unless there are no thousands. Those words start at `alone`.
+// The second has leading zeros, unless there are no thousands. Those snippets start at `alone`.
 const alone = 1 << 10
 
 const units: List<u64> = List.filled_by(2 * alone, n => {
-  word_of(if n < alone { n.zero_pad(3) } else { "{n - alone}" })
+  snippet_of(if n < alone { n.zero_pad(3) } else { "{n - alone}" })
 })
 
 pub const rank_limit = 1000 << 13
 
-// Returns the positions of a rank's two words, for `put_split`.
+// Returns the positions of a rank's two snippets, for `put_split`.
 pub inline fn split(rank: u32) -> u32 {
   require rank < rank_limit
 
@@ -40,30 +40,34 @@ pub inline fn split(rank: u32) -> u32 {
 }
 
 pub inline fn put_split(edit out: [u8], at: Size, parts: u32) -> Size {
-  put_word(edit out, put_word(edit out, at, thousands[parts >> 19]), units[parts % (2 * alone)])
+  put_snippet(
+    edit out,
+    put_snippet(edit out, at, thousands[parts >> 19]),
+    units[parts % (2 * alone)],
+  )
 }
 
 // Writes a comma, and then any rank.
 pub fn put_rank(edit out: [u8], at: Size, rank: u32) -> Size {
   if rank < rank_limit { return put_split(edit out, at, split(rank)) }
-  put_word(edit out, put_split(edit out, at, split(rank / 1000)), units[rank % 1000])
+  put_snippet(edit out, put_split(edit out, at, split(rank / 1000)), units[rank % 1000])
 }
 
-// Returns the word for what `numbers.write_total` would write. If that's too long, it returns the
-// total itself, which has a size of 0.
+// Returns the snippet for what `numbers.write_total` would write. If that's too long, it returns
+// the total itself, which has a size of 0.
 pub inline fn pack_total(total: Millionths) -> u64 {
   claim is_packed(result, total)
 
-  total_word(total)
+  total_snippet(total)
 }
 
-pub spec fn is_packed(word: u64, total: Int) -> Bool {
+pub spec fn is_packed(snippet: u64, total: Int) -> Bool {
   opaque
 
-  0 <= total < 1 << 61 and total_word(total) == word
+  0 <= total < 1 << 61 and total_snippet(total) == snippet
 }
 
-inline fn total_word(total: Millionths) -> u64 {
+inline fn total_snippet(total: Millionths) -> u64 {
   require total < 1 << 61
 
   if total >= 1000 * 1_000_000 { return u64(total) }
@@ -76,7 +80,7 @@ inline fn total_word(total: Millionths) -> u64 {
 }
 
 pub fn put_total(edit out: [u8], at: Size, packed: u64) -> Size {
-  if size_of(packed) > 0 { return put_word(edit out, at, packed) }
+  if size_of(packed) > 0 { return put_snippet(edit out, at, packed) }
   var text = List<u8>()
   text.reserve(max_total_bytes)
   numbers.write_total(edit text, Int(packed))

@@ -24,7 +24,7 @@ fn rank_text(rank: u32) -> Text {
   out[..put_rank(edit out, 0, rank)].utf8_lossy()
 }
 
-test "every word in the tables of ranks is right" {
+test "every snippet in the tables of ranks is right" {
   for rank in 0..2000 { expect rank_text(u32(rank)) == ",{rank}" }
   for rank in 999..rank_limit + 2000 by 1000 { expect rank_text(u32(rank)) == ",{rank}" }
 }

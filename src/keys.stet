@@ -1,11 +1,20 @@
+// A candidate's *key* stands for their total and their tie-breaking scores in one combination. Of
+// two candidates, the one with the higher key is ahead, and equal keys are a full tie. So the
+// histograms need to know nothing about subjects.
+//
+// A key is a list of *words*, which are Ints, and the first word that differs decides. The first
+// has the total in its highest digits, and then as many tie-breakers as fit, which is usually all
+// of them. With whole scores from 0 to 9, the key for `math + art; math` is 10 * (math + art) +
+// math.
 import ./block { Scores }
 import ./combination { Combination }
 import ./formula { Formula, sum_of }
 import ./multiples
 import ./sheet { Sheet }
 
-// No candidate's value is above `highest`, and two that differ are at least `gap` apart. In the
-// first word, two values have the same total if they round down to the same multiple of `radix`.
+// How to work out one word of anyone's key. No candidate's value is above `highest`, and two that
+// differ are at least `gap` apart. In the first word, two values have the same total if they round
+// down to the same multiple of `radix`.
 pub data Word { formula: Formula, highest: Int, gap: Int where it >= 1, radix: Int where it >= 1 }
 
 pub spec fn Word.on(self, scores: Scores) -> Int { @formula.exact(scores) }

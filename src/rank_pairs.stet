@@ -30,7 +30,7 @@ pub spec fn RankPairs.pair(self, at: Int) -> (Int, Int) {
   opaque
 
   if not (0 <= at < @size) { return (0, 0) }
-  bits = word_at(@bytes, at * @width) & mask_of(@width)
+  bits = eight_bytes_at(@bytes, at * @width) & mask_of(@width)
   (Int(low_bits(bits, @national_bits)), Int(low_bits(bits >> @national_bits, @provincial_bits)))
 }
 
@@ -61,25 +61,25 @@ pub inline fn RankPairs.prefetch(self, at: u32) { @bytes.prefetch(at * @width) }
 inline fn low_bits(bits: u64, count: Bits) -> u32 { u32(bits & ((u64(1) << count) - 1)) }
 inline fn mask_of(width: Width) -> u64 { u64.max_value() >> (64 - 8 * width) }
 
-spec fn word_at(bytes: [u8], at: Int) -> u64 {
+spec fn eight_bytes_at(bytes: [u8], at: Int) -> u64 {
   if 0 <= at <= bytes.size - 8 { u64(little_endian(bytes[at..at + 8])) } else { 0 }
 }
 
 // Writes a number of `width` bytes with one store.
 inline fn store(edit bytes: [u8], at: Size, width: Width, bits: u64) {
   proved require bits & mask_of(width) == bits
-  claim word_at(bytes, at) & mask_of(width) == bits
+  claim eight_bytes_at(bytes, at) & mask_of(width) == bits
   claim every other in 0..bytes.size {
     at <= other < at + width or bytes[other] == (old bytes)[other]
   }
 
   was = bytes.load_le64(at)
-  word = (was & ~mask_of(width)) | bits
+  now = (was & ~mask_of(width)) | bits
   prove every k in 0..8 {
-    k < width or (word >> (8 * k)) & 0xff == (was >> (8 * k)) & 0xff
+    k < width or (now >> (8 * k)) & 0xff == (was >> (8 * k)) & 0xff
   } by bits
 
-  bytes.store_le64(at, word)
+  bytes.store_le64(at, now)
 }
 
 proof fn packing_reads_back(
@@ -101,6 +101,6 @@ proof fn packing_reads_back(
 proof fn same_bytes_read_alike(a: [u8], b: [u8], at: Int, width: Width) {
   require a.size == b.size, 0 <= at <= a.size - 8
   claim if every each in at..at + width { a[each] == b[each] } {
-    word_at(a, at) & mask_of(width) == word_at(b, at) & mask_of(width)
+    eight_bytes_at(a, at) & mask_of(width) == eight_bytes_at(b, at) & mask_of(width)
   }
 }

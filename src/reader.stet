@@ -1,12 +1,12 @@
 // Reads pieces of a file of scores into blocks. A sample of the file tells it beforehand how each
 // paper is marked, and what most of the provinces are.
 import ./block { Block, Odd }
+import ./field_codes { FieldCodes }
 import ./ids { Counted, Ids, Spelled }
 import ./input { Mistake }
 import ./marking { Marking, absent, odd }
 import ./numbers { Thousandths }
 import ./rows { Rows }
-import ./spellings { Spellings }
 
 // An absence is none, so it can't be taken for a zero.
 pub type Score = Thousandths?
@@ -17,7 +17,7 @@ pub type Reader {
   pub readonly markings: List<Marking>,
   pub readonly provinces: Map<Text, u32>,
   // In the order of the file's columns, after the id.
-  spellings: List<Spellings>,
+  known_fields: List<FieldCodes>,
 }
 
 // One piece of the file. The reader doesn't know the provinces in `strangers`, so the block has
@@ -29,7 +29,7 @@ pub fn Reader.new(header: [u8], sample: [[u8]]) -> Reader {
   subjects = parse_header(header) catch e { fail e.on_line(1) }
   seen = count_fields(sample, subjects.size + 2)
   var provinces = Map<Text, u32>()
-  var spellings: List<Spellings> = [
+  var known_fields: List<FieldCodes> = [
     learn(seen[1], ',', field => {
       name = input.name(field, "province") catch _ { return odd }
       if provinces.size == odd and not provinces.has(name) { return odd }
@@ -40,14 +40,14 @@ pub fn Reader.new(header: [u8], sample: [[u8]]) -> Reader {
   var markings = seen[2..].map(counts => guess_marking(counts))
   for subject, marking in markings {
     separator: u8 = if subject == subjects.size - 1 { '\n' } else { ',' }
-    spellings.push(learn(seen[subject + 2], separator, field => {
+    known_fields.push(learn(seen[subject + 2], separator, field => {
       score = parse_score(field, subjects[subject]) catch _ { return odd }
       if score is some(sat) { marking.code(sat) } else { absent }
     }))
   }
 
   markings.push(Marking { step: 1, levels: odd })
-  Reader { subjects, markings, provinces, spellings }
+  Reader { subjects, markings, provinces, known_fields }
 }
 
 // Counts how often each field comes up in each column, apart from the ids.
@@ -66,14 +66,14 @@ fn count_fields(sample: [[u8]], width: Size) -> List<Map<[u8], Int>> {
   seen
 }
 
-fn learn(seen: Map<[u8], Int>, separator: u8, code_of: fn([u8]) -> u8) -> Spellings {
+fn learn(seen: Map<[u8], Int>, separator: u8, code_of: fn([u8]) -> u8) -> FieldCodes {
   var known = List<([u8], u8)>()
   for entry in seen.entry_list().sorted_by(entry => -entry.value) {
     code = code_of(entry.key)
     if code != odd { known.push((entry.key, code)) }
   }
 
-  Spellings.new(known, separator)
+  FieldCodes.new(known, separator)
 }
 
 fn parse_header(header: [u8]) -> List<Text> {
@@ -94,9 +94,9 @@ fn parse_header(header: [u8]) -> List<Text> {
   subjects.keys()
 }
 
-fn guess_marking(spellings: Map<[u8], Int>) -> Marking {
+fn guess_marking(seen: Map<[u8], Int>) -> Marking {
   var counts = Map<Thousandths, Int>()
-  for field, count in spellings {
+  for field, count in seen {
     if numbers.parse(field.trim()) is some(score) { counts.get_or_insert(score, 0) += count }
   }
 
@@ -113,7 +113,7 @@ fn Reader.read_by_columns(self, text: [u8]) -> Part {
   var rows = Rows.find(text)
   ids = read_ids(edit rows)
   var draft = Draft.new(self, rows.size), found = List.filled(rows.cursors.size, u8(0))
-  for at, known in @spellings {
+  for at, known in @known_fields {
     column = if at == 0 { @subjects.size } else { at - 1 }
     known.look_up(edit rows, edit found)
     codes = found[..rows.size]

@@ -61,7 +61,7 @@ pub simd fn Tile.put(edit self, number: Size, column: Column, first: Size, start
   (national, provincial) = (column.national[start..end], column.provincial[start..end])
   if column.is_short {
     @put_each(number, rows, totals.size, (at, edit out) => {
-      size = digits.put_split(edit out, digits.put_word(edit out, 1, totals[at]), national[at])
+      size = digits.put_split(edit out, digits.put_snippet(edit out, 1, totals[at]), national[at])
       digits.put_split(edit out, size, provincial[at])
     })
   } else {
