@@ -1,5 +1,5 @@
-// Writes numbers from tables of *snippets*. A snippet has up to seven bytes of text, and their
-// number in its top three bits, so it's written with one store.
+// Writes numbers from tables of *snippets*. A snippet is a u64 that has up to seven bytes of text,
+// from its lowest byte up, and their number in its top three bits. So it's written with one store.
 import ./numbers { Millionths }
 
 // With its comma, a total has up to twelve digits before its point, and six after.
@@ -72,11 +72,23 @@ inline fn total_snippet(total: Millionths) -> u64 {
 
   if total >= 1000 * 1_000_000 { return u64(total) }
   (whole, fraction) = (units[alone + u32(total) / 1_000_000], u32(total) % 1_000_000)
-  decimals = (units[fraction / 1000] & 0xff_ffff) | ((units[fraction % 1000] & 0xff_ffff) << 24)
-  size = size_of(whole) + 1 + (((decimals ^ 0x3030_3030_3030) | 0x100).bit_width() + 7) / 8
+  decimals = three_digits(fraction / 1000) | (three_digits(fraction % 1000) << 24)
+  size = size_of(whole) + 1 + places_needed(decimals)
   if size > 7 { return u64(total) }
+
+  // The point and the decimals go after the whole part, and then the new size replaces its own.
   text = whole | (((decimals << 8) | '.') <<% (8 * size_of(whole)))
   (text & ((1 << 56) - 1)) | (u64(size) << 61)
+}
+
+// The text of a number below 1000, with leading zeros and without a snippet's size.
+inline fn three_digits(number: u32) -> u64 { units[number] & 0xff_ffff }
+
+// How many of six digits are left without the zeros at their end, but at least two.
+inline fn places_needed(decimals: u64) -> Int {
+  // 0x30 is '0', so this clears just the bytes that are zeros. The 0x100 marks the second digit.
+  marked = (decimals ^ 0x3030_3030_3030) | 0x100
+  (marked.bit_width() + 7) / 8
 }
 
 pub fn put_total(edit out: [u8], at: Size, packed: u64) -> Size {

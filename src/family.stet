@@ -30,6 +30,9 @@ pub fn find_all(combinations: [Combination], sheet: Sheet) -> List<Family> {
   families.sort_by_int(family => {
     subjects = family.subjects
     sample = sheet.blocks.first_items(1).sum(block => block.who_sat(subjects).size)
+
+    // This is only a rough guess at the work. Each subject multiplies a grid's cells, until there
+    // are too many for one, so the cube lets the subjects outweigh the rest. It changes no result.
     -sample * family.members.size * subjects.size * subjects.size * subjects.size
   })
 

@@ -155,6 +155,9 @@ fn read_ids(edit rows: Rows) -> Ids {
   :spelled(ids)
 }
 
+// How much of a line `counted_ids` looks at, which is room for the widest id and its comma.
+const id_window = ids.max_counted_width + 1
+
 // Returns none unless the rows start with consecutive numbers of one width.
 simd fn counted_ids(rows: Rows) -> Counted? {
   text = rows.text
@@ -163,18 +166,19 @@ simd fn counted_ids(rows: Rows) -> Counted? {
   first = try text[..width].parse_digits(10)
 
   // Most ids are the last one with a higher last digit, so they're compared and not parsed. The
-  // tail is up to eight bytes at an id's end, and the head is any before those.
+  // tail is up to eight bytes at an id's end, and the head is any before those. The tail is
+  // shifted to have the last digit in its top byte. It starts as 9, so that the first id is parsed.
   tail_at = max(width - 8, 0)
   head_bits = if tail_at == 0 { 0 } else { u64.max_value() >> (64 - 8 * tail_at) }
   tail_shift = 8 * (8 - min(width, 8))
   var last_head: u64 = 0, last_tail = u64('9') << 56
   for row, start in rows.cursors[..rows.size] {
-    if start > text.size - 17 {
+    if start > text.size - id_window {
       if not is_numbered(text[start..], width, first + row) { return none }
       continue
     }
 
-    line = text[start..start + 17]
+    line = text[start..start + id_window]
     (head, tail) = (line.load_le64(0) & head_bits, line.load_le64(tail_at) <<% tail_shift)
     follows = last_tail >> 56 < '9' and tail == last_tail + (1 << 56) and head == last_head
     if not (follows and line[width] == ',') and not is_numbered(line, width, first + row) {
