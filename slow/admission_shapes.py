@@ -9,31 +9,27 @@ import subprocess
 import sys
 from pathlib import Path
 
-PROGRAM, CANDIDATES, PROGRAMMES = sys.argv[1], 1_000_000, 4000
-FORTY = Path(__file__).resolve().parent.parent / "examples" / "forty.txt"
+sys.path.append(str(Path(__file__).resolve().parent.parent / "test"))
+from exam_files import CANDIDATES, CHOICES_HEADER, FORTY, PROGRAMMES_HEADER, read_rules, write_lines
+
+PROGRAM, PROGRAMMES = sys.argv[1], 4000
 rng = random.Random(1)
-
-
-def write(path, header, lines):
-    with open(path, "w") as file:
-        file.writelines(f"{line}\n" for part in [header, lines] for line in part)
-    return path
 
 
 def scores(path, marks):
     lines = (f"{at + 1:08},P{at % 63},{','.join(marks(at))}" for at in range(CANDIDATES))
-    return write(path, ["id,province,a,b,c,d,e,f"], lines)
+    return write_lines(path, "id,province,a,b,c,d,e,f", lines)
 
 
 def programmes(path, combinations, places):
-    names = [line.split()[0] for line in Path(combinations).read_text().splitlines() if " = " in line]
+    names = list(read_rules(combinations))
     lines = (f"Programme {at},{names[at % len(names)]},{places},," for at in range(PROGRAMMES))
-    return [combinations, write(path, ["programme,combination,places,floor,province"], lines)]
+    return [combinations, write_lines(path, PROGRAMMES_HEADER, lines)]
 
 
 def choices(path, chosen, count=CANDIDATES):
     lines = (f"{at + 1:08},{';'.join(f'Programme {p}' for p in chosen())}" for at in range(count))
-    return write(path, ["id,choices"], lines)
+    return write_lines(path, CHOICES_HEADER, lines)
 
 
 subprocess.run([PROGRAM, "generate", "--out", "usual.csv"], check=True)
@@ -42,7 +38,8 @@ tied = scores("tied.csv", lambda _: ["999999.999", "0.001", "999999.998"] * 2)
 rising = scores("rising.csv", lambda at: [str(at)] * 6)
 falling = scores("falling.csv", lambda at: [str(CANDIDATES - 1 - at)] * 6)
 own = (f"C{at} = a + {1 + at / 1000:.3f}*b + c; d, e, f, a, b" for at in range(PROGRAMMES))
-shared, separate = programmes("p1.csv", FORTY, 150), programmes("p2.csv", write("c.txt", [], own), 150)
+write_lines("c.txt", "# A combination for each programme", own)
+shared, separate = programmes("p1.csv", FORTY, 150), programmes("p2.csv", "c.txt", 150)
 spread = choices("spread.csv", lambda: rng.sample(range(PROGRAMMES), 5))
 crowded = choices("crowded.csv", lambda: range(5))
 long = choices("long.csv", lambda: range(PROGRAMMES), count=1250)

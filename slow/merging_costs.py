@@ -11,8 +11,10 @@ import time
 from pathlib import Path
 from statistics import median
 
-PROGRAM, CANDIDATES, PROGRAMMES, RUNS = sys.argv[1], 1_000_000, 4000, 9
-FORTY = Path(__file__).resolve().parent.parent / "examples" / "forty.txt"
+sys.path.append(str(Path(__file__).resolve().parent.parent / "test"))
+from exam_files import CANDIDATES, CHOICES_HEADER, FORTY, PROGRAMMES_HEADER, write_lines
+
+PROGRAM, PROGRAMMES, RUNS = sys.argv[1], 4000, 9
 MERGES = [f"--merge-province=P{31 + at}=P{1 + at:02}" for at in range(30)]
 JOBS = {
     "standings": ["standings"],
@@ -21,10 +23,6 @@ JOBS = {
     "admit": ["admit", "programmes.csv", "choices.csv"],
 }
 rng = random.Random(1)
-
-
-def write(path, header, lines):
-    Path(path).write_text("".join(f"{line}\n" for line in [header, *lines]))
 
 
 def seconds(scores, job, merges):
@@ -37,11 +35,11 @@ def seconds(scores, job, merges):
 subprocess.run([PROGRAM, "generate", "--out", "usual.csv"], check=True)
 header, *lines = Path("usual.csv").read_text().splitlines()
 rows = (line.split(",", 2) for line in lines)
-write("many.csv", header, (f"{id},P{rng.randint(1, 1000):02},{marks}" for id, _, marks in rows))
-write("programmes.csv", "programme,combination,places,floor,province", (
+write_lines("many.csv", header, (f"{id},P{rng.randint(1, 1000):02},{marks}" for id, _, marks in rows))
+write_lines("programmes.csv", PROGRAMMES_HEADER, (
     f"N{at},A00,150,,{rng.choice(['', 'P07'])}" for at in range(PROGRAMMES)
 ))
-write("choices.csv", "id,choices", (
+write_lines("choices.csv", CHOICES_HEADER, (
     f"{at + 1:08},{';'.join(f'N{p}' for p in rng.sample(range(PROGRAMMES), 5))}" for at in range(CANDIDATES)
 ))
 

@@ -12,33 +12,19 @@ import sys
 import time
 from pathlib import Path
 
-PROGRAM, COUNT, PROGRAMMES = sys.argv[1], 1_000_000, 4000
-FORTY = Path(__file__).resolve().parent.parent / "examples" / "forty.txt"
-PAPERS = "math literature english physics chemistry biology history geography civics".split()
-HUNDREDTHS = [f"{mark // 100}.{mark % 100:02}" for mark in range(1001)]
+sys.path.append(str(Path(__file__).resolve().parent.parent / "test"))
+from exam_files import (
+    CANDIDATES, CHOICES_HEADER, FORTY, HUNDREDTHS, PAPERS, PROGRAMMES_HEADER, read_rules,
+    write_lines, write_papers, write_rounds,
+)
+
+PROGRAM, PROGRAMMES = sys.argv[1], 4000
 COMMANDS = {"standings": [], "cutoffs": ["--places=1000"], "admit": ["programmes.csv", "choices.csv"]}
 rng = random.Random(1)
 
 
-def write(path, header, lines):
-    Path(path).write_text("\n".join([header, *lines, ""]))
-    return path
-
-
 def shuffled(items):
     return rng.sample(items, len(items))
-
-
-def scores(path, marks, order):
-    rows = list(map(",".join, zip(*marks)))
-    lines = (f"{ids[at]},P{at % 63},{rows[at]}" for at in order)
-    return write(path, f"id,province,{','.join(PAPERS)}", lines)
-
-
-def rounds(name, lines, count):
-    size = len(lines) // count
-    parts = (lines[at * size:(at + 1) * size] for at in range(count))
-    return [f"--appeals={write(f'{name}{at}.csv', 'id,subject,score', part)}" for at, part in enumerate(parts)]
 
 
 def run(command, file, out, *options):
@@ -48,30 +34,30 @@ def run(command, file, out, *options):
 
 
 # The ids have gaps, so that even rising ones have to be searched for.
-ids = [f"{3 * at:08}" for at in range(COUNT)]
-names = [line.split()[0] for line in FORTY.read_text().splitlines() if " = " in line]
+ids = [f"{3 * at:08}" for at in range(CANDIDATES)]
+names = list(read_rules(FORTY))
 offers = (f"P{at},{names[at % len(names)]},150,," for at in range(PROGRAMMES))
-write("programmes.csv", "programme,combination,places,floor,province", offers)
+write_lines("programmes.csv", PROGRAMMES_HEADER, offers)
 wishes = (f"{id},{';'.join(f'P{at}' for at in rng.sample(range(PROGRAMMES), 5))}" for id in shuffled(ids))
-write("choices.csv", "id,choices", wishes)
+write_lines("choices.csv", CHOICES_HEADER, wishes)
 
-first, second = ([rng.choices(HUNDREDTHS, k=COUNT) for _ in PAPERS] for _ in range(2))
+first, second = ([rng.choices(HUNDREDTHS, k=CANDIDATES) for _ in PAPERS] for _ in range(2))
 lines = [
     line
     for paper, marks in zip(PAPERS, second)
     for line in shuffled([f"{id},{paper},{mark}" for id, mark in zip(ids, marks)])
 ]
-one = {"one paper": rounds("one", lines[:COUNT], 1)}
+one = {"one paper": write_rounds("one", lines[:CANDIDATES], 1)}
 nine = {
-    "nine, a file each": rounds("each", lines, 9),
-    "nine in one file": rounds("all", shuffled(lines), 1),
-    "nine in 450 files": rounds("many", lines, 450),
+    "nine, a file each": write_rounds("each", lines, 9),
+    "nine in one file": write_rounds("all", shuffled(lines), 1),
+    "nine in 450 files": write_rounds("many", lines, 450),
 }
 
-for order_name, order in {"rising": range(COUNT), "shuffled": shuffled(range(COUNT))}.items():
-    scores("scores.csv", first, order)
+for order_name, order in {"rising": range(CANDIDATES), "shuffled": shuffled(range(CANDIDATES))}.items():
+    write_papers("scores.csv", ids, first, order)
     for shapes, marks, most in [(one, second[:1] + first[1:], 5), (nine, second, 10)]:
-        scores("corrected.csv", marks, order)
+        write_papers("corrected.csv", ids, marks, order)
         for command in COMMANDS:
             usual = run(command, "corrected.csv", "expected.csv")
             for shape, options in shapes.items():

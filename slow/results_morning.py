@@ -15,7 +15,9 @@ import time
 from pathlib import Path
 from statistics import mean
 
-COMBINATIONS = Path(__file__).resolve().parent.parent / "examples" / "forty.txt"
+sys.path.append(str(Path(__file__).resolve().parent.parent / "test"))
+from exam_files import APPEALS_HEADER, CANDIDATES, FORTY, PAPERS, write_lines
+
 ROUNDS, APPEALS_A_ROUND = 5, 4000
 PLACES = [f"--places={round(10 * 30_000 ** (at / 49))}" for at in range(50)]
 JOBS = {
@@ -25,16 +27,16 @@ JOBS = {
 }
 
 
-def appeals(subjects, rng):
+def appeals(rng):
     """Corrects scores to quarters of a point, which some papers can't otherwise give."""
     for _ in range(APPEALS_A_ROUND):
-        yield f"{rng.randint(1, 1_000_000):08},{rng.choice(subjects)},{rng.randint(0, 40) / 4}\n"
+        yield f"{rng.randint(1, CANDIDATES):08},{rng.choice(PAPERS)},{rng.randint(0, 40) / 4}\n"
 
 
 def run(program, job):
     """Returns the seconds that it took, its CPU's seconds, its peak in MB and its results' hash."""
     command, *options = JOBS[job]
-    inputs = ["scores.csv", COMBINATIONS, "--appeals", "appeals.csv"]
+    inputs = ["scores.csv", FORTY, "--appeals", "appeals.csv"]
     start = time.perf_counter()
     child = subprocess.Popen([program, command, *inputs, *options, "--out", f"{job}.csv"])
     _, status, usage = os.wait4(child.pid, 0)
@@ -47,14 +49,12 @@ def run(program, job):
 
 def main(programs):
     subprocess.run([programs[0], "generate", "--out", "scores.csv"], check=True)
-    with open("scores.csv") as file:
-        subjects = next(file).strip().split(",")[2:]
-    Path("appeals.csv").write_text("id,subject,score\n")
+    write_lines("appeals.csv", APPEALS_HEADER, [])
 
     rng, runs = random.Random(1), {(program, job): [] for program in programs for job in JOBS}
     for _ in range(ROUNDS):
         with open("appeals.csv", "a") as file:
-            file.writelines(appeals(subjects, rng))
+            file.writelines(appeals(rng))
         for job in JOBS:
             for program in programs:
                 runs[program, job].append(run(program, job))

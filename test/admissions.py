@@ -10,21 +10,17 @@ from collections import defaultdict
 from itertools import accumulate
 from pathlib import Path
 
-from reference import appeal, exact, merits, read_columns, run
+from exam_files import CHOICES_HEADER, FORTY, PROGRAMMES_HEADER, read_columns, read_rules, write_lines
+from reference import appeal, exact, merits, run
 
-COMBINATIONS = Path(__file__).resolve().parent.parent / "examples" / "forty.txt"
-RULES = dict(line.split(" = ") for line in COMBINATIONS.read_text().splitlines() if " = " in line)
+RULES = read_rules(FORTY)
 PROGRAMMES, MOST_SECONDS = 4000, 20
 rng = random.Random(1)
 
 
-def write_lines(path, header, lines):
-    Path(path).write_text("".join(f"{line}\n" for line in [header, *lines]))
-
-
 def admit(*options, cores=7):
     start = time.perf_counter()
-    printed = run("admit", "scores.csv", COMBINATIONS, "programmes.csv", "choices.csv", *options, cores=cores)
+    printed = run("admit", "scores.csv", FORTY, "programmes.csv", "choices.csv", *options, cores=cores)
     assert time.perf_counter() - start < MOST_SECONDS
     return printed.decode().splitlines()[1:]
 
@@ -100,8 +96,8 @@ for at, (name, combination, places, _, _) in enumerate(programmes):
 by_candidate = [",".join(row) for row in zip(scores["id"], scores["province"], cells)]
 
 programme_lines = [",".join(map(str, programme)) for programme in programmes]
-write_lines("programmes.csv", "programme,combination,places,floor,province", programme_lines)
-write_lines("choices.csv", "id,choices", (
+write_lines("programmes.csv", PROGRAMMES_HEADER, programme_lines)
+write_lines("choices.csv", CHOICES_HEADER, (
     f"{id},{';'.join(programmes[at][0] for at in own)}" for id, own in zip(scores["id"], lists)
 ))
 for threads in [1, 4, 7]:

@@ -3,22 +3,21 @@
 import random
 from pathlib import Path
 
-from reference import check_exam, write_columns
+from exam_files import CANDIDATES, HUNDREDTHS, write_columns
+from reference import check_exam
 
-COUNT = 1_000_000
 rng = random.Random(2)
 
 
 def paper(marks, absences):
-    return rng.choices(marks + [""] * absences, k=COUNT)
+    return rng.choices(marks + [""] * absences, k=CANDIDATES)
 
 
-hundredths = [f"{mark // 100}.{mark % 100:02}" for mark in range(1001)]
 scores = {
-    "id": [f"c{number}" for number in rng.sample(range(COUNT), COUNT)],
-    "province": rng.choices([f"P{at}" for at in range(63)], weights=range(1, 64), k=COUNT),
-    "math": paper(hundredths, 10),
-    "art": paper(hundredths, 100),
+    "id": [f"c{number}" for number in rng.sample(range(CANDIDATES), CANDIDATES)],
+    "province": rng.choices([f"P{at}" for at in range(63)], weights=range(1, 64), k=CANDIDATES),
+    "math": paper(HUNDREDTHS, 10),
+    "art": paper(HUNDREDTHS, 100),
     "wide": paper(["0", "0.001", "500000", "999999.999"], 2),
     "vast": paper(["0", "999999.998", "999999.999"], 2),
 }

@@ -5,13 +5,11 @@ The results have to be the same at any thread count, and have to match a referen
 is slow, so it checks only one of the combinations, unless this script is given --all.
 """
 import sys
-from pathlib import Path
 
-from reference import check_exam, read_columns, run
-
-COMBINATIONS = Path(__file__).resolve().parent.parent / "examples" / "forty.txt"
+from exam_files import FORTY, read_columns
+from reference import check_exam, run
 
 run("generate", "--out", "scores.csv")
 scores = read_columns("scores.csv")
 assert len(scores["id"]) == 1_000_000
-check_exam(scores, COMBINATIONS, "P07", None if "--all" in sys.argv else ["SCIENCE"])
+check_exam(scores, FORTY, "P07", None if "--all" in sys.argv else ["SCIENCE"])

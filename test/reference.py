@@ -4,12 +4,13 @@ import hashlib
 import os
 import random
 import subprocess
-import sys
 from bisect import bisect_right
 from collections import defaultdict
 from decimal import Decimal
 from functools import cache
 from pathlib import Path
+
+from exam_files import APPEALS_HEADER, read_columns, read_rules, write_lines
 
 PROGRAM = os.environ["PROGRAM"]
 PLACES = [1, 1000, 250_000, 2_000_000]
@@ -28,29 +29,17 @@ def exact(text, places=3):
     return int(Decimal(text).scaleb(places)) if text else None
 
 
-def read_columns(path, wanted=lambda name: True):
-    with open(path) as file:
-        names = next(file).rstrip("\n").split(",")
-        columns = {at: [] for at, name in enumerate(names) if wanted(name)}
-        for line in file:
-            fields = line.rstrip("\n").split(",")
-            assert len(fields) == len(names), line
-            for at, column in columns.items():
-                column.append(sys.intern(fields[at]))
-    return {names[at]: column for at, column in columns.items()}
-
-
 def appeal(scores):
     """Changes the scores, and writes the same changes as appeals."""
     rng = random.Random(1)
     subjects = list(scores)[2:]
-    with open("appeals.csv", "w") as file:
-        file.write("id,subject,score\n")
-        for _ in range(20_000):
-            at, subject = rng.randrange(len(scores["id"])), rng.choice(subjects)
-            score = rng.choice(["", "0", "10.5", f"{rng.randrange(10)}.{rng.randrange(1000):03}"])
-            scores[subject][at] = score
-            file.write(f"{scores['id'][at]},{subject},{score}\n")
+    lines = []
+    for _ in range(20_000):
+        at, subject = rng.randrange(len(scores["id"])), rng.choice(subjects)
+        score = rng.choice(["", "0", "10.5", f"{rng.randrange(10)}.{rng.randrange(1000):03}"])
+        scores[subject][at] = score
+        lines.append(f"{scores['id'][at]},{subject},{score}")
+    write_lines("appeals.csv", APPEALS_HEADER, lines)
 
 
 def merits(rule, scores):
@@ -94,12 +83,6 @@ def check_cutoffs(name, competing, cutoffs):
         assert (exact(total, 6), *tie_scores) == last, (name, places)
 
 
-def write_columns(path, columns):
-    with open(path, "w") as file:
-        file.write(",".join(columns) + "\n")
-        file.writelines(",".join(row) + "\n" for row in zip(*columns.values()))
-
-
 def parse_cutoffs(printed):
     rows = (line.split(",") for line in printed.decode().splitlines()[1:])
     return {(name, int(places)): rest for name, places, *rest in rows}
@@ -122,8 +105,7 @@ def check_exam(scores, combinations, province, names=None, options=()):
         assert run(*ask_nation, "--threads", threads, cores=7) == national, threads
         assert run(*ask_province, "--threads", threads, cores=7) == provincial, threads
 
-    lines = Path(combinations).read_text().splitlines()
-    rules = dict(line.split(" = ") for line in lines if line and not line.startswith("#"))
+    rules = read_rules(combinations)
     names = names or list(rules)
     wanted = {"id", "province", *names}
     standings = read_columns("standings.csv", lambda column: column.split("_")[0] in wanted)

@@ -4,9 +4,9 @@ import os
 import subprocess
 from pathlib import Path
 
+from exam_files import FORTY
 from reference import PROGRAM, run
 
-COMBINATIONS = Path(__file__).resolve().parent.parent / "examples" / "forty.txt"
 CUTOFFS = ["cutoffs", "--places", "1000", "--province", "P07"]
 
 header, *lines = run("generate").decode().splitlines(keepends=True)
@@ -31,7 +31,7 @@ def expect_refusal(scores, message, *options, line=None):
         (["standings"], "/dev/stdin", "4"),
     ]:
         ended = subprocess.run(
-            [PROGRAM, *command, file, COMBINATIONS, "--threads", threads, *options],
+            [PROGRAM, *command, file, FORTY, "--threads", threads, *options],
             env=dict(os.environ, STET_CORES="7"),
             input=scores,
             capture_output=True,
@@ -68,6 +68,6 @@ expect_refusal(
 Path("first.csv").write_text("id,subject,score\n00600000,english,10\n00600000,physics,58\n")
 Path("second.csv").write_text("id,subject,score\n00600000,physics,8.5\n00900000,math,\n")
 rounds = ["--appeals", "first.csv", "--appeals", "second.csv"]
-appealed = run(*CUTOFFS, "scores.csv", COMBINATIONS, *rounds, "--top-mark=10")
+appealed = run(*CUTOFFS, "scores.csv", FORTY, *rounds, "--top-mark=10")
 Path("scores.csv").write_bytes(scores_with((600_000, 4, "10"), (600_000, 5, "8.5"), (900_000, 2, "")))
-assert appealed == run(*CUTOFFS, "scores.csv", COMBINATIONS)
+assert appealed == run(*CUTOFFS, "scores.csv", FORTY)
