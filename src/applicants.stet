@@ -193,6 +193,8 @@ fn number_ties(arranged: [Request], _roster: Roster) -> List<Applicant> {
   queue.reserve_exact(arranged.size)
   for at, request in arranged {
     invariant are_made_from(queue, arranged[..at]) and (at == 0 or tie == queue[at - 1].tie)
+
+    // So far, one tie has a lower number than another just if it's ahead.
     invariant every i in 0..at {
       queue[i].tie <= tie and every j in 0..at {
         (queue[i].tie < queue[j].tie)

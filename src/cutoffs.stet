@@ -142,17 +142,7 @@ fn find_by_list(
     list_candidates(sheet, combination, words[0].formula, first, end)
   })
 
-  proof {
-    shards_list_the_field(sheet, combination, words[0].formula, shards, ranges, ranges.size)
-    (order, field) =
-      (order_of(sheet.everyone(), combination, words), rules.field(sheet, combination))
-    prove every least: Least {
-      counts_alike(joined(shards), order, field, combination, least)
-    } by {
-      listing_counts_the_field(joined(shards), field, sheet, combination, words, least.merit)
-    }
-  }
-
+  proof shards_list_the_field(sheet, combination, words[0].formula, shards, ranges, ranges.size)
   find(roster, shards, all_places)
 }
 

@@ -55,7 +55,6 @@ pub fn Grid.new(sheet: Sheet, subjects: [Size], tuning: Tuning) -> Grid? {
   var odd_seats = List<Seat>(), odd_starts: List<Size> = [0]
   for at, block in sheet.blocks {
     invariant odd_starts.size == at + 1 and odd_starts[at] == odd_seats.size <= max_cells / 2
-    invariant every seat in odd_seats { is_seat(sheet, subjects, seat.block, seat.row) }
 
     odd_seats.extend(block.who_sat_oddly(subjects).map(row => Seat { block: at, row }))
     if odd_seats.size > most_odd { return none }
@@ -234,8 +233,6 @@ inline fn Grid.count_block(self, sheet: Sheet, at: Size, edit counts: [u32]) {
   size = sheet.blocks[at].size
   var cells = [u32(0); 64], next_odd = @first_odd(at)
   for first in 0..size by 64 {
-    invariant next_odd == @odd_cell(sheet, at, min(first, size))
-
     var rest = @find_cells(sheet, at, first, edit next_odd, edit cells)
     spec var from = 0
     while rest != 0 {
@@ -292,8 +289,6 @@ pub simd fn Grid.place(self, sheet: Sheet, at: Size, edit placings: [u32]) -> (L
   var rows = List.filled(block.size.ceil_div(64), u64(0)), size: Size = 0
   var cells = [u32(0); 64], next_odd = @first_odd(at)
   for group in 0..rows.size {
-    invariant next_odd == @odd_cell(sheet, at, min(group * 64, block.size))
-
     first = group * 64
     sat = @find_cells(sheet, at, first, edit next_odd, edit cells)
     provinces = block.group(block.province_column(), first)
@@ -480,11 +475,7 @@ pub fn Grid.groups(self, sheet: Sheet, formula: Formula, counts: [u32]) -> List<
   last = @subjects[@subjects.size - 1]
   run = sheet.markings[last].levels
   rise = if run > 1 { formula.factor(last) * sheet.markings[last].step } else { 0 }
-  spec runs = cell_count(sheet.markings, @subjects[..@subjects.size - 1])
-  proof division_is_unique(@regular_cells, run, runs, 0)
   for number in 0..@regular_cells / run {
-    invariant every group in groups { group.key == formula.exact(@scores(sheet, group.member)) }
-
     first = number * run
     sizes = counts[first..first + run]
     if sizes.all(size => size == 0) { continue }

@@ -80,10 +80,6 @@ pub fn words(combination: Combination, sheet: Sheet) -> List<Word> {
 
   var full = List<Word>(), word = total_word(combination.total, sheet)
   for done, subject in combination.tie_breakers {
-    spec first = full.first() else word
-
-    invariant first.leads_with(combination.total, sheet)
-    invariant word.is_within(combination.total) and word.is_sound(sheet)
     invariant every a: Scores {
       every b: Scores {
         if sheet.allows(a) and sheet.allows(b) {

@@ -448,11 +448,7 @@ fn place(take crowd: List<Competitor>, ahead: [u32], few: Size, roster: Roster) 
     }
 
     // Those in a tie aren't ahead of each other, so they're only counted once all are placed.
-    for at in first..end {
-      invariant has_counted(provincial, ahead, crowd, at)
-
-      provincial[crowd[at].detail.province] += 1
-    }
+    for at in first..end { provincial[crowd[at].detail.province] += 1 }
 
     first = end
   }
@@ -463,15 +459,6 @@ fn place(take crowd: List<Competitor>, ahead: [u32], few: Size, roster: Roster) 
     prove every entry in crowd {
       ranks_in_crowd(entry.member, entry.detail.province, who(crowd), ahead, order)
         == ranks_in_crowd(entry.member, entry.detail.province, who(old crowd), ahead, order)
-    } by {
-      order_does_not_matter(
-        entry.member,
-        entry.detail.province,
-        who(crowd),
-        who(old crowd),
-        ahead,
-        order,
-      )
     }
   }
 

@@ -96,9 +96,10 @@ pub fn settle(lists: [Applications], offers: [Offer]) -> List<Int> {
 
   proof matching.starts_well(lists, offers)
   while matching.waiting.last() is some(candidate) {
-    // Nobody has been turned away who is admitted in any stable outcome, and no programme holds a
-    // tie that it has no room for.
+    // Nobody has been turned away who is admitted in any stable outcome.
     invariant matching.is_sound(lists, offers)
+
+    // No programme holds a tie that it has no room for.
     invariant every programme in 0..offers.size { not matching.intakes[programme].is_overfull() }
 
     spec was = matching

@@ -12,15 +12,6 @@ pub proof fn divides_sum(divisor: Int, gap: Int, sum: Int, factor: Int, unit: In
     divides(divisor, gap),
     divides(divisor, factor * unit)
   claim divides(divisor, sum + factor * score)
-
-  if divisor > 0 {
-    division_is_unique(
-      sum + factor * score,
-      divisor,
-      sum / divisor + score / unit * (factor * unit / divisor),
-      0,
-    )
-  }
 }
 
 pub spec fn are_apart(a: Int, b: Int, unit: Int) -> Bool {

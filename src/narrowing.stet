@@ -28,7 +28,6 @@ pub fn keep_province(edit sheet: Sheet, province: Size) {
 
   var kept = List<Block>()
   for run, block in take gathered {
-    invariant every each in kept { each.size > 0 and sheet.can_hold(each) }
     invariant identical(
       records_in(kept),
       records_from(sheet, province, 0, min(run * blocks_to_gather, sheet.blocks.size)),

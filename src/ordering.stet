@@ -33,11 +33,7 @@ pub inline fn arrange<D: Plain + Equal>(edit crowd: [Entry<D>], few: Size, keyed
 
   var dealer = Dealer<D> { few, spare: [], next: [] }
   dealer.arrange(edit crowd)
-  if keyed.word_count() == 1 {
-    proof last_word_settles_it(crowd, 0, order)
-  } else {
-    _ = dealer.break_ties(edit crowd, 0, 0, keyed)
-  }
+  if keyed.word_count() > 1 { _ = dealer.break_ties(edit crowd, 0, 0, keyed) }
 }
 
 // Returns where the run of equal keys that starts at `first` ends.
@@ -111,6 +107,8 @@ inline fn arrange_few<D: Plain + Equal>(edit crowd: [Entry<D>]) {
     var at = next
     while at > 0 and crowd[at - 1].key < entry.key {
       invariant 0 <= at <= next and is_permutation(crowd.with_item_at(at, entry), old crowd)
+
+      // Apart from the gap at `at`, the keys are in order.
       invariant every j in 0..next + 1 {
         every i in 0..j { i == at or j == at or crowd[i].key >= crowd[j].key }
       }
@@ -140,6 +138,7 @@ fn Dealer.break_ties(
   spec sorted = crowd
   var first: Size = 0, number = last
   while first < crowd.size {
+    // The ties before `first` are done.
     invariant is_arranged(crowd[..first], order)
     invariant if first == 0 {
       number == last
@@ -175,9 +174,11 @@ fn Dealer.break_tie(
   claim tie[0].key == last + 1 and tie[tie.size - 1].key == result
 
   if tie.size == 1 or word == keyed.word_count() {
+    // With no word left, the tie is a full one. Without this step, the proof takes a long search.
     proof if tie.size > 1 { no_word_is_left(tie, order) }
     for at in 0..tie.size { tie[at].key = last + 1 }
 
+    // Only the keys have changed. This step also keeps the search short.
     prove who(tie) == who(old tie)
     return last + 1
   }

@@ -43,7 +43,6 @@ pub inline fn RankPairs.put(edit self, at: u32, national: u32, provincial: u32) 
   proof packing_reads_back(national, provincial, @national_bits, @provincial_bits, @width)
   store(edit @bytes, at * @width, @width, bits)
   prove every other in 0..@size { other == at or @pair(other) == (old self).pair(other) } by {
-    scaling_keeps_order(other, at, @width)
     same_bytes_read_alike(@bytes, old @bytes, other * @width, @width)
   }
 }

@@ -199,10 +199,6 @@ fn deal_wanted(crowd: [List<Group>], scale: Scale, ahead: Size, places: [Size]) 
       if position is some(at) { at < wanted.size and wanted[at].number == number }
     }
 
-    invariant every j in 0..wanted.size {
-      every i in 0..j { wanted[i].ahead <= wanted[j].ahead }
-    }
-
     invariant every at in 0..done {
       places[at] > ahead + earlier[scale.bins]
         or any bin in wanted { bin.ahead < places[at] <= ahead + earlier[bin.number + 1] }
@@ -242,9 +238,7 @@ fn deal_wanted(crowd: [List<Group>], scale: Scale, ahead: Size, places: [Size]) 
     }
   }
 
-  prove every bin in wanted { bin.end() == ahead + earlier[bin.number + 1] } by {
-    bins_add_up(all, scale, bin.number)
-  }
+  prove every bin in wanted { bin.end() == ahead + earlier[bin.number + 1] }
 
   wanted
 }

@@ -200,11 +200,7 @@ pub fn Sheet.set_provinces(edit self, take names: List<Text>, numbers: [u32]) {
   claim @provinces == old names and @blocks.size == old @blocks.size
   claim every at, block in @blocks { block.is_moved((old @blocks)[at], numbers) }
 
-  @blocks.parallel_each((at, edit block) => {
-    invariant every done in 0..at { @blocks[done].is_moved((old @blocks)[done], numbers) }
-
-    block.move_provinces(numbers)
-  })
+  @blocks.parallel_each((at, edit block) => block.move_provinces(numbers))
 
   @provinces = names
 }

@@ -51,8 +51,6 @@ fn Spread.of_subject(subject: Size, marking: Marking, blocks: [Block]) -> Spread
   var spread = Spread { highest: marking.highest(), unit: marking.step }
 
   for block in blocks {
-    invariant spread.holds_levels(marking)
-
     spec before = spread
     odds = block.odds_in(subject)
     for held in odds {

@@ -192,8 +192,6 @@ simd fn Tally.accumulate(edit self, _slots: ProofOnly<Slots>) -> (List<Size>, Li
       carried = add_carries(edit bands, @provinces, @carries, carried, first, first + @width)
       ends.push(tie + 1)
       sums.fill(0)
-    } else {
-      prove every province in 0..@provinces { carries_at(@carries, first + province) == 0 }
     }
   }
 

@@ -88,8 +88,6 @@ proof fn order_changes_no_applicant(
   require are_requests(listed, contest, programme, 0, contest.sheet.size)
   claim are_applicants(queue, contest, programme)
 
-  ordering.nobody_is_new(listed, arranged)
-  ordering.nobody_is_new(arranged, listed)
   prove every request in listed {
     has_application(queue, request.member, request.detail.position)
   }

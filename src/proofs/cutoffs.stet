@@ -50,31 +50,6 @@ proof fn shards_list_the_field(
   }
 }
 
-proof fn listing_counts_the_field(
-  groups: [Group],
-  field: [Scores],
-  sheet: Sheet,
-  combination: Combination,
-  words: [Word],
-  least: Int,
-) {
-  require words.size > 0, lists(groups, field, sheet, words[0].formula)
-  claim at_least(groups, least, order_of(sheet.everyone(), combination, words))
-    == count_from(field, combination, least)
-  claim headcount(groups) == field.size
-
-  if groups.size > 0 {
-    listing_counts_the_field(
-      groups[..groups.size - 1],
-      field[..groups.size - 1],
-      sheet,
-      combination,
-      words,
-      least,
-    )
-  }
-}
-
 proof fn higher_bars_pass_fewer(field: [Scores], combination: Combination, low: Int, high: Int) {
   claim if low <= high {
     count_from(field, combination, high) <= count_from(field, combination, low)

@@ -53,11 +53,7 @@ proof fn bins_hold_everyone<D: Plain + Equal>(
   spec earlier = entries.filter(entry => scale.bin_of(entry.key) < count)
   claim is_permutation(dealt[..start_of(entries, scale, count)], earlier)
 
-  if count > 0 {
-    bins_hold_everyone(entries, scale, ends, dealt, count - 1)
-    prove dealt[..start_of(entries, scale, count)]
-      == dealt[..start_of(entries, scale, count - 1)] + in_bin(entries, scale, count - 1)
-  }
+  if count > 0 { bins_hold_everyone(entries, scale, ends, dealt, count - 1) }
 }
 
 pub proof fn one_more_row(items: [Int], row: Int, column: Int, width: Int) {

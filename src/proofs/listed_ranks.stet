@@ -119,19 +119,6 @@ spec fn ranks_in_crowd(
   )
 }
 
-proof fn order_does_not_matter(
-  member: Int,
-  province: Int,
-  a: [(u32, Home)],
-  b: [(u32, Home)],
-  ahead: [u32],
-  order: Order,
-) {
-  require is_permutation(a, b)
-  claim ranks_in_crowd(member, province, a, ahead, order)
-    == ranks_in_crowd(member, province, b, ahead, order)
-}
-
 // They're the standings of the first `end` who are arranged.
 spec fn are_placed(
   standings: [Standing],

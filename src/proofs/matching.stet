@@ -93,17 +93,6 @@ spec fn Matching.refusals_are_needed(self, lists: [Applications], offers: [Offer
   }
 }
 
-proof fn more_are_ahead_of_a_later_tie(
-  outcome: [Int],
-  lists: [Applications],
-  programme: Int,
-  tie: Int,
-  later: Int,
-) {
-  require tie <= later
-  claim ahead(outcome, lists, programme, tie) <= ahead(outcome, lists, programme, later)
-}
-
 // The candidate has gone from a choice that doesn't hold them to their next.
 spec fn has_moved(was: Matching, now: Matching, candidate: Int, lists: [Applications]) -> Bool {
   was.has_to_move(candidate, lists)
@@ -261,8 +250,6 @@ proof fn turning_away_is_sound(
 
   claim now.is_sound(lists, offers)
 
-  prove after.held == ahead(was.positions, lists, full, last)
-
   prove every other: List<Int> {
     if is_stable(other, lists, offers) { now.refuses_none_of(other, lists) }
   } by {
@@ -296,11 +283,7 @@ proof fn Matching.ends_well(self, lists: [Applications], offers: [Offer]) {
     }
   } by {
     if application_at(lists, candidate, position) is some(own) {
-      open = @open_ties(own.programme)
       prove @intakes[own.programme].has_counts(@positions, lists, own.programme)
-      if own.tie < open {
-        more_are_ahead_of_a_later_tie(@positions, lists, own.programme, own.tie, open - 1)
-      }
     }
   }
 }

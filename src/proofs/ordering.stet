@@ -32,11 +32,6 @@ proof fn bin_is_arranged<D: Plain + Equal>(
   claim every at in 0..end { scale.bin_of(now[at].key) <= bin }
 }
 
-proof fn last_word_settles_it<D: Plain + Equal>(crowd: [Entry<D>], word: Int, order: Order) {
-  require order.is_keyed(), have_word(crowd, word, order), descend(crowd), word + 1 == order.words
-  claim is_arranged(crowd, order)
-}
-
 spec fn are_tied_before<D: Plain + Equal>(entries: [Entry<D>], word: Int, order: Order) -> Bool {
   every a in entries {
     a.member < order.size() and every b in entries { order.agree_before(word, a.member, b.member) }

@@ -183,9 +183,9 @@ proof fn same_scores_give_one_lead(
   require have_same_scores(a.0, a.1, subjects), have_same_scores(b.0, b.1, subjects)
   claim combination.lead_after(count, a.0, b.0) == combination.lead_after(count, a.1, b.1)
 
-  // The lead starts as the difference of the two totals.
-  same_scores_give_one_total(a.0, a.1, subjects, combination)
-  same_scores_give_one_total(b.0, b.1, subjects, combination)
+  // The lead starts as the first candidate's total, less the second's.
+  same_scores_give_one_total(a.0, a.1, subjects, combination)  // The first total is the same.
+  same_scores_give_one_total(b.0, b.1, subjects, combination)  // So is the second.
   if count > 0 {
     same_scores_give_one_lead(a, b, subjects, combination, count - 1)
   }

@@ -15,13 +15,6 @@ spec fn Bin.is_from(self, all: [Group], scale: Scale, ahead: Int) -> Bool {
   @ahead == ahead + before_bin(all, scale, @number) and @groups == in_bin(all, scale, @number)
 }
 
-proof fn bins_add_up(groups: [Group], scale: Scale, bin: Int) {
-  claim before_bin(groups, scale, bin + 1)
-    == before_bin(groups, scale, bin) + count_in_bin(groups, scale, bin)
-  claim count_in_bin(groups, scale, bin) == headcount(in_bin(groups, scale, bin))
-  claim before_bin(groups, scale, bin) <= headcount(groups)
-}
-
 // Everyone in an earlier bin is ahead of a tie, and everyone in a later one is behind it.
 proof fn holds_in_crowd(
   tie: Tie,
@@ -45,7 +38,6 @@ proof fn holds_in_crowd(
         and (scale.bin_of(group.key) <= bin.number or order.merit(group.member) < merit)
     } by {
       order.compare(word, group.member, own.member)
-      histogram.earlier_bins_are_ahead(scale, group.key, own.key)
     }
 
     count_splits_at_bin(all, scale, bin.number, merit, order)
