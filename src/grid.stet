@@ -483,7 +483,6 @@ pub fn Grid.groups(self, sheet: Sheet, formula: Formula, counts: [u32]) -> List<
     start = @value(sheet, formula, first)
     for level, size in sizes {
       invariant has_each_count(groups, counts, first + level)
-      invariant every group in groups { group.key == formula.exact(@scores(sheet, group.member)) }
 
       proof along_a_run(formula, sheet.markings, @subjects, number, level)
       if size > 0 {

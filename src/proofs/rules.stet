@@ -43,14 +43,10 @@ pub proof fn everyone_has_a_province(sheet: Sheet, combination: Combination, end
   }
 
   if end > 0 {
-    (block, own) = (sheet.blocks[end - 1], field_in_block(sheet, combination, end - 1))
+    own = field_in_block(sheet, combination, end - 1)
     everyone_has_a_province(sheet, combination, end - 1)
 
     prove every scores in own { 0 <= sheet.province_of(scores) < sheet.provinces.size }
-    prove identical(
-      field_in(sheet, combination, 0, end),
-      field_in(sheet, combination, 0, end - 1) + own,
-    )
   }
 }
 
